@@ -1,0 +1,38 @@
+# Notes
+
+## Open questions
+
+- **Where does a skipped person go?** Out of the line, which they may join again. Moving them back wouldn't always help, since an absent first-timer would still be ahead of everyone who has sat.
+- **Who counts as absent?** The host judges, and can skip only the person at the front. Every skip shows in the transcript. The host can't unseat anyone, since an absent sitter's day runs out by itself.
+- **What if the host is absent too?** The line waits, because the brief lets only the host skip.
+- **Does "everybody" include visitors?** No. Reading takes an account, which anyone can make.
+
+## Rules that must always hold
+
+Who may see and do what:
+
+- A visitor sees only the screens for signing in.
+- A member can read every discussion, join and leave its line, and open a topic, of which they're the host.
+- Only a discussion's host can skip someone. The host has to line up for a chair like anyone else.
+- Only staff see email addresses.
+- Nobody acts in another person's name.
+
+The chairs and the line:
+
+- Only someone who has a chair right now can post, whatever their screen shows.
+- There are four chairs. No chair holds two people, and nobody holds two chairs.
+- Nobody is in line twice, or in line while seated.
+- Only the person at the front of the line can take a chair.
+- Nobody loses their chair unless they stand up, or else all four chairs are taken, they have sat longest, and they have posted twice or sat for a day.
+- People who haven't sat in this discussion are always ahead of those who have. Otherwise the line keeps its order.
+- Nobody loses their place in line unless they leave, sit down or are skipped.
+- Nobody can change the words of a post.
+
+## Other rules
+
+- Nobody is seated automatically. The person at the front takes their chair when they're ready.
+- An empty chair is taken before anyone is replaced, lowest number first.
+- Only the longest sitter's chair can be taken, even if others have posted twice and they haven't.
+- Of two people who sat down at the same instant, the one who was seated first has sat longer.
+- A day is 24 hours from sitting down. The day and the two posts start afresh at each sitting.
+- Someone who sat and never posted has still sat. Someone who was skipped hasn't.
