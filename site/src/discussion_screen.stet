@@ -1,0 +1,28 @@
+// One discussion.
+import widgets/relative_time { RelativeTime }
+import ../../src/discussions { Heading }
+import ./layout { Shell }
+
+view DiscussionScreen(id: Text) at "/discussions/{id}" in Shell {
+  live heading = await Server.discussions.heading(id)
+
+  <title>{@heading.topic.title}</title>
+  <main class="flow discussion">
+    <TopicHeader heading={@heading}/>
+  </main>
+}
+
+view TopicHeader(heading: Heading) {
+  <header>
+    <hgroup>
+      <h1>{heading.topic.title}</h1>
+      <p class="byline">
+        "Hosted by {heading.host} · opened "
+        <RelativeTime at={heading.opened_at} is_past={true}/>
+      </p>
+    </hgroup>
+  </header>
+  if not heading.topic.introduction.is_blank() {
+    <p class="introduction">{heading.topic.introduction}</p>
+  }
+}
