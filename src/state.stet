@@ -3,6 +3,7 @@
 import server/members
 import server/saved_state
 import server/store
+import ./floor { Floor }
 import ./roles { Role }
 
 // A form shows the message that follows each `where`.
@@ -18,7 +19,13 @@ pub type Introduction = Text
 pub data Topic { title: Title, introduction: Introduction }
 
 // `active_at` is when it was opened, or when its transcript last grew.
-pub data Discussion { host_id: Text, topic: Topic, opened_at: Moment, active_at: Moment }
+pub data Discussion {
+  host_id: Text,
+  topic: Topic,
+  opened_at: Moment,
+  active_at: Moment,
+  floor: Floor = Floor(),
+}
 
 pub data DiscussionIndexes { activity: store.Index<Moment> }
 
