@@ -3,6 +3,7 @@
 import server/members
 import server/saved_state
 import server/store
+import ./fair_play
 import ./floor { Floor }
 import ./roles { Role }
 
@@ -76,5 +77,40 @@ pub State is saved_state.Stored {
 
     kept_hosts = tx.keeps_rule("whoever opens a discussion is its host for good", hosts_stay)
     proved require kept_hosts
+
+    in_turn = all_floors(before, after, tx, change => change.seats_only_the_front())
+    kept_turns = tx.keeps_rule("only the person at the front can take a chair", in_turn)
+    proved require kept_turns
+
+    not_early = all_floors(before, after, tx, change => change.unseats_nobody_early())
+    kept_chairs = tx.keeps_rule("nobody loses their chair before their time", not_early)
+    proved require kept_chairs
+
+    in_order = all_floors(before, after, tx, change => change.keeps_the_line_in_order())
+    kept_order = tx.keeps_rule("the line keeps its order", in_order)
+    proved require kept_order
+
+    remembered = all_floors(before, after, tx, change => change.remembers_who_sat())
+    kept_memory = tx.keeps_rule("only those who have never sat are first-timers", remembered)
+    proved require kept_memory
   }
+}
+
+// Tests the floor of each discussion that has changed. A new one starts from an empty floor.
+fn all_floors(
+  before: State,
+  after: State,
+  tx: saved_state.Tx,
+  rule: fn(fair_play.Change) -> Bool,
+) -> Bool {
+  after.discussions.all_changes(before.discussions, (_, earlier, later) => {
+    discussion = later else return true
+    rule(fair_play.Change {
+      before: earlier?.floor else Floor(),
+      after: discussion.floor,
+      actor_id: tx.user_id,
+      is_host: discussion.host_id == tx.user_id,
+      now: tx.now,
+    })
+  })
 }

@@ -1,12 +1,20 @@
 // These tests break each rule in `State.rules` on purpose. The mutations never do, so nothing else
 // would notice if a rule were weakened or removed.
+import ./floor { full_floor }
 
 // Returns whether the rules let `user_id` make this edit, starting from a State in which Hana hosts
-// one discussion.
-fn is_allowed(user_id: Str, role: Int = 0, make_edit: fn(edit State)) -> Bool {
+// one discussion. Ann, Bo, Cy and Di are seated, and Ed and Flo are in line.
+fn is_allowed(
+  user_id: Str,
+  role: Int = 0,
+  now: Moment = Moment.epoch(),
+  make_edit: fn(edit State),
+) -> Bool {
   var before = State {}
-  before.discussions.insert("cars", hosted_by("hana"))
-  var after = copy before, tx = saved_state.fake_tx(user_id, Moment.epoch(), role)
+  var cars = Discussion { ..hosted_by("hana"), floor: full_floor() }
+  for name in ["ed", "flo"] { cars.floor.join_line(name) }
+  before.discussions.insert("cars", cars)
+  var after = copy before, tx = saved_state.fake_tx(user_id, now, role)
   make_edit(edit after)
   saved_state.run_rules(before, after, edit tx)
   tx.broken_rule is none  // It's an Error, whose text() is the rule's message, or else its name.
@@ -28,4 +36,53 @@ test "whoever opens a discussion is its host for good" {
   expect not is_allowed("bo", db => db.discussions.put("new", hosted_by("hana")))
   expect not is_allowed("bo", db => db.discussions.put("cars", hosted_by("bo")))
   expect not is_allowed(each("bo", "hana"), db => db.discussions.remove("cars"))
+}
+
+const next_day = Moment.epoch() + 24h
+
+fn is_fair(user_id: Str, now: Moment = next_day, make_edit: fn(edit Floor)) -> Bool {
+  is_allowed(
+    user_id,
+    now: now,
+    db => _ = db.discussions.update("cars", cars => make_edit(edit cars.floor)),
+  )
+}
+
+test "only the person at the front can take a chair" {
+  expect is_fair("ed", it => it.take_chair("ed", next_day))
+  expect not is_fair(each("hana", "flo"), it => it.take_chair("ed", next_day))
+  expect not is_fair("ed", it => it.take_chair("ed", next_day + 1h))
+}
+
+test "nobody loses their chair before their time" {
+  expect is_fair("bo", it => _ = it.stand_up("bo"))
+  expect not is_fair(each("hana", "ed"), it => _ = it.stand_up(each("ann", "bo")))
+  expect not is_fair("ed", it => _ = it.count_post("ann"))
+
+  // Ann hasn't had her day yet, and Bo hasn't sat longest.
+  (victim, now) = each(("ann", next_day - 1s), ("bo", next_day))
+  expect not is_fair("ed", now, it => {
+    _ = it.stand_up(victim)
+    it.take_chair("ed", now)
+  })
+}
+
+test "the line keeps its order" {
+  expect is_fair("gus", it => it.join_line("gus"))
+  expect not is_fair("hana", it => it.join_line("gus"))
+  expect is_fair(each("ed", "hana"), it => it.leave_line("ed"))
+  expect not is_fair("flo", it => it.leave_line("ed"))
+  expect not is_fair("hana", it => it.leave_line("flo"))
+  expect not is_fair("hana", it => {
+    it.leave_line("ed")
+    it.join_line("ed")
+  })
+}
+
+test "nobody counts as having sat unless they were seen in a chair" {
+  var fresh = hosted_by("ed")
+  fresh.floor.join_line("ed")
+  fresh.floor.take_chair("ed", next_day)
+  _ = fresh.floor.stand_up("ed")
+  expect not is_allowed("ed", db => db.discussions.put("new", fresh))
 }

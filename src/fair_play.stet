@@ -1,0 +1,47 @@
+// What any change to a floor has to respect. `State.rules` holds every mutation to these. They
+// compare the floor before and after, so they don't depend on how the change was made.
+import ./floor { Floor }
+
+pub data Change { before: Floor, after: Floor, actor_id: Text, is_host: Bool, now: Moment }
+
+// Anyone who wasn't in that chair already was at the front, and has just sat themselves down.
+pub fn Change.seats_only_the_front(self) -> Bool {
+  @after.sitters.all(sitter => {
+    was_there = @before.sitters.any(it => {
+      it.person_id == sitter.person_id and it.chair == sitter.chair and it.since == sitter.since
+    })
+
+    is_fresh = sitter.since == @now and sitter.posts == 0
+    was_there or (sitter.person_id == @actor_id and @before.front() == @actor_id and is_fresh)
+  })
+}
+
+// All that can happen to someone else's chair is that the front takes it once it's their due.
+pub fn Change.unseats_nobody_early(self) -> Bool {
+  is_takeover = @before.front() == @actor_id and @after.is_seated(@actor_id)
+  @before.sitters.all(sitter => {
+    has_sat_longest = @before.sitters.size == 4 and @before.sitters[0] == sitter
+    sitter.person_id == @actor_id
+      or @after.sitters.has(sitter)
+      or (is_takeover and has_sat_longest and sitter.has_had_turn(@now))
+  })
+}
+
+pub fn Change.keeps_the_line_in_order(self) -> Bool {
+  @keeps_order(@before.first_timers, @after.first_timers)
+    and @keeps_order(@before.returners, @after.returners)
+}
+
+// Someone may join the back of a queue or leave it, and the host may skip the front of the line.
+fn Change.keeps_order(self, earlier: List<Text>, later: List<Text>) -> Bool {
+  later == earlier
+    or later == earlier + [@actor_id]
+    or later == earlier.filter(id => id != @actor_id)
+    or (@is_host and @before.front() is some(front) and later == earlier.filter(id => id != front))
+}
+
+// Otherwise someone who has sat could line up as a first-timer.
+pub fn Change.remembers_who_sat(self) -> Bool {
+  @after.have_sat == @before.have_sat
+    or (@after.have_sat == @before.have_sat + [@actor_id] and @after.is_seated(@actor_id))
+}
