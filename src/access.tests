@@ -13,6 +13,8 @@ test "each route keeps users apart" with scenarios {
     :shared("/_calls/account/join"),
     :shared("/_calls/reset/*"),
     :shared("/_calls/discussions/heading"),
+    :shared("/_calls/stage/current"),
+    :shared("/_calls/chairs/join_line"),
   ])
 }
 

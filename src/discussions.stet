@@ -9,7 +9,7 @@ pub type Topic = state.Topic
 pub data Heading { topic: Topic, host: Text, opened_at: Moment }
 
 export query heading(user: User, db: State, id: Text) -> Heading {
-  discussion = access.discussion(db, user, id)
+  discussion = access.discussion(db, user, id, :read)
   Heading {
     topic: discussion.topic,
     host: account.name_of(db, discussion.host_id),

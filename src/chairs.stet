@@ -1,0 +1,44 @@
+// What people do to get and give up a chair. The floor decides whether each move is allowed.
+import calls { Seen }
+import server/backend { Tx, User }
+import ./access
+import ./stage { Offer }
+import ./state { State }
+
+export mutation join_line(user: User, edit db: State, id: Text) {
+  var discussion = access.discussion(db, user, id, :take_part)
+  discussion.floor.join_line(user.id)
+  db.discussions.put(id, discussion)
+}
+
+export mutation leave_line(user: User, edit db: State, id: Text) {
+  var discussion = access.discussion(db, user, id, :take_part)
+  discussion.floor.leave_line(user.id)
+  db.discussions.put(id, discussion)
+}
+
+// `seen` keeps someone who was offered an empty chair from unseating a person by accident.
+export mutation take_chair(user: User, edit db: State, edit tx: Tx, id: Text, seen: Seen<Offer>) {
+  var discussion = access.discussion(db, user, id, :take_part)
+  offer = stage.offer(discussion.floor)
+  discussion.floor.take_chair(user.id, tx.now)
+  seen.check_unchanged(offer, "A different chair is next now. Look again before you take it.")
+  db.discussions.put(id, discussion)
+}
+
+export mutation stand_up(user: User, edit db: State, id: Text) {
+  var discussion = access.discussion(db, user, id, :take_part)
+  _ = discussion.floor.stand_up(user.id)
+  db.discussions.put(id, discussion)
+}
+
+// The host names the person, so that an old screen can't skip whoever has moved up since.
+export mutation skip(user: User, edit db: State, id: Text, person_id: Text) {
+  var discussion = access.discussion(db, user, id, :skip)
+  if discussion.floor.front() != person_id {
+    fail calls.invalid("They're not at the front of the line now, so nobody was skipped.")
+  }
+
+  discussion.floor.leave_line(person_id)
+  db.discussions.put(id, discussion)
+}

@@ -1,0 +1,150 @@
+// These scenes call the server directly, as anyone could.
+import tasks
+import server/scenarios { TestClient, kill, start, wait }
+import ./account { joined, signed_in }
+import ./discussions { opened }
+import ./main { play }
+import ./stage { Stage }
+
+with scenarios
+
+// Hana is the host, and Ann, Bo, Cy and Di have sat down in that order.
+pub data Panel {
+  id: Text,
+  hana: TestClient,
+  ann: TestClient,
+  bo: TestClient,
+  cy: TestClient,
+  di: TestClient,
+}
+
+pub fn full_panel() -> Panel {
+  hana = joined("hana")
+  (ann, bo, cy, di) = (joined("ann"), joined("bo"), joined("cy"), joined("di"))
+  panel = Panel { id: opened(hana), hana, ann, bo, cy, di }
+  for person in [ann, bo, cy, di] {
+    panel.join(person)
+    panel.sit(person)
+  }
+
+  panel
+}
+
+pub fn Panel.address(self) -> Text { "/discussions/{@id}" }
+pub fn Panel.stage(self) -> Stage { @hana.send(Server.stage.current(@id)) }
+pub fn Panel.seated(self) -> List<Text> { @stage().seats.map(it => it.occupant?.name else "-") }
+pub fn Panel.line(self) -> List<Text> { @stage().line.map(it => it.name) }
+pub fn Panel.join(self, person: TestClient) { person.send(Server.chairs.join_line(@id)) }
+pub fn Panel.stand(self, person: TestClient) { person.send(Server.chairs.stand_up(@id)) }
+
+pub fn Panel.sit(self, person: TestClient) {
+  person.send(Server.chairs.take_chair(@id, Seen.of(@stage().offer)))
+}
+
+// Returns a new member, who has joined the line.
+pub fn Panel.lined_up(self, name: Str) -> TestClient {
+  person = joined(name)
+  @join(person)
+  person
+}
+
+test "only the front takes the longest sitter's chair, after a day that outlasts a restart" {
+  play(() => {
+    panel = full_panel()
+    (ed, flo) = (panel.lined_up("ed"), panel.lined_up("flo"))
+    wait(23h)
+    expect panel.sit(ed) fails e and e.message.starts_with("No chair is ready yet.")
+
+    kill()
+    wait(1h)
+    start([])
+    for other in [flo, copy panel.hana] {
+      expect panel.sit(other) fails e and e.message == "You're not at the front of the line."
+    }
+
+    panel.sit(ed)
+    expect panel.seated() == ["ed", "bo", "cy", "di"] and panel.line() == ["flo"]
+  })
+}
+
+test "a move that makes no sense is explained" {
+  play(() => {
+    panel = full_panel()
+    ed = panel.lined_up("ed")
+    expect panel.join(ed) fails e and e.message == "You're already in line."
+    expect panel.join(panel.ann) fails e and e.message == "You already have a chair."
+    expect panel.sit(panel.ann) fails e and e.message == "You already have a chair."
+    expect panel.stand(ed) fails e and e.message == "You don't have a chair to give up."
+    leaving = Server.chairs.leave_line(panel.id)
+    expect panel.ann.send(leaving) fails e and e.message == "You're not in line."
+  })
+}
+
+test "of four people who rush for one empty chair, exactly one gets it" {
+  play(() => {
+    panel = full_panel()
+    panel.stand(panel.bo)
+    rivals = ["ed", "flo", "gus", "hal"].map(name => joined(name))
+    sitting = Server.chairs.take_chair(panel.id, Seen.of(panel.stage().offer))
+    statuses = simulate(only: [], () => {
+      tasks.map_index(rivals.size, i => {
+        _ = rivals[i].post_call(Server.chairs.join_line(panel.id))
+        rivals[i].post_call(sitting).status()
+      })
+    })
+
+    expect statuses.count(it => it == 200) == 1 and statuses.all(it => it < 500)
+    expect panel.seated() is ["ann", _, "cy", "di"] and panel.line().size == 3
+  })
+}
+
+test "someone who was offered an empty chair doesn't unseat a person by accident" {
+  play(() => {
+    panel = full_panel()
+    wait(24h)
+    panel.stand(panel.bo)
+    panel.join(panel.bo)
+    from_old_screen = Server.chairs.take_chair(panel.id, Seen.of(panel.stage().offer))
+    panel.sit(panel.lined_up("ed"))
+    expect panel.bo.send(from_old_screen) fails e and e.message.starts_with("A different chair")
+    expect panel.seated() == ["ann", "ed", "cy", "di"] and panel.line() == ["bo"]
+  })
+}
+
+test "only the host skips, only the front, and a second press skips nobody else" {
+  play(() => {
+    panel = full_panel()
+    (ed, flo) = (panel.lined_up("ed"), panel.lined_up("flo"))
+    skips = panel.stage().line.map(it => Server.chairs.skip(panel.id, it.person_id))
+    for other in [flo, signed_in("admin")] {
+      expect other.send(skips[0]) fails e and e.message == "Only the host can skip someone."
+    }
+
+    expect panel.hana.send(skips[1]) fails e and e.message.ends_with("nobody was skipped.")
+    panel.hana.send(skips[0])
+    expect panel.hana.send(skips[0]) fails e and e.message.ends_with("nobody was skipped.")
+    expect panel.line() == ["flo"]
+
+    // Ed has still never sat, so he comes back ahead of Ann.
+    panel.stand(panel.ann)
+    panel.join(panel.ann)
+    panel.join(ed)
+    expect panel.line() == ["flo", "ed", "ann"]
+  })
+}
+
+test "if the host skips someone just as they sit, only one of the two happens" {
+  play(() => {
+    panel = full_panel()
+    panel.stand(panel.bo)
+    (ed, _) = (panel.lined_up("ed"), panel.lined_up("flo"))
+    shown = panel.stage()
+    moves = [
+      ed.new_call(Server.chairs.take_chair(panel.id, Seen.of(shown.offer))),
+      panel.hana.new_call(Server.chairs.skip(panel.id, shown.line[0].person_id)),
+    ]
+    worked = simulate(only: [], () => tasks.map_index(2, i => moves[i].send().status() == 200))
+    expect worked[0] != worked[1]
+    expect panel.seated().has("ed") == worked[0] and panel.line() == ["flo"]
+  })
+}
