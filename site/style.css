@@ -6,7 +6,15 @@
 :root {
   --font-serif: "Iowan Old Style", Charter, "Bitstream Charter", Georgia, serif;
   --font-heading: var(--font-serif);
+  --spotlight: light-dark(#fff6e0, #33270f);
+  --spotlight-edge: light-dark(#e2b24f, #8a6a24);
 }
+
+/* Each chair has a color, which also marks the posts that were written from it. */
+.chair-1 { --chair: #e0705c }
+.chair-2 { --chair: #dba53c }
+.chair-3 { --chair: #4fa893 }
+.chair-4 { --chair: #7c92dc }
 
 .account-link { display: flex; align-items: center; gap: 0.5rem; color: inherit; text-decoration: none }
 

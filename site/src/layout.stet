@@ -1,6 +1,7 @@
 // What the screens share.
 import avatar { Avatar }
 import icons { Icon }
+import widgets/dialog
 import ../../src/account
 import ./sign_in { SignInAgain }
 
@@ -35,6 +36,7 @@ pub view Shell(children: view()) in Layout {
     </header>
     children()
   </div>
+  <dialog.ConfirmDialog/>
 }
 
 // Goes around a member's screen that's mostly one form.

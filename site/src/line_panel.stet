@@ -1,0 +1,133 @@
+// The line for a chair, and what the reader can do from where they are.
+import avatar { Avatar }
+import calls
+import widgets/dialog
+import ../../src/chairs
+import ../../src/stage { Stage, Waiting }
+import ./chair_row { next_to_go }
+
+pub view YourMove(id: Text, stage: Stage) {
+  live decision = calls.deciding_on(stage.offer)
+
+  // This is true for someone in the audience too, if joining would put them at the front.
+  live can_sit = stage.is_chair_ready and match stage.standing {
+    :audience => place_on_joining(stage) == 1
+    :in_line(place) => place == 1
+    :seated(_) => false
+  }
+
+  fn take_chair() {
+    seen = copy @decision.seen
+    if stage.standing is :audience { await Server.chairs.join_line(id) }
+    await Server.chairs.take_chair(id, seen)
+  }
+
+  fn leave_line() {
+    detail = "If you join again, you won't get this place back."
+    if await dialog.confirm("Leave the line?", detail, accept: "Leave", decline: "Stay") {
+      await Server.chairs.leave_line(id)
+    }
+  }
+
+  fn stand_up() {
+    detail = "To sit again, you'll wait behind everyone who hasn't had a chair yet."
+    if await dialog.confirm("Give up your chair?", detail, accept: "Give it up", decline: "Stay") {
+      await Server.chairs.stand_up(id)
+    }
+  }
+
+  <div class="card stack your-move" class.can-sit={@can_sit} tabindex="-1">
+    (title, advice) = describe(stage, @can_sit)
+    <h2>{title}</h2>
+    <p class="muted">{advice}</p>
+    if @can_sit {
+      <button class="primary" on.click={await take_chair()}>
+        if next_to_go(stage) is some(sitter) {
+          "Take {sitter.name}’s chair"
+        } else {
+          "Take chair {stage.offer.chair}"
+        }
+      </button>
+    }
+    match stage.standing {
+      :audience => if not @can_sit {
+        <button class="primary" on.click={await Server.chairs.join_line(id)}>
+          "Join the line"
+        </button>
+      }
+      :in_line(_) => <button on.click={await leave_line()}>"Leave the line"</button>
+      :seated(_) => <button on.click={await stand_up()}>"Stand up"</button>
+    }
+  </div>
+}
+
+fn place_on_joining(stage: Stage) -> Int {
+  1 + stage.line.count(other => stage.has_sat or not other.has_sat)
+}
+
+// Gives a heading and a sentence about where the reader stands.
+fn describe(stage: Stage, can_sit: Bool) -> (Text, Text) {
+  match stage.standing {
+    :audience if can_sit =>
+      ("You’re in the audience", "A chair is ready, and nobody is ahead of you.")
+    :audience => (
+      "You’re in the audience",
+      "Something to add? You’d be number {place_on_joining(stage)} in line.",
+    )
+    :in_line(_) if can_sit => ("It’s your turn", "Take your chair soon, or the host may skip you.")
+    :in_line(1) => ("You’re at the front", "You can sit as soon as the next chair is ready.")
+    :in_line(place) => ("You’re number {place} in line", "Read along while you wait.")
+    :seated(chair) => (
+      "You’re in chair {chair}",
+      "It’s yours for at least two posts or a day, whichever comes first.",
+    )
+  }
+}
+
+pub view Line(id: Text, stage: Stage) {
+  <div class="card stack line" tabindex="-1">
+    <h2>"The line " <span class="badge">"{stage.line.size}"</span></h2>
+    if stage.line.is_empty() {
+      <p class="muted">"Nobody is waiting for a chair."</p>
+    } else {
+      <ol>
+        for i, person in stage.line {
+          <LineItem id={id} person={person} place={i + 1} may_skip={stage.may_skip and i == 0}/>
+        }
+      </ol>
+      <small class="muted">"First-timers go ahead of those who have sat."</small>
+    }
+  </div>
+}
+
+view LineItem(id: Text, person: Waiting, place: Int, may_skip: Bool) {
+  fn skip_them() {
+    detail = "Do this if they're absent. They'll lose their place, and everyone will see the skip."
+    if await dialog.confirm(
+      "Skip {person.name}?",
+      detail,
+      accept: "Skip them",
+      is_destructive: true,
+    ) {
+      await Server.chairs.skip(id, person.person_id)
+    }
+  }
+
+  <li>
+    <span class="place">"{place}"</span>
+    <Avatar name={person.name}/>
+    <div>
+      <strong>
+        {person.name} if person.is_me { " (you)" }
+      </strong>
+      <small class="muted">
+        if person.has_sat { "Has sat before" } else { "First time" }
+      </small>
+    </div>
+    if may_skip {
+      <button class="small" aria-label="Skip {person.name}" on.click={await skip_them()}>
+        "Skip"
+      </button>
+    }
+  </li>
+}

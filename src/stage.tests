@@ -1,0 +1,87 @@
+// The chairs and the line, through the page.
+import test_tabs { BrowserTab, css }
+import server/scenarios { becomes_true, wait }
+import ./account { joined }
+import ./chairs { full_panel }
+import ./discussions { opened }
+import ./main { play }
+
+with scenarios, test_tabs
+
+fn chairs_on(tab: BrowserTab) -> List<Text> { tab.texts(css(".seat strong")) }
+fn line_on(tab: BrowserTab) -> List<Text> { tab.texts(css(".line li strong")) }
+fn flagged_on(tab: BrowserTab) -> List<Text> { tab.texts(css(".seat:has(.next-flag) strong")) }
+
+test "with nobody in line, one press takes an empty chair" {
+  play(() => {
+    tab = joined("ann").open_tab("/discussions/{opened(joined("hana"))}")
+    expect chairs_on(tab) == ["Empty", "Empty", "Empty", "Empty"]
+    tab.click("Take chair 1")
+    expect chairs_on(tab) == ["ann (you)", "Empty", "Empty", "Empty"]
+    expect tab.is_visible("You’re in chair 1") and tab.is_visible("Nobody is waiting for a chair.")
+    expect tab.is_visible("Chair 2 is empty. The first in line can take it now.")
+
+    wait(1s)
+    tab.click("Stand up")
+    tab.click("Give it up")
+    expect chairs_on(tab)[0] == "Empty"
+  })
+}
+
+test "everyone sees whose chair is next, and it's offered when the day is up" {
+  play(() => {
+    panel = full_panel()
+    ed = panel.lined_up("ed")
+    wait(24h - 1m)
+    [eds, anns, hanas] =
+      [ed, panel.ann, panel.hana].map(it => it.open_tab(panel.address())) else never
+    when = "write 2 more posts, or on Mar 2, 9:00 AM."
+    expect eds.is_visible("ann’s chair is next. You can take it after they {when}")
+    expect anns.is_visible("Your chair is next. ed can take it after you {when}")
+    expect flagged_on(hanas) == ["ann"] and not eds.is_visible("Take ann’s chair")
+
+    expect becomes_true(70s, () => eds.is_visible("It’s your turn"))
+    wait(1s)
+    eds.click("Take ann’s chair")
+    expect becomes_true(3s, () => chairs_on(hanas) == ["ed", "bo", "cy", "di"])
+    expect flagged_on(hanas) == ["bo"] and anns.is_visible("You’re in the audience")
+  })
+}
+
+test "the line shows first-timers first, and tells a newcomer where they'd stand" {
+  play(() => {
+    panel = full_panel()
+    panel.stand(panel.cy)
+    panel.stand(panel.di)
+    panel.join(panel.cy)
+    _ = panel.lined_up("ed")
+    expect panel.di.open_tab(panel.address()).has_text(css(".your-move"), "You’d be number 3")
+
+    tab = joined("flo").open_tab(panel.address())
+    expect tab.has_text(css(".your-move"), "You’d be number 2")
+    tab.click("Join the line")
+    expect tab.is_visible("You’re number 2 in line") and not tab.is_visible("Take chair 3")
+    expect line_on(tab) == ["ed", "flo (you)", "cy"] and tab.texts(css(".line .badge")) == ["3"]
+    expect tab.texts(css(".line li small")) == ["First time", "First time", "Has sat before"]
+    expect tab.is_visible("Chair 3 is empty. ed can take it now.") and not tab.is_visible("Skip ed")
+
+    wait(1s)
+    tab.click("Leave the line")
+    tab.click("Leave")
+    expect line_on(tab) == ["ed", "cy"]
+  })
+}
+
+test "the host's skip removes one person, even if its reply is lost" {
+  play(() => {
+    panel = full_panel()
+    for name in ["ed", "flo"] { _ = panel.lined_up(name) }
+    tab = panel.hana.open_tab(panel.address())
+    expect not tab.is_visible("Skip flo")
+    tab.click("Skip ed")
+    tab.set_network(:lost_reply(1), only: "/_calls/chairs/skip")
+    tab.click("Skip them")
+    wait(45s)
+    expect line_on(tab) == ["flo"] and not tab.screen().contains("nobody was skipped")
+  })
+}
