@@ -1,9 +1,14 @@
+import calls { Seen }
 import server/access_test { Customer }
-import server/scenarios { anonymous }
+import server/scenarios { TestClient, anonymous }
 import server/two_worlds
 import ./account { joined, signed_in }
+import ./discussions { opened }
 import ./main { play }
 import ./people { invited }
+import ./chairs
+import ./stage
+import ./posts
 
 // This fails if a user can see or change what's another's, or use what's only for staff. It finds
 // each export by itself. What the app is meant to share is listed here.
@@ -14,6 +19,7 @@ test "each route keeps users apart" with scenarios {
     :shared("/_calls/reset/*"),
     :shared("/_calls/discussions/heading"),
     :shared("/_calls/stage/current"),
+    :shared("/_calls/transcript/page"),
     :shared("/_calls/chairs/join_line"),
   ])
 }
@@ -31,6 +37,7 @@ test "only staff can tell what a member's email address is" with scenarios {
       () => admin.post_call(Server.people.invite("Ann", "ann@example.com", :member)),
       () => admin.post_call(Server.people.invite("Ann", "amy@example.com", :member)),
     )
+    take_part(bo)
   })
 }
 
@@ -45,6 +52,7 @@ const only_for_admins = """
 fn set_up_users(name: Str) -> Customer {
   (user, signed_out, admin) = (joined(name), joined("old-{name}"), signed_in("admin"))
   expect signed_out.post("/_calls/sign_out", "").status() == 204
+  take_part(user)
   ((clerk, _), (leaver, leaver_id)) =
     (invited("clerk-{name}", :staff), invited("left-{name}", :staff))
   Customer {
@@ -54,4 +62,12 @@ fn set_up_users(name: Str) -> Customer {
     refused: [(signed_out, "/_calls/account/my_name"), (clerk, only_for_admins)],
     leavers: [(leaver, admin.new_call(Server.people.set_disabled(leaver_id, true)))],
   }
+}
+
+// Makes the calls that only work in the right order, which the tests above couldn't guess.
+fn take_part(member: TestClient) {
+  id = opened(member)
+  member.send(Server.chairs.join_line(id))
+  member.send(Server.chairs.take_chair(id, Seen.of(member.send(Server.stage.current(id)).offer)))
+  member.send(Server.posts.add(id, none, "Yes"))
 }

@@ -4,6 +4,7 @@ import server/backend { Tx, User }
 import ./access
 import ./stage { Offer }
 import ./state { State }
+import ./transcript
 
 export mutation join_line(user: User, edit db: State, id: Text) {
   var discussion = access.discussion(db, user, id, :take_part)
@@ -23,22 +24,22 @@ export mutation take_chair(user: User, edit db: State, edit tx: Tx, id: Text, se
   offer = stage.offer(discussion.floor)
   discussion.floor.take_chair(user.id, tx.now)
   seen.check_unchanged(offer, "A different chair is next now. Look again before you take it.")
-  db.discussions.put(id, discussion)
+  transcript.record(edit db, tx, id, discussion, :sat(offer.chair, offer.sitter_id))
 }
 
-export mutation stand_up(user: User, edit db: State, id: Text) {
+export mutation stand_up(user: User, edit db: State, edit tx: Tx, id: Text) {
   var discussion = access.discussion(db, user, id, :take_part)
-  _ = discussion.floor.stand_up(user.id)
-  db.discussions.put(id, discussion)
+  chair = discussion.floor.stand_up(user.id)
+  transcript.record(edit db, tx, id, discussion, :stood(chair))
 }
 
 // The host names the person, so that an old screen can't skip whoever has moved up since.
-export mutation skip(user: User, edit db: State, id: Text, person_id: Text) {
+export mutation skip(user: User, edit db: State, edit tx: Tx, id: Text, person_id: Text) {
   var discussion = access.discussion(db, user, id, :skip)
   if discussion.floor.front() != person_id {
     fail calls.invalid("They're not at the front of the line now, so nobody was skipped.")
   }
 
   discussion.floor.leave_line(person_id)
-  db.discussions.put(id, discussion)
+  transcript.record(edit db, tx, id, discussion, :skipped(person_id))
 }

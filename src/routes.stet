@@ -6,9 +6,11 @@ import ./account_mail
 import ./chairs
 import ./discussions
 import ./people
+import ./posts
 import ./reset
 import ./stage
 import ./state { database }
+import ./transcript
 
 // To keep one user from filling the server, add `calls_per_tenant` (`stet doc OVERLOAD`).
 pub fn config() -> http.Config {
@@ -23,8 +25,10 @@ pub fn add(edit router: backend.Router) {
   chairs.add_routes(edit router)
   discussions.add_routes(edit router)
   people.add_routes(edit router)
+  posts.add_routes(edit router)
   reset.add_routes(edit router)
   stage.add_routes(edit router)
+  transcript.add_routes(edit router)
   backend.add_sign_out(edit router, database)
   router.background(() => account_mail.send_codes(database))
   router.background(() => account_mail.send_links(database))

@@ -3,6 +3,7 @@
 import server/members
 import server/saved_state
 import server/store
+import ../share/turns { Chair }
 import ./fair_play
 import ./floor { Floor }
 import ./roles { Role }
@@ -17,6 +18,9 @@ pub type Title = Text
 pub type Introduction = Text
   where it.char_count() <= 1_000, "Keep the introduction to 1,000 characters."
 
+pub type PostText = Text
+  where not it.is_blank() and it.char_count() <= 3_000, "Write a post of up to 3,000 characters."
+
 pub data Topic { title: Title, introduction: Introduction }
 
 // `active_at` is when it was opened, or when its transcript last grew.
@@ -26,6 +30,7 @@ pub data Discussion {
   opened_at: Moment,
   active_at: Moment,
   floor: Floor = Floor(),
+  post_count: Int = 0,
 }
 
 pub data DiscussionIndexes { activity: store.Index<Moment> }
@@ -34,10 +39,24 @@ pub DiscussionIndexes is store.Indexes<Text, Discussion> {
   fn add_keys(edit self, _id: Text, discussion: Discussion) { @activity.add(discussion.active_at) }
 }
 
+pub data Post { text: PostText, chair: Chair, reply_to: Int? }
+
+pub type Event =
+  | posted(Post)
+  | sat(chair: Chair, replaced_id: Text?)
+  | stood(chair: Chair)
+  | skipped(person_id: Text)
+
+// One item in a transcript. `person_id` is whoever did it.
+pub data Entry { person_id: Text, at: Moment, event: Event }
+
 pub type State {
   // By user id. Show these to others, and not email addresses.
   pub names: store.Table<Text, UserName> = store.Table(),
   pub discussions: store.Table<Text, Discussion, store.InMemory, DiscussionIndexes> = store.Table(),
+
+  // By discussion, and then by a number that counts from 1.
+  pub entries: store.Table<(Text, Int), Entry> = store.Table(),
 }
 
 pub State is store.Tables
@@ -63,7 +82,7 @@ pub State is saved_state.Stored {
   // This runs after every change, whichever mutation, job or sign-up made it. If a rule is broken,
   // nothing is saved.
   fn rules(before: State, after: State, edit tx: saved_state.Tx) {
-    State { names, discussions } = after
+    State { names, discussions, entries } = after
 
     only_own_name = names.all_changes(before.names, (member_id, _, _) => member_id == tx.user_id)
     tx.guard_rule(
@@ -93,6 +112,21 @@ pub State is saved_state.Stored {
     remembered = all_floors(before, after, tx, change => change.remembers_who_sat())
     kept_memory = tx.keeps_rule("only those who have never sat are first-timers", remembered)
     proved require kept_memory
+
+    from_chairs = entries.all_changes(before.entries, ((id, _), earlier, later) => {
+      is_new_post = earlier is none and later?.event is some(:posted(_))
+      not is_new_post or before.discussions.get(id)?.floor.is_seated(tx.user_id) == true
+    })
+
+    kept_posting = tx.keeps_rule("only someone who has a chair can post", from_chairs)
+    proved require kept_posting
+
+    is_faithful = entries.all_changes(before.entries, (_, earlier, later) => {
+      earlier is none and later?.person_id == tx.user_id
+    })
+
+    kept_words = tx.keeps_rule("nobody puts words in another's mouth", is_faithful)
+    proved require kept_words
   }
 }
 

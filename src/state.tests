@@ -3,7 +3,7 @@
 import ./floor { full_floor }
 
 // Returns whether the rules let `user_id` make this edit, starting from a State in which Hana hosts
-// one discussion. Ann, Bo, Cy and Di are seated, and Ed and Flo are in line.
+// one discussion. Ann, Bo, Cy and Di are seated, Ann has posted, and Ed and Flo are in line.
 fn is_allowed(
   user_id: Str,
   role: Int = 0,
@@ -14,6 +14,7 @@ fn is_allowed(
   var cars = Discussion { ..hosted_by("hana"), floor: full_floor() }
   for name in ["ed", "flo"] { cars.floor.join_line(name) }
   before.discussions.insert("cars", cars)
+  before.entries.insert(("cars", 1), post_by("ann", "Yes"))
   var after = copy before, tx = saved_state.fake_tx(user_id, now, role)
   make_edit(edit after)
   saved_state.run_rules(before, after, edit tx)
@@ -85,4 +86,22 @@ test "nobody counts as having sat unless they were seen in a chair" {
   fresh.floor.take_chair("ed", next_day)
   _ = fresh.floor.stand_up("ed")
   expect not is_allowed("ed", db => db.discussions.put("new", fresh))
+}
+
+fn post_by(person_id: Text, text: PostText) -> Entry {
+  Entry { person_id, at: Moment.epoch(), event: :posted(Post { text, chair: 1, reply_to: none }) }
+}
+
+test "only someone who has a chair can post" {
+  expect is_allowed("bo", db => db.entries.put(("cars", 2), post_by("bo", "No")))
+  expect not is_allowed("bo", db => db.entries.put(("trams", 1), post_by("bo", "No")))
+  name = each("ed", "hana")
+  expect not is_allowed(name, db => db.entries.put(("cars", 2), post_by(name, "No")))
+}
+
+test "nobody puts words in another's mouth" {
+  expect not is_allowed("bo", db => db.entries.put(("cars", 2), post_by("ann", "No")))
+  name = each("ann", "hana")
+  expect not is_allowed(name, db => db.entries.put(("cars", 1), post_by("ann", "No")))
+  expect not is_allowed(name, db => db.entries.remove(("cars", 1)))
 }

@@ -1,0 +1,67 @@
+// A discussion's transcript, which has its posts and the comings and goings between them.
+import server/backend { Tx, User }
+import ../share/excerpt { excerpt }
+import ../share/turns { Chair }
+import ./access
+import ./account { name_of }
+import ./state { Discussion, Entry, Event, Post, State }
+
+// Saves a discussion, along with the event that changed it.
+pub fn record(edit db: State, tx: Tx, id: Text, discussion: Discussion, event: Event) {
+  number = db.entries.count_under(id) + 1
+  db.entries.insert((id, number), Entry { person_id: tx.user_id, at: tx.now, event })
+  db.discussions.put(id, Discussion { ..discussion, active_at: tx.now })
+}
+
+// The start of the post that another replies to.
+pub data Quote { number: Int, author: Text, excerpt: Text }
+pub data ShownPost { text: Text, chair: Chair, quote: Quote? }
+
+// An Event, with names in place of ids.
+pub type ShownEvent =
+  | posted(ShownPost)
+  | sat(chair: Chair, replaced: Text?)
+  | stood(chair: Chair)
+  | skipped(name: Text)
+
+pub data ShownEntry { key number: Int, name: Text, at: Moment, event: ShownEvent }
+
+// `earlier` and `later` are what to pass as `from` for the pages on either side, if there are any.
+pub data TranscriptPage { entries: List<ShownEntry>, earlier: Int?, later: Int? }
+
+const page_size = 60
+
+// Gives the entries that start at number `from`, or else the latest ones.
+export query page(user: User, db: State, id: Text, from: Int?) -> TranscriptPage {
+  _ = access.discussion(db, user, id, :read)
+  latest_start = max(1, db.entries.count_under(id) - page_size + 1)
+  start = (from else latest_start).clamp(1, max(1, db.entries.count_under(id)))
+  rows = db.entries.all().under(id).from((id, start)).limit(page_size).to_list()
+  TranscriptPage {
+    entries: rows.map((((_, number), entry)) => shown(db, id, number, entry)),
+    earlier: if start > 1 { max(1, start - page_size) } else { none },
+    later: if start < latest_start { start + page_size } else { none },
+  }
+}
+
+fn shown(db: State, id: Text, number: Int, entry: Entry) -> ShownEntry {
+  event: ShownEvent = match entry.event {
+    :posted(post) => :posted(shown_post(db, id, post))
+    :sat(chair, replaced_id) => :sat(chair, replaced_id.map(it => name_of(db, it)))
+    :stood(chair) => :stood(chair)
+    :skipped(person_id) => :skipped(name_of(db, person_id))
+  }
+
+  ShownEntry { number, name: name_of(db, entry.person_id), at: entry.at, event }
+}
+
+fn shown_post(db: State, id: Text, post: Post) -> ShownPost {
+  ShownPost { text: post.text, chair: post.chair, quote: quote_in(db, id, post) }
+}
+
+fn quote_in(db: State, id: Text, reply: Post) -> Quote? {
+  number = try reply.reply_to
+  entry = try db.entries.get((id, number))
+  :posted(post) = entry.event else return none
+  Quote { number, author: name_of(db, entry.person_id), excerpt: excerpt(post.text) }
+}
