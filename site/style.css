@@ -25,3 +25,15 @@
 .sign-in-again > .row { order: -1 }
 .sign-in-again::backdrop { background: var(--background) }
 fieldset[name=code] { display: contents }
+
+time { white-space: nowrap }
+
+.quote {
+  padding-inline-start: 0.75rem;
+  border-inline-start: 3px solid var(--border);
+  font-size: 0.875rem;
+  color: var(--muted-foreground);
+  text-decoration: none;
+  overflow-wrap: anywhere;
+}
+a.quote:hover { color: var(--foreground) }

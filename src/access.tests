@@ -70,4 +70,5 @@ fn take_part(member: TestClient) {
   member.send(Server.chairs.join_line(id))
   member.send(Server.chairs.take_chair(id, Seen.of(member.send(Server.stage.current(id)).offer)))
   member.send(Server.posts.add(id, none, "Yes"))
+  member.send(Server.posts.add(id, 2, "Or maybe not"))
 }

@@ -1,11 +1,11 @@
-.discussion { --gap: 1.25rem; max-width: 70rem }
+header { margin-bottom: 0 }
 h1 { font-size: clamp(1.5rem, 4vw, 2.125rem); line-height: 1.2; overflow-wrap: anywhere }
 .introduction { max-width: 46rem; font-size: 1rem; white-space: pre-line; overflow-wrap: anywhere }
 
-.house { display: grid; gap: 1.5rem 2.5rem; grid-template-columns: minmax(0, 1fr); align-items: start }
+.house { display: grid; gap: 1.5rem 2.5rem; grid-template-columns: minmax(0, 1fr); align-items: start; margin-top: 0.5rem }
 aside { --gap: 1rem }
 
 @media (width >= 52rem) {
-  .house { grid-template-columns: minmax(0, 1fr) 19rem }
+  .house { grid-template-columns: minmax(0, 46rem) 20rem; justify-content: space-between }
   aside { position: sticky; top: 4.5rem; grid-area: 1 / 2 }
 }

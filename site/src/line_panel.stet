@@ -56,7 +56,10 @@ pub view YourMove(id: Text, stage: Stage) {
         </button>
       }
       :in_line(_) => <button on.click={await leave_line()}>"Leave the line"</button>
-      :seated(_) => <button on.click={await stand_up()}>"Stand up"</button>
+      :seated(_) => <div class="row">
+        <button on.click={Window.focus("composer")}>"Write a post"</button>
+        <button class="ghost" on.click={await stand_up()}>"Stand up"</button>
+      </div>
     }
   </div>
 }

@@ -1,0 +1,52 @@
+// Where the seated write, and where those in line can get their words ready.
+import icons { Icon }
+import ../../src/posts
+import ../../src/stage { Standing }
+import ../../src/transcript { Quote }
+
+pub view Composer(id: Text, standing: Standing, edit replying_to: Quote?, on.post) {
+  var draft = ""
+
+  fn post(text: posts.PostText) {
+    await Server.posts.add(id, @replying_to?.number, text)
+
+    // They may have begun their next post while this one was on its way.
+    @draft = Text(@draft.strip_prefix(text) else @draft)
+    @replying_to = none
+    await on.post()
+  }
+
+  // Someone who is replaced in the middle of a sentence keeps it.
+  if standing is :audience and @draft.is_empty() { return }
+
+  <form class="card composer" key={id} on.submit={await post(form)}>
+    if @replying_to is some(quote) {
+      <div class="row replying">
+        <p class="quote"><strong>"Replying to {quote.author}: "</strong>{quote.excerpt}</p>
+        <button
+          type="button"
+          class="ghost icon small"
+          aria-label="Don’t reply"
+          on.click={@replying_to = none}
+        >
+          <Icon name={icons.x}/>
+        </button>
+      </div>
+    }
+    <div>
+      <label>
+        "Your post" <textarea id="composer" name="text" rows="4" value={edit @draft}></textarea>
+      </label>
+    </div>
+    <div class="row">
+      <small class="muted">{advice(standing)}</small>
+      <button class="primary end" disabled={standing is not :seated(_)}>"Post"</button>
+    </div>
+  </form>
+}
+
+table advice(standing: Standing) -> Str {
+  :seated(_)  => "A post can’t be edited afterward."
+  :in_line(_) => "Draft it now, and post it once you have a chair."
+  :audience   => "You don’t have a chair now. Join the line to post this."
+}

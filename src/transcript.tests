@@ -1,0 +1,107 @@
+// Reading and writing, through the page.
+import test_tabs { BrowserTab, css }
+import server/scenarios { becomes_true, wait }
+import ./chairs { full_panel }
+import ./discussions { opened }
+import ./main { play }
+import ./posts { posted, say }
+
+with scenarios, test_tabs
+
+pub fn posts_on(tab: BrowserTab) -> List<Text> { tab.texts(css(".words")) }
+
+test "a sitter posts and replies, and the audience reads along" {
+  play(() => {
+    panel = full_panel()
+    say(panel, panel.bo, "Ban them.")
+    (ann, hana) = (panel.ann.open_tab(panel.address()), panel.hana.open_tab(panel.address()))
+    ann.click("Post")
+    expect ann.is_visible("Write a post of up to 3,000 characters.")
+    ann.click("Reply to bo")
+    ann.type("Your post", "Even vans?")
+    ann.click("Post")
+    expect ann.value("Your post") == "" and not ann.is_visible("Don’t reply")
+
+    expect becomes_true(3s, () => posts_on(hana) == ["Ban them.", "Even vans?"])
+    expect hana.texts(css(".speaker strong")) == ["bo", "ann"]
+    expect hana.texts(css(".speaker small")) == ["Chair 2 · now", "Chair 1 · now"]
+    expect hana.texts(css(".quote")) == ["bo: Ban them."]
+    expect hana.texts(css(".post-count")) == ["1 post", "1 post", "0 posts", "0 posts"]
+    expect hana.has_text(css(".whose-next"), "after they write 1 more post,")
+    expect not hana.is_visible("Your post") and not hana.is_visible("Reply to bo")
+  })
+}
+
+test "someone who was replaced can't post from their old screen, and keeps their words" {
+  play(() => {
+    panel = full_panel()
+    ed = panel.lined_up("ed")
+    for text in ["One", "Two"] { say(panel, panel.ann, text) }
+    tab = panel.ann.open_tab(panel.address())
+    tab.type("Your post", "Three")
+    tab.set_network(:late_request(2s))
+    tab.click("Post")
+    panel.sit(ed)
+    wait(10s)
+    expect tab.is_visible("That wasn't posted, because you don't have a chair now.")
+    expect tab.value("Your post") == "Three" and tab.is_disabled("Post")
+    expect posted(panel) == ["One", "Two"]
+  })
+}
+
+test "someone drafts a post in line, and it's posted once whatever the network does" {
+  play(() => {
+    panel = full_panel()
+    panel.stand(panel.cy)
+    tab = panel.lined_up("ed").open_tab(panel.address())
+    tab.type("Your post", "At last")
+    expect tab.is_disabled("Post")
+    tab.click("Take chair 3")
+    wait(1s)
+    tab.set_network(each(:lost_request(1), :lost_reply(1), :repeat(5s)), only: "/_calls/posts/add")
+    tab.click("Post")
+    wait(45s)
+    expect posts_on(tab) == ["At last"] and tab.value("Your post") == ""
+  })
+}
+
+test "the transcript says who sat, stood, was skipped and was replaced" {
+  play(() => {
+    panel = full_panel()
+    (_, flo) = (panel.lined_up("ed"), panel.lined_up("flo"))
+    panel.hana.send(Server.chairs.skip(panel.id, panel.stage().line[0].person_id))
+    wait(24h)
+    panel.sit(flo)
+    panel.stand(panel.cy)
+    tab = panel.hana.open_tab(panel.address())
+    expect tab.texts(css(".direction span"))[3..] == [
+      "di takes chair 4",
+      "hana skips ed in the line",
+      "flo takes chair 1 from ann",
+      "cy stands up from chair 3",
+    ]
+
+    tab.visit("/discussions/{opened(panel.hana)}")
+    expect tab.is_visible("Nothing has been said yet. Whoever takes a chair can begin.")
+  })
+}
+
+test "a long transcript opens at its end, and its pages leave nothing out" {
+  play(() => {
+    // Four entries for sitting down come before the posts.
+    panel = full_panel()
+    for number in 1..=57 { say(panel, panel.ann, "{number}") }
+    tab = panel.bo.open_tab(panel.address())
+    expect posts_on(tab).size == 57 and tab.count(css(".direction")) == 3
+    expect not tab.is_visible("Keep reading")
+    tab.click("Read from the start")
+    expect posts_on(tab) == List.filled_by(56, i => "{i + 1}") and not tab.is_visible("Earlier")
+    tab.click("Keep reading")
+    expect posts_on(tab) == ["57"]
+
+    tab.click("Earlier")
+    tab.type("Your post", "58")
+    tab.click("Post")
+    expect posts_on(tab).last() == "58"
+  })
+}
