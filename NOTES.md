@@ -27,6 +27,7 @@ The chairs and the line:
 - People who haven't sat in this discussion are always ahead of those who have. Otherwise the line keeps its order.
 - Nobody loses their place in line unless they leave, sit down or are skipped.
 - Nobody can change the words of a post.
+- Nobody posts, sits, stands or lines up in a closed discussion.
 
 ## Other rules
 
@@ -36,3 +37,6 @@ The chairs and the line:
 - Of two people who sat down at the same instant, the one who was seated first has sat longer.
 - A day is 24 hours from sitting down. The day and the two posts start afresh at each sitting.
 - Someone who sat and never posted has still sat. Someone who was skipped hasn't.
+- A post has up to 3,000 characters, and may reply to an earlier one. Someone in line can draft one, and someone who is replaced keeps their draft on the screen.
+- A topic has up to 120 characters, and its introduction 1,000. The host can edit them until the first post.
+- The host or staff can close a discussion, for good.

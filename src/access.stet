@@ -2,19 +2,41 @@
 // is sent their answers, so that it offers only what the server would allow.
 import calls
 import server/backend { User }
+import ./roles { Role }
 import ./state { Discussion, State }
 
 // To take part is to line up, sit, stand or post. The floor then says whose turn it is.
-pub type Action = read | take_part | skip
+pub type Action = read | take_part | skip | reword | close
+
+// What someone is to one discussion.
+type Part = host | staff | member
 
 // Gives the reason for refusing, if there is one. The first row that matches wins.
-table refusals(action: Action, is_host: Bool) -> Str? {
-  :skip | false => "Only the host can skip someone."
-  _     | _     => none
+table refusals(action: Action, part: Part, has_posts: Bool, is_closed: Bool) -> Str? {
+  :read      | _               | _     | _    => none
+  _          | _               | _     | true => "This discussion has closed."
+  :take_part | _               | _     | _    => none
+  :skip      | :host           | _     | _    => none
+  :skip      | _               | _     | _    => "Only the host can skip someone."
+  :reword    | :host           | false | _    => none
+  :reword    | :host           | true  | _    => "Someone has posted, so the topic has to stay as it is."
+  :reword    | _               | _     | _    => "Only the host can edit the topic."
+  :close     | :host or :staff | _     | _    => none
+  :close     | _               | _     | _    => "Only the host or staff can close a discussion."
+}
+
+fn part_of(user: User, saved: Discussion) -> Part {
+  if saved.host_id == user.id { return :host }
+  if user.role >= Role.staff.rank() { :staff } else { :member }
 }
 
 fn refusal(user: User, saved: Discussion, action: Action) -> Str? {
-  refusals(action, is_host: saved.host_id == user.id)
+  refusals(
+    action,
+    part_of(user, saved),
+    has_posts: saved.post_count > 0,
+    is_closed: saved.is_closed,
+  )
 }
 
 pub fn may(user: User, saved: Discussion, action: Action) -> Bool {

@@ -18,7 +18,7 @@ test "each route keeps users apart" with scenarios {
     :shared("/_calls/account/join"),
     :shared("/_calls/reset/*"),
     :shared("/_calls/discussions/heading"),
-    :shared("/_calls/stage/current"),
+    :shared("/_calls/stage/*"),
     :shared("/_calls/transcript/page"),
     :shared("/_calls/chairs/join_line"),
   ])
@@ -52,9 +52,9 @@ const only_for_admins = """
 fn set_up_users(name: Str) -> Customer {
   (user, signed_out, admin) = (joined(name), joined("old-{name}"), signed_in("admin"))
   expect signed_out.post("/_calls/sign_out", "").status() == 204
-  take_part(user)
   ((clerk, _), (leaver, leaver_id)) =
     (invited("clerk-{name}", :staff), invited("left-{name}", :staff))
+  take_part(user)
   Customer {
     people: [user],
     staff: [copy admin, copy clerk],  // They may see every user's data.

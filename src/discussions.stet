@@ -1,12 +1,14 @@
-// Opening a discussion, and what heads its screen.
+// Opening, rewording and closing a discussion, and what heads its screen.
+import calls { Edit }
 import server/backend { Tx, User }
 import ./access
 import ./account
 import ./state { Discussion, State }
+import ./transcript
 
 pub type Topic = state.Topic
 
-pub data Heading { topic: Topic, host: Text, opened_at: Moment }
+pub data Heading { topic: Topic, host: Text, opened_at: Moment, may_reword: Bool, may_close: Bool }
 
 export query heading(user: User, db: State, id: Text) -> Heading {
   discussion = access.discussion(db, user, id, :read)
@@ -14,6 +16,8 @@ export query heading(user: User, db: State, id: Text) -> Heading {
     topic: discussion.topic,
     host: account.name_of(db, discussion.host_id),
     opened_at: discussion.opened_at,
+    may_reword: access.may(user, discussion, :reword),
+    may_close: access.may(user, discussion, :close),
   }
 }
 
@@ -23,4 +27,21 @@ export mutation open(edit db: State, edit tx: Tx, topic: Topic) -> Text {
   discussion = Discussion { host_id: tx.user_id, topic, opened_at: tx.now, active_at: tx.now }
   db.discussions.insert(id, discussion)
   id
+}
+
+export query topic_to_reword(user: User, db: State, id: Text) -> Topic {
+  access.discussion(db, user, id, :reword).topic
+}
+
+export mutation reword(user: User, edit db: State, id: Text, topic: Edit<Topic>) -> Topic {
+  var discussion = access.discussion(db, user, id, :reword)
+  discussion.topic = topic.over(discussion.topic)
+  db.discussions.put(id, discussion)
+  discussion.topic
+}
+
+export mutation close(user: User, edit db: State, edit tx: Tx, id: Text) {
+  var discussion = access.discussion(db, user, id, :close)
+  discussion.is_closed = true
+  transcript.record(edit db, tx, id, discussion, :closed)
 }

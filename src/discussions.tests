@@ -1,7 +1,10 @@
+import calls { Seen }
 import test_tabs { css, open_tab }
 import server/scenarios { TestClient, anonymous }
-import ./account { join_by_form, joined }
+import ./account { join_by_form, joined, signed_in }
+import ./chairs { full_panel }
 import ./main { play }
+import ./posts { say }
 
 with scenarios
 
@@ -37,5 +40,58 @@ test "a visitor can't read a discussion or open one" {
 test "a wrong address is explained" with test_tabs {
   play(() => {
     expect joined("ann").open_tab("/discussions/nope").is_visible("There's no such discussion.")
+  })
+}
+
+test "only the host can edit the topic, and only until someone posts" with test_tabs {
+  play(() => {
+    panel = full_panel()
+    tab = panel.hana.open_tab(panel.address())
+    tab.click("Edit topic")
+    tab.type("Topic", "Ban vans?")
+    tab.click("Save")
+    expect tab.texts(css("h1")) == ["Ban vans?"]
+
+    shown = panel.ann.send(Server.discussions.heading(panel.id))
+    change = Edit.of(shown.topic, Topic { title: "Ban bikes?", introduction: "" })
+    rewording = Server.discussions.reword(panel.id, change)
+    expect not shown.may_reword and not shown.may_close
+    expect panel.ann.send(rewording) fails e and e.message == "Only the host can edit the topic."
+    say(panel, panel.ann, "Yes")
+    expect panel.hana.send(rewording) fails e and e.message.starts_with("Someone has posted")
+  })
+}
+
+test "staff can close a discussion, and then every move is refused" {
+  play(() => {
+    panel = full_panel()
+    panel.stand(panel.di)
+    (id, ed) = (copy panel.id, panel.lined_up("ed"))
+    expect ed.send(Server.discussions.close(id)) fails e and e.kind is :forbidden
+    signed_in("admin").send(Server.discussions.close(id))
+    moves = [
+      panel.ann.new_call(Server.posts.add(id, none, "Wait")),
+      panel.ann.new_call(Server.chairs.stand_up(id)),
+      panel.di.new_call(Server.chairs.join_line(id)),
+      ed.new_call(Server.chairs.take_chair(id, Seen.of(panel.stage().offer))),
+      ed.new_call(Server.chairs.leave_line(id)),
+      panel.hana.new_call(Server.chairs.skip(id, panel.stage().line[0].person_id)),
+      panel.hana.new_call(Server.discussions.close(id)),
+    ]
+    for move in moves { expect move.send().contains("This discussion has closed.") }
+  })
+}
+
+test "a closed discussion names everyone who sat, and offers no chair" with test_tabs {
+  play(() => {
+    panel = full_panel()
+    panel.stand(panel.bo)
+    tab = panel.hana.open_tab(panel.address())
+    tab.click("Close discussion")
+    tab.click("Close it")
+    expect tab.is_visible("hana closes the discussion") and not tab.is_visible("Take chair 2")
+    expect tab.texts(css(".cast li div")) == ["ann", "bo", "cy", "di"]
+    expect tab.is_visible("This discussion has closed.") and not tab.is_visible("Next")
+    expect not panel.ann.open_tab(panel.address()).is_visible("Your post")
   })
 }

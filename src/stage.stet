@@ -4,7 +4,7 @@ import ../share/turns { Chair, chair_count }
 import ./access
 import ./account { name_of }
 import ./floor { Floor }
-import ./state { State }
+import ./state { Discussion, State }
 
 pub data Occupant { name: Text, is_me: Bool, since: Moment, turn_ends: Moment, posts: Int }
 pub data Seat { key chair: Chair, occupant: Occupant? }
@@ -24,6 +24,7 @@ pub data Stage {
   standing: Standing,
   has_sat: Bool,
   may_skip: Bool,
+  is_closed: Bool,
 }
 
 export query current(user: User, now: Now, db: State, id: Text) -> Stage {
@@ -35,17 +36,25 @@ export query current(user: User, now: Now, db: State, id: Text) -> Stage {
       + floor.returners.map(it => waiting(db, user, it, has_sat: true)),
     offer: offer(floor),
     is_chair_ready: floor.is_chair_ready(now),
-    standing: standing(floor, user.id),
+    standing: standing(discussion, user.id),
     has_sat: floor.have_sat.has(user.id),
     may_skip: access.may(user, discussion, :skip),
+    is_closed: discussion.is_closed,
   }
+}
+
+// The names of everyone who has had a chair, in the order that they first sat down.
+export query cast(user: User, db: State, id: Text) -> List<Text> {
+  access.discussion(db, user, id, :read).floor.have_sat.map(it => name_of(db, it))
 }
 
 pub fn offer(floor: Floor) -> Offer {
   Offer { chair: floor.next_chair(), sitter_id: floor.next_to_go()?.person_id }
 }
 
-pub fn standing(floor: Floor, person_id: Text) -> Standing {
+pub fn standing(discussion: Discussion, person_id: Text) -> Standing {
+  if discussion.is_closed { return :audience }
+  floor = discussion.floor
   if floor.sitters.first_where(it => it.person_id == person_id) is some(sitter) {
     return :seated(sitter.chair)
   }

@@ -31,6 +31,7 @@ pub data Discussion {
   active_at: Moment,
   floor: Floor = Floor(),
   post_count: Int = 0,
+  is_closed: Bool = false,
 }
 
 pub data DiscussionIndexes { activity: store.Index<Moment> }
@@ -46,6 +47,7 @@ pub type Event =
   | sat(chair: Chair, replaced_id: Text?)
   | stood(chair: Chair)
   | skipped(person_id: Text)
+  | closed
 
 // One item in a transcript. `person_id` is whoever did it.
 pub data Entry { person_id: Text, at: Moment, event: Event }
@@ -96,6 +98,14 @@ pub State is saved_state.Stored {
 
     kept_hosts = tx.keeps_rule("whoever opens a discussion is its host for good", hosts_stay)
     proved require kept_hosts
+
+    stays_closed = discussions.all_old_rows(before.discussions, it => not it.is_closed)
+      and entries.all_changes(before.entries, ((id, _), earlier, _) => {
+        earlier is not none or before.discussions.get(id)?.is_closed == false
+      })
+
+    kept_closed = tx.keeps_rule("nobody posts or moves in a closed discussion", stays_closed)
+    proved require kept_closed
 
     in_turn = all_floors(before, after, tx, change => change.seats_only_the_front())
     kept_turns = tx.keeps_rule("only the person at the front can take a chair", in_turn)

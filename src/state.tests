@@ -3,7 +3,7 @@
 import ./floor { full_floor }
 
 // Returns whether the rules let `user_id` make this edit, starting from a State in which Hana hosts
-// one discussion. Ann, Bo, Cy and Di are seated, Ann has posted, and Ed and Flo are in line.
+// an open discussion and a closed one. Ann, Bo, Cy and Di are seated, and Ed and Flo are in line.
 fn is_allowed(
   user_id: Str,
   role: Int = 0,
@@ -14,6 +14,7 @@ fn is_allowed(
   var cars = Discussion { ..hosted_by("hana"), floor: full_floor() }
   for name in ["ed", "flo"] { cars.floor.join_line(name) }
   before.discussions.insert("cars", cars)
+  before.discussions.insert("closed", Discussion { ..cars, is_closed: true })
   before.entries.insert(("cars", 1), post_by("ann", "Yes"))
   var after = copy before, tx = saved_state.fake_tx(user_id, now, role)
   make_edit(edit after)
@@ -104,4 +105,12 @@ test "nobody puts words in another's mouth" {
   name = each("ann", "hana")
   expect not is_allowed(name, db => db.entries.put(("cars", 1), post_by("ann", "No")))
   expect not is_allowed(name, db => db.entries.remove(("cars", 1)))
+}
+
+test "nobody posts or moves in a closed discussion" {
+  expect not is_allowed("bo", db => db.entries.put(("closed", 1), post_by("bo", "No")))
+  expect not is_allowed(
+    "gus",
+    db => _ = db.discussions.update("closed", it => it.floor.join_line("gus")),
+  )
 }

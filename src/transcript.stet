@@ -23,6 +23,7 @@ pub type ShownEvent =
   | sat(chair: Chair, replaced: Text?)
   | stood(chair: Chair)
   | skipped(name: Text)
+  | closed
 
 pub data ShownEntry { key number: Int, name: Text, at: Moment, event: ShownEvent }
 
@@ -50,6 +51,7 @@ fn shown(db: State, id: Text, number: Int, entry: Entry) -> ShownEntry {
     :sat(chair, replaced_id) => :sat(chair, replaced_id.map(it => name_of(db, it)))
     :stood(chair) => :stood(chair)
     :skipped(person_id) => :skipped(name_of(db, person_id))
+    :closed => :closed
   }
 
   ShownEntry { number, name: name_of(db, entry.person_id), at: entry.at, event }

@@ -9,7 +9,7 @@ pub view ChairRow(stage: Stage) {
   <div class="stage dark" role="region" aria-label="The chairs">
     <ol>
       for seat in stage.seats {
-        <SeatItem seat={seat} is_next={seat.chair == stage.offer.chair}/>
+        <SeatItem seat={seat} is_next={seat.chair == stage.offer.chair and not stage.is_closed}/>
       }
     </ol>
     <p class="whose-next" role="status">{whose_chair_is_next(stage)}</p>
@@ -20,6 +20,7 @@ pub view ChairRow(stage: Stage) {
 pub fn next_to_go(stage: Stage) -> Occupant? { stage.seats[stage.offer.chair - 1].occupant }
 
 fn whose_chair_is_next(stage: Stage) -> Text {
+  if stage.is_closed { return "This discussion has closed." }
   front = stage.line.first().map(it => if it.is_me { "You" } else { it.name })
   sitter = next_to_go(stage)
     else return "Chair {stage.offer.chair} is empty. {front else "The first in line"} can take it now."

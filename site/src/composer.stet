@@ -4,7 +4,13 @@ import ../../src/posts
 import ../../src/stage { Standing }
 import ../../src/transcript { Quote }
 
-pub view Composer(id: Text, standing: Standing, edit replying_to: Quote?, on.post) {
+pub view Composer(
+  id: Text,
+  standing: Standing,
+  is_closed: Bool,
+  edit replying_to: Quote?,
+  on.post,
+) {
   var draft = ""
 
   fn post(text: posts.PostText) {
@@ -39,7 +45,13 @@ pub view Composer(id: Text, standing: Standing, edit replying_to: Quote?, on.pos
       </label>
     </div>
     <div class="row">
-      <small class="muted">{advice(standing)}</small>
+      <small class="muted">
+        if is_closed {
+          "This discussion has closed, so this can’t be posted."
+        } else {
+          {advice(standing)}
+        }
+      </small>
       <button class="primary end" disabled={standing is not :seated(_)}>"Post"</button>
     </div>
   </form>

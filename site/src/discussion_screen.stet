@@ -1,5 +1,6 @@
 // One discussion.
 import router
+import widgets/dialog
 import widgets/relative_time { RelativeTime }
 import ../../src/discussions { Heading }
 import ../../src/stage
@@ -7,7 +8,7 @@ import ../../src/transcript { Quote }
 import ./chair_row { ChairRow }
 import ./composer { Composer }
 import ./layout { Shell }
-import ./line_panel { Line, YourMove }
+import ./line_panel { Cast, Line, YourMove }
 import ./transcript_list { Transcript }
 
 view DiscussionScreen(id: Text, from: Int? = none) at "/discussions/{id}" in Shell {
@@ -18,12 +19,16 @@ view DiscussionScreen(id: Text, from: Int? = none) at "/discussions/{id}" in She
 
   <title>{@heading.topic.title}</title>
   <main class="flow">
-    <TopicHeader heading={@heading}/>
+    <TopicHeader id={id} heading={@heading}/>
     <ChairRow stage={@stage}/>
     <div class="house">
       <aside class="stack">
-        <YourMove id={id} stage={@stage}/>
-        <Line id={id} stage={@stage}/>
+        if @stage.is_closed {
+          <Cast id={id}/>
+        } else {
+          <YourMove id={id} stage={@stage}/>
+          <Line id={id} stage={@stage}/>
+        }
       </aside>
       <div class="stack">
         <Transcript
@@ -38,6 +43,7 @@ view DiscussionScreen(id: Text, from: Int? = none) at "/discussions/{id}" in She
         <Composer
           id={id}
           standing={@stage.standing}
+          is_closed={@stage.is_closed}
           replying_to={edit @replying_to}
           on.post={if @shown.later is not none { router.push("/discussions/{id}") }}
         />
@@ -46,7 +52,14 @@ view DiscussionScreen(id: Text, from: Int? = none) at "/discussions/{id}" in She
   </main>
 }
 
-view TopicHeader(heading: Heading) {
+view TopicHeader(id: Text, heading: Heading) {
+  fn close() {
+    detail = "Everyone can still read it, but nobody can post again. This can't be undone."
+    if await dialog.confirm("Close this discussion?", detail, "Close it", is_destructive: true) {
+      await Server.discussions.close(id)
+    }
+  }
+
   <header>
     <hgroup>
       <h1>{heading.topic.title}</h1>
@@ -55,6 +68,12 @@ view TopicHeader(heading: Heading) {
         <RelativeTime at={heading.opened_at} is_past={true}/>
       </p>
     </hgroup>
+    if heading.may_reword {
+      <a class="button" href="/discussions/{id}/edit">"Edit topic"</a>
+    }
+    if heading.may_close {
+      <button on.click={await close()}>"Close discussion"</button>
+    }
   </header>
   if not heading.topic.introduction.is_blank() {
     <p class="introduction">{heading.topic.introduction}</p>

@@ -134,3 +134,17 @@ view LineItem(id: Text, person: Waiting, place: Int, may_skip: Bool) {
     }
   </li>
 }
+
+// This takes the line's place once a discussion has closed.
+pub view Cast(id: Text) {
+  live cast = Server.stage.cast(id)
+
+  if @cast is some(names) and not names.is_empty() {
+    <div class="card stack cast">
+      <h2>"In order of appearance"</h2>
+      <ol>
+        for i, name in names key i { <li><Avatar name={name}/><div>{name}</div></li> }
+      </ol>
+    </div>
+  }
+}

@@ -1,4 +1,4 @@
-// The form in which a host words their topic.
+// The forms in which a host words their topic.
 import editing { Draft }
 import router
 import ../../src/discussions { Topic }
@@ -25,6 +25,32 @@ view NewTopic() at "/" in FormLayout {
     <footer>
       <button class="primary">"Set out the chairs"</button>
       <button type="button" on.click={router.push("/")}>"Cancel"</button>
+    </footer>
+  </form>
+}
+
+view EditTopic(id: Text) at "/discussions/{id}/edit" in FormLayout {
+  live topic = await Server.discussions.topic_to_reword(id)
+  var draft = Draft.of(@topic)
+
+  <title>"Edit your topic"</title>
+  <hgroup>
+    <h1>"Edit your topic"</h1>
+    <p>"You can change it until someone posts."</p>
+  </hgroup>
+  <form
+    class="card"
+    edits={edit @draft}
+    key={id}
+    on.submit={
+      await Server.discussions.reword(id, form)
+      router.push("/discussions/{id}")
+    }
+  >
+    <TopicFields topic={edit @draft}/>
+    <footer>
+      <button class="primary">"Save"</button>
+      <button type="button" on.click={router.push("/discussions/{id}")}>"Cancel"</button>
     </footer>
   </form>
 }

@@ -60,6 +60,7 @@ fn direction(entry: ShownEntry) -> Text {
     :sat(chair, some(replaced)) => "takes chair {chair} from {replaced}"
     :stood(chair) => "stands up from chair {chair}"
     :skipped(name) => "skips {name} in the line"
+    :closed => "closes the discussion"
   }
 
   "{entry.name} {action}"
