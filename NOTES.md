@@ -40,3 +40,4 @@ The chairs and the line:
 - A post has up to 3,000 characters, and may reply to an earlier one. Someone in line can draft one, and someone who is replaced keeps their draft on the screen.
 - A topic has up to 120 characters, and its introduction 1,000. The host can edit them until the first post.
 - The host or staff can close a discussion, for good.
+- The lobby lists discussions by their latest post or change of chair. "Yours" has those that you host, are in line for or have sat in.

@@ -6,6 +6,9 @@
 :root {
   --font-serif: "Iowan Old Style", Charter, "Bitstream Charter", Georgia, serif;
   --font-heading: var(--font-serif);
+  --curtain:
+    linear-gradient(#0000, #1d0c10 75%),
+    repeating-linear-gradient(90deg, #3d121b 0, #571a27 1.25rem, #3d121b 2.5rem);
   --spotlight: light-dark(#fff6e0, #33270f);
   --spotlight-edge: light-dark(#e2b24f, #8a6a24);
 }

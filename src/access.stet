@@ -2,6 +2,7 @@
 // is sent their answers, so that it offers only what the server would allow.
 import calls
 import server/backend { User }
+import server/store
 import ./roles { Role }
 import ./state { Discussion, State }
 
@@ -48,4 +49,15 @@ pub fn discussion(db: State, user: User, id: Str, action: Action) -> Discussion 
   saved = db.discussions.get(id) else fail calls.not_found("There's no such discussion.")
   if refusal(user, saved, action) is some(reason) { fail calls.forbidden(reason) }
   saved
+}
+
+// Every member may read every discussion.
+pub fn newest_discussions(
+  db: State,
+  _user: User,
+) -> store.Iter<Text, Discussion, store.InMemory, store.ByIndex<Moment>> {
+  from db
+  claim not result.has_started
+
+  db.discussions.all_by(it => it.activity).reversed()
 }

@@ -18,6 +18,7 @@ test "each route keeps users apart" with scenarios {
     :shared("/_calls/account/join"),
     :shared("/_calls/reset/*"),
     :shared("/_calls/discussions/heading"),
+    :shared("/_calls/lobby/page"),
     :shared("/_calls/stage/*"),
     :shared("/_calls/transcript/page"),
     :shared("/_calls/chairs/join_line"),

@@ -17,6 +17,8 @@ test "a member opens a topic, and is its host" with test_tabs {
   play(() => {
     tab = open_tab("/")
     join_by_form(tab, "hana")
+    expect tab.is_visible("Nothing is being discussed. Open a topic to set out four chairs.")
+    tab.click("Open a topic")
     tab.type("Topic", " ")
     tab.click("Set out the chairs")
     expect tab.is_visible("Enter a topic of up to 120 characters.")

@@ -5,6 +5,7 @@ import ./account
 import ./account_mail
 import ./chairs
 import ./discussions
+import ./lobby
 import ./people
 import ./posts
 import ./reset
@@ -24,6 +25,7 @@ pub fn add(edit router: backend.Router) {
   account.add_routes(edit router)
   chairs.add_routes(edit router)
   discussions.add_routes(edit router)
+  lobby.add_routes(edit router)
   people.add_routes(edit router)
   posts.add_routes(edit router)
   reset.add_routes(edit router)

@@ -31,7 +31,7 @@ export query current(user: User, now: Now, db: State, id: Text) -> Stage {
   discussion = access.discussion(db, user, id, :read)
   floor = discussion.floor
   Stage {
-    seats: List.filled_by(chair_count, i => seat(db, user, floor, i + 1)),
+    seats: seats(db, user, floor),
     line: floor.first_timers.map(it => waiting(db, user, it, has_sat: false))
       + floor.returners.map(it => waiting(db, user, it, has_sat: true)),
     offer: offer(floor),
@@ -60,6 +60,10 @@ pub fn standing(discussion: Discussion, person_id: Text) -> Standing {
   }
 
   if floor.line().find(person_id) is some(index) { :in_line(index + 1) } else { :audience }
+}
+
+pub fn seats(db: State, user: User, floor: Floor) -> List<Seat> {
+  List.filled_by(chair_count, i => seat(db, user, floor, i + 1))
 }
 
 fn seat(db: State, user: User, floor: Floor, chair: Chair) -> Seat {

@@ -5,10 +5,11 @@ import site
 import ./layout { Layout }
 import ./account_screen
 import ./discussion_screen
-import ./topic_screens
+import ./lobby_screen
 import ./people_screen
 import ./reset_screens
 import ./sign_in { SignInForm }
+import ./topic_screens
 
 // The page's settings, which an ordinary app leaves as they are.
 const config = site.Config {}

@@ -2,9 +2,7 @@
   overflow: hidden;
   border-radius: 1rem;
   color: #fbf1e6;
-  background:
-    linear-gradient(#0000, #1d0c10 75%),
-    repeating-linear-gradient(90deg, #3d121b 0, #571a27 1.25rem, #3d121b 2.5rem);
+  background: var(--curtain);
 }
 ol {
   display: grid;
@@ -25,7 +23,7 @@ ol {
   overflow-wrap: anywhere;
 }
 .seat.taken { background: radial-gradient(closest-side, #ffe2a833, #0000) }
-.seat:not(.taken) .figure { opacity: 0.35 }
+.figure:not(.taken) { opacity: 0.35 }
 .seat small, .seat:not(.taken) strong { color: #cdb9b0 }
 .seat strong { line-height: 1.3 }
 .figure { position: relative; width: min(6.5rem, 85%); margin-bottom: 0.5rem; container-type: inline-size }

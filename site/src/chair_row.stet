@@ -38,11 +38,8 @@ fn whose_chair_is_next(stage: Stage) -> Text {
 }
 
 view SeatItem(seat: Seat, is_next: Bool) {
-  <li class="seat chair-{seat.chair}" class.taken={seat.occupant is not none}>
-    <div class="figure" aria-hidden="true">
-      <Armchair number={seat.chair}/>
-      if seat.occupant is some(sitter) { <Avatar name={sitter.name} class="face"/> }
-    </div>
+  <li class="seat" class.taken={seat.occupant is not none}>
+    <SeatFigure seat={seat}/>
     if seat.occupant is some(sitter) {
       <strong>
         {sitter.name} if sitter.is_me { " (you)" }
@@ -56,9 +53,16 @@ view SeatItem(seat: Seat, is_next: Bool) {
   </li>
 }
 
-// It's drawn in `--chair`, the color that a class such as chair-1 sets.
+// A chair, with the initials of whoever is in it.
+pub view SeatFigure(seat: Seat) {
+  <div class="figure" class.taken={seat.occupant is not none} aria-hidden="true">
+    <Armchair number={seat.chair}/>
+    if seat.occupant is some(sitter) { <Avatar name={sitter.name} class="face"/> }
+  </div>
+}
+
 pub view Armchair(number: Int) {
-  <svg class="armchair" viewBox="0 0 100 100" aria-hidden="true">
+  <svg class="armchair chair-{number}" viewBox="0 0 100 100" aria-hidden="true">
     <path class="legs" d="M24 86l-4 12M76 86l4 12"/>
     <rect class="back" x="18" y="4" width="64" height="70" rx="24"/>
     <rect class="cushion" x="18" y="64" width="64" height="24" rx="6"/>

@@ -4,7 +4,7 @@ import router
 import ../../src/discussions { Topic }
 import ./layout { Field, FormLayout }
 
-view NewTopic() at "/" in FormLayout {
+view NewTopic() at "/new" in FormLayout {
   var draft = Draft<Topic>.blank()
 
   <title>"Open a topic"</title>

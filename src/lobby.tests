@@ -1,0 +1,70 @@
+import test_tabs { BrowserTab, css }
+import server/scenarios { wait }
+import ./account { joined }
+import ./chairs { full_panel }
+import ./discussions { opened }
+import ./main { play }
+import ./posts { say }
+
+with scenarios, test_tabs
+
+fn titles_on(tab: BrowserTab) -> List<Text> { tab.texts(css(".listing h2")) }
+
+test "the lobby lists the liveliest first, with its chairs, posts and line" {
+  play(() => {
+    panel = full_panel()
+    _ = opened(panel.bo, "More trams?")
+    wait(1m)
+    for text in ["One", "Two", "Three"] { say(panel, panel.cy, text) }
+    panel.stand(panel.bo)
+    (_, flo) = (panel.lined_up("ed"), panel.lined_up("flo"))
+
+    tab = flo.open_tab("/")
+    expect titles_on(tab) == ["Ban cars?", "More trams?"]
+    expect tab.texts(css(".badge"))
+      == ["You’re number 2", "3 posts", "2 in line", "0 posts", "4 empty chairs"]
+    expect tab.texts(css(".figure.taken text")) == ["1", "3", "4"]
+    expect panel.cy.open_tab("/").is_visible("You’re in chair 3")
+    tab.click("Ban cars?")
+    expect tab.address() == panel.address()
+  })
+}
+
+test "each tab has its own discussions, and a search narrows them" {
+  play(() => {
+    panel = full_panel()
+    _ = opened(panel.bo, "More trams?")
+    panel.ann.send(Server.discussions.close(opened(panel.ann, "Café hours")))
+    panel.ann.send(Server.chairs.join_line(opened(panel.bo, "Ban scooters?")))
+    tab = panel.ann.open_tab("/")
+    expect titles_on(tab) == ["Ban scooters?", "More trams?", "Ban cars?"]
+    tab.click("Closed")
+    wait(1s)
+    expect titles_on(tab) == ["Café hours"]
+    tab.click("Yours")
+    wait(1s)
+    expect titles_on(tab) == ["Ban scooters?", "Café hours", "Ban cars?"]
+
+    tab.type("Search topics", "HOURS cafe")
+    wait(1s)
+    expect titles_on(tab) == ["Café hours"]
+    tab.type("Search topics", "trams")
+    wait(1s)
+    expect tab.is_visible("No topic here has those words.")
+  })
+}
+
+test "the second page starts where the first one ends" {
+  play(() => {
+    hana = joined("hana")
+    for number in 1..=26 { _ = opened(hana, "Topic {number}") }
+    tab = hana.open_tab("/")
+    expect titles_on(tab) == List.filled_by(24, i => "Topic {26 - i}")
+    tab.click("Older")
+    wait(1s)
+    expect titles_on(tab) == ["Topic 2", "Topic 1"]
+    tab.type("Search topics", "26")
+    wait(1s)
+    expect titles_on(tab) == ["Topic 26"]
+  })
+}
