@@ -4,7 +4,7 @@ import calls
 import server/backend { User }
 import server/store
 import ./roles { Role }
-import ./state { Discussion, State }
+import ./state { Cue, Discussion, State }
 
 // To take part is to line up, sit, stand or post. The floor then says whose turn it is.
 pub type Action = read | take_part | skip | reword | close
@@ -60,4 +60,9 @@ pub fn newest_discussions(
   claim not result.has_started
 
   db.discussions.all_by(it => it.activity).reversed()
+}
+
+// The user's cues, each with its discussion's id.
+pub fn own_cues(db: State, user: User) -> List<(Text, Cue)> {
+  db.cues.all_with_key(it => it.person, user.id).to_list()
 }

@@ -4,6 +4,7 @@ import server/http
 import ./account
 import ./account_mail
 import ./chairs
+import ./cues
 import ./discussions
 import ./lobby
 import ./people
@@ -24,6 +25,7 @@ pub fn config() -> http.Config {
 pub fn add(edit router: backend.Router) {
   account.add_routes(edit router)
   chairs.add_routes(edit router)
+  cues.add_routes(edit router)
   discussions.add_routes(edit router)
   lobby.add_routes(edit router)
   people.add_routes(edit router)

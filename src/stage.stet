@@ -21,6 +21,7 @@ pub data Stage {
   line: List<Waiting>,
   offer: Offer,
   is_chair_ready: Bool,
+  ready_since: Moment?,  // for the person who is now at the front
   standing: Standing,
   has_sat: Bool,
   may_skip: Bool,
@@ -36,6 +37,11 @@ export query current(user: User, now: Now, db: State, id: Text) -> Stage {
       + floor.returners.map(it => waiting(db, user, it, has_sat: true)),
     offer: offer(floor),
     is_chair_ready: floor.is_chair_ready(now),
+    ready_since: if db.cues.get(id) is some(cue) and cue.ready_at <= now {
+      cue.ready_at
+    } else {
+      none
+    },
     standing: standing(discussion, user.id),
     has_sat: floor.have_sat.has(user.id),
     may_skip: access.may(user, discussion, :skip),

@@ -62,7 +62,8 @@ test "the line shows first-timers first, and tells a newcomer where they'd stand
     tab.click("Join the line")
     expect tab.is_visible("You’re number 2 in line") and not tab.is_visible("Take chair 3")
     expect line_on(tab) == ["ed", "flo (you)", "cy"] and tab.texts(css(".line .badge")) == ["3"]
-    expect tab.texts(css(".line li small")) == ["First time", "First time", "Has sat before"]
+    expect tab.texts(css(".line li small"))
+      == ["First time", "Called now", "First time", "Has sat before"]
     expect tab.is_visible("Chair 3 is empty. ed can take it now.") and not tab.is_visible("Skip ed")
 
     wait(1s)

@@ -4,6 +4,7 @@ import server/members
 import server/saved_state
 import server/store
 import ../share/turns { Chair }
+import ./cues
 import ./fair_play
 import ./floor { Floor }
 import ./roles { Role }
@@ -52,6 +53,15 @@ pub type Event =
 // One item in a transcript. `person_id` is whoever did it.
 pub data Entry { person_id: Text, at: Moment, event: Event }
 
+// Who is at the front of a line, and from when a chair is ready for them, which may be yet to come.
+pub data Cue { person_id: Text, ready_at: Moment }
+
+pub data CueIndexes { person: store.Index<Text> }
+
+pub CueIndexes is store.Indexes<Text, Cue> {
+  fn add_keys(edit self, _id: Text, cue: Cue) { @person.add(cue.person_id) }
+}
+
 pub type State {
   // By user id. Show these to others, and not email addresses.
   pub names: store.Table<Text, UserName> = store.Table(),
@@ -59,6 +69,7 @@ pub type State {
 
   // By discussion, and then by a number that counts from 1.
   pub entries: store.Table<(Text, Int), Entry> = store.Table(),
+  pub cues: store.Table<Text, Cue, store.InMemory, CueIndexes> = store.Table(),  // by discussion
 }
 
 pub State is store.Tables
@@ -81,10 +92,20 @@ pub State is saved_state.Stored {
   keeps_jobs = true
   staff_role = Role.staff.rank()  // The lowest rank for an export that takes `Staff`.
 
+  fn add_to_change(before: State, edit after: State, edit tx: saved_state.Tx) {
+    var changed = List<Text>()
+    _ = after.discussions.all_changes(before.discussions, (id, _, _) => {
+      changed.push(id)
+      true
+    })
+
+    for id in changed { cues.update(edit after, id, tx.now) }
+  }
+
   // This runs after every change, whichever mutation, job or sign-up made it. If a rule is broken,
   // nothing is saved.
   fn rules(before: State, after: State, edit tx: saved_state.Tx) {
-    State { names, discussions, entries } = after
+    State { names, discussions, entries, cues: _ } = after
 
     only_own_name = names.all_changes(before.names, (member_id, _, _) => member_id == tx.user_id)
     tx.guard_rule(

@@ -2,6 +2,7 @@
 import avatar { Avatar }
 import calls
 import widgets/dialog
+import widgets/relative_time { RelativeTime }
 import ../../src/chairs
 import ../../src/stage { Stage, Waiting }
 import ./chair_row { next_to_go }
@@ -95,7 +96,7 @@ pub view Line(id: Text, stage: Stage) {
     } else {
       <ol>
         for i, person in stage.line {
-          <LineItem id={id} person={person} place={i + 1} may_skip={stage.may_skip and i == 0}/>
+          <LineItem id={id} person={person} place={i + 1} stage={stage}/>
         }
       </ol>
       <small class="muted">"First-timers go ahead of those who have sat."</small>
@@ -103,9 +104,15 @@ pub view Line(id: Text, stage: Stage) {
   </div>
 }
 
-view LineItem(id: Text, person: Waiting, place: Int, may_skip: Bool) {
+view LineItem(id: Text, person: Waiting, place: Int, stage: Stage) {
   fn skip_them() {
-    detail = "Do this if they're absent. They'll lose their place, and everyone will see the skip."
+    caution = if stage.is_chair_ready {
+      "Do this if they're absent."
+    } else {
+      "No chair is ready for them yet."
+    }
+
+    detail = "{caution} They'll lose their place, and everyone will see the skip."
     if await dialog.confirm(
       "Skip {person.name}?",
       detail,
@@ -126,8 +133,13 @@ view LineItem(id: Text, person: Waiting, place: Int, may_skip: Bool) {
       <small class="muted">
         if person.has_sat { "Has sat before" } else { "First time" }
       </small>
+      if place == 1 and stage.ready_since is some(since) {
+        <small class="ready-since warning">
+          "Called " <RelativeTime at={since} is_past={true}/>
+        </small>
+      }
     </div>
-    if may_skip {
+    if place == 1 and stage.may_skip {
       <button class="small" aria-label="Skip {person.name}" on.click={await skip_them()}>
         "Skip"
       </button>

@@ -1,6 +1,21 @@
 h1 { font-size: clamp(1.5rem, 4vw, 2.125rem) }
 .search { width: 16rem }
 
+.cue {
+  display: flex;
+  align-items: center;
+  gap: 0.75rem;
+  padding: 0.875rem 1rem;
+  border: 1px solid var(--spotlight-edge);
+  border-radius: var(--radius);
+  font-size: 1rem;
+  font-weight: 600;
+  color: inherit;
+  text-decoration: none;
+  background: var(--spotlight);
+}
+.cue span { flex: 1; overflow-wrap: anywhere }
+
 .listings {
   display: grid;
   grid-template-columns: repeat(auto-fill, minmax(min(20rem, 100%), 1fr));

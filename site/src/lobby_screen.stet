@@ -2,6 +2,7 @@
 import icons { Icon }
 import widgets/relative_time { RelativeTime }
 import widgets/tabs
+import ../../src/cues
 import ../../src/lobby { Listing, Shelf }
 import ./chair_row { SeatFigure }
 import ./layout { Shell }
@@ -12,6 +13,7 @@ view LobbyScreen(
   edit before: Text? = none,
 ) at "/" in Shell {
   live found = await Server.lobby.page(@shelf, @search, @before)
+  live ready_chairs = await Server.cues.mine()
 
   <main class="flow">
     <header>
@@ -21,6 +23,13 @@ view LobbyScreen(
       </hgroup>
       <a class="button primary" href="/new"><Icon name={icons.plus}/>"Open a topic"</a>
     </header>
+    for ready in @ready_chairs {
+      <a class="cue" href="/discussions/{ready.discussion_id}">
+        <Icon name={icons.armchair}/>
+        <span>"It’s your turn in “{ready.title}”"</span>
+        <Icon name={icons.arrow_right}/>
+      </a>
+    }
     <div class="row">
       <tabs.Tabs
         id="shelves"

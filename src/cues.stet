@@ -1,0 +1,40 @@
+// A cue says who is at the front of a discussion's line, and from when a chair is ready for them.
+// Cues only tell people things. Whether someone may sit is always up to the floor.
+import server/backend { Now, User }
+import ./access
+import ./state { Cue, Discussion, State }
+
+// Brings a discussion's cue up to date. The store calls this whenever a discussion changes.
+pub fn update(edit db: State, id: Text, now: Moment) {
+  discussion = db.discussions.get(id) else return
+  if next_cue(discussion, db.cues.get(id), now) is some(cue) {
+    db.cues.put(id, cue)
+  } else {
+    db.cues.remove(id)
+  }
+}
+
+fn next_cue(discussion: Discussion, previous: Cue?, now: Moment) -> Cue? {
+  if discussion.is_closed { return none }
+  person_id = try discussion.floor.front()
+  if discussion.floor.next_to_go() is some(sitter) and not sitter.has_had_turn(now) {
+    return Cue { person_id, ready_at: sitter.turn_ends() }
+  }
+
+  if previous is some(cue) and cue.person_id == person_id and cue.ready_at <= now { return cue }
+  Cue { person_id, ready_at: now }
+}
+
+pub data ReadyChair { key discussion_id: Text, title: Text }
+
+// The discussions in which it's this member's turn.
+export query mine(user: User, now: Now, db: State) -> List<ReadyChair> {
+  var ready = List<ReadyChair>()
+  for (id, cue) in access.own_cues(db, user) {
+    if now < cue.ready_at { continue }
+    title = access.discussion(db, user, id, :read).topic.title
+    ready.push(ReadyChair { discussion_id: id, title })
+  }
+
+  ready
+}
