@@ -41,3 +41,4 @@ The chairs and the line:
 - A topic has up to 120 characters, and its introduction 1,000. The host can edit them until the first post.
 - The host or staff can close a discussion, for good.
 - The lobby lists discussions by their latest post or change of chair. "Yours" has those that you host, are in line for or have sat in.
+- Someone who leaves a ready chair untaken for ten minutes gets an email, unless they have turned that off on their account screen. They get another if the chair goes to a first-timer and their turn comes again.

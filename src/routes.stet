@@ -9,6 +9,7 @@ import ./discussions
 import ./lobby
 import ./people
 import ./posts
+import ./reminders
 import ./reset
 import ./stage
 import ./state { database }
@@ -30,10 +31,12 @@ pub fn add(edit router: backend.Router) {
   lobby.add_routes(edit router)
   people.add_routes(edit router)
   posts.add_routes(edit router)
+  reminders.add_routes(edit router)
   reset.add_routes(edit router)
   stage.add_routes(edit router)
   transcript.add_routes(edit router)
   backend.add_sign_out(edit router, database)
+  reminders.add_jobs(edit router)
   router.background(() => account_mail.send_codes(database))
   router.background(() => account_mail.send_links(database))
 }

@@ -7,6 +7,7 @@ import ../share/turns { Chair }
 import ./cues
 import ./fair_play
 import ./floor { Floor }
+import ./reminders
 import ./roles { Role }
 
 // A form shows the message that follows each `where`.
@@ -54,12 +55,15 @@ pub type Event =
 pub data Entry { person_id: Text, at: Moment, event: Event }
 
 // Who is at the front of a line, and from when a chair is ready for them, which may be yet to come.
-pub data Cue { person_id: Text, ready_at: Moment }
+pub data Cue { person_id: Text, ready_at: Moment, is_reminded: Bool = false }
 
-pub data CueIndexes { person: store.Index<Text> }
+pub data CueIndexes { person: store.Index<Text>, reminder: store.Due }
 
 pub CueIndexes is store.Indexes<Text, Cue> {
-  fn add_keys(edit self, _id: Text, cue: Cue) { @person.add(cue.person_id) }
+  fn add_keys(edit self, _id: Text, cue: Cue) {
+    @person.add(cue.person_id)
+    if not cue.is_reminded { @reminder.add(cue.ready_at + reminders.delay) }
+  }
 }
 
 pub type State {
@@ -70,6 +74,7 @@ pub type State {
   // By discussion, and then by a number that counts from 1.
   pub entries: store.Table<(Text, Int), Entry> = store.Table(),
   pub cues: store.Table<Text, Cue, store.InMemory, CueIndexes> = store.Table(),  // by discussion
+  pub wants_reminders: store.Table<Text, Bool> = store.Table(),                  // by user id
 }
 
 pub State is store.Tables
@@ -105,13 +110,18 @@ pub State is saved_state.Stored {
   // This runs after every change, whichever mutation, job or sign-up made it. If a rule is broken,
   // nothing is saved.
   fn rules(before: State, after: State, edit tx: saved_state.Tx) {
-    State { names, discussions, entries, cues: _ } = after
+    State { names, discussions, entries, cues: _, wants_reminders } = after
 
     only_own_name = names.all_changes(before.names, (member_id, _, _) => member_id == tx.user_id)
     tx.guard_rule(
       "only staff can set someone else's name",
       only_own_name or tx.role >= Role.staff.rank(),
     )
+
+    own_settings =
+      wants_reminders.all_changes(before.wants_reminders, (id, _, _) => id == tx.user_id)
+    kept_settings = tx.keeps_rule("a member's settings are their own", own_settings)
+    proved require kept_settings
 
     hosts_stay = discussions.all_changes(before.discussions, (_, earlier, later) => {
       later is some(discussion) and discussion.host_id == (earlier?.host_id else tx.user_id)

@@ -114,3 +114,8 @@ test "nobody posts or moves in a closed discussion" {
     db => _ = db.discussions.update("closed", it => it.floor.join_line("gus")),
   )
 }
+
+test "a member's settings are their own" {
+  expect is_allowed("ann", db => db.wants_reminders.put("ann", false))
+  expect not is_allowed("bo", db => db.wants_reminders.put("ann", false))
+}

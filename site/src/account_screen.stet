@@ -1,9 +1,11 @@
 // A user's own account.
 import ../../src/account
+import ../../src/reminders
 import ./layout { Field, FormLayout }
 
 view AccountScreen() at "/account" in FormLayout {
   live is_staff = await Server.account.is_staff()
+  live wants_reminders = await Server.reminders.are_wanted()
   var is_changed = false
 
   <title>"Your account"</title>
@@ -12,6 +14,17 @@ view AccountScreen() at "/account" in FormLayout {
     if @is_staff { <a href="/people">"People"</a> }
   </nav>
   <h1>"Your account"</h1>
+  <div class="card">
+    <label>
+      <input
+        type="checkbox"
+        role="switch"
+        checked={Server.reminders.set_wanted.pending.last()?.args.is_wanted else @wants_reminders}
+        on.change={Server.reminders.set_wanted(checked)}
+      />
+      "Email me when a chair is ready for me"
+    </label>
+  </div>
   <form
     class="card"
     on.submit={

@@ -1,0 +1,57 @@
+import test_tabs
+import server/scenarios { Checkpoint, checkpoint, kill, set_peer, start, wait }
+import ./chairs { full_panel }
+import ./main { play }
+import ./posts { say }
+
+with scenarios
+
+fn mail_to(name: Str, since: Checkpoint) -> List<Text> {
+  since.outgoing_calls("MAIL {name}@example.com").map(it => it.body)
+}
+
+test "the front gets one email, ten minutes after a chair is ready, even across a restart" {
+  play(() => {
+    panel = full_panel()
+    for name in ["ed", "flo"] { _ = panel.lined_up(name) }
+    since = checkpoint()
+    wait(24h + 9m)
+    expect mail_to("ed", since).is_empty()
+
+    kill()
+    start([])
+    wait(2m)
+    expect mail_to("ed", since) is [text] and text.contains("https://app.example{panel.address()}")
+    say(panel, panel.bo, "Where's Ed?")
+    wait(1h)
+    expect mail_to("ed", since).size == 1 and mail_to("flo", since).is_empty()
+  })
+}
+
+test "nobody is emailed once they've sat down, even if the mail was held up" {
+  play(() => {
+    panel = full_panel()
+    (ed, since) = (panel.lined_up("ed"), checkpoint())
+    set_peer("smtp", :down)
+    panel.stand(panel.ann)
+    wait(15m)
+    panel.sit(ed)
+    set_peer("smtp", :ok)
+    wait(1h)
+    expect mail_to("ed", since).is_empty()
+  })
+}
+
+test "a member can turn the emails off" with test_tabs {
+  play(() => {
+    panel = full_panel()
+    (tab, since) = (panel.lined_up("ed").open_tab("/account"), checkpoint())
+    tab.click("Email me when a chair is ready for me")
+    tab.reload()
+    expect not tab.is_checked("Email me when a chair is ready for me")
+    tab.close()
+    panel.stand(panel.ann)
+    wait(1h)
+    expect mail_to("ed", since).is_empty()
+  })
+}
