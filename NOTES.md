@@ -26,7 +26,7 @@ The chairs and the line:
 - Nobody loses their chair unless they stand up, or else all four chairs are taken, they have sat longest, and they have posted twice or sat for a day.
 - People who haven't sat in this discussion are always ahead of those who have. Otherwise the line keeps its order.
 - Nobody loses their place in line unless they leave, sit down or are skipped.
-- Nobody can change the words of a post.
+- Nobody can change the words of a post. Only its author, the host or staff can remove one, and the transcript says who did.
 - Nobody posts, sits, stands or lines up in a closed discussion.
 
 ## Other rules
@@ -42,3 +42,4 @@ The chairs and the line:
 - The host or staff can close a discussion, for good.
 - The lobby lists discussions by their latest post or change of chair. "Yours" has those that you host, are in line for or have sat in.
 - Someone who leaves a ready chair untaken for ten minutes gets an email, unless they have turned that off on their account screen. They get another if the chair goes to a first-timer and their turn comes again.
+- A post can be removed even after its discussion has closed. It still counts, toward its author's turn and in every total.

@@ -4,7 +4,7 @@ import calls
 import server/backend { User }
 import server/store
 import ./roles { Role }
-import ./state { Cue, Discussion, State }
+import ./state { Cue, Discussion, Entry, State }
 
 // To take part is to line up, sit, stand or post. The floor then says whose turn it is.
 pub type Action = read | take_part | skip | reword | close
@@ -60,6 +60,30 @@ pub fn newest_discussions(
   claim not result.has_started
 
   db.discussions.all_by(it => it.activity).reversed()
+}
+
+pub fn may_remove(user: User, saved: Discussion, post: Entry) -> Bool {
+  post.person_id == user.id or part_of(user, saved) is not :member
+}
+
+pub fn post_to_remove(db: State, user: User, id: Text, number: Int) -> Entry {
+  saved = discussion(db, user, id, :read)
+  entry = post(db, user, id, number)
+  if not may_remove(user, saved, entry) {
+    fail calls.forbidden("Only its author, the host or staff can remove a post.")
+  }
+
+  entry
+}
+
+// Every member may read every post.
+pub fn post(db: State, _user: User, id: Text, number: Int) -> Entry {
+  entry = db.entries.get((id, number)) else fail calls.invalid("There's no such post.")
+  match entry.event {
+    :posted(_) => entry
+    :removed(_) => fail calls.invalid("That post has been removed.")
+    else => fail calls.invalid("There's no such post.")
+  }
 }
 
 // The user's cues, each with its discussion's id.

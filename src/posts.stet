@@ -1,5 +1,4 @@
 // What the seated write.
-import calls
 import server/backend { Tx, User }
 import ./access
 import ./state { Post, State }
@@ -18,10 +17,14 @@ export mutation add(
 ) {
   var discussion = access.discussion(db, user, id, :take_part)
   chair = discussion.floor.count_post(user.id)
-  if reply_to is some(number) and db.entries.get((id, number))?.event is not some(:posted(_)) {
-    fail calls.invalid("The post that you're replying to isn't in this discussion.")
-  }
-
+  if reply_to is some(number) { _ = access.post(db, user, id, number) }
   discussion.post_count += 1
   transcript.record(edit db, tx, id, discussion, :posted(Post { text, chair, reply_to }))
+}
+
+// The post still counts toward its author's turn, or removing it would let them keep their chair.
+export mutation remove(user: User, edit db: State, id: Text, number: Int) {
+  var entry = access.post_to_remove(db, user, id, number)
+  entry.event = :removed(user.id)
+  db.entries.put((id, number), entry)
 }

@@ -76,3 +76,19 @@ test "a reply has to be to a post, and one that's refused doesn't count" {
     expect panel.stage().seats[0].occupant?.posts == 0
   })
 }
+
+test "its author, the host or staff can remove a post, which still counts toward the turn" {
+  play(() => {
+    panel = full_panel()
+    for text in ["One", "Two", "Three"] { say(panel, panel.ann, text) }
+    expect panel.bo.send(Server.posts.remove(panel.id, 5)) fails e and e.kind is :forbidden
+    expect panel.hana.send(Server.posts.remove(panel.id, 1)) fails e and e.kind is :invalid
+    for i, person in [panel.ann, panel.hana, signed_in("admin")] {
+      person.send(Server.posts.remove(panel.id, 5 + i))
+    }
+
+    expect posted(panel).is_empty() and panel.stage().is_chair_ready
+    expect say(panel, panel.bo, "No", reply_to: 5) fails e
+      and e.message == "That post has been removed."
+  })
+}

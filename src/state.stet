@@ -46,6 +46,7 @@ pub data Post { text: PostText, chair: Chair, reply_to: Int? }
 
 pub type Event =
   | posted(Post)
+  | removed(by_id: Text)  // This takes the place of a post.
   | sat(chair: Chair, replaced_id: Text?)
   | stood(chair: Chair)
   | skipped(person_id: Text)
@@ -162,8 +163,14 @@ pub State is saved_state.Stored {
     kept_posting = tx.keeps_rule("only someone who has a chair can post", from_chairs)
     proved require kept_posting
 
-    is_faithful = entries.all_changes(before.entries, (_, earlier, later) => {
-      earlier is none and later?.person_id == tx.user_id
+    is_faithful = entries.all_changes(before.entries, ((id, _), earlier, later) => {
+      entry = earlier else return later?.person_id == tx.user_id
+      may_remove = entry.person_id == tx.user_id
+        or before.discussions.get(id)?.host_id == tx.user_id
+        or tx.role >= Role.staff.rank()
+      is_removal = entry.event is :posted(_)
+        and later == Entry { ..entry, event: :removed(tx.user_id) }
+      may_remove and is_removal
     })
 
     kept_words = tx.keeps_rule("nobody puts words in another's mouth", is_faithful)

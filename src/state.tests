@@ -107,6 +107,14 @@ test "nobody puts words in another's mouth" {
   expect not is_allowed(name, db => db.entries.remove(("cars", 1)))
 }
 
+test "only its author, the host or staff can remove a post, and only in their own name" {
+  (name, role) = each(("ann", 0), ("hana", 0), ("sam", Role.staff.rank()), ("bo", 0))
+  by_id = each(name, "cy")
+  removed = Entry { ..post_by("ann", "Yes"), event: :removed(by_id) }
+  expect is_allowed(name, role, db => db.entries.put(("cars", 1), removed))
+    == (name != "bo" and by_id == name)
+}
+
 test "nobody posts or moves in a closed discussion" {
   expect not is_allowed("bo", db => db.entries.put(("closed", 1), post_by("bo", "No")))
   expect not is_allowed(

@@ -15,11 +15,13 @@ pub fn record(edit db: State, tx: Tx, id: Text, discussion: Discussion, event: E
 
 // The start of the post that another replies to.
 pub data Quote { number: Int, author: Text, excerpt: Text }
-pub data ShownPost { text: Text, chair: Chair, quote: Quote? }
+pub data ShownPost { text: Text, chair: Chair, quote: Quote?, may_remove: Bool }
 
 // An Event, with names in place of ids.
 pub type ShownEvent =
   | posted(ShownPost)
+  | withdrawn
+  | removed(remover: Text)
   | sat(chair: Chair, replaced: Text?)
   | stood(chair: Chair)
   | skipped(name: Text)
@@ -34,20 +36,29 @@ const page_size = 60
 
 // Gives the entries that start at number `from`, or else the latest ones.
 export query page(user: User, db: State, id: Text, from: Int?) -> TranscriptPage {
-  _ = access.discussion(db, user, id, :read)
+  discussion = access.discussion(db, user, id, :read)
   latest_start = max(1, db.entries.count_under(id) - page_size + 1)
   start = (from else latest_start).clamp(1, max(1, db.entries.count_under(id)))
   rows = db.entries.all().under(id).from((id, start)).limit(page_size).to_list()
+  reading = Reading { user, id, discussion }
   TranscriptPage {
-    entries: rows.map((((_, number), entry)) => shown(db, id, number, entry)),
+    entries: rows.map((((_, number), entry)) => reading.show(db, number, entry)),
     earlier: if start > 1 { max(1, start - page_size) } else { none },
     later: if start < latest_start { start + page_size } else { none },
   }
 }
 
-fn shown(db: State, id: Text, number: Int, entry: Entry) -> ShownEntry {
+// Who is reading which discussion.
+type Reading { user: read User, id: Text, discussion: Discussion }
+
+fn Reading.show(self, db: State, number: Int, entry: Entry) -> ShownEntry {
   event: ShownEvent = match entry.event {
-    :posted(post) => :posted(shown_post(db, id, post))
+    :posted(post) => :posted(@show_post(db, entry, post))
+    :removed(by_id) => if by_id == entry.person_id {
+      :withdrawn
+    } else {
+      :removed(name_of(db, by_id))
+    }
     :sat(chair, replaced_id) => :sat(chair, replaced_id.map(it => name_of(db, it)))
     :stood(chair) => :stood(chair)
     :skipped(person_id) => :skipped(name_of(db, person_id))
@@ -57,8 +68,13 @@ fn shown(db: State, id: Text, number: Int, entry: Entry) -> ShownEntry {
   ShownEntry { number, name: name_of(db, entry.person_id), at: entry.at, event }
 }
 
-fn shown_post(db: State, id: Text, post: Post) -> ShownPost {
-  ShownPost { text: post.text, chair: post.chair, quote: quote_in(db, id, post) }
+fn Reading.show_post(self, db: State, entry: Entry, post: Post) -> ShownPost {
+  ShownPost {
+    text: post.text,
+    chair: post.chair,
+    quote: quote_in(db, @id, post),
+    may_remove: access.may_remove(@user, @discussion, entry),
+  }
 }
 
 fn quote_in(db: State, id: Text, reply: Post) -> Quote? {

@@ -105,3 +105,20 @@ test "a long transcript opens at its end, and its pages leave nothing out" {
     expect posts_on(tab).last() == "58"
   })
 }
+
+test "a removed post leaves a mark, and goes from the replies that quoted it" {
+  play(() => {
+    panel = full_panel()
+    say(panel, panel.ann, "Something rude")
+    say(panel, panel.bo, "Steady on", reply_to: 5)
+    (hana, bo) = (panel.hana.open_tab(panel.address()), panel.bo.open_tab(panel.address()))
+    expect not bo.is_visible("Remove ann’s post")
+    hana.click("Remove ann’s post")
+    hana.click("Remove it")
+    wait(2s)
+    expect bo.is_visible("ann had a post removed by hana") and not bo.screen().contains("rude")
+    bo.click("Remove bo’s post")
+    bo.click("Remove it")
+    expect bo.is_visible("bo withdrew a post")
+  })
+}

@@ -4,6 +4,7 @@ import icons { Icon }
 import widgets/relative_time { RelativeTime }
 import ../../share/excerpt { excerpt }
 import ../../src/transcript { Quote, ShownEntry, ShownPost, TranscriptPage }
+import ./post_buttons { RemoveButton }
 
 pub view Transcript(id: Text, page: TranscriptPage, may_reply: Bool, on.reply: Quote) {
   if page.earlier is some(from) {
@@ -33,6 +34,7 @@ pub view Transcript(id: Text, page: TranscriptPage, may_reply: Bool, on.reply: Q
                 <Icon name={icons.reply}/>"Reply"
               </button>
             }
+            if post.may_remove { <RemoveButton id={id} entry={entry}/> }
           </Post>
         } else {
           <p class="direction">
@@ -56,6 +58,8 @@ pub view Transcript(id: Text, page: TranscriptPage, may_reply: Bool, on.reply: Q
 fn direction(entry: ShownEntry) -> Text {
   action = match entry.event {
     :posted(_) => "posts"
+    :withdrawn => "withdrew a post"
+    :removed(remover) => "had a post removed by {remover}"
     :sat(chair, none) => "takes chair {chair}"
     :sat(chair, some(replaced)) => "takes chair {chair} from {replaced}"
     :stood(chair) => "stands up from chair {chair}"
