@@ -43,3 +43,4 @@ The chairs and the line:
 - The lobby lists discussions by their latest post or change of chair. "Yours" has those that you host, are in line for or have sat in.
 - Someone who leaves a ready chair untaken for ten minutes gets an email, unless they have turned that off on their account screen. They get another if the chair goes to a first-timer and their turn comes again.
 - A post can be removed even after its discussion has closed. It still counts, toward its author's turn and in every total.
+- Any member can applaud someone else's post in an open discussion, once, and take that back. Only the count is shown.

@@ -6,7 +6,7 @@ import server/store
 import ./roles { Role }
 import ./state { Cue, Discussion, Entry, State }
 
-// To take part is to line up, sit, stand or post. The floor then says whose turn it is.
+// To take part is to line up, sit, stand, post or applaud. The floor then says whose turn it is.
 pub type Action = read | take_part | skip | reword | close
 
 // What someone is to one discussion.
@@ -60,6 +60,10 @@ pub fn newest_discussions(
   claim not result.has_started
 
   db.discussions.all_by(it => it.activity).reversed()
+}
+
+pub fn may_applaud(user: User, saved: Discussion, post: Entry) -> Bool {
+  post.person_id != user.id and may(user, saved, :take_part)
 }
 
 pub fn may_remove(user: User, saved: Discussion, post: Entry) -> Bool {

@@ -9,6 +9,7 @@ import ./people { invited }
 import ./chairs
 import ./stage
 import ./posts
+import ./applause
 
 // This fails if a user can see or change what's another's, or use what's only for staff. It finds
 // each export by itself. What the app is meant to share is listed here.
@@ -21,6 +22,7 @@ test "each route keeps users apart" with scenarios {
     :shared("/_calls/lobby/page"),
     :shared("/_calls/stage/*"),
     :shared("/_calls/transcript/page"),
+    :shared("/_calls/applause/set"),
     :shared("/_calls/chairs/join_line"),
   ])
 }
@@ -38,7 +40,7 @@ test "only staff can tell what a member's email address is" with scenarios {
       () => admin.post_call(Server.people.invite("Ann", "ann@example.com", :member)),
       () => admin.post_call(Server.people.invite("Ann", "amy@example.com", :member)),
     )
-    take_part(bo)
+    take_part(bo, admin)
   })
 }
 
@@ -55,7 +57,7 @@ fn set_up_users(name: Str) -> Customer {
   expect signed_out.post("/_calls/sign_out", "").status() == 204
   ((clerk, _), (leaver, leaver_id)) =
     (invited("clerk-{name}", :staff), invited("left-{name}", :staff))
-  take_part(user)
+  take_part(user, clerk)
   Customer {
     people: [user],
     staff: [copy admin, copy clerk],  // They may see every user's data.
@@ -66,10 +68,17 @@ fn set_up_users(name: Str) -> Customer {
 }
 
 // Makes the calls that only work in the right order, which the tests above couldn't guess.
-fn take_part(member: TestClient) {
+fn take_part(member: TestClient, other: TestClient) {
+  member.send(Server.posts.remove(with_two_posts(member), 3))
+  member.send(Server.applause.set(with_two_posts(other), 2, true))
+}
+
+// Opens a discussion in which entries 2 and 3 are this member's posts, and returns its id.
+fn with_two_posts(member: TestClient) -> Text {
   id = opened(member)
   member.send(Server.chairs.join_line(id))
   member.send(Server.chairs.take_chair(id, Seen.of(member.send(Server.stage.current(id)).offer)))
   member.send(Server.posts.add(id, none, "Yes"))
   member.send(Server.posts.add(id, 2, "Or maybe not"))
+  id
 }

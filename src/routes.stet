@@ -3,6 +3,7 @@ import server/backend
 import server/http
 import ./account
 import ./account_mail
+import ./applause
 import ./chairs
 import ./cues
 import ./discussions
@@ -25,6 +26,7 @@ pub fn config() -> http.Config {
 // A file's add_routes serves its queries and mutations.
 pub fn add(edit router: backend.Router) {
   account.add_routes(edit router)
+  applause.add_routes(edit router)
   chairs.add_routes(edit router)
   cues.add_routes(edit router)
   discussions.add_routes(edit router)

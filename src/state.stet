@@ -74,6 +74,9 @@ pub type State {
 
   // By discussion, and then by a number that counts from 1.
   pub entries: store.Table<(Text, Int), Entry> = store.Table(),
+
+  // When someone applauded, by discussion, post number and user id.
+  pub applause: store.Table<(Text, Int, Text), Moment> = store.Table(),
   pub cues: store.Table<Text, Cue, store.InMemory, CueIndexes> = store.Table(),  // by discussion
   pub wants_reminders: store.Table<Text, Bool> = store.Table(),                  // by user id
 }
@@ -111,7 +114,7 @@ pub State is saved_state.Stored {
   // This runs after every change, whichever mutation, job or sign-up made it. If a rule is broken,
   // nothing is saved.
   fn rules(before: State, after: State, edit tx: saved_state.Tx) {
-    State { names, discussions, entries, cues: _, wants_reminders } = after
+    State { names, discussions, entries, applause, cues: _, wants_reminders } = after
 
     only_own_name = names.all_changes(before.names, (member_id, _, _) => member_id == tx.user_id)
     tx.guard_rule(
@@ -175,6 +178,10 @@ pub State is saved_state.Stored {
 
     kept_words = tx.keeps_rule("nobody puts words in another's mouth", is_faithful)
     proved require kept_words
+
+    own_applause = applause.all_changes(before.applause, ((_, _, id), _, _) => id == tx.user_id)
+    kept_applause = tx.keeps_rule("nobody applauds for someone else", own_applause)
+    proved require kept_applause
   }
 }
 

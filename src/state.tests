@@ -127,3 +127,8 @@ test "a member's settings are their own" {
   expect is_allowed("ann", db => db.wants_reminders.put("ann", false))
   expect not is_allowed("bo", db => db.wants_reminders.put("ann", false))
 }
+
+test "nobody applauds for someone else" {
+  expect is_allowed("bo", db => db.applause.put(("cars", 1, "bo"), next_day))
+  expect not is_allowed("ann", db => db.applause.put(("cars", 1, "bo"), next_day))
+}

@@ -15,7 +15,8 @@ pub fn record(edit db: State, tx: Tx, id: Text, discussion: Discussion, event: E
 
 // The start of the post that another replies to.
 pub data Quote { number: Int, author: Text, excerpt: Text }
-pub data ShownPost { text: Text, chair: Chair, quote: Quote?, may_remove: Bool }
+pub data Applause { count: Int, has_mine: Bool, may_applaud: Bool }
+pub data ShownPost { text: Text, chair: Chair, quote: Quote?, applause: Applause, may_remove: Bool }
 
 // An Event, with names in place of ids.
 pub type ShownEvent =
@@ -53,7 +54,7 @@ type Reading { user: read User, id: Text, discussion: Discussion }
 
 fn Reading.show(self, db: State, number: Int, entry: Entry) -> ShownEntry {
   event: ShownEvent = match entry.event {
-    :posted(post) => :posted(@show_post(db, entry, post))
+    :posted(post) => :posted(@show_post(db, number, entry, post))
     :removed(by_id) => if by_id == entry.person_id {
       :withdrawn
     } else {
@@ -68,11 +69,16 @@ fn Reading.show(self, db: State, number: Int, entry: Entry) -> ShownEntry {
   ShownEntry { number, name: name_of(db, entry.person_id), at: entry.at, event }
 }
 
-fn Reading.show_post(self, db: State, entry: Entry, post: Post) -> ShownPost {
+fn Reading.show_post(self, db: State, number: Int, entry: Entry, post: Post) -> ShownPost {
   ShownPost {
     text: post.text,
     chair: post.chair,
     quote: quote_in(db, @id, post),
+    applause: Applause {
+      count: db.applause.count_under((@id, number)),
+      has_mine: db.applause.has((@id, number, @user.id)),
+      may_applaud: access.may_applaud(@user, @discussion, entry),
+    },
     may_remove: access.may_remove(@user, @discussion, entry),
   }
 }

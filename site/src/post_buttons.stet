@@ -1,8 +1,23 @@
 // What a reader can do to a post.
 import icons { Icon }
 import widgets/dialog
+import ../../src/applause
 import ../../src/posts
-import ../../src/transcript { ShownEntry }
+import ../../src/transcript { Applause, ShownEntry }
+
+pub view ApplauseButton(id: Text, number: Int, applause: Applause) {
+  if applause.count == 0 and not applause.may_applaud { return }
+
+  <button
+    class="ghost small muted applause"
+    aria-pressed={applause.has_mine}
+    disabled={not applause.may_applaud}
+    on.click={await Server.applause.set(id, number, not applause.has_mine)}
+  >
+    <Icon name={icons.sparkles}/>
+    if applause.count == 0 { "Applaud" } else { "Applause · {applause.count}" }
+  </button>
+}
 
 pub view RemoveButton(id: Text, entry: ShownEntry) {
   fn remove() {

@@ -11,4 +11,5 @@ li:target { border-radius: var(--radius); background: var(--spotlight) }
 .speaker { display: flex; flex-wrap: wrap; align-items: baseline; gap: 0 0.5rem }
 .words { margin: 0; font-family: var(--font-serif); font-size: 1.125rem; line-height: 1.55; white-space: pre-line }
 .actions { --gap: 0.25rem; margin-inline-start: -0.5rem }
-.actions button { color: var(--muted-foreground) }
+.actions :global(button:disabled) { opacity: 1 }
+.actions :global([aria-pressed=true]) { color: var(--primary-text) }

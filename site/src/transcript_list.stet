@@ -4,7 +4,7 @@ import icons { Icon }
 import widgets/relative_time { RelativeTime }
 import ../../share/excerpt { excerpt }
 import ../../src/transcript { Quote, ShownEntry, ShownPost, TranscriptPage }
-import ./post_buttons { RemoveButton }
+import ./post_buttons { ApplauseButton, RemoveButton }
 
 pub view Transcript(id: Text, page: TranscriptPage, may_reply: Bool, on.reply: Quote) {
   if page.earlier is some(from) {
@@ -21,9 +21,10 @@ pub view Transcript(id: Text, page: TranscriptPage, may_reply: Bool, on.reply: Q
       <li id="entry-{entry.number}">
         if entry.event is :posted(post) {
           <Post id={id} entry={entry} post={post} first_shown={page.entries[0].number}>
+            <ApplauseButton id={id} number={entry.number} applause={post.applause}/>
             if may_reply {
               <button
-                class="ghost small"
+                class="ghost small muted"
                 aria-label="Reply to {entry.name}"
                 on.click={on.reply(Quote {
                   number: entry.number,
