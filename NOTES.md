@@ -14,7 +14,7 @@ Who may see and do what:
 - A visitor sees only the screens for signing in.
 - A member can read every discussion, join and leave its line, and open a topic, of which they're the host.
 - Only a discussion's host can skip someone. The host has to line up for a chair like anyone else.
-- Only staff see email addresses.
+- Only staff see email addresses. Nobody sees how far someone else has read.
 - Nobody acts in another person's name.
 
 The chairs and the line:
@@ -44,3 +44,4 @@ The chairs and the line:
 - Someone who leaves a ready chair untaken for ten minutes gets an email, unless they have turned that off on their account screen. They get another if the chair goes to a first-timer and their turn comes again.
 - A post can be removed even after its discussion has closed. It still counts, toward its author's turn and in every total.
 - Any member can applaud someone else's post in an open discussion, once, and take that back. Only the count is shown.
+- A post is new if it comes after the last one that you were shown. Nothing is new in a discussion that you've never opened.

@@ -2,9 +2,10 @@
 // is sent their answers, so that it offers only what the server would allow.
 import calls
 import server/backend { User }
+import server/private_rows
 import server/store
 import ./roles { Role }
-import ./state { Cue, Discussion, Entry, State }
+import ./state { Bookmark, Cue, Discussion, Entry, State }
 
 // To take part is to line up, sit, stand, post or applaud. The floor then says whose turn it is.
 pub type Action = read | take_part | skip | reword | close
@@ -93,4 +94,11 @@ pub fn post(db: State, _user: User, id: Text, number: Int) -> Entry {
 // The user's cues, each with its discussion's id.
 pub fn own_cues(db: State, user: User) -> List<(Text, Cue)> {
   db.cues.all_with_key(it => it.person, user.id).to_list()
+}
+
+pub fn own_bookmark(db: State, user: User, id: Text) -> Bookmark? {
+  claim if result is not none { db.bookmarks.row((user.id, id))?.owner == user.id }
+
+  stored = try db.bookmarks.get((user.id, id))
+  stored.read(private_rows.read_as(user.id))
 }

@@ -10,6 +10,7 @@ import ./chairs
 import ./stage
 import ./posts
 import ./applause
+import ./bookmarks
 
 // This fails if a user can see or change what's another's, or use what's only for staff. It finds
 // each export by itself. What the app is meant to share is listed here.
@@ -24,12 +25,12 @@ test "each route keeps users apart" with scenarios {
     :shared("/_calls/transcript/page"),
     :shared("/_calls/applause/set"),
     :shared("/_calls/chairs/join_line"),
+    :shared_input("POST /_calls/bookmarks/move_to", "id"),
   ])
 }
 
 // The test above lets a `:shared` route send anything. This one plays a scene twice, changing only
-// a secret, and fails if any route then sends an outsider something different. Copy it for each
-// thing that your app hides, such as a private title or a bid.
+// a secret, and fails if any route then sends an outsider something different.
 test "only staff can tell what a member's email address is" with scenarios {
   set_time_limit(5m)
   two_worlds.run(play, worlds => {
@@ -41,6 +42,20 @@ test "only staff can tell what a member's email address is" with scenarios {
       () => admin.post_call(Server.people.invite("Ann", "amy@example.com", :member)),
     )
     take_part(bo, admin)
+  })
+}
+
+test "nobody can tell how far someone else has read" with scenarios {
+  set_time_limit(5m)
+  two_worlds.run(play, worlds => {
+    (ann, (bo, _)) = (joined("ann"), invited("bo"))
+    id = with_two_posts(bo)
+    _ = worlds.secretly(
+      owner: ann,
+      outsiders: [bo],
+      () => ann.post_call(Server.bookmarks.move_to(id, 2)),
+    )
+    take_part(bo, ann)
   })
 }
 

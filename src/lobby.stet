@@ -4,6 +4,7 @@ import server/backend { User }
 import ../share/excerpt { excerpt }
 import ./access
 import ./account { name_of }
+import ./bookmarks
 import ./stage { Seat, Standing }
 import ./state { Discussion, State }
 
@@ -17,6 +18,7 @@ pub data Listing {
   active_at: Moment,
   seats: List<Seat>,
   post_count: Int,
+  new_post_count: Int,
   line_size: Int,
   standing: Standing,
   is_closed: Bool,
@@ -63,6 +65,7 @@ fn listing(db: State, user: User, id: Text, discussion: Discussion) -> Listing {
     active_at: discussion.active_at,
     seats: stage.seats(db, user, discussion.floor),
     post_count: discussion.post_count,
+    new_post_count: bookmarks.new_post_count(db, user, id, discussion),
     line_size: discussion.floor.line().size,
     standing: stage.standing(discussion, user.id),
     is_closed: discussion.is_closed,

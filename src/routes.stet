@@ -4,6 +4,7 @@ import server/http
 import ./account
 import ./account_mail
 import ./applause
+import ./bookmarks
 import ./chairs
 import ./cues
 import ./discussions
@@ -27,6 +28,7 @@ pub fn config() -> http.Config {
 pub fn add(edit router: backend.Router) {
   account.add_routes(edit router)
   applause.add_routes(edit router)
+  bookmarks.add_routes(edit router)
   chairs.add_routes(edit router)
   cues.add_routes(edit router)
   discussions.add_routes(edit router)

@@ -1,6 +1,7 @@
 // What the server saves, and the rules that it follows. Rows are held in memory, and each change is
 // synced to a log on disk before the reply is sent.
 import server/members
+import server/private_rows { Private }
 import server/saved_state
 import server/store
 import ../share/turns { Chair }
@@ -67,6 +68,9 @@ pub CueIndexes is store.Indexes<Text, Cue> {
   }
 }
 
+// The last entry that someone has been shown, and how many posts there were up to it.
+pub data Bookmark { last_entry: Int, post_count: Int }
+
 pub type State {
   // By user id. Show these to others, and not email addresses.
   pub names: store.Table<Text, UserName> = store.Table(),
@@ -79,6 +83,9 @@ pub type State {
   pub applause: store.Table<(Text, Int, Text), Moment> = store.Table(),
   pub cues: store.Table<Text, Cue, store.InMemory, CueIndexes> = store.Table(),  // by discussion
   pub wants_reminders: store.Table<Text, Bool> = store.Table(),                  // by user id
+
+  // By user id and discussion.
+  pub bookmarks: store.Table<(Text, Text), Private<Bookmark>> = store.Table(),
 }
 
 pub State is store.Tables
@@ -114,7 +121,7 @@ pub State is saved_state.Stored {
   // This runs after every change, whichever mutation, job or sign-up made it. If a rule is broken,
   // nothing is saved.
   fn rules(before: State, after: State, edit tx: saved_state.Tx) {
-    State { names, discussions, entries, applause, cues: _, wants_reminders } = after
+    State { names, discussions, entries, applause, cues: _, wants_reminders, bookmarks } = after
 
     only_own_name = names.all_changes(before.names, (member_id, _, _) => member_id == tx.user_id)
     tx.guard_rule(
@@ -122,9 +129,11 @@ pub State is saved_state.Stored {
       only_own_name or tx.role >= Role.staff.rank(),
     )
 
-    own_settings =
-      wants_reminders.all_changes(before.wants_reminders, (id, _, _) => id == tx.user_id)
-    kept_settings = tx.keeps_rule("a member's settings are their own", own_settings)
+    own_settings = wants_reminders.all_changes(
+      before.wants_reminders,
+      (id, _, _) => id == tx.user_id,
+    ) and bookmarks.all_changes(before.bookmarks, ((id, _), _, _) => id == tx.user_id)
+    kept_settings = tx.keeps_rule("a member's settings and bookmarks are their own", own_settings)
     proved require kept_settings
 
     hosts_stay = discussions.all_changes(before.discussions, (_, earlier, later) => {

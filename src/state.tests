@@ -123,7 +123,10 @@ test "nobody posts or moves in a closed discussion" {
   )
 }
 
-test "a member's settings are their own" {
+test "a member's settings and bookmarks are their own" {
+  bookmark = Private("ann", Bookmark { last_entry: 1, post_count: 1 })
+  expect is_allowed("ann", db => db.bookmarks.put(("ann", "cars"), bookmark))
+  expect not is_allowed("bo", db => db.bookmarks.put(("ann", "cars"), bookmark))
   expect is_allowed("ann", db => db.wants_reminders.put("ann", false))
   expect not is_allowed("bo", db => db.wants_reminders.put("ann", false))
 }

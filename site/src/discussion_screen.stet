@@ -2,6 +2,7 @@
 import router
 import widgets/dialog
 import widgets/relative_time { RelativeTime }
+import ../../src/bookmarks
 import ../../src/discussions { Heading }
 import ../../src/stage
 import ../../src/transcript { Quote }
@@ -15,7 +16,21 @@ view DiscussionScreen(id: Text, from: Int? = none) at "/discussions/{id}" in She
   live heading = await Server.discussions.heading(id)
   live stage = await Server.stage.current(id)
   live shown = await Server.transcript.page(id, from)
+  live first_new = await Server.bookmarks.first_new(id)
+  live last_shown = @shown.entries.last()?.number else 0
   var replying_to: Quote? = none
+
+  // The mark stays where it was when they arrived, though their bookmark moves on.
+  var first_new_on_arrival = @first_new
+
+  task move_bookmark {
+    restart on @last_shown
+
+    await sleep(2s)
+
+    // Losing a bookmark isn't worth interrupting their reading for.
+    await Server.bookmarks.move_to(id, @last_shown) catch _ {}
+  }
 
   <title>{@heading.topic.title}</title>
   <main class="flow">
@@ -34,6 +49,7 @@ view DiscussionScreen(id: Text, from: Int? = none) at "/discussions/{id}" in She
         <Transcript
           id={id}
           page={@shown}
+          first_new={@first_new_on_arrival}
           may_reply={@stage.standing is not :audience}
           on.reply={
             @replying_to = value

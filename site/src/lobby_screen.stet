@@ -108,6 +108,9 @@ view Badges(listing: Listing) {
     :audience => {}
   }
   <span class="badge">{listing.post_count.with_noun("post", "posts")}</span>
+  if listing.new_post_count > 0 {
+    <span class="badge warning">"{listing.new_post_count} new"</span>
+  }
   if listing.is_closed {
     <span class="badge">"Closed"</span>
   } else if listing.line_size > 0 {

@@ -6,7 +6,22 @@ import ../../share/excerpt { excerpt }
 import ../../src/transcript { Quote, ShownEntry, ShownPost, TranscriptPage }
 import ./post_buttons { ApplauseButton, RemoveButton }
 
-pub view Transcript(id: Text, page: TranscriptPage, may_reply: Bool, on.reply: Quote) {
+pub view Transcript(
+  id: Text,
+  page: TranscriptPage,
+  first_new: Int?,
+  may_reply: Bool,
+  on.reply: Quote,
+) {
+  live shown = Shown {
+    id,
+    first: page.entries.first()?.number else 0,
+    last: page.entries.last()?.number else 0,
+  }
+
+  if first_new is some(number) {
+    <p><a href={@shown.link_to(number)}>"Jump to what’s new"</a></p>
+  }
   if page.earlier is some(from) {
     <nav class="row" aria-label="Earlier posts">
       <a href="/discussions/{id}?from=1">"Read from the start"</a>
@@ -19,24 +34,15 @@ pub view Transcript(id: Text, page: TranscriptPage, may_reply: Bool, on.reply: Q
   <ol class="transcript" aria-label="Transcript">
     for entry in page.entries {
       <li id="entry-{entry.number}">
+        if entry.number == first_new { <p class="new-mark">"New since your last visit"</p> }
         if entry.event is :posted(post) {
-          <Post id={id} entry={entry} post={post} first_shown={page.entries[0].number}>
-            <ApplauseButton id={id} number={entry.number} applause={post.applause}/>
-            if may_reply {
-              <button
-                class="ghost small muted"
-                aria-label="Reply to {entry.name}"
-                on.click={on.reply(Quote {
-                  number: entry.number,
-                  author: entry.name,
-                  excerpt: excerpt(post.text),
-                })}
-              >
-                <Icon name={icons.reply}/>"Reply"
-              </button>
-            }
-            if post.may_remove { <RemoveButton id={id} entry={entry}/> }
-          </Post>
+          <Post
+            shown={@shown}
+            entry={entry}
+            post={post}
+            may_reply={may_reply}
+            on.reply={on.reply(value)}
+          />
         } else {
           <p class="direction">
             <span>{direction(entry)}</span>
@@ -49,7 +55,7 @@ pub view Transcript(id: Text, page: TranscriptPage, may_reply: Bool, on.reply: Q
   </ol>
   if page.later is some(from) {
     <nav class="row" aria-label="Later posts">
-      <a href="/discussions/{id}?from={from}#entry-{from}">"Keep reading"</a>
+      <a href={@shown.link_to(from)}>"Keep reading"</a>
       <a href="/discussions/{id}" class="end">"Skip to the latest"</a>
     </nav>
   }
@@ -71,7 +77,11 @@ fn direction(entry: ShownEntry) -> Text {
   "{entry.name} {action}"
 }
 
-view Post(id: Text, entry: ShownEntry, post: ShownPost, first_shown: Int, children: view()) {
+view Post(shown: Shown, entry: ShownEntry, post: ShownPost, may_reply: Bool, on.reply: Quote) {
+  fn reply() {
+    on.reply(Quote { number: entry.number, author: entry.name, excerpt: excerpt(post.text) })
+  }
+
   <article class="post chair-{post.chair}">
     <Avatar name={entry.name} class="face"/>
     <div class="speaker">
@@ -81,20 +91,29 @@ view Post(id: Text, entry: ShownEntry, post: ShownPost, first_shown: Int, childr
       </small>
     </div>
     if post.quote is some(quote) {
-      <a class="quote" href={link_to_entry(id, quote.number, first_shown)}>
+      <a class="quote" href={shown.link_to(quote.number)}>
         <strong>"{quote.author}: "</strong>{quote.excerpt}
       </a>
     }
     <p class="words">{post.text.trim()}</p>
-    <div class="row actions">children()</div>
+    <div class="row actions">
+      <ApplauseButton id={shown.id} number={entry.number} applause={post.applause}/>
+      if may_reply {
+        <button class="ghost small muted" aria-label="Reply to {entry.name}" on.click={reply()}>
+          <Icon name={icons.reply}/>
+          "Reply"
+        </button>
+      }
+      if post.may_remove { <RemoveButton id={shown.id} entry={entry}/> }
+    </div>
   </article>
 }
 
-// This only turns the page if the entry comes before those on the screen.
-fn link_to_entry(id: Text, number: Int, first_shown: Int) -> Href {
-  if number >= first_shown {
-    "#entry-{number}"
-  } else {
-    "/discussions/{id}?from={number}#entry-{number}"
-  }
+// The range of entries that's on the screen.
+data Shown { id: Text, first: Int, last: Int }
+
+// The link only turns the page if it has to.
+fn Shown.link_to(self, number: Int) -> Href {
+  if @first <= number <= @last { return "#entry-{number}" }
+  "/discussions/{@id}?from={number}#entry-{number}"
 }

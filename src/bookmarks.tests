@@ -1,0 +1,47 @@
+import test_tabs { css }
+import server/scenarios { TestClient, wait }
+import ./chairs { full_panel }
+import ./lobby
+import ./main { play }
+import ./posts { say }
+
+with scenarios
+
+fn new_posts(reader: TestClient) -> Int {
+  reader.send(Server.lobby.page(:open, "", none)).listings[0].new_post_count
+}
+
+test "a reader who comes back is shown what's new, once" with test_tabs {
+  play(() => {
+    panel = full_panel()
+    say(panel, panel.ann, "One")
+    tab = panel.hana.open_tab(panel.address())
+    wait(5s)
+    tab.click("Four Chairs")
+    for text in ["Two", "Three"] { say(panel, panel.bo, text) }
+    panel.stand(panel.bo)
+    wait(3s)
+    expect tab.is_visible("2 new")
+
+    tab.click("Ban cars?")
+    wait(5s)
+    expect tab.texts(css("li:has(.new-mark) .words")) == ["Two"]
+    expect tab.attribute("Jump to what’s new", "href") == "#entry-6"
+    tab.reload()
+    expect tab.count(css(".new-mark")) == 0 and new_posts(panel.hana) == 0
+  })
+}
+
+test "a bookmark doesn't go backward, or past the end" {
+  play(() => {
+    panel = full_panel()
+    for text in ["One", "Two", "Three"] { say(panel, panel.ann, text) }
+    expect new_posts(panel.hana) == 0
+    for number in [5, 2] { panel.hana.send(Server.bookmarks.move_to(panel.id, number)) }
+    expect new_posts(panel.hana) == 2
+
+    panel.hana.send(Server.bookmarks.move_to(panel.id, 999))
+    say(panel, panel.ann, "Four")
+    expect new_posts(panel.hana) == 1 and panel.hana.send(Server.bookmarks.first_new(panel.id)) == 8
+  })
+}
