@@ -30,6 +30,7 @@
 .sign-in-again::backdrop { background: var(--background) }
 fieldset[name=code] { display: contents }
 
+form.card { max-width: none }
 time { white-space: nowrap }
 
 .quote {

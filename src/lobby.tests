@@ -22,7 +22,7 @@ test "the lobby lists the liveliest first, with its chairs, posts and line" {
     tab = flo.open_tab("/")
     expect titles_on(tab) == ["Ban cars?", "More trams?"]
     expect tab.texts(css(".badge"))
-      == ["You’re number 2", "3 posts", "2 in line", "0 posts", "4 empty chairs"]
+      == ["You’re number 2 in line", "3 posts", "2 in line", "0 posts", "4 empty chairs"]
     expect tab.texts(css(".figure.taken text")) == ["1", "3", "4"]
     expect panel.cy.open_tab("/").is_visible("You’re in chair 3")
     tab.click("Ban cars?")

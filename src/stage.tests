@@ -19,6 +19,7 @@ test "with nobody in line, one press takes an empty chair" {
     tab.click("Take chair 1")
     expect chairs_on(tab) == ["ann (you)", "Empty", "Empty", "Empty"]
     expect tab.is_visible("You’re in chair 1") and tab.is_visible("Nobody is waiting for a chair.")
+    expect tab.has_text(css(".your-move"), "Yours isn’t the next chair")
     expect tab.is_visible("Chair 2 is empty. The first in line can take it now.")
 
     wait(1s)
@@ -38,10 +39,12 @@ test "everyone sees whose chair is next, and it's offered when the day is up" {
     when = "write 2 more posts, or on Mar 2, 9:00 AM."
     expect eds.is_visible("ann’s chair is next. You can take it after they {when}")
     expect anns.is_visible("Your chair is next. ed can take it after you {when}")
+    expect anns.has_text(css(".your-move"), "Yours is the next chair")
     expect flagged_on(hanas) == ["ann"] and not eds.is_visible("Take ann’s chair")
 
     expect becomes_true(70s, () => eds.is_visible("It’s your turn"))
-    wait(1s)
+    wait(3s)
+    expect anns.has_text(css(".your-move"), "you can be replaced at any moment")
     eds.click("Take ann’s chair")
     expect becomes_true(3s, () => chairs_on(hanas) == ["ed", "bo", "cy", "di"])
     expect flagged_on(hanas) == ["bo"] and anns.is_visible("You’re in the audience")

@@ -25,7 +25,7 @@ pub view Composer(
   // Someone who is replaced in the middle of a sentence keeps it.
   if standing is :audience and @draft.is_empty() { return }
 
-  <form class="card composer" key={id} on.submit={await post(form)}>
+  <form class="card" key={id} on.submit={await post(form)}>
     if @replying_to is some(quote) {
       <div class="row replying">
         <p class="quote"><strong>"Replying to {quote.author}: "</strong>{quote.excerpt}</p>

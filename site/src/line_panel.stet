@@ -81,11 +81,20 @@ fn describe(stage: Stage, can_sit: Bool) -> (Text, Text) {
     :in_line(_) if can_sit => ("It’s your turn", "Take your chair soon, or the host may skip you.")
     :in_line(1) => ("You’re at the front", "You can sit as soon as the next chair is ready.")
     :in_line(place) => ("You’re number {place} in line", "Read along while you wait.")
-    :seated(chair) => (
-      "You’re in chair {chair}",
-      "It’s yours for at least two posts or a day, whichever comes first.",
-    )
+    :seated(chair) => ("You’re in chair {chair}", advice_to_sitter(stage))
   }
+}
+
+fn advice_to_sitter(stage: Stage) -> Text {
+  if next_to_go(stage)?.is_me != true {
+    return "Post as often as you like. Yours isn’t the next chair."
+  }
+
+  if stage.is_chair_ready {
+    return "You’ve had your turn, so you can be replaced at any moment."
+  }
+
+  "Yours is the next chair, once you’ve posted twice or had a day."
 }
 
 pub view Line(id: Text, stage: Stage) {

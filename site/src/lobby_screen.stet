@@ -104,7 +104,7 @@ view Badges(listing: Listing) {
 
   match listing.standing {
     :seated(chair) => <span class="badge primary">"You’re in chair {chair}"</span>
-    :in_line(place) => <span class="badge primary">"You’re number {place}"</span>
+    :in_line(place) => <span class="badge primary">"You’re number {place} in line"</span>
     :audience => {}
   }
   <span class="badge">{listing.post_count.with_noun("post", "posts")}</span>

@@ -9,7 +9,7 @@ pub view ApplauseButton(id: Text, number: Int, applause: Applause) {
   if applause.count == 0 and not applause.may_applaud { return }
 
   <button
-    class="ghost small muted applause"
+    class="ghost small applause"
     aria-pressed={applause.has_mine}
     disabled={not applause.may_applaud}
     on.click={await Server.applause.set(id, number, not applause.has_mine)}
@@ -32,11 +32,7 @@ pub view RemoveButton(id: Text, entry: ShownEntry) {
     }
   }
 
-  <button
-    class="ghost small muted"
-    aria-label="Remove {entry.name}’s post"
-    on.click={await remove()}
-  >
+  <button class="ghost small" aria-label="Remove {entry.name}’s post" on.click={await remove()}>
     <Icon name={icons.trash}/>
     "Remove"
   </button>

@@ -2,6 +2,9 @@
 li { margin: 0; scroll-margin-top: 5rem }
 li:target { border-radius: var(--radius); background: var(--spotlight) }
 
+.new-mark { display: flex; align-items: center; gap: 0.75rem; margin-block: 0.5rem; font-size: 0.8125rem; font-weight: 600; color: var(--primary-text) }
+.new-mark::after { content: ""; flex: 1; border-top: 1px solid }
+
 .direction { margin: 0; padding-inline-start: 3.25rem; font-size: 0.8125rem; color: var(--muted-foreground) }
 .direction span { font-family: var(--font-serif); font-size: 0.9375rem; font-style: italic }
 
@@ -11,5 +14,6 @@ li:target { border-radius: var(--radius); background: var(--spotlight) }
 .speaker { display: flex; flex-wrap: wrap; align-items: baseline; gap: 0 0.5rem }
 .words { margin: 0; font-family: var(--font-serif); font-size: 1.125rem; line-height: 1.55; white-space: pre-line }
 .actions { --gap: 0.25rem; margin-inline-start: -0.5rem }
+.actions :global(button) { color: var(--muted-foreground) }
 .actions :global(button:disabled) { opacity: 1 }
 .actions :global([aria-pressed=true]) { color: var(--primary-text) }

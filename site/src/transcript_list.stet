@@ -99,7 +99,7 @@ view Post(shown: Shown, entry: ShownEntry, post: ShownPost, may_reply: Bool, on.
     <div class="row actions">
       <ApplauseButton id={shown.id} number={entry.number} applause={post.applause}/>
       if may_reply {
-        <button class="ghost small muted" aria-label="Reply to {entry.name}" on.click={reply()}>
+        <button class="ghost small" aria-label="Reply to {entry.name}" on.click={reply()}>
           <Icon name={icons.reply}/>
           "Reply"
         </button>
