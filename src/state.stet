@@ -6,10 +6,10 @@ import server/saved_state
 import server/store
 import ../share/turns { Chair }
 import ./cues
-import ./fair_play
 import ./floor { Floor }
 import ./reminders
 import ./roles { Role }
+import ./rules
 
 // A form shows the message that follows each `where`.
 pub type UserName = Text
@@ -98,7 +98,7 @@ pub const store_options: saved_state.Options = saved_state.Options {
     token_transport: :cookie,
     names: :confirmed_emails,
     // So that an admin who leaves can be removed by another. Any admin can then demote or disable
-    // the rest, so say that in your README.
+    // the rest.
     top_role: Role.admin.rank(),
   },
 }
@@ -108,6 +108,7 @@ pub State is saved_state.Stored {
   keeps_jobs = true
   staff_role = Role.staff.rank()  // The lowest rank for an export that takes `Staff`.
 
+  // This keeps the cues up to date, so that no mutation has to remember to.
   fn add_to_change(before: State, edit after: State, edit tx: saved_state.Tx) {
     var changed = List<Text>()
     _ = after.discussions.all_changes(before.discussions, (id, _, _) => {
@@ -119,9 +120,9 @@ pub State is saved_state.Stored {
   }
 
   // This runs after every change, whichever mutation, job or sign-up made it. If a rule is broken,
-  // nothing is saved.
+  // nothing is saved. Each `proved require` shows that none of them can break that rule.
   fn rules(before: State, after: State, edit tx: saved_state.Tx) {
-    State { names, discussions, entries, applause, cues: _, wants_reminders, bookmarks } = after
+    State { names, applause, .. } = after
 
     only_own_name = names.all_changes(before.names, (member_id, _, _) => member_id == tx.user_id)
     tx.guard_rule(
@@ -129,62 +130,39 @@ pub State is saved_state.Stored {
       only_own_name or tx.role >= Role.staff.rank(),
     )
 
-    own_settings = wants_reminders.all_changes(
-      before.wants_reminders,
-      (id, _, _) => id == tx.user_id,
-    ) and bookmarks.all_changes(before.bookmarks, ((id, _), _, _) => id == tx.user_id)
+    own_settings = rules.only_own_settings_change(before, after, tx)
     kept_settings = tx.keeps_rule("a member's settings and bookmarks are their own", own_settings)
     proved require kept_settings
 
-    hosts_stay = discussions.all_changes(before.discussions, (_, earlier, later) => {
-      later is some(discussion) and discussion.host_id == (earlier?.host_id else tx.user_id)
-    })
-
+    hosts_stay = rules.hosts_stay(before, after, tx)
     kept_hosts = tx.keeps_rule("whoever opens a discussion is its host for good", hosts_stay)
     proved require kept_hosts
 
-    stays_closed = discussions.all_old_rows(before.discussions, it => not it.is_closed)
-      and entries.all_changes(before.entries, ((id, _), earlier, _) => {
-        earlier is not none or before.discussions.get(id)?.is_closed == false
-      })
-
+    stays_closed = rules.closed_discussions_stay_still(before, after)
     kept_closed = tx.keeps_rule("nobody posts or moves in a closed discussion", stays_closed)
     proved require kept_closed
 
-    in_turn = all_floors(before, after, tx, change => change.seats_only_the_front())
+    in_turn = rules.all_floors(before, after, tx, change => change.seats_only_the_front())
     kept_turns = tx.keeps_rule("only the person at the front can take a chair", in_turn)
     proved require kept_turns
 
-    not_early = all_floors(before, after, tx, change => change.unseats_nobody_early())
+    not_early = rules.all_floors(before, after, tx, change => change.unseats_nobody_early())
     kept_chairs = tx.keeps_rule("nobody loses their chair before their time", not_early)
     proved require kept_chairs
 
-    in_order = all_floors(before, after, tx, change => change.keeps_the_line_in_order())
+    in_order = rules.all_floors(before, after, tx, change => change.keeps_the_line_in_order())
     kept_order = tx.keeps_rule("the line keeps its order", in_order)
     proved require kept_order
 
-    remembered = all_floors(before, after, tx, change => change.remembers_who_sat())
+    remembered = rules.all_floors(before, after, tx, change => change.remembers_who_sat())
     kept_memory = tx.keeps_rule("only those who have never sat are first-timers", remembered)
     proved require kept_memory
 
-    from_chairs = entries.all_changes(before.entries, ((id, _), earlier, later) => {
-      is_new_post = earlier is none and later?.event is some(:posted(_))
-      not is_new_post or before.discussions.get(id)?.floor.is_seated(tx.user_id) == true
-    })
-
+    from_chairs = rules.posts_come_from_chairs(before, after, tx)
     kept_posting = tx.keeps_rule("only someone who has a chair can post", from_chairs)
     proved require kept_posting
 
-    is_faithful = entries.all_changes(before.entries, ((id, _), earlier, later) => {
-      entry = earlier else return later?.person_id == tx.user_id
-      may_remove = entry.person_id == tx.user_id
-        or before.discussions.get(id)?.host_id == tx.user_id
-        or tx.role >= Role.staff.rank()
-      is_removal = entry.event is :posted(_)
-        and later == Entry { ..entry, event: :removed(tx.user_id) }
-      may_remove and is_removal
-    })
-
+    is_faithful = rules.transcript_is_faithful(before, after, tx)
     kept_words = tx.keeps_rule("nobody puts words in another's mouth", is_faithful)
     proved require kept_words
 
@@ -192,23 +170,4 @@ pub State is saved_state.Stored {
     kept_applause = tx.keeps_rule("nobody applauds for someone else", own_applause)
     proved require kept_applause
   }
-}
-
-// Tests the floor of each discussion that has changed. A new one starts from an empty floor.
-fn all_floors(
-  before: State,
-  after: State,
-  tx: saved_state.Tx,
-  rule: fn(fair_play.Change) -> Bool,
-) -> Bool {
-  after.discussions.all_changes(before.discussions, (_, earlier, later) => {
-    discussion = later else return true
-    rule(fair_play.Change {
-      before: earlier?.floor else Floor(),
-      after: discussion.floor,
-      actor_id: tx.user_id,
-      is_host: discussion.host_id == tx.user_id,
-      now: tx.now,
-    })
-  })
 }

@@ -1,0 +1,58 @@
+// The longer conditions that `State.rules` holds every change to. Those about the chairs and the
+// line are in fair_play.stet.
+import server/saved_state { Tx }
+import ./fair_play { Change }
+import ./floor { Floor }
+import ./roles { Role }
+import ./state { Entry, State }
+
+// Tests the floor of each discussion that has changed. A new one starts from an empty floor.
+pub fn all_floors(before: State, after: State, tx: Tx, rule: fn(Change) -> Bool) -> Bool {
+  after.discussions.all_changes(before.discussions, (_, earlier, later) => {
+    discussion = later else return true
+    rule(Change {
+      before: earlier?.floor else Floor(),
+      after: discussion.floor,
+      actor_id: tx.user_id,
+      is_host: discussion.host_id == tx.user_id,
+      now: tx.now,
+    })
+  })
+}
+
+pub fn posts_come_from_chairs(before: State, after: State, tx: Tx) -> Bool {
+  after.entries.all_changes(before.entries, ((id, _), earlier, later) => {
+    is_new_post = earlier is none and later?.event is some(:posted(_))
+    not is_new_post or before.discussions.get(id)?.floor.is_seated(tx.user_id) == true
+  })
+}
+
+pub fn transcript_is_faithful(before: State, after: State, tx: Tx) -> Bool {
+  after.entries.all_changes(before.entries, ((id, _), earlier, later) => {
+    entry = earlier else return later?.person_id == tx.user_id
+    may_remove = entry.person_id == tx.user_id
+      or before.discussions.get(id)?.host_id == tx.user_id
+      or tx.role >= Role.staff.rank()
+    is_removal = entry.event is :posted(_)
+      and later == Entry { ..entry, event: :removed(tx.user_id) }
+    may_remove and is_removal
+  })
+}
+
+pub fn hosts_stay(before: State, after: State, tx: Tx) -> Bool {
+  after.discussions.all_changes(before.discussions, (_, earlier, later) => {
+    later is some(discussion) and discussion.host_id == (earlier?.host_id else tx.user_id)
+  })
+}
+
+pub fn closed_discussions_stay_still(before: State, after: State) -> Bool {
+  after.discussions.all_old_rows(before.discussions, it => not it.is_closed)
+    and after.entries.all_changes(before.entries, ((id, _), earlier, _) => {
+      earlier is not none or before.discussions.get(id)?.is_closed == false
+    })
+}
+
+pub fn only_own_settings_change(before: State, after: State, tx: Tx) -> Bool {
+  after.wants_reminders.all_changes(before.wants_reminders, (id, _, _) => id == tx.user_id)
+    and after.bookmarks.all_changes(before.bookmarks, ((id, _), _, _) => id == tx.user_id)
+}
