@@ -85,7 +85,9 @@ fn set_up_users(name: Str) -> Customer {
 // Makes the calls that only work in the right order, which the tests above couldn't guess.
 fn take_part(member: TestClient, other: TestClient) {
   member.send(Server.posts.remove(with_two_posts(member), 3))
-  member.send(Server.applause.set(with_two_posts(other), 2, true))
+  id = with_two_posts(other)
+  member.send(Server.applause.set(id, 2, true))
+  member.send(Server.bookmarks.move_to(id, 2))
 }
 
 // Opens a discussion in which entries 2 and 3 are this member's posts, and returns its id.

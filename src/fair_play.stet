@@ -27,6 +27,16 @@ pub fn Change.unseats_nobody_early(self) -> Bool {
   })
 }
 
+// The rule above takes the first sitter to have sat longest, which this makes true.
+pub fn Change.keeps_the_seating_order(self) -> Bool {
+  earlier = @before.sitters.map(it => it.person_id)
+  later = @after.sitters.map(it => it.person_id)
+  later == earlier
+    or later == earlier + [@actor_id]
+    or (earlier.size == 4 and earlier[0] != @actor_id and later == earlier[1..] + [@actor_id])
+    or later == earlier.filter(id => id != @actor_id)
+}
+
 pub fn Change.keeps_the_line_in_order(self) -> Bool {
   @keeps_order(@before.first_timers, @after.first_timers)
     and @keeps_order(@before.returners, @after.returners)

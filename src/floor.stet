@@ -83,6 +83,12 @@ pub fn Floor.leave_line(edit self, person_id: Text) {
   }
 }
 
+// The brief's promise, put without the two queues.
+pub proof fn first_timers_are_never_behind(floor: Floor, ahead: Int, behind: Int) {
+  require 0 <= ahead < behind < floor.line().size
+  claim if floor.have_sat.has(floor.line()[ahead]) { floor.have_sat.has(floor.line()[behind]) }
+}
+
 // ## The chairs
 
 pub fn Floor.is_seated(self, person_id: Text) -> Bool {
@@ -115,6 +121,11 @@ pub fn Floor.take_chair(edit self, person_id: Text, now: Moment) {
       and ((old @sitters).size < 4 or (old @sitters)[0].has_had_turn(now)))
   claim if succeeds { @is_seated(person_id) }
 
+  // Nobody gets a second sitting while someone is waiting for their first.
+  claim if succeeds and (old @have_sat).has(person_id) {
+    every other in @first_timers + @returners { (old @have_sat).has(other) }
+  }
+
   if @is_seated(person_id) { fail calls.invalid("You already have a chair.") }
   if @front() != person_id { fail calls.invalid("You're not at the front of the line.") }
   if not @is_chair_ready(now) {
@@ -141,6 +152,11 @@ pub fn Floor.stand_up(edit self, person_id: Text) -> Chair {
 // Returns the chair that they're posting from.
 pub fn Floor.count_post(edit self, person_id: Text) -> Chair {
   claim succeeds == old @is_seated(person_id)
+
+  // Counting a post twice would cut their turn short, and missing one would hold up the line.
+  claim @sitters.size == (old @sitters).size and every i, sitter in old @sitters {
+    @sitters[i].posts == sitter.posts + (if sitter.person_id == person_id { 1 } else { 0 })
+  }
 
   at = @sitters.find_where(sitter => sitter.person_id == person_id)
     else fail calls.forbidden("That wasn't posted, because you don't have a chair now.")

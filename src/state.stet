@@ -150,6 +150,10 @@ pub State is saved_state.Stored {
     kept_chairs = tx.keeps_rule("nobody loses their chair before their time", not_early)
     proved require kept_chairs
 
+    by_seniority = rules.all_floors(before, after, tx, change => change.keeps_the_seating_order())
+    kept_seniority = tx.keeps_rule("sitters stay in the order that they sat down", by_seniority)
+    proved require kept_seniority
+
     in_order = rules.all_floors(before, after, tx, change => change.keeps_the_line_in_order())
     kept_order = tx.keeps_rule("the line keeps its order", in_order)
     proved require kept_order

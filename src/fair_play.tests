@@ -1,0 +1,18 @@
+// state.tests breaks the other rules, through the store.
+import ./floor { full_floor }
+
+test "the longest sitter can't become the newest in one change" {
+  var after = full_floor()
+  _ = after.stand_up("ann")
+  after.join_line("ann")
+  after.take_chair("ann", Moment.epoch())
+  change = Change {
+    before: full_floor(),
+    after,
+    actor_id: "ann",
+    is_host: false,
+    now: Moment.epoch(),
+  }
+
+  expect not change.keeps_the_seating_order()
+}
