@@ -37,7 +37,7 @@ The chairs and the line:
 - Of two people who sat down at the same instant, the one who was seated first has sat longer.
 - A day is 24 hours from sitting down. The day and the two posts start afresh at each sitting.
 - Someone who sat and never posted has still sat. Someone who was skipped hasn't.
-- A post has up to 3,000 characters, and may reply to an earlier one. Someone in line can draft one, and someone who is replaced keeps their draft on the screen.
+- A post has up to 3,000 characters, and may reply to an earlier one. Someone in line can draft one. A draft stays on its device until it's posted or its author signs out, even if they lose their chair.
 - A topic has up to 120 characters, and its introduction 1,000. The host can edit them until the first post.
 - The host or staff can close a discussion, for good.
 - The lobby lists discussions by their latest post or change of chair. "Yours" has those that you host, are in line for or have sat in.

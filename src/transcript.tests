@@ -1,6 +1,7 @@
 // Reading and writing, through the page.
 import test_tabs { BrowserTab, css }
 import server/scenarios { becomes_true, wait }
+import ./account { sign_in_by_form }
 import ./chairs { full_panel }
 import ./discussions { opened }
 import ./main { play }
@@ -62,6 +63,24 @@ test "someone drafts a post in line, and it's posted once whatever the network d
     tab.click("Post")
     wait(45s)
     expect posts_on(tab) == ["At last"] and tab.value("Your post") == ""
+  })
+}
+
+test "a draft waits for days on its device, until its author signs out" {
+  play(() => {
+    panel = full_panel()
+    ed = panel.lined_up("ed")
+    first = ed.open_tab(panel.address())
+    first.type("Your post", "At last")
+    first.close()
+    wait(72h)
+    tab = ed.open_tab(panel.address())
+    expect tab.value("Your post") == "At last"
+
+    tab.click("Sign out")
+    sign_in_by_form(tab, "bo", "a-password")
+    tab.visit(panel.address())
+    expect tab.value("Your post") == ""
   })
 }
 

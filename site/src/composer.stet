@@ -1,5 +1,6 @@
 // Where the seated write, and where those in line can get their words ready.
 import icons { Icon }
+import storage
 import ../../src/posts
 import ../../src/stage { Standing }
 import ../../src/transcript { Quote }
@@ -11,21 +12,22 @@ pub view Composer(
   edit replying_to: Quote?,
   on.post,
 ) {
-  var draft = ""
+  // A turn can be days away, which is longer than a page keeps typing by itself.
+  live draft = storage.slot("draft-{id}", Text(""))
 
   fn post(text: posts.PostText) {
     await Server.posts.add(id, @replying_to?.number, text)
 
     // They may have begun their next post while this one was on its way.
-    @draft = Text(@draft.strip_prefix(text) else @draft)
+    @draft.set(Text(@draft.value.strip_prefix(text) else @draft.value))
     @replying_to = none
     await on.post()
   }
 
   // Someone who is replaced in the middle of a sentence keeps it.
-  if standing is :audience and @draft.is_empty() { return }
+  if standing is :audience and @draft.value.is_empty() { return }
 
-  <form class="card" key={id} on.submit={await post(form)}>
+  <form class="card" data-never-store="" on.submit={await post(form)}>
     if @replying_to is some(quote) {
       <div class="row replying">
         <p class="quote"><strong>"Replying to {quote.author}: "</strong>{quote.excerpt}</p>
@@ -41,7 +43,14 @@ pub view Composer(
     }
     <div>
       <label>
-        "Your post" <textarea id="composer" name="text" rows="4" value={edit @draft}></textarea>
+        "Your post"
+        <textarea
+          id="composer"
+          name="text"
+          rows="4"
+          value={@draft.value}
+          on.input={@draft.set(value)}
+        ></textarea>
       </label>
     </div>
     <div class="row">
