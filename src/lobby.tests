@@ -1,7 +1,7 @@
 import test_tabs { BrowserTab, css }
 import server/scenarios { wait }
 import ./account { joined }
-import ./chairs { full_panel }
+import ./chairs { Panel, full_panel }
 import ./discussions { opened }
 import ./main { play }
 import ./posts { say }
@@ -13,7 +13,8 @@ fn titles_on(tab: BrowserTab) -> List<Text> { tab.texts(css(".listing h2")) }
 test "the lobby lists the liveliest first, with its chairs, posts and line" {
   play(() => {
     panel = full_panel()
-    _ = opened(panel.bo, "More trams?")
+    trams = Panel { ..panel, id: opened(panel.bo, "More trams?") }
+    trams.sit(trams.lined_up("gus"))
     wait(1m)
     for text in ["One", "Two", "Three"] { say(panel, panel.cy, text) }
     panel.stand(panel.bo)
@@ -22,8 +23,8 @@ test "the lobby lists the liveliest first, with its chairs, posts and line" {
     tab = flo.open_tab("/")
     expect titles_on(tab) == ["Ban cars?", "More trams?"]
     expect tab.texts(css(".badge"))
-      == ["You’re number 2 in line", "3 posts", "2 in line", "0 posts", "4 empty chairs"]
-    expect tab.texts(css(".figure.taken text")) == ["1", "3", "4"]
+      == ["You’re number 2 in line", "3 posts", "2 in line", "0 posts", "3 empty chairs"]
+    expect tab.texts(css(".figure.taken text")) == ["1", "3", "4", "1"]
     expect panel.cy.open_tab("/").is_visible("You’re in chair 3")
     tab.click("Ban cars?")
     expect tab.address() == panel.address()

@@ -1,7 +1,7 @@
 // The chairs and the line, through the page.
 import test_tabs { BrowserTab, css }
 import server/scenarios { becomes_true, wait }
-import ./account { joined }
+import ./account { joined, signed_in }
 import ./chairs { full_panel }
 import ./discussions { opened }
 import ./main { play }
@@ -87,5 +87,25 @@ test "the host's skip removes one person, even if its reply is lost" {
     tab.click("Skip them")
     wait(45s)
     expect line_on(tab) == ["flo"] and not tab.screen().contains("nobody was skipped")
+  })
+}
+
+test "a first-timer sits in one press if only those who have sat are waiting" {
+  play(() => {
+    panel = full_panel()
+    panel.stand(panel.cy)
+    panel.join(panel.cy)
+    tab = joined("ed").open_tab(panel.address())
+    tab.click("Take chair 3")
+    expect chairs_on(tab) == ["ann", "bo", "ed (you)", "di"] and line_on(tab) == ["cy"]
+  })
+}
+
+test "staff are offered Close, but not Skip" {
+  play(() => {
+    panel = full_panel()
+    _ = panel.lined_up("ed")
+    tab = signed_in("admin").open_tab(panel.address())
+    expect tab.is_visible("Close discussion") and not tab.is_visible("Skip ed")
   })
 }

@@ -141,3 +141,28 @@ test "a removed post leaves a mark, and goes from the replies that quoted it" {
     expect bo.is_visible("bo withdrew a post")
   })
 }
+
+test "posts and chairs each show their own times" {
+  play(() => {
+    panel = full_panel()
+    wait(2h)
+    say(panel, panel.ann, "One")
+    wait(3h)
+    panel.stand(panel.di)
+    tab = panel.hana.open_tab(panel.address())
+    expect tab.texts(css(".speaker time")) == ["3 hours ago"]
+    expect tab.texts(css(".seat time")) == ["5 hours ago", "5 hours ago", "5 hours ago"]
+  })
+}
+
+test "a quote leads to its post, even on an earlier page" {
+  play(() => {
+    panel = full_panel()
+    for number in 1..=60 { say(panel, panel.ann, "{number}") }
+    say(panel, panel.bo, "Going back a bit", reply_to: 5)
+    tab = panel.hana.open_tab(panel.address())
+    expect posts_on(tab)[0] == "2"
+    tab.click(css(".quote"))
+    expect posts_on(tab)[0] == "1"
+  })
+}
