@@ -5,6 +5,7 @@
 - **Where does a skipped person go?** Out of the line, which they may join again. Moving them back wouldn't always help, since an absent first-timer would still be ahead of everyone who has sat.
 - **Who counts as absent?** The host judges, and can skip only the person at the front. Every skip shows in the transcript. The host can't unseat anyone, since an absent sitter's day runs out by itself.
 - **What if the host is absent too?** The line waits, because the brief lets only the host skip.
+- **Should staff be able to delete a topic?** For now they can only close it and remove its posts, so an abusive title stays under Closed.
 - **Does "everybody" include visitors?** No. Reading takes an account, which anyone can make.
 
 ## Rules that must always hold
@@ -45,3 +46,5 @@ The chairs and the line:
 - A post can be removed even after its discussion has closed. It still counts, toward its author's turn and in every total.
 - Any member can applaud someone else's post in an open discussion, once, and take that back. Only the count is shown.
 - A post is new if it comes after the last one that you were shown. Nothing is new in a discussion that you've never opened.
+- Two members may have the same name.
+- A disabled member keeps their chair or their place in line until they're replaced or skipped.
