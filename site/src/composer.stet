@@ -27,6 +27,7 @@ pub view Composer(
   // Someone who is replaced in the middle of a sentence keeps it.
   if standing is :audience and @draft.value.is_empty() { return }
 
+  // allow(unchecked-edit): The field starts from an unsent draft, and a post replaces nothing.
   <form class="card" data-never-store="" on.submit={await post(form)}>
     if @replying_to is some(quote) {
       <div class="row replying">
