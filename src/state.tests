@@ -1,31 +1,35 @@
 // These tests break each rule in `State.rules` on purpose. The mutations never do, so nothing else
-// would notice if a rule were weakened or removed.
+// would notice if a rule were weakened or removed. Each names the rule that has to refuse, since
+// another might refuse the same edit.
 import ./floor { full_floor }
 
-// Returns whether the rules let `user_id` make this edit, starting from a State in which Hana hosts
-// an open discussion and a closed one. Ann, Bo, Cy and Di are seated, and Ed and Flo are in line.
-fn is_allowed(
+// Returns the first rule that `user_id` breaks by this edit, starting from a State in which Hana
+// hosts three discussions. In "cars" and in "closed", Ann, Bo, Cy and Di are seated, and Ed and Flo
+// are in line. Nobody has come to "trams".
+fn broken_rule(
   user_id: Str,
   role: Int = 0,
   now: Moment = Moment.epoch(),
   make_edit: fn(edit State),
-) -> Bool {
+) -> Text? {
   var before = State {}
   var cars = Discussion { ..hosted_by("hana"), floor: full_floor() }
   for name in ["ed", "flo"] { cars.floor.join_line(name) }
   before.discussions.insert("cars", cars)
   before.discussions.insert("closed", Discussion { ..cars, is_closed: true })
+  before.discussions.insert("trams", hosted_by("hana"))
   before.entries.insert(("cars", 1), post_by("ann", "Yes"))
   var after = copy before, tx = saved_state.fake_tx(user_id, now, role)
   make_edit(edit after)
   saved_state.run_rules(before, after, edit tx)
-  tx.broken_rule is none  // It's an Error, whose text() is the rule's message, or else its name.
+  tx.broken_rule.map(it => "{it.text()}")
 }
 
 test "only staff can set someone else's name" {
-  expect is_allowed("ann", current => current.names.put("ann", "Ann"))
-  expect not is_allowed("bo", current => current.names.put("ann", "Ann"))
-  expect is_allowed("bo", Role.staff.rank(), current => current.names.put("ann", "Ann"))
+  rule = "only staff can set someone else's name"
+  expect broken_rule("ann", current => current.names.put("ann", "Ann")) is none
+  expect broken_rule("bo", current => current.names.put("ann", "Ann")) == rule
+  expect broken_rule("bo", Role.staff.rank(), current => current.names.put("ann", "Ann")) is none
 }
 
 fn hosted_by(host_id: Str) -> Discussion {
@@ -34,16 +38,18 @@ fn hosted_by(host_id: Str) -> Discussion {
 }
 
 test "whoever opens a discussion is its host for good" {
-  expect is_allowed("bo", db => db.discussions.put("new", hosted_by("bo")))
-  expect not is_allowed("bo", db => db.discussions.put("new", hosted_by("hana")))
-  expect not is_allowed("bo", db => db.discussions.put("cars", hosted_by("bo")))
-  expect not is_allowed(each("bo", "hana"), db => db.discussions.remove("cars"))
+  rule = "whoever opens a discussion is its host for good"
+  expect broken_rule("bo", db => db.discussions.put("new", hosted_by("bo"))) is none
+  expect broken_rule("bo", db => db.discussions.put("new", hosted_by("hana"))) == rule
+  expect broken_rule("bo", db => db.discussions.put("cars", hosted_by("bo"))) == rule
+  expect broken_rule(each("bo", "hana"), db => db.discussions.remove("cars")) == rule
 }
 
 const next_day = Moment.epoch() + 24h
 
-fn is_fair(user_id: Str, now: Moment = next_day, make_edit: fn(edit Floor)) -> Bool {
-  is_allowed(
+// The same, for an edit of the floor in "cars".
+fn foul(user_id: Str, now: Moment = next_day, make_edit: fn(edit Floor)) -> Text? {
+  broken_rule(
     user_id,
     now: now,
     db => _ = db.discussions.update("cars", cars => make_edit(edit cars.floor)),
@@ -51,31 +57,34 @@ fn is_fair(user_id: Str, now: Moment = next_day, make_edit: fn(edit Floor)) -> B
 }
 
 test "only the person at the front can take a chair" {
-  expect is_fair("ed", it => it.take_chair("ed", next_day))
-  expect not is_fair(each("hana", "flo"), it => it.take_chair("ed", next_day))
-  expect not is_fair("ed", it => it.take_chair("ed", next_day + 1h))
+  rule = "only the person at the front can take a chair"
+  expect foul("ed", it => it.take_chair("ed", next_day)) is none
+  expect foul(each("hana", "flo"), it => it.take_chair("ed", next_day)) == rule
+  expect foul("ed", it => it.take_chair("ed", next_day + 1h)) == rule
 }
 
 test "nobody loses their chair before their time" {
-  expect is_fair("bo", it => _ = it.stand_up("bo"))
-  expect not is_fair(each("hana", "ed"), it => _ = it.stand_up(each("ann", "bo")))
-  expect not is_fair("ed", it => _ = it.count_post("ann"))
+  rule = "nobody loses their chair before their time"
+  expect foul("bo", it => _ = it.stand_up("bo")) is none
+  expect foul(each("hana", "ed"), it => _ = it.stand_up(each("ann", "bo"))) == rule
+  expect foul("ed", it => _ = it.count_post("ann")) == rule
 
   // Ann hasn't had her day yet, and Bo hasn't sat longest.
   (victim, now) = each(("ann", next_day - 1s), ("bo", next_day))
-  expect not is_fair("ed", now, it => {
+  expect rule == foul("ed", now, it => {
     _ = it.stand_up(victim)
     it.take_chair("ed", now)
   })
 }
 
 test "the line keeps its order" {
-  expect is_fair("gus", it => it.join_line("gus"))
-  expect not is_fair("hana", it => it.join_line("gus"))
-  expect is_fair(each("ed", "hana"), it => it.leave_line("ed"))
-  expect not is_fair("flo", it => it.leave_line("ed"))
-  expect not is_fair("hana", it => it.leave_line("flo"))
-  expect not is_fair("hana", it => {
+  rule = "the line keeps its order"
+  expect foul("gus", it => it.join_line("gus")) is none
+  expect foul("hana", it => it.join_line("gus")) == rule
+  expect foul(each("ed", "hana"), it => it.leave_line("ed")) is none
+  expect foul("flo", it => it.leave_line("ed")) == rule
+  expect foul("hana", it => it.leave_line("flo")) == rule
+  expect rule == foul("hana", it => {
     it.leave_line("ed")
     it.join_line("ed")
   })
@@ -86,7 +95,8 @@ test "nobody counts as having sat unless they were seen in a chair" {
   fresh.floor.join_line("ed")
   fresh.floor.take_chair("ed", next_day)
   _ = fresh.floor.stand_up("ed")
-  expect not is_allowed("ed", db => db.discussions.put("new", fresh))
+  expect broken_rule("ed", db => db.discussions.put("new", fresh))
+    == "only those who have never sat are first-timers"
 }
 
 fn post_by(person_id: Text, text: PostText) -> Entry {
@@ -94,44 +104,54 @@ fn post_by(person_id: Text, text: PostText) -> Entry {
 }
 
 test "only someone who has a chair can post" {
-  expect is_allowed("bo", db => db.entries.put(("cars", 2), post_by("bo", "No")))
-  expect not is_allowed("bo", db => db.entries.put(("trams", 1), post_by("bo", "No")))
+  rule = "only someone who has a chair can post"
+  expect broken_rule("bo", db => db.entries.put(("cars", 2), post_by("bo", "No"))) is none
+  expect broken_rule("bo", db => db.entries.put(("trams", 1), post_by("bo", "No"))) == rule
   name = each("ed", "hana")
-  expect not is_allowed(name, db => db.entries.put(("cars", 2), post_by(name, "No")))
+  expect broken_rule(name, db => db.entries.put(("cars", 2), post_by(name, "No"))) == rule
 }
 
 test "nobody puts words in another's mouth" {
-  expect not is_allowed("bo", db => db.entries.put(("cars", 2), post_by("ann", "No")))
+  rule = "nobody puts words in another's mouth"
+  expect broken_rule("bo", db => db.entries.put(("cars", 2), post_by("ann", "No"))) == rule
   name = each("ann", "hana")
-  expect not is_allowed(name, db => db.entries.put(("cars", 1), post_by("ann", "No")))
-  expect not is_allowed(name, db => db.entries.remove(("cars", 1)))
+  expect broken_rule(name, db => db.entries.put(("cars", 1), post_by("ann", "No"))) == rule
+  expect broken_rule(name, db => db.entries.remove(("cars", 1))) == rule
 }
 
 test "only its author, the host or staff can remove a post, and only in their own name" {
   (name, role) = each(("ann", 0), ("hana", 0), ("sam", Role.staff.rank()), ("bo", 0))
   by_id = each(name, "cy")
   removed = Entry { ..post_by("ann", "Yes"), event: :removed(by_id) }
-  expect is_allowed(name, role, db => db.entries.put(("cars", 1), removed))
-    == (name != "bo" and by_id == name)
+  broken = broken_rule(name, role, db => db.entries.put(("cars", 1), removed))
+  if name != "bo" and by_id == name {
+    expect broken is none
+  } else {
+    expect broken == "nobody puts words in another's mouth"
+  }
 }
 
 test "nobody posts or moves in a closed discussion" {
-  expect not is_allowed("bo", db => db.entries.put(("closed", 1), post_by("bo", "No")))
-  expect not is_allowed(
+  rule = "nobody posts or moves in a closed discussion"
+  id = each("closed", "missing")
+  expect broken_rule("bo", db => db.entries.put((id, 1), post_by("bo", "No"))) == rule
+  expect rule == broken_rule(
     "gus",
     db => _ = db.discussions.update("closed", it => it.floor.join_line("gus")),
   )
 }
 
 test "a member's settings and bookmarks are their own" {
+  rule = "a member's settings and bookmarks are their own"
   bookmark = Private("ann", Bookmark { last_entry: 1, post_count: 1 })
-  expect is_allowed("ann", db => db.bookmarks.put(("ann", "cars"), bookmark))
-  expect not is_allowed("bo", db => db.bookmarks.put(("ann", "cars"), bookmark))
-  expect is_allowed("ann", db => db.wants_reminders.put("ann", false))
-  expect not is_allowed("bo", db => db.wants_reminders.put("ann", false))
+  expect broken_rule("ann", db => db.bookmarks.put(("ann", "cars"), bookmark)) is none
+  expect broken_rule("bo", db => db.bookmarks.put(("ann", "cars"), bookmark)) == rule
+  expect broken_rule("ann", db => db.wants_reminders.put("ann", false)) is none
+  expect broken_rule("bo", db => db.wants_reminders.put("ann", false)) == rule
 }
 
 test "nobody applauds for someone else" {
-  expect is_allowed("bo", db => db.applause.put(("cars", 1, "bo"), next_day))
-  expect not is_allowed("ann", db => db.applause.put(("cars", 1, "bo"), next_day))
+  expect broken_rule("bo", db => db.applause.put(("cars", 1, "bo"), next_day)) is none
+  expect broken_rule("ann", db => db.applause.put(("cars", 1, "bo"), next_day))
+    == "nobody applauds for someone else"
 }
