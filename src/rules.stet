@@ -45,6 +45,22 @@ pub fn hosts_stay(before: State, after: State, tx: Tx) -> Bool {
   })
 }
 
+pub fn only_host_or_staff_close(before: State, after: State, tx: Tx) -> Bool {
+  after.discussions.all_changes(before.discussions, (_, earlier, later) => {
+    is_closing = later?.is_closed == true and earlier?.is_closed != true
+    not is_closing or earlier?.host_id == tx.user_id or tx.role >= Role.staff.rank()
+  })
+}
+
+// Otherwise a post could be made to seem to answer a different question.
+pub fn topics_stay_once_answered(before: State, after: State, tx: Tx) -> Bool {
+  after.discussions.all_changes(before.discussions, (_, earlier, later) => {
+    discussion = earlier else return true
+    may_reword = discussion.host_id == tx.user_id and discussion.post_count <= 0
+    may_reword or later?.topic == discussion.topic
+  })
+}
+
 pub fn closed_discussions_stay_still(before: State, after: State) -> Bool {
   after.discussions.all_old_rows(before.discussions, it => not it.is_closed)
     and after.entries.all_changes(before.entries, ((id, _), earlier, _) => {

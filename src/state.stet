@@ -142,6 +142,14 @@ pub State is saved_state.Stored {
     kept_closed = tx.keeps_rule("nobody posts or moves in a closed discussion", stays_closed)
     proved require kept_closed
 
+    may_close = rules.only_host_or_staff_close(before, after, tx)
+    kept_open = tx.keeps_rule("only the host or staff can close a discussion", may_close)
+    proved require kept_open
+
+    topics_stay = rules.topics_stay_once_answered(before, after, tx)
+    kept_topics = tx.keeps_rule("only the host can reword a topic, until a post", topics_stay)
+    proved require kept_topics
+
     in_turn = rules.all_floors(before, after, tx, change => change.seats_only_the_front())
     kept_turns = tx.keeps_rule("only the person at the front can take a chair", in_turn)
     proved require kept_turns

@@ -13,7 +13,7 @@ fn broken_rule(
   make_edit: fn(edit State),
 ) -> Text? {
   var before = State {}
-  var cars = Discussion { ..hosted_by("hana"), floor: full_floor() }
+  var cars = Discussion { ..hosted_by("hana"), floor: full_floor(), post_count: 1 }
   for name in ["ed", "flo"] { cars.floor.join_line(name) }
   before.discussions.insert("cars", cars)
   before.discussions.insert("closed", Discussion { ..cars, is_closed: true })
@@ -43,6 +43,38 @@ test "whoever opens a discussion is its host for good" {
   expect broken_rule("bo", db => db.discussions.put("new", hosted_by("hana"))) == rule
   expect broken_rule("bo", db => db.discussions.put("cars", hosted_by("bo"))) == rule
   expect broken_rule(each("bo", "hana"), db => db.discussions.remove("cars")) == rule
+}
+
+fn close(edit db: State, id: Text) { _ = db.discussions.update(id, it => it.is_closed = true) }
+
+test "only the host or staff can close a discussion" {
+  expect broken_rule("hana", db => close(edit db, "cars")) is none
+  expect broken_rule("sam", Role.staff.rank(), db => close(edit db, "cars")) is none
+  expect broken_rule(each("ann", "ed", "gus", ""), db => close(edit db, "cars"))
+    == "only the host or staff can close a discussion"
+}
+
+test "closing is for good, even for a host who is an admin" {
+  expect "nobody posts or moves in a closed discussion" == broken_rule(
+    "hana",
+    Role.admin.rank(),
+    db => _ = db.discussions.update("closed", it => it.is_closed = false),
+  )
+}
+
+fn reword(edit db: State, id: Text) {
+  topic = each(
+    Topic { title: "Ban vans?", introduction: "" },
+    Topic { title: "Ban cars?", introduction: "Only red ones." },
+  )
+  _ = db.discussions.update(id, it => it.topic = topic)
+}
+
+test "only the host can reword a topic, until a post" {
+  rule = "only the host can reword a topic, until a post"
+  expect broken_rule("hana", db => reword(edit db, "trams")) is none
+  expect broken_rule("hana", db => reword(edit db, "cars")) == rule
+  expect broken_rule("sam", each(0, Role.admin.rank()), db => reword(edit db, "trams")) == rule
 }
 
 const next_day = Moment.epoch() + 24h
