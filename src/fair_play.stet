@@ -1,8 +1,17 @@
 // What any change to a floor has to respect. `State.rules` holds every mutation to these. They
 // compare the floor before and after, so they don't depend on how the change was made.
 import ./floor { Floor }
+import ./state { Event }
 
-pub data Change { before: Floor, after: Floor, actor_id: Text, is_host: Bool, now: Moment }
+// `event` is what the same change added to the transcript.
+pub data Change {
+  before: Floor,
+  after: Floor,
+  event: Event?,
+  actor_id: Text,
+  is_host: Bool,
+  now: Moment,
+}
 
 // Anyone who wasn't in that chair already was at the front, and has just sat themselves down.
 pub fn Change.seats_only_the_front(self) -> Bool {
@@ -54,4 +63,13 @@ fn Change.keeps_order(self, earlier: List<Text>, later: List<Text>) -> Bool {
 pub fn Change.remembers_who_sat(self) -> Bool {
   @after.have_sat == @before.have_sat
     or (@after.have_sat == @before.have_sat + [@actor_id] and @after.is_seated(@actor_id))
+}
+
+// A sitter's count starts at 0, goes up by one with each of their posts, and never moves otherwise.
+pub fn Change.counts_each_post_once(self) -> Bool {
+  @after.sitters.all(sitter => {
+    earlier = @before.sitters.first_where(it => it.person_id == sitter.person_id)?.posts else 0
+    is_posting = sitter.person_id == @actor_id and @event is some(:posted(_))
+    sitter.posts == earlier + (if is_posting { 1 } else { 0 })
+  })
 }

@@ -9,6 +9,7 @@ test "the longest sitter can't become the newest in one change" {
   change = Change {
     before: full_floor(),
     after,
+    event: none,
     actor_id: "ann",
     is_host: false,
     now: Moment.epoch(),

@@ -4,19 +4,47 @@ import server/saved_state { Tx }
 import ./fair_play { Change }
 import ./floor { Floor }
 import ./roles { Role }
-import ./state { Entry, State }
+import ./state { Entry, Event, State }
 
-// Tests the floor of each discussion that has changed. A new one starts from an empty floor.
+// Tests each discussion that has changed, or whose transcript has. A new one starts from an empty
+// floor.
 pub fn all_floors(before: State, after: State, tx: Tx, rule: fn(Change) -> Bool) -> Bool {
-  after.discussions.all_changes(before.discussions, (_, earlier, later) => {
-    discussion = later else return true
+  all_touched(before, after, id => {
+    discussion = after.discussions.get(id) else return true
     rule(Change {
-      before: earlier?.floor else Floor(),
+      before: before.discussions.get(id)?.floor else Floor(),
       after: discussion.floor,
+      event: new_event(before, after, id),
       actor_id: tx.user_id,
       is_host: discussion.host_id == tx.user_id,
       now: tx.now,
     })
+  })
+}
+
+fn all_touched(before: State, after: State, rule: fn(Text) -> Bool) -> Bool {
+  after.discussions.all_changes(before.discussions, (id, _, _) => rule(id))
+    and after.entries.all_changes(before.entries, ((id, _), _, _) => rule(id))
+}
+
+// What this change added to a discussion's transcript. By the next rule, there's nothing more.
+fn new_event(before: State, after: State, id: Text) -> Event? {
+  key = (id, before.entries.count_under(id) + 1)
+  if before.entries.has(key) { none } else { after.entries.get(key)?.event }
+}
+
+pub fn transcripts_grow_at_the_end(before: State, after: State, tx: Tx) -> Bool {
+  after.entries.all_changes(before.entries, ((id, number), earlier, later) => {
+    earlier is not none or (number == before.entries.count_under(id) + 1 and later?.at == tx.now)
+  })
+}
+
+// A discussion's total is what says whether its topic can still be reworded.
+pub fn totals_count_each_post_once(before: State, after: State) -> Bool {
+  all_touched(before, after, id => {
+    earlier = before.discussions.get(id)?.post_count else 0
+    added = if new_event(before, after, id) is some(:posted(_)) { 1 } else { 0 }
+    after.discussions.get(id)?.post_count == earlier + added
   })
 }
 

@@ -178,6 +178,18 @@ pub State is saved_state.Stored {
     kept_words = tx.keeps_rule("nobody puts words in another's mouth", is_faithful)
     proved require kept_words
 
+    at_the_end = rules.transcripts_grow_at_the_end(before, after, tx)
+    kept_sequence = tx.keeps_rule("a new entry comes last, and is dated now", at_the_end)
+    proved require kept_sequence
+
+    counted = rules.all_floors(before, after, tx, change => change.counts_each_post_once())
+    kept_counts = tx.keeps_rule("each post counts once toward its author's turn", counted)
+    proved require kept_counts
+
+    totaled = rules.totals_count_each_post_once(before, after)
+    kept_totals = tx.keeps_rule("each post counts once in its discussion's total", totaled)
+    proved require kept_totals
+
     own_applause = applause.all_changes(before.applause, ((_, _, id), _, _) => id == tx.user_id)
     kept_applause = tx.keeps_rule("nobody applauds for someone else", own_applause)
     proved require kept_applause

@@ -5,7 +5,7 @@ import ./floor { full_floor }
 
 // Returns the first rule that `user_id` breaks by this edit, starting from a State in which Hana
 // hosts three discussions. In "cars" and in "closed", Ann, Bo, Cy and Di are seated, and Ed and Flo
-// are in line. Nobody has come to "trams".
+// are in line. Ann has posted once. Nobody has come to "trams".
 fn broken_rule(
   user_id: Str,
   role: Int = 0,
@@ -13,8 +13,8 @@ fn broken_rule(
   make_edit: fn(edit State),
 ) -> Text? {
   var before = State {}
-  var cars = Discussion { ..hosted_by("hana"), floor: full_floor(), post_count: 1 }
-  for name in ["ed", "flo"] { cars.floor.join_line(name) }
+  var cars = Discussion { ..hosted_by("hana"), floor: floor_with_line(), post_count: 1 }
+  _ = cars.floor.count_post("ann")
   before.discussions.insert("cars", cars)
   before.discussions.insert("closed", Discussion { ..cars, is_closed: true })
   before.discussions.insert("trams", hosted_by("hana"))
@@ -23,6 +23,12 @@ fn broken_rule(
   make_edit(edit after)
   saved_state.run_rules(before, after, edit tx)
   tx.broken_rule.map(it => "{it.text()}")
+}
+
+fn floor_with_line() -> Floor {
+  var floor = full_floor()
+  for name in ["ed", "flo"] { floor.join_line(name) }
+  floor
 }
 
 test "only staff can set someone else's name" {
@@ -131,13 +137,64 @@ test "nobody counts as having sat unless they were seen in a chair" {
     == "only those who have never sat are first-timers"
 }
 
-fn post_by(person_id: Text, text: PostText) -> Entry {
-  Entry { person_id, at: Moment.epoch(), event: :posted(Post { text, chair: 1, reply_to: none }) }
+fn post_by(person_id: Text, text: PostText, chair: Chair = 1) -> Entry {
+  Entry { person_id, at: Moment.epoch(), event: :posted(Post { text, chair, reply_to: none }) }
+}
+
+// Adds to a sitter's count of posts, and to the discussion's.
+fn count(edit db: State, person_id: Text, toward_turn: Int = 1, in_total: Int = 1) {
+  _ = db.discussions.update("cars", cars => {
+    for _ in 0..toward_turn { _ = cars.floor.count_post(person_id) }
+    cars.post_count += in_total
+  })
+}
+
+fn bo_posts(edit db: State, number: Int = 2, toward_turn: Int = 1, in_total: Int = 1) {
+  db.entries.put(("cars", number), post_by("bo", "No", chair: 2))
+  count(edit db, "bo", toward_turn, in_total)
+}
+
+test "each post counts once toward its author's turn" {
+  rule = "each post counts once toward its author's turn"
+  expect broken_rule("bo", db => bo_posts(edit db, toward_turn: each(0, 2))) == rule
+  expect broken_rule("bo", db => count(edit db, "bo", in_total: 0)) == rule
+
+  // This leaves the discussion's own row as it was.
+  expect broken_rule("bo", db => bo_posts(edit db, toward_turn: 0, in_total: 0)) == rule
+}
+
+test "a sitter can't set their count back, even by withdrawing the post" {
+  expect "each post counts once toward its author's turn" == broken_rule("ann", db => {
+    _ = db.discussions.update("cars", cars => cars.floor = floor_with_line())
+    if each(false, true) {
+      _ = db.entries.update(("cars", 1), it => it.event = :removed("ann"))
+    }
+  })
+}
+
+test "each post counts once in its discussion's total" {
+  rule = "each post counts once in its discussion's total"
+  expect broken_rule("bo", db => bo_posts(edit db, in_total: each(0, 2))) == rule
+  expect broken_rule("hana", db => count(edit db, "hana", toward_turn: 0, in_total: -1)) == rule
+  busy = Discussion { ..hosted_by("bo"), post_count: 9 }
+  expect broken_rule("bo", db => db.discussions.put("new", busy)) == rule
+}
+
+test "a new entry comes last, and is dated now" {
+  rule = "a new entry comes last, and is dated now"
+  expect broken_rule("bo", db => bo_posts(edit db, number: each(0, 3))) == rule
+  expect broken_rule("bo", now: next_day, db => bo_posts(edit db)) == rule
+
+  // A second post can't go uncounted by coming along with the first.
+  expect rule == broken_rule("bo", db => {
+    bo_posts(edit db)
+    bo_posts(edit db, number: 3, toward_turn: 0, in_total: 0)
+  })
 }
 
 test "only someone who has a chair can post" {
   rule = "only someone who has a chair can post"
-  expect broken_rule("bo", db => db.entries.put(("cars", 2), post_by("bo", "No"))) is none
+  expect broken_rule("bo", db => bo_posts(edit db)) is none
   expect broken_rule("bo", db => db.entries.put(("trams", 1), post_by("bo", "No"))) == rule
   name = each("ed", "hana")
   expect broken_rule(name, db => db.entries.put(("cars", 2), post_by(name, "No"))) == rule
