@@ -73,3 +73,44 @@ pub fn Change.counts_each_post_once(self) -> Bool {
     sitter.posts == earlier + (if is_posting { 1 } else { 0 })
   })
 }
+
+// Leaving the line by one's own choice is the only way to lose a place that needs no entry.
+pub fn Change.records_every_move(self) -> Bool {
+  arrivals_show = @after.sitters.all(sitter => {
+    @before.is_seated(sitter.person_id)
+      or @event == some(:sat(sitter.chair, person_in(@before, sitter.chair)))
+  })
+
+  departures_show = @before.sitters.all(sitter => {
+    @after.is_seated(sitter.person_id)
+      or @event == some(:stood(sitter.chair))
+      or @event == some(:sat(sitter.chair, sitter.person_id))
+  })
+
+  // By `keeps_the_line_in_order`, only the front can be put out of the line by someone else.
+  skips_show = if @before.front() is some(front) {
+    front == @actor_id or @after.is_waiting(front) or @event == some(:skipped(front))
+  } else {
+    true
+  }
+
+  arrivals_show and departures_show and skips_show
+}
+
+pub fn Change.records_only_what_happened(self) -> Bool {
+  event = @event else return true
+  match event {
+    :posted(post) => person_in(@before, post.chair) == @actor_id
+    :sat(chair, replaced_id) => not @before.is_seated(@actor_id)
+      and person_in(@after, chair) == @actor_id
+      and person_in(@before, chair) == replaced_id
+    :stood(chair) => person_in(@before, chair) == @actor_id and not @after.is_seated(@actor_id)
+    :skipped(id) => @is_host and @before.front() == id and not @after.is_waiting(id)
+    :removed(_) => false  // This only ever takes the place of a post.
+    :closed => true       // rules.closings_show covers this.
+  }
+}
+
+fn person_in(floor: Floor, chair: Int) -> Text? {
+  floor.sitters.first_where(it => it.chair == chair)?.person_id
+}

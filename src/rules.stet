@@ -80,6 +80,14 @@ pub fn only_host_or_staff_close(before: State, after: State, tx: Tx) -> Bool {
   })
 }
 
+pub fn closings_show(before: State, after: State) -> Bool {
+  all_touched(before, after, id => {
+    is_closing =
+      after.discussions.get(id)?.is_closed == true and before.discussions.get(id)?.is_closed != true
+    is_closing == (new_event(before, after, id) is some(:closed))
+  })
+}
+
 // Otherwise a post could be made to seem to answer a different question.
 pub fn topics_stay_once_answered(before: State, after: State, tx: Tx) -> Bool {
   after.discussions.all_changes(before.discussions, (_, earlier, later) => {

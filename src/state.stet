@@ -190,6 +190,18 @@ pub State is saved_state.Stored {
     kept_totals = tx.keeps_rule("each post counts once in its discussion's total", totaled)
     proved require kept_totals
 
+    is_complete = rules.all_floors(before, after, tx, change => change.records_every_move())
+    kept_record = tx.keeps_rule("every sit, stand and skip shows in the transcript", is_complete)
+    proved require kept_record
+
+    is_true = rules.all_floors(before, after, tx, change => change.records_only_what_happened())
+    kept_truth = tx.keeps_rule("the transcript shows only what happened", is_true)
+    proved require kept_truth
+
+    closings_show = rules.closings_show(before, after)
+    kept_ending = tx.keeps_rule("the transcript shows a closing when there is one", closings_show)
+    proved require kept_ending
+
     own_applause = applause.all_changes(before.applause, ((_, _, id), _, _) => id == tx.user_id)
     kept_applause = tx.keeps_rule("nobody applauds for someone else", own_applause)
     proved require kept_applause

@@ -51,13 +51,29 @@ test "whoever opens a discussion is its host for good" {
   expect broken_rule(each("bo", "hana"), db => db.discussions.remove("cars")) == rule
 }
 
-fn close(edit db: State, id: Text) { _ = db.discussions.update(id, it => it.is_closed = true) }
+fn record(edit db: State, person_id: Text, event: Event, at: Moment = Moment.epoch()) {
+  db.entries.insert(("cars", 2), Entry { person_id, at, event })
+}
+
+fn close_quietly(edit db: State) { _ = db.discussions.update("cars", it => it.is_closed = true) }
+
+fn closing_by(user_id: Str, role: Int = 0) -> Text? {
+  broken_rule(user_id, role, db => {
+    close_quietly(edit db)
+    record(edit db, user_id, :closed)
+  })
+}
 
 test "only the host or staff can close a discussion" {
-  expect broken_rule("hana", db => close(edit db, "cars")) is none
-  expect broken_rule("sam", Role.staff.rank(), db => close(edit db, "cars")) is none
-  expect broken_rule(each("ann", "ed", "gus", ""), db => close(edit db, "cars"))
-    == "only the host or staff can close a discussion"
+  expect closing_by("hana") is none
+  expect closing_by("sam", Role.staff.rank()) is none
+  expect closing_by(each("ann", "ed", "gus", "")) == "only the host or staff can close a discussion"
+}
+
+test "the transcript shows a closing when there is one" {
+  rule = "the transcript shows a closing when there is one"
+  expect broken_rule("hana", db => close_quietly(edit db)) == rule
+  expect broken_rule("hana", db => record(edit db, "hana", :closed)) == rule
 }
 
 test "closing is for good, even for a host who is an admin" {
@@ -85,25 +101,29 @@ test "only the host can reword a topic, until a post" {
 
 const next_day = Moment.epoch() + 24h
 
-// The same, for an edit of the floor in "cars".
-fn foul(user_id: Str, now: Moment = next_day, make_edit: fn(edit Floor)) -> Text? {
-  broken_rule(
-    user_id,
-    now: now,
-    db => _ = db.discussions.update("cars", cars => make_edit(edit cars.floor)),
-  )
+// The same, for an edit of the floor in "cars" that adds `event` to its transcript.
+fn foul(
+  user_id: Str,
+  now: Moment = next_day,
+  event: Event? = none,
+  make_edit: fn(edit Floor),
+) -> Text? {
+  broken_rule(user_id, now: now, db => {
+    _ = db.discussions.update("cars", cars => make_edit(edit cars.floor))
+    if event is some(added) { record(edit db, user_id, added, now) }
+  })
 }
 
 test "only the person at the front can take a chair" {
   rule = "only the person at the front can take a chair"
-  expect foul("ed", it => it.take_chair("ed", next_day)) is none
+  expect foul("ed", event: :sat(1, "ann"), it => it.take_chair("ed", next_day)) is none
   expect foul(each("hana", "flo"), it => it.take_chair("ed", next_day)) == rule
   expect foul("ed", it => it.take_chair("ed", next_day + 1h)) == rule
 }
 
 test "nobody loses their chair before their time" {
   rule = "nobody loses their chair before their time"
-  expect foul("bo", it => _ = it.stand_up("bo")) is none
+  expect foul("bo", event: :stood(2), it => _ = it.stand_up("bo")) is none
   expect foul(each("hana", "ed"), it => _ = it.stand_up(each("ann", "bo"))) == rule
   expect foul("ed", it => _ = it.count_post("ann")) == rule
 
@@ -119,12 +139,45 @@ test "the line keeps its order" {
   rule = "the line keeps its order"
   expect foul("gus", it => it.join_line("gus")) is none
   expect foul("hana", it => it.join_line("gus")) == rule
-  expect foul(each("ed", "hana"), it => it.leave_line("ed")) is none
+  expect foul("ed", it => it.leave_line("ed")) is none
+  expect foul("hana", event: :skipped("ed"), it => it.leave_line("ed")) is none
   expect foul("flo", it => it.leave_line("ed")) == rule
   expect foul("hana", it => it.leave_line("flo")) == rule
   expect rule == foul("hana", it => {
     it.leave_line("ed")
     it.join_line("ed")
+  })
+}
+
+test "every sit, stand and skip shows in the transcript" {
+  rule = "every sit, stand and skip shows in the transcript"
+
+  // Each of these is missing, or is wrong for all three moves.
+  events: List<Event?> = [
+    none, :sat(1, none), :sat(1, "bo"), :sat(2, "ann"), :stood(1), :skipped("flo"),
+  ]
+  for event in events {
+    expect foul("ed", event: event, it => it.take_chair("ed", next_day)) == rule
+    expect foul("bo", event: event, it => _ = it.stand_up("bo")) == rule
+    expect foul("hana", event: event, it => it.leave_line("ed")) == rule
+  }
+}
+
+test "the transcript shows only what happened" {
+  rule = "the transcript shows only what happened"
+  events: List<Event> = [
+    :sat(1, "ann"), :sat(2, "bo"), :stood(2), :skipped("ed"), :skipped("gus"), :removed("hana"),
+  ]
+  name = each("bo", "ed", "hana")
+  for event in events {
+    expect foul(name, event: event, _ => {}) == rule
+  }
+
+  // Ed leaves by himself, and Bo passes his post off as coming from Ann's chair.
+  expect foul("ed", event: :skipped("ed"), it => it.leave_line("ed")) == rule
+  expect rule == broken_rule("bo", db => {
+    db.entries.put(("cars", 2), post_by("bo", "No", chair: 1))
+    count(edit db, "bo")
   })
 }
 
