@@ -29,6 +29,16 @@ pub data Stage {
 }
 
 export query current(user: User, now: Now, db: State, id: Text) -> Stage {
+  claim succeeds == db.discussions.has(id)
+  claim if succeeds and db.discussions.row(id) is some(saved) {
+    result.shows_the_chairs(db, user.id, saved.floor)
+      and result.shows_the_line(db, user.id, saved.floor)
+      and result.shows_what_is_next(saved.floor, now)
+      and result.standing.is_true_of(user.id, saved)
+      and result.has_sat == saved.floor.have_sat.has(user.id)
+      and result.is_closed == saved.is_closed
+  }
+
   discussion = access.discussion(db, user, id, :read)
   floor = discussion.floor
   Stage {
@@ -59,6 +69,8 @@ pub fn offer(floor: Floor) -> Offer {
 }
 
 pub fn standing(discussion: Discussion, person_id: Text) -> Standing {
+  claim result.is_true_of(person_id, discussion)
+
   if discussion.is_closed { return :audience }
   floor = discussion.floor
   if floor.sitters.first_where(it => it.person_id == person_id) is some(sitter) {
@@ -86,4 +98,60 @@ fn seat(db: State, user: User, floor: Floor, chair: Chair) -> Seat {
 
 fn waiting(db: State, user: User, person_id: Text, has_sat: Bool) -> Waiting {
   Waiting { person_id, name: name_of(db, person_id), is_me: person_id == user.id, has_sat }
+}
+
+// ## What `current` claims
+// These read the floor's fields, and share no helper with the code above.
+
+spec fn Stage.shows_the_chairs(self, db: State, reader_id: Text, floor: Floor) -> Bool {
+  @seats.size == 4 and every i, shown in @seats {
+    shown.chair == i + 1
+      and (shown.occupant is none) == (every sitter in floor.sitters { sitter.chair != i + 1 })
+      and every sitter in floor.sitters {
+        if sitter.chair == i + 1 and shown.occupant is some(occupant) {
+          occupant.name == (db.names.row(sitter.person_id) else "")
+            and occupant.is_me == (sitter.person_id == reader_id)
+            and occupant.posts == sitter.posts
+            and occupant.since == sitter.since
+            and occupant.turn_ends == sitter.since + 24h
+        }
+      }
+  }
+}
+
+spec fn Stage.shows_the_line(self, db: State, reader_id: Text, floor: Floor) -> Bool {
+  queue = floor.first_timers + floor.returners
+  @line.size == queue.size and every i, shown in @line {
+    shown.person_id == queue[i]
+      and shown.name == (db.names.row(shown.person_id) else "")
+      and shown.is_me == (shown.person_id == reader_id)
+      and shown.has_sat == floor.have_sat.has(shown.person_id)
+  }
+}
+
+// The lowest empty chair is next, or else that of whoever has sat longest.
+spec fn Stage.shows_what_is_next(self, floor: Floor, now: Moment) -> Bool {
+  if floor.sitters.size == 4 {
+    longest = floor.sitters[0]
+    return @offer.chair == longest.chair
+      and @offer.sitter_id == longest.person_id
+      and @is_chair_ready == (longest.posts >= 2 or now >= longest.since + 24h)
+  }
+
+  @is_chair_ready and @offer.sitter_id is none and every chair in 1..=@offer.chair {
+    (any sitter in floor.sitters { sitter.chair == chair }) == (chair < @offer.chair)
+  }
+}
+
+spec fn Standing.is_true_of(self, person_id: Text, saved: Discussion) -> Bool {
+  if saved.is_closed { return self is :audience }
+  queue = saved.floor.first_timers + saved.floor.returners
+  match self {
+    :seated(chair) => any it in saved.floor.sitters {
+      it.person_id == person_id and it.chair == chair
+    }
+    :in_line(place) => 1 <= place <= queue.size and queue[place - 1] == person_id
+    :audience => not queue.has(person_id)
+      and every it in saved.floor.sitters { it.person_id != person_id }
+  }
 }
