@@ -59,6 +59,8 @@ pub fn Floor.front(self) -> Text? {
 }
 
 pub fn Floor.is_waiting(self, person_id: Text) -> Bool {
+  claim result == (@first_timers + @returners).has(person_id)
+
   @first_timers.has(person_id) or @returners.has(person_id)
 }
 
@@ -91,7 +93,10 @@ pub proof fn first_timers_are_never_behind(floor: Floor, ahead: Int, behind: Int
 
 // ## The chairs
 
+// The rules use this and `is_waiting` too, so a slip in either would otherwise get past them.
 pub fn Floor.is_seated(self, person_id: Text) -> Bool {
+  claim result == (any sitter in @sitters { sitter.person_id == person_id })
+
   @sitters.any(sitter => sitter.person_id == person_id)
 }
 
@@ -102,6 +107,8 @@ pub fn Floor.next_to_go(self) -> Sitter? {
 
 // The chair that the person at the front will get.
 pub fn Floor.next_chair(self) -> Chair {
+  claim never panics
+
   if @next_to_go() is some(sitter) { return sitter.chair }
   for chair in 1..=chair_count {
     if @sitters.all(sitter => sitter.chair != chair) { return chair }

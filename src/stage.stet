@@ -34,6 +34,7 @@ export query current(user: User, now: Now, db: State, id: Text) -> Stage {
     result.shows_the_chairs(db, user.id, saved.floor)
       and result.shows_the_line(db, user.id, saved.floor)
       and result.shows_what_is_next(saved.floor, now)
+      and result.offer == offer(saved.floor)  // which is what a takeover compares it with
       and result.standing.is_true_of(user.id, saved)
       and result.has_sat == saved.floor.have_sat.has(user.id)
       and result.is_closed == saved.is_closed

@@ -1,0 +1,135 @@
+// Proves that what anyone is shown is what then happens. Nothing calls these functions. Each reads
+// the stage through the real query, calls a real mutation as any `user`, and looks at the outcome.
+//
+// `State.rules` would pass a server that refused everything, so each also says exactly when its
+// mutation is accepted.
+import calls { Seen }
+import server/backend { Tx, User }
+import ./chairs
+import ./floor { Sitter }
+import ./posts
+import ./stage { Offer, Stage }
+import ./state { Post, PostText, State }
+
+// The person shown at the front, and nobody else, gets the chair that's shown as next, and only the
+// person shown as next makes way. `seen` may come from any old screen.
+pub fn takeover_is_as_shown(
+  edit db: State,
+  edit tx: Tx,
+  reader: User,
+  user: User,
+  id: Text,
+  seen: Seen<Offer>,
+) -> Bool fails nothing {
+  claim result
+
+  before = look(db, tx, reader, id) else return true
+  is_due = not before.is_closed
+    and before.is_chair_ready
+    and before.line.first()?.person_id == user.id
+    and seen.value == before.offer
+  staying = sitters(db, id).filter(it => it.person_id != before.offer.sitter_id)
+  chairs.take_chair(user, edit db, edit tx, id, seen) catch _ { return not is_due }
+
+  after = look(db, tx, reader, id) else return false
+  newcomer = Sitter { person_id: user.id, chair: before.offer.chair, since: tx.now, posts: 0 }
+  is_due and sitters(db, id) == staying + [newcomer] and after.line == before.line[1..]
+}
+
+// The host can skip the person shown at the front, and everyone else then moves up.
+pub fn skip_is_as_shown(
+  edit db: State,
+  edit tx: Tx,
+  reader: User,
+  user: User,
+  id: Text,
+  person_id: Text,
+) -> Bool fails nothing {
+  claim result
+
+  before = look(db, tx, reader, id) else return true
+  is_due = not before.is_closed
+    and db.discussions.get(id)?.host_id == user.id
+    and before.line.first()?.person_id == person_id
+  chairs.skip(user, edit db, edit tx, id, person_id) catch _ { return not is_due }
+
+  after = look(db, tx, reader, id) else return false
+  is_due and after.seats == before.seats and after.line == before.line[1..]
+}
+
+// Anyone in the audience can line up. They go behind everyone, except that a first-timer goes ahead
+// of those who have sat.
+pub fn joining_is_as_shown(edit db: State, tx: Tx, user: User, id: Text) -> Bool fails nothing {
+  claim result
+
+  before = look(db, tx, user, id) else return true
+  is_due = not before.is_closed and before.standing is :audience
+  chairs.join_line(user, edit db, id) catch _ { return not is_due }
+
+  after = look(db, tx, user, id) else return false
+  :in_line(place) = after.standing else return false
+  (ahead, behind) = (after.line[..place - 1], after.line[place..])
+  is_due
+    and after.seats == before.seats
+    and ahead + behind == before.line
+    and ahead.all(other => before.has_sat or not other.has_sat)
+    and behind.all(other => other.has_sat and not before.has_sat)
+}
+
+pub fn leaving_is_as_shown(edit db: State, tx: Tx, user: User, id: Text) -> Bool fails nothing {
+  claim result
+
+  before = look(db, tx, user, id) else return true
+  chairs.leave_line(user, edit db, id) catch _ { return before.standing is not :in_line(_) }
+
+  after = look(db, tx, user, id) else return false
+  :in_line(place) = before.standing else return false
+  after.standing is :audience
+    and after.seats == before.seats
+    and after.line == before.line[..place - 1] + before.line[place..]
+}
+
+pub fn standing_up_is_as_shown(edit db: State, edit tx: Tx, user: User, id: Text) -> Bool
+    fails nothing {
+  claim result
+
+  before = look(db, tx, user, id) else return true
+  staying = sitters(db, id).filter(it => it.person_id != user.id)
+  chairs.stand_up(user, edit db, edit tx, id) catch _ { return before.standing is not :seated(_) }
+
+  after = look(db, tx, user, id) else return false
+  :seated(chair) = before.standing else return false
+  after.standing is :audience
+    and after.seats[chair - 1].occupant is none
+    and sitters(db, id) == staying
+    and after.line == before.line
+}
+
+// Someone who is shown in a chair can post or reply, and their words are saved as they wrote them.
+pub fn posting_is_as_shown(
+  edit db: State,
+  edit tx: Tx,
+  user: User,
+  id: Text,
+  reply_to: Int?,
+  text: PostText,
+) -> Bool fails nothing {
+  claim result
+
+  before = look(db, tx, user, id) else return true
+  can_reply =
+    reply_to.map(number => db.entries.get((id, number))?.event is some(:posted(_))) else true
+  is_due = before.standing is :seated(_) and can_reply
+  next_key = (id, db.entries.count_under(id) + 1)
+  posts.add(user, edit db, edit tx, id, reply_to, text) catch _ { return not is_due }
+
+  :seated(chair) = before.standing else return false
+  is_due and db.entries.get(next_key)?.event == some(:posted(Post { text, chair, reply_to }))
+}
+
+// By `stage.current`'s claim, this is none only if there's no such discussion.
+fn look(db: State, tx: Tx, reader: User, id: Text) -> Stage? {
+  stage.current(reader, tx.now, db, id) catch _ { return none }
+}
+
+fn sitters(db: State, id: Text) -> List<Sitter> { db.discussions.get(id)?.floor.sitters else [] }
