@@ -15,6 +15,16 @@ pub fn update(edit db: State, id: Text, now: Moment) {
 }
 
 fn next_cue(discussion: Discussion, previous: Cue?, now: Moment) -> Cue? {
+  // Until the next change, the front is told that it's their turn exactly when they could sit.
+  claim (result is none) == (discussion.is_closed or discussion.floor.front() is none)
+  claim if result is some(cue) {
+    discussion.floor.front() == cue.person_id and every later: Moment {
+      if later >= now {
+        (cue.ready_at <= later) == discussion.floor.is_chair_ready(later)
+      }
+    }
+  }
+
   if discussion.is_closed { return none }
   person_id = try discussion.floor.front()
   if discussion.floor.next_to_go() is some(sitter) and not sitter.has_had_turn(now) {

@@ -104,7 +104,18 @@ pub fn closed_discussions_stay_still(before: State, after: State) -> Bool {
     })
 }
 
+pub fn applause_is_for_others_posts(before: State, after: State) -> Bool {
+  after.applause.all_changes(before.applause, ((id, number, person_id), _, _) => {
+    entry = before.entries.get((id, number)) else return false
+    entry.event is :posted(_)
+      and entry.person_id != person_id
+      and before.discussions.get(id)?.is_closed == false
+  })
+}
+
 pub fn only_own_settings_change(before: State, after: State, tx: Tx) -> Bool {
   after.wants_reminders.all_changes(before.wants_reminders, (id, _, _) => id == tx.user_id)
-    and after.bookmarks.all_changes(before.bookmarks, ((id, _), _, _) => id == tx.user_id)
+    and after.bookmarks.all_changes(before.bookmarks, ((id, _), _, later) => {
+      id == tx.user_id and (later?.owner else id) == id
+    })
 }

@@ -125,10 +125,11 @@ pub State is saved_state.Stored {
     State { names, applause, .. } = after
 
     only_own_name = names.all_changes(before.names, (member_id, _, _) => member_id == tx.user_id)
-    tx.guard_rule(
+    kept_names = tx.keeps_rule(
       "only staff can set someone else's name",
       only_own_name or tx.role >= Role.staff.rank(),
     )
+    proved require kept_names
 
     own_settings = rules.only_own_settings_change(before, after, tx)
     kept_settings = tx.keeps_rule("a member's settings and bookmarks are their own", own_settings)
@@ -205,5 +206,9 @@ pub State is saved_state.Stored {
     own_applause = applause.all_changes(before.applause, ((_, _, id), _, _) => id == tx.user_id)
     kept_applause = tx.keeps_rule("nobody applauds for someone else", own_applause)
     proved require kept_applause
+
+    for_others = rules.applause_is_for_others_posts(before, after)
+    kept_modesty = tx.keeps_rule("applause is for another's post in an open discussion", for_others)
+    proved require kept_modesty
   }
 }

@@ -18,7 +18,7 @@ fn broken_rule(
   before.discussions.insert("cars", cars)
   before.discussions.insert("closed", Discussion { ..cars, is_closed: true })
   before.discussions.insert("trams", hosted_by("hana"))
-  before.entries.insert(("cars", 1), post_by("ann", "Yes"))
+  for id in ["cars", "closed"] { before.entries.insert((id, 1), post_by("ann", "Yes")) }
   var after = copy before, tx = saved_state.fake_tx(user_id, now, role)
   make_edit(edit after)
   saved_state.run_rules(before, after, edit tx)
@@ -276,7 +276,7 @@ test "only its author, the host or staff can remove a post, and only in their ow
 test "nobody posts or moves in a closed discussion" {
   rule = "nobody posts or moves in a closed discussion"
   id = each("closed", "missing")
-  expect broken_rule("bo", db => db.entries.put((id, 1), post_by("bo", "No"))) == rule
+  expect broken_rule("bo", db => db.entries.put((id, 2), post_by("bo", "No"))) == rule
   expect rule == broken_rule(
     "gus",
     db => _ = db.discussions.update("closed", it => it.floor.join_line("gus")),
@@ -288,6 +288,7 @@ test "a member's settings and bookmarks are their own" {
   bookmark = Private("ann", Bookmark { last_entry: 1, post_count: 1 })
   expect broken_rule("ann", db => db.bookmarks.put(("ann", "cars"), bookmark)) is none
   expect broken_rule("bo", db => db.bookmarks.put(("ann", "cars"), bookmark)) == rule
+  expect broken_rule("bo", db => db.bookmarks.put(("bo", "cars"), bookmark)) == rule
   expect broken_rule("ann", db => db.wants_reminders.put("ann", false)) is none
   expect broken_rule("bo", db => db.wants_reminders.put("ann", false)) == rule
 }
@@ -296,4 +297,10 @@ test "nobody applauds for someone else" {
   expect broken_rule("bo", db => db.applause.put(("cars", 1, "bo"), next_day)) is none
   expect broken_rule("ann", db => db.applause.put(("cars", 1, "bo"), next_day))
     == "nobody applauds for someone else"
+}
+
+test "applause is for another's post in an open discussion" {
+  (id, number, name) = each(("cars", 1, "ann"), ("cars", 2, "bo"), ("closed", 1, "bo"))
+  expect broken_rule(name, db => db.applause.put((id, number, name), next_day))
+    == "applause is for another's post in an open discussion"
 }
