@@ -1,6 +1,6 @@
 import calls { Seen }
 import server/access_test { Customer }
-import server/scenarios { TestClient, anonymous }
+import server/scenarios { TestClient, anonymous, served_routes }
 import server/two_worlds
 import ./account { joined, signed_in }
 import ./discussions { opened }
@@ -52,10 +52,45 @@ test "nobody can tell how far someone else has read" with scenarios {
     id = with_two_posts(bo)
     _ = worlds.secretly(
       owner: ann,
-      outsiders: [bo],
+      outsiders: [bo, signed_in("admin")],
       () => ann.post_call(Server.bookmarks.move_to(id, 2)),
     )
     take_part(bo, ann)
+  })
+}
+
+test "only the count of applause shows, and not whose it is" with scenarios {
+  set_time_limit(5m)
+  two_worlds.run(play, worlds => {
+    (ann, cy, (bo, _)) = (joined("ann"), joined("cy"), invited("bo"))
+    id = with_two_posts(bo)
+    _ = worlds.secretly_either(
+      owner: ann,
+      outsiders: [bo],
+      () => ann.post_call(Server.applause.set(id, 2, true)),
+      () => cy.post_call(Server.applause.set(id, 2, true)),
+    )
+    take_part(bo, ann)
+  })
+}
+
+const open_to_visitors: List<Text> = [
+  "/_calls/account/join",
+  "/_calls/account/sign_in",
+  "/_calls/live",  // Stet's stream of changes, which runs only the queries that its caller may.
+  "/_calls/reset/send_link",
+  "/_calls/reset/set_password",
+  "/_calls/session",
+  "/_calls/sign_out",
+]
+
+// The first test would let a `:shared` route be opened to visitors too.
+test "every other export, including any new one, refuses a visitor" with scenarios {
+  play(() => {
+    for (method, path) in served_routes() {
+      if method == "GET" or open_to_visitors.has(path) { continue }
+      expect (path, anonymous().post(path, "\{}").status()) == (path, 401)
+    }
   })
 }
 
