@@ -5,6 +5,7 @@ import ./account { joined, signed_in }
 import ./discussions { opened }
 import ./main { play }
 import ./stage { Stage }
+import ./transcript
 
 with scenarios
 
@@ -48,6 +49,20 @@ pub fn Panel.lined_up(self, name: Str) -> TestClient {
   person
 }
 
+// Has several callers act at once, and returns their statuses. A scene is long, so one simulation
+// of it gets only a few orders. This has one for each head start, which goes to the first caller or
+// to the last.
+pub fn race(caller_count: Int, act: concurrent fn(Int) -> Int) -> List<Int> {
+  head_start = each(-8, -5, -3, -2, -1, 0, 1, 2, 3, 5, 8)
+  simulate(only: [], () => {
+    tasks.map_index(caller_count, i => {
+      callers_ahead = if head_start >= 0 { i } else { caller_count - 1 - i }
+      wait(1ms * (head_start.abs() * callers_ahead))
+      act(i)
+    })
+  })
+}
+
 test "only the front takes the longest sitter's chair, after a day that outlasts a restart" {
   play(() => {
     panel = full_panel()
@@ -84,17 +99,18 @@ test "of four people who rush for one empty chair, exactly one gets it" {
   play(() => {
     panel = full_panel()
     panel.stand(panel.bo)
-    rivals = ["ed", "flo", "gus", "hal"].map(name => joined(name))
+    names: List<Text> = ["ed", "flo", "gus", "hal"]
+    rivals = names.map(name => joined(name))
     sitting = Server.chairs.take_chair(panel.id, Seen.of(panel.stage().offer))
-    statuses = simulate(only: [], () => {
-      tasks.map_index(rivals.size, i => {
-        _ = rivals[i].post_call(Server.chairs.join_line(panel.id))
-        rivals[i].post_call(sitting).status()
-      })
+    statuses = race(rivals.size, i => {
+      _ = rivals[i].post_call(Server.chairs.join_line(panel.id))
+      rivals[i].post_call(sitting).status()
     })
 
     expect statuses.count(it => it == 200) == 1 and statuses.all(it => it < 500)
-    expect panel.seated() is ["ann", _, "cy", "di"] and panel.line().size == 3
+    winner = names[statuses.find(200) else never]
+    expect panel.seated() == ["ann", winner, "cy", "di"]
+    expect panel.line().sorted() == names.filter(it => it != winner)
   })
 }
 
@@ -143,8 +159,10 @@ test "if the host skips someone just as they sit, only one of the two happens" {
       ed.new_call(Server.chairs.take_chair(panel.id, Seen.of(shown.offer))),
       panel.hana.new_call(Server.chairs.skip(panel.id, shown.line[0].person_id)),
     ]
-    worked = simulate(only: [], () => tasks.map_index(2, i => moves[i].send().status() == 200))
+    worked = race(2, i => moves[i].send().status()).map(it => it == 200)
     expect worked[0] != worked[1]
     expect panel.seated().has("ed") == worked[0] and panel.line() == ["flo"]
+    events = panel.hana.send(Server.transcript.page(panel.id, 6)).entries.map(it => it.event)
+    expect events == [if worked[0] { :sat(2, none) } else { :skipped("ed") }]
   })
 }

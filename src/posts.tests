@@ -1,8 +1,7 @@
 import calls { Seen }
-import tasks
 import server/scenarios { TestClient, anonymous }
 import ./account { signed_in }
-import ./chairs { Panel, full_panel }
+import ./chairs { Panel, full_panel, race }
 import ./discussions { opened }
 import ./main { play }
 import ./transcript { ShownEntry }
@@ -50,7 +49,7 @@ test "a post that races a takeover is either refused or comes before it" {
       panel.ann.new_call(Server.posts.add(panel.id, none, "Three")),
       ed.new_call(Server.chairs.take_chair(panel.id, Seen.of(panel.stage().offer))),
     ]
-    statuses = simulate(only: [], () => tasks.map_index(2, i => moves[i].send().status()))
+    statuses = race(2, i => moves[i].send().status())
     expect statuses == [if posted(panel).has("Three") { 200 } else { 403 }, 200]
     expect entries(panel).last()?.event == some(:sat(1, "ann"))
   })
