@@ -1,0 +1,217 @@
+// A plain model of a whole discussion, written from SPEC.md and NOTES.md, and a cast who make the
+// same moves on the real server. It shares no code with the server.
+import calls { Seen }
+import concurrency_check { Timing }
+import random
+import sim
+import tasks
+import server/scenarios { TestClient }
+import ./account { joined, signed_in }
+import ./chairs
+import ./discussions { opened }
+import ./main { play }
+import ./people
+import ./posts
+import ./stage { Offer }
+import ./transcript
+
+// `sit` and `skip` name what was on the screen, which may be out of date.
+pub type Move =
+  | join
+  | leave
+  | sit(chair: Int, replacing: Text?)
+  | stand
+  | post(Text)
+  | skip(Text)
+  | close
+
+pub data Step { name: Text, move: Move }
+
+pub data Sitting { name: Text, chair: Int, hour: Int, posts: Int = 0 }
+
+// Only a post has a chair.
+pub data Remark { name: Text, words: Text, hour: Int, chair: Int? = none }
+
+// Hana is the host. `sittings` has the longest first.
+pub data Model {
+  sittings: List<Sitting> = [],
+  arrivals: List<Text> = [],
+  have_sat: List<Text> = [],
+  remarks: List<Remark> = [],
+  hour: Int = 0,
+  is_closed: Bool = false,
+}
+
+pub fn Model.line(self) -> List<Text> { @arrivals.sorted_by(name => @have_sat.has(name)) }
+
+pub fn Model.in_chair(self, chair: Int) -> Sitting? {
+  @sittings.first_where(it => it.chair == chair)
+}
+
+pub fn Model.sitting_of(self, name: Text) -> Sitting? {
+  @sittings.first_where(it => it.name == name)
+}
+
+pub fn Model.next_chair(self) -> Int {
+  [1, 2, 3, 4].first_where(chair => @in_chair(chair) is none) else @sittings[0].chair
+}
+
+pub fn Model.is_ready(self) -> Bool {
+  sitting = @in_chair(@next_chair()) else return true
+  sitting.posts >= 2 or @hour - sitting.hour >= 24
+}
+
+pub fn Model.sit_as_shown(self) -> Move { :sit(@next_chair(), @in_chair(@next_chair())?.name) }
+
+// Returns whether the step is allowed. If it isn't, nothing changes.
+pub fn Model.make(edit self, step: Step) -> Bool {
+  name = step.name
+  if @is_closed { return false }
+  match step.move {
+    :join if not @arrivals.has(name) and @sitting_of(name) is none => @arrivals.push(name)
+    :leave if @arrivals.has(name) => @arrivals.retain(it => it != name)
+    :sit(chair, replacing)
+        if @line().first() == name and @is_ready() and step.move == @sit_as_shown() => {
+      @arrivals.retain(it => it != name)
+      @sittings.retain(it => it.chair != chair)
+      @sittings.push(Sitting { name, chair, hour: @hour })
+      if not @have_sat.has(name) { @have_sat.push(name) }
+      @remark(name, "takes chair {chair}" + (replacing.map(it => " from {it}") else ""))
+    }
+    :stand => {
+      chair = @sitting_of(name)?.chair else return false
+      @sittings.retain(it => it.name != name)
+      @remark(name, "stands up from chair {chair}")
+    }
+    :post(words) => {
+      at = @sittings.find_where(it => it.name == name) else return false
+      @sittings[at].posts += 1
+      @remarks.push(Remark { name, words, hour: @hour, chair: @sittings[at].chair })
+    }
+    :skip(absent) if name == "hana" and @line().first() == absent => {
+      @arrivals.retain(it => it != absent)
+      @remark(name, "skips {absent} in the line")
+    }
+    :close if name == "hana" => {
+      @is_closed = true
+      @remark(name, "closes the discussion")
+    }
+    else => return false
+  }
+
+  true
+}
+
+fn Model.remark(edit self, name: Text, words: Text) {
+  @remarks.push(Remark { name, words, hour: @hour })
+}
+
+// ## The real thing
+
+pub const names: List<Text> = ["ann", "bo", "cy", "di", "ed", "flo", "hana"]
+
+pub data Cast { id: Text, clients: Map<Text, TestClient>, person_ids: Map<Text, Text> }
+
+pub fn gathered() -> Cast {
+  clients = Map.of(names, name => (copy name, joined(name)))
+  everyone = signed_in("admin").send(Server.people.list())
+  Cast {
+    id: opened(clients["hana"]),
+    clients,
+    person_ids: Map.of(everyone, it => (it.name, it.id)),
+  }
+}
+
+// Returns whether the server accepted the step. A broken rule's 500 doesn't count as a refusal.
+pub fn Cast.make(self, step: Step) -> Bool {
+  call = match step.move {
+    :join => Server.chairs.join_line(@id)
+    :leave => Server.chairs.leave_line(@id)
+    :sit(chair, replacing) => {
+      offer = Offer { chair, sitter_id: replacing.map(name => @person_ids[name]) }
+      Server.chairs.take_chair(@id, Seen.of(offer))
+    }
+    :stand => Server.chairs.stand_up(@id)
+    :post(words) => Server.posts.add(@id, none, words)
+    :skip(name) => Server.chairs.skip(@id, @person_ids[name])
+    :close => Server.discussions.close(@id)
+  }
+
+  status = @clients[step.name].post_call(call).status()
+  expect status is 200 | 400 | 403 | 409
+  status == 200
+}
+
+pub fn Cast.make_in_both(self, edit model: Model, name: Text, move: Move) {
+  expect @make(Step { name, move }) == model.make(Step { name, move })
+}
+
+// ## Everyone at once
+
+// Each chair's sitter and their posts, the line, and who made each entry in the transcript.
+data Summary { chairs: List<(Text, Int)?>, line: List<Text>, speakers: List<Text> }
+type Request = make(Step) | look
+type Outcome = accepted(Bool) | saw(Summary)
+
+fn Cast.answer(self, request: Request) -> Outcome {
+  if request is :make(step) { return :accepted(@make(step)) }
+  shown = @clients["hana"].send(Server.stage.current(@id))
+  :saw(Summary {
+    chairs: shown.seats.map(seat => seat.occupant.map(it => (it.name, it.posts))),
+    line: shown.line.map(it => it.name),
+    speakers: @clients["hana"].send(Server.transcript.page(@id, none)).entries.map(it => it.name),
+  })
+}
+
+fn Model.answer(edit self, request: Request) -> Outcome {
+  if request is :make(step) { return :accepted(@make(step)) }
+  :saw(Summary {
+    chairs: [1, 2, 3, 4].map(chair => @in_chair(chair).map(it => (it.name, it.posts))),
+    line: @line(),
+    speakers: @remarks.map(it => it.name),
+  })
+}
+
+// What each might press when Ann has posted twice, Bo has posted once, and Ed and Flo are in line.
+// Ed has two devices.
+const rivals: List<(Text, List<Move>)> = [
+  ("ann", [:post("Late"), :stand, :join]),
+  ("bo", [:post("Second"), :stand]),
+  ("ed", [:sit(1, "ann"), :sit(1, none), :post("At last")]),
+  ("ed", [:sit(1, "ann"), :leave, :join]),
+  ("flo", [:sit(1, "ann"), :sit(1, none), :sit(2, "bo"), :sit(2, none)]),
+  ("hana", [:skip("ed"), :skip("ed"), :skip("flo"), :join, :join, :close]),
+]
+
+test "whatever everyone does at once, some order of their moves explains it" (seed: sim.Seed)
+    with scenarios {
+  set_time_limit(2m)
+  var rng = random.new(seed)
+  plans = rivals.map(((name, moves)) => {
+    List.filled_by(2, _ => Request.make(Step { name, move: moves[rng.below(moves.size)] }))
+  })
+
+  play(() => {
+    cast = gathered()
+    var model = Model {}
+    for name in names[..6] { cast.make_in_both(edit model, name, :join) }
+    for name in names[..4] { cast.make_in_both(edit model, name, model.sit_as_shown()) }
+    for name in ["ann", "ann", "bo"] { cast.make_in_both(edit model, name, :post("Early")) }
+
+    pace = Timing { gaps: [0ms, 1ms, 3ms, 8ms] }
+    var records = simulate(only: [], () => {
+      tasks.map(
+        plans,
+        plan => plan.map(it => concurrency_check.call(it, pace, request => cast.answer(request))),
+      )
+    })
+
+    records.push([concurrency_check.call(Request.look, Timing {}, request => cast.answer(request))])
+    unexplained = concurrency_check.find_violation(
+      model,
+      concurrency_check.merge(records),
+      (edit tried, call) => call.result == tried.answer(call.request),
+    )
+    expect unexplained is none
+  })
+}
