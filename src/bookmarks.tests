@@ -45,3 +45,15 @@ test "a bookmark doesn't go backward, or past the end" {
     expect new_posts(panel.hana) == 1 and panel.hana.send(Server.bookmarks.first_new(panel.id)) == 8
   })
 }
+
+test "a removed post still counts as new, until it has been shown" with test_tabs {
+  play(() => {
+    panel = full_panel()
+    for text in ["One", "Two"] { say(panel, panel.ann, text) }
+    panel.ann.send(Server.posts.remove(panel.id, 6))
+    panel.hana.send(Server.bookmarks.move_to(panel.id, 5))
+    expect panel.hana.open_tab("/").texts(css(".badge")) == ["2 posts", "1 new"]
+    panel.hana.send(Server.bookmarks.move_to(panel.id, 6))
+    expect panel.hana.open_tab("/").texts(css(".badge")) == ["2 posts"]
+  })
+}

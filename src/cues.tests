@@ -37,3 +37,17 @@ test "the host sees how long a chair has been ready for this person" with test_t
     expect tab.texts(css(".ready-since")) == ["Called now"]
   })
 }
+
+test "a cue comes only when the sitter's day is up, and leads to the chair" with test_tabs {
+  play(() => {
+    panel = full_panel()
+    ed = panel.lined_up("ed")
+    wait(24h - 10s)
+    tab = ed.open_tab("/")
+    expect tab.count(css(".cue")) == 0
+    expect becomes_true(20s, () => tab.count(css(".cue")) == 1)
+    wait(1s)
+    tab.click(css(".cue"))
+    expect tab.address() == panel.address() and tab.is_visible("Take ann’s chair")
+  })
+}

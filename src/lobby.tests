@@ -2,7 +2,7 @@ import test_tabs { BrowserTab, css }
 import server/scenarios { wait }
 import ./account { joined }
 import ./chairs { Panel, full_panel }
-import ./discussions { opened }
+import ./discussions { Topic, opened }
 import ./main { play }
 import ./posts { say }
 
@@ -52,6 +52,49 @@ test "each tab has its own discussions, and a search narrows them" {
     tab.type("Search topics", "trams")
     wait(1s)
     expect tab.is_visible("No topic here has those words.")
+  })
+}
+
+test "a card has its own host, introduction and latest move, and a search reads introductions" {
+  play(() => {
+    panel = full_panel()
+    topic = Topic { title: "More trams?", introduction: "Along\nthe river." }
+    trams = Panel { ..panel, id: panel.bo.send(Server.discussions.open(topic)) }
+    wait(2h)
+    trams.sit(trams.lined_up("gus"))
+    wait(3h)
+    tab = panel.lined_up("ed").open_tab("/")  // Lining up isn't a change of chair.
+    expect tab.texts(css(".listing :is(h2, small)")) == [
+      "More trams?",
+      "Hosted by bo · active 3 hours ago",
+      "Ban cars?",
+      "Hosted by hana · active 5 hours ago",
+    ]
+    expect tab.texts(css(".listing:first-child p")) == ["Along the river."]
+    expect tab.texts(css(".listing .face")) == ["g", "a", "b", "c", "d"]
+
+    tab.type("Search topics", "river trams")
+    wait(1s)
+    expect titles_on(tab) == ["More trams?"]
+    tab.type("Search topics", "river cars")
+    wait(1s)
+    expect titles_on(tab).is_empty()
+  })
+}
+
+test "a discussion stays yours after you stand, and its badges follow the line until it closes" {
+  play(() => {
+    panel = full_panel()
+    say(panel, panel.ann, "One")
+    panel.stand(panel.ann)
+    tab = panel.ann.open_tab("/?shelf=mine")
+    expect tab.texts(css(".badge")) == ["1 post", "1 empty chair"]
+    panel.join(panel.ann)
+    wait(1s)
+    expect tab.texts(css(".badge")) == ["You’re number 1 in line", "1 post", "1 in line"]
+    panel.hana.send(Server.discussions.close(panel.id))
+    wait(1s)
+    expect tab.texts(css(".badge")) == ["1 post", "Closed"]
   })
 }
 
