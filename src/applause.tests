@@ -39,3 +39,13 @@ test "nobody applauds their own post, what isn't a post, or a closed discussion"
     expect panel.bo.send(applauding) fails e and e.message == "This discussion has closed."
   })
 }
+
+test "an author sees their first applause, which stays once the discussion closes" with test_tabs {
+  play(() => {
+    panel = full_panel()
+    say(panel, panel.ann, "Yes")
+    panel.bo.send(Server.applause.set(panel.id, 5, true))
+    if each(false, true) { panel.hana.send(Server.discussions.close(panel.id)) }
+    expect panel.ann.open_tab(panel.address()).texts(css(".applause")) == ["Applause · 1"]
+  })
+}

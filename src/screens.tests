@@ -53,13 +53,20 @@ fn Screen.check(self) {
 fn Screen.check_chairs(self) {
   for chair in 1..=4 {
     var expected: List<Text> = if @model.in_chair(chair) is some(it) {
-      ["{chair}", @label(it.name), posts(it.posts), "sat down {@ago(it.hour)}"]
+      [
+        "{chair}",
+        it.name.first_bytes(1),
+        @label(it.name),
+        posts(it.posts),
+        "sat down {@ago(it.hour)}",
+      ]
     } else {
       ["{chair}", "Empty"]
     }
 
     if chair == @model.next_chair() and not @model.is_closed { expected.push("Next") }
-    expect @texts(".seat:nth-child({chair}) :is(text, strong, small, .next-flag)") == expected
+    expect @texts(".seat:nth-child({chair}) :is(text, .face, strong, small, .next-flag)")
+      == expected
   }
 }
 

@@ -1,10 +1,12 @@
 // The chairs and the line, through the page.
 import test_tabs { BrowserTab, css }
-import server/scenarios { becomes_true, wait }
-import ./account { joined, signed_in }
+import server/scenarios { anonymous, becomes_true, checkpoint, wait }
+import ./account { joined, mailed_code, signed_in }
 import ./chairs { full_panel }
 import ./discussions { opened }
 import ./main { play }
+import ./people
+import ./reset
 
 with scenarios, test_tabs
 
@@ -107,5 +109,50 @@ test "staff are offered Close, but not Skip" {
     _ = panel.lined_up("ed")
     tab = signed_in("admin").open_tab(panel.address())
     expect tab.is_visible("Close discussion") and not tab.is_visible("Skip ed")
+  })
+}
+
+test "before a skip, the host is told whom, and warned if no chair is ready for them" {
+  play(() => {
+    panel = full_panel()
+    for name in ["ed", "flo"] { _ = panel.lined_up(name) }
+    is_ready = each(false, true)
+    if is_ready { panel.stand(panel.bo) }
+    tab = panel.hana.open_tab(panel.address())
+    tab.click("Skip ed")
+    expect tab.is_visible("Skip ed?")
+    expect tab.has_text(css("dialog"), "No chair is ready for them yet.") == not is_ready
+    tab.click("Cancel")
+    expect panel.line() == ["ed", "flo"]
+  })
+}
+
+test "saying no keeps your chair, your place in line, or the discussion open" {
+  play(() => {
+    panel = full_panel()
+    ed = panel.lined_up("ed")
+    before = panel.stage()
+    (person, button, refusal) = each(
+      (panel.ann, "Stand up", "Stay"),
+      (ed, "Leave the line", "Stay"),
+      (panel.hana, "Close discussion", "Cancel"),
+    )
+    tab = person.open_tab(panel.address())
+    tab.click(button)
+    tab.click(refusal)
+    expect panel.stage() == before
+  })
+}
+
+test "a namesake's chair isn't yours" {
+  play(() => {
+    panel = full_panel()
+    (admin, since) = (signed_in("admin"), checkpoint())
+    admin.send(Server.people.invite("ann", "other@example.com", :member))
+    anonymous().send(Server.reset.set_password(mailed_code("other", since), "a-password"))
+    tab = signed_in("other").open_tab(panel.address())
+    tab.click("Join the line")
+    expect chairs_on(tab) == ["ann", "bo", "cy", "di"] and line_on(tab) == ["ann (you)"]
+    expect tab.has_text(css(".whose-next"), "ann’s chair is next. You can take it after they")
   })
 }

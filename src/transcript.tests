@@ -166,3 +166,65 @@ test "a quote leads to its post, even on an earlier page" {
     expect posts_on(tab)[0] == "1"
   })
 }
+
+test "with three pages, each link leads to its own" {
+  play(() => {
+    panel = full_panel()
+    for number in 5..=130 { say(panel, panel.ann, "{number}") }  // Each is its entry's number.
+    tab = panel.hana.open_tab(panel.address())
+    for (link, first, last) in [
+      ("Earlier", "11", "70"),
+      ("Keep reading", "71", "130"),
+      ("Read from the start", "5", "60"),
+      ("Skip to the latest", "71", "130"),
+    ] {
+      tab.click(link)
+      expect posts_on(tab).first() == first and posts_on(tab).last() == last
+    }
+  })
+}
+
+test "the composer shows what it's replying to, until that's dropped" {
+  play(() => {
+    panel = full_panel()
+    say(panel, panel.bo, "Ban them.")
+    tab = panel.ann.open_tab(panel.address())
+    tab.click("Reply to bo")
+    expect tab.texts(css(".quote")) == ["Replying to bo: Ban them."]
+    tab.click("Don’t reply")
+    tab.type("Your post", "On another note")
+    tab.click("Post")
+    expect posts_on(tab) == ["Ban them.", "On another note"] and tab.count(css(".quote")) == 0
+  })
+}
+
+test "what's written while a post is on its way is kept" {
+  play(() => {
+    panel = full_panel()
+    tab = panel.ann.open_tab(panel.address())
+    tab.type("Your post", "One.")
+    tab.set_network(:late_request(2s), only: "/_calls/posts/add")
+    tab.click("Post")
+
+    // The page holds keys back until the form has been sent, but a paste goes in at once.
+    if each(false, true) { tab.paste("Your post", "Two") } else { tab.type("Your post", "Two") }
+    wait(10s)
+    expect posted(panel) == ["One."] and tab.value("Your post") == "Two"
+  })
+}
+
+test "a draft stays with its own discussion, even once that has closed" {
+  play(() => {
+    panel = full_panel()
+    tab = panel.ann.open_tab(panel.address())
+    tab.type("Your post", "About cars")
+    tab.visit("/discussions/{opened(panel.hana, "More trams?")}")
+    tab.click("Take chair 1")
+    expect tab.value("Your post") == ""
+
+    panel.hana.send(Server.discussions.close(panel.id))
+    tab.visit(panel.address())
+    expect tab.value("Your post") == "About cars" and tab.is_disabled("Post")
+    expect tab.is_visible("This discussion has closed, so this can’t be posted.")
+  })
+}
