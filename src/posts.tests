@@ -1,4 +1,5 @@
 import calls { Seen }
+import json
 import server/scenarios { TestClient, anonymous }
 import ./account { signed_in }
 import ./chairs { Panel, full_panel, race }
@@ -89,5 +90,33 @@ test "its author, the host or staff can remove a post, which still counts toward
     expect posted(panel).is_empty() and panel.stage().is_chair_ready
     expect say(panel, panel.bo, "No", reply_to: 5) fails e
       and e.message == "That post has been removed."
+  })
+}
+
+test "a post can still be removed once its discussion has closed" {
+  play(() => {
+    panel = full_panel()
+    for text in ["One", "Two"] { say(panel, panel.ann, text) }
+    panel.hana.send(Server.discussions.close(panel.id))
+    expect panel.bo.send(Server.posts.remove(panel.id, 5)) fails e and e.kind is :forbidden
+    panel.ann.send(Server.posts.remove(panel.id, 5))
+    expect posted(panel) == ["Two"]
+  })
+}
+
+test "a post, a topic and an introduction may reach their limits, however wide their characters" {
+  play(() => {
+    panel = full_panel()
+    (over, status) = each((0, 200), (1, 400))
+    post = json.fill(`{"id":?,"text":?}`, panel.id, "🪑".repeat(3_000 + over))
+    expect panel.ann.post("/_calls/posts/add", post).status() == status
+    for (title, introduction) in [(120 + over, 1_000), (120, 1_000 + over)] {
+      topic = json.fill(
+        `{"topic":{"title":?,"introduction":?}}`,
+        "🪑".repeat(title),
+        "🪑".repeat(introduction),
+      )
+      expect panel.ann.post("/_calls/discussions/open", topic).status() == status
+    }
   })
 }

@@ -1,7 +1,9 @@
 import test_tabs
 import server/scenarios { Checkpoint, checkpoint, kill, set_peer, start, wait }
+import ./account { joined, signed_in }
 import ./chairs { full_panel }
 import ./main { play }
+import ./people
 import ./posts { say }
 
 with scenarios
@@ -52,6 +54,52 @@ test "a member can turn the emails off" with test_tabs {
     tab.close()
     panel.stand(panel.ann)
     wait(1h)
+    expect mail_to("ed", since).is_empty()
+  })
+}
+
+test "someone whose chair goes to a first-timer gets another email when their turn comes again" {
+  play(() => {
+    (panel, since) = (full_panel(), checkpoint())
+    panel.stand(panel.ann)
+    panel.join(panel.ann)
+    wait(11m)
+    panel.sit(panel.lined_up("ed"))
+    wait(1h)
+    expect mail_to("ann", since).size == 1
+    panel.stand(panel.bo)
+    wait(11m)
+    expect mail_to("ann", since).size == 2
+  })
+}
+
+test "an email that was held up isn't sent once the chair has gone to a first-timer" {
+  play(() => {
+    (panel, ed, since) = (full_panel(), joined("ed"), checkpoint())
+    set_peer("smtp", :down)
+    panel.stand(panel.ann)
+    panel.join(panel.ann)
+    wait(15m)
+    panel.join(ed)
+    panel.sit(ed)
+    set_peer("smtp", :ok)
+    wait(1h)
+    expect panel.line() == ["ann"] and mail_to("ann", since).is_empty()
+  })
+}
+
+test "disabled members keep their chair and their place, and get no email" {
+  play(() => {
+    panel = full_panel()
+    (_, admin, since) = (panel.lined_up("ed"), signed_in("admin"), checkpoint())
+    for person in admin.send(Server.people.list()) {
+      if person.name is "bo" | "ed" { admin.send(Server.people.set_disabled(person.id, true)) }
+    }
+
+    expect say(panel, panel.bo, "Still here") fails e and e.kind is :signed_out
+    panel.stand(panel.ann)
+    wait(1h)
+    expect panel.seated() == ["-", "bo", "cy", "di"] and panel.line() == ["ed"]
     expect mail_to("ed", since).is_empty()
   })
 }
