@@ -5,8 +5,8 @@ import ./state { Event }
 
 // `event` is what the same change added to the transcript.
 pub data Change {
-  before: Floor,
-  after: Floor,
+  before: read Floor,
+  after: read Floor,
   event: Event?,
   actor_id: Text,
   is_host: Bool,

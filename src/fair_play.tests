@@ -2,12 +2,13 @@
 import ./floor { full_floor }
 
 test "the longest sitter can't become the newest in one change" {
+  before = full_floor()
   var after = full_floor()
   _ = after.stand_up("ann")
   after.join_line("ann")
   after.take_chair("ann", Moment.epoch())
   change = Change {
-    before: full_floor(),
+    before,
     after,
     event: none,
     actor_id: "ann",

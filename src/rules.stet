@@ -6,13 +6,13 @@ import ./floor { Floor }
 import ./roles { Role }
 import ./state { Entry, Event, State }
 
-// Tests each discussion that has changed, or whose transcript has. A new one starts from an empty
-// floor.
+// Tests the floor of each discussion that has changed. A new one starts from an empty floor.
 pub fn all_floors(before: State, after: State, tx: Tx, rule: fn(Change) -> Bool) -> Bool {
-  all_touched(before, after, id => {
-    discussion = after.discussions.get(id) else return true
+  empty = Floor()
+  after.discussions.all_changes(before.discussions, (id, earlier, later) => {
+    discussion = later else return true
     rule(Change {
-      before: before.discussions.get(id)?.floor else Floor(),
+      before: if earlier is some(saved) { saved.floor } else { empty },
       after: discussion.floor,
       event: new_event(before, after, id),
       actor_id: tx.user_id,
@@ -22,9 +22,12 @@ pub fn all_floors(before: State, after: State, tx: Tx, rule: fn(Change) -> Bool)
   })
 }
 
-fn all_touched(before: State, after: State, rule: fn(Text) -> Bool) -> Bool {
-  after.discussions.all_changes(before.discussions, (id, _, _) => rule(id))
-    and after.entries.all_changes(before.entries, ((id, _), _, _) => rule(id))
+// The rules that use `new_event` look only at discussions that have changed. This keeps an entry
+// from getting past them by coming alone.
+pub fn entries_come_with_changes(before: State, after: State) -> Bool {
+  after.entries.all_changes(before.entries, ((id, _), earlier, _) => {
+    earlier is not none or after.discussions.get(id) != before.discussions.get(id)
+  })
 }
 
 // What this change added to a discussion's transcript. By the next rule, there's nothing more.
@@ -41,10 +44,9 @@ pub fn transcripts_grow_at_the_end(before: State, after: State, tx: Tx) -> Bool 
 
 // A discussion's total is what says whether its topic can still be reworded.
 pub fn totals_count_each_post_once(before: State, after: State) -> Bool {
-  all_touched(before, after, id => {
-    earlier = before.discussions.get(id)?.post_count else 0
+  after.discussions.all_changes(before.discussions, (id, earlier, later) => {
     added = if new_event(before, after, id) is some(:posted(_)) { 1 } else { 0 }
-    after.discussions.get(id)?.post_count == earlier + added
+    later?.post_count == (earlier?.post_count else 0) + added
   })
 }
 
@@ -81,9 +83,8 @@ pub fn only_host_or_staff_close(before: State, after: State, tx: Tx) -> Bool {
 }
 
 pub fn closings_show(before: State, after: State) -> Bool {
-  all_touched(before, after, id => {
-    is_closing =
-      after.discussions.get(id)?.is_closed == true and before.discussions.get(id)?.is_closed != true
+  after.discussions.all_changes(before.discussions, (id, earlier, later) => {
+    is_closing = later?.is_closed == true and earlier?.is_closed != true
     is_closing == (new_event(before, after, id) is some(:closed))
   })
 }

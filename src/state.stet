@@ -183,6 +183,10 @@ pub State is saved_state.Stored {
     kept_sequence = tx.keeps_rule("a new entry comes last, and is dated now", at_the_end)
     proved require kept_sequence
 
+    accompanied = rules.entries_come_with_changes(before, after)
+    kept_company = tx.keeps_rule("an entry comes with a change to its discussion", accompanied)
+    proved require kept_company
+
     counted = rules.all_floors(before, after, tx, change => change.counts_each_post_once())
     kept_counts = tx.keeps_rule("each post counts once toward its author's turn", counted)
     proved require kept_counts

@@ -53,6 +53,7 @@ test "whoever opens a discussion is its host for good" {
 
 fn record(edit db: State, person_id: Text, event: Event, at: Moment = Moment.epoch()) {
   db.entries.insert(("cars", 2), Entry { person_id, at, event })
+  _ = db.discussions.update("cars", it => it.active_at = next_day)
 }
 
 fn close_quietly(edit db: State) { _ = db.discussions.update("cars", it => it.is_closed = true) }
@@ -211,9 +212,14 @@ test "each post counts once toward its author's turn" {
   rule = "each post counts once toward its author's turn"
   expect broken_rule("bo", db => bo_posts(edit db, toward_turn: each(0, 2))) == rule
   expect broken_rule("bo", db => count(edit db, "bo", in_total: 0)) == rule
+}
 
-  // This leaves the discussion's own row as it was.
+test "an entry comes with a change to its discussion" {
+  rule = "an entry comes with a change to its discussion"
   expect broken_rule("bo", db => bo_posts(edit db, toward_turn: 0, in_total: 0)) == rule
+  event: Event = each(:sat(1, "ann"), :stood(1), :skipped("ed"), :removed("ann"), :closed)
+  entry = Entry { person_id: "hana", at: Moment.epoch(), event }
+  expect broken_rule("hana", db => db.entries.put(("cars", 2), entry)) == rule
 }
 
 test "a sitter can't set their count back, even by withdrawing the post" {
