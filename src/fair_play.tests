@@ -1,4 +1,4 @@
-// state.tests breaks the other rules, through the store.
+// state.tests breaks each of these rules through the store.
 import ./floor { full_floor }
 
 test "the longest sitter can't become the newest in one change" {

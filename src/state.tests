@@ -5,7 +5,7 @@ import ./floor { full_floor }
 
 // Returns the first rule that `user_id` breaks by this edit, starting from a State in which Hana
 // hosts three discussions. In "cars" and in "closed", Ann, Bo, Cy and Di are seated, and Ed and Flo
-// are in line. Ann has posted once. Nobody has come to "trams".
+// are in line. Ann has posted once. All that has happened in "trams" is a skip.
 fn broken_rule(
   user_id: Str,
   role: Int = 0,
@@ -19,11 +19,14 @@ fn broken_rule(
   before.discussions.insert("closed", Discussion { ..cars, is_closed: true })
   before.discussions.insert("trams", hosted_by("hana"))
   for id in ["cars", "closed"] { before.entries.insert((id, 1), post_by("ann", "Yes")) }
+  before.entries.insert(("trams", 1), flo_skipped)
   var after = copy before, tx = saved_state.fake_tx(user_id, now, role)
   make_edit(edit after)
   saved_state.run_rules(before, after, edit tx)
   tx.broken_rule.map(it => "{it.text()}")
 }
+
+const flo_skipped = Entry { person_id: "hana", at: Moment.epoch(), event: :skipped("flo") }
 
 fn floor_with_line() -> Floor {
   var floor = full_floor()
@@ -133,6 +136,17 @@ test "nobody loses their chair before their time" {
   expect rule == foul("ed", now, it => {
     _ = it.stand_up(victim)
     it.take_chair("ed", now)
+  })
+}
+
+test "sitters stay in the order that they sat down" {
+  // Ann gets her own chair back at the instant that she first took it, but as the newest sitter.
+  expect "sitters stay in the order that they sat down" == foul("ann", it => {
+    for name in ["ed", "flo"] { it.leave_line(name) }
+    _ = it.stand_up("ann")
+    it.join_line("ann")
+    it.take_chair("ann", Moment.epoch())
+    for name in ["ed", "flo"] { it.join_line(name) }
   })
 }
 
@@ -254,7 +268,7 @@ test "a new entry comes last, and is dated now" {
 test "only someone who has a chair can post" {
   rule = "only someone who has a chair can post"
   expect broken_rule("bo", db => bo_posts(edit db)) is none
-  expect broken_rule("bo", db => db.entries.put(("trams", 1), post_by("bo", "No"))) == rule
+  expect broken_rule("bo", db => db.entries.put(("trams", 2), post_by("bo", "No"))) == rule
   name = each("ed", "hana")
   expect broken_rule(name, db => db.entries.put(("cars", 2), post_by(name, "No"))) == rule
 }
@@ -277,6 +291,17 @@ test "only its author, the host or staff can remove a post, and only in their ow
   } else {
     expect broken == "nobody puts words in another's mouth"
   }
+}
+
+test "a host can't hide a skip afterward, even if they're an admin" {
+  hidden = Entry { ..flo_skipped, event: :removed("hana") }
+  expect "nobody puts words in another's mouth" == broken_rule("hana", Role.admin.rank(), db => {
+    if each(false, true) {
+      db.entries.remove(("trams", 1))
+    } else {
+      db.entries.put(("trams", 1), hidden)
+    }
+  })
 }
 
 test "nobody posts or moves in a closed discussion" {
@@ -306,7 +331,8 @@ test "nobody applauds for someone else" {
 }
 
 test "applause is for another's post in an open discussion" {
-  (id, number, name) = each(("cars", 1, "ann"), ("cars", 2, "bo"), ("closed", 1, "bo"))
+  (id, number, name) =
+    each(("cars", 1, "ann"), ("cars", 2, "bo"), ("closed", 1, "bo"), ("trams", 1, "bo"))
   expect broken_rule(name, db => db.applause.put((id, number, name), next_day))
     == "applause is for another's post in an open discussion"
 }
