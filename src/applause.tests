@@ -25,6 +25,8 @@ test "each person's applause counts once, and they can take it back" with test_t
     tab.click(first)
     expect tab.texts(first) == ["Applause · 2"] and tab.attribute(first, "aria-pressed") == "false"
     expect panel.ann.open_tab(panel.address()).is_disabled(first)
+    tab.click(css("#entry-6 .applause"))
+    expect tab.texts(css(".applause")) == ["Applause · 2", "Applause · 1"]
   })
 }
 

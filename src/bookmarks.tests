@@ -57,3 +57,15 @@ test "a removed post still counts as new, until it has been shown" with test_tab
     expect panel.hana.open_tab("/").texts(css(".badge")) == ["2 posts"]
   })
 }
+
+test "reading the last page of a long transcript leaves nothing new" with test_tabs {
+  play(() => {
+    panel = full_panel()
+    for number in 1..=60 { say(panel, panel.ann, "{number}") }
+    tab = panel.hana.open_tab(panel.address())
+    wait(5s)
+    tab.close()
+    say(panel, panel.ann, "One more")
+    expect new_posts(panel.hana) == 1
+  })
+}

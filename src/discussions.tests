@@ -27,7 +27,7 @@ test "a member opens a topic, and is its host" with test_tabs {
     tab.type("Introduction", "Only in the old town.")
     tab.click("Set out the chairs")
     expect tab.texts(css("h1")) == ["Ban cars?"] and tab.is_visible("Only in the old town.")
-    expect tab.has_text(css(".byline"), "Hosted by hana")
+    expect tab.has_text(css(".byline"), "Hosted by hana") and tab.title() == "Ban cars?"
   })
 }
 

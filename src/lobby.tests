@@ -107,6 +107,14 @@ test "the second page starts where the first one ends" {
     tab.click("Older")
     wait(1s)
     expect titles_on(tab) == ["Topic 2", "Topic 1"]
+    for way_back in ["Newest", "Yours"] {
+      tab.click(way_back)
+      wait(1s)
+      expect titles_on(tab)[0] == "Topic 26"
+      tab.click("Older")
+      wait(1s)
+    }
+
     tab.type("Search topics", "26")
     wait(1s)
     expect titles_on(tab) == ["Topic 26"]

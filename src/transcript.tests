@@ -1,7 +1,7 @@
 // Reading and writing, through the page.
 import test_tabs { BrowserTab, css }
 import server/scenarios { becomes_true, wait }
-import ./account { sign_in_by_form }
+import ./account { sign_in_by_form, signed_in }
 import ./chairs { full_panel }
 import ./discussions { opened }
 import ./main { play }
@@ -142,6 +142,15 @@ test "a removed post leaves a mark, and goes from the replies that quoted it" {
   })
 }
 
+test "a post that staff removed isn't put down to the host" {
+  play(() => {
+    panel = full_panel()
+    say(panel, panel.ann, "Something rude")
+    signed_in("admin").send(Server.posts.remove(panel.id, 5))
+    expect panel.bo.open_tab(panel.address()).is_visible("ann had a post removed by Admin")
+  })
+}
+
 test "posts and chairs each show their own times" {
   play(() => {
     panel = full_panel()
@@ -162,6 +171,7 @@ test "a quote leads to its post, even on an earlier page" {
     say(panel, panel.bo, "Going back a bit", reply_to: 5)
     tab = panel.hana.open_tab(panel.address())
     expect posts_on(tab)[0] == "2"
+    expect tab.attribute(css(".quote"), "href") == "{panel.address()}?from=5#entry-5"
     tab.click(css(".quote"))
     expect posts_on(tab)[0] == "1"
   })
