@@ -15,6 +15,7 @@ Who may see and do what:
 - A visitor sees only the screens for signing in.
 - A member can read every discussion, join and leave its line, and open a topic, of which they're the host.
 - Only a discussion's host can skip someone. The host has to line up for a chair like anyone else.
+- Only the host or staff can close a discussion, and that's for good. Only the host can edit its topic and introduction, and only until the first post.
 - Only staff see email addresses. Nobody sees how far someone else has read.
 - Nobody acts in another person's name.
 
@@ -25,8 +26,11 @@ The chairs and the line:
 - Nobody is in line twice, or in line while seated.
 - Only the person at the front of the line can take a chair.
 - Nobody loses their chair unless they stand up, or else all four chairs are taken, they have sat longest, and they have posted twice or sat for a day.
+- Each post counts once toward its author's turn, and nothing else does.
 - People who haven't sat in this discussion are always ahead of those who have. Otherwise the line keeps its order.
 - Nobody loses their place in line unless they leave, sit down or are skipped.
+- The chair and the person shown as next are the ones that a takeover uses, and the line is served in the order that's shown.
+- The transcript shows every sit, stand, skip and closing, and none that didn't happen.
 - Nobody can change the words of a post. Only its author, the host or staff can remove one, and the transcript says who did.
 - Nobody posts, sits, stands or lines up in a closed discussion.
 
@@ -39,8 +43,7 @@ The chairs and the line:
 - A day is 24 hours from sitting down. The day and the two posts start afresh at each sitting.
 - Someone who sat and never posted has still sat. Someone who was skipped hasn't.
 - A post has up to 3,000 characters, and may reply to an earlier one. Someone in line can draft one. A draft stays on its device until it's posted or its author signs out, even if they lose their chair.
-- A topic has up to 120 characters, and its introduction 1,000. The host can edit them until the first post.
-- The host or staff can close a discussion, for good.
+- A topic has up to 120 characters, and its introduction 1,000.
 - The lobby lists discussions by their latest post or change of chair. "Yours" has those that you host, are in line for or have sat in.
 - Someone who leaves a ready chair untaken for ten minutes gets an email, unless they have turned that off on their account screen. They get another if the chair goes to a first-timer and their turn comes again.
 - A post can be removed even after its discussion has closed. It still counts, toward its author's turn and in every total.

@@ -11,25 +11,41 @@ The first two need Node 22.15 or later. Create an account with the code that's p
 Anyone can join, unless share/joining.stet says otherwise. Staff can invite and disable members, remove posts and close discussions. Admins give roles, and can demote or disable each other.
 
 ## What's proved
-These hold for every change that the server saves:
-- Only someone who has a chair at that moment can post, and only in their own name.
+**Every change that the server saves** keeps these rules, whichever mutation or job makes it (src/state.stet). The store's rules are also checked as each change is saved.
+- Only someone who has a chair at that moment can post, and only in their own name and from their own chair.
 - There are at most four sitters. No chair holds two people, and nobody holds two chairs, is in line twice, or is in line while seated.
 - Only the person at the front can take a chair.
-- Nobody is unseated by another unless all four chairs are taken, they have sat longest, and they have two posts counted or have sat for 24 hours. That each post is counted exactly once is proved for `Floor.count_post`. That posting calls it once is only tested.
+- Nobody is unseated by another unless all four chairs are taken, they have sat longest, and they have posted twice or have sat for 24 hours. A sitter's count starts at 0, goes up by one with each post of theirs, and never changes otherwise.
 - First-timers are always ahead of those who have sat. Otherwise the line changes only when someone joins the back of their group, leaves or sits, or when the host skips the front.
-- A post's words never change, and only its author, the host or staff can remove it.
-- Nobody posts, sits, stands or lines up in a closed discussion.
+- Every sit, stand and closing, and every skip of someone else, is added to the end of the transcript, with the right people, chair and time. None is added that didn't happen, and none can be changed or removed.
+- A post's words never change. Only its author, the host or staff can remove it, and the transcript records who did.
+- Only the host can reword a topic, and only before the first post.
+- Only the host or staff can close a discussion. It's never reopened, and nobody posts, sits, stands, lines up or applauds in it.
+- Nobody applauds their own post, or changes someone else's applause, bookmarks or email setting. Only staff can set someone else's name.
 
-`Floor`, which decides each move, is also proved to accept every move that's due, such as the front taking a ready chair. That the move is then saved is only tested. The proofs take the store, the sign-in and the server's clock on trust, and they're about accounts, so someone with two accounts is two people.
+**What the server sends about the chairs and the line** is true for every reader (src/stage.stet): who is in each chair and how often they've posted, the order of the line, where the reader stands, whose chair is next, and whether it's ready.
+
+**What's sent is what then happens** (src/promises.stet). In an open discussion:
+- The person shown at the front can take the chair that's shown as next, as soon as it's shown as ready. Only the person shown as next makes way, and the rest of the line moves up in order. A screen that shows any other chair or person as next is refused.
+- The host can skip the person shown at the front, and nobody else.
+- Anyone in the audience can line up, anyone in line can leave, and anyone in a chair can stand up or post. A post is saved as it was written.
+
+**Where the proofs stop:**
+- They end at the server's replies. Drawing those on the page is only tested, and so are the replies for the transcript and the lobby.
+- The time from which the front is told that it's their turn is proved to be worked out right (`next_cue`). That it's saved after each move, and then shown and mailed, is only tested.
+- They're about calls that return. That none panics, and that an accepted move reaches the disk, is only tested.
+- They're about changes, so they don't check rows that an earlier release saved.
+- They take the store, the sign-in and the server's clock on trust, and they're about accounts, so someone with two accounts is two people.
 
 ## What's only tested
-- All that the page shows, including whose chair is next and the order of the line.
-- Old screens, races for a chair, lost replies, crashes and restarts. The chairs and the line are also compared with a plain model, over random moves.
-- Who may edit a topic or close it, applause, the lobby, what counts as new, and the emails.
-- That visitors can't read, that only staff see email addresses, and that nobody can tell how far someone else has read.
+- All that the page shows. src/screens.tests plays a discussion on seven people's pages, and compares each page with a plain model after every move. The lobby, drafts, replies, dialogs and page links have only examples.
+- Races, lost replies, crashes and restarts. Three chosen races each get over 100 simulated runs, and six callers' random, simultaneous moves have to be explained by the model (src/model.tests).
+- That a valid request to open, reword or close a discussion, to remove a post or to applaud is accepted.
+- What counts as new, the emails, and the limits on length.
+- That visitors can't read, that only staff see email addresses, that nobody can tell how far someone else has read, and that only the count of applause shows. The compiler does check that just one function can open a bookmark, and that one is proved to open only its caller's.
 
 ## Reading the code
-Start with src/floor.stet, which is the chairs and the line. src/state.stet has the saved data and lists its rules, and src/access.stet says who may do what. Most other files in src/ export what the screens in site/src/ call.
+Start with src/floor.stet, which is the chairs and the line. src/state.stet has the saved data and lists its rules, and src/access.stet says who may do what. src/promises.stet has only proofs. Most other files in src/ export what the screens in site/src/ call.
 
 The page uses Stet's look, dialogs, tabs, avatars, icons and relative times. It leaves out extra/data_table, since the line has an order that nobody may sort, the lobby is cards, and the People screen is the starter's list. It has no menus, tooltips or shortcuts, since its few actions all fit as labeled buttons, and no toasts, since each result shows in place.
 
