@@ -27,7 +27,7 @@ Anyone can join, unless share/joining.stet says otherwise. Staff can invite and 
 
 **What's sent is what then happens** (src/promises.stet). In an open discussion:
 - The person shown at the front can take the chair that's shown as next, as soon as it's shown as ready. Only the person shown as next makes way, and the rest of the line moves up in order. A screen that shows any other chair or person as next is refused.
-- The host can skip the person shown at the front, and nobody else.
+- The host can skip the person shown at the front, and nobody else. The transcript shows it, even if they skip themselves.
 - Anyone in the audience can line up, anyone in line can leave, and anyone in a chair can stand up or post. A post is saved as it was written.
 
 **Where the proofs stop:**

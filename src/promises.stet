@@ -28,7 +28,7 @@ pub fn takeover_is_as_shown(
     and before.is_chair_ready
     and before.line.first()?.person_id == user.id
     and seen.value == before.offer
-  staying = sitters(db, id).filter(it => it.person_id != before.offer.sitter_id)
+  staying = without(sitters(db, id), before.offer.sitter_id)
   chairs.take_chair(user, edit db, edit tx, id, seen) catch _ { return not is_due }
 
   after = look(db, tx, reader, id) else return false
@@ -36,7 +36,8 @@ pub fn takeover_is_as_shown(
   is_due and sitters(db, id) == staying + [newcomer] and after.line == before.line[1..]
 }
 
-// The host can skip the person shown at the front, and everyone else then moves up.
+// The host can skip the person shown at the front, and everyone else then moves up. It shows even
+// if they skip themselves, which `State.rules` can't tell from leaving.
 pub fn skip_is_as_shown(
   edit db: State,
   edit tx: Tx,
@@ -51,10 +52,14 @@ pub fn skip_is_as_shown(
   is_due = not before.is_closed
     and db.discussions.get(id)?.host_id == user.id
     and before.line.first()?.person_id == person_id
+  next_key = (id, db.entries.count_under(id) + 1)
   chairs.skip(user, edit db, edit tx, id, person_id) catch _ { return not is_due }
 
   after = look(db, tx, reader, id) else return false
-  is_due and after.seats == before.seats and after.line == before.line[1..]
+  is_due
+    and after.seats == before.seats
+    and after.line == before.line[1..]
+    and db.entries.get(next_key)?.event == some(:skipped(person_id))
 }
 
 // Anyone in the audience can line up. They go behind everyone, except that a first-timer goes ahead
@@ -94,7 +99,7 @@ pub fn standing_up_is_as_shown(edit db: State, edit tx: Tx, user: User, id: Text
   claim result
 
   before = look(db, tx, user, id) else return true
-  staying = sitters(db, id).filter(it => it.person_id != user.id)
+  staying = without(sitters(db, id), user.id)
   chairs.stand_up(user, edit db, edit tx, id) catch _ { return before.standing is not :seated(_) }
 
   after = look(db, tx, user, id) else return false
@@ -133,3 +138,9 @@ fn look(db: State, tx: Tx, reader: User, id: Text) -> Stage? {
 }
 
 fn sitters(db: State, id: Text) -> List<Sitter> { db.discussions.get(id)?.floor.sitters else [] }
+
+// Nobody has two chairs, so a `filter` would say the same, but it's far slower to prove.
+fn without(take seated: List<Sitter>, person_id: Text?) -> List<Sitter> {
+  if seated.find_where(it => it.person_id == person_id) is some(at) { _ = seated.remove(at) }
+  seated
+}
