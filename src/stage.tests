@@ -6,6 +6,7 @@ import ./chairs { full_panel }
 import ./discussions { opened }
 import ./main { play }
 import ./people
+import ./posts { say }
 import ./reset
 
 with scenarios, test_tabs
@@ -154,5 +155,20 @@ test "a namesake's chair isn't yours" {
     tab.click("Join the line")
     expect chairs_on(tab) == ["ann", "bo", "cy", "di"] and line_on(tab) == ["ann (you)"]
     expect tab.has_text(css(".whose-next"), "ann’s chair is next. You can take it after they")
+  })
+}
+
+test "someone who has watched the line move takes their chair with one press" {
+  play(() => {
+    panel = full_panel()
+    ed = panel.lined_up("ed")
+    tab = panel.lined_up("flo").open_tab(panel.address())
+    for text in ["One", "Two"] { say(panel, panel.ann, text) }
+    panel.sit(ed)
+    wait(30s)
+    for text in ["One", "Two"] { say(panel, panel.bo, text) }
+    wait(30s)
+    tab.click("Take bo’s chair")
+    expect panel.seated() == ["ed", "flo", "cy", "di"]
   })
 }
