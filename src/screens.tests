@@ -1,5 +1,6 @@
 // After every move, these read back all that someone's page says about the chairs, the line and the
 // transcript, and every button that it offers, and compare those with the model.
+import random
 import test_tabs { BrowserTab, css }
 import server/scenarios { wait }
 import ./main { play }
@@ -210,6 +211,13 @@ fn press(tab: BrowserTab, move: Move) {
   for label in labels { tab.click(label) }
 }
 
+// Returns none if the move isn't allowed.
+fn after_press(take model: Model, name: Text, move: Move) -> Model? {
+  // From the audience, one press both joins the line and takes the chair.
+  if move is :sit(_, _) { _ = model.make(Step { name, move: :join }) }
+  if model.make(Step { name, move }) { model } else { none }
+}
+
 // The hour, the person and their move. The longest sitter isn't always in the lowest chair.
 const story: List<(Int, Text, Move)> = [
   (0, "ann", :sit(1, none)),
@@ -253,12 +261,39 @@ test "seven open pages all follow a discussion from its opening to its close" {
       }
 
       press(tabs[name], move)
-
-      // From the audience, one press both joins the line and takes the chair.
-      if move is :sit(_, _) { _ = model.make(Step { name, move: :join }) }
-      expect model.make(Step { name, move })
+      model = after_press(model, name, move) else panic("each move in the story is allowed")
       wait(1s)
       for reader, tab in tabs { Screen { tab, reader, model }.check() }
+    }
+  })
+}
+
+// All that anyone might try, short of closing.
+fn possible_steps(model: Model) -> List<Step> {
+  var moves: List<Move> = [:join, :leave, :stand, :post("Yes")]
+  if model.line().first() is some(front) { moves.push(:skip(front)) }
+  moves.grow_by(6, model.sit_as_shown())  // so that the chairs change hands often
+  names.flat_map(name => moves.map(move => Step { name, move }))
+}
+
+test "on a page that has been open all along, the first press of any button works" {
+  set_time_limit(3m)
+  var rng = random.new(each(1, 2, 3))
+  play(() => {
+    cast = gathered()
+    tabs = open_pages(cast)
+    var model = Model {}, presses = 0
+    while presses < 20 {
+      steps = possible_steps(model)
+      Step { name, move } = steps[rng.below(steps.size)]
+      if move is :join and not tabs[name].is_visible("Join the line") { continue }
+      model = after_press(model, name, move) else continue
+      press(tabs[name], move)
+      presses += 1
+      wait(1s)
+      screen = Screen { tab: tabs[name], reader: name, model }
+      expect screen.texts(".your-move :is(h2, p, button)") == screen.your_move()
+      expect screen.tab.count(css(".transcript li")) == model.remarks.size
     }
   })
 }
