@@ -36,7 +36,7 @@ The chairs and the line:
 
 ## Other rules
 
-- Nobody is seated automatically. The person at the front takes their chair when they're ready.
+- Nobody is seated automatically. The person at the front takes their chair when they're ready. A press within 0.7 seconds of a different chair becoming next is refused, since it was meant for the earlier one.
 - An empty chair is taken before anyone is replaced, lowest number first.
 - Only the longest sitter's chair can be taken, even if others have posted twice and they haven't.
 - Of two people who sat down at the same instant, the one who was seated first has sat longer.

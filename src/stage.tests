@@ -172,3 +172,23 @@ test "someone who has watched the line move takes their chair with one press" {
     expect panel.seated() == ["ed", "flo", "cy", "di"]
   })
 }
+
+test "a press that was meant for an empty chair doesn't unseat whoever has just become next" {
+  play(() => {
+    panel = full_panel()
+    ed = joined("ed")
+    for text in ["One", "Two"] { say(panel, panel.ann, text) }
+    panel.stand(panel.bo)
+    panel.join(panel.bo)
+    tab = panel.bo.open_tab(panel.address())
+    panel.join(ed)
+    panel.sit(ed)
+    expect becomes_true(3s, () => tab.is_visible("Take ann’s chair"))
+    tab.click("Take ann’s chair")
+    expect panel.seated() == ["ann", "ed", "cy", "di"]
+
+    wait(1s)
+    tab.click("Take ann’s chair")
+    expect panel.seated() == ["bo", "ed", "cy", "di"]
+  })
+}

@@ -1,6 +1,6 @@
 // The line for a chair, and what the reader can do from where they are.
 import avatar { Avatar }
-import calls
+import calls { Seen }
 import widgets/dialog
 import widgets/relative_time { RelativeTime }
 import ../../src/chairs
@@ -8,7 +8,16 @@ import ../../src/stage { Stage, Waiting }
 import ./chair_row { next_to_go }
 
 pub view YourMove(id: Text, stage: Stage) {
-  live decision = calls.deciding_on(stage.offer)
+  // A press that comes just after the offer has changed was meant for the one before. Any later
+  // press counts, which it wouldn't with `calls.deciding_on`.
+  var noticed_offer = stage.offer
+
+  task notice_offer {
+    restart on stage.offer
+
+    await sleep(700ms)
+    @noticed_offer = stage.offer
+  }
 
   // This is true for someone in the audience too, if joining would put them at the front.
   live can_sit = stage.is_chair_ready and match stage.standing {
@@ -18,7 +27,7 @@ pub view YourMove(id: Text, stage: Stage) {
   }
 
   fn take_chair() {
-    seen = copy @decision.seen
+    seen = Seen.of(@noticed_offer)
     if stage.standing is :audience { await Server.chairs.join_line(id) }
     await Server.chairs.take_chair(id, seen)
   }
