@@ -103,3 +103,18 @@ test "disabled members keep their chair and their place, and get no email" {
     expect mail_to("ed", since).is_empty()
   })
 }
+
+test "a first-timer can't flood someone's inbox by joining and leaving the line" {
+  play(() => {
+    (panel, ed, since) = (full_panel(), joined("ed"), checkpoint())
+    panel.stand(panel.ann)
+    panel.join(panel.ann)
+    for _ in 0..8 {
+      wait(11m)
+      panel.join(ed)
+      ed.send(Server.chairs.leave_line(panel.id))
+    }
+
+    expect mail_to("ann", since).size == 1
+  })
+}
