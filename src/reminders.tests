@@ -1,3 +1,5 @@
+import random
+import sim
 import test_tabs
 import server/scenarios { Checkpoint, checkpoint, kill, set_peer, start, wait }
 import ./account { joined, signed_in }
@@ -116,5 +118,59 @@ test "a first-timer can't flood someone's inbox by joining and leaving the line"
     }
 
     expect mail_to("ann", since).size == 1
+  })
+}
+
+// If a turn came back with no email at all, its owner could be skipped without ever hearing of it.
+test "whatever others do short of sitting, a second email comes only after a day" (seed: sim.Seed) {
+  set_time_limit(2m)
+  var rng = random.new(seed)
+  play(() => {
+    (panel, since) = (full_panel(), checkpoint())
+    others = [joined("ed"), joined("flo")]
+    panel.stand(panel.ann)
+    panel.join(panel.ann)
+    wait(11m)
+    panel.join(others[0])
+    for _ in 0..12 {
+      (other, front) = (others[rng.below(2)], copy panel.stage().line[0])
+      match rng.below(5) {
+        0 => say(panel, panel.bo, "Where's Ann?")
+        1 if front.name != "ann" => panel.hana.send(Server.chairs.skip(panel.id, front.person_id))
+        1 | 2 => _ = other.post_call(Server.chairs.join_line(panel.id))
+        else => _ = other.post_call(Server.chairs.leave_line(panel.id))
+      }
+
+      wait(1m * rng.below(25))
+    }
+
+    for other in others { _ = other.post_call(Server.chairs.leave_line(panel.id)) }
+    wait(11m)
+    expect mail_to("ann", since).size == 1
+    wait(24h)
+    expect mail_to("ann", since).size == 2
+  })
+}
+
+test "someone who lines up afresh gets a fresh email" {
+  play(() => {
+    (panel, since) = (full_panel(), checkpoint())
+    for person in [panel.ann, panel.bo] {
+      panel.stand(person)
+      panel.join(person)
+    }
+
+    wait(11m)
+    if each(false, true) {
+      panel.hana.send(Server.chairs.skip(panel.id, panel.stage().line[0].person_id))
+    } else {
+      panel.sit(panel.ann)
+      panel.stand(panel.ann)
+    }
+
+    panel.join(panel.ann)
+    panel.sit(panel.bo)
+    wait(11m)
+    expect mail_to("ann", since).size == 2
   })
 }
