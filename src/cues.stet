@@ -26,13 +26,20 @@ fn next_cue(discussion: Discussion, previous: Cue?, now: Moment) -> Cue? {
   }
 
   if discussion.is_closed { return none }
-  person_id = try discussion.floor.front()
-  if discussion.floor.next_to_go() is some(sitter) and not sitter.has_had_turn(now) {
-    return Cue { person_id, ready_at: sitter.turn_ends() }
+  floor = discussion.floor
+  person_id = try floor.front()
+  emails = (previous?.emails else []).filter(
+    it => it.cast_size == floor.have_sat.size and floor.is_waiting(it.person_id)
+  )
+  if floor.next_to_go() is some(sitter) and not sitter.has_had_turn(now) {
+    return Cue { person_id, ready_at: sitter.turn_ends(), emails }
   }
 
-  if previous is some(cue) and cue.person_id == person_id and cue.ready_at <= now { return cue }
-  Cue { person_id, ready_at: now }
+  if previous is some(cue) and cue.person_id == person_id and cue.ready_at <= now {
+    return Cue { ..cue, emails }
+  }
+
+  Cue { person_id, ready_at: now, emails }
 }
 
 pub data ReadyChair { key discussion_id: Text, title: Text }

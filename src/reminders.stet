@@ -7,10 +7,20 @@ import server/jobs
 import server/mail
 import server/saved_state
 import ./mail_settings
-import ./state { State, database }
+import ./state { Cue, Email, State, database }
 
 // Someone who is reading along has this long to sit down before they're sent anything.
-pub const delay = 10m
+const delay = 10m
+
+// A turn comes again whenever a first-timer joins the line and leaves it, which they can do without
+// end. So such emails are at least this far apart.
+const repeat_delay = 24h
+
+pub fn due_at(cue: Cue) -> Moment {
+  usual = cue.ready_at + delay
+  last_email = cue.emails.first_where(it => it.person_id == cue.person_id) else return usual
+  max(usual, last_email.at + repeat_delay)
+}
 
 fn is_willing(db: State, person_id: Text) -> Bool { db.wants_reminders.get(person_id) else true }
 
@@ -36,8 +46,12 @@ pub fn add_jobs(edit router: backend.Router) {
 }
 
 fn queue(edit db: State, edit tx: saved_state.Tx, id: Str) {
-  cue = db.cues.get(id) else panic("a row that's due is there")
-  db.cues.put(id, state.Cue { ..cue, is_reminded: true })
+  var cue = db.cues.get(id) else panic("a row that's due is there")
+  cast_size = db.discussions.get(id)?.floor.have_sat.size else panic("a cue has a discussion")
+  cue.is_reminded = true
+  cue.emails.retain(it => it.person_id != cue.person_id)
+  cue.emails.push(Email { person_id: cue.person_id, at: tx.now, cast_size })
+  db.cues.put(id, cue)
   reminder = Reminder { discussion_id: id, person_id: cue.person_id, ready_at: cue.ready_at }
   Reminders {}.add(edit tx, cue.person_id, reminder)
 }

@@ -57,14 +57,22 @@ pub type Event =
 pub data Entry { person_id: Text, at: Moment, event: Event }
 
 // Who is at the front of a line, and from when a chair is ready for them, which may be yet to come.
-pub data Cue { person_id: Text, ready_at: Moment, is_reminded: Bool = false }
+pub data Cue {
+  person_id: Text,
+  ready_at: Moment,
+  is_reminded: Bool = false,
+  emails: List<Email> = [],  // the latest to each person in line, since a first-timer last sat
+}
+
+// `cast_size` is how many people had ever sat when it was sent.
+pub data Email { person_id: Text, at: Moment, cast_size: Int }
 
 pub data CueIndexes { person: store.Index<Text>, reminder: store.Due }
 
 pub CueIndexes is store.Indexes<Text, Cue> {
   fn add_keys(edit self, _id: Text, cue: Cue) {
     @person.add(cue.person_id)
-    if not cue.is_reminded { @reminder.add(cue.ready_at + reminders.delay) }
+    if not cue.is_reminded { @reminder.add(reminders.due_at(cue)) }
   }
 }
 
