@@ -27,6 +27,7 @@ pub view YourMove(id: Text, stage: Stage) {
   }
 
   fn take_chair() {
+    // allow(unchecked-edit): The offer is meant to keep changing as they watch.
     seen = Seen.of(@noticed_offer)
     if stage.standing is :audience { await Server.chairs.join_line(id) }
     await Server.chairs.take_chair(id, seen)
