@@ -1,3 +1,4 @@
+import json
 import test_tabs { BrowserTab, css }
 import server/scenarios { wait }
 import ./account { joined }
@@ -118,5 +119,16 @@ test "the second page starts where the first one ends" {
     tab.type("Search topics", "26")
     wait(1s)
     expect titles_on(tab) == ["Topic 26"]
+  })
+}
+
+test "a search may be as long as a topic, and no longer" {
+  play(() => {
+    hana = joined("hana")
+    _ = opened(hana)
+    (search, status) =
+      each(("🪑".repeat(120), 200), ("a ".repeat(20_000), 400), ("a".repeat(121), 400))
+    body = json.fill(`{"shelf":"open","search":?}`, search)
+    expect hana.post("/_calls/lobby/page", body).status() == status
   })
 }
