@@ -9,6 +9,13 @@ import ./main { play }
 
 with scenarios
 
+// Now and then, a call also pays for one of the scene's own buffers to grow.
+fn cost_of(call: fn()) -> Int {
+  var least = Int.max_value()
+  for _ in 0..3 { least = min(least, sim.bytes_allocated(() => call())) }
+  least
+}
+
 test "a search of many words costs about as much as a search of one" {
   // Each word is in every topic, but only at the end of a long introduction.
   (filler, first) = each(("x", 'A'), ("é", 'А'), ("語", '一'))
@@ -17,7 +24,7 @@ test "a search of many words costs about as much as a search of one" {
     hana = joined("hana")
     topic = Topic { title: "?", introduction: filler.repeat(900) + words.join("") }
     for _ in 0..20 { _ = hana.send(Server.discussions.open(topic)) }
-    costs = [words[0], words.join(" ")].map(search => sim.bytes_allocated(() => {
+    costs = [words[0], words.join(" ")].map(search => cost_of(() => {
       expect hana.send(Server.lobby.page(:open, "{search} absent", none)).listings.is_empty()
     }))
 

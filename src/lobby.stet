@@ -6,9 +6,12 @@ import ./access
 import ./account { name_of }
 import ./bookmarks
 import ./stage { Seat, Standing }
-import ./state { Discussion, State }
+import ./state { Discussion, State, Topic }
 
 pub type Shelf = open | mine | closed
+
+// Each word is looked for in every topic, so a search with no limit could stall the server.
+pub type Search = Text where it.char_count() <= 120, "Search for up to 120 characters."
 
 pub data Listing {
   key id: Text,
@@ -29,9 +32,10 @@ pub data LobbyPage { listings: List<Listing>, next: Text? }
 
 const page_size = 24
 
-export query page(user: User, db: State, shelf: Shelf, search: Text, before: Text?) -> LobbyPage {
+export query page(user: User, db: State, shelf: Shelf, search: Search, before: Text?) -> LobbyPage {
+  folded_words = search.words().list().map(word => text_search.fold(word))
   found = access.newest_discussions(db, user).page(before else "", page_size, (id, discussion) => {
-    is_wanted = is_on(shelf, discussion, user.id) and matches(discussion, search)
+    is_wanted = is_on(shelf, discussion, user.id) and matches(discussion.topic, folded_words)
     if is_wanted { some(listing(db, user, id, discussion)) } else { none }
   })
 
@@ -49,11 +53,10 @@ fn is_on(shelf: Shelf, discussion: Discussion, person_id: Text) -> Bool {
   }
 }
 
-fn matches(discussion: Discussion, search: Str) -> Bool {
-  topic = discussion.topic
-  search.words().all(word => {
-    text_search.contains(topic.title, word) or text_search.contains(topic.introduction, word)
-  })
+fn matches(topic: Topic, folded_words: [Text]) -> Bool {
+  if folded_words.is_empty() { return true }
+  text = text_search.fold("{topic.title} {topic.introduction}")
+  folded_words.all(word => text.contains(word))
 }
 
 fn listing(db: State, user: User, id: Text, discussion: Discussion) -> Listing {

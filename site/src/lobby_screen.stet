@@ -3,13 +3,13 @@ import icons { Icon }
 import widgets/relative_time { RelativeTime }
 import widgets/tabs
 import ../../src/cues
-import ../../src/lobby { Listing, Shelf }
+import ../../src/lobby { Listing, Search, Shelf }
 import ./chair_row { SeatFigure }
 import ./layout { Shell }
 
 view LobbyScreen(
   edit shelf: Shelf = :open,
-  edit search: Text = "",
+  edit search: Search = "",
   edit before: Text? = none,
 ) at "/" in Shell {
   live found = await Server.lobby.page(@shelf, @search, @before)
@@ -48,6 +48,7 @@ view LobbyScreen(
         type="search"
         aria-label="Search topics"
         placeholder="Search topics"
+        maxlength="120"
         value={edit @search}
         on.input={@before = none}
       />
