@@ -132,3 +132,12 @@ test "a search may be as long as a topic, and no longer" {
     expect hana.post("/_calls/lobby/page", body).status() == status
   })
 }
+
+test "any kind of space separates a search's words" {
+  play(() => {
+    hana = joined("hana")
+    _ = opened(hana, "東京の路面電車")
+    space = each(" ", "\u{3000}", "\u{a0}")
+    expect hana.send(Server.lobby.page(:open, "東京{space}電車", none)).listings.size == 1
+  })
+}
