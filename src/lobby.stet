@@ -1,5 +1,6 @@
 // The list of discussions, with the most recently active first.
 import text_search
+import unicode
 import server/backend { User }
 import ../share/excerpt { excerpt }
 import ./access
@@ -33,7 +34,7 @@ pub data LobbyPage { listings: List<Listing>, next: Text? }
 const page_size = 24
 
 export query page(user: User, db: State, shelf: Shelf, search: Search, before: Text?) -> LobbyPage {
-  folded_words = search.words().list().map(word => text_search.fold(word))
+  folded_words = unicode.words(search).map(word => text_search.fold(word))
   found = access.newest_discussions(db, user).page(before else "", page_size, (id, discussion) => {
     is_wanted = is_on(shelf, discussion, user.id) and matches(discussion.topic, folded_words)
     if is_wanted { some(listing(db, user, id, discussion)) } else { none }
