@@ -3,16 +3,20 @@
 import sim
 import server/scenarios
 import ./account { joined }
+import ./bookmarks
+import ./chairs { full_panel }
 import ./discussions { Topic }
 import ./lobby
 import ./main { play }
+import ./posts { say }
 
 with scenarios
 
-// Now and then, a call also pays for one of the scene's own buffers to grow.
-fn cost_of(call: fn()) -> Int {
+// Now and then, a call also pays for one of the scene's own buffers to grow. So this makes it three
+// times, and passes it the number of the try.
+fn cost_of(call: fn(Int)) -> Int {
   var least = Int.max_value()
-  for _ in 0..3 { least = min(least, sim.bytes_allocated(() => call())) }
+  for number in 1..=3 { least = min(least, sim.bytes_allocated(() => call(number))) }
   least
 }
 
@@ -24,10 +28,19 @@ test "a search of many words costs about as much as a search of one" {
     hana = joined("hana")
     topic = Topic { title: "?", introduction: filler.repeat(900) + words.join("") }
     for _ in 0..20 { _ = hana.send(Server.discussions.open(topic)) }
-    costs = [words[0], words.join(" ")].map(search => cost_of(() => {
+    costs = [words[0], words.join(" ")].map(search => cost_of(_ => {
       expect hana.send(Server.lobby.page(:open, "{search} absent", none)).listings.is_empty()
     }))
 
     expect costs[1] < costs[0] * 5 / 4
+  })
+}
+
+test "moving a bookmark doesn't copy the posts that come after it" {
+  play(() => {
+    panel = full_panel()
+    for _ in 0..100 { say(panel, panel.ann, "🪑".repeat(3_000)) }
+    cost = cost_of(number => panel.hana.send(Server.bookmarks.move_to(panel.id, number)))
+    expect cost < 100 * 12_000
   })
 }
