@@ -1,14 +1,17 @@
 // Anyone can join, so no call may cost much more than it has to. These count the bytes that the
 // server and its caller allocate, which unlike a time is the same on any machine.
 import sim
-import server/scenarios
+import server/scenarios { TestClient }
 import ./account { joined }
+import ./applause
 import ./bookmarks
-import ./chairs { full_panel }
+import ./chairs { Panel, full_panel }
 import ./discussions { Topic }
 import ./lobby
 import ./main { play }
 import ./posts { say }
+import ./stage
+import ./transcript
 
 with scenarios
 
@@ -42,5 +45,38 @@ test "moving a bookmark doesn't copy the posts that come after it" {
     for _ in 0..100 { say(panel, panel.ann, "🪑".repeat(3_000)) }
     cost = cost_of(number => panel.hana.send(Server.bookmarks.move_to(panel.id, number)))
     expect cost < 100 * 12_000
+  })
+}
+
+// What one member's visit costs, call by call.
+fn costs_of_a_visit(panel: Panel, member: TestClient) -> List<Int> {
+  id = panel.id
+  [
+    cost_of(_ => _ = member.send(Server.lobby.page(:open, "", none))),
+    cost_of(_ => _ = member.send(Server.discussions.heading(id))),
+    cost_of(_ => _ = member.send(Server.stage.current(id))),
+    cost_of(number => _ = member.send(Server.transcript.page(id, number))),
+    cost_of(number => member.send(Server.bookmarks.move_to(id, number))),
+    cost_of(_ => _ = member.send(Server.bookmarks.first_new(id))),
+    cost_of(number => member.send(Server.applause.set(id, 10 + number, true))),
+    cost_of(_ => {
+      panel.join(member)
+      panel.sit(member)
+      say(panel, member, "Yes", reply_to: 10)
+      panel.stand(member)
+    }),
+  ]
+}
+
+test "nothing that a member does costs more as the transcript grows" {
+  set_time_limit(2m)
+  play(() => {
+    panel = full_panel()
+    panel.stand(panel.di)
+    for _ in 0..60 { say(panel, panel.ann, "Yes") }
+    early = costs_of_a_visit(panel, joined("ed"))
+    for _ in 0..200 { say(panel, panel.ann, "🪑".repeat(3_000)) }
+    late = costs_of_a_visit(panel, joined("flo"))
+    for i, cost in late { expect cost < early[i] * 5 / 4 }
   })
 }
