@@ -24,7 +24,7 @@ export mutation move_to(user: User, edit db: State, id: Text, number: Int) {
   last_entry = number.clamp(0, db.entries.count_under(id))
   if access.own_bookmark(db, user, id) is some(saved) and saved.last_entry >= last_entry { return }
 
-  unread = db.entries.all().under(id).after((id, last_entry)).values()
-  post_count = discussion.post_count - unread.count(it => it.event is :posted(_) | :removed(_))
+  unread = db.entries.all_by(it => it.posts).under(id).after((id, last_entry))
+  post_count = discussion.post_count - unread.count()
   db.bookmarks.put((user.id, id), Private(user.id, Bookmark { last_entry, post_count }))
 }

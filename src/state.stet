@@ -56,6 +56,15 @@ pub type Event =
 // One item in a transcript. `person_id` is whoever did it.
 pub data Entry { person_id: Text, at: Moment, event: Event }
 
+// `posts` has the key of each post, even if it has been removed.
+pub data EntryIndexes { posts: store.Index<(Text, Int)> }
+
+pub EntryIndexes is store.Indexes<(Text, Int), Entry> {
+  fn add_keys(edit self, key: (Text, Int), entry: Entry) {
+    if entry.event is :posted(_) | :removed(_) { @posts.add(key) }
+  }
+}
+
 // Who is at the front of a line, and from when a chair is ready for them, which may be yet to come.
 pub data Cue {
   person_id: Text,
@@ -85,7 +94,7 @@ pub type State {
   pub discussions: store.Table<Text, Discussion, store.InMemory, DiscussionIndexes> = store.Table(),
 
   // By discussion, and then by a number that counts from 1.
-  pub entries: store.Table<(Text, Int), Entry> = store.Table(),
+  pub entries: store.Table<(Text, Int), Entry, store.InMemory, EntryIndexes> = store.Table(),
 
   // When someone applauded, by discussion, post number and user id.
   pub applause: store.Table<(Text, Int, Text), Moment> = store.Table(),
