@@ -238,3 +238,20 @@ test "a draft stays with its own discussion, even once that has closed" {
     expect tab.is_visible("This discussion has closed, so this can’t be posted.")
   })
 }
+
+test "a reply that's drafted in line is still a reply when the turn comes" {
+  play(() => {
+    panel = full_panel()
+    say(panel, panel.bo, "Ban them.")
+    ed = panel.lined_up("ed")
+    first = ed.open_tab(panel.address())
+    first.click("Reply to bo")
+    first.type("Your post", "That's wrong.")
+    first.close()
+    wait(24h)
+    panel.sit(ed)
+    tab = ed.open_tab(panel.address())
+    tab.click("Post")
+    expect tab.texts(css(".post .quote")) == ["bo: Ban them."]
+  })
+}
