@@ -255,3 +255,25 @@ test "a reply that's drafted in line is still a reply when the turn comes" {
     expect tab.texts(css(".post .quote")) == ["bo: Ban them."]
   })
 }
+
+test "whatever is in the composer is still there after leaving the page and coming back" {
+  play(() => {
+    panel = full_panel()
+    say(panel, panel.bo, "Ban them.")
+    tab = panel.ann.open_tab(panel.address())
+    tab.type("Your post", "Even\nvans?")
+    presses: List<Text> =
+      each([], ["Reply to bo"], ["Reply to bo", "Don’t reply"], ["Reply to bo", "Post"])
+    for label in presses { tab.click(label) }
+    before = (tab.texts(css("form")), tab.value("Your post"))
+
+    if each(false, true) {
+      tab.reload()
+    } else {
+      tab.click("Four Chairs")
+      tab.click("Ban cars?")
+    }
+
+    expect (tab.texts(css("form")), tab.value("Your post")) == before
+  })
+}
