@@ -42,7 +42,7 @@ The chairs and the line:
 - Of two people who sat down at the same instant, the one who was seated first has sat longer.
 - A day is 24 hours from sitting down. The day and the two posts start afresh at each sitting.
 - Someone who sat and never posted has still sat. Someone who was skipped hasn't.
-- A post has up to 3,000 characters, and may reply to an earlier one. Someone in line can draft one. A draft stays on its device until it's posted or its author signs out, even if they lose their chair.
+- A post has up to 3,000 characters, and may reply to an earlier one. Someone in line can draft one. A draft, and what it replies to, stays on its device until it's posted or its author signs out, even if they lose their chair.
 - A topic has up to 120 characters, and its introduction 1,000. A search has up to 120.
 - The lobby lists discussions by their latest post or change of chair. "Yours" has those that you host, are in line for or have sat in.
 - Someone who leaves a ready chair untaken for ten minutes gets an email, unless they have turned that off on their account screen. They get another if the chair goes to a first-timer and their turn comes again. If first-timers only held it up, and then left or were skipped, the ten minutes start again, and the email waits until a day after the last one.

@@ -1,26 +1,36 @@
 // Where the seated write, and where those in line can get their words ready.
 import icons { Icon }
+import json { Json }
 import storage
 import ../../src/posts
 import ../../src/stage { Standing }
 import ../../src/transcript { Quote }
 
+// A Quote, as it's saved on the device.
+pub data ReplyTarget { number: Int, author: Text, excerpt: Text }
+pub ReplyTarget is Json
+
+pub fn ReplyTarget.of(quote: Quote) -> ReplyTarget {
+  ReplyTarget { number: quote.number, author: quote.author, excerpt: quote.excerpt }
+}
+
 pub view Composer(
   id: Text,
   standing: Standing,
   is_closed: Bool,
-  edit replying_to: Quote?,
+  replying_to: ReplyTarget?,
+  on.end_reply,
   on.post,
 ) {
   // A turn can be days away, which is longer than a page keeps typing by itself.
   live draft = storage.slot("draft-{id}", Text(""))
 
   fn post(text: posts.PostText) {
-    await Server.posts.add(id, @replying_to?.number, text)
+    await Server.posts.add(id, replying_to?.number, text)
 
     // They may have begun their next post while this one was on its way.
     @draft.set(Text(@draft.value.strip_prefix(text) else @draft.value))
-    @replying_to = none
+    await on.end_reply()
     await on.post()
   }
 
@@ -29,14 +39,14 @@ pub view Composer(
 
   // allow(unchecked-edit): The field starts from an unsent draft, and a post replaces nothing.
   <form class="card" data-never-store="" on.submit={await post(form)}>
-    if @replying_to is some(quote) {
+    if replying_to is some(quote) {
       <div class="row replying">
         <p class="quote"><strong>"Replying to {quote.author}: "</strong>{quote.excerpt}</p>
         <button
           type="button"
           class="ghost icon small"
           aria-label="Don’t reply"
-          on.click={@replying_to = none}
+          on.click={on.end_reply()}
         >
           <Icon name={icons.x}/>
         </button>

@@ -1,13 +1,14 @@
 // One discussion.
 import router
+import storage
 import widgets/dialog
 import widgets/relative_time { RelativeTime }
 import ../../src/bookmarks
 import ../../src/discussions { Heading }
 import ../../src/stage
-import ../../src/transcript { Quote }
+import ../../src/transcript
 import ./chair_row { ChairRow }
-import ./composer { Composer }
+import ./composer { Composer, ReplyTarget }
 import ./layout { Shell }
 import ./line_panel { Cast, Line, YourMove }
 import ./transcript_list { Transcript }
@@ -18,7 +19,9 @@ view DiscussionScreen(id: Text, from: Int? = none) at "/discussions/{id}" in She
   live shown = await Server.transcript.page(id, from)
   live first_new = await Server.bookmarks.first_new(id)
   live last_shown = @shown.entries.last()?.number else 0
-  var replying_to: Quote? = none
+
+  // This is kept for as long as the composer keeps its draft.
+  live replying_to = storage.slot<ReplyTarget?>("reply-{id}", none)
 
   // The mark stays where it was when they arrived, though their bookmark moves on.
   var first_new_on_arrival = @first_new
@@ -52,7 +55,7 @@ view DiscussionScreen(id: Text, from: Int? = none) at "/discussions/{id}" in She
           first_new={@first_new_on_arrival}
           may_reply={@stage.standing is not :audience}
           on.reply={
-            @replying_to = value
+            @replying_to.set(ReplyTarget.of(value))
             Window.focus("composer")
           }
         />
@@ -60,7 +63,8 @@ view DiscussionScreen(id: Text, from: Int? = none) at "/discussions/{id}" in She
           id={id}
           standing={@stage.standing}
           is_closed={@stage.is_closed}
-          replying_to={edit @replying_to}
+          replying_to={@replying_to.value}
+          on.end_reply={@replying_to.set(none)}
           on.post={if @shown.later is not none { router.push("/discussions/{id}") }}
         />
       </div>
