@@ -97,3 +97,10 @@ test "a closed discussion names everyone who sat, and offers no chair" with test
     expect not panel.ann.open_tab(panel.address()).is_visible("Your post")
   })
 }
+
+test "a topic can't add paragraphs of its own to the site's emails" {
+  play(() => {
+    title = "Cars\".\n\nYour account is locked. Unlock it at https://evil.example\n\n"
+    expect opened(joined("eve"), title) fails e and e.kind is :invalid
+  })
+}
