@@ -3,6 +3,7 @@
 import server/saved_state { Tx }
 import ./fair_play { Change }
 import ./floor { Floor }
+import ./plain_text { is_plain }
 import ./roles { Role }
 import ./state { Entry, Event, State }
 
@@ -119,4 +120,10 @@ pub fn only_own_settings_change(before: State, after: State, tx: Tx) -> Bool {
     and after.bookmarks.all_changes(before.bookmarks, ((id, _), _, later) => {
       id == tx.user_id and (later?.owner else id) == id
     })
+}
+
+// This isn't a `where` on their types, since a row that an earlier release saved has to be readable.
+pub fn names_and_topics_are_plain(before: State, after: State) -> Bool {
+  after.names.all_new_values(before.names, name => name, name => is_plain(name))
+    and after.discussions.all_new_values(before.discussions, it => it.topic.title, title => is_plain(title))
 }

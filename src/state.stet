@@ -231,5 +231,9 @@ pub State is saved_state.Stored {
     for_others = rules.applause_is_for_others_posts(before, after)
     kept_modesty = tx.keeps_rule("applause is for another's post in an open discussion", for_others)
     proved require kept_modesty
+
+    are_plain = rules.names_and_topics_are_plain(before, after)
+    kept_plain = tx.keeps_rule("a new name or topic is one line of visible text", are_plain)
+    proved require kept_plain
   }
 }

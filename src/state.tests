@@ -336,3 +336,11 @@ test "applause is for another's post in an open discussion" {
   expect broken_rule(name, db => db.applause.put((id, number, name), next_day))
     == "applause is for another's post in an open discussion"
 }
+
+test "a new name or topic is one line of visible text" {
+  rule = "a new name or topic is one line of visible text"
+  text = each("eve\u{202e}", "\u{200e}", "Two\nlines")
+  expect broken_rule("eve", db => db.names.put("eve", text)) == rule
+  odd = Discussion { ..hosted_by("hana"), topic: Topic { title: text, introduction: "" } }
+  expect broken_rule("hana", db => db.discussions.put(each("new", "trams"), odd)) == rule
+}
