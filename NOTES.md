@@ -49,5 +49,6 @@ The chairs and the line:
 - A post can be removed even after its discussion has closed. It still counts, toward its author's turn and in every total.
 - Any member can applaud someone else's post in an open discussion, once, and take that back. Only the count is shown.
 - A post is new if it comes after the last one that you were shown. Nothing is new in a discussion that you've never opened.
+- A new name or topic has to have a visible character, and no line break, control character or override of direction.
 - Two members may have the same name.
 - A disabled member keeps their chair or their place in line until they're replaced or skipped.

@@ -3,6 +3,7 @@ import calls { Edit }
 import server/backend { Tx, User }
 import ./access
 import ./account
+import ./plain_text { check_plain }
 import ./state { Discussion, State }
 import ./transcript
 
@@ -23,6 +24,7 @@ export query heading(user: User, db: State, id: Text) -> Heading {
 
 // Returns the new discussion's id.
 export mutation open(edit db: State, edit tx: Tx, topic: Topic) -> Text {
+  check_plain(topic.title, field: "topic.title")
   id = tx.new_id()
   discussion = Discussion { host_id: tx.user_id, topic, opened_at: tx.now, active_at: tx.now }
   db.discussions.insert(id, discussion)
@@ -36,6 +38,7 @@ export query topic_to_reword(user: User, db: State, id: Text) -> Topic {
 export mutation reword(user: User, edit db: State, id: Text, topic: Edit<Topic>) -> Topic {
   var discussion = access.discussion(db, user, id, :reword)
   discussion.topic = topic.over(discussion.topic)
+  check_plain(discussion.topic.title, field: "topic.title")
   db.discussions.put(id, discussion)
   discussion.topic
 }

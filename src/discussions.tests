@@ -104,3 +104,15 @@ test "a topic can't add paragraphs of its own to the site's emails" {
     expect opened(joined("eve"), title) fails e and e.kind is :invalid
   })
 }
+
+test "either form explains a topic that has hidden characters, at its field" with test_tabs {
+  play(() => {
+    hana = joined("hana")
+    (address, button) =
+      each((Text("/new"), "Set out the chairs"), (Text("/discussions/{opened(hana)}/edit"), "Save"))
+    tab = hana.open_tab(address)
+    tab.type("Topic", "\u{202e}Ban vans?")
+    tab.click(button)
+    expect tab.has_text(css("form > div:has(input)"), "That has hidden characters in it.")
+  })
+}

@@ -1,5 +1,15 @@
 // Names and topics are put in the middle of sentences, on the page and in emails.
+import calls
 import unicode
+
+// `field` is where a form shows the refusal.
+pub fn check_plain(text: Str, field: Str) {
+  claim succeeds == is_plain(text)
+
+  if not is_plain(text) {
+    fail calls.invalid("That has hidden characters in it. Try typing it instead of pasting.", field)
+  }
+}
 
 // Whether `text` shows as something, and leaves the words around it alone.
 pub fn is_plain(text: Str) -> Bool {
