@@ -1,10 +1,15 @@
 // These measure the page, so they need Chromium.
+import calls { Seen }
 import test_tabs { css }
 import server/scenarios { TestClient, anonymous, checkpoint }
 import ./account { mailed_code, signed_in }
+import ./chairs
+import ./discussions { Topic }
 import ./main { play }
 import ./people
+import ./posts
 import ./reset
+import ./stage
 
 with scenarios, test_tabs
 
@@ -22,5 +27,34 @@ test "a long name doesn't push Sign out off the screen" {
     tab.resize(1_000, 800)
     button = tab.bounding_box("Sign out")
     expect button.x + button.width <= 1_000.0
+  })
+}
+
+test "no screen is wider than its window, however wide the words in it" {
+  set_time_limit(2m)
+  play(() => {
+    (host, guest) = (with_widest_name("hana"), with_widest_name("ann"))
+    id = host.send(Server.discussions.open(Topic {
+      title: "W".repeat(120),
+      introduction: "W".repeat(1_000),
+    }))
+
+    host.send(Server.chairs.join_line(id))
+    host.send(Server.chairs.take_chair(id, Seen.of(host.send(Server.stage.current(id)).offer)))
+    for reply_to in [none, some(2)] { host.send(Server.posts.add(id, reply_to, "W".repeat(300))) }
+    guest.send(Server.chairs.join_line(id))
+
+    tab = guest.open_tab("/")
+    var too_wide = List<(Text, Int)>()
+    addresses: List<Text> = ["/", "/discussions/{id}", "/new", "/account", "/people"]
+    for address in addresses {
+      tab.visit(address)
+      for width in [360, 700, 1_200] {
+        tab.resize(width, 800)
+        if tab.overflows_horizontally(css("html, main")) { too_wide.push((address, width)) }
+      }
+    }
+
+    expect too_wide == []
   })
 }
