@@ -20,6 +20,7 @@
 .chair-4 { --chair: #7c92dc }
 
 .account-link { display: flex; align-items: center; gap: 0.5rem; color: inherit; text-decoration: none }
+.account-link .wide-only { max-width: 14rem; overflow: hidden; text-overflow: ellipsis; white-space: nowrap }
 
 .sign-in { width: 100%; max-width: 24rem; margin-inline: auto }
 .sign-in h2 { font-family: var(--font-serif); font-size: 1.5rem }
