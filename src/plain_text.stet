@@ -37,7 +37,9 @@ fn is_visible(c: Char) -> Bool {
 }
 
 test "names in any script are plain, with the joiners and marks that they need" {
-  expect is_plain(each("Zoë O’Neil", " 李 ", "שרה\u{200f}", "علی\u{200c}رضا", "👩\u{200d}🚀", "1\t2"))
+  expect is_plain(
+    each("Zoë O’Neil", " 李 ", "שרה\u{200f}", "علی\u{200c}رضا", "👩\u{200d}🚀", "1\t2")
+  )
 }
 
 test "invisible text isn't plain" {
@@ -45,6 +47,7 @@ test "invisible text isn't plain" {
 }
 
 test "nor is text that breaks a line or turns it around" {
-  odd = each("\n", "\r", "\u{0}", "\u{85}", "\u{2028}", "\u{2029}", "\u{202b}", "\u{202e}", "\u{2067}")
-  expect not is_plain(each("{odd}eve", "e{odd}ve", "eve{odd}"))
+  for odd in "\n\r\u{0}\u{85}\u{2028}\u{2029}\u{202b}\u{202e}\u{2067}".chars {
+    for text in ["{odd}eve", "e{odd}ve", "eve{odd}"] { expect not is_plain(text) }
+  }
 }

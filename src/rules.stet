@@ -122,8 +122,12 @@ pub fn only_own_settings_change(before: State, after: State, tx: Tx) -> Bool {
     })
 }
 
-// This isn't a `where` on their types, since a row that an earlier release saved has to be readable.
+// A `where` on their types would refuse rows that an earlier release saved.
 pub fn names_and_topics_are_plain(before: State, after: State) -> Bool {
   after.names.all_new_values(before.names, name => name, name => is_plain(name))
-    and after.discussions.all_new_values(before.discussions, it => it.topic.title, title => is_plain(title))
+    and after.discussions.all_new_values(
+      before.discussions,
+      it => it.topic.title,
+      title => is_plain(title),
+    )
 }
