@@ -1,3 +1,4 @@
+import bytes
 import random
 
 const start = Moment.epoch()
@@ -148,4 +149,20 @@ test "seven people's moves go as they do in the model" (seed: u32) {
       expect person.chair() == (chair else 0)
     }
   }
+}
+
+// ## Saving and loading
+
+fn saved_and_loaded(floor: Floor) -> Floor? {
+  var cell = List<u8>()
+  bytes.write_row(floor, edit cell)
+  bytes.read_row<Floor>(cell)
+}
+
+// Comparing every pair of these would take far more steps than a test is allowed.
+fn crowd(prefix: Str) -> List<Text> { List.filled_by(100_000, i => "{prefix}{i}") }
+
+test "a very long line is saved and loaded in one pass" {
+  floor = Floor { first_timers: crowd("new") }
+  expect saved_and_loaded(floor) == floor
 }
