@@ -32,7 +32,6 @@ pub type Floor {
     }
   }
   // Everyone in line is there once, and in the right queue.
-  // allow(slow-guard): A Floor is only read from the store, and each id takes a confirmed account.
   claim has_no_repeats(@first_timers)
     and has_no_repeats(@returners)
     and (every person_id in @first_timers { not @have_sat.has(person_id) })

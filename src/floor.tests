@@ -163,6 +163,10 @@ fn saved_and_loaded(floor: Floor) -> Floor? {
 fn crowd(prefix: Str) -> List<Text> { List.filled_by(100_000, i => "{prefix}{i}") }
 
 test "a very long line is saved and loaded in one pass" {
-  floor = Floor { first_timers: crowd("new") }
+  floor = each(
+    Floor { first_timers: crowd("new") },
+    Floor { returners: crowd("old"), have_sat: crowd("old") },
+    Floor { first_timers: crowd("new"), have_sat: crowd("old") },
+  )
   expect saved_and_loaded(floor) == floor
 }
