@@ -1,7 +1,6 @@
 // One discussion's chairs and its line. This reads neither the store nor the clock, and each
 // method either makes its whole change or refuses with a reason that the person can read.
 import calls
-import server/store
 import ../share/turns { Chair, chair_count, posts_per_turn, turn_length }
 
 // `posts` counts what they've posted since they last sat down.
@@ -25,7 +24,6 @@ pub type Floor {
   pub readonly have_sat: List<Text> = [],
 }
   // No chair holds two people, and nobody holds two chairs, or a chair and a place in line.
-  // allow(slow-guard): There are at most four sitters.
   claim @sitters.size <= 4 and every i, a in @sitters {
     @have_sat.has(a.person_id) and not @returners.has(a.person_id) and every j, b in @sitters {
       i == j or (a.chair != b.chair and a.person_id != b.person_id)
@@ -37,7 +35,57 @@ pub type Floor {
     and (every person_id in @first_timers { not @have_sat.has(person_id) })
     and (every person_id in @returners { @have_sat.has(person_id) })
 
-pub Floor is store.Row
+// The store tests a row's claims whenever it saves or loads it. As they're written, that would take
+// time with the square of the line, while all other writers waited. This tests them in one pass.
+pub Floor is StandIn {
+  fn stand_in(self) -> SavedFloor {
+    SavedFloor {
+      sitters: @sitters,
+      first_timers: @first_timers,
+      returners: @returners,
+      have_sat: @have_sat,
+    }
+  }
+
+  fn from_stand_in(take saved: SavedFloor) -> Floor? {
+    SavedFloor { sitters, first_timers, returners, have_sat } = take saved
+    veterans = Set.of(have_sat)
+    is_sound = sitters.size <= chair_count
+      and sit_apart(sitters)
+      and sitters.all(it => have_sat.has(it.person_id) and not returners.has(it.person_id))
+      and are_distinct(first_timers)
+      and are_distinct(returners)
+      and first_timers.all(id => not veterans.has(id))
+      and returners.all(id => veterans.has(id))
+    if is_sound { Floor { sitters, first_timers, returners, have_sat } } else { none }
+  }
+}
+
+pub data SavedFloor {
+  sitters: List<Sitter> = [],
+  first_timers: List<Text> = [],
+  returners: List<Text> = [],
+  have_sat: List<Text> = [],
+}
+
+// Otherwise a restart could lose a discussion, or change its chairs or its line.
+pub proof fn floors_load_as_saved(floor: Floor) {
+  claim Floor.from_stand_in(floor.stand_in()) == floor
+}
+
+fn sit_apart(sitters: [Sitter]) -> Bool {
+  every i, a in sitters {
+    every j, b in sitters {
+      i == j or (a.chair != b.chair and a.person_id != b.person_id)
+    }
+  }
+}
+
+fn are_distinct(queue: [Text]) -> Bool {
+  claim result == has_no_repeats(queue)
+
+  Set.of(queue).size == queue.size
+}
 
 spec fn has_no_repeats(queue: [Text]) -> Bool {
   every i, a in queue {

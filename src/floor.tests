@@ -170,3 +170,11 @@ test "a very long line is saved and loaded in one pass" {
   )
   expect saved_and_loaded(floor) == floor
 }
+
+test "a floor loads with its sitters and both its queues as they were" {
+  var floor = full_floor()
+  post_twice(edit floor, "bo")
+  _ = floor.stand_up("cy")
+  for name in ["cy", "flo", "ed"] { floor.join_line(name) }
+  expect saved_and_loaded(floor) == floor
+}
