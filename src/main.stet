@@ -13,6 +13,8 @@ import server/http
 import server/private_rows
 import server/saved_state
 import ./access
+import ./chairs
+import ./floor { Floor }
 import ./people
 import ./promises  // so that they are proved
 import ./routes
@@ -20,6 +22,11 @@ import ./state { database }
 
 // Only its owner can look inside a bookmark.
 claim never uses private_rows.read_as except [access.own_bookmark]
+
+// `State.rules` can't tell whether a caller asked to give up their place or their chair. So no
+// other mutation may do that for them.
+claim never uses Floor.leave_line except [chairs.leave_line, chairs.take_chair, chairs.skip]
+claim never uses Floor.stand_up except [chairs.stand_up]
 
 fn main() {
   system.private_file_modes()  // so that this machine's other users can't read what it saves
