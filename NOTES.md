@@ -2,10 +2,14 @@
 
 ## Open questions
 
-- **Where does a skipped person go?** Out of the line, which they may join again. Moving them back wouldn't always help, since an absent first-timer would still be ahead of everyone who has sat.
-- **Who counts as absent?** The host judges, and can skip only the person at the front. Every skip shows in the transcript. The host can't unseat anyone, since an absent sitter's day runs out by itself.
-- **What if the host is absent too?** The line waits, because the brief lets only the host skip.
-- **Should staff be able to delete a topic?** For now they can only close it and remove its posts, so an abusive title stays under Closed.
+Decide the first four before the site is opened to strangers. Until then, `anyone_may_join = false` in share/joining.stet keeps it to people whom staff invite.
+
+- **How much may one member write?** There's no limit, so one account can fill a 512 MB server in about ten seconds, and then nobody can post. A daily allowance would slow that, but it would also stop a sitter from posting, and a new account would get a new one.
+- **Who counts as absent?** The host judges. They can skip only the front, but at any time, even before a chair is ready. So a host can keep their own chair, or sit again ahead of first-timers, by skipping everyone who lines up. Every skip shows in the transcript. The alternative is to allow a skip only once a ready chair has gone untaken for a while. The host can't unseat anyone, since an absent sitter's day runs out by itself.
+- **What if the host is absent too?** The line waits, because the brief lets only the host skip. So one person at the front can keep every chair empty for good, even after staff have disabled them. The alternatives are to let staff skip, or to skip by itself after a day.
+- **Should staff be able to delete a topic, or change a name?** For now they can only close a discussion, remove its posts and disable a member. So an abusive title or name stays, and so does the memory that a flood of topics took.
+- **Where does a skipped person go?** Out of the line, which they may join again at once, and if they've never sat they're then ahead of everyone who has. The alternative is to make them wait before they can rejoin.
+- **May two members have the same name?** They may, so anyone can join as "Admin" or under the host's name, and readers can't tell them apart. The alternatives are unique names, or a mark on the host and staff.
 - **Does "everybody" include visitors?** No. Reading takes an account, which anyone can make.
 
 ## Rules that must always hold
@@ -17,7 +21,7 @@ Who may see and do what:
 - Only a discussion's host can skip someone. The host has to line up for a chair like anyone else.
 - Only the host or staff can close a discussion, and that's for good. Only the host can edit its topic and introduction, and only until the first post.
 - Only staff see email addresses. Nobody sees how far someone else has read.
-- Nobody acts in another person's name.
+- Nobody acts from another person's account.
 
 The chairs and the line:
 
@@ -50,5 +54,4 @@ The chairs and the line:
 - Any member can applaud someone else's post in an open discussion, once, and take that back. Only the count is shown.
 - A post is new if it comes after the last one that you were shown. Nothing is new in a discussion that you've never opened.
 - A new name or topic has to have a visible character, and no line break, control character or override of direction.
-- Two members may have the same name.
 - A disabled member keeps their chair or their place in line until they're replaced or skipped.

@@ -6,7 +6,7 @@ A written panel discussion. Only the four people in the chairs can post, and the
     stet test           # runs the tests
     stet prove          # proves the rules
 
-The first two need Node 22.15 or later. Create an account with the code that's printed, and open a topic. To try a built server without a mail relay, set SMTP=log.
+The first two need Node 22.15 or later, and the tests of layout need Chromium. Create an account with the code that's printed, and open a topic. To try a built server without a mail relay, set SMTP=log.
 
 Anyone can join, unless share/joining.stet says otherwise. Staff can invite and disable members, remove posts and close discussions. Admins give roles, and can demote or disable each other.
 
@@ -22,6 +22,7 @@ Anyone can join, unless share/joining.stet says otherwise. Staff can invite and 
 - Only the host can reword a topic, and only before the first post.
 - Only the host or staff can close a discussion. It's never reopened, and nobody posts, sits, stands, lines up or applauds in it.
 - Nobody applauds their own post, or changes someone else's applause, bookmarks or email setting. Only staff can set someone else's name.
+- Every new name and topic has passed the check for hidden characters. Which characters that finds is only tested.
 
 **What the server sends about the chairs and the line** is true for every reader (src/stage.stet): who is in each chair and how often they've posted, the order of the line, where the reader stands, whose chair is next, and whether it's ready.
 
@@ -31,6 +32,8 @@ Anyone can join, unless share/joining.stet says otherwise. Staff can invite and 
 - Anyone in the audience can line up, anyone in line can leave, and anyone in a chair can stand up or post. A post is saved as it was written.
 
 **Where the proofs stop:**
+- They say nothing of absence. The host may skip someone who is present, and a line may wait forever (see the questions in NOTES.md).
+- The rules can't tell whether a caller meant to leave the line or stand up. The compiler checks that no other mutation calls the code for those moves.
 - They end at the server's replies. Drawing those on the page is only tested, and so are the replies for the transcript and the lobby.
 - The time from which the front is told that it's their turn is proved to be worked out right (`next_cue`). That it's saved after each move, and then shown and mailed, is only tested.
 - They're about calls that return. That none panics, and that an accepted move reaches the disk, is only tested.
@@ -38,10 +41,11 @@ Anyone can join, unless share/joining.stet says otherwise. Staff can invite and 
 - They take the store, the sign-in and the server's clock on trust, and they're about accounts, so someone with two accounts is two people.
 
 ## What's only tested
-- All that the page shows. src/screens.tests plays a discussion on seven people's pages, and compares each page with a plain model after every move. The lobby, drafts, replies, dialogs and page links have only examples.
+- All that the page shows. src/screens.tests plays a discussion on seven people's pages, and compares each page with a plain model after every move. It also makes random moves on pages that stay open. The lobby, drafts, replies, dialogs, page links and layout have only examples.
 - Races, lost replies, crashes and restarts. Three chosen races each get over 100 simulated runs, and six callers' random, simultaneous moves have to be explained by the model (src/model.tests).
 - That a valid request to open, reword or close a discussion, to remove a post or to applaud is accepted.
 - What counts as new, the emails, and the limits on length.
+- That a long transcript, a long line or a search of many words can't stall the server. A search still reads every topic, which takes about 0.2 s for 20,000 long ones.
 - That visitors can't read, that only staff see email addresses, that nobody can tell how far someone else has read, and that only the count of applause shows. The compiler does check that just one function can open a bookmark, and that one is proved to open only its caller's.
 
 ## Reading the code

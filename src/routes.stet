@@ -17,7 +17,7 @@ import ./stage
 import ./state { database }
 import ./transcript
 
-// To keep one user from filling the server, add `calls_per_tenant` (`stet doc OVERLOAD`).
+// Nothing limits how much one member can save, which is an open question in NOTES.md.
 pub fn config() -> http.Config {
   http.Config {
     logged_params: ["id"],  // The log shows each mutation's id, so it mustn't be a secret.
