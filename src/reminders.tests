@@ -174,3 +174,19 @@ test "someone who lines up afresh gets a fresh email" {
     expect mail_to("ann", since).size == 2
   })
 }
+
+test "a call and its email survive a first-timer who comes and goes every nine minutes" {
+  play(() => {
+    (panel, ed, since) = (full_panel(), joined("ed"), checkpoint())
+    panel.stand(panel.ann)
+    panel.join(panel.ann)
+    called_at = panel.stage().ready_since
+    for _ in 0..4 {
+      wait(9m)
+      panel.join(ed)
+      ed.send(Server.chairs.leave_line(panel.id))
+    }
+
+    expect (panel.stage().ready_since, mail_to("ann", since).size) == (called_at, 1)
+  })
+}
