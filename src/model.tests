@@ -5,7 +5,7 @@ import concurrency_check { Timing }
 import random
 import sim
 import tasks
-import server/scenarios { TestClient }
+import server/scenarios { TestClient, move_clock, wait }
 import ./account { joined, signed_in }
 import ./chairs
 import ./discussions { opened }
@@ -27,10 +27,13 @@ pub type Move =
 
 pub data Step { name: Text, move: Move }
 
-pub data Sitting { name: Text, chair: Int, hour: Int, posts: Int = 0 }
+pub data Sitting { name: Text, chair: Int, minute: Int, posts: Int = 0 }
 
 // Only a post has a chair.
-pub data Remark { name: Text, words: Text, hour: Int, chair: Int? = none }
+pub data Remark { name: Text, words: Text, minute: Int, chair: Int? = none }
+
+// The minute at which someone was called, and how many have counted since.
+pub data Stopwatch { began: Int, counted: Int = 0 }
 
 // Hana is the host. `sittings` has the longest first.
 pub data Model {
@@ -38,7 +41,9 @@ pub data Model {
   arrivals: List<Text> = [],
   have_sat: List<Text> = [],
   remarks: List<Remark> = [],
-  hour: Int = 0,
+  calls: Map<Text, Stopwatch> = Map(),
+  emailed: List<Text> = [],
+  minute: Int = 0,
   is_closed: Bool = false,
 }
 
@@ -58,10 +63,35 @@ pub fn Model.next_chair(self) -> Int {
 
 pub fn Model.is_ready(self) -> Bool {
   sitting = @in_chair(@next_chair()) else return true
-  sitting.posts >= 2 or @hour - sitting.hour >= 24
+  sitting.posts >= 2 or @minute - sitting.minute >= 24 * 60
 }
 
 pub fn Model.sit_as_shown(self) -> Move { :sit(@next_chair(), @in_chair(@next_chair())?.name) }
+
+// Whoever could sit down now.
+pub fn Model.called(self) -> Text? {
+  if @is_ready() and not @is_closed { @line().first() } else { none }
+}
+
+fn Model.begin_and_end_calls(edit self) {
+  line = @line()
+  @calls.retain((name, _) => line.has(name))
+  if @called() is some(name) and not @calls.has(name) {
+    @calls[name] = Stopwatch { began: @minute }
+  }
+}
+
+pub fn Model.pass(edit self, minutes: Int) {
+  for _ in 0..minutes {
+    if @called() is some(name) {
+      @calls[name].counted += 1
+      if @calls[name].counted == 10 { @emailed.push(name) }
+    }
+
+    @minute += 1
+    @begin_and_end_calls()
+  }
+}
 
 // Returns whether the step is allowed. If it isn't, nothing changes.
 pub fn Model.make(edit self, step: Step) -> Bool {
@@ -74,7 +104,8 @@ pub fn Model.make(edit self, step: Step) -> Bool {
         if @line().first() == name and @is_ready() and step.move == @sit_as_shown() => {
       @arrivals.retain(it => it != name)
       @sittings.retain(it => it.chair != chair)
-      @sittings.push(Sitting { name, chair, hour: @hour })
+      @sittings.push(Sitting { name, chair, minute: @minute })
+      @calls.clear()
       if not @have_sat.has(name) { @have_sat.push(name) }
       @remark(name, "takes chair {chair}" + (replacing.map(it => " from {it}") else ""))
     }
@@ -86,7 +117,7 @@ pub fn Model.make(edit self, step: Step) -> Bool {
     :post(words) => {
       at = @sittings.find_where(it => it.name == name) else return false
       @sittings[at].posts += 1
-      @remarks.push(Remark { name, words, hour: @hour, chair: @sittings[at].chair })
+      @remarks.push(Remark { name, words, minute: @minute, chair: @sittings[at].chair })
     }
     :skip(absent) if name == "hana" and @line().first() == absent => {
       @arrivals.retain(it => it != absent)
@@ -99,11 +130,12 @@ pub fn Model.make(edit self, step: Step) -> Bool {
     else => return false
   }
 
+  @begin_and_end_calls()
   true
 }
 
 fn Model.remark(edit self, name: Text, words: Text) {
-  @remarks.push(Remark { name, words, hour: @hour })
+  @remarks.push(Remark { name, words, minute: @minute })
 }
 
 // ## The real thing
@@ -144,6 +176,14 @@ pub fn Cast.make(self, step: Step) -> Bool {
 
 pub fn Cast.make_in_both(self, edit model: Model, name: Text, move: Move) {
   expect @make(Step { name, move }) == model.make(Step { name, move })
+}
+
+// This is quicker than waiting it all out, and still leaves the jobs and the open pages time to
+// catch up.
+pub fn pass_in_both(edit model: Model, minutes: Int) {
+  model.pass(minutes)
+  move_clock(1m * minutes - 5s)
+  wait(5s)
 }
 
 // ## Everyone at once

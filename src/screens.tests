@@ -30,11 +30,12 @@ fn Screen.place(self) -> Int? {
   imagined.line().find(@reader).map(index => index + 1)
 }
 
-fn Screen.ago(self, hour: Int) -> Text {
-  match @model.hour - hour {
+fn Screen.ago(self, minute: Int) -> Text {
+  hours = (@model.minute - minute) / 60
+  match hours {
     0 => "now"
     24..=47 => "1 day ago"
-    else => "{@model.hour - hour} hours ago"
+    else => "{hours} hours ago"
   }
 }
 
@@ -59,7 +60,7 @@ fn Screen.check_chairs(self) {
         it.name.first_bytes(1),
         @label(it.name),
         posts(it.posts),
-        "sat down {@ago(it.hour)}",
+        "sat down {@ago(it.minute)}",
       ]
     } else {
       ["{chair}", "Empty"]
@@ -97,8 +98,8 @@ fn Screen.check_whose_next(self) {
     return
   }
 
-  // A scene starts on March 1 at 9:00. The model doesn't keep the minutes.
-  (day, hour) = (2 + (9 + sitting.hour) / 24, (8 + sitting.hour) % 12 + 1)
+  // A scene starts on March 1 at 9:00. The model leaves out the time that presses take.
+  (day, hour) = (2 + (9 + sitting.minute / 60) / 24, (8 + sitting.minute / 60) % 12 + 1)
   left = if sitting.posts == 0 { "2 more posts" } else { "1 more post" }
   expect said.cut(':').0 == "{opening} after {they} write {left}, or on Mar {day}, {hour}"
 }
@@ -164,11 +165,11 @@ fn Screen.check_transcript(self) {
   var expected = List<Text>()
   for remark in @model.remarks {
     chair = remark.chair else {
-      expected.push("{remark.name} {remark.words} · {@ago(remark.hour)}")
+      expected.push("{remark.name} {remark.words} · {@ago(remark.minute)}")
       continue
     }
 
-    expected.extend([remark.name, "Chair {chair} · {@ago(remark.hour)}", remark.words])
+    expected.extend([remark.name, "Chair {chair} · {@ago(remark.minute)}", remark.words])
     if remark.name != @reader and not @model.is_closed { expected.push("Applaud") }
     if @chair() is not none or @is_in_line() { expected.push("Reply") }
     if remark.name == @reader or @reader == "hana" { expected.push("Remove") }
@@ -253,10 +254,10 @@ test "seven open pages all follow a discussion from its opening to its close" {
     var tabs = open_pages(cast), model = Model {}
     for (hour, name, move) in story {
       // A long wait jumps, and an open page would spend it reconnecting.
-      if hour > model.hour {
+      if hour * 60 > model.minute {
         for _, tab in tabs { tab.close() }
-        wait(1h * (hour - model.hour))
-        model.hour = hour
+        wait(1m * (hour * 60 - model.minute))
+        model.pass(hour * 60 - model.minute)
         tabs = open_pages(cast)
       }
 
