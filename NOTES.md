@@ -49,7 +49,9 @@ The chairs and the line:
 - A post has up to 3,000 characters, and may reply to an earlier one. Someone in line can draft one. A draft, and what it replies to, stays on its device until it's posted or its author signs out, even if they lose their chair.
 - A topic has up to 120 characters, and its introduction 1,000. A search has up to 120.
 - The lobby lists discussions by their latest post or change of chair. "Yours" has those that you host, are in line for or have sat in.
-- Someone who leaves a ready chair untaken for ten minutes gets an email, unless they have turned that off on their account screen. They get another if the chair goes to a first-timer and their turn comes again. If first-timers only held it up, and then left or were skipped, the ten minutes start again, and the email waits until a day after the last one.
+- A call counts the time for which someone is at the front with a chair ready. It pauses while a first-timer is ahead of them, and ends only when somebody sits down or they're out of the line. "Called" shows when the front's call began.
+- A call brings one email, at ten counted minutes, unless its person has turned that off on their account screen. An email that's held up still comes, unless the call has ended.
+- A call that an earlier release saved counts from its "Called" time. If that release had already emailed them about this turn, there's no other.
 - A post can be removed even after its discussion has closed. It still counts, toward its author's turn and in every total.
 - Any member can applaud someone else's post in an open discussion, once, and take that back. Only the count is shown.
 - A post is new if it comes after the last one that you were shown. Nothing is new in a discussion that you've never opened.

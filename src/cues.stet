@@ -2,15 +2,41 @@
 // Cues only tell people things. Whether someone may sit is always up to the floor.
 import server/backend { Now, User }
 import ./access
-import ./state { Cue, Discussion, State }
+import ./floor { Floor }
+import ./state { Call, Cue, Discussion, Pause, State }
+
+// Only time at the front of the line, with a chair ready, counts toward this.
+const time_to_sit = 10m
+
+pub fn new_call(person_id: Text, ready_at: Moment) -> Call {
+  Call { person_id, ready_at, due_at: ready_at + time_to_sit }
+}
+
+// This person's call, if it has begun. One that's paused is given as if it went on from `now`.
+pub fn call_of(cue: Cue?, person_id: Text, now: Moment) -> Call? {
+  saved = try cue
+  call = if saved.call.person_id == person_id {
+    saved.call
+  } else {
+    pause = try saved.pause
+    Call { ..pause.call, due_at: pause.call.due_at + (now - pause.since) }
+  }
+
+  if call.person_id == person_id and call.ready_at <= now { call } else { none }
+}
 
 // Brings a discussion's cue up to date. The store calls this whenever a discussion changes.
-pub fn update(edit db: State, id: Text, now: Moment) {
-  discussion = db.discussions.get(id) else return
-  if next_cue(discussion, db.cues.get(id), now) is some(cue) {
-    db.cues.put(id, cue)
+pub fn update(before: State, edit after: State, id: Text, now: Moment) {
+  discussion = after.discussions.get(id) else return
+  earlier = before.discussions.get(id)?.floor else Floor()
+
+  // Every call ends when somebody sits down.
+  has_new_sitter = discussion.floor.sitters.any(it => not earlier.is_seated(it.person_id))
+  previous = if has_new_sitter { none } else { before.cues.get(id) }
+  if next_cue(discussion, previous, now) is some(cue) {
+    after.cues.put(id, cue)
   } else {
-    db.cues.remove(id)
+    after.cues.remove(id)
   }
 }
 
@@ -18,9 +44,9 @@ fn next_cue(discussion: Discussion, previous: Cue?, now: Moment) -> Cue? {
   // Until the next change, the front is told that it's their turn exactly when they could sit.
   claim (result is none) == (discussion.is_closed or discussion.floor.front() is none)
   claim if result is some(cue) {
-    discussion.floor.front() == cue.person_id and every later: Moment {
+    discussion.floor.front() == cue.call.person_id and every later: Moment {
       if later >= now {
-        (cue.ready_at <= later) == discussion.floor.is_chair_ready(later)
+        (cue.call.ready_at <= later) == discussion.floor.is_chair_ready(later)
       }
     }
   }
@@ -28,18 +54,19 @@ fn next_cue(discussion: Discussion, previous: Cue?, now: Moment) -> Cue? {
   if discussion.is_closed { return none }
   floor = discussion.floor
   person_id = try floor.front()
-  emails = (previous?.emails else []).filter(
-    it => it.cast_size == floor.have_sat.size and floor.is_waiting(it.person_id)
-  )
   if floor.next_to_go() is some(sitter) and not sitter.has_had_turn(now) {
-    return Cue { person_id, ready_at: sitter.turn_ends(), emails }
+    return Cue { call: new_call(person_id, sitter.turn_ends()) }
   }
 
-  if previous is some(cue) and cue.person_id == person_id and cue.ready_at <= now {
-    return Cue { ..cue, emails }
+  Cue {
+    call: call_of(previous, person_id, now) else new_call(person_id, now),
+    pause: next_pause(floor, previous, now),
   }
+}
 
-  Cue { person_id, ready_at: now, emails }
+fn next_pause(floor: Floor, previous: Cue?, now: Moment) -> Pause? {
+  if floor.first_timers.is_empty() { return none }
+  Pause { call: try call_of(previous, try floor.returners.first(), now), since: now }
 }
 
 pub data ReadyChair { key discussion_id: Text, title: Text }
@@ -48,7 +75,7 @@ pub data ReadyChair { key discussion_id: Text, title: Text }
 export query mine(user: User, now: Now, db: State) -> List<ReadyChair> {
   var ready = List<ReadyChair>()
   for (id, cue) in access.own_cues(db, user) {
-    if now < cue.ready_at { continue }
+    if now < cue.call.ready_at { continue }
     title = access.discussion(db, user, id, :read).topic.title
     ready.push(ReadyChair { discussion_id: id, title })
   }

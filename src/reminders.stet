@@ -6,21 +6,9 @@ import server/backend { User }
 import server/jobs
 import server/mail
 import server/saved_state
+import ./cues
 import ./mail_settings
-import ./state { Cue, Email, State, database }
-
-// Someone who is reading along has this long to sit down before they're sent anything.
-const delay = 10m
-
-// A turn comes again whenever a first-timer joins the line and leaves it, which they can do without
-// end. So such emails are at least this far apart.
-const repeat_delay = 24h
-
-pub fn due_at(cue: Cue) -> Moment {
-  usual = cue.ready_at + delay
-  last_email = cue.emails.first_where(it => it.person_id == cue.person_id) else return usual
-  max(usual, last_email.at + repeat_delay)
-}
+import ./state { Call, State, database }
 
 fn is_willing(db: State, person_id: Text) -> Bool { db.wants_reminders.get(person_id) else true }
 
@@ -47,18 +35,15 @@ pub fn add_jobs(edit router: backend.Router) {
 
 fn queue(edit db: State, edit tx: saved_state.Tx, id: Str) {
   var cue = db.cues.get(id) else panic("a row that's due is there")
-  cast_size = db.discussions.get(id)?.floor.have_sat.size else panic("a cue has a discussion")
-  cue.is_reminded = true
-  cue.emails.retain(it => it.person_id != cue.person_id)
-  cue.emails.push(Email { person_id: cue.person_id, at: tx.now, cast_size })
+  cue.call.is_reminded = true
   db.cues.put(id, cue)
-  reminder = Reminder { discussion_id: id, person_id: cue.person_id, ready_at: cue.ready_at }
-  Reminders {}.add(edit tx, cue.person_id, reminder)
+  Call { person_id, ready_at, .. } = cue.call
+  Reminders {}.add(edit tx, person_id, Reminder { discussion_id: id, person_id, ready_at })
 }
 
 // A try may come long after the job was queued, so this looks again at whether it's still wanted.
 fn send(job: jobs.Job<Reminder>) {
-  title = title_if_due(database.state(), job.value) else return
+  title = title_if_due(database.state(), job.value, Clock.now()) else return
   member = database.members().get(job.value.person_id) else return
   if member.disabled { return }
 
@@ -77,10 +62,10 @@ fn send(job: jobs.Job<Reminder>) {
   }
 }
 
-fn title_if_due(db: State, reminder: Reminder) -> Text? {
+// A call has only this one email, so it's still sent if the call has been paused meanwhile.
+fn title_if_due(db: State, reminder: Reminder, now: Moment) -> Text? {
   Reminder { discussion_id: id, person_id, ready_at } = reminder
-  cue = try db.cues.get(id)
-  if cue.person_id != person_id or cue.ready_at != ready_at { return none }
+  if cues.call_of(db.cues.get(id), person_id, now)?.ready_at != ready_at { return none }
   if is_willing(db, person_id) { db.discussions.get(id)?.topic.title } else { none }
 }
 

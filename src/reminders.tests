@@ -121,8 +121,9 @@ test "a first-timer can't flood someone's inbox by joining and leaving the line"
   })
 }
 
-// If a turn came back with no email at all, its owner could be skipped without ever hearing of it.
-test "whatever others do short of sitting, a second email comes only after a day" (seed: sim.Seed) {
+test "whatever others do short of sitting, no second email comes, even a day later" (
+  seed: sim.Seed,
+) {
   set_time_limit(2m)
   var rng = random.new(seed)
   play(() => {
@@ -148,7 +149,7 @@ test "whatever others do short of sitting, a second email comes only after a day
     wait(11m)
     expect mail_to("ann", since).size == 1
     wait(24h)
-    expect mail_to("ann", since).size == 2
+    expect mail_to("ann", since).size == 1
   })
 }
 
@@ -188,5 +189,21 @@ test "a call and its email survive a first-timer who comes and goes every nine m
     }
 
     expect (panel.stage().ready_since, mail_to("ann", since).size) == (called_at, 1)
+  })
+}
+
+test "an email that was held up isn't lost because a first-timer is ahead when it can go" {
+  play(() => {
+    (panel, ed, since) = (full_panel(), joined("ed"), checkpoint())
+    set_peer("smtp", :down)
+    panel.stand(panel.ann)
+    panel.join(panel.ann)
+    wait(15m)
+    panel.join(ed)
+    set_peer("smtp", :ok)
+    wait(1h)
+    ed.send(Server.chairs.leave_line(panel.id))
+    wait(1h)
+    expect mail_to("ann", since).size == 1
   })
 }

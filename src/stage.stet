@@ -48,8 +48,8 @@ export query current(user: User, now: Now, db: State, id: Text) -> Stage {
       + floor.returners.map(it => waiting(db, user, it, has_sat: true)),
     offer: offer(floor),
     is_chair_ready: floor.is_chair_ready(now),
-    ready_since: if db.cues.get(id) is some(cue) and cue.ready_at <= now {
-      cue.ready_at
+    ready_since: if db.cues.get(id) is some(cue) and cue.call.ready_at <= now {
+      cue.call.ready_at
     } else {
       none
     },

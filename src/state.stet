@@ -7,7 +7,6 @@ import server/store
 import ../share/turns { Chair }
 import ./cues
 import ./floor { Floor }
-import ./reminders
 import ./roles { Role }
 import ./rules
 
@@ -65,23 +64,44 @@ pub EntryIndexes is store.Indexes<(Text, Int), Entry> {
   }
 }
 
-// Who is at the front of a line, and from when a chair is ready for them, which may be yet to come.
-pub data Cue {
+// Someone's chance to sit. It begins at `ready_at`, which may be yet to come. It has ten counted
+// minutes at `due_at`, which each pause puts off.
+pub data Call { person_id: Text, ready_at: Moment, due_at: Moment, is_reminded: Bool = false }
+
+// A call that a first-timer is holding up. The time from `since` isn't in its `due_at` yet.
+pub data Pause { call: Call, since: Moment }
+
+// `call` is for the front of a line. Only the first of those who have sat can lose the front to
+// someone else, so at most one call is paused.
+pub data Cue { call: Call, pause: Pause? = none }
+
+pub Cue is store.Row {
+  version = 2
+
+  fn upgrade(take old: CueV1) -> Cue {
+    is_reminded = old.is_reminded or old.emails.any(it => it.person_id == old.person_id)
+    Cue { call: Call { ..cues.new_call(old.person_id, old.ready_at), is_reminded } }
+  }
+}
+
+// A Cue from before calls could pause. `emails` has those in line who had been told of their turn.
+data CueV1 {
   person_id: Text,
   ready_at: Moment,
   is_reminded: Bool = false,
-  emails: List<Email> = [],  // the latest to each person in line, since a first-timer last sat
+  emails: List<Email> = [],
 }
 
-// `cast_size` is how many people had ever sat when it was sent.
-pub data Email { person_id: Text, at: Moment, cast_size: Int }
+pub CueV1 is store.Row
+
+data Email { person_id: Text, at: Moment, cast_size: Int }
 
 pub data CueIndexes { person: store.Index<Text>, reminder: store.Due }
 
 pub CueIndexes is store.Indexes<Text, Cue> {
   fn add_keys(edit self, _id: Text, cue: Cue) {
-    @person.add(cue.person_id)
-    if not cue.is_reminded { @reminder.add(reminders.due_at(cue)) }
+    @person.add(cue.call.person_id)
+    if not cue.call.is_reminded { @reminder.add(cue.call.due_at) }
   }
 }
 
@@ -133,7 +153,7 @@ pub State is saved_state.Stored {
       true
     })
 
-    for id in changed { cues.update(edit after, id, tx.now) }
+    for id in changed { cues.update(before, edit after, id, tx.now) }
   }
 
   // This runs after every change, whichever mutation, job or sign-up made it. If a rule is broken,

@@ -344,3 +344,17 @@ test "a new name or topic is one line of visible text" {
   odd = Discussion { ..hosted_by("hana"), topic: Topic { title: text, introduction: "" } }
   expect broken_rule("hana", db => db.discussions.put(each("new", "trams"), odd)) == rule
 }
+
+test "a call that an earlier release saved counts from when it was called, and has one email" {
+  (is_reminded, emailed, has_had_email) =
+    each((false, "bo", false), (true, "bo", true), (false, "ann", true))
+  email = Email { person_id: emailed, at: Moment.epoch(), cast_size: 4 }
+  cue = Cue.upgrade(CueV1 { person_id: "ann", ready_at: next_day, is_reminded, emails: [email] })
+  expect cue.pause is none
+    and cue.call == Call {
+      person_id: "ann",
+      ready_at: next_day,
+      due_at: next_day + 10m,
+      is_reminded: has_had_email,
+    }
+}
