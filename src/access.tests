@@ -1,6 +1,6 @@
 import calls { Seen }
 import server/access_test { Customer }
-import server/scenarios { TestClient, anonymous, served_routes }
+import server/scenarios { TestClient, anonymous, move_clock, served_routes }
 import server/two_worlds
 import ./account { joined, signed_in }
 import ./discussions { opened }
@@ -123,6 +123,17 @@ fn take_part(member: TestClient, other: TestClient) {
   id = with_two_posts(other)
   member.send(Server.applause.set(id, 2, true))
   member.send(Server.bookmarks.move_to(id, 2))
+  skip_and_line_up_again(member)
+}
+
+// This leaves someone absent, so that the tests' own skips aren't all refused as too early.
+fn skip_and_line_up_again(host: TestClient) {
+  id = opened(host)
+  host.send(Server.chairs.join_line(id))
+  move_clock(10m)
+  host.send(Server.chairs.skip(id, host.send(Server.stage.current(id)).line[0].person_id))
+  host.send(Server.chairs.join_line(id))
+  move_clock(10m)
 }
 
 // Opens a discussion in which entries 2 and 3 are this member's posts, and returns its id.

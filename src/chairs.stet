@@ -2,6 +2,7 @@
 import calls { Seen }
 import server/backend { Tx, User }
 import ./access
+import ./cues
 import ./stage { Offer }
 import ./state { State }
 import ./transcript
@@ -38,6 +39,10 @@ export mutation skip(user: User, edit db: State, edit tx: Tx, id: Text, person_i
   var discussion = access.discussion(db, user, id, :skip)
   if discussion.floor.front() != person_id {
     fail calls.invalid("They're not at the front of the line now, so nobody was skipped.")
+  }
+
+  if not cues.is_absent(db.cues.get(id), person_id, tx.now) {
+    fail calls.invalid("They haven't had ten minutes with a chair ready, so nobody was skipped.")
   }
 
   discussion.floor.leave_line(person_id)

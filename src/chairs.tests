@@ -1,6 +1,6 @@
 // These scenes call the server directly, as anyone could.
 import tasks
-import server/scenarios { TestClient, kill, start, wait }
+import server/scenarios { TestClient, kill, move_clock, start, wait }
 import ./account { joined, signed_in }
 import ./discussions { opened }
 import ./main { play }
@@ -40,6 +40,10 @@ pub fn Panel.stand(self, person: TestClient) { person.send(Server.chairs.stand_u
 
 pub fn Panel.sit(self, person: TestClient) {
   person.send(Server.chairs.take_chair(@id, Seen.of(@stage().offer)))
+}
+
+pub fn Panel.skip_front(self, person: TestClient) {
+  person.send(Server.chairs.skip(@id, @stage().line[0].person_id))
 }
 
 // Returns a new member, who has joined the line.
@@ -132,6 +136,7 @@ test "only the host skips, only the front, and a second press skips nobody else"
     panel = full_panel()
     (ed, flo) = (panel.lined_up("ed"), panel.lined_up("flo"))
     skips = panel.stage().line.map(it => Server.chairs.skip(panel.id, it.person_id))
+    wait(24h + 10m)
     for other in [flo, signed_in("admin")] {
       expect other.send(skips[0]) fails e and e.message == "Only the host can skip someone."
     }
@@ -154,6 +159,7 @@ test "if the host skips someone just as they sit, only one of the two happens" {
     panel = full_panel()
     panel.stand(panel.bo)
     (ed, _) = (panel.lined_up("ed"), panel.lined_up("flo"))
+    move_clock(10m)
     shown = panel.stage()
     moves = [
       ed.new_call(Server.chairs.take_chair(panel.id, Seen.of(shown.offer))),

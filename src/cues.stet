@@ -1,5 +1,5 @@
 // A cue says who is at the front of a discussion's line, and from when a chair is ready for them.
-// Cues only tell people things. Whether someone may sit is always up to the floor.
+// It times their email and says when they're absent. Whether they may sit is up to the floor.
 import server/backend { Now, User }
 import ./access
 import ./floor { Floor }
@@ -23,6 +23,10 @@ pub fn call_of(cue: Cue?, person_id: Text, now: Moment) -> Call? {
   }
 
   if call.person_id == person_id and call.ready_at <= now { call } else { none }
+}
+
+pub fn is_absent(cue: Cue?, person_id: Text, now: Moment) -> Bool {
+  call_of(cue, person_id, now) is some(call) and call.due_at <= now
 }
 
 // Brings a discussion's cue up to date. The store calls this whenever a discussion changes.

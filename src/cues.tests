@@ -1,12 +1,14 @@
 import random
 import sim
 import test_tabs { css }
-import server/scenarios { becomes_true, checkpoint, wait }
-import ./chairs { full_panel }
-import ./main { play }
+import server/scenarios { becomes_true, checkpoint, kill, start, wait }
+import ./account { joined }
+import ./chairs { Panel, full_panel }
+import ./main { play, set_clock }
 import ./model { Model, Move, Step, gathered, names, pass_in_both }
 import ./reminders { mail_to }
 import ./stage
+import ./transcript
 import ./posts { say }
 import ./discussions
 
@@ -30,7 +32,7 @@ test "the host sees how long a chair has been ready for this person" with test_t
   play(() => {
     panel = full_panel()
     for name in ["ed", "flo"] { _ = panel.lined_up(name) }
-    expect panel.stage().ready_since is none
+    expect panel.stage().call is none
     wait(27h)
     say(panel, panel.bo, "Where's Ed?")
     tab = panel.hana.open_tab(panel.address())
@@ -57,10 +59,100 @@ test "a cue comes only when the sitter's day is up, and leads to the chair" with
   })
 }
 
+test "someone is absent from exactly ten minutes, and only in their own call" {
+  (cue, due) = (Cue { call: new_call("ann", Moment.epoch()) }, Moment.epoch() + 10m)
+  expect is_absent(cue, "ann", due)
+  expect not is_absent(cue, "ann", due - 1us) and not is_absent(cue, "bo", due)
+}
+
+// When the front was called, and from when they can be skipped.
+fn call_times(panel: Panel) -> List<Text> {
+  call = panel.stage().call else return []
+  [call.since, call.absent_at].map(at => Text("{at}"[11..19]))
+}
+
+fn expect_too_soon(panel: Panel) {
+  before = (panel.stage(), panel.hana.send(Server.transcript.page(panel.id, none)))
+  expect panel.skip_front(panel.hana) fails e and e.message.starts_with("They haven't had ten")
+  expect (panel.stage(), panel.hana.send(Server.transcript.page(panel.id, none))) == before
+}
+
+test "a call pauses while a first-timer is ahead, even across a restart, and has one email" {
+  play(() => {
+    (panel, ed, since) = (full_panel(), joined("ed"), checkpoint())
+    panel.stand(panel.ann)
+    set_clock("12:00:00")
+    panel.join(panel.ann)
+    set_clock("12:06:00")
+    panel.join(ed)
+    kill()
+    start([])
+    set_clock("12:09:00.1")
+    ed.send(Server.chairs.leave_line(panel.id))
+    expect call_times(panel) == ["12:00:00", "12:13:00"]
+
+    set_clock("12:12:55")
+    wait(4s)
+    expect_too_soon(panel)
+    expect mail_to("ann", since).is_empty()
+    wait(2s)
+    expect mail_to("ann", since).size == 1
+    if each(false, true) { return panel.skip_front(panel.hana) }
+
+    set_clock("12:20:00")
+    panel.join(ed)
+    ed.send(Server.chairs.leave_line(panel.id))
+    wait(48h)
+    expect mail_to("ann", since).size == 1
+  })
+}
+
+test "a call starts afresh when somebody sits down, even if another chair is empty" {
+  play(() => {
+    (panel, ed) = (full_panel(), joined("ed"))
+    for person in [panel.ann, panel.bo] { panel.stand(person) }
+    set_clock("12:00:00")
+    panel.join(panel.ann)
+    set_clock("12:06:00")
+    panel.join(ed)
+    set_clock("12:09:00")
+    panel.sit(ed)
+    expect call_times(panel) == ["12:09:00", "12:19:00"]
+    set_clock("12:18:59")
+    expect_too_soon(panel)
+    set_clock("12:19:01")
+    panel.skip_front(panel.hana)
+  })
+}
+
+test "time with no chair ready doesn't count, and nor does a call from before rejoining" {
+  play(() => {
+    panel = full_panel()
+    set_clock("10:00:00")
+    ed = panel.lined_up("ed")
+    set_clock("15:00:00")
+    expect_too_soon(panel)
+    say(panel, panel.ann, "One")
+    set_clock("15:30:00")
+    say(panel, panel.ann, "Two")
+    expect call_times(panel) == ["15:30:00", "15:40:00"]
+    set_clock("15:40:01")
+    panel.skip_front(panel.hana)
+
+    set_clock("15:41:00")
+    panel.join(ed)
+    set_clock("15:50:59")
+    expect_too_soon(panel)
+    set_clock("15:51:01")
+    panel.skip_front(panel.hana)
+  })
+}
+
 // The moves that could be made now. Most are a first-timer's coming or going.
 fn likely_steps(model: Model) -> List<Step> {
   steps = names.flat_map(name => {
     var moves: List<Move> = [:join, :leave, :stand, :post("Yes"), model.sit_as_shown()]
+    if model.absentee() is some(absent) { moves.grow_by(4, :skip(absent)) }
     if not model.have_sat.has(name) {
       moves.grow_by(2, :join)
       moves.grow_by(15, :leave)
@@ -75,7 +167,7 @@ fn likely_steps(model: Model) -> List<Step> {
   })
 }
 
-test "whatever anyone does, calls and emails follow the model's stopwatches" (seed: sim.Seed) {
+test "whatever anyone does, calls, emails and skips follow the stopwatches" (seed: sim.Seed) {
   set_time_limit(2m)
   var rng = random.new(seed)
   play(() => {
@@ -94,10 +186,15 @@ test "whatever anyone does, calls and emails follow the model's stopwatches" (se
       pass_in_both(edit model, 1 + rng.below(10))
 
       shown = cast.clients["hana"].send(Server.stage.current(cast.id))
-      expect shown.ready_since.map(it => (it - Moment.from_ms(since.at)) / 1m)
+      expect shown.call.map(it => (it.since - Moment.from_ms(since.at)) / 1m)
         == model.called().map(it => model.calls[it].began)
       expect names.map(it => mail_to(it, since).size)
         == names.map(person => model.emailed.count(it => it == person))
+      expect shown.call.map(it => (it.absent_at - Moment.from_ms(since.at)) / 1m)
+        == model.called().map(it => model.minute + 10 - model.calls[it].counted)
+      if model.line().first() is some(front) and model.absentee() is none {
+        expect not cast.make(Step { name: "hana", move: :skip(front) })
+      }
     }
   })
 }

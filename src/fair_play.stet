@@ -1,13 +1,14 @@
 // What any change to a floor has to respect. `State.rules` holds every mutation to these. They
 // compare the floor before and after, so they don't depend on how the change was made.
 import ./floor { Floor }
-import ./state { Event }
+import ./state { Cue, Event }
 
-// `event` is what the same change added to the transcript.
+// `event` is what the same change added to the transcript, and `cue` is from before the change.
 pub data Change {
   before: read Floor,
   after: read Floor,
   event: Event?,
+  cue: Cue?,
   actor_id: Text,
   is_host: Bool,
   now: Moment,
@@ -57,6 +58,12 @@ fn Change.keeps_order(self, earlier: List<Text>, later: List<Text>) -> Bool {
     or later == earlier + [@actor_id]
     or later == earlier.filter(id => id != @actor_id)
     or (@is_host and @before.front() is some(front) and later == earlier.filter(id => id != front))
+}
+
+// By `records_every_move`, whoever is put out of the line by another is named in a skip.
+pub fn Change.skips_only_the_absent(self) -> Bool {
+  some(:skipped(id)) = @event else return true
+  @cue is some(cue) and cue.call.person_id == id and cue.call.due_at <= @now
 }
 
 // Otherwise someone who has sat could line up as a first-timer.

@@ -11,6 +11,7 @@ test "the longest sitter can't become the newest in one change" {
     before,
     after,
     event: none,
+    cue: none,
     actor_id: "ann",
     is_host: false,
     now: Moment.epoch(),

@@ -1,4 +1,5 @@
 // Scenes run the real main on a simulated network, disk and clock.
+import time
 import server/scenarios
 import ./account { joined }  // so that stet eval has it
 
@@ -13,4 +14,10 @@ pub fn play(scene: fn()) {
   ]
 
   scenarios.run(main, settings: settings, scene)
+}
+
+// Moves the clock to a time such as "12:00:00", in UTC, on the day that a scene starts.
+pub fn set_clock(time_of_day: Str) {
+  target = time.parse("2027-03-01T{time_of_day}Z") else panic("that's no time of day")
+  scenarios.move_clock(target - Moment.from_ms(scenarios.checkpoint().at))
 }

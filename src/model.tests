@@ -73,6 +73,11 @@ pub fn Model.called(self) -> Text? {
   if @is_ready() and not @is_closed { @line().first() } else { none }
 }
 
+pub fn Model.absentee(self) -> Text? {
+  name = try @called()
+  if @calls[name].counted >= 10 { name } else { none }
+}
+
 fn Model.begin_and_end_calls(edit self) {
   line = @line()
   @calls.retain((name, _) => line.has(name))
@@ -119,7 +124,7 @@ pub fn Model.make(edit self, step: Step) -> Bool {
       @sittings[at].posts += 1
       @remarks.push(Remark { name, words, minute: @minute, chair: @sittings[at].chair })
     }
-    :skip(absent) if name == "hana" and @line().first() == absent => {
+    :skip(absent) if name == "hana" and @absentee() == absent => {
       @arrivals.retain(it => it != absent)
       @remark(name, "skips {absent} in the line")
     }
@@ -213,7 +218,7 @@ fn Model.answer(edit self, request: Request) -> Outcome {
 }
 
 // What each might press when Ann has posted twice, Bo has posted once, and Ed and Flo are in line.
-// Ed has two devices.
+// Ed has two devices, and has left his chair untaken for ten minutes.
 const rivals: List<(Text, List<Move>)> = [
   ("ann", [:post("Late"), :stand, :join]),
   ("bo", [:post("Second"), :stand]),
@@ -237,6 +242,7 @@ test "whatever everyone does at once, some order of their moves explains it" (se
     for name in names[..6] { cast.make_in_both(edit model, name, :join) }
     for name in names[..4] { cast.make_in_both(edit model, name, model.sit_as_shown()) }
     for name in ["ann", "ann", "bo"] { cast.make_in_both(edit model, name, :post("Early")) }
+    pass_in_both(edit model, 10)
 
     pace = Timing { gaps: [0ms, 1ms, 3ms, 8ms] }
     var records = simulate(only: [], () => {

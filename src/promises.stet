@@ -36,8 +36,9 @@ pub fn takeover_is_as_shown(
   is_due and sitters(db, id) == staying + [newcomer] and after.line == before.line[1..]
 }
 
-// The host can skip the person shown at the front, and everyone else then moves up. It shows even
-// if they skip themselves, which `State.rules` can't tell from leaving.
+// The host can skip the person shown at the front, once they're shown as absent, and everyone else
+// then moves up. It shows even if they skip themselves, which `State.rules` can't tell from
+// leaving.
 pub fn skip_is_as_shown(
   edit db: State,
   edit tx: Tx,
@@ -52,6 +53,7 @@ pub fn skip_is_as_shown(
   is_due = not before.is_closed
     and db.discussions.get(id)?.host_id == user.id
     and before.line.first()?.person_id == person_id
+    and before.call?.is_absent == true
   next_key = (id, db.entries.count_under(id) + 1)
   chairs.skip(user, edit db, edit tx, id, person_id) catch _ { return not is_due }
 

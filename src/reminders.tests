@@ -137,7 +137,8 @@ test "whatever others do short of sitting, no second email comes, even a day lat
       (other, front) = (others[rng.below(2)], copy panel.stage().line[0])
       match rng.below(5) {
         0 => say(panel, panel.bo, "Where's Ann?")
-        1 if front.name != "ann" => panel.hana.send(Server.chairs.skip(panel.id, front.person_id))
+        1 if front.name != "ann" and panel.stage().call?.is_absent == true =>
+          panel.skip_front(panel.hana)
         1 | 2 => _ = other.post_call(Server.chairs.join_line(panel.id))
         else => _ = other.post_call(Server.chairs.leave_line(panel.id))
       }
@@ -181,14 +182,14 @@ test "a call and its email survive a first-timer who comes and goes every nine m
     (panel, ed, since) = (full_panel(), joined("ed"), checkpoint())
     panel.stand(panel.ann)
     panel.join(panel.ann)
-    called_at = panel.stage().ready_since
+    called_at = panel.stage().call?.since
     for _ in 0..4 {
       wait(9m)
       panel.join(ed)
       ed.send(Server.chairs.leave_line(panel.id))
     }
 
-    expect (panel.stage().ready_since, mail_to("ann", since).size) == (called_at, 1)
+    expect (panel.stage().call?.since, mail_to("ann", since).size) == (called_at, 1)
   })
 }
 

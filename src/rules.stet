@@ -16,6 +16,7 @@ pub fn all_floors(before: State, after: State, tx: Tx, rule: fn(Change) -> Bool)
       before: if earlier is some(saved) { saved.floor } else { empty },
       after: discussion.floor,
       event: new_event(before, after, id),
+      cue: before.cues.get(id),
       actor_id: tx.user_id,
       is_host: discussion.host_id == tx.user_id,
       now: tx.now,

@@ -4,7 +4,7 @@ import random
 import test_tabs { BrowserTab, css }
 import server/scenarios { wait }
 import ./main { play }
-import ./model { Cast, Model, Move, Step, gathered, names }
+import ./model { Cast, Model, Move, Step, gathered, names, pass_in_both }
 
 with scenarios, test_tabs
 
@@ -12,6 +12,11 @@ with scenarios, test_tabs
 data Screen { tab: BrowserTab, reader: Text, model: Model }
 
 fn Screen.texts(self, selector: Str) -> List<Text> { @tab.texts(css(selector)) }
+
+// The model has no seconds, so stage.tests checks the time from which someone can be skipped.
+fn Screen.untimed(self, selector: Str) -> List<Text> {
+  @texts(selector).map(it => Text(it.cut_text(" from ").0))
+}
 
 fn Screen.label(self, name: Text) -> Text {
   if name == @reader { "{name} (you)" } else { name }
@@ -47,7 +52,7 @@ fn Screen.check(self) {
   @check_chairs()
   @check_whose_next()
   @check_line()
-  expect @texts(".your-move :is(h2, p, button)") == @your_move()
+  expect @untimed(".your-move :is(h2, p, button)") == @your_move()
   @check_transcript()
   @check_composer()
 }
@@ -112,14 +117,21 @@ fn Screen.check_line(self) {
     for i, name in @model.line() {
       expected.extend(["{i + 1}", @label(name)])
       expected.push(if @model.have_sat.has(name) { "Has sat before" } else { "First time" })
-      if i == 0 and @reader == "hana" { expected.push("Skip") }
+      if @model.absentee() == name and @reader == "hana" { expected.push("Skip") }
     }
   }
 
   expect @texts(".line :is(h2, p, .place, strong, li .muted, button)") == expected
-  called = if @model.is_ready() and not @model.is_closed { @model.line().first() } else { none }
   expect @texts(".line li:has(.ready-since) strong").join(", ")
-    == (called.map(it => @label(it)) else "")
+    == (@model.called().map(it => @label(it)) else "")
+  expect @untimed(".why-not-skip") == @why_not_skip()
+}
+
+fn Screen.why_not_skip(self) -> List<Text> {
+  if @reader != "hana" or @model.is_closed or @model.line().is_empty() { return [] }
+  if @model.absentee() is not none { return [] }
+  if not @model.is_ready() { return ["You can’t skip them yet, since no chair is ready."] }
+  ["They get ten minutes to sit, so you can skip them"]
 }
 
 // The heading, the advice and the buttons.
@@ -142,7 +154,11 @@ fn Screen.your_move(self) -> List<Text> {
   match (@is_in_line(), @place() else never, @model.is_ready()) {
     (true, 1, true) => [
       "It’s your turn",
-      "Take your chair soon, or the host may skip you.",
+      if @model.absentee() == @reader {
+        "Take your chair now. You can be skipped at any moment."
+      } else {
+        "Take your chair soon. You can be skipped"
+      },
       take_it,
       leave,
     ]
@@ -233,8 +249,8 @@ const story: List<(Int, Text, Move)> = [
   (8, "bo", :post("One")),
   (8, "cy", :post("Two")),
   (10, "bo", :post("Three")),
-  (10, "hana", :skip("flo")),
-  (10, "flo", :join),
+  (12, "hana", :skip("flo")),
+  (12, "flo", :join),
   (12, "hana", :sit(2, "bo")),
   (12, "bo", :join),
   (12, "flo", :leave),
@@ -291,9 +307,10 @@ test "on a page that has been open all along, the first press of any button work
       model = after_press(model, name, move) else continue
       press(tabs[name], move)
       presses += 1
+      if presses % 2 == 0 and model.called() is not none { pass_in_both(edit model, 10) }
       wait(1s)
       screen = Screen { tab: tabs[name], reader: name, model }
-      expect screen.texts(".your-move :is(h2, p, button)") == screen.your_move()
+      expect screen.untimed(".your-move :is(h2, p, button)") == screen.your_move()
       expect screen.tab.count(css(".transcript li")) == model.remarks.size
     }
   })

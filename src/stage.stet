@@ -3,8 +3,9 @@ import server/backend { Now, User }
 import ../share/turns { Chair, chair_count }
 import ./access
 import ./account { name_of }
+import ./cues
 import ./floor { Floor }
-import ./state { Discussion, State }
+import ./state { Cue, Discussion, State }
 
 pub data Occupant { name: Text, is_me: Bool, since: Moment, turn_ends: Moment, posts: Int }
 pub data Seat { key chair: Chair, occupant: Occupant? }
@@ -12,6 +13,9 @@ pub data Waiting { key person_id: Text, name: Text, is_me: Bool, has_sat: Bool }
 
 // The chair that the front of the line gets, and whom they'd replace.
 pub data Offer { chair: Chair, sitter_id: Text? }
+
+// When the person who is now at the front was called, and from when they can be skipped.
+pub data ShownCall { since: Moment, absent_at: Moment, is_absent: Bool }
 
 // Places in line count from 1.
 pub type Standing = audience | in_line(place: Int) | seated(chair: Chair)
@@ -21,7 +25,7 @@ pub data Stage {
   line: List<Waiting>,
   offer: Offer,
   is_chair_ready: Bool,
-  ready_since: Moment?,  // for the person who is now at the front
+  call: ShownCall?,
   standing: Standing,
   has_sat: Bool,
   may_skip: Bool,
@@ -48,11 +52,7 @@ export query current(user: User, now: Now, db: State, id: Text) -> Stage {
       + floor.returners.map(it => waiting(db, user, it, has_sat: true)),
     offer: offer(floor),
     is_chair_ready: floor.is_chair_ready(now),
-    ready_since: if db.cues.get(id) is some(cue) and cue.call.ready_at <= now {
-      cue.call.ready_at
-    } else {
-      none
-    },
+    call: shown_call(db.cues.get(id), floor, now),
     standing: standing(discussion, user.id),
     has_sat: floor.have_sat.has(user.id),
     may_skip: access.may(user, discussion, :skip),
@@ -67,6 +67,16 @@ export query cast(user: User, db: State, id: Text) -> List<Text> {
 
 pub fn offer(floor: Floor) -> Offer {
   Offer { chair: floor.next_chair(), sitter_id: floor.next_to_go()?.person_id }
+}
+
+fn shown_call(cue: Cue?, floor: Floor, now: Moment) -> ShownCall? {
+  front = try floor.front()
+  call = try cues.call_of(cue, front, now)
+  ShownCall {
+    since: call.ready_at,
+    absent_at: call.due_at,
+    is_absent: cues.is_absent(cue, front, now),
+  }
 }
 
 pub fn standing(discussion: Discussion, person_id: Text) -> Standing {

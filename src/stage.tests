@@ -4,7 +4,7 @@ import server/scenarios { anonymous, becomes_true, checkpoint, wait }
 import ./account { joined, mailed_code, signed_in }
 import ./chairs { full_panel }
 import ./discussions { opened }
-import ./main { play }
+import ./main { play, set_clock }
 import ./people
 import ./posts { say }
 import ./reset
@@ -83,6 +83,7 @@ test "the host's skip removes one person, even if its reply is lost" {
   play(() => {
     panel = full_panel()
     for name in ["ed", "flo"] { _ = panel.lined_up(name) }
+    wait(24h + 10m)
     tab = panel.hana.open_tab(panel.address())
     expect not tab.is_visible("Skip flo")
     tab.click("Skip ed")
@@ -113,16 +114,36 @@ test "staff are offered Close, but not Skip" {
   })
 }
 
-test "before a skip, the host is told whom, and warned if no chair is ready for them" {
+test "the host is told why they can't skip yet, and sees the same time as the person called" {
+  play(() => {
+    panel = full_panel()
+    (ed, flo) = (panel.lined_up("ed"), panel.lined_up("flo"))
+    [hanas, eds, flos] = [panel.hana, ed, flo].map(it => it.open_tab(panel.address())) else never
+    expect hanas.is_visible("You can’t skip them yet, since no chair is ready.")
+    expect not hanas.is_visible("Skip ed")
+
+    set_clock("09:05:30")
+    panel.stand(panel.bo)
+    wait(3s)
+    expect hanas.is_visible("They get ten minutes to sit, so you can skip them from 9:15:30 AM.")
+    expect eds.is_visible("Take your chair soon. You can be skipped from 9:15:30 AM.")
+    expect not hanas.is_visible("Skip ed") and not flos.screen().contains("9:15")
+
+    set_clock("09:15:30")
+    wait(3s)
+    expect eds.is_visible("Take your chair now. You can be skipped at any moment.")
+    expect hanas.is_visible("Skip ed") and hanas.count(css(".why-not-skip")) == 0
+  })
+}
+
+test "before a skip, the host is told whom" {
   play(() => {
     panel = full_panel()
     for name in ["ed", "flo"] { _ = panel.lined_up(name) }
-    is_ready = each(false, true)
-    if is_ready { panel.stand(panel.bo) }
+    wait(24h + 10m)
     tab = panel.hana.open_tab(panel.address())
     tab.click("Skip ed")
     expect tab.is_visible("Skip ed?")
-    expect tab.has_text(css("dialog"), "No chair is ready for them yet.") == not is_ready
     tab.click("Cancel")
     expect panel.line() == ["ed", "flo"]
   })

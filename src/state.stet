@@ -255,5 +255,9 @@ pub State is saved_state.Stored {
     are_plain = rules.names_and_topics_are_plain(before, after)
     kept_plain = tx.keeps_rule("a new name or topic is one line of visible text", are_plain)
     proved require kept_plain
+
+    only_absent = rules.all_floors(before, after, tx, change => change.skips_only_the_absent())
+    kept_places = tx.keeps_rule("nobody is skipped before their call has ten minutes", only_absent)
+    proved require kept_places
   }
 }

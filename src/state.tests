@@ -5,7 +5,8 @@ import ./floor { full_floor }
 
 // Returns the first rule that `user_id` breaks by this edit, starting from a State in which Hana
 // hosts three discussions. In "cars" and in "closed", Ann, Bo, Cy and Di are seated, and Ed and Flo
-// are in line. Ann has posted once. All that has happened in "trams" is a skip.
+// are in line. Ann has posted once, so Ed is called the next day. All that has happened in "trams"
+// is a skip.
 fn broken_rule(
   user_id: Str,
   role: Int = 0,
@@ -16,6 +17,7 @@ fn broken_rule(
   var cars = Discussion { ..hosted_by("hana"), floor: floor_with_line(), post_count: 1 }
   _ = cars.floor.count_post("ann")
   before.discussions.insert("cars", cars)
+  before.cues.insert("cars", Cue { call: cues.new_call("ed", next_day) })
   before.discussions.insert("closed", Discussion { ..cars, is_closed: true })
   before.discussions.insert("trams", hosted_by("hana"))
   for id in ["cars", "closed"] { before.entries.insert((id, 1), post_by("ann", "Yes")) }
@@ -155,7 +157,7 @@ test "the line keeps its order" {
   expect foul("gus", it => it.join_line("gus")) is none
   expect foul("hana", it => it.join_line("gus")) == rule
   expect foul("ed", it => it.leave_line("ed")) is none
-  expect foul("hana", event: :skipped("ed"), it => it.leave_line("ed")) is none
+  expect foul("hana", next_day + 10m, :skipped("ed"), it => it.leave_line("ed")) is none
   expect foul("flo", it => it.leave_line("ed")) == rule
   expect foul("hana", it => it.leave_line("flo")) == rule
   expect rule == foul("hana", it => {
@@ -343,6 +345,12 @@ test "a new name or topic is one line of visible text" {
   expect broken_rule("eve", db => db.names.put("eve", text)) == rule
   odd = Discussion { ..hosted_by("hana"), topic: Topic { title: text, introduction: "" } }
   expect broken_rule("hana", db => db.discussions.put(each("new", "trams"), odd)) == rule
+}
+
+test "nobody is skipped before their call has ten minutes" {
+  now = each(Moment.epoch() + 1h, next_day, next_day + 10m - 1ms)
+  expect foul("hana", now, :skipped("ed"), it => it.leave_line("ed"))
+    == "nobody is skipped before their call has ten minutes"
 }
 
 test "a call that an earlier release saved counts from when it was called, and has one email" {

@@ -88,8 +88,8 @@ test "the transcript says who sat, stood, was skipped and was replaced" {
   play(() => {
     panel = full_panel()
     (_, flo) = (panel.lined_up("ed"), panel.lined_up("flo"))
-    panel.hana.send(Server.chairs.skip(panel.id, panel.stage().line[0].person_id))
-    wait(24h)
+    wait(24h + 10m)
+    panel.skip_front(panel.hana)
     panel.sit(flo)
     panel.stand(panel.cy)
     tab = panel.hana.open_tab(panel.address())

@@ -1,10 +1,11 @@
 // The line for a chair, and what the reader can do from where they are.
 import avatar { Avatar }
 import calls { Seen }
+import locale
 import widgets/dialog
 import widgets/relative_time { RelativeTime }
 import ../../src/chairs
-import ../../src/stage { Stage, Waiting }
+import ../../src/stage { ShownCall, Stage, Waiting }
 import ./chair_row { next_to_go }
 
 pub view YourMove(id: Text, stage: Stage) {
@@ -88,11 +89,29 @@ fn describe(stage: Stage, can_sit: Bool) -> (Text, Text) {
       "You’re in the audience",
       "Something to add? You’d be number {place_on_joining(stage)} in line.",
     )
-    :in_line(_) if can_sit => ("It’s your turn", "Take your chair soon, or the host may skip you.")
+    :in_line(_) if can_sit => ("It’s your turn", advice_to_called(stage.call))
     :in_line(1) => ("You’re at the front", "You can sit as soon as the next chair is ready.")
     :in_line(place) => ("You’re number {place} in line", "Read along while you wait.")
     :seated(chair) => ("You’re in chair {chair}", advice_to_sitter(stage))
   }
+}
+
+fn advice_to_called(call: ShownCall?) -> Text {
+  if call is some(running) and not running.is_absent {
+    return "Take your chair soon. You can be skipped from {absent_time(running)}."
+  }
+
+  "Take your chair now. You can be skipped at any moment."
+}
+
+// Without its seconds, this could be most of a minute early.
+fn absent_time(call: ShownCall) -> Text { locale.moment_time(call.absent_at, :medium) }
+
+// This is none once the front can be skipped.
+fn why_not_skip(call: ShownCall?) -> Text? {
+  running = call else return "You can’t skip them yet, since no chair is ready."
+  if running.is_absent { return none }
+  "They get ten minutes to sit, so you can skip them from {absent_time(running)}."
 }
 
 fn advice_to_sitter(stage: Stage) -> Text {
@@ -125,13 +144,7 @@ pub view Line(id: Text, stage: Stage) {
 
 view LineItem(id: Text, person: Waiting, place: Int, stage: Stage) {
   fn skip_them() {
-    caution = if stage.is_chair_ready {
-      "Do this if they're absent."
-    } else {
-      "No chair is ready for them yet."
-    }
-
-    detail = "{caution} They'll lose their place, and everyone will see the skip."
+    detail = "They'll lose their place, and everyone will see the skip."
     if await dialog.confirm(
       "Skip {person.name}?",
       detail,
@@ -152,13 +165,16 @@ view LineItem(id: Text, person: Waiting, place: Int, stage: Stage) {
       <small class="muted">
         if person.has_sat { "Has sat before" } else { "First time" }
       </small>
-      if place == 1 and stage.ready_since is some(since) {
+      if place == 1 and stage.call is some(call) {
         <small class="ready-since warning">
-          "Called " <RelativeTime at={since} is_past={true}/>
+          "Called " <RelativeTime at={call.since} is_past={true}/>
         </small>
       }
+      if place == 1 and stage.may_skip and why_not_skip(stage.call) is some(reason) {
+        <small class="why-not-skip">{reason}</small>
+      }
     </div>
-    if place == 1 and stage.may_skip {
+    if place == 1 and stage.may_skip and stage.call?.is_absent == true {
       <button class="small" aria-label="Skip {person.name}" on.click={await skip_them()}>
         "Skip"
       </button>
