@@ -18,8 +18,8 @@ table refusals(action: Action, part: Part, has_posts: Bool, is_closed: Bool) -> 
   :read      | _               | _     | _    => none
   _          | _               | _     | true => "This discussion has closed."
   :take_part | _               | _     | _    => none
-  :skip      | :host           | _     | _    => none
-  :skip      | _               | _     | _    => "Only the host can skip someone."
+  :skip      | :host or :staff | _     | _    => none
+  :skip      | _               | _     | _    => "Only the host or staff can skip someone."
   :reword    | :host           | false | _    => none
   :reword    | :host           | true  | _    => "Someone has posted, so the topic has to stay as it is."
   :reword    | _               | _     | _    => "Only the host can edit the topic."

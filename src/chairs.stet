@@ -34,7 +34,7 @@ export mutation stand_up(user: User, edit db: State, edit tx: Tx, id: Text) {
   transcript.record(edit db, tx, id, discussion, :stood(chair))
 }
 
-// The host names the person, so that an old screen can't skip whoever has moved up since.
+// The caller names the person, so that an old screen can't skip whoever has moved up since.
 export mutation skip(user: User, edit db: State, edit tx: Tx, id: Text, person_id: Text) {
   var discussion = access.discussion(db, user, id, :skip)
   if discussion.floor.front() != person_id {

@@ -1,7 +1,7 @@
 // These scenes call the server directly, as anyone could.
 import tasks
 import server/scenarios { TestClient, kill, move_clock, start, wait }
-import ./account { joined, signed_in }
+import ./account { joined }
 import ./discussions { opened }
 import ./main { play }
 import ./stage { Stage }
@@ -131,14 +131,15 @@ test "someone who was offered an empty chair doesn't unseat a person by accident
   })
 }
 
-test "only the host skips, only the front, and a second press skips nobody else" {
+test "a member can't skip, the host skips only the front, and a second press skips nobody else" {
   play(() => {
     panel = full_panel()
     (ed, flo) = (panel.lined_up("ed"), panel.lined_up("flo"))
     skips = panel.stage().line.map(it => Server.chairs.skip(panel.id, it.person_id))
     wait(24h + 10m)
-    for other in [flo, signed_in("admin")] {
-      expect other.send(skips[0]) fails e and e.message == "Only the host can skip someone."
+    for other in [flo, copy panel.ann] {
+      expect other.send(skips[0]) fails e
+        and e.message == "Only the host or staff can skip someone."
     }
 
     expect panel.hana.send(skips[1]) fails e and e.message.ends_with("nobody was skipped.")

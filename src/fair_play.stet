@@ -10,7 +10,7 @@ pub data Change {
   event: Event?,
   cue: Cue?,
   actor_id: Text,
-  is_host: Bool,
+  may_skip: Bool,
   now: Moment,
 }
 
@@ -52,12 +52,12 @@ pub fn Change.keeps_the_line_in_order(self) -> Bool {
     and @keeps_order(@before.returners, @after.returners)
 }
 
-// Someone may join the back of a queue or leave it, and the host may skip the front of the line.
+// Someone may join the back of a queue or leave it, and the host or staff may skip the front.
 fn Change.keeps_order(self, earlier: List<Text>, later: List<Text>) -> Bool {
   later == earlier
     or later == earlier + [@actor_id]
     or later == earlier.filter(id => id != @actor_id)
-    or (@is_host and @before.front() is some(front) and later == earlier.filter(id => id != front))
+    or (@may_skip and @before.front() is some(front) and later == earlier.filter(id => id != front))
 }
 
 // By `records_every_move`, whoever is put out of the line by another is named in a skip.
@@ -112,7 +112,7 @@ pub fn Change.records_only_what_happened(self) -> Bool {
       and person_in(@after, chair) == @actor_id
       and person_in(@before, chair) == replaced_id
     :stood(chair) => person_in(@before, chair) == @actor_id and not @after.is_seated(@actor_id)
-    :skipped(id) => @is_host and @before.front() == id and not @after.is_waiting(id)
+    :skipped(id) => @may_skip and @before.front() == id and not @after.is_waiting(id)
     :removed(_) => false  // This only ever takes the place of a post.
     :closed => true       // rules.closings_show covers this.
   }

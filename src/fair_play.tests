@@ -13,7 +13,7 @@ test "the longest sitter can't become the newest in one change" {
     event: none,
     cue: none,
     actor_id: "ann",
-    is_host: false,
+    may_skip: false,
     now: Moment.epoch(),
   }
 

@@ -8,6 +8,7 @@ import server/backend { Tx, User }
 import ./chairs
 import ./floor { Sitter }
 import ./posts
+import ./roles { Role }
 import ./stage { Offer, Stage }
 import ./state { Post, PostText, State }
 
@@ -36,9 +37,9 @@ pub fn takeover_is_as_shown(
   is_due and sitters(db, id) == staying + [newcomer] and after.line == before.line[1..]
 }
 
-// The host can skip the person shown at the front, once they're shown as absent, and everyone else
-// then moves up. It shows even if they skip themselves, which `State.rules` can't tell from
-// leaving.
+// The host or staff can skip the person shown at the front, once they're shown as absent, and
+// everyone else then moves up. It shows even if they skip themselves, which `State.rules` can't
+// tell from leaving.
 pub fn skip_is_as_shown(
   edit db: State,
   edit tx: Tx,
@@ -51,7 +52,7 @@ pub fn skip_is_as_shown(
 
   before = look(db, tx, reader, id) else return true
   is_due = not before.is_closed
-    and db.discussions.get(id)?.host_id == user.id
+    and (db.discussions.get(id)?.host_id == user.id or user.role >= Role.staff.rank())
     and before.line.first()?.person_id == person_id
     and before.call?.is_absent == true
   next_key = (id, db.entries.count_under(id) + 1)

@@ -73,7 +73,7 @@ fn message_text(site_url: Href, id: Str, title: Str) -> Text {
   discussion: Href = "{site_url}/discussions/{id}"
   account: Href = "{site_url}/account"
   """
-    It's your turn in "{title}". Take your chair soon, or the host may skip you.
+    It's your turn in "{title}". Take your chair soon, or the host or staff may skip you.
 
     {discussion}
 

@@ -18,7 +18,7 @@ pub fn all_floors(before: State, after: State, tx: Tx, rule: fn(Change) -> Bool)
       event: new_event(before, after, id),
       cue: before.cues.get(id),
       actor_id: tx.user_id,
-      is_host: discussion.host_id == tx.user_id,
+      may_skip: discussion.host_id == tx.user_id or tx.role >= Role.staff.rank(),
       now: tx.now,
     })
   })

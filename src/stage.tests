@@ -6,6 +6,7 @@ import ./chairs { full_panel }
 import ./discussions { opened }
 import ./main { play, set_clock }
 import ./people
+import ./people { invited }
 import ./posts { say }
 import ./reset
 
@@ -105,12 +106,22 @@ test "a first-timer sits in one press if only those who have sat are waiting" {
   })
 }
 
-test "staff are offered Close, but not Skip" {
+test "staff are offered Close, and Skip once the front is absent, which shows under their name" {
   play(() => {
-    panel = full_panel()
+    (panel, (sam, _)) = (full_panel(), invited("sam", :staff))
     _ = panel.lined_up("ed")
-    tab = signed_in("admin").open_tab(panel.address())
+    for text in ["One", "Two"] { say(panel, panel.ann, text) }
+    tab = sam.open_tab(panel.address())
     expect tab.is_visible("Close discussion") and not tab.is_visible("Skip ed")
+    expect tab.has_text(css(".why-not-skip"), "you can skip them from 9:10:0")
+    expect panel.skip_front(sam) fails e and e.message.starts_with("They haven't had ten")
+
+    set_clock("09:10:10")
+    wait(3s)
+    expect panel.skip_front(panel.bo) fails e and e.kind is :forbidden
+    tab.click("Skip ed")
+    tab.click("Skip them")
+    expect tab.is_visible("sam skips ed in the line") and panel.line().is_empty()
   })
 }
 

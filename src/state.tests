@@ -353,6 +353,17 @@ test "nobody is skipped before their call has ten minutes" {
     == "nobody is skipped before their call has ten minutes"
 }
 
+test "staff can skip on the same terms as the host" {
+  (now, rule) = each<(Moment, Text?)>(
+    (next_day + 10m, none),
+    (next_day + 10m - 1ms, some("nobody is skipped before their call has ten minutes")),
+  )
+  expect rule == broken_rule("sam", Role.staff.rank(), now, db => {
+    _ = db.discussions.update("cars", cars => cars.floor.leave_line("ed"))
+    record(edit db, "sam", :skipped("ed"), now)
+  })
+}
+
 test "a call that an earlier release saved counts from when it was called, and has one email" {
   (is_reminded, emailed, has_had_email) =
     each((false, "bo", false), (true, "bo", true), (false, "ann", true))
