@@ -60,7 +60,7 @@ The rest:
 - Someone is absent, and can be skipped, from exactly ten counted minutes. Until then, the host and staff are shown why they can't skip and, if a chair is ready, when they can. The person called is shown the same time.
 - A call that an earlier release saved counts from its "Called" time. If that release had already emailed them about this turn, there's no other.
 - A refusal for a daily limit names the limit, says when it lifts, and keeps what was typed. Refused requests don't count, the first two posts of a sitting do, and removing a post or leaving a line gives nothing back. The counts survive a restart.
-- Staff can edit a topic even after its discussion has closed. Their edit of their own topic before its first post gets no mark.
+- Staff can edit a topic even after its discussion has closed. Their edit of their own topic before its first post gets no mark, even then, and nor does a save that changes nothing.
 - A new name shows everywhere, old posts included.
 - A post can be removed even after its discussion has closed. It still counts, toward its author's turn and in every total.
 - Any member can applaud someone else's post in an open discussion, once, and take that back. Only the count is shown.

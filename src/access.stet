@@ -10,26 +10,34 @@ import ./state { Bookmark, Cue, Discussion, Entry, State }
 // To take part is to line up, sit, stand, post or applaud. The floor then says whose turn it is.
 pub type Action = read | take_part | skip | reword | close
 
-// What someone is to one discussion.
+// What someone is to one discussion. Staff may do all that a host may, so one who is both is staff.
 type Part = host | staff | member
 
 // Gives the reason for refusing, if there is one. The first row that matches wins.
-table refusals(action: Action, part: Part, has_posts: Bool, is_closed: Bool) -> Str? {
-  :read      | _               | _     | _    => none
-  _          | _               | _     | true => "This discussion has closed."
-  :take_part | _               | _     | _    => none
-  :skip      | :host or :staff | _     | _    => none
-  :skip      | _               | _     | _    => "Only the host or staff can skip someone."
-  :reword    | :host           | false | _    => none
-  :reword    | :host           | true  | _    => "Someone has posted, so the topic has to stay as it is."
-  :reword    | _               | _     | _    => "Only the host can edit the topic."
-  :close     | :host or :staff | _     | _    => none
-  :close     | _               | _     | _    => "Only the host or staff can close a discussion."
+table refusals(
+  action: Action,
+  part: Part,
+  has_posts: Bool,
+  is_marked: Bool,
+  is_closed: Bool,
+) -> Str? {
+  :read      | _               | _    | _    | _    => none
+  :reword    | :staff          | _    | _    | _    => none
+  _          | _               | _    | _    | true => "This discussion has closed."
+  :take_part | _               | _    | _    | _    => none
+  :skip      | :host or :staff | _    | _    | _    => none
+  :skip      | _               | _    | _    | _    => "Only the host or staff can skip someone."
+  :reword    | :host           | _    | true | _    => "Staff have edited this topic, so only they can change it."
+  :reword    | :host           | true | _    | _    => "Someone has posted, so the topic has to stay as it is."
+  :reword    | :host           | _    | _    | _    => none
+  :reword    | _               | _    | _    | _    => "Only the host or staff can edit the topic."
+  :close     | :host or :staff | _    | _    | _    => none
+  :close     | _               | _    | _    | _    => "Only the host or staff can close a discussion."
 }
 
 fn part_of(user: User, saved: Discussion) -> Part {
-  if saved.host_id == user.id { return :host }
-  if user.role >= Role.staff.rank() { :staff } else { :member }
+  if user.role >= Role.staff.rank() { return :staff }
+  if saved.host_id == user.id { :host } else { :member }
 }
 
 fn refusal(user: User, saved: Discussion, action: Action) -> Str? {
@@ -37,6 +45,7 @@ fn refusal(user: User, saved: Discussion, action: Action) -> Str? {
     action,
     part_of(user, saved),
     has_posts: saved.post_count > 0,
+    is_marked: saved.is_edited_by_staff,
     is_closed: saved.is_closed,
   )
 }
@@ -50,6 +59,12 @@ pub fn discussion(db: State, user: User, id: Str, action: Action) -> Discussion 
   saved = db.discussions.get(id) else fail calls.not_found("There's no such discussion.")
   if refusal(user, saved, action) is some(reason) { fail calls.forbidden(reason) }
   saved
+}
+
+// Whether their edit would get the mark "Edited by staff". Any host's is an ordinary one until the
+// first post.
+pub fn edits_as_staff(user: User, saved: Discussion) -> Bool {
+  saved.host_id != user.id or saved.post_count > 0
 }
 
 // Every member may read every discussion.

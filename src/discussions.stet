@@ -9,12 +9,20 @@ import ./transcript
 
 pub type Topic = state.Topic
 
-pub data Heading { topic: Topic, host: Text, opened_at: Moment, may_reword: Bool, may_close: Bool }
+pub data Heading {
+  topic: Topic,
+  is_edited_by_staff: Bool,
+  host: Text,
+  opened_at: Moment,
+  may_reword: Bool,
+  may_close: Bool,
+}
 
 export query heading(user: User, db: State, id: Text) -> Heading {
   discussion = access.discussion(db, user, id, :read)
   Heading {
     topic: discussion.topic,
+    is_edited_by_staff: discussion.is_edited_by_staff,
     host: account.name_of(db, discussion.host_id),
     opened_at: discussion.opened_at,
     may_reword: access.may(user, discussion, :reword),
@@ -35,10 +43,19 @@ export query topic_to_reword(user: User, db: State, id: Text) -> Topic {
   access.discussion(db, user, id, :reword).topic
 }
 
+export query would_mark_edit(user: User, db: State, id: Text) -> Bool {
+  access.edits_as_staff(user, access.discussion(db, user, id, :reword))
+}
+
 export mutation reword(user: User, edit db: State, id: Text, topic: Edit<Topic>) -> Topic {
   var discussion = access.discussion(db, user, id, :reword)
-  discussion.topic = topic.over(discussion.topic)
-  check_plain(discussion.topic.title, field: "topic.title")
+  edited = topic.over(discussion.topic)
+  check_plain(edited.title, field: "topic.title")
+  if edited != discussion.topic and access.edits_as_staff(user, discussion) {
+    discussion.is_edited_by_staff = true
+  }
+
+  discussion.topic = edited
   db.discussions.put(id, discussion)
   discussion.topic
 }

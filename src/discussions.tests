@@ -2,8 +2,10 @@ import calls { Seen }
 import test_tabs { css, open_tab }
 import server/scenarios { TestClient, anonymous }
 import ./account { join_by_form, joined, signed_in }
-import ./chairs { full_panel }
+import ./chairs { Panel, full_panel, race }
+import ./lobby
 import ./main { play }
+import ./people { invited }
 import ./posts { say }
 
 with scenarios
@@ -45,22 +47,111 @@ test "a wrong address is explained" with test_tabs {
   })
 }
 
-test "only the host can edit the topic, and only until someone posts" with test_tabs {
+test "no other member can edit the host's topic, nor they once someone posts" with test_tabs {
   play(() => {
     panel = full_panel()
     tab = panel.hana.open_tab(panel.address())
     tab.click("Edit topic")
     tab.type("Topic", "Ban vans?")
     tab.click("Save")
-    expect tab.texts(css("h1")) == ["Ban vans?"]
+    expect tab.texts(css("h1")) == ["Ban vans?"] and not tab.is_visible("Edited by staff")
 
     shown = panel.ann.send(Server.discussions.heading(panel.id))
     change = Edit.of(shown.topic, Topic { title: "Ban bikes?", introduction: "" })
     rewording = Server.discussions.reword(panel.id, change)
     expect not shown.may_reword and not shown.may_close
-    expect panel.ann.send(rewording) fails e and e.message == "Only the host can edit the topic."
+    expect panel.ann.send(rewording) fails e
+      and e.message == "Only the host or staff can edit the topic."
     say(panel, panel.ann, "Yes")
     expect panel.hana.send(rewording) fails e and e.message.starts_with("Someone has posted")
+  })
+}
+
+fn retitle(editor: TestClient, id: Text, title: Text) {
+  topic = editor.send(Server.discussions.heading(id)).topic
+  _ = editor.send(Server.discussions.reword(id, Edit.of(topic, Topic { ..topic, title })))
+}
+
+fn is_marked(reader: TestClient, id: Text) -> Bool {
+  reader.send(Server.discussions.heading(id)).is_edited_by_staff
+}
+
+test "staff edit a closed discussion's topic, and readers and searches see that" with test_tabs {
+  play(() => {
+    (panel, (sam, _)) = (full_panel(), invited("sam", :staff))
+    say(panel, panel.ann, "Yes")
+    panel.hana.send(Server.discussions.close(panel.id))
+    office = sam.open_tab(panel.address())
+    office.click("Edit topic")
+    expect office.has_text(css("hgroup"), "Every reader will see “Edited by staff”")
+    office.type("Topic", "Ban vans?")
+    office.type("Introduction", "Keep it civil.")
+    office.click("Save")
+
+    tab = panel.bo.open_tab(panel.address())
+    expect tab.texts(css("h1")) == ["Ban vans?"] and tab.is_visible("Keep it civil.")
+    expect tab.is_visible("Edited by staff") and tab.is_visible("This discussion has closed.")
+    for (word, count) in [("vans", 1), ("cars", 0)] {
+      expect panel.bo.send(Server.lobby.page(:closed, word, none)).listings.size == count
+    }
+  })
+}
+
+test "once staff have edited a topic, its host can edit it only if they're staff too" {
+  play(() => {
+    host_is_staff = each(false, true)
+    (hana, _) = invited("hana", if host_is_staff { :staff } else { :member })
+    (id, admin) = (opened(hana), signed_in("admin"))
+    retitle(admin, id, "Ban vans?")
+    expect hana.send(Server.discussions.heading(id)).may_reword == host_is_staff
+    if host_is_staff {
+      retitle(hana, id, "Ban cars?")
+    } else {
+      expect retitle(hana, id, "Ban cars?") fails e and e.message.starts_with("Staff have edited")
+    }
+
+    expect is_marked(hana, id)
+  })
+}
+
+test "staff's edit of their own topic is marked only after its first post, even a removed one" {
+  play(() => {
+    (sam, _) = invited("sam", :staff)
+    panel = Panel { ..full_panel(), id: opened(sam) }
+    retitle(sam, panel.id, "Ban vans?")
+    expect not is_marked(sam, panel.id)
+
+    panel.join(panel.ann)
+    panel.sit(panel.ann)
+    say(panel, panel.ann, "Yes")
+    sam.send(Server.posts.remove(panel.id, 2))
+    retitle(sam, panel.id, "Ban bikes?")
+    expect is_marked(sam, panel.id)
+  })
+}
+
+test "staff leave no mark if they change nothing, or if the usual checks refuse them" {
+  play(() => {
+    (id, admin) = (opened(joined("hana")), signed_in("admin"))
+    retitle(admin, id, "Ban cars?")
+    expect retitle(admin, id, "\u{202e}Ban vans?") fails e and e.message.contains("hidden")
+    expect not is_marked(admin, id)
+  })
+}
+
+test "a host's edit that races staff's never replaces it" {
+  play(() => {
+    editors = [joined("hana"), signed_in("admin")]
+    (id, titles) = (opened(editors[0]), ["Rude", "Civil"])
+    topic = editors[0].send(Server.discussions.heading(id)).topic
+    statuses = race(2, i => {
+      change = Edit.of(topic, Topic { ..topic, title: titles[i] })
+      editors[i].post_call(Server.discussions.reword(id, change)).status()
+    })
+
+    shown = editors[0].send(Server.discussions.heading(id))
+    outcome = (statuses, shown.topic.title, shown.is_edited_by_staff)
+    expect outcome is ([200, 400], "Rude", false) | ([403, 200], "Civil", true)
   })
 }
 

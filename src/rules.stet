@@ -5,7 +5,7 @@ import ./fair_play { Change }
 import ./floor { Floor }
 import ./plain_text { is_plain }
 import ./roles { Role }
-import ./state { Entry, Event, State }
+import ./state { Discussion, Entry, Event, State }
 
 // Tests the floor of each discussion that has changed. A new one starts from an empty floor.
 pub fn all_floors(before: State, after: State, tx: Tx, rule: fn(Change) -> Bool) -> Bool {
@@ -44,7 +44,7 @@ pub fn transcripts_grow_at_the_end(before: State, after: State, tx: Tx) -> Bool 
   })
 }
 
-// A discussion's total is what says whether its topic can still be reworded.
+// A discussion's total is what says whether its host can still reword its topic.
 pub fn totals_count_each_post_once(before: State, after: State) -> Bool {
   after.discussions.all_changes(before.discussions, (id, earlier, later) => {
     added = if new_event(before, after, id) is some(:posted(_)) { 1 } else { 0 }
@@ -95,16 +95,34 @@ pub fn closings_show(before: State, after: State) -> Bool {
 pub fn topics_stay_once_answered(before: State, after: State, tx: Tx) -> Bool {
   after.discussions.all_changes(before.discussions, (_, earlier, later) => {
     discussion = earlier else return true
-    may_reword = discussion.host_id == tx.user_id and discussion.post_count <= 0
+    is_up_to_host =
+      discussion.post_count <= 0 and not discussion.is_edited_by_staff and not discussion.is_closed
+    may_reword =
+      tx.role >= Role.staff.rank() or (discussion.host_id == tx.user_id and is_up_to_host)
     may_reword or later?.topic == discussion.topic
   })
 }
 
+// By the rule above, only staff can make an edit that isn't ordinary.
+pub fn staff_edits_are_marked(before: State, after: State, tx: Tx) -> Bool {
+  after.discussions.all_changes(before.discussions, (_, earlier, later) => {
+    discussion = earlier else return later?.is_edited_by_staff == false
+    is_ordinary = discussion.host_id == tx.user_id and discussion.post_count <= 0
+    earns_mark = later?.topic != discussion.topic and not is_ordinary
+    later?.is_edited_by_staff == (discussion.is_edited_by_staff or earns_mark)
+  })
+}
+
 pub fn closed_discussions_stay_still(before: State, after: State) -> Bool {
-  after.discussions.all_old_rows(before.discussions, it => not it.is_closed)
-    and after.entries.all_changes(before.entries, ((id, _), earlier, _) => {
-      earlier is not none or before.discussions.get(id)?.is_closed == false
-    })
+  only_topics_change = after.discussions.all_changes(before.discussions, (_, earlier, later) => {
+    if earlier?.is_closed != true { return true }
+    Discussion { topic, is_edited_by_staff, .. } = later else return false
+    later == earlier.map(it => Discussion { ..it, topic, is_edited_by_staff })
+  })
+
+  only_topics_change and after.entries.all_changes(before.entries, ((id, _), earlier, _) => {
+    earlier is not none or before.discussions.get(id)?.is_closed == false
+  })
 }
 
 pub fn applause_is_for_others_posts(before: State, after: State) -> Bool {

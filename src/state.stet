@@ -34,6 +34,7 @@ pub data Discussion {
   floor: Floor = Floor(),
   post_count: Int = 0,
   is_closed: Bool = false,
+  is_edited_by_staff: Bool = false,
 }
 
 pub data DiscussionIndexes { activity: store.Index<Moment> }
@@ -185,7 +186,7 @@ pub State is saved_state.Stored {
     proved require kept_open
 
     topics_stay = rules.topics_stay_once_answered(before, after, tx)
-    kept_topics = tx.keeps_rule("only the host can reword a topic, until a post", topics_stay)
+    kept_topics = tx.keeps_rule("only staff, or at first the host, can reword a topic", topics_stay)
     proved require kept_topics
 
     in_turn = rules.all_floors(before, after, tx, change => change.seats_only_the_front())
@@ -259,5 +260,9 @@ pub State is saved_state.Stored {
     only_absent = rules.all_floors(before, after, tx, change => change.skips_only_the_absent())
     kept_places = tx.keeps_rule("nobody is skipped before their call has ten minutes", only_absent)
     proved require kept_places
+
+    are_marked = rules.staff_edits_are_marked(before, after, tx)
+    kept_marks = tx.keeps_rule("a topic is marked exactly when staff have edited it", are_marked)
+    proved require kept_marks
   }
 }

@@ -4,9 +4,9 @@
 import ./floor { full_floor }
 
 // Returns the first rule that `user_id` breaks by this edit, starting from a State in which Hana
-// hosts three discussions. In "cars" and in "closed", Ann, Bo, Cy and Di are seated, and Ed and Flo
+// hosts every discussion. In "cars" and in "closed", Ann, Bo, Cy and Di are seated, and Ed and Flo
 // are in line. Ann has posted once, so Ed is called the next day. All that has happened in "trams"
-// is a skip.
+// is a skip, in "marked" an edit by staff, and in "shut" its closing.
 fn broken_rule(
   user_id: Str,
   role: Int = 0,
@@ -20,6 +20,8 @@ fn broken_rule(
   before.cues.insert("cars", Cue { call: cues.new_call("ed", next_day) })
   before.discussions.insert("closed", Discussion { ..cars, is_closed: true })
   before.discussions.insert("trams", hosted_by("hana"))
+  before.discussions.insert("marked", Discussion { ..hosted_by("hana"), is_edited_by_staff: true })
+  before.discussions.insert("shut", Discussion { ..hosted_by("hana"), is_closed: true })
   for id in ["cars", "closed"] { before.entries.insert((id, 1), post_by("ann", "Yes")) }
   before.entries.insert(("trams", 1), flo_skipped)
   var after = copy before, tx = saved_state.fake_tx(user_id, now, role)
@@ -98,11 +100,29 @@ fn reword(edit db: State, id: Text) {
   _ = db.discussions.update(id, it => it.topic = topic)
 }
 
-test "only the host can reword a topic, until a post" {
-  rule = "only the host can reword a topic, until a post"
+fn set_mark(edit db: State, id: Text, is_marked: Bool) {
+  _ = db.discussions.update(id, it => it.is_edited_by_staff = is_marked)
+}
+
+test "only staff, or at first the host, can reword a topic" {
+  rule = "only staff, or at first the host, can reword a topic"
   expect broken_rule("hana", db => reword(edit db, "trams")) is none
-  expect broken_rule("hana", db => reword(edit db, "cars")) == rule
-  expect broken_rule("sam", each(0, Role.admin.rank()), db => reword(edit db, "trams")) == rule
+  expect broken_rule("hana", db => reword(edit db, each("cars", "marked", "shut"))) == rule
+  expect broken_rule("sam", db => reword(edit db, "trams")) == rule
+}
+
+test "a topic is marked exactly when staff have edited it" {
+  (rule, staff) = ("a topic is marked exactly when staff have edited it", Role.staff.rank())
+  (name, id) = each(("sam", "trams"), ("sam", "cars"), ("sam", "closed"), ("hana", "cars"))
+  expect broken_rule(name, staff, db => reword(edit db, id)) == rule
+  expect broken_rule(name, staff, db => set_mark(edit db, id, true)) == rule
+  expect broken_rule(name, staff, db => set_mark(edit db, "marked", false)) == rule
+  broken = broken_rule(name, staff, db => {
+    reword(edit db, id)
+    set_mark(edit db, id, true)
+  })
+
+  expect broken is none
 }
 
 const next_day = Moment.epoch() + 24h

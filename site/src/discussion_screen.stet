@@ -86,6 +86,7 @@ view TopicHeader(id: Text, heading: Heading) {
       <p class="byline">
         "Hosted by {heading.host} · opened "
         <RelativeTime at={heading.opened_at} is_past={true}/>
+        if heading.is_edited_by_staff { " · " <strong>"Edited by staff"</strong> }
       </p>
     </hgroup>
     if heading.may_reword {

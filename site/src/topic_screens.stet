@@ -1,4 +1,4 @@
-// The forms in which a host words their topic.
+// The forms in which a host words their topic, and staff edit it.
 import editing { Draft }
 import router
 import ../../src/discussions { Topic }
@@ -31,12 +31,22 @@ view NewTopic() at "/new" in FormLayout {
 
 view EditTopic(id: Text) at "/discussions/{id}/edit" in FormLayout {
   live topic = await Server.discussions.topic_to_reword(id)
+  live would_be_marked = await Server.discussions.would_mark_edit(id)
   var draft = Draft.of(@topic)
 
-  <title>"Edit your topic"</title>
+  (title, terms) = if @would_be_marked {
+    (
+      "Edit this topic",
+      "Every reader will see “Edited by staff”, and only staff can edit it again.",
+    )
+  } else {
+    ("Edit your topic", "You can change it until someone posts.")
+  }
+
+  <title>{title}</title>
   <hgroup>
-    <h1>"Edit your topic"</h1>
-    <p>"You can change it until someone posts."</p>
+    <h1>{title}</h1>
+    <p>{terms}</p>
   </hgroup>
   <form
     class="card"
