@@ -1,7 +1,8 @@
 // Who may see and do what. Queries and mutations get their rows from these functions, and the page
 // is sent their answers, so that it offers only what the server would allow.
 import calls
-import server/backend { User }
+import server/backend { Staff, User }
+import server/members { Member }
 import server/private_rows
 import server/store
 import ./roles { Role }
@@ -104,6 +105,12 @@ pub fn post(db: State, _user: User, id: Text, number: Int) -> Entry {
     :removed(_) => fail calls.invalid("That post has been removed.")
     else => fail calls.invalid("There's no such post.")
   }
+}
+
+// Whom staff may disable or rename. For disabling, server/members enforces this.
+pub fn may_change(staff: Staff, member: Member) -> Bool {
+  member.role < staff.role
+    or (member.role == staff.role and staff.role >= Role.admin.rank() and member.id != staff.id)
 }
 
 // The user's cues, each with its discussion's id.

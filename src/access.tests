@@ -23,6 +23,7 @@ test "each route keeps users apart" with scenarios {
     :shared("/_calls/lobby/page"),
     :shared("/_calls/stage/*"),
     :shared("/_calls/transcript/page"),
+    :shared("/_calls/transcript/author"),
     :shared("/_calls/applause/set"),
     :shared("/_calls/chairs/join_line"),
     :shared_input("POST /_calls/bookmarks/move_to", "id"),
@@ -97,7 +98,7 @@ test "every other export, including any new one, refuses a visitor" with scenari
 // List what a lower role may use after `except`, so that a route that's added later is refused too.
 const only_for_admins = """
   /_calls/people/* except /_calls/people/list /_calls/people/invite /_calls/people/withdraw
-  /_calls/people/set_disabled
+  /_calls/people/set_disabled /_calls/people/rename
   """
 
 // This is called for each of two users, on one server. If the test can't make an export work, it

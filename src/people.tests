@@ -1,8 +1,10 @@
-import test_tabs { open_tab }
-import server/scenarios { TestClient, anonymous, checkpoint }
+import test_tabs { css, open_tab }
+import server/scenarios { TestClient, anonymous, checkpoint, wait }
 import ./account { mailed_code, signed_in }
+import ./chairs { full_panel }
 import ./main { play }
 import ./people
+import ./posts { say }
 import ./reset
 import ./roles { Role }
 
@@ -63,5 +65,68 @@ test "staff can't invite someone under an invisible name" with scenarios {
   play(() => {
     inviting = Server.people.invite("\u{200e}", "eve@example.com", :member)
     expect signed_in("admin").send(inviting) fails e and e.message.contains("hidden characters")
+  })
+}
+
+test "staff rename a host, and the old name is gone from old posts and from a drafted reply"
+    with scenarios, test_tabs {
+  play(() => {
+    (panel, (sam, _)) = (full_panel(), invited("sam", :staff))
+    panel.stand(panel.di)
+    panel.join(panel.hana)
+    panel.sit(panel.hana)
+    say(panel, panel.hana, "Welcome.")
+    say(panel, panel.bo, "Thanks.", reply_to: 7)
+    tab = panel.ann.open_tab(panel.address())
+    tab.click("Reply to hana")
+
+    office = sam.open_tab("/people")
+    expect not office.is_visible("Rename admin@example.com")
+    office.click("Rename hana@example.com")
+    office.type("New name", "Joan")
+    office.click("Save")
+    expect office.screen().contains("Joan (hana@example.com)") and not office.is_visible("Save")
+
+    wait(3s)
+    expect tab.texts(css(".speaker strong")) == ["Joan", "bo"]
+    expect tab.texts(css(".quote")) == ["Joan: Welcome.", "Replying to Joan: Welcome."]
+    for address in [panel.address(), "/"] {
+      tab.visit(address)
+      expect tab.screen().contains("Hosted by Joan") and not tab.screen().contains("hana")
+    }
+  })
+}
+
+test "someone can be renamed by exactly those who could disable them" with scenarios {
+  play(() => {
+    (ann, ann_id) = invited("ann", each(Role.member, Role.staff, Role.admin))
+    var targets: List<(Text, Text)> = [("ann", ann_id)]
+    for role in Role.all {
+      targets.push(("a-{role.name}", invited("a-{role.name}", role).1))
+    }
+
+    for (name, id) in targets {
+      status = ann.post_call(Server.people.rename(id, Edit.of(name, "Joan"))).status()
+      expect status == ann.post_call(Server.people.set_disabled(id, true)).status()
+      listed = signed_in("admin").send(Server.people.list()).first_where(it => it.id == id)
+      expect listed?.name == if status == 200 { "Joan" } else { name }
+    }
+  })
+}
+
+test "a new name gets the usual checks, and stays in the form" with scenarios, test_tabs {
+  play(() => {
+    (name, reason) = each<(Text, Text)>(
+      (" ", "Enter a name of up to 100 characters."),
+      ("x".repeat(101), "Enter a name of up to 100 characters."),
+      ("eve\u{202e}", "That has hidden characters in it."),
+    )
+    _ = invited("ann")
+    office = signed_in("admin").open_tab("/people")
+    office.click("Rename ann@example.com")
+    office.type("New name", name)
+    office.click("Save")
+    expect office.has_text(css("li form"), reason) and office.value("New name") == name
+    expect office.screen().contains("ann (ann@example.com)")
   })
 }

@@ -1,4 +1,5 @@
 // A discussion's transcript, which has its posts and the comings and goings between them.
+import calls
 import server/backend { Tx, User }
 import ../share/excerpt { excerpt }
 import ../share/turns { Chair }
@@ -47,6 +48,13 @@ export query page(user: User, db: State, id: Text, from: Int?) -> TranscriptPage
     earlier: if start > 1 { max(1, start - page_size) } else { none },
     later: if start < latest_start { start + page_size } else { none },
   }
+}
+
+// The present name of whoever wrote the post that a draft replies to.
+export query author(user: User, db: State, id: Text, number: Int) -> Text {
+  _ = access.discussion(db, user, id, :read)
+  entry = db.entries.get((id, number)) else fail calls.invalid("There's no such post.")
+  name_of(db, entry.person_id)
 }
 
 // Who is reading which discussion.

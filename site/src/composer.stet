@@ -6,12 +6,12 @@ import ../../src/posts
 import ../../src/stage { Standing }
 import ../../src/transcript { Quote }
 
-// A Quote, as it's saved on the device.
-pub data ReplyTarget { number: Int, author: Text, excerpt: Text }
-pub ReplyTarget is Json
+// A Quote, as it's saved on the device. Its author's name may change, so that's left out.
+pub data ReplyTarget { number: Int, excerpt: Text }
+pub ReplyTarget is Json { removed = ["author"] }
 
 pub fn ReplyTarget.of(quote: Quote) -> ReplyTarget {
-  ReplyTarget { number: quote.number, author: quote.author, excerpt: quote.excerpt }
+  ReplyTarget { number: quote.number, excerpt: quote.excerpt }
 }
 
 pub view Composer(
@@ -39,9 +39,9 @@ pub view Composer(
 
   // allow(unchecked-edit): The field starts from an unsent draft, and a post replaces nothing.
   <form class="card" data-never-store="" on.submit={await post(form)}>
-    if replying_to is some(quote) {
+    if replying_to is some(target) {
       <div class="row replying">
-        <p class="quote"><strong>"Replying to {quote.author}: "</strong>{quote.excerpt}</p>
+        <Replying id={id} target={target}/>
         <button
           type="button"
           class="ghost icon small"
@@ -75,6 +75,12 @@ pub view Composer(
       <button class="primary end" disabled={standing is not :seated(_)}>"Post"</button>
     </div>
   </form>
+}
+
+view Replying(id: Text, target: ReplyTarget) {
+  live author = Server.transcript.author(id, target.number)
+
+  <p class="quote"><strong>"Replying to {@author else "…"}: "</strong>{target.excerpt}</p>
 }
 
 table advice(standing: Standing) -> Str {

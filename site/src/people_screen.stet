@@ -1,4 +1,5 @@
 // The staff's list of accounts. For anyone else the query is refused, and they get the error page.
+import editing { Draft }
 import ../../src/account
 import ../../src/people { Person }
 import ../../src/roles { Role }
@@ -40,6 +41,8 @@ view PeopleScreen() at "/people" in FormLayout {
 }
 
 view PersonRow(person: Person, is_admin: Bool) {
+  var is_renaming = false
+
   <li tabindex="-1">
     <div>
       "{person.name} ({person.email})"
@@ -48,7 +51,10 @@ view PersonRow(person: Person, is_admin: Bool) {
         if person.is_invited { ", invited" }
       </small>
     </div>
-    if person.may_change {
+    if person.may_change and @is_renaming {
+      <RenameForm person={person} on.done={@is_renaming = false}/>
+    } else if person.may_change {
+      <button aria-label="Rename {person.email}" on.click={@is_renaming = true}>"Rename"</button>
       for role in Role.all.filter(it => is_admin and it != person.role) key role {
         <button
           aria-label="Make {person.email} {role.name}"
@@ -74,4 +80,23 @@ view PersonRow(person: Person, is_admin: Bool) {
       }
     }
   </li>
+}
+
+view RenameForm(person: Person, on.done) {
+  var draft = Draft<account.UserName>.of(person.name)
+
+  <form
+    edits={edit @draft}
+    key={person.id}
+    on.submit={
+      await Server.people.rename(person.id, form)
+      await on.done()
+    }
+  >
+    <Field label="New name" value={edit @draft} required autofocus autocomplete="off"/>
+    <footer>
+      <button class="primary">"Save"</button>
+      <button type="button" on.click={on.done()}>"Cancel"</button>
+    </footer>
+  </form>
 }
