@@ -2,14 +2,16 @@
 import calls { Seen }
 import server/backend { Tx, User }
 import ./access
+import ./allowances
 import ./cues
 import ./stage { Offer }
 import ./state { State }
 import ./transcript
 
-export mutation join_line(user: User, edit db: State, id: Text) {
+export mutation join_line(user: User, edit db: State, edit tx: Tx, id: Text) {
   var discussion = access.discussion(db, user, id, :take_part)
   discussion.floor.join_line(user.id)
+  allowances.count_join(edit db, tx)
   db.discussions.put(id, discussion)
 }
 

@@ -30,7 +30,10 @@ test "a search of many words costs about as much as a search of one" {
   play(() => {
     hana = joined("hana")
     topic = Topic { title: "?", introduction: filler.repeat(900) + words.join("") }
-    for _ in 0..20 { _ = hana.send(Server.discussions.open(topic)) }
+    for host in [copy hana, joined("ann")] {
+      for _ in 0..10 { _ = host.send(Server.discussions.open(topic)) }
+    }
+
     costs = [words[0], words.join(" ")].map(search => cost_of(_ => {
       expect hana.send(Server.lobby.page(:open, "{search} absent", none)).listings.is_empty()
     }))
@@ -75,7 +78,7 @@ test "nothing that a member does copies the whole transcript" {
     panel.stand(panel.di)
     for _ in 0..60 { say(panel, panel.ann, "Yes") }
     early = costs_of_a_visit(panel, joined("ed"))
-    for _ in 0..200 { say(panel, panel.ann, "🪑".repeat(3_000)) }
+    for _ in 0..200 { say(panel, panel.bo, "🪑".repeat(3_000)) }
     late = costs_of_a_visit(panel, joined("flo"))
 
     // Those posts are 2.4 MB. Any write in a scene varies by over 100 KB, whatever is saved.

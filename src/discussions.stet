@@ -3,6 +3,7 @@ import calls { Edit }
 import server/backend { Tx, User }
 import ./access
 import ./account
+import ./allowances
 import ./plain_text { check_plain }
 import ./state { Discussion, State }
 import ./transcript
@@ -33,6 +34,7 @@ export query heading(user: User, db: State, id: Text) -> Heading {
 // Returns the new discussion's id.
 export mutation open(edit db: State, edit tx: Tx, topic: Topic) -> Text {
   check_plain(topic.title, field: "topic.title")
+  allowances.count_topic(edit db, tx)
   id = tx.new_id()
   discussion = Discussion { host_id: tx.user_id, topic, opened_at: tx.now, active_at: tx.now }
   db.discussions.insert(id, discussion)

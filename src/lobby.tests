@@ -102,7 +102,11 @@ test "a discussion stays yours after you stand, and its badges follow the line u
 test "the second page starts where the first one ends" {
   play(() => {
     hana = joined("hana")
-    for number in 1..=26 { _ = opened(hana, "Topic {number}") }
+    for number in 1..=26 {
+      _ = opened(hana, "Topic {number}")
+      if number % 10 == 0 { scenarios.move_clock(24h) }
+    }
+
     tab = hana.open_tab("/")
     expect titles_on(tab) == List.filled_by(24, i => "Topic {26 - i}")
     tab.click("Older")

@@ -1,6 +1,8 @@
 // What the seated write.
 import server/backend { Tx, User }
+import ../share/turns { posts_per_turn }
 import ./access
+import ./allowances
 import ./state { Post, State }
 import ./transcript
 
@@ -16,8 +18,11 @@ export mutation add(
   text: PostText,
 ) {
   var discussion = access.discussion(db, user, id, :take_part)
+  is_part_of_turn =
+    discussion.floor.sitters.any(it => it.person_id == user.id and it.posts < posts_per_turn)
   chair = discussion.floor.count_post(user.id)
   if reply_to is some(number) { _ = access.post(db, user, id, number) }
+  allowances.count_post(edit db, tx, is_part_of_turn)
   discussion.post_count += 1
   transcript.record(edit db, tx, id, discussion, :posted(Post { text, chair, reply_to }))
 }

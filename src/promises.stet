@@ -5,6 +5,7 @@
 // mutation is accepted.
 import calls { Seen }
 import server/backend { Tx, User }
+import ./allowances
 import ./chairs
 import ./floor { Sitter }
 import ./posts
@@ -65,14 +66,16 @@ pub fn skip_is_as_shown(
     and db.entries.get(next_key)?.event == some(:skipped(person_id))
 }
 
-// Anyone in the audience can line up. They go behind everyone, except that a first-timer goes ahead
-// of those who have sat.
-pub fn joining_is_as_shown(edit db: State, tx: Tx, user: User, id: Text) -> Bool fails nothing {
+// Anyone in the audience can line up, 100 times a day. They go behind everyone, except that a
+// first-timer goes ahead of those who have sat.
+pub fn joining_is_as_shown(edit db: State, edit tx: Tx, user: User, id: Text) -> Bool
+    fails nothing {
   claim result
 
   before = look(db, tx, user, id) else return true
-  is_due = not before.is_closed and before.standing is :audience
-  chairs.join_line(user, edit db, id) catch _ { return not is_due }
+  is_due =
+    not before.is_closed and before.standing is :audience and allowances.today(db, tx).joins < 100
+  chairs.join_line(user, edit db, edit tx, id) catch _ { return not is_due }
 
   after = look(db, tx, user, id) else return false
   :in_line(place) = after.standing else return false
@@ -114,6 +117,7 @@ pub fn standing_up_is_as_shown(edit db: State, edit tx: Tx, user: User, id: Text
 }
 
 // Someone who is shown in a chair can post or reply, and their words are saved as they wrote them.
+// The daily limit never stops the first two posts of a sitting.
 pub fn posting_is_as_shown(
   edit db: State,
   edit tx: Tx,
@@ -127,7 +131,9 @@ pub fn posting_is_as_shown(
   before = look(db, tx, user, id) else return true
   can_reply =
     reply_to.map(number => db.entries.get((id, number))?.event is some(:posted(_))) else true
-  is_due = before.standing is :seated(_) and can_reply
+  is_allowed = allowances.today(db, tx).posts < 200
+    or sitters(db, id).any(it => it.person_id == user.id and it.posts < 2)
+  is_due = before.standing is :seated(_) and can_reply and is_allowed
   next_key = (id, db.entries.count_under(id) + 1)
   posts.add(user, edit db, edit tx, id, reply_to, text) catch _ { return not is_due }
 

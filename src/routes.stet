@@ -17,7 +17,6 @@ import ./stage
 import ./state { database }
 import ./transcript
 
-// Nothing limits how much one member can save, which is an open question in NOTES.md.
 pub fn config() -> http.Config {
   http.Config {
     logged_params: ["id"],  // The log shows each mutation's id, so it mustn't be a secret.

@@ -109,6 +109,9 @@ pub CueIndexes is store.Indexes<Text, Cue> {
 // The last entry that someone has been shown, and how many posts there were up to it.
 pub data Bookmark { last_entry: Int, post_count: Int }
 
+// What one member has done in one day.
+pub data Tally { topics: Int = 0, joins: Int = 0, posts: Int = 0 }
+
 pub type State {
   // By user id. Show these to others, and not email addresses.
   pub names: store.Table<Text, UserName> = store.Table(),
@@ -124,6 +127,9 @@ pub type State {
 
   // By user id and discussion.
   pub bookmarks: store.Table<(Text, Text), Private<Bookmark>> = store.Table(),
+
+  // By user id, and the start of the day in UTC.
+  pub tallies: store.Table<(Text, Moment), Tally> = store.Table(),
 }
 
 pub State is store.Tables
