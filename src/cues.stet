@@ -2,6 +2,7 @@
 // It times their email and says when they're absent. Whether they may sit is up to the floor.
 import server/backend { Now, User }
 import ./access
+import ./fair_play { keeps_everyones_time }
 import ./floor { Floor }
 import ./state { Call, Cue, Discussion, Pause, State }
 
@@ -25,12 +26,14 @@ pub fn call_of(cue: Cue?, person_id: Text, now: Moment) -> Call? {
   if call.person_id == person_id and call.ready_at <= now { call } else { none }
 }
 
+// Nobody is absent while their call is paused.
 pub fn is_absent(cue: Cue?, person_id: Text, now: Moment) -> Bool {
-  call_of(cue, person_id, now) is some(call) and call.due_at <= now
+  call = call_of(cue, person_id, now) else return false
+  cue?.call.person_id == person_id and call.due_at <= now
 }
 
 // Brings a discussion's cue up to date. The store calls this whenever a discussion changes.
-pub fn update(before: State, edit after: State, id: Text, now: Moment) {
+pub fn update(before: State, edit after: State, id: Text, now: Now) {
   discussion = after.discussions.get(id) else return
   earlier = before.discussions.get(id)?.floor else Floor()
 
@@ -44,7 +47,7 @@ pub fn update(before: State, edit after: State, id: Text, now: Moment) {
   }
 }
 
-fn next_cue(discussion: Discussion, previous: Cue?, now: Moment) -> Cue? {
+fn next_cue(discussion: Discussion, previous: Cue?, now: Now) -> Cue? {
   // Until the next change, the front is told that it's their turn exactly when they could sit.
   claim (result is none) == (discussion.is_closed or discussion.floor.front() is none)
   claim if result is some(cue) {
@@ -54,6 +57,9 @@ fn next_cue(discussion: Discussion, previous: Cue?, now: Moment) -> Cue? {
       }
     }
   }
+
+  // Nobody is brought nearer to a skip, except by time in which they could sit.
+  claim if result is some(cue) { keeps_everyones_time(previous, cue, discussion.floor, now) }
 
   if discussion.is_closed { return none }
   floor = discussion.floor

@@ -3,12 +3,13 @@
 import ./floor { Floor }
 import ./state { Cue, Event }
 
-// `event` is what the same change added to the transcript, and `cue` is from before the change.
+// `event` is what the same change added to the transcript.
 pub data Change {
   before: read Floor,
   after: read Floor,
   event: Event?,
-  cue: Cue?,
+  cue_before: Cue?,
+  cue_after: Cue?,
   actor_id: Text,
   may_skip: Bool,
   now: Moment,
@@ -63,7 +64,43 @@ fn Change.keeps_order(self, earlier: List<Text>, later: List<Text>) -> Bool {
 // By `records_every_move`, whoever is put out of the line by another is named in a skip.
 pub fn Change.skips_only_the_absent(self) -> Bool {
   some(:skipped(id)) = @event else return true
-  @cue is some(cue) and cue.call.person_id == id and cue.call.due_at <= @now
+  @cue_before is some(cue) and cue.call.person_id == id and cue.call.due_at <= @now
+}
+
+// The rule above trusts the cue, which this makes right. Every call ends when somebody sits down.
+pub fn Change.cuts_no_call_short(self) -> Bool {
+  cue = @cue_after else return true
+  earlier = if @event is some(:sat(_, _)) { none } else { @cue_before }
+  keeps_everyones_time(earlier, cue, @after, @now)
+}
+
+// Time runs only for the front, and only once a chair is ready. A change takes none of it away, and
+// anyone who is out of the line has all ten minutes again.
+pub fn keeps_everyones_time(earlier: Cue?, cue: Cue, floor: Floor, now: Moment) -> Bool {
+  waits_for_a_chair = if floor.next_to_go() is some(sitter) and not sitter.has_had_turn(now) {
+    cue.call.due_at >= sitter.since + 24h + 10m
+  } else {
+    true
+  }
+
+  keeps_paused_time = if cue.pause is some(pause) {
+    floor.is_waiting(pause.call.person_id)
+      and pause.call.due_at - pause.since >= time_left(earlier, pause.call.person_id, now)
+  } else {
+    true
+  }
+
+  floor.front() == cue.call.person_id
+    and cue.call.due_at - now >= time_left(earlier, cue.call.person_id, now)
+    and waits_for_a_chair
+    and keeps_paused_time
+}
+
+fn time_left(cue: Cue?, person_id: Text, now: Moment) -> Duration {
+  saved = cue else return 10m
+  if saved.call.person_id == person_id { return min(10m, saved.call.due_at - now) }
+  pause = saved.pause else return 10m
+  if pause.call.person_id == person_id { min(10m, pause.call.due_at - pause.since) } else { 10m }
 }
 
 // Otherwise someone who has sat could line up as a first-timer.

@@ -1,5 +1,7 @@
-// state.tests breaks each of these rules through the store.
+// state.tests breaks the rest of these rules through the store.
+import ./cues { new_call }
 import ./floor { full_floor }
+import ./state { Call, Pause }
 
 test "the longest sitter can't become the newest in one change" {
   before = full_floor()
@@ -11,11 +13,46 @@ test "the longest sitter can't become the newest in one change" {
     before,
     after,
     event: none,
-    cue: none,
+    cue_before: none,
+    cue_after: none,
     actor_id: "ann",
     may_skip: false,
     now: Moment.epoch(),
   }
 
   expect not change.keeps_the_seating_order()
+}
+
+const next_day = Moment.epoch() + 24h
+
+// Ed and then Flo are in line, and Ed is called when Ann's day is up.
+fn allows_cue(cue_after: Cue, now: Moment, event: Event? = none) -> Bool {
+  var floor = full_floor()
+  for name in ["ed", "flo"] { floor.join_line(name) }
+  change = Change {
+    before: floor,
+    after: floor,
+    event,
+    cue_before: Cue { call: new_call("ed", next_day) },
+    cue_after,
+    actor_id: "hana",
+    may_skip: true,
+    now,
+  }
+
+  change.cuts_no_call_short()
+}
+
+// The store would put a wrong cue right before the rules saw it.
+test "a call counts only time in which they could sit" {
+  (eds, now) = (new_call("ed", next_day), next_day + 5m)
+  expect allows_cue(Cue { call: eds }, now)
+  expect not allows_cue(Cue { call: eds }, now, :sat(1, none))
+  expect not allows_cue(Cue { call: Call { ..eds, due_at: eds.due_at - 1ms } }, now)
+  expect not allows_cue(Cue { call: new_call("ed", next_day - 1h) }, next_day - 1h)
+  expect not allows_cue(Cue { call: new_call("flo", now) }, now)
+
+  // Flo hasn't had a minute at the front, and Gus isn't in line.
+  call = each(new_call("flo", now - 1m), new_call("gus", now))
+  expect not allows_cue(Cue { call: eds, pause: Pause { call, since: now } }, now)
 }

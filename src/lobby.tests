@@ -1,6 +1,6 @@
 import json
 import test_tabs { BrowserTab, css }
-import server/scenarios { wait }
+import server/scenarios { move_clock, wait }
 import ./account { joined }
 import ./chairs { Panel, full_panel }
 import ./discussions { Topic, opened }
@@ -104,7 +104,7 @@ test "the second page starts where the first one ends" {
     hana = joined("hana")
     for number in 1..=26 {
       _ = opened(hana, "Topic {number}")
-      if number % 10 == 0 { scenarios.move_clock(24h) }
+      if number % 10 == 0 { move_clock(24h) }
     }
 
     tab = hana.open_tab("/")

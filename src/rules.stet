@@ -5,7 +5,7 @@ import ./fair_play { Change }
 import ./floor { Floor }
 import ./plain_text { is_plain }
 import ./roles { Role }
-import ./state { Discussion, Entry, Event, State }
+import ./state { Call, Cue, Discussion, Entry, Event, State }
 
 // Tests the floor of each discussion that has changed. A new one starts from an empty floor.
 pub fn all_floors(before: State, after: State, tx: Tx, rule: fn(Change) -> Bool) -> Bool {
@@ -16,7 +16,8 @@ pub fn all_floors(before: State, after: State, tx: Tx, rule: fn(Change) -> Bool)
       before: if earlier is some(saved) { saved.floor } else { empty },
       after: discussion.floor,
       event: new_event(before, after, id),
-      cue: before.cues.get(id),
+      cue_before: before.cues.get(id),
+      cue_after: after.cues.get(id),
       actor_id: tx.user_id,
       may_skip: discussion.host_id == tx.user_id or tx.role >= Role.staff.rank(),
       now: tx.now,
@@ -29,6 +30,14 @@ pub fn all_floors(before: State, after: State, tx: Tx, rule: fn(Change) -> Bool)
 pub fn entries_come_with_changes(before: State, after: State) -> Bool {
   after.entries.all_changes(before.entries, ((id, _), earlier, _) => {
     earlier is not none or after.discussions.get(id) != before.discussions.get(id)
+  })
+}
+
+// The same goes for a cue, though its email may be noted at any time.
+pub fn cues_come_with_changes(before: State, after: State) -> Bool {
+  after.cues.all_changes(before.cues, (id, earlier, later) => {
+    later == earlier.map(cue => Cue { ..cue, call: Call { ..cue.call, is_reminded: true } })
+      or after.discussions.get(id) != before.discussions.get(id)
   })
 }
 

@@ -270,5 +270,13 @@ pub State is saved_state.Stored {
     are_marked = rules.staff_edits_are_marked(before, after, tx)
     kept_marks = tx.keeps_rule("a topic is marked exactly when staff have edited it", are_marked)
     proved require kept_marks
+
+    // A proof can't tell which discussions `add_to_change` finds, so these two are only checked.
+    // The times that it works out are proved in cues.stet.
+    are_timed = rules.all_floors(before, after, tx, change => change.cuts_no_call_short())
+    tx.guard_rule("a call counts only time in which they could sit", are_timed)
+
+    cues_follow = rules.cues_come_with_changes(before, after)
+    tx.guard_rule("a call's times change only with its discussion", cues_follow)
   }
 }

@@ -384,6 +384,12 @@ test "staff can skip on the same terms as the host" {
   })
 }
 
+test "a call's times change only with its discussion" {
+  overdue = Cue { call: cues.new_call("ed", Moment.epoch()) }
+  expect broken_rule("hana", db => db.cues.put("cars", overdue))
+    == "a call's times change only with its discussion"
+}
+
 test "a call that an earlier release saved counts from when it was called, and has one email" {
   (is_reminded, emailed, has_had_email) =
     each((false, "bo", false), (true, "bo", true), (false, "ann", true))
