@@ -5,7 +5,7 @@ import ./fair_play { Change }
 import ./floor { Floor }
 import ./plain_text { is_plain }
 import ./roles { Role }
-import ./state { Call, Cue, Discussion, Entry, Event, State }
+import ./state { Call, Cue, Discussion, Entry, Event, State, Tally }
 
 // Tests the floor of each discussion that has changed. A new one starts from an empty floor.
 pub fn all_floors(before: State, after: State, tx: Tx, rule: fn(Change) -> Bool) -> Bool {
@@ -158,4 +158,36 @@ pub fn names_and_topics_are_plain(before: State, after: State) -> Bool {
       it => it.topic.title,
       title => is_plain(title),
     )
+}
+
+fn tally_key(tx: Tx) -> (Text, Moment) { (tx.user_id, tx.now.round_down(24h)) }
+fn tally(db: State, tx: Tx) -> Tally { db.tallies.get(tally_key(tx)) else Tally {} }
+
+// Only the caller's tally for today changes, and by just what they did. Nothing is given back.
+pub fn tallies_count_each_act_once(before: State, after: State, tx: Tx) -> Bool {
+  topics = after.discussions.total_change(before.discussions, _ => 1)
+  posts = after.discussions.total_change(before.discussions, it => it.post_count)
+  places = after.discussions.total_change(before.discussions, it => {
+    if it.floor.is_waiting(tx.user_id) { 1 } else { 0 }
+  })
+
+  (earlier, later) = (tally(before, tx), tally(after, tx))
+  after.tallies.all_changes(before.tallies, (key, _, _) => key == tally_key(tx))
+    and later.topics == earlier.topics + topics
+    and later.posts == earlier.posts + posts
+    and later.joins == earlier.joins + max(places, 0)
+}
+
+pub fn daily_limits_hold(before: State, after: State, tx: Tx) -> Bool {
+  today = tally(after, tx)
+  after.discussions.all_changes(
+    before.discussions,
+    (_, earlier, _) => earlier is not none or today.topics <= 10,
+  )
+    and all_floors(before, after, tx, change => {
+      is_joining = change.after.is_waiting(tx.user_id) and not change.before.is_waiting(tx.user_id)
+      is_owed_a_post = change.before.sitters.any(it => it.person_id == tx.user_id and it.posts < 2)
+      (not is_joining or tally(before, tx).joins < today.joins <= 100)
+        and (change.event is not some(:posted(_)) or is_owed_a_post or today.posts <= 200)
+    })
 }

@@ -278,5 +278,13 @@ pub State is saved_state.Stored {
 
     cues_follow = rules.cues_come_with_changes(before, after)
     tx.guard_rule("a call's times change only with its discussion", cues_follow)
+
+    are_tallied = rules.tallies_count_each_act_once(before, after, tx)
+    kept_tallies = tx.keeps_rule("each topic, join and post counts once in its day", are_tallied)
+    proved require kept_tallies
+
+    within_limits = rules.daily_limits_hold(before, after, tx)
+    kept_limits = tx.keeps_rule("no member gets past a daily limit", within_limits)
+    proved require kept_limits
   }
 }

@@ -5,15 +5,19 @@ import ./floor { full_floor }
 
 // Returns the first rule that `user_id` breaks by this edit, starting from a State in which Hana
 // hosts every discussion. In "cars" and in "closed", Ann, Bo, Cy and Di are seated, and Ed and Flo
-// are in line. Ann has posted once, so Ed is called the next day. All that has happened in "trams"
-// is a skip, in "marked" an edit by staff, and in "shut" its closing.
+// are in line. Di's count of posts is two and Ann's one, so Ed is called the next day. All that has
+// happened in "trams" is a skip, in "marked" an edit by staff, and in "shut" its closing. `tallies`
+// are the user's for today, before the edit and after it.
 fn broken_rule(
   user_id: Str,
   role: Int = 0,
   now: Moment = Moment.epoch(),
+  tallies: (Tally, Tally) = (Tally {}, Tally {}),
   make_edit: fn(edit State),
 ) -> Text? {
   var before = State {}
+  today = (Text(user_id), now.round_down(24h))
+  before.tallies.insert(today, tallies.0)
   var cars = Discussion { ..hosted_by("hana"), floor: floor_with_line(), post_count: 1 }
   _ = cars.floor.count_post("ann")
   before.discussions.insert("cars", cars)
@@ -25,16 +29,22 @@ fn broken_rule(
   for id in ["cars", "closed"] { before.entries.insert((id, 1), post_by("ann", "Yes")) }
   before.entries.insert(("trams", 1), flo_skipped)
   var after = copy before, tx = saved_state.fake_tx(user_id, now, role)
+  after.tallies.put(today, tallies.1)
   make_edit(edit after)
   saved_state.run_rules(before, after, edit tx)
   tx.broken_rule.map(it => "{it.text()}")
 }
+
+const one_topic = (Tally {}, Tally { topics: 1 })
+const one_join = (Tally {}, Tally { joins: 1 })
+const one_post = (Tally {}, Tally { posts: 1 })
 
 const flo_skipped = Entry { person_id: "hana", at: Moment.epoch(), event: :skipped("flo") }
 
 fn floor_with_line() -> Floor {
   var floor = full_floor()
   for name in ["ed", "flo"] { floor.join_line(name) }
+  for _ in 0..2 { _ = floor.count_post("di") }
   floor
 }
 
@@ -50,9 +60,11 @@ fn hosted_by(host_id: Str) -> Discussion {
   Discussion { host_id, topic, opened_at: Moment.epoch(), active_at: Moment.epoch() }
 }
 
+fn bo_opens(edit db: State) { db.discussions.put("new", hosted_by("bo")) }
+
 test "whoever opens a discussion is its host for good" {
   rule = "whoever opens a discussion is its host for good"
-  expect broken_rule("bo", db => db.discussions.put("new", hosted_by("bo"))) is none
+  expect broken_rule("bo", tallies: one_topic, db => bo_opens(edit db)) is none
   expect broken_rule("bo", db => db.discussions.put("new", hosted_by("hana"))) == rule
   expect broken_rule("bo", db => db.discussions.put("cars", hosted_by("bo"))) == rule
   expect broken_rule(each("bo", "hana"), db => db.discussions.remove("cars")) == rule
@@ -172,9 +184,13 @@ test "sitters stay in the order that they sat down" {
   })
 }
 
+fn gus_joins(edit db: State, id: Text = "cars") {
+  _ = db.discussions.update(id, it => it.floor.join_line("gus"))
+}
+
 test "the line keeps its order" {
   rule = "the line keeps its order"
-  expect foul("gus", it => it.join_line("gus")) is none
+  expect broken_rule("gus", tallies: one_join, db => gus_joins(edit db)) is none
   expect foul("hana", it => it.join_line("gus")) == rule
   expect foul("ed", it => it.leave_line("ed")) is none
   expect foul("hana", next_day + 10m, :skipped("ed"), it => it.leave_line("ed")) is none
@@ -289,7 +305,7 @@ test "a new entry comes last, and is dated now" {
 
 test "only someone who has a chair can post" {
   rule = "only someone who has a chair can post"
-  expect broken_rule("bo", db => bo_posts(edit db)) is none
+  expect broken_rule("bo", tallies: one_post, db => bo_posts(edit db)) is none
   expect broken_rule("bo", db => db.entries.put(("trams", 2), post_by("bo", "No"))) == rule
   name = each("ed", "hana")
   expect broken_rule(name, db => db.entries.put(("cars", 2), post_by(name, "No"))) == rule
@@ -388,6 +404,38 @@ test "a call's times change only with its discussion" {
   overdue = Cue { call: cues.new_call("ed", Moment.epoch()) }
   expect broken_rule("hana", db => db.cues.put("cars", overdue))
     == "a call's times change only with its discussion"
+}
+
+test "each topic, join and post counts once in its day" {
+  rule = "each topic, join and post counts once in its day"
+  expect broken_rule("bo", db => bo_opens(edit db)) == rule
+  expect broken_rule("gus", db => gus_joins(edit db)) == rule
+  expect broken_rule("bo", db => bo_posts(edit db)) == rule
+  expect rule == broken_rule("gus", tallies: one_join, db => {
+    for id in ["cars", "trams"] { gus_joins(edit db, id) }
+  })
+
+  // Nothing is counted that wasn't done, given back, or charged to someone else.
+  (fewer, more) = each(one_topic, one_join, one_post)
+  expect broken_rule("bo", tallies: each((fewer, more), (more, fewer)), _ => {}) == rule
+  expect broken_rule("bo", db => db.tallies.put(("ann", Moment.epoch()), more)) == rule
+}
+
+test "no member gets past a daily limit" {
+  (over, rule) = each<(Int, Text?)>((0, none), (1, "no member gets past a daily limit"))
+  role = each(0, Role.admin.rank())
+  topics = (Tally { topics: 9 + over }, Tally { topics: 10 + over })
+  expect broken_rule("bo", role, tallies: topics, db => bo_opens(edit db)) == rule
+  joins = (Tally { joins: 99 + over }, Tally { joins: 100 + over })
+  expect broken_rule("gus", role, tallies: joins, db => gus_joins(edit db)) == rule
+
+  // This is Bo's first post of the sitting, and Di's third.
+  posts = (Tally { posts: 199 + over }, Tally { posts: 200 + over })
+  expect broken_rule("bo", role, tallies: posts, db => bo_posts(edit db)) is none
+  expect rule == broken_rule("di", role, tallies: posts, db => {
+    db.entries.put(("cars", 2), post_by("di", "No", chair: 4))
+    count(edit db, "di")
+  })
 }
 
 test "a call that an earlier release saved counts from when it was called, and has one email" {
