@@ -26,10 +26,13 @@ pub fn call_of(cue: Cue?, person_id: Text, now: Moment) -> Call? {
   if call.person_id == person_id and call.ready_at <= now { call } else { none }
 }
 
-// Nobody is absent while their call is paused.
+// The same, but none while it's paused.
+pub fn running_call(cue: Cue?, person_id: Text, now: Moment) -> Call? {
+  if cue?.call.person_id == person_id { call_of(cue, person_id, now) } else { none }
+}
+
 pub fn is_absent(cue: Cue?, person_id: Text, now: Moment) -> Bool {
-  call = call_of(cue, person_id, now) else return false
-  cue?.call.person_id == person_id and call.due_at <= now
+  running_call(cue, person_id, now) is some(call) and call.due_at <= now
 }
 
 // Brings a discussion's cue up to date. The store calls this whenever a discussion changes.

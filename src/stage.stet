@@ -44,6 +44,8 @@ export query current(user: User, now: Now, db: State, id: Text) -> Stage {
       and result.is_closed == saved.is_closed
   }
 
+  claim if succeeds and result.call is some(call) { call.is_absent == (call.absent_at <= now) }
+
   discussion = access.discussion(db, user, id, :read)
   floor = discussion.floor
   Stage {
@@ -71,7 +73,7 @@ pub fn offer(floor: Floor) -> Offer {
 
 fn shown_call(cue: Cue?, floor: Floor, now: Moment) -> ShownCall? {
   front = try floor.front()
-  call = try cues.call_of(cue, front, now)
+  call = try cues.running_call(cue, front, now)
   ShownCall {
     since: call.ready_at,
     absent_at: call.due_at,
