@@ -2,7 +2,10 @@
 
 ## Open questions
 
-None.
+- **Should the email come before a skip is allowed?** Both come at ten counted minutes, as the owner asked, so someone can be skipped just as they're told of their turn. The alternative is an earlier email.
+- **May someone at the front leave and rejoin to avoid a skip?** They may, since leaving ends their call. A first-timer who does that every nine minutes keeps those who have sat from an empty chair for about 15 hours on a day's 100 joins, unless staff disable them. The alternative is to carry their counted time over.
+- **Should there be a ceiling on the posts that are never refused?** There's none, so a member who stands up and sits again gets two more posts for each join, or about 400 posts a day in all.
+- **Should new accounts be limited?** Each gets a new allowance, so someone with many email addresses can still fill the server. `anyone_may_join = false` in share/joining.stet keeps the site to people whom staff invite.
 
 ## Rules that must always hold
 
@@ -56,12 +59,12 @@ The rest:
 - A topic has up to 120 characters, and its introduction 1,000. A search has up to 120.
 - The lobby lists discussions by their latest post or change of chair. "Yours" has those that you host, are in line for or have sat in.
 - A call counts the time for which someone is at the front with a chair ready. It pauses while a first-timer is ahead of them, and ends only when somebody sits down or they're out of the line. "Called" shows when the front's call began.
-- A call brings one email, at ten counted minutes, unless its person has turned that off on their account screen. An email that's held up still comes, unless the call has ended.
+- A call brings one email, at ten counted minutes, unless its person has turned that off on their account screen. An email that's held up still comes, unless the call has ended. If a first-timer gets ahead just as it falls due, it may wait until the call goes on.
 - Someone is absent, and can be skipped, from exactly ten counted minutes. Until then, the host and staff are shown why they can't skip and, if a chair is ready, when they can. The person called is shown the same time.
 - A call that an earlier release saved counts from its "Called" time. If that release had already emailed them about this turn, there's no other.
 - A refusal for a daily limit names the limit, says when it lifts, and keeps what was typed. Refused requests don't count, the first two posts of a sitting do, and removing a post or leaving a line gives nothing back. The counts survive a restart.
 - Staff can edit a topic even after its discussion has closed. Their edit of their own topic before its first post gets no mark, even then, and nor does a save that changes nothing.
-- A new name shows everywhere, old posts included.
+- A new name shows everywhere, old posts included. Nobody can rename themselves.
 - A post can be removed even after its discussion has closed. It still counts, toward its author's turn and in every total.
 - Any member can applaud someone else's post in an open discussion, once, and take that back. Only the count is shown.
 - A post is new if it comes after the last one that you were shown. Nothing is new in a discussion that you've never opened.
