@@ -184,6 +184,7 @@ test "whatever anyone does, calls, emails and skips follow the stopwatches" (see
       Step { name, move } = steps[rng.below(steps.size)]
       cast.make_in_both(edit model, name, move)
       pass_in_both(edit model, 1 + rng.below(10))
+      wait(1.5s)  // A job that has only just fallen due can take a second to run.
 
       shown = cast.clients["hana"].send(Server.stage.current(cast.id))
       expect shown.call.map(it => (it.since - Moment.from_ms(since.at)) / 1m)

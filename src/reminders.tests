@@ -1,7 +1,7 @@
 import random
 import sim
 import test_tabs
-import server/scenarios { Checkpoint, checkpoint, kill, set_peer, start, wait }
+import server/scenarios { Checkpoint, checkpoint, kill, move_clock, set_peer, start, wait }
 import ./account { joined, signed_in }
 import ./chairs { full_panel }
 import ./main { play }
@@ -206,5 +206,21 @@ test "an email that was held up isn't lost because a first-timer is ahead when i
     ed.send(Server.chairs.leave_line(panel.id))
     wait(1h)
     expect mail_to("ann", since).size == 1
+  })
+}
+
+test "an email that has just fallen due isn't put off by a first-timer" {
+  play(() => {
+    (panel, ed, since) = (full_panel(), joined("ed"), checkpoint())
+    panel.stand(panel.ann)
+    panel.join(panel.ann)
+    move_clock(10m)
+    panel.join(ed)
+    wait(1m)
+    expect mail_to("ann", since).size == 1 and mail_to("ed", since).is_empty()
+    wait(10m)
+    ed.send(Server.chairs.leave_line(panel.id))
+    wait(1h)
+    expect mail_to("ann", since).size == 1 and mail_to("ed", since).size == 1
   })
 }
