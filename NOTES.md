@@ -59,7 +59,7 @@ The rest:
 - A topic has up to 120 characters, and its introduction 1,000. A search has up to 120.
 - The lobby lists discussions by their latest post or change of chair. "Yours" has those that you host, are in line for or have sat in.
 - A call counts the time for which someone is at the front with a chair ready. It pauses while a first-timer is ahead of them, and ends only when somebody sits down or they're out of the line. "Called" shows when the front's call began.
-- A call brings one email, at ten counted minutes, unless its person has turned that off on their account screen. An email that's held up still comes, unless the call has ended. If a first-timer gets ahead just as it falls due, it may wait until the call goes on.
+- A call brings one email, at ten counted minutes, unless its person has turned that off on their account screen. An email that's held up still comes, unless the call has ended.
 - Someone is absent, and can be skipped, from exactly ten counted minutes. Until then, the host and staff are shown why they can't skip and, if a chair is ready, when they can. The person called is shown the same time.
 - A call that an earlier release saved counts from its "Called" time. If that release had already emailed them about this turn, there's no other.
 - A refusal for a daily limit names the limit, says when it lifts, and keeps what was typed. Refused requests don't count, the first two posts of a sitting do, and removing a post or leaving a line gives nothing back. The counts survive a restart.

@@ -35,10 +35,15 @@ pub fn add_jobs(edit router: backend.Router) {
 
 fn queue(edit db: State, edit tx: saved_state.Tx, id: Str) {
   var cue = db.cues.get(id) else panic("a row that's due is there")
-  cue.call.is_reminded = true
+  if cue.call.due_at <= tx.now and not cue.call.is_reminded { remind(edit cue.call, edit tx, id) }
+  if edit cue.pause is some(pause) and pause.owes_email() { remind(edit pause.call, edit tx, id) }
   db.cues.put(id, cue)
-  Call { person_id, ready_at, .. } = cue.call
-  Reminders {}.add(edit tx, person_id, Reminder { discussion_id: id, person_id, ready_at })
+}
+
+fn remind(edit call: Call, edit tx: saved_state.Tx, id: Str) {
+  call.is_reminded = true
+  reminder = Reminder { discussion_id: id, person_id: call.person_id, ready_at: call.ready_at }
+  Reminders {}.add(edit tx, call.person_id, reminder)
 }
 
 // A try may come long after the job was queued, so this looks again at whether it's still wanted.

@@ -5,7 +5,7 @@ import ./fair_play { Change }
 import ./floor { Floor }
 import ./plain_text { is_plain }
 import ./roles { Role }
-import ./state { Call, Cue, Discussion, Entry, Event, State, Tally }
+import ./state { Cue, Discussion, Entry, Event, State, Tally }
 
 // Tests the floor of each discussion that has changed. A new one starts from an empty floor.
 pub fn all_floors(before: State, after: State, tx: Tx, rule: fn(Change) -> Bool) -> Bool {
@@ -33,12 +33,18 @@ pub fn entries_come_with_changes(before: State, after: State) -> Bool {
   })
 }
 
-// The same goes for a cue, though its email may be noted at any time.
+// The same goes for a cue, though its emails may be noted at any time.
 pub fn cues_come_with_changes(before: State, after: State) -> Bool {
   after.cues.all_changes(before.cues, (id, earlier, later) => {
-    later == earlier.map(cue => Cue { ..cue, call: Call { ..cue.call, is_reminded: true } })
+    later.map(cue => without_emails(cue)) == earlier.map(cue => without_emails(cue))
       or after.discussions.get(id) != before.discussions.get(id)
   })
+}
+
+fn without_emails(take cue: Cue) -> Cue {
+  cue.call.is_reminded = false
+  if edit cue.pause is some(pause) { pause.call.is_reminded = false }
+  cue
 }
 
 // What this change added to a discussion's transcript. By the next rule, there's nothing more.
