@@ -2,10 +2,8 @@
 
 ## Open questions
 
-- **Should the email come before a skip is allowed?** Both come at ten counted minutes, as the owner asked, so someone can be skipped just as they're told of their turn. The alternative is an earlier email.
-- **May someone at the front leave and rejoin to avoid a skip?** They may, since leaving ends their call. A first-timer who does that every nine minutes keeps those who have sat from an empty chair for about 15 hours on a day's 100 joins, unless staff disable them. The alternative is to carry their counted time over.
-- **Should there be a ceiling on the posts that are never refused?** There's none, so a member who stands up and sits again gets two more posts for each join, or about 400 posts a day in all.
-- **Should new accounts be limited?** Each gets a new allowance, so someone with many email addresses can still fill the server. `anyone_may_join = false` in share/joining.stet keeps the site to people whom staff invite.
+- **Should someone whom an earlier release skipped be told so?** They aren't, since that release didn't save whether they had joined the line again. The alternative is to go by the transcript, and tell some people of a skip that they've already come back from.
+- **Should a call that has run out lapse while a first-timer is ahead?** It does, since its counted time has reached its length. So a first-timer who joins in the ten minutes after a restart takes the rest of those minutes from someone whose call ran out while the server was down. The alternative is to wait until they're at the front again.
 
 ## Rules that must always hold
 
@@ -15,10 +13,11 @@ Who may see and do what:
 - A member can read every discussion, join and leave its line, and open a topic, of which they're the host.
 - Only a discussion's host or staff can skip someone. The host has to line up for a chair like anyone else.
 - Only the host or staff can close a discussion, and that's for good.
+- Only the host or staff can change how long a discussion's calls last, and only until it closes.
 - Only the host or staff can edit a topic and its introduction. Once someone has posted, a topic changes only by staff's hand, and never without the mark "Edited by staff". The mark stays, and a host who isn't staff can't edit a topic that has it.
 - Staff can rename only those whom they could disable.
 - Only staff see email addresses. Nobody sees how far someone else has read.
-- Nobody acts from another person's account.
+- Nobody acts from another person's account, or asks for another person to be seated.
 - No member gets past a daily limit, even by simultaneous requests, and no limit refuses the first two posts of a sitting. The limits are 10 topics, 100 joins of a line and 200 posts in a calendar day (UTC), over all discussions, and they go for staff too.
 
 The chairs and the line:
@@ -27,15 +26,17 @@ The chairs and the line:
 - There are four chairs. No chair holds two people, and nobody holds two chairs.
 - Nobody is in line twice, or in line while seated.
 - Only the person at the front of the line can take a chair.
+- Nobody is seated except by their own press, or by their own request that still stands, and only when and where they could have sat by hand. A request ends when its person takes it back, sits, is out of the line or is disabled.
 - Nobody loses their chair unless they stand up, or else all four chairs are taken, they have sat longest, and they have posted twice or sat for a day.
 - Each post counts once toward its author's turn, and nothing else does.
 - People who haven't sat in this discussion are always ahead of those who have. Otherwise the line keeps its order.
-- Nobody loses their place in line unless they leave, sit down or are skipped.
+- Nobody loses their place in line unless they leave, sit down or are skipped, or their call lapses.
 - Nobody is skipped until they have had ten minutes, in their present call, in which they could have sat.
+- No call lapses before its counted time reaches the length that was set when it began, or in the first ten minutes after the server starts.
 - The chair and the person shown as next are the ones that a takeover uses, and the line is served in the order that's shown.
-- The transcript shows every sit, stand, skip and closing, and none that didn't happen.
+- The transcript shows every sit, stand, skip, lapse and closing, and none that didn't happen. It says which sittings were by request.
 - Nobody can change the words of a post. Only its author, the host or staff can remove one, and the transcript says who did.
-- Nobody posts, sits, stands or lines up in a closed discussion.
+- Nobody posts, sits, stands or lines up in a closed discussion, and no call lapses there.
 
 ## Other rules
 
@@ -46,10 +47,23 @@ The owner has settled these:
 - Two members may share a name.
 - Reading takes an account.
 - Nothing deletes a discussion.
+- A call's one email comes at two counted minutes.
+- Leaving the line ends a call, even for someone who rejoins at once.
+- A sitting's first two posts have no ceiling.
+- New accounts aren't limited.
 
 The rest:
 
-- Nobody is seated automatically. The person at the front takes their chair when they're ready. A press within 0.7 seconds of a different chair becoming next is refused, since it was meant for the earlier one.
+- Unless they've asked to be seated, the person at the front takes their chair when they're ready. A press within 0.7 seconds of a different chair becoming next is refused, since it was meant for the earlier one.
+- Anyone may ask to be seated, as they join a line or while they wait. It's off at each join unless they ask, moves nobody, and doesn't count as a join. Every reader sees who has asked.
+- Someone who has asked is seated once they're at the front with a chair ready. They get no email of a call, and their call doesn't lapse.
+- A seating by request brings one email, unless its person has turned emails off. It gives the end of their day in UTC. One that's held up still comes, unless the sitting has ended.
+- While the front has asked, the sitter whose chair is next is warned that their second post will end their sitting.
+- A discussion's calls last 15 minutes, 2 hours or 24 hours, or have no limit. A new one has 24 hours preset, and one that an earlier release saved has no limit. A change applies only to calls that begin afterwards. It isn't an edit of the topic, and isn't in the transcript.
+- A call lapses when its counted time reaches its length. Its person is out of the line, and may rejoin at once. Every reader sees the setting, and when the running call will lapse.
+- A seating or a lapse happens within five seconds of falling due, and whatever anyone does in that time comes first. Time while the server is down counts. A sitting's day, and the next call, run from when the seating or the lapse really happened.
+- Someone who was skipped, or whose call lapsed, is told which and when, until they next join that line or it closes.
+- On a screen too narrow to have the line beside the posts, it's folded away until the reader opens it. Its count and the times of calls still show.
 - An empty chair is taken before anyone is replaced, lowest number first.
 - Only the longest sitter's chair can be taken, even if others have posted twice and they haven't.
 - Of two people who sat down at the same instant, the one who was seated first has sat longer.
@@ -59,7 +73,7 @@ The rest:
 - A topic has up to 120 characters, and its introduction 1,000. A search has up to 120.
 - The lobby lists discussions by their latest post or change of chair. "Yours" has those that you host, are in line for or have sat in.
 - A call counts the time for which someone is at the front with a chair ready. It pauses while a first-timer is ahead of them, and ends only when somebody sits down or they're out of the line. "Called" shows when the front's call began.
-- A call brings one email, at ten counted minutes, unless its person has turned that off on their account screen. An email that's held up still comes, unless the call has ended.
+- A call brings one email, unless its person has turned emails off on their account screen. It says that they can be skipped after ten minutes, and how long their call lasts. An email that's held up still comes, unless the call has ended.
 - Someone is absent, and can be skipped, from exactly ten counted minutes. Until then, the host and staff are shown why they can't skip and, if a chair is ready, when they can. The person called is shown the same time.
 - A call that an earlier release saved counts from its "Called" time. If that release had already emailed them about this turn, there's no other.
 - A refusal for a daily limit names the limit, says when it lifts, and keeps what was typed. Refused requests don't count, the first two posts of a sitting do, and removing a post or leaving a line gives nothing back. The counts survive a restart.
@@ -69,4 +83,4 @@ The rest:
 - Any member can applaud someone else's post in an open discussion, once, and take that back. Only the count is shown.
 - A post is new if it comes after the last one that you were shown. Nothing is new in a discussion that you've never opened.
 - A new name or topic has to have a visible character, and no line break, control character or override of direction.
-- A disabled member keeps their chair or their place in line until they're replaced or skipped.
+- A disabled member keeps their chair or their place in line until they're replaced or skipped, or their call lapses. Enabling them again doesn't bring back a request.
