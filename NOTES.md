@@ -64,7 +64,7 @@ The rest:
 - A seating or a lapse happens within five seconds of falling due, and whatever anyone does in that time comes first. Time while the server is down counts. A sitting's day, and the next call, run from when the seating or the lapse really happened.
 - Someone who was skipped, or whose call lapsed, is told which and when, until they next join that line or it closes.
 - On a screen too narrow to have the line beside the posts, it's folded away until the reader opens it. Its count and the times of calls still show.
-- An empty chair is taken before anyone is replaced, lowest number first.
+- An empty chair is taken before anyone is replaced, lowest number first. Its flag says "Next", where a sitter's says "Next to go".
 - Only the longest sitter's chair can be taken, even if others have posted twice and they haven't.
 - Of two people who sat down at the same instant, the one who was seated first has sat longer.
 - A day is 24 hours from sitting down. The day and the two posts start afresh at each sitting.

@@ -184,7 +184,7 @@ test "a closed discussion names everyone who sat, and offers no chair" with test
     tab.click("Close it")
     expect tab.is_visible("hana closes the discussion") and not tab.is_visible("Take chair 2")
     expect tab.texts(css(".cast li div")) == ["ann", "bo", "cy", "di"]
-    expect tab.is_visible("This discussion has closed.") and not tab.is_visible("Next")
+    expect tab.is_visible("This discussion has closed.") and tab.count(css(".next-flag")) == 0
     expect not panel.ann.open_tab(panel.address()).is_visible("Your post")
   })
 }

@@ -71,7 +71,10 @@ fn Screen.check_chairs(self) {
       ["{chair}", "Empty"]
     }
 
-    if chair == @model.next_chair() and not @model.is_closed { expected.push("Next") }
+    if chair == @model.next_chair() and not @model.is_closed {
+      expected.push(if @model.in_chair(chair) is none { "Next" } else { "Next to go" })
+    }
+
     expect @texts(".seat:nth-child({chair}) :is(text, .face, strong, small, .next-flag)")
       == expected
   }

@@ -44,6 +44,7 @@ ol {
   border-radius: 1rem;
   font-size: 0.75rem;
   font-weight: 700;
+  white-space: nowrap;
   color: #2b1218;
   background: #ffd98a;
 }

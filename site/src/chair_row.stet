@@ -49,7 +49,11 @@ view SeatItem(seat: Seat, is_next: Bool) {
     } else {
       <strong>"Empty"</strong>
     }
-    if is_next { <span class="next-flag">"Next"</span> }
+    if is_next {
+      <span class="next-flag">
+        if seat.occupant is none { "Next" } else { "Next to go" }
+      </span>
+    }
   </li>
 }
 
