@@ -3,7 +3,7 @@ import calls { Seen }
 import test_tabs { css }
 import server/scenarios { TestClient, anonymous, checkpoint }
 import ./account { mailed_code, signed_in }
-import ./chairs
+import ./chairs { full_panel }
 import ./discussions { Topic }
 import ./main { play }
 import ./people
@@ -56,5 +56,23 @@ test "no screen is wider than its window, however wide the words in it" {
     }
 
     expect too_wide == []
+  })
+}
+
+test "on a phone, the line is folded away with its count showing, until the reader opens it" {
+  play(() => {
+    panel = full_panel()
+    for name in ["ed", "flo"] { _ = panel.lined_up(name) }
+    (tab, names) = (panel.hana.open_tab(panel.address()), css(".line li strong"))
+    expect tab.texts(names) == ["ed", "flo"] and not tab.is_visible("Show the line")
+
+    tab.resize(390, 800)
+    expect tab.texts(names) == [] and tab.texts(css(".line h2")) == ["The line 2"]
+    tab.click("Show the line")
+    expect tab.texts(names) == ["ed", "flo"]
+    tab.click("Join the line")
+    expect tab.texts(names) == ["ed", "flo", "hana (you)"]
+    tab.click("Hide the line")
+    expect tab.texts(names) == [] and tab.texts(css(".line h2")) == ["The line 3"]
   })
 }

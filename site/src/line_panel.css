@@ -9,3 +9,11 @@ li { display: flex; align-items: center; gap: 0.625rem; margin: 0 }
 li > div { display: grid; flex: 1; line-height: 1.3; overflow-wrap: anywhere }
 li strong { font-weight: 500 }
 .place { min-width: 1rem; text-align: end; font-variant-numeric: tabular-nums; color: var(--muted-foreground) }
+
+/* From this width, discussion_screen.css puts the line beside the posts. */
+@media (width >= 52rem) {
+  .fold { display: none }
+}
+@media (width < 52rem) {
+  .folded ol, .folded .order { display: none }
+}

@@ -127,8 +127,22 @@ fn advice_to_sitter(stage: Stage) -> Text {
 }
 
 pub view Line(id: Text, stage: Stage) {
-  <div class="card stack line" tabindex="-1">
-    <h2>"The line " <span class="badge">"{stage.line.size}"</span></h2>
+  // Only a narrow screen folds the line, since there it comes before the posts.
+  var is_folded = true
+
+  <div class="card stack line" class.folded={@is_folded} tabindex="-1">
+    <div class="row">
+      <h2>"The line " <span class="badge">"{stage.line.size}"</span></h2>
+      if not stage.line.is_empty() {
+        <button
+          class="fold small end"
+          aria-expanded={not @is_folded}
+          on.click={@is_folded = not @is_folded}
+        >
+          if @is_folded { "Show the line" } else { "Hide the line" }
+        </button>
+      }
+    </div>
     if stage.line.is_empty() {
       <p class="muted">"Nobody is waiting for a chair."</p>
     } else {
@@ -137,7 +151,7 @@ pub view Line(id: Text, stage: Stage) {
           <LineItem id={id} person={person} place={i + 1} stage={stage}/>
         }
       </ol>
-      <small class="muted">"First-timers go ahead of those who have sat."</small>
+      <small class="order muted">"First-timers go ahead of those who have sat."</small>
     }
   </div>
 }
