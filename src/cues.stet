@@ -7,7 +7,7 @@ import ./floor { Floor }
 import ./state { Call, Cue, Discussion, Pause, State }
 
 // Only time at the front of the line, with a chair ready, counts toward this.
-const time_to_sit = 10m
+pub const time_to_sit = 10m
 
 pub fn new_call(person_id: Text, ready_at: Moment) -> Call {
   Call { person_id, ready_at, due_at: ready_at + time_to_sit }

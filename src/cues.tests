@@ -83,6 +83,12 @@ test "a call pauses while a first-timer is ahead, even across a restart, and has
     panel.stand(panel.ann)
     set_clock("12:00:00")
     panel.join(panel.ann)
+    set_clock("12:01:55")
+    wait(4s)
+    expect mail_to("ann", since).is_empty()
+    wait(2s)
+    expect mail_to("ann", since).size == 1
+
     set_clock("12:06:00")
     panel.join(ed)
     kill()
@@ -94,7 +100,6 @@ test "a call pauses while a first-timer is ahead, even across a restart, and has
     set_clock("12:12:55")
     wait(4s)
     expect_too_soon(panel)
-    expect mail_to("ann", since).is_empty()
     wait(2s)
     expect mail_to("ann", since).size == 1
     if each(false, true) { return panel.skip_front(panel.hana) }

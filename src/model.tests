@@ -90,7 +90,7 @@ pub fn Model.pass(edit self, minutes: Int) {
   for _ in 0..minutes {
     if @called() is some(name) {
       @calls[name].counted += 1
-      if @calls[name].counted == 10 { @emailed.push(name) }
+      if @calls[name].counted == 2 { @emailed.push(name) }
     }
 
     @minute += 1

@@ -35,7 +35,10 @@ pub fn add_jobs(edit router: backend.Router) {
 
 fn queue(edit db: State, edit tx: saved_state.Tx, id: Str) {
   var cue = db.cues.get(id) else panic("a row that's due is there")
-  if cue.call.due_at <= tx.now and not cue.call.is_reminded { remind(edit cue.call, edit tx, id) }
+  if cue.call.email_at() <= tx.now and not cue.call.is_reminded {
+    remind(edit cue.call, edit tx, id)
+  }
+
   if edit cue.pause is some(pause) and pause.owes_email() { remind(edit pause.call, edit tx, id) }
   db.cues.put(id, cue)
 }
@@ -78,7 +81,7 @@ fn message_text(site_url: Href, id: Str, title: Str) -> Text {
   discussion: Href = "{site_url}/discussions/{id}"
   account: Href = "{site_url}/account"
   """
-    It's your turn in "{title}". Take your chair soon, or the host or staff may skip you.
+    It's your turn in "{title}". Take your chair soon, since the host or staff can skip you after your call has run for ten minutes.
 
     {discussion}
 

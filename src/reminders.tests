@@ -14,18 +14,19 @@ pub fn mail_to(name: Str, since: Checkpoint) -> List<Text> {
   since.outgoing_calls("MAIL {name}@example.com").map(it => it.body)
 }
 
-test "the front gets one email, ten minutes after a chair is ready, even across a restart" {
+test "the front gets one email, two minutes after a chair is ready, even across a restart" {
   play(() => {
     panel = full_panel()
     for name in ["ed", "flo"] { _ = panel.lined_up(name) }
     since = checkpoint()
-    wait(24h + 9m)
+    wait(24h + 1m)
     expect mail_to("ed", since).is_empty()
 
     kill()
     start([])
     wait(2m)
     expect mail_to("ed", since) is [text] and text.contains("https://app.example{panel.address()}")
+    expect mail_to("ed", since)[0].contains("can skip you after your call has run for ten minutes.")
     say(panel, panel.bo, "Where's Ed?")
     wait(1h)
     expect mail_to("ed", since).size == 1 and mail_to("flo", since).is_empty()
@@ -214,7 +215,7 @@ test "an email that has just fallen due isn't put off by a first-timer" {
     (panel, ed, since) = (full_panel(), joined("ed"), checkpoint())
     panel.stand(panel.ann)
     panel.join(panel.ann)
-    move_clock(10m)
+    move_clock(2m)
     panel.join(ed)
     wait(1m)
     expect mail_to("ann", since).size == 1 and mail_to("ed", since).is_empty()
@@ -222,5 +223,21 @@ test "an email that has just fallen due isn't put off by a first-timer" {
     ed.send(Server.chairs.leave_line(panel.id))
     wait(1h)
     expect mail_to("ann", since).size == 1 and mail_to("ed", since).size == 1
+  })
+}
+
+test "the email's two minutes leave out the time that a first-timer was ahead" {
+  play(() => {
+    (panel, ed, since) = (full_panel(), joined("ed"), checkpoint())
+    panel.stand(panel.ann)
+    panel.join(panel.ann)
+    wait(1m)
+    panel.join(ed)
+    wait(5m)
+    ed.send(Server.chairs.leave_line(panel.id))
+    wait(59s)
+    expect mail_to("ann", since).is_empty()
+    wait(2s)
+    expect mail_to("ann", since).size == 1
   })
 }

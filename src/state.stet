@@ -69,11 +69,16 @@ pub EntryIndexes is store.Indexes<(Text, Int), Entry> {
 // minutes at `due_at`, which each pause puts off.
 pub data Call { person_id: Text, ready_at: Moment, due_at: Moment, is_reminded: Bool = false }
 
+// When it has this much counted time, unless it's paused before then.
+pub fn Call.reaches(self, counted: Duration) -> Moment { @due_at + (counted - cues.time_to_sit) }
+
+pub fn Call.email_at(self) -> Moment { @reaches(2m) }
+
 // A call that a first-timer is holding up. The time from `since` isn't in its `due_at` yet.
 pub data Pause { call: Call, since: Moment }
 
 // A job can run late, so a call may be paused after its email has fallen due.
-pub fn Pause.owes_email(self) -> Bool { @call.due_at <= @since and not @call.is_reminded }
+pub fn Pause.owes_email(self) -> Bool { @call.email_at() <= @since and not @call.is_reminded }
 
 // `call` is for the front of a line. Only the first of those who have sat can lose the front to
 // someone else, so at most one call is paused.
@@ -105,8 +110,8 @@ pub data CueIndexes { person: store.Index<Text>, reminder: store.Due }
 pub CueIndexes is store.Indexes<Text, Cue> {
   fn add_keys(edit self, _id: Text, cue: Cue) {
     @person.add(cue.call.person_id)
-    if not cue.call.is_reminded { @reminder.add(cue.call.due_at) }
-    if cue.pause is some(pause) and pause.owes_email() { @reminder.add(pause.call.due_at) }
+    if not cue.call.is_reminded { @reminder.add(cue.call.email_at()) }
+    if cue.pause is some(pause) and pause.owes_email() { @reminder.add(pause.call.email_at()) }
   }
 }
 
