@@ -4,20 +4,24 @@ import server/backend { Tx, User }
 import ./access
 import ./allowances
 import ./cues
+import ./requests
 import ./stage { Offer }
 import ./state { State }
 import ./transcript
 
-export mutation join_line(user: User, edit db: State, edit tx: Tx, id: Text) {
+// `is_asking` says that they want to be seated when it's their turn.
+export mutation join_line(user: User, edit db: State, edit tx: Tx, id: Text, is_asking: Bool = false) {
   var discussion = access.discussion(db, user, id, :take_part)
   discussion.floor.join_line(user.id)
   allowances.count_join(edit db, tx)
+  if is_asking { requests.make(edit db, id, user.id, tx.now) }
   db.discussions.put(id, discussion)
 }
 
 export mutation leave_line(user: User, edit db: State, id: Text) {
   var discussion = access.discussion(db, user, id, :take_part)
   discussion.floor.leave_line(user.id)
+  requests.end(edit db, id, user.id)
   db.discussions.put(id, discussion)
 }
 
@@ -27,6 +31,7 @@ export mutation take_chair(user: User, edit db: State, edit tx: Tx, id: Text, se
   offer = stage.offer(discussion.floor)
   discussion.floor.take_chair(user.id, tx.now)
   seen.check_unchanged(offer, "A different chair is next now. Look again before you take it.")
+  requests.end(edit db, id, user.id)
   transcript.record(edit db, tx, id, discussion, :sat(offer.chair, offer.sitter_id))
 }
 
@@ -48,5 +53,6 @@ export mutation skip(user: User, edit db: State, edit tx: Tx, id: Text, person_i
   }
 
   discussion.floor.leave_line(person_id)
+  requests.end(edit db, id, person_id)
   transcript.record(edit db, tx, id, discussion, :skipped(person_id))
 }

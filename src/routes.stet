@@ -12,6 +12,7 @@ import ./lobby
 import ./people
 import ./posts
 import ./reminders
+import ./requests
 import ./reset
 import ./stage
 import ./state { database }
@@ -35,6 +36,7 @@ pub fn add(edit router: backend.Router) {
   people.add_routes(edit router)
   posts.add_routes(edit router)
   reminders.add_routes(edit router)
+  requests.add_routes(edit router)
   reset.add_routes(edit router)
   stage.add_routes(edit router)
   transcript.add_routes(edit router)

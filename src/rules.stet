@@ -197,3 +197,29 @@ pub fn daily_limits_hold(before: State, after: State, tx: Tx) -> Bool {
         and (change.event is not some(:posted(_)) or is_owed_a_post or today.posts <= 200)
     })
 }
+
+// Staff end the requests of someone whom they disable. Nobody else can end one that's still of use.
+pub fn requests_are_ones_own(before: State, after: State, tx: Tx) -> Bool {
+  after.requests.all_changes(before.requests, ((person_id, id), _, later) => {
+    if later is not none { return person_id == tx.user_id and is_in_line(after, id, person_id) }
+    person_id == tx.user_id or tx.role >= Role.staff.rank() or not is_in_line(after, id, person_id)
+  })
+}
+
+// By `keeps_the_line_in_order`, only the actor or the front can lose their place.
+pub fn requests_end_with_places(before: State, after: State, tx: Tx) -> Bool {
+  after.discussions.all_changes(before.discussions, (id, earlier, _) => {
+    front = earlier?.floor.front() else return true
+    leaves_no_request(before, after, id, tx.user_id) and leaves_no_request(before, after, id, front)
+  })
+}
+
+fn leaves_no_request(before: State, after: State, id: Text, person_id: Text) -> Bool {
+  not after.requests.has((person_id, id))
+    or is_in_line(after, id, person_id)
+    or not is_in_line(before, id, person_id)
+}
+
+fn is_in_line(db: State, id: Text, person_id: Text) -> Bool {
+  db.discussions.get(id)?.floor.is_waiting(person_id) == true
+}

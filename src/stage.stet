@@ -5,11 +5,12 @@ import ./access
 import ./account { name_of }
 import ./cues
 import ./floor { Floor }
+import ./requests
 import ./state { Cue, Discussion, State }
 
 pub data Occupant { name: Text, is_me: Bool, since: Moment, turn_ends: Moment, posts: Int }
 pub data Seat { key chair: Chair, occupant: Occupant? }
-pub data Waiting { key person_id: Text, name: Text, is_me: Bool, has_sat: Bool }
+pub data Waiting { key person_id: Text, name: Text, is_me: Bool, has_sat: Bool, has_asked: Bool }
 
 // The chair that the front of the line gets, and whom they'd replace.
 pub data Offer { chair: Chair, sitter_id: Text? }
@@ -36,7 +37,7 @@ export query current(user: User, now: Now, db: State, id: Text) -> Stage {
   claim succeeds == db.discussions.has(id)
   claim if succeeds and db.discussions.row(id) is some(saved) {
     result.shows_the_chairs(db, user.id, saved.floor)
-      and result.shows_the_line(db, user.id, saved.floor)
+      and result.shows_the_line(db, id, user.id, saved.floor)
       and result.shows_what_is_next(saved.floor, now)
       and result.offer == offer(saved.floor)  // which is what a takeover compares it with
       and result.standing.is_true_of(user.id, saved)
@@ -50,8 +51,8 @@ export query current(user: User, now: Now, db: State, id: Text) -> Stage {
   floor = discussion.floor
   Stage {
     seats: seats(db, user, floor),
-    line: floor.first_timers.map(it => waiting(db, user, it, has_sat: false))
-      + floor.returners.map(it => waiting(db, user, it, has_sat: true)),
+    line: floor.first_timers.map(it => waiting(db, user, id, it, has_sat: false))
+      + floor.returners.map(it => waiting(db, user, id, it, has_sat: true)),
     offer: offer(floor),
     is_chair_ready: floor.is_chair_ready(now),
     call: shown_call(db.cues.get(id), floor, now),
@@ -109,8 +110,14 @@ fn seat(db: State, user: User, floor: Floor, chair: Chair) -> Seat {
   Seat { chair, occupant }
 }
 
-fn waiting(db: State, user: User, person_id: Text, has_sat: Bool) -> Waiting {
-  Waiting { person_id, name: name_of(db, person_id), is_me: person_id == user.id, has_sat }
+fn waiting(db: State, user: User, id: Text, person_id: Text, has_sat: Bool) -> Waiting {
+  Waiting {
+    person_id,
+    name: name_of(db, person_id),
+    is_me: person_id == user.id,
+    has_sat,
+    has_asked: requests.has_asked(db, id, person_id),
+  }
 }
 
 // ## What `current` claims
@@ -132,13 +139,14 @@ spec fn Stage.shows_the_chairs(self, db: State, reader_id: Text, floor: Floor) -
   }
 }
 
-spec fn Stage.shows_the_line(self, db: State, reader_id: Text, floor: Floor) -> Bool {
+spec fn Stage.shows_the_line(self, db: State, id: Text, reader_id: Text, floor: Floor) -> Bool {
   queue = floor.first_timers + floor.returners
   @line.size == queue.size and every i, shown in @line {
     shown.person_id == queue[i]
       and shown.name == (db.names.row(shown.person_id) else "")
       and shown.is_me == (shown.person_id == reader_id)
       and shown.has_sat == floor.have_sat.has(shown.person_id)
+      and shown.has_asked == (db.requests.row((shown.person_id, id)) is not none)
   }
 }
 

@@ -139,6 +139,9 @@ pub type State {
 
   // By user id, and the start of the day in UTC.
   pub tallies: store.Table<(Text, Moment), Tally> = store.Table(),
+
+  // When someone in line asked to be seated, by user id and discussion.
+  pub requests: store.Table<(Text, Text), Moment> = store.Table(),
 }
 
 pub State is store.Tables
@@ -295,5 +298,13 @@ pub State is saved_state.Stored {
     within_limits = rules.daily_limits_hold(before, after, tx)
     kept_limits = tx.keeps_rule("no member gets past a daily limit", within_limits)
     proved require kept_limits
+
+    own_requests = rules.requests_are_ones_own(before, after, tx)
+    kept_requests = tx.keeps_rule("only someone in line can ask for their own seat", own_requests)
+    proved require kept_requests
+
+    requests_end = rules.requests_end_with_places(before, after, tx)
+    kept_ends = tx.keeps_rule("a request ends when its person is out of the line", requests_end)
+    proved require kept_ends
   }
 }

@@ -7,15 +7,17 @@ import ./floor { full_floor }
 // hosts every discussion. In "cars" and in "closed", Ann, Bo, Cy and Di are seated, and Ed and Flo
 // are in line. Di's count of posts is two and Ann's one, so Ed is called the next day. All that has
 // happened in "trams" is a skip, in "marked" an edit by staff, and in "shut" its closing. `tallies`
-// are the user's for today, before the edit and after it.
+// are the user's for today, before the edit and after it. `askers` have asked for a seat in "cars".
 fn broken_rule(
   user_id: Str,
   role: Int = 0,
   now: Moment = Moment.epoch(),
   tallies: (Tally, Tally) = (Tally {}, Tally {}),
+  askers: [Text] = [],
   make_edit: fn(edit State),
 ) -> Text? {
   var before = State {}
+  for name in askers { before.requests.insert((name, "cars"), Moment.epoch()) }
   today = (Text(user_id), now.round_down(24h))
   before.tallies.insert(today, tallies.0)
   var cars = Discussion { ..hosted_by("hana"), floor: floor_with_line(), post_count: 1 }
@@ -450,4 +452,28 @@ test "a call that an earlier release saved counts from when it was called, and h
       due_at: next_day + 10m,
       is_reminded: has_had_email,
     }
+}
+
+test "only someone in line can ask for their own seat" {
+  (rule, admin) = ("only someone in line can ask for their own seat", Role.admin.rank())
+  expect broken_rule("ed", db => db.requests.put(("ed", "cars"), next_day)) is none
+  expect broken_rule("ed", db => db.requests.put(("ed", "trams"), next_day)) == rule
+  expect broken_rule("hana", admin, db => db.requests.put(("ed", "cars"), next_day)) == rule
+
+  (name, role) = each(("ed", 0), ("sam", Role.staff.rank()), ("hana", 0))
+  broken = broken_rule(name, role, askers: ["ed"], db => db.requests.remove(("ed", "cars")))
+  if name == "hana" { expect broken == rule } else { expect broken is none }
+}
+
+test "a request ends when its person is out of the line" {
+  (name, now) = (each("ed", "flo", "hana"), next_day + 10m)
+  (leaver, is_ended) = (if name == "hana" { "ed" } else { name }, each(false, true))
+  broken = broken_rule(name, now: now, askers: ["ed", "flo"], db => {
+    _ = db.discussions.update("cars", cars => cars.floor.leave_line(leaver))
+    if name == "hana" { record(edit db, name, :skipped(leaver), now) }
+    if is_ended { db.requests.remove((leaver, "cars")) }
+  })
+
+  expect broken
+    == if is_ended { none } else { some("a request ends when its person is out of the line") }
 }

@@ -5,6 +5,7 @@ import locale
 import widgets/dialog
 import widgets/relative_time { RelativeTime }
 import ../../src/chairs
+import ../../src/requests
 import ../../src/stage { ShownCall, Stage, Waiting }
 import ./chair_row { next_to_go }
 
@@ -62,18 +63,42 @@ pub view YourMove(id: Text, stage: Stage) {
       </button>
     }
     match stage.standing {
-      :audience => if not @can_sit {
-        <button class="primary" on.click={await Server.chairs.join_line(id)}>
-          "Join the line"
-        </button>
+      :audience => if not @can_sit { <Joining id={id}/> }
+      :in_line(place) => {
+        <Request id={id} has_asked={stage.line[place - 1].has_asked}/>
+        <button on.click={await leave_line()}>"Leave the line"</button>
       }
-      :in_line(_) => <button on.click={await leave_line()}>"Leave the line"</button>
       :seated(_) => <div class="row">
         <button on.click={Window.focus("composer")}>"Write a post"</button>
         <button class="ghost" on.click={await stand_up()}>"Stand up"</button>
       </div>
     }
   </div>
+}
+
+const request_label = "Seat me when it’s my turn"
+
+view Joining(id: Text) {
+  var is_asking = false
+
+  <label>
+    <input type="checkbox" data-never-store="" checked={edit @is_asking}/>
+    {request_label}
+  </label>
+  <button class="primary" on.click={await Server.chairs.join_line(id, @is_asking)}>
+    "Join the line"
+  </button>
+}
+
+view Request(id: Text, has_asked: Bool) {
+  <label>
+    <input
+      type="checkbox"
+      checked={Server.requests.set.pending_for(id)?.is_asking else has_asked}
+      on.change={Server.requests.set(id, checked)}
+    />
+    {request_label}
+  </label>
 }
 
 fn place_on_joining(stage: Stage) -> Int {
@@ -179,6 +204,7 @@ view LineItem(id: Text, person: Waiting, place: Int, stage: Stage) {
       <small class="muted">
         if person.has_sat { "Has sat before" } else { "First time" }
       </small>
+      if person.has_asked { <small class="has-asked">"Asked to be seated"</small> }
       if place == 1 and stage.call is some(call) {
         <small class="ready-since warning">
           "Called " <RelativeTime at={call.since} is_past={true}/>
