@@ -62,6 +62,13 @@ pub fn discussion(db: State, user: User, id: Str, action: Action) -> Discussion 
   saved
 }
 
+// For a move that the server makes. A closed discussion has no alarm, so none should fall due.
+pub fn open_discussion(db: State, id: Str) -> Discussion {
+  saved = db.discussions.get(id) else panic("no discussion is ever removed")
+  if saved.is_closed { fail calls.forbidden("This discussion has closed.") }
+  saved
+}
+
 // Whether their edit would get the mark "Edited by staff". Any host's is an ordinary one until the
 // first post.
 pub fn edits_as_staff(user: User, saved: Discussion) -> Bool {

@@ -6,7 +6,7 @@ import ./allowances
 import ./cues
 import ./requests
 import ./stage { Offer }
-import ./state { State }
+import ./state { Event, State }
 import ./transcript
 
 // `is_asking` says that they want to be seated when it's their turn.
@@ -33,6 +33,16 @@ export mutation take_chair(user: User, edit db: State, edit tx: Tx, id: Text, se
   seen.check_unchanged(offer, "A different chair is next now. Look again before you take it.")
   requests.end(edit db, id, user.id)
   transcript.record(edit db, tx, id, discussion, :sat(offer.chair, offer.sitter_id))
+}
+
+// This has no caller. src/alarms.stet says when it's due.
+pub fn seat_by_request(edit db: State, edit tx: Tx, id: Text, person_id: Text) {
+  var discussion = access.open_discussion(db, id)
+  offer = stage.offer(discussion.floor)
+  discussion.floor.take_chair(person_id, tx.now)
+  requests.end(edit db, id, person_id)
+  event = Event.sat_by_request(offer.chair, offer.sitter_id)
+  transcript.record_for(edit db, tx, id, discussion, person_id, event)
 }
 
 export mutation stand_up(user: User, edit db: State, edit tx: Tx, id: Text) {

@@ -3,7 +3,8 @@
 import ./floor { Floor }
 import ./state { Cue, Event }
 
-// `event` is what the same change added to the transcript.
+// `event` is what the same change added to the transcript. `actor_id` is the caller, or else whom
+// an automatic move is for.
 pub data Change {
   before: read Floor,
   after: read Floor,
@@ -151,6 +152,7 @@ pub fn Change.records_only_what_happened(self) -> Bool {
     :stood(chair) => person_in(@before, chair) == @actor_id and not @after.is_seated(@actor_id)
     :skipped(id) => @may_skip and @before.front() == id and not @after.is_waiting(id)
     :removed(_) => false  // This only ever takes the place of a post.
+    :sat_by_request(_, _) => false  // These rules are given that as `sat`.
     :closed => true       // rules.closings_show covers this.
   }
 }

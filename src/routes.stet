@@ -3,6 +3,7 @@ import server/backend
 import server/http
 import ./account
 import ./account_mail
+import ./alarms
 import ./applause
 import ./bookmarks
 import ./chairs
@@ -41,6 +42,7 @@ pub fn add(edit router: backend.Router) {
   stage.add_routes(edit router)
   transcript.add_routes(edit router)
   backend.add_sign_out(edit router, database)
+  alarms.add_job(edit router)
   reminders.add_jobs(edit router)
   router.background(() => account_mail.send_codes(database))
   router.background(() => account_mail.send_links(database))

@@ -18,7 +18,7 @@ pub fn all_floors(before: State, after: State, tx: Tx, rule: fn(Change) -> Bool)
       event: new_event(before, after, id),
       cue_before: before.cues.get(id),
       cue_after: after.cues.get(id),
-      actor_id: tx.user_id,
+      actor_id: actor(before, after, tx, id),
       may_skip: discussion.host_id == tx.user_id or tx.role >= Role.staff.rank(),
       now: tx.now,
     })
@@ -47,10 +47,23 @@ fn without_emails(take cue: Cue) -> Cue {
   cue
 }
 
-// What this change added to a discussion's transcript. By the next rule, there's nothing more.
-fn new_event(before: State, after: State, id: Text) -> Event? {
+// What this change added to a discussion's transcript. By `transcripts_grow_at_the_end`, there's
+// nothing more.
+fn new_entry(before: State, after: State, id: Text) -> Entry? {
   key = (id, before.entries.count_under(id) + 1)
-  if before.entries.has(key) { none } else { after.entries.get(key)?.event }
+  if before.entries.has(key) { none } else { after.entries.get(key) }
+}
+
+// A sitting by request is an ordinary one, so the rules are given it as that.
+fn new_event(before: State, after: State, id: Text) -> Event? {
+  event = try new_entry(before, after, id)?.event
+  if event is :sat_by_request(chair, replaced_id) { :sat(chair, replaced_id) } else { event }
+}
+
+// An automatic move is held to all the rules that its person's own move would be.
+fn actor(before: State, after: State, tx: Tx, id: Text) -> Text {
+  entry = new_entry(before, after, id) else return tx.user_id
+  if entry.event.is_automatic() { entry.person_id } else { tx.user_id }
 }
 
 pub fn transcripts_grow_at_the_end(before: State, after: State, tx: Tx) -> Bool {
@@ -76,7 +89,7 @@ pub fn posts_come_from_chairs(before: State, after: State, tx: Tx) -> Bool {
 
 pub fn transcript_is_faithful(before: State, after: State, tx: Tx) -> Bool {
   after.entries.all_changes(before.entries, ((id, _), earlier, later) => {
-    entry = earlier else return later?.person_id == tx.user_id
+    entry = earlier else return later?.person_id == tx.user_id or later?.event.is_automatic() == true
     may_remove = entry.person_id == tx.user_id
       or before.discussions.get(id)?.host_id == tx.user_id
       or tx.role >= Role.staff.rank()
@@ -210,7 +223,7 @@ pub fn requests_are_ones_own(before: State, after: State, tx: Tx) -> Bool {
 pub fn requests_end_with_places(before: State, after: State, tx: Tx) -> Bool {
   after.discussions.all_changes(before.discussions, (id, earlier, _) => {
     front = earlier?.floor.front() else return true
-    leaves_no_request(before, after, id, tx.user_id) and leaves_no_request(before, after, id, front)
+    leaves_no_request(before, after, id, actor(before, after, tx, id)) and leaves_no_request(before, after, id, front)
   })
 }
 
@@ -222,4 +235,12 @@ fn leaves_no_request(before: State, after: State, id: Text, person_id: Text) -> 
 
 fn is_in_line(db: State, id: Text, person_id: Text) -> Bool {
   db.discussions.get(id)?.floor.is_waiting(person_id) == true
+}
+
+// Any other sitting is the caller's own, by `seats_only_the_front`.
+pub fn seatings_were_asked_for(before: State, after: State) -> Bool {
+  after.entries.all_changes(before.entries, ((id, _), _, later) => {
+    entry = later else return true
+    entry.event is not :sat_by_request(_, _) or before.requests.has((entry.person_id, id))
+  })
 }

@@ -5,6 +5,7 @@ import server/private_rows { Private }
 import server/saved_state
 import server/store
 import ../share/turns { Chair }
+import ./alarms
 import ./cues
 import ./floor { Floor }
 import ./roles { Role }
@@ -52,8 +53,12 @@ pub type Event =
   | stood(chair: Chair)
   | skipped(person_id: Text)
   | closed
+  | sat_by_request(chair: Chair, replaced_id: Text?)
 
-// One item in a transcript. `person_id` is whoever did it.
+// Whether the server makes this move, with no caller.
+pub fn Event.is_automatic(self) -> Bool { self is :sat_by_request(_, _) }
+
+// One item in a transcript. `person_id` is whoever did it, or whom an automatic move was for.
 pub data Entry { person_id: Text, at: Moment, event: Event }
 
 // `posts` has the key of each post, even if it has been removed.
@@ -115,6 +120,12 @@ pub CueIndexes is store.Indexes<Text, Cue> {
   }
 }
 
+pub data AlarmIndexes { due: store.Due }
+
+pub AlarmIndexes is store.Indexes<Text, Moment> {
+  fn add_keys(edit self, _id: Text, at: Moment) { @due.add(at) }
+}
+
 // The last entry that someone has been shown, and how many posts there were up to it.
 pub data Bookmark { last_entry: Int, post_count: Int }
 
@@ -142,6 +153,9 @@ pub type State {
 
   // When someone in line asked to be seated, by user id and discussion.
   pub requests: store.Table<(Text, Text), Moment> = store.Table(),
+
+  // When the next automatic move falls due, by discussion.
+  pub alarms: store.Table<Text, Moment, store.InMemory, AlarmIndexes> = store.Table(),
 }
 
 pub State is store.Tables
@@ -164,7 +178,7 @@ pub State is saved_state.Stored {
   keeps_jobs = true
   staff_role = Role.staff.rank()  // The lowest rank for an export that takes `Staff`.
 
-  // This keeps the cues up to date, so that no mutation has to remember to.
+  // This keeps the cues and the alarms up to date, so that no mutation has to remember to.
   fn add_to_change(before: State, edit after: State, edit tx: saved_state.Tx) {
     var changed = List<Text>()
     _ = after.discussions.all_changes(before.discussions, (id, _, _) => {
@@ -173,6 +187,12 @@ pub State is saved_state.Stored {
     })
 
     for id in changed { cues.update(before, edit after, id, tx.now) }
+    _ = after.requests.all_changes(before.requests, ((_, id), _, _) => {
+      changed.push(id)
+      true
+    })
+
+    for id in changed { alarms.update(edit after, id) }
   }
 
   // This runs after every change, whichever mutation, job or sign-up made it. If a rule is broken,
@@ -306,5 +326,9 @@ pub State is saved_state.Stored {
     requests_end = rules.requests_end_with_places(before, after, tx)
     kept_ends = tx.keeps_rule("a request ends when its person is out of the line", requests_end)
     proved require kept_ends
+
+    were_asked = rules.seatings_were_asked_for(before, after)
+    kept_consent = tx.keeps_rule("nobody is seated unless they press or have asked", were_asked)
+    proved require kept_consent
   }
 }

@@ -477,3 +477,38 @@ test "a request ends when its person is out of the line" {
   expect broken
     == if is_ended { none } else { some("a request ends when its person is out of the line") }
 }
+
+// The server seats someone in Ann's chair, with no caller.
+fn seating(
+  name: Text,
+  now: Moment,
+  askers: [Text],
+  event: Event = :sat_by_request(1, "ann"),
+) -> Text? {
+  broken_rule("", now: now, askers: askers, db => {
+    _ = db.discussions.update("cars", cars => {
+      if name != "ed" { cars.floor.leave_line("ed") }
+      _ = cars.floor.stand_up("ann")
+      cars.floor.take_chair(name, now)
+    })
+
+    db.requests.remove((name, "cars"))
+    record(edit db, name, event, now)
+  })
+}
+
+test "nobody is seated unless they press or have asked" {
+  expect seating("ed", next_day, ["ed"]) is none
+  expect seating("ed", next_day, ["flo"]) == "nobody is seated unless they press or have asked"
+  expect seating("ed", next_day, ["ed"], :sat(1, "ann"))
+    == "only the person at the front can take a chair"
+}
+
+test "a seating by request is held to the rules of any sitting" {
+  expect seating("flo", next_day, ["flo"]) == "only the person at the front can take a chair"
+  expect seating("ed", next_day - 1ms, ["ed"]) == "nobody loses their chair before their time"
+  expect seating("ed", next_day, ["ed"], each(:sat_by_request(2, "ann"), :sat_by_request(1, none)))
+    == "every sit, stand and skip shows in the transcript"
+  expect broken_rule("", askers: ["ed"], db => record(edit db, "ed", :sat_by_request(1, "ann")))
+    == "the transcript shows only what happened"
+}

@@ -9,8 +9,13 @@ import ./state { Discussion, Entry, Event, Post, State }
 
 // Saves a discussion, along with the event that changed it.
 pub fn record(edit db: State, tx: Tx, id: Text, discussion: Discussion, event: Event) {
+  record_for(edit db, tx, id, discussion, tx.user_id, event)
+}
+
+// The same, for a move that has no caller.
+pub fn record_for(edit db: State, tx: Tx, id: Text, discussion: Discussion, person_id: Text, event: Event) {
   number = db.entries.count_under(id) + 1
-  db.entries.insert((id, number), Entry { person_id: tx.user_id, at: tx.now, event })
+  db.entries.insert((id, number), Entry { person_id, at: tx.now, event })
   db.discussions.put(id, Discussion { ..discussion, active_at: tx.now })
 }
 
@@ -25,6 +30,7 @@ pub type ShownEvent =
   | withdrawn
   | removed(remover: Text)
   | sat(chair: Chair, replaced: Text?)
+  | sat_by_request(chair: Chair, replaced: Text?)
   | stood(chair: Chair)
   | skipped(name: Text)
   | closed
@@ -69,6 +75,7 @@ fn Reading.show(self, db: State, number: Int, entry: Entry) -> ShownEntry {
       :removed(name_of(db, by_id))
     }
     :sat(chair, replaced_id) => :sat(chair, replaced_id.map(it => name_of(db, it)))
+    :sat_by_request(chair, replaced_id) => :sat_by_request(chair, replaced_id.map(it => name_of(db, it)))
     :stood(chair) => :stood(chair)
     :skipped(person_id) => :skipped(name_of(db, person_id))
     :closed => :closed

@@ -69,6 +69,8 @@ fn direction(entry: ShownEntry) -> Text {
     :removed(remover) => "had a post removed by {remover}"
     :sat(chair, none) => "takes chair {chair}"
     :sat(chair, some(replaced)) => "takes chair {chair} from {replaced}"
+    :sat_by_request(chair, none) => "takes chair {chair} by request"
+    :sat_by_request(chair, some(replaced)) => "takes chair {chair} from {replaced} by request"
     :stood(chair) => "stands up from chair {chair}"
     :skipped(name) => "skips {name} in the line"
     :closed => "closes the discussion"
