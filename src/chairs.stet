@@ -4,6 +4,7 @@ import server/backend { Tx, User }
 import ./access
 import ./allowances
 import ./cues
+import ./reminders
 import ./requests
 import ./stage { Offer }
 import ./state { Event, State }
@@ -43,6 +44,7 @@ pub fn seat_by_request(edit db: State, edit tx: Tx, id: Text, person_id: Text) {
   requests.end(edit db, id, person_id)
   event = Event.sat_by_request(offer.chair, offer.sitter_id)
   transcript.record_for(edit db, tx, id, discussion, person_id, event)
+  reminders.tell_of_seating(edit tx, id, person_id)
 }
 
 export mutation stand_up(user: User, edit db: State, edit tx: Tx, id: Text) {

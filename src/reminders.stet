@@ -1,14 +1,17 @@
-// A turn can come days after someone lined up, so they get an email if they don't take it.
+// A turn can come days after someone lined up, so they get an email if they don't take it, or if
+// they're seated by request.
 import error
 import json { Json }
 import smtp
+import time
 import server/backend { User }
 import server/jobs
 import server/mail
 import server/saved_state
 import ./cues
 import ./mail_settings
-import ./state { Call, State, database }
+import ./requests
+import ./state { Call, Discussion, State, database }
 
 fn is_willing(db: State, person_id: Text) -> Bool { db.wants_reminders.get(person_id) else true }
 
@@ -18,6 +21,14 @@ export mutation set_wanted(user: User, edit db: State, is_wanted: Bool) {
   db.wants_reminders.put(user.id, is_wanted)
 }
 
+pub fn add_jobs(edit router: backend.Router) {
+  router.background(() => jobs.when_due(database, db => db.cues.times(it => it.reminder), queue))
+  router.background(() => Reminders {}.run_calls(database, :one_peer, send_reminder))
+  router.background(() => Seatings {}.run_calls(database, :one_peer, send_seating))
+}
+
+// ## Calls
+
 data Reminder { discussion_id: Text, person_id: Text, ready_at: Moment }
 Reminder is Json { is_saved = true }
 
@@ -26,11 +37,6 @@ data Reminders {}
 Reminders is jobs.Queue {
   name = "reminders"
   Value = Reminder
-}
-
-pub fn add_jobs(edit router: backend.Router) {
-  router.background(() => jobs.when_due(database, db => db.cues.times(it => it.reminder), queue))
-  router.background(() => Reminders {}.run_calls(database, :one_peer, send))
 }
 
 fn queue(edit db: State, edit tx: saved_state.Tx, id: Str) {
@@ -50,10 +56,57 @@ fn remind(edit call: Call, edit tx: saved_state.Tx, id: Str) {
 }
 
 // A try may come long after the job was queued, so this looks again at whether it's still wanted.
-fn send(job: jobs.Job<Reminder>) {
-  title = title_if_due(database.state(), job.value, Clock.now()) else return
-  member = database.members().get(job.value.person_id) else return
-  if member.disabled { return }
+// A call has only this one email, so it's still sent if the call has been paused meanwhile.
+fn send_reminder(job: jobs.Job<Reminder>) {
+  Reminder { discussion_id: id, person_id, ready_at } = job.value
+  call = cues.call_of(database.state().cues.get(id), person_id, Clock.now()) else return
+  if call.ready_at != ready_at or requests.has_asked(database.state(), id, person_id) { return }
+  news = """
+    It's your turn in "{title(id)}". Take your chair soon, since the host or staff can skip you after your call has run for ten minutes.
+    """
+  send(job.idempotency_key, person_id, id, "A chair is ready for you", news)
+}
+
+// ## Seatings by request
+
+data Seating { discussion_id: Text, person_id: Text, since: Moment }
+Seating is Json { is_saved = true }
+
+data Seatings {}
+
+Seatings is jobs.Queue {
+  name = "seatings"
+  Value = Seating
+}
+
+pub fn tell_of_seating(edit tx: saved_state.Tx, id: Text, person_id: Text) {
+  Seatings {}.add(edit tx, person_id, Seating { discussion_id: id, person_id, since: tx.now })
+}
+
+// An email that was held up isn't sent once the sitting is over.
+fn send_seating(job: jobs.Job<Seating>) {
+  Seating { discussion_id: id, person_id, since } = job.value
+  sitters = discussion(id).floor.sitters
+  sitter = sitters.first_where(it => it.person_id == person_id and it.since == since) else return
+  if discussion(id).is_closed { return }
+  (day, clock) = (time.date(sitter.turn_ends()), time.time_of_day(sitter.turn_ends()))
+  news = """
+    You have chair {sitter.chair} in "{title(id)}", as you asked. Your day ends at {clock.hour.zero_pad(2)}:{clock.minute.zero_pad(2)} UTC on {day}. You can be replaced after that, or once you've posted twice.
+    """
+  send(job.idempotency_key, person_id, id, "You have a chair", news)
+}
+
+// ## Either email
+
+fn discussion(id: Text) -> Discussion {
+  database.state().discussions.get(id) else panic("no discussion is ever removed")
+}
+
+fn title(id: Text) -> Text { discussion(id).topic.title }
+
+fn send(key: Str, person_id: Text, id: Str, subject: Str, news: Str) {
+  member = database.members().get(person_id) else return
+  if member.disabled or not is_willing(database.state(), person_id) { return }
 
   address =
     smtp.Address.parse_international(member.name) else fail jobs.give_up(error.other("bad address"))
@@ -61,29 +114,20 @@ fn send(job: jobs.Job<Reminder>) {
   message = smtp.Mail {
     sender: smtp.Mailbox { name: "Four Chairs", address: mailer.sender },
     to: [smtp.Mailbox { name: "", address }],
-    subject: "A chair is ready for you",
-    text: message_text(site_url, job.value.discussion_id, title),
+    subject,
+    text: message_text(site_url, id, news),
   }
 
-  with mail.Transport = mailer.relay {
-    jobs.require_sent(mail.try_send(job.idempotency_key, message))
-  }
+  with mail.Transport = mailer.relay { jobs.require_sent(mail.try_send(key, message)) }
 }
 
-// A call has only this one email, so it's still sent if the call has been paused meanwhile.
-fn title_if_due(db: State, reminder: Reminder, now: Moment) -> Text? {
-  Reminder { discussion_id: id, person_id, ready_at } = reminder
-  if cues.call_of(db.cues.get(id), person_id, now)?.ready_at != ready_at { return none }
-  if is_willing(db, person_id) { db.discussions.get(id)?.topic.title } else { none }
-}
-
-fn message_text(site_url: Href, id: Str, title: Str) -> Text {
-  discussion: Href = "{site_url}/discussions/{id}"
+fn message_text(site_url: Href, id: Str, news: Str) -> Text {
+  page: Href = "{site_url}/discussions/{id}"
   account: Href = "{site_url}/account"
   """
-    It's your turn in "{title}". Take your chair soon, since the host or staff can skip you after your call has run for ten minutes.
+    {news}
 
-    {discussion}
+    {page}
 
     To stop these emails, go to {account}
     """

@@ -4,9 +4,11 @@ import test_tabs
 import server/scenarios { Checkpoint, checkpoint, kill, move_clock, set_peer, start, wait }
 import ./account { joined, signed_in }
 import ./chairs { full_panel }
-import ./main { play }
+import ./discussions
+import ./main { play, set_clock }
 import ./people
 import ./posts { say }
+import ./requests { ask, lined_up_asking }
 
 with scenarios
 
@@ -239,5 +241,54 @@ test "the email's two minutes leave out the time that a first-timer was ahead" {
     expect mail_to("ann", since).is_empty()
     wait(2s)
     expect mail_to("ann", since).size == 1
+  })
+}
+
+test "someone who is seated by request gets one email, unless they've turned emails off" {
+  play(() => {
+    panel = full_panel()
+    [_, flo, _] = ["ed", "flo", "gus"].map(name => lined_up_asking(panel, name)) else never
+    flo.send(Server.reminders.set_wanted(false))
+    since = checkpoint()
+    set_clock("12:05:00")
+    for person in [panel.bo, panel.cy] { panel.stand(person) }
+    wait(1h)
+    expect panel.seated() == ["ann", "ed", "flo", "di"]
+    expect mail_to("flo", since).is_empty() and mail_to("gus", since).is_empty()
+    expect mail_to("ed", since) is [text]
+      and text.starts_with(`You have chair 2 in "Ban cars?", as you asked.`)
+      and text.contains("Your day ends at 12:05 UTC on 2027-03-02.")
+      and text.contains("https://app.example{panel.address()}")
+  })
+}
+
+test "a seating that waited for the server brings no email of a call" {
+  play(() => {
+    panel = full_panel()
+    (_, since) = (lined_up_asking(panel, "gus"), checkpoint())
+    kill()
+    wait(27h)
+    start([])
+    wait(1h)
+    expect mail_to("gus", since) is [text] and text.contains("ends at 12:00 UTC on 2027-03-03.")
+  })
+}
+
+test "the email of a seating outlasts an outage and a crash, but not the sitting" {
+  play(() => {
+    panel = full_panel()
+    (ed, since, has_stood) = (panel.lined_up("ed"), checkpoint(), each(false, true))
+    set_peer("smtp", :down)
+    panel.stand(panel.bo)
+    wait(5m)
+    ask(panel, ed)
+    wait(5m)
+    kill()
+    start([])
+    if has_stood { panel.stand(ed) }
+    set_peer("smtp", :ok)
+    wait(1h)
+    expect mail_to("ed", since).map(it => Text(it.cut_text(" in ").0))
+      == if has_stood { [] } else { ["You have chair 2"] }
   })
 }
