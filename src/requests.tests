@@ -5,6 +5,7 @@ import ./chairs { Panel, full_panel, race }
 import ./discussions { opened }
 import ./main { play }
 import ./people { invited }
+import ./posts { say }
 import ./requests
 
 with scenarios
@@ -94,5 +95,39 @@ test "disabling someone ends all their requests, even one that's on its way, and
     expect race(2, i => moves[i].send().status()) is [200 | 401, 200]
     admin.send(Server.people.set_disabled(ed_id, false))
     expect askers(panel) == ["flo"] and askers(other) == [] and panel.line() == ["flo", "ed"]
+  })
+}
+
+test "only the sitter whose chair is next is warned, and only while the front has asked"
+    with test_tabs {
+  play(() => {
+    panel = full_panel()
+    for person in [panel.ann, panel.bo] { say(panel, person, "One") }
+    (ed, _) = (panel.lined_up("ed"), lined_up_asking(panel, "flo"))
+    [anns, bos] = [panel.ann, panel.bo].map(it => it.open_tab(panel.address())) else never
+    warning = "ed has asked to be seated, so your second post will end your sitting."
+    for is_asking in [true, false] {
+      ask(panel, ed, is_asking)
+      wait(2s)
+      expect anns.texts(css("form .alert")) == if is_asking { [warning] } else { [] }
+      expect anns.has_text(css(".your-move"), "end your sitting") == is_asking
+      expect not bos.screen().contains("end your sitting")
+    }
+  })
+}
+
+test "after a seating by request, a third post from an old screen is refused and kept"
+    with test_tabs {
+  play(() => {
+    panel = full_panel()
+    say(panel, panel.ann, "One")
+    (_, tab) = (lined_up_asking(panel, "ed"), panel.ann.open_tab(panel.address()))
+    tab.type("Your post", "Three")
+    tab.set_network(:late_request(6s), only: "/_calls/posts/add")
+    tab.click("Post")
+    say(panel, panel.ann, "Two")
+    wait(20s)
+    expect tab.is_visible("That wasn't posted, because you don't have a chair now.")
+    expect tab.value("Your post") == "Three" and panel.seated() == ["ed", "bo", "cy", "di"]
   })
 }

@@ -18,6 +18,7 @@ pub view Composer(
   id: Text,
   standing: Standing,
   is_closed: Bool,
+  warning: Text?,
   replying_to: ReplyTarget?,
   on.end_reply,
   on.post,
@@ -64,6 +65,7 @@ pub view Composer(
         ></textarea>
       </label>
     </div>
+    if warning is some(text) { <p class="alert warning" role="status">{text}</p> }
     <div class="row">
       <small class="muted">
         if is_closed {

@@ -7,7 +7,7 @@ import ../../src/bookmarks
 import ../../src/discussions { Heading }
 import ../../src/stage
 import ../../src/transcript
-import ./chair_row { ChairRow }
+import ./chair_row { ChairRow, warning_to_sitter }
 import ./composer { Composer, ReplyTarget }
 import ./layout { Shell }
 import ./line_panel { Cast, Line, YourMove }
@@ -63,6 +63,7 @@ view DiscussionScreen(id: Text, from: Int? = none) at "/discussions/{id}" in She
           id={id}
           standing={@stage.standing}
           is_closed={@stage.is_closed}
+          warning={warning_to_sitter(@stage)}
           replying_to={@replying_to.value}
           on.end_reply={@replying_to.set(none)}
           on.post={if @shown.later is not none { router.push("/discussions/{id}") }}

@@ -7,7 +7,7 @@ import widgets/relative_time { RelativeTime }
 import ../../src/chairs
 import ../../src/requests
 import ../../src/stage { ShownCall, Stage, Waiting }
-import ./chair_row { next_to_go }
+import ./chair_row { next_to_go, warning_to_sitter }
 
 pub view YourMove(id: Text, stage: Stage) {
   // A press that comes just after the offer has changed was meant for the one before. Any later
@@ -114,10 +114,12 @@ fn describe(stage: Stage, can_sit: Bool) -> (Text, Text) {
       "You’re in the audience",
       "Something to add? You’d be number {place_on_joining(stage)} in line.",
     )
+    :in_line(1) if stage.line[0].has_asked =>
+      ("You’re at the front", "You’ll be seated as soon as the next chair is ready.")
     :in_line(_) if can_sit => ("It’s your turn", advice_to_called(stage.call))
     :in_line(1) => ("You’re at the front", "You can sit as soon as the next chair is ready.")
     :in_line(place) => ("You’re number {place} in line", "Read along while you wait.")
-    :seated(chair) => ("You’re in chair {chair}", advice_to_sitter(stage))
+    :seated(chair) => ("You’re in chair {chair}", warning_to_sitter(stage) else advice_to_sitter(stage))
   }
 }
 
