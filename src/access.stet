@@ -9,7 +9,7 @@ import ./roles { Role }
 import ./state { Bookmark, Cue, Discussion, Entry, State }
 
 // To take part is to line up, sit, stand, post or applaud. The floor then says whose turn it is.
-pub type Action = read | take_part | skip | reword | close
+pub type Action = read | take_part | skip | reword | time_calls | close
 
 // What someone is to one discussion. Staff may do all that a host may, so one who is both is staff.
 type Part = host | staff | member
@@ -32,6 +32,8 @@ table refusals(
   :reword    | :host           | true | _    | _    => "Someone has posted, so the topic has to stay as it is."
   :reword    | :host           | _    | _    | _    => none
   :reword    | _               | _    | _    | _    => "Only the host or staff can edit the topic."
+  :time_calls | :host or :staff | _ | _ | _ => none
+  :time_calls | _ | _ | _ | _ => "Only the host or staff can change how long calls last."
   :close     | :host or :staff | _    | _    | _    => none
   :close     | _               | _    | _    | _    => "Only the host or staff can close a discussion."
 }

@@ -1,6 +1,7 @@
-// Opening, rewording and closing a discussion, and what heads its screen.
+// Opening, changing and closing a discussion, and what heads its screen.
 import calls { Edit }
 import server/backend { Tx, User }
+import ../share/call_length { CallLength, preset_call_length }
 import ./access
 import ./account
 import ./allowances
@@ -32,11 +33,23 @@ export query heading(user: User, db: State, id: Text) -> Heading {
 }
 
 // Returns the new discussion's id.
-export mutation open(edit db: State, edit tx: Tx, topic: Topic) -> Text {
+export mutation open(
+  edit db: State,
+  edit tx: Tx,
+  topic: Topic,
+  call_length: CallLength = preset_call_length,
+) -> Text {
   check_plain(topic.title, field: "topic.title")
   allowances.count_topic(edit db, tx)
   id = tx.new_id()
-  discussion = Discussion { host_id: tx.user_id, topic, opened_at: tx.now, active_at: tx.now }
+  discussion = Discussion {
+    host_id: tx.user_id,
+    topic,
+    opened_at: tx.now,
+    active_at: tx.now,
+    call_length,
+  }
+
   db.discussions.insert(id, discussion)
   id
 }
@@ -60,6 +73,22 @@ export mutation reword(user: User, edit db: State, id: Text, topic: Edit<Topic>)
   discussion.topic = edited
   db.discussions.put(id, discussion)
   discussion.topic
+}
+
+export query call_length_to_set(user: User, db: State, id: Text) -> CallLength {
+  access.discussion(db, user, id, :time_calls).call_length
+}
+
+export mutation set_call_length(
+  user: User,
+  edit db: State,
+  id: Text,
+  length: Edit<CallLength>,
+) -> CallLength {
+  var discussion = access.discussion(db, user, id, :time_calls)
+  discussion.call_length = length.over(discussion.call_length)
+  db.discussions.put(id, discussion)
+  discussion.call_length
 }
 
 export mutation close(user: User, edit db: State, edit tx: Tx, id: Text) {

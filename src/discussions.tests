@@ -1,18 +1,25 @@
 import calls { Seen }
 import test_tabs { css, open_tab }
-import server/scenarios { TestClient, anonymous }
+import server/scenarios { TestClient, anonymous, kill, start }
+import ../share/call_length { CallLength }
 import ./account { join_by_form, joined, signed_in }
 import ./chairs { Panel, full_panel, race }
 import ./lobby
 import ./main { play }
 import ./people { invited }
 import ./posts { say }
+import ./stage
 
 with scenarios
 
-// Opens a discussion, and returns its id.
+// Opens a discussion, and returns its id. Its calls don't lapse.
 pub fn opened(host: TestClient, title: Str = "Ban cars?") -> Text {
-  host.send(Server.discussions.open(Topic { title, introduction: "" }))
+  host.send(Server.discussions.open(Topic { title, introduction: "" }, :no_limit))
+}
+
+pub fn time_calls(editor: TestClient, id: Text, length: CallLength) {
+  change = Edit.of(editor.send(Server.stage.current(id)).call_length, length)
+  _ = editor.send(Server.discussions.set_call_length(id, change))
 }
 
 test "a member opens a topic, and is its host" with test_tabs {
@@ -169,6 +176,9 @@ test "staff can close a discussion, and then every move is refused" {
       ed.new_call(Server.chairs.take_chair(id, Seen.of(panel.stage().offer))),
       ed.new_call(Server.chairs.leave_line(id)),
       panel.hana.new_call(Server.chairs.skip(id, panel.stage().line[0].person_id)),
+      panel.hana.new_call(
+        Server.discussions.set_call_length(id, Edit.of(CallLength.no_limit, :day))
+      ),
       panel.hana.new_call(Server.discussions.close(id)),
     ]
     for move in moves { expect move.send().contains("This discussion has closed.") }
@@ -205,5 +215,40 @@ test "either form explains a topic that has hidden characters, at its field" wit
     tab.type("Topic", "\u{202e}Ban vans?")
     tab.click(button)
     expect tab.has_text(css("form > div:has(input)"), "That has hidden characters in it.")
+  })
+}
+
+test "the host chooses how long calls last, with 24 hours preset, and can change it"
+    with test_tabs {
+  play(() => {
+    tab = joined("hana").open_tab("/new")
+    tab.type("Topic", "Ban cars?")
+    expect tab.texts(css("option")) == ["15 minutes", "2 hours", "24 hours", "No limit"]
+    chosen = each("24 hours", "2 hours")
+    if chosen != "24 hours" { tab.type(css("select"), chosen) }
+    tab.click("Set out the chairs")
+    anns = joined("ann").open_tab(tab.address())
+    expect anns.texts(css(".call-length")) == ["Calls last {chosen}."]
+
+    tab.click("Change how long calls last")
+    tab.type(css("select"), "No limit")
+    tab.click("Save")
+    expect tab.texts(css(".call-length")) == ["Calls have no time limit. Change"]
+  })
+}
+
+test "only the host or staff can change how long calls last, and it isn't an edit of the topic" {
+  play(() => {
+    (panel, (sam, _)) = (full_panel(), invited("sam", :staff))
+    say(panel, panel.ann, "Yes")
+    expect time_calls(panel.ann, panel.id, :quarter_hour) fails e and e.kind is :forbidden
+    time_calls(panel.hana, panel.id, :day)
+    time_calls(sam, panel.id, :quarter_hour)
+    kill()
+    start([])
+    expect panel.stage().call_length is :quarter_hour and not is_marked(panel.ann, panel.id)
+
+    sam.send(Server.discussions.close(panel.id))
+    expect time_calls(sam, panel.id, :day) fails e and e.message == "This discussion has closed."
   })
 }

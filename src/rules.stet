@@ -112,6 +112,15 @@ pub fn only_host_or_staff_close(before: State, after: State, tx: Tx) -> Bool {
   })
 }
 
+pub fn only_host_or_staff_time_calls(before: State, after: State, tx: Tx) -> Bool {
+  after.discussions.all_changes(before.discussions, (_, earlier, later) => {
+    discussion = earlier else return true
+    later?.call_length == discussion.call_length
+      or discussion.host_id == tx.user_id
+      or tx.role >= Role.staff.rank()
+  })
+}
+
 pub fn closings_show(before: State, after: State) -> Bool {
   after.discussions.all_changes(before.discussions, (id, earlier, later) => {
     is_closing = later?.is_closed == true and earlier?.is_closed != true

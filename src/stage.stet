@@ -1,5 +1,6 @@
 // A discussion's chairs and line, as one member sees them.
 import server/backend { Now, User }
+import ../share/call_length { CallLength }
 import ../share/turns { Chair, chair_count }
 import ./access
 import ./account { name_of }
@@ -27,9 +28,11 @@ pub data Stage {
   offer: Offer,
   is_chair_ready: Bool,
   call: ShownCall?,
+  call_length: CallLength,
   standing: Standing,
   has_sat: Bool,
   may_skip: Bool,
+  may_time_calls: Bool,
   is_closed: Bool,
 }
 
@@ -42,6 +45,7 @@ export query current(user: User, now: Now, db: State, id: Text) -> Stage {
       and result.offer == offer(saved.floor)  // which is what a takeover compares it with
       and result.standing.is_true_of(user.id, saved)
       and result.has_sat == saved.floor.have_sat.has(user.id)
+      and result.call_length == saved.call_length
       and result.is_closed == saved.is_closed
   }
 
@@ -56,9 +60,11 @@ export query current(user: User, now: Now, db: State, id: Text) -> Stage {
     offer: offer(floor),
     is_chair_ready: floor.is_chair_ready(now),
     call: shown_call(db.cues.get(id), floor, now),
+    call_length: discussion.call_length,
     standing: standing(discussion, user.id),
     has_sat: floor.have_sat.has(user.id),
     may_skip: access.may(user, discussion, :skip),
+    may_time_calls: access.may(user, discussion, :time_calls),
     is_closed: discussion.is_closed,
   }
 }

@@ -4,6 +4,7 @@ import server/members
 import server/private_rows { Private }
 import server/saved_state
 import server/store
+import ../share/call_length { CallLength }
 import ../share/turns { Chair }
 import ./alarms
 import ./cues
@@ -36,6 +37,7 @@ pub data Discussion {
   post_count: Int = 0,
   is_closed: Bool = false,
   is_edited_by_staff: Bool = false,
+  call_length: CallLength = :no_limit,
 }
 
 pub data DiscussionIndexes { activity: store.Index<Moment> }
@@ -330,5 +332,9 @@ pub State is saved_state.Stored {
     were_asked = rules.seatings_were_asked_for(before, after)
     kept_consent = tx.keeps_rule("nobody is seated unless they press or have asked", were_asked)
     proved require kept_consent
+
+    may_time = rules.only_host_or_staff_time_calls(before, after, tx)
+    kept_lengths = tx.keeps_rule("only the host or staff can say how long calls last", may_time)
+    proved require kept_lengths
   }
 }

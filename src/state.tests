@@ -512,3 +512,14 @@ test "a seating by request is held to the rules of any sitting" {
   expect broken_rule("", askers: ["ed"], db => record(edit db, "ed", :sat_by_request(1, "ann")))
     == "the transcript shows only what happened"
 }
+
+test "only the host or staff can say how long calls last" {
+  (name, role, id, rule) = each<(Text, Int, Text, Text?)>(
+    ("hana", 0, "cars", none),
+    ("sam", Role.staff.rank(), "cars", none),
+    ("ann", 0, "cars", "only the host or staff can say how long calls last"),
+    ("sam", Role.staff.rank(), "closed", "nobody posts or moves in a closed discussion"),
+  )
+  expect rule
+    == broken_rule(name, role, db => _ = db.discussions.update(id, it => it.call_length = :day))
+}

@@ -180,7 +180,21 @@ pub view Line(id: Text, stage: Stage) {
       </ol>
       <small class="order muted">"First-timers go ahead of those who have sat."</small>
     }
+    <CallTerms id={id} stage={stage}/>
   </div>
+}
+
+view CallTerms(id: Text, stage: Stage) {
+  <small class="call-length muted">
+    if stage.call_length is :no_limit {
+      "Calls have no time limit."
+    } else {
+      "Calls last {stage.call_length.label}."
+    }
+    if stage.may_time_calls {
+      " " <a href="/discussions/{id}/calls" aria-label="Change how long calls last">"Change"</a>
+    }
+  </small>
 }
 
 view LineItem(id: Text, person: Waiting, place: Int, stage: Stage) {

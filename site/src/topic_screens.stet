@@ -1,6 +1,7 @@
-// The forms in which a host words their topic, and staff edit it.
+// The forms in which a host words their topic and says how long calls last. Staff use them too.
 import editing { Draft }
 import router
+import ../../share/call_length { CallLength, preset_call_length }
 import ../../src/discussions { Topic }
 import ./layout { Field, FormLayout }
 
@@ -22,6 +23,11 @@ view NewTopic() at "/new" in FormLayout {
     }
   >
     <TopicFields topic={edit @draft}/>
+    <label>
+      "How long a call lasts"
+      <select name="call_length" value={preset_call_length.name}><CallLengthOptions/></select>
+      <small>{about_calls}</small>
+    </label>
     <footer>
       <button class="primary">"Set out the chairs"</button>
       <button type="button" on.click={router.push("/")}>"Cancel"</button>
@@ -63,6 +69,43 @@ view EditTopic(id: Text) at "/discussions/{id}/edit" in FormLayout {
       <button type="button" on.click={router.push("/discussions/{id}")}>"Cancel"</button>
     </footer>
   </form>
+}
+
+view EditCallLength(id: Text) at "/discussions/{id}/calls" in FormLayout {
+  live length = await Server.discussions.call_length_to_set(id)
+  var draft = Draft.of(@length)
+
+  <title>"Change how long calls last"</title>
+  <hgroup>
+    <h1>"Change how long calls last"</h1>
+    <p>"A call that has already begun keeps its length."</p>
+  </hgroup>
+  <form
+    class="card"
+    edits={edit @draft}
+    key={id}
+    on.submit={
+      await Server.discussions.set_call_length(id, form)
+      router.push("/discussions/{id}")
+    }
+  >
+    <label>
+      "How long a call lasts"
+      <select value={edit @draft}><CallLengthOptions/></select>
+      <small>{about_calls}</small>
+    </label>
+    <footer>
+      <button class="primary">"Save"</button>
+      <button type="button" on.click={router.push("/discussions/{id}")}>"Cancel"</button>
+    </footer>
+  </form>
+}
+
+const about_calls =
+  "Once a chair is ready, the person at the front has this long to sit, or they're out of the line."
+
+view CallLengthOptions() {
+  for length in CallLength.all { <option value={length.name}>{length.label}</option> }
 }
 
 view TopicFields(edit topic: Draft<Topic>) {
