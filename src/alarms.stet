@@ -5,7 +5,7 @@ import server/backend { Tx }
 import server/jobs
 import ./chairs
 import ./requests { has_asked }
-import ./state { State, database }
+import ./state { Call, Cue, State, database }
 
 pub fn add_job(edit router: backend.Router) {
   router.background(() => jobs.when_due(database, db => db.alarms.times(it => it.due), ring))
@@ -16,18 +16,47 @@ pub fn update(edit db: State, id: Text) {
   if next_move(db, id) is some(move) { db.alarms.put(id, move.at) } else { db.alarms.remove(id) }
 }
 
-data Move { person_id: Text, at: Moment }
+type Kind = seating | lapse
+data Move { kind: Kind, person_id: Text, at: Moment }
 
 fn next_move(db: State, id: Text) -> Move? {
-  call = try db.cues.get(id)?.call
-  if not has_asked(db, id, call.person_id) { return none }
-  Move { person_id: call.person_id, at: call.ready_at }
+  cue = try db.cues.get(id)
+  fronts = if has_asked(db, id, cue.call.person_id) {
+    some(Move { kind: :seating, person_id: cue.call.person_id, at: cue.call.ready_at })
+  } else {
+    lapse_of(db, id, cue.call)
+  }
+
+  overdue = overdue_lapse(db, id, cue) else return fronts
+  if fronts is some(move) and move.at < overdue.at { move } else { overdue }
+}
+
+// A job can run late, so a call may be paused after it has run out.
+fn overdue_lapse(db: State, id: Text, cue: Cue) -> Move? {
+  pause = try cue.pause
+  if (try pause.call.runs_out_at()) <= pause.since { lapse_of(db, id, pause.call) } else { none }
+}
+
+fn lapse_of(db: State, id: Text, call: Call) -> Move? {
+  Move { kind: :lapse, person_id: call.person_id, at: try lapses_at(db, id, call) }
+}
+
+// Someone who has asked to be seated is waiting only for the server, so their call doesn't lapse.
+pub fn lapses_at(db: State, id: Text, call: Call) -> Moment? {
+  if has_asked(db, id, call.person_id) { return none }
+  call.runs_out_at()
 }
 
 pub fn ring(edit db: State, edit tx: Tx, id: Text) {
   move = next_move(db, id) else panic("an alarm is for a move")
+  if move.at > tx.now { return db.alarms.put(id, move.at) }
   db.alarms.remove(id)
-  chairs.seat_by_request(edit db, edit tx, id, move.person_id) catch _ {
+  {
+    match move.kind {
+      :seating => chairs.seat_by_request(edit db, edit tx, id, move.person_id)
+      :lapse => chairs.lapse(edit db, tx, id, move.person_id)
+    }
+  } catch _ {
     fail error.other("a move that had fallen due was refused")
   }
 }

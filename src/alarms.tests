@@ -1,15 +1,17 @@
-// Seatings by request. Unless a scene opens one, nobody has a page open.
+// Seatings by request, and lapses. Unless a scene opens one, nobody has a page open.
 import calls { Seen }
 import test_tabs { css }
-import server/scenarios { checkpoint, kill, start, wait }
-import ./account { signed_in }
+import server/scenarios { TestClient, checkpoint, kill, move_clock, start, wait }
+import ../share/call_length { CallLength }
+import ./account { joined, signed_in }
 import ./chairs { Panel, full_panel, race }
+import ./discussions { time_calls }
 import ./main { play, set_clock }
 import ./people { invited }
 import ./posts { say }
+import ./reminders { mail_to }
 import ./requests { ask, lined_up_asking }
 import ./transcript { ShownEvent }
-import ./discussions
 
 with scenarios
 
@@ -143,5 +145,163 @@ test "if a press or a change of mind races a seating, only one of the two happen
     )
       | (true, [200, 200], [("ed", :sat(1, some("ann")))])
       | (false, [200, 200], [])
+  })
+}
+
+// ## Lapses
+
+// Gives a time as the scene's day and the minute, as in "1 12:18".
+fn minute_of(at: Moment) -> Text { "{at}"[9..16].replace("T", " ") }
+
+fn lapse_time(panel: Panel) -> Text? { minute_of(try (try panel.stage().call).lapses_at) }
+
+// The front is still there a second before the time that's shown, and gone five seconds after it.
+fn expect_lapse(panel: Panel, name: Text, minute: Text) {
+  expect lapse_time(panel) == minute
+  at = panel.stage().call?.lapses_at else never
+  move_clock(at - Moment.from_ms(checkpoint().at) - 4s)
+  wait(3s)
+  expect panel.line()[0] == name
+  wait(6s)
+  expect not panel.line().has(name) and events_from(panel, 1).last() == some((name, :lapsed))
+}
+
+test "when a first-timer's call lapses, the person behind them is seated by request"
+    with test_tabs {
+  play(() => {
+    panel = full_panel()
+    time_calls(panel.hana, panel.id, :two_hours)
+    panel.stand(panel.ann)
+    panel.sit(panel.lined_up("ed"))
+    panel.ann.send(Server.chairs.join_line(panel.id, true))
+    hal = panel.lined_up("hal")
+    set_clock("10:00:00")
+    panel.stand(panel.bo)
+    set_clock("11:59:55")
+    wait(4s)
+    expect panel.line() == ["hal", "ann"]
+    wait(6s)
+    expect events_from(panel, 8) == [("hal", :lapsed), ("ann", :sat_by_request(2, none))]
+
+    tab = hal.open_tab(panel.address())
+    expect tab.is_visible("hal’s call lapsed")
+    tab.click("Join the line")
+    expect tab.texts(css(".line li small")) == ["First time"]
+  })
+}
+
+test "a pause puts off a lapse, and everyone sees the new time" with test_tabs {
+  play(() => {
+    (panel, ed, since) = (full_panel(), joined("ed"), checkpoint())
+    time_calls(panel.hana, panel.id, :quarter_hour)
+    panel.stand(panel.ann)
+    set_clock("12:00:00")
+    panel.join(panel.ann)
+    wait(2m + 2s)
+    expect mail_to("ann", since) is [text] and text.contains("Your call lasts 15 minutes,")
+    set_clock("12:06:00")
+    panel.join(ed)
+    set_clock("12:09:00.1")
+    ed.send(Server.chairs.leave_line(panel.id))
+    for (reader, whose) in [(panel.ann, "Your"), (ed, "ann’s")] {
+      tab = reader.open_tab(panel.address())
+      expect tab.is_visible("{whose} call lapses on Mar 1, 12:18:00 PM.")
+      tab.close()
+    }
+
+    set_clock("12:12:59")
+    expect panel.skip_front(panel.hana) fails e and e.message.starts_with("They haven't had ten")
+    wait(2s)
+    match each("is skipped", "sits", "lapses") {
+      "is skipped" => panel.skip_front(panel.hana)
+      "sits" => {
+        wait(4m + 58s)
+        panel.sit(panel.ann)
+      }
+      else => expect_lapse(panel, "ann", "1 12:18")
+    }
+
+    wait(1h)
+    expect events_from(panel, 6).size == 1
+  })
+}
+
+// Calls have this length, and Ed has been called at 10:00 with Flo behind him.
+fn ed_called(length: CallLength) -> (Panel, TestClient) {
+  panel = full_panel()
+  time_calls(panel.hana, panel.id, length)
+  (ed, _) = (panel.lined_up("ed"), panel.lined_up("flo"))
+  set_clock("10:00:00")
+  panel.stand(panel.bo)
+  (panel, ed)
+}
+
+test "if a press races a lapse, only one of the two happens" {
+  play(() => {
+    (panel, ed) = ed_called(:quarter_hour)
+    sitting = Server.chairs.take_chair(panel.id, Seen.of(panel.stage().offer))
+    at = panel.stage().call?.lapses_at else never
+    set_clock("10:14:55")
+    wait(at - Moment.from_ms(checkpoint().at) + 1ms * each(-20, -3, -2, -1, 0, 1, 2, 3, 20, 1_500))
+    status = simulate(only: [], () => ed.post_call(sitting).status())
+    wait(5s)
+    expect (status, events_from(panel, 6)) is (200, [("ed", :sat(2, none))])
+      | (400, [("ed", :lapsed)])
+    expect panel.seated().has("ed") == (status == 200) and panel.line() == ["flo"]
+  })
+}
+
+test "a new length is only for calls that begin afterwards" {
+  play(() => {
+    (first, second, eds, flos) = each<(CallLength, CallLength, Text, Text?)>(
+      (:day, :quarter_hour, "2 10:00", "2 10:15"),
+      (:quarter_hour, :no_limit, "1 10:15", none),
+    )
+    (panel, _) = ed_called(first)
+    wait(5m)
+    time_calls(signed_in("admin"), panel.id, second)
+    expect_lapse(panel, "ed", eds)
+    expect lapse_time(panel) == flos
+    if flos is some(minute) { expect_lapse(panel, "flo", minute) }
+  })
+}
+
+test "a call that's yet to begin takes a new length, and one that's paused keeps its own" {
+  play(() => {
+    panel = full_panel()
+    panel.stand(panel.bo)
+    panel.sit(panel.lined_up("ed"))
+    panel.join(panel.bo)
+    time_calls(panel.hana, panel.id, :quarter_hour)
+    wait(24h + 5m)
+    expect lapse_time(panel) == "2 09:15"
+
+    time_calls(panel.hana, panel.id, :two_hours)
+    _ = panel.lined_up("flo")
+    expect_lapse(panel, "flo", "2 11:05")
+    expect_lapse(panel, "bo", "2 11:15")
+  })
+}
+
+test "a call that began with no limit never lapses, and has no second email" {
+  play(() => {
+    (panel, _) = ed_called(:no_limit)
+    since = checkpoint()
+    wait(72h)
+    time_calls(panel.hana, panel.id, :quarter_hour)
+    wait(1h)
+    expect panel.line() == ["ed", "flo"] and lapse_time(panel) is none
+    expect mail_to("ed", since) is [text] and text.contains("Your call has no time limit.")
+    panel.skip_front(panel.hana)
+    expect lapse_time(panel) == "4 11:15"
+  })
+}
+
+test "nothing lapses in a closed discussion" {
+  play(() => {
+    (panel, _) = ed_called(:quarter_hour)
+    panel.hana.send(Server.discussions.close(panel.id))
+    wait(1h)
+    expect events_from(panel, 6) == [("hana", :closed)]
   })
 }

@@ -68,3 +68,11 @@ export mutation skip(user: User, edit db: State, edit tx: Tx, id: Text, person_i
   requests.end(edit db, id, person_id)
   transcript.record(edit db, tx, id, discussion, :skipped(person_id))
 }
+
+// This has no caller either.
+pub fn lapse(edit db: State, tx: Tx, id: Text, person_id: Text) {
+  var discussion = access.open_discussion(db, id)
+  discussion.floor.leave_line(person_id)
+  requests.end(edit db, id, person_id)
+  transcript.record_for(edit db, tx, id, discussion, person_id, :lapsed)
+}

@@ -1,16 +1,18 @@
 // A cue says who is at the front of a discussion's line, and from when a chair is ready for them.
-// It times their email and says when they're absent. Whether they may sit is up to the floor.
+// It times their email and their lapse, and says when they're absent.
+// Whether they may sit is up to the floor.
 import server/backend { Now, User }
+import ../share/call_length { CallLength }
 import ./access
-import ./fair_play { keeps_everyones_time }
+import ./fair_play { keeps_each_length, keeps_everyones_time }
 import ./floor { Floor }
 import ./state { Call, Cue, Discussion, Pause, State }
 
 // Only time at the front of the line, with a chair ready, counts toward this.
 pub const time_to_sit = 10m
 
-pub fn new_call(person_id: Text, ready_at: Moment) -> Call {
-  Call { person_id, ready_at, due_at: ready_at + time_to_sit }
+pub fn new_call(person_id: Text, ready_at: Moment, length: CallLength = :no_limit) -> Call {
+  Call { person_id, ready_at, due_at: ready_at + time_to_sit, length }
 }
 
 // This person's call, if it has begun. One that's paused is given as if it went on from `now`.
@@ -61,18 +63,19 @@ fn next_cue(discussion: Discussion, previous: Cue?, now: Now) -> Cue? {
     }
   }
 
-  // Nobody is brought nearer to a skip, except by time in which they could sit.
+  // Nobody is brought nearer to a skip or a lapse, except by time in which they could sit.
   claim if result is some(cue) { keeps_everyones_time(previous, cue, discussion.floor, now) }
+  claim if result is some(cue) { keeps_each_length(previous, cue, discussion.call_length, now) }
 
   if discussion.is_closed { return none }
   floor = discussion.floor
   person_id = try floor.front()
   if floor.next_to_go() is some(sitter) and not sitter.has_had_turn(now) {
-    return Cue { call: new_call(person_id, sitter.turn_ends()) }
+    return Cue { call: new_call(person_id, sitter.turn_ends(), discussion.call_length) }
   }
 
   Cue {
-    call: call_of(previous, person_id, now) else new_call(person_id, now),
+    call: call_of(previous, person_id, now) else new_call(person_id, now, discussion.call_length),
     pause: next_pause(floor, previous, now),
   }
 }

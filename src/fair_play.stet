@@ -1,7 +1,8 @@
 // What any change to a floor has to respect. `State.rules` holds every mutation to these. They
 // compare the floor before and after, so they don't depend on how the change was made.
+import ../share/call_length { CallLength }
 import ./floor { Floor }
-import ./state { Cue, Event }
+import ./state { Call, Cue, Event }
 
 // `event` is what the same change added to the transcript. `actor_id` is the caller, or else whom
 // an automatic move is for.
@@ -11,6 +12,7 @@ pub data Change {
   event: Event?,
   cue_before: Cue?,
   cue_after: Cue?,
+  call_length: CallLength,
   actor_id: Text,
   may_skip: Bool,
   now: Moment,
@@ -68,7 +70,27 @@ pub fn Change.skips_only_the_absent(self) -> Bool {
   @cue_before is some(cue) and cue.call.person_id == id and cue.call.due_at <= @now
 }
 
-// The rule above trusts the cue, which this makes right. Every call ends when somebody sits down.
+// This has numbers of its own, so that a slip in CallLength's table can't get past it.
+pub fn Change.lapses_only_a_spent_call(self) -> Bool {
+  if @event is not some(:lapsed) { return true }
+  call = saved_call(@cue_before, @actor_id) else return false
+  counted = 10m - time_left(@cue_before, @actor_id, @now)
+  match call.length {
+    :quarter_hour => counted >= 15m
+    :two_hours => counted >= 2h
+    :day => counted >= 24h
+    :no_limit => false
+  }
+}
+
+fn saved_call(cue: Cue?, person_id: Text) -> Call? {
+  saved = try cue
+  if saved.call.person_id == person_id { return saved.call }
+  paused = try saved.pause?.call
+  if paused.person_id == person_id { paused } else { none }
+}
+
+// The rules above trust the cue, which this makes right. Every call ends when somebody sits down.
 pub fn Change.cuts_no_call_short(self) -> Bool {
   cue = @cue_after else return true
   earlier = if @event is some(:sat(_, _)) { none } else { @cue_before }
@@ -102,6 +124,26 @@ fn time_left(cue: Cue?, person_id: Text, now: Moment) -> Duration {
   if saved.call.person_id == person_id { return min(10m, saved.call.due_at - now) }
   pause = saved.pause else return 10m
   if pause.call.person_id == person_id { min(10m, pause.call.due_at - pause.since) } else { 10m }
+}
+
+pub fn Change.resizes_no_call(self) -> Bool {
+  cue = @cue_after else return true
+  earlier = if @event is some(:sat(_, _)) { none } else { @cue_before }
+  keeps_each_length(earlier, cue, @call_length, @now)
+}
+
+// A call that has begun keeps its length, even while it's paused. Any other has the `setting`.
+pub fn keeps_each_length(earlier: Cue?, cue: Cue, setting: CallLength, now: Moment) -> Bool {
+  has_its_length(earlier, cue.call, setting, now)
+    and (cue.pause.map(pause => has_its_length(earlier, pause.call, setting, now)) else true)
+}
+
+fn has_its_length(earlier: Cue?, call: Call, setting: CallLength, now: Moment) -> Bool {
+  if saved_call(earlier, call.person_id) is some(saved) and saved.ready_at <= now {
+    return call.length == saved.length
+  }
+
+  call.length == setting
 }
 
 // Otherwise someone who has sat could line up as a first-timer.
@@ -151,9 +193,10 @@ pub fn Change.records_only_what_happened(self) -> Bool {
       and person_in(@before, chair) == replaced_id
     :stood(chair) => person_in(@before, chair) == @actor_id and not @after.is_seated(@actor_id)
     :skipped(id) => @may_skip and @before.front() == id and not @after.is_waiting(id)
-    :removed(_) => false  // This only ever takes the place of a post.
+    :lapsed => @before.is_waiting(@actor_id) and not @after.is_waiting(@actor_id)
+    :removed(_) => false            // This only ever takes the place of a post.
     :sat_by_request(_, _) => false  // These rules are given that as `sat`.
-    :closed => true       // rules.closings_show covers this.
+    :closed => true                 // rules.closings_show covers this.
   }
 }
 

@@ -15,6 +15,7 @@ test "the longest sitter can't become the newest in one change" {
     event: none,
     cue_before: none,
     cue_after: none,
+    call_length: :no_limit,
     actor_id: "ann",
     may_skip: false,
     now: Moment.epoch(),
@@ -35,6 +36,7 @@ fn allows_cue(cue_after: Cue, now: Moment, event: Event? = none) -> Bool {
     event,
     cue_before: Cue { call: new_call("ed", next_day) },
     cue_after,
+    call_length: :no_limit,
     actor_id: "hana",
     may_skip: true,
     now,
@@ -55,4 +57,18 @@ test "a call counts only time in which they could sit" {
   // Flo hasn't had a minute at the front, and Gus isn't in line.
   call = each(new_call("flo", now - 1m), new_call("gus", now))
   expect not allows_cue(Cue { call: eds, pause: Pause { call, since: now } }, now)
+}
+
+test "a call keeps the length that was set when it began" {
+  (long, short) = (new_call("ed", next_day, :day), new_call("ed", next_day, :quarter_hour))
+  (call, is_paused) = (each(long, short), each(false, true))
+  cue = if is_paused {
+    Cue { call: new_call("flo", next_day, :quarter_hour), pause: Pause { call, since: next_day } }
+  } else {
+    Cue { call }
+  }
+
+  expect keeps_each_length(Cue { call: long }, cue, :quarter_hour, next_day) == (call == long)
+  expect keeps_each_length(Cue { call: long }, cue, :quarter_hour, next_day - 1ms)
+    == (call == short)
 }

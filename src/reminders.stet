@@ -61,8 +61,14 @@ fn send_reminder(job: jobs.Job<Reminder>) {
   Reminder { discussion_id: id, person_id, ready_at } = job.value
   call = cues.call_of(database.state().cues.get(id), person_id, Clock.now()) else return
   if call.ready_at != ready_at or requests.has_asked(database.state(), id, person_id) { return }
+  length: Text = if call.length is :no_limit {
+    "Your call has no time limit."
+  } else {
+    "Your call lasts {call.length.label}, and then you're out of the line."
+  }
+
   news = """
-    It's your turn in "{title(id)}". Take your chair soon, since the host or staff can skip you after your call has run for ten minutes.
+    It's your turn in "{title(id)}". Take your chair soon, since the host or staff can skip you after your call has run for ten minutes. {length}
     """
   send(job.idempotency_key, person_id, id, "A chair is ready for you", news)
 }

@@ -18,6 +18,7 @@ pub fn all_floors(before: State, after: State, tx: Tx, rule: fn(Change) -> Bool)
       event: new_event(before, after, id),
       cue_before: before.cues.get(id),
       cue_after: after.cues.get(id),
+      call_length: discussion.call_length,
       actor_id: actor(before, after, tx, id),
       may_skip: discussion.host_id == tx.user_id or tx.role >= Role.staff.rank(),
       now: tx.now,

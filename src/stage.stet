@@ -4,10 +4,11 @@ import ../share/call_length { CallLength }
 import ../share/turns { Chair, chair_count }
 import ./access
 import ./account { name_of }
+import ./alarms
 import ./cues
 import ./floor { Floor }
 import ./requests
-import ./state { Cue, Discussion, State }
+import ./state { Discussion, State }
 
 pub data Occupant { name: Text, is_me: Bool, since: Moment, turn_ends: Moment, posts: Int }
 pub data Seat { key chair: Chair, occupant: Occupant? }
@@ -16,8 +17,9 @@ pub data Waiting { key person_id: Text, name: Text, is_me: Bool, has_sat: Bool, 
 // The chair that the front of the line gets, and whom they'd replace.
 pub data Offer { chair: Chair, sitter_id: Text? }
 
-// When the person who is now at the front was called, and from when they can be skipped.
-pub data ShownCall { since: Moment, absent_at: Moment, is_absent: Bool }
+// When the person who is now at the front was called, from when they can be skipped, and when
+// their call lapses.
+pub data ShownCall { since: Moment, absent_at: Moment, is_absent: Bool, lapses_at: Moment? }
 
 // Places in line count from 1.
 pub type Standing = audience | in_line(place: Int) | seated(chair: Chair)
@@ -59,7 +61,7 @@ export query current(user: User, now: Now, db: State, id: Text) -> Stage {
       + floor.returners.map(it => waiting(db, user, id, it, has_sat: true)),
     offer: offer(floor),
     is_chair_ready: floor.is_chair_ready(now),
-    call: shown_call(db.cues.get(id), floor, now),
+    call: shown_call(db, id, floor, now),
     call_length: discussion.call_length,
     standing: standing(discussion, user.id),
     has_sat: floor.have_sat.has(user.id),
@@ -78,13 +80,14 @@ pub fn offer(floor: Floor) -> Offer {
   Offer { chair: floor.next_chair(), sitter_id: floor.next_to_go()?.person_id }
 }
 
-fn shown_call(cue: Cue?, floor: Floor, now: Moment) -> ShownCall? {
-  front = try floor.front()
+fn shown_call(db: State, id: Text, floor: Floor, now: Moment) -> ShownCall? {
+  (cue, front) = (db.cues.get(id), try floor.front())
   call = try cues.running_call(cue, front, now)
   ShownCall {
     since: call.ready_at,
     absent_at: call.due_at,
     is_absent: cues.is_absent(cue, front, now),
+    lapses_at: alarms.lapses_at(db, id, call),
   }
 }
 

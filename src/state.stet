@@ -56,9 +56,10 @@ pub type Event =
   | skipped(person_id: Text)
   | closed
   | sat_by_request(chair: Chair, replaced_id: Text?)
+  | lapsed
 
 // Whether the server makes this move, with no caller.
-pub fn Event.is_automatic(self) -> Bool { self is :sat_by_request(_, _) }
+pub fn Event.is_automatic(self) -> Bool { self is :sat_by_request(_, _) | :lapsed }
 
 // One item in a transcript. `person_id` is whoever did it, or whom an automatic move was for.
 pub data Entry { person_id: Text, at: Moment, event: Event }
@@ -73,13 +74,20 @@ pub EntryIndexes is store.Indexes<(Text, Int), Entry> {
 }
 
 // Someone's chance to sit. It begins at `ready_at`, which may be yet to come. It has ten counted
-// minutes at `due_at`, which each pause puts off.
-pub data Call { person_id: Text, ready_at: Moment, due_at: Moment, is_reminded: Bool = false }
+// minutes at `due_at`, which each pause puts off. `length` is what was set when it began.
+pub data Call {
+  person_id: Text,
+  ready_at: Moment,
+  due_at: Moment,
+  is_reminded: Bool = false,
+  length: CallLength = :no_limit,
+}
 
 // When it has this much counted time, unless it's paused before then.
 pub fn Call.reaches(self, counted: Duration) -> Moment { @due_at + (counted - cues.time_to_sit) }
 
 pub fn Call.email_at(self) -> Moment { @reaches(2m) }
+pub fn Call.runs_out_at(self) -> Moment? { @reaches(try @length.limit) }
 
 // A call that a first-timer is holding up. The time from `since` isn't in its `due_at` yet.
 pub data Pause { call: Call, since: Moment }
@@ -336,5 +344,13 @@ pub State is saved_state.Stored {
     may_time = rules.only_host_or_staff_time_calls(before, after, tx)
     kept_lengths = tx.keeps_rule("only the host or staff can say how long calls last", may_time)
     proved require kept_lengths
+
+    ran_out = rules.all_floors(before, after, tx, change => change.lapses_only_a_spent_call())
+    kept_calls = tx.keeps_rule("no call lapses before it has run its length", ran_out)
+    proved require kept_calls
+
+    // Like the two other rules about cues, this is only checked.
+    lengths_stay = rules.all_floors(before, after, tx, change => change.resizes_no_call())
+    tx.guard_rule("a call keeps the length that was set when it began", lengths_stay)
   }
 }

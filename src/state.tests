@@ -23,7 +23,7 @@ fn broken_rule(
   var cars = Discussion { ..hosted_by("hana"), floor: floor_with_line(), post_count: 1 }
   _ = cars.floor.count_post("ann")
   before.discussions.insert("cars", cars)
-  before.cues.insert("cars", Cue { call: cues.new_call("ed", next_day) })
+  before.cues.insert("cars", Cue { call: cues.new_call("ed", next_day, :two_hours) })
   before.discussions.insert("closed", Discussion { ..cars, is_closed: true })
   before.discussions.insert("trams", hosted_by("hana"))
   before.discussions.insert("marked", Discussion { ..hosted_by("hana"), is_edited_by_staff: true })
@@ -522,4 +522,24 @@ test "only the host or staff can say how long calls last" {
   )
   expect rule
     == broken_rule(name, role, db => _ = db.discussions.update(id, it => it.call_length = :day))
+}
+
+// The server says that someone's call has lapsed, and puts `leaver` out of the line.
+fn lapse(name: Text, now: Moment, leaver: Text?) -> Text? {
+  broken_rule("", now: now, db => {
+    if leaver is some(id) {
+      _ = db.discussions.update("cars", cars => cars.floor.leave_line(id))
+    }
+
+    record(edit db, name, :lapsed, now)
+  })
+}
+
+test "no call lapses before it has run its length" {
+  (rule, due) = ("no call lapses before it has run its length", next_day + 2h)
+  expect lapse("ed", due, "ed") is none
+  expect lapse("ed", each(next_day - 1h, due - 1ms), "ed") == rule
+  expect lapse("flo", due, "flo") == rule
+  expect lapse("ed", due, "flo") == "the line keeps its order"
+  expect lapse("ed", due, none) == "the transcript shows only what happened"
 }

@@ -33,6 +33,7 @@ pub type ShownEvent =
   | sat_by_request(chair: Chair, replaced: Text?)
   | stood(chair: Chair)
   | skipped(name: Text)
+  | lapsed
   | closed
 
 pub data ShownEntry { key number: Int, name: Text, at: Moment, event: ShownEvent }
@@ -78,6 +79,7 @@ fn Reading.show(self, db: State, number: Int, entry: Entry) -> ShownEntry {
     :sat_by_request(chair, replaced_id) => :sat_by_request(chair, replaced_id.map(it => name_of(db, it)))
     :stood(chair) => :stood(chair)
     :skipped(person_id) => :skipped(name_of(db, person_id))
+    :lapsed => :lapsed
     :closed => :closed
   }
 

@@ -2,7 +2,7 @@
 h2 { font-size: 1.15rem }
 h2 .badge { font-family: var(--font-sans); vertical-align: middle }
 .your-move button { height: auto; white-space: normal; overflow-wrap: anywhere }
-.your-move p { overflow-wrap: anywhere }
+.your-move p, .lapse-time { overflow-wrap: anywhere }
 .can-sit { border-color: var(--spotlight-edge); background: var(--spotlight) }
 
 ol { display: grid; gap: 0.625rem; max-height: 22rem; margin: 0; padding: 0; overflow-y: auto; list-style: none }

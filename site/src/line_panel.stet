@@ -185,6 +185,12 @@ pub view Line(id: Text, stage: Stage) {
 }
 
 view CallTerms(id: Text, stage: Stage) {
+  if stage.call?.lapses_at is some(at) and stage.line.first() is some(front) {
+    whose: Text = if front.is_me { "Your" } else { "{front.name}’s" }
+    <small class="lapse-time warning">
+      "{whose} call lapses on {locale.date_time(at, :month_and_day, :medium)}."
+    </small>
+  }
   <small class="call-length muted">
     if stage.call_length is :no_limit {
       "Calls have no time limit."

@@ -73,6 +73,7 @@ fn direction(entry: ShownEntry) -> Text {
     :sat_by_request(chair, some(replaced)) => "takes chair {chair} from {replaced} by request"
     :stood(chair) => "stands up from chair {chair}"
     :skipped(name) => "skips {name} in the line"
+    :lapsed => return "{entry.name}’s call lapsed"
     :closed => "closes the discussion"
   }
 
