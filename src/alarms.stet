@@ -3,9 +3,17 @@
 import error
 import server/backend { Tx }
 import server/jobs
+import server/rules
 import ./chairs
 import ./requests { has_asked }
-import ./state { Call, Cue, State, database }
+import ./state { Call, Cue, State, database, this_run }
+
+// Nobody could sit while the server was down, so nothing lapses for this long after it starts.
+const grace = 10m
+
+pub fn note_start() {
+  database.change(rules.no_caller(), (db, tx) => db.starts.put(this_run, tx.now))
+}
 
 pub fn add_job(edit router: backend.Router) {
   router.background(() => jobs.when_due(database, db => db.alarms.times(it => it.due), ring))
@@ -44,11 +52,13 @@ fn lapse_of(db: State, id: Text, call: Call) -> Move? {
 // Someone who has asked to be seated is waiting only for the server, so their call doesn't lapse.
 pub fn lapses_at(db: State, id: Text, call: Call) -> Moment? {
   if has_asked(db, id, call.person_id) { return none }
-  call.runs_out_at()
+  max(try call.runs_out_at(), (try db.starts.get(this_run)) + grace)
 }
 
 pub fn ring(edit db: State, edit tx: Tx, id: Text) {
   move = next_move(db, id) else panic("an alarm is for a move")
+
+  // A restart may have put a lapse off since this alarm was set.
   if move.at > tx.now { return db.alarms.put(id, move.at) }
   db.alarms.remove(id)
   {

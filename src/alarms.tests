@@ -1,7 +1,7 @@
 // Seatings by request, and lapses. Unless a scene opens one, nobody has a page open.
 import calls { Seen }
 import test_tabs { css }
-import server/scenarios { TestClient, checkpoint, kill, move_clock, start, wait }
+import server/scenarios { TestClient, checkpoint, kill, move_clock, set_disk_fault, start, wait }
 import ../share/call_length { CallLength }
 import ./account { joined, signed_in }
 import ./chairs { Panel, full_panel, race }
@@ -303,5 +303,76 @@ test "nothing lapses in a closed discussion" {
     panel.hana.send(Server.discussions.close(panel.id))
     wait(1h)
     expect events_from(panel, 6) == [("hana", :closed)]
+  })
+}
+
+test "time while the server is down counts, but nothing lapses for ten minutes after it starts" {
+  play(() => {
+    (outage, eds, flos) = each((175m, "1 13:10", "1 13:25"), (7m, "1 10:22", "1 10:37"))
+    (panel, ed) = ed_called(:quarter_hour)
+    wait(5m)
+    kill()
+    wait(outage)
+    start([])
+    expect lapse_time(panel) == eds
+    wait(9m)
+    if each(false, true) { return panel.sit(ed) }
+    expect_lapse(panel, "ed", eds)
+    expect_lapse(panel, "flo", flos)
+  })
+}
+
+test "a restart doesn't put off a lapse that's over ten minutes away, even on a full disk" {
+  play(() => {
+    (panel, _) = ed_called(:quarter_hour)
+    kill()
+    set_disk_fault(:full, optional: true)
+    start([])
+    expect lapse_time(panel) == "1 10:15"
+    set_disk_fault(:ok)
+    expect_lapse(panel, "ed", "1 10:15")
+  })
+}
+
+test "someone who asks before their overdue call has lapsed is seated" {
+  play(() => {
+    (panel, ed) = ed_called(:quarter_hour)
+    kill()
+    wait(1h)
+    start([])
+    ask(panel, ed)
+    wait(11m)
+    expect events_from(panel, 6) == [("ed", :sat_by_request(2, none))]
+  })
+}
+
+test "a call that has already run out isn't saved by a first-timer who then joins" {
+  play(() => {
+    (panel, ed) = (full_panel(), joined("ed"))
+    time_calls(panel.hana, panel.id, :quarter_hour)
+    panel.stand(panel.ann)
+    panel.join(panel.ann)
+    kill()
+    wait(1h)
+    start([])
+    panel.join(ed)
+    wait(10m - 2s)
+    expect panel.line() == ["ed", "ann"]
+    wait(6s)
+    expect events_from(panel, 6) == [("ann", :lapsed)]
+    expect_lapse(panel, "ed", "1 10:15")
+  })
+}
+
+test "a lapse and the seating after it each happen once, even if the server crashes or its disk fails" {
+  play(() => {
+    panel = full_panel()
+    time_calls(panel.hana, panel.id, :quarter_hour)
+    _ = (panel.lined_up("ed"), lined_up_asking(panel, "flo"))
+    panel.stand(panel.bo)
+    wait(15m - 1s)
+    simulate(() => wait(3s))
+    wait(12m)
+    expect events_from(panel, 6) == [("ed", :lapsed), ("flo", :sat_by_request(2, none))]
   })
 }

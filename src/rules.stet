@@ -5,7 +5,7 @@ import ./fair_play { Change }
 import ./floor { Floor }
 import ./plain_text { is_plain }
 import ./roles { Role }
-import ./state { Cue, Discussion, Entry, Event, State, Tally }
+import ./state { Cue, Discussion, Entry, Event, State, Tally, this_run }
 
 // Tests the floor of each discussion that has changed. A new one starts from an empty floor.
 pub fn all_floors(before: State, after: State, tx: Tx, rule: fn(Change) -> Bool) -> Bool {
@@ -253,4 +253,12 @@ pub fn seatings_were_asked_for(before: State, after: State) -> Bool {
     entry = later else return true
     entry.event is not :sat_by_request(_, _) or before.requests.has((entry.person_id, id))
   })
+}
+
+pub fn lapses_wait_after_a_start(before: State, after: State, tx: Tx) -> Bool {
+  has_waited = before.starts.get(this_run) is some(start) and tx.now >= start + 10m
+  after.starts.all_changes(before.starts, (_, _, later) => later == tx.now)
+    and after.entries.all_changes(before.entries, (_, _, later) => {
+      has_waited or later?.event is not some(:lapsed)
+    })
 }

@@ -166,9 +166,15 @@ pub type State {
 
   // When the next automatic move falls due, by discussion.
   pub alarms: store.Table<Text, Moment, store.InMemory, AlarmIndexes> = store.Table(),
+
+  // When the server started. This has only the row `this_run`, and isn't saved, so that a start
+  // needs no room on the disk.
+  pub starts: store.Table<Int, Moment, store.Unsaved> = store.Table(),
 }
 
 pub State is store.Tables
+
+pub const this_run = 0
 
 pub const database = saved_state.Database<State>.new()
 
@@ -352,5 +358,9 @@ pub State is saved_state.Stored {
     // Like the two other rules about cues, this is only checked.
     lengths_stay = rules.all_floors(before, after, tx, change => change.resizes_no_call())
     tx.guard_rule("a call keeps the length that was set when it began", lengths_stay)
+
+    had_grace = rules.lapses_wait_after_a_start(before, after, tx)
+    kept_grace = tx.keeps_rule("nothing lapses in the ten minutes after a start", had_grace)
+    proved require kept_grace
   }
 }

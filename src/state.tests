@@ -14,9 +14,11 @@ fn broken_rule(
   now: Moment = Moment.epoch(),
   tallies: (Tally, Tally) = (Tally {}, Tally {}),
   askers: [Text] = [],
+  started_at: Moment = Moment.epoch(),
   make_edit: fn(edit State),
 ) -> Text? {
   var before = State {}
+  before.starts.insert(this_run, started_at)
   for name in askers { before.requests.insert((name, "cars"), Moment.epoch()) }
   today = (Text(user_id), now.round_down(24h))
   before.tallies.insert(today, tallies.0)
@@ -525,8 +527,8 @@ test "only the host or staff can say how long calls last" {
 }
 
 // The server says that someone's call has lapsed, and puts `leaver` out of the line.
-fn lapse(name: Text, now: Moment, leaver: Text?) -> Text? {
-  broken_rule("", now: now, db => {
+fn lapse(name: Text, now: Moment, leaver: Text?, started_at: Moment = next_day) -> Text? {
+  broken_rule("", now: now, started_at: started_at, db => {
     if leaver is some(id) {
       _ = db.discussions.update("cars", cars => cars.floor.leave_line(id))
     }
@@ -542,4 +544,11 @@ test "no call lapses before it has run its length" {
   expect lapse("flo", due, "flo") == rule
   expect lapse("ed", due, "flo") == "the line keeps its order"
   expect lapse("ed", due, none) == "the transcript shows only what happened"
+}
+
+test "nothing lapses in the ten minutes after a start" {
+  (rule, now) = ("nothing lapses in the ten minutes after a start", next_day + 5h)
+  expect lapse("ed", now, "ed", started_at: now - 10m) is none
+  expect lapse("ed", now, "ed", started_at: now - 10m + 1ms) == rule
+  expect broken_rule("", now: now, db => db.starts.put(this_run, now - 10m)) == rule
 }
