@@ -185,8 +185,9 @@ test "when a first-timer's call lapses, the person behind them is seated by requ
 
     tab = hal.open_tab(panel.address())
     expect tab.is_visible("hal’s call lapsed")
+    expect tab.texts(css(".your-move .alert")) == ["Your call lapsed on Mar 1, 12:00 PM."]
     tab.click("Join the line")
-    expect tab.texts(css(".line li small")) == ["First time"]
+    expect tab.texts(css(".line li small")) == ["First time"] and tab.count(css(".alert")) == 0
   })
 }
 

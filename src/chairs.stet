@@ -15,6 +15,7 @@ export mutation join_line(user: User, edit db: State, edit tx: Tx, id: Text, is_
   var discussion = access.discussion(db, user, id, :take_part)
   discussion.floor.join_line(user.id)
   allowances.count_join(edit db, tx)
+  db.notices.remove((user.id, id))
   if is_asking { requests.make(edit db, id, user.id, tx.now) }
   db.discussions.put(id, discussion)
 }
@@ -66,6 +67,7 @@ export mutation skip(user: User, edit db: State, edit tx: Tx, id: Text, person_i
 
   discussion.floor.leave_line(person_id)
   requests.end(edit db, id, person_id)
+  db.notices.put((person_id, id), :skipped(tx.now))
   transcript.record(edit db, tx, id, discussion, :skipped(person_id))
 }
 
@@ -74,5 +76,6 @@ pub fn lapse(edit db: State, tx: Tx, id: Text, person_id: Text) {
   var discussion = access.open_discussion(db, id)
   discussion.floor.leave_line(person_id)
   requests.end(edit db, id, person_id)
+  db.notices.put((person_id, id), :lapsed(tx.now))
   transcript.record_for(edit db, tx, id, discussion, person_id, :lapsed)
 }

@@ -24,6 +24,8 @@ pub data ShownCall { since: Moment, absent_at: Moment, is_absent: Bool, lapses_a
 // Places in line count from 1.
 pub type Standing = audience | in_line(place: Int) | seated(chair: Chair)
 
+pub type Notice = state.Notice
+
 pub data Stage {
   seats: List<Seat>,
   line: List<Waiting>,
@@ -32,6 +34,7 @@ pub data Stage {
   call: ShownCall?,
   call_length: CallLength,
   standing: Standing,
+  notice: Notice?,
   has_sat: Bool,
   may_skip: Bool,
   may_time_calls: Bool,
@@ -46,6 +49,7 @@ export query current(user: User, now: Now, db: State, id: Text) -> Stage {
       and result.shows_what_is_next(saved.floor, now)
       and result.offer == offer(saved.floor)  // which is what a takeover compares it with
       and result.standing.is_true_of(user.id, saved)
+      and result.notice == db.notices.row((user.id, id))
       and result.has_sat == saved.floor.have_sat.has(user.id)
       and result.call_length == saved.call_length
       and result.is_closed == saved.is_closed
@@ -64,6 +68,7 @@ export query current(user: User, now: Now, db: State, id: Text) -> Stage {
     call: shown_call(db, id, floor, now),
     call_length: discussion.call_length,
     standing: standing(discussion, user.id),
+    notice: db.notices.get((user.id, id)),
     has_sat: floor.have_sat.has(user.id),
     may_skip: access.may(user, discussion, :skip),
     may_time_calls: access.may(user, discussion, :time_calls),

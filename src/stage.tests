@@ -1,6 +1,6 @@
 // The chairs and the line, through the page.
 import test_tabs { BrowserTab, css }
-import server/scenarios { anonymous, becomes_true, checkpoint, wait }
+import server/scenarios { anonymous, becomes_true, checkpoint, kill, start, wait }
 import ./account { joined, mailed_code, signed_in }
 import ./chairs { full_panel }
 import ./discussions { opened }
@@ -222,5 +222,29 @@ test "a press that was meant for an empty chair doesn't unseat whoever has just 
     wait(1s)
     tab.click("Take ann’s chair")
     expect panel.seated() == ["bo", "ed", "cy", "di"]
+  })
+}
+
+test "someone who was skipped is told when, until they next join that line" {
+  play(() => {
+    panel = full_panel()
+    ed = panel.lined_up("ed")
+    panel.stand(panel.bo)
+    set_clock("09:30:00.1")
+    panel.skip_front(panel.hana)
+    elsewhere = opened(panel.hana)
+    ed.send(Server.chairs.join_line(elsewhere))
+    expect panel.stage().notice is none and ed.send(Server.stage.current(elsewhere)).notice is none
+
+    kill()
+    start([])
+    tab = ed.open_tab(panel.address())
+    expect tab.texts(css(".your-move :is(.alert, button)"))
+      == ["You were skipped on Mar 1, 9:30 AM.", "Take chair 2"]
+
+    panel.join(ed)
+    ed.send(Server.chairs.leave_line(panel.id))
+    wait(2s)
+    expect tab.texts(css(".your-move :is(.alert, button)")) == ["Take chair 2"]
   })
 }

@@ -130,6 +130,9 @@ pub CueIndexes is store.Indexes<Text, Cue> {
   }
 }
 
+// How and when someone lost their place in a line.
+pub type Notice = skipped(at: Moment) | lapsed(at: Moment)
+
 pub data AlarmIndexes { due: store.Due }
 
 pub AlarmIndexes is store.Indexes<Text, Moment> {
@@ -163,6 +166,9 @@ pub type State {
 
   // When someone in line asked to be seated, by user id and discussion.
   pub requests: store.Table<(Text, Text), Moment> = store.Table(),
+
+  // By user id and discussion. Each stays until they next join that line.
+  pub notices: store.Table<(Text, Text), Notice> = store.Table(),
 
   // When the next automatic move falls due, by discussion.
   pub alarms: store.Table<Text, Moment, store.InMemory, AlarmIndexes> = store.Table(),

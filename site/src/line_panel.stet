@@ -6,7 +6,7 @@ import widgets/dialog
 import widgets/relative_time { RelativeTime }
 import ../../src/chairs
 import ../../src/requests
-import ../../src/stage { ShownCall, Stage, Waiting }
+import ../../src/stage { Notice, ShownCall, Stage, Waiting }
 import ./chair_row { next_to_go, warning_to_sitter }
 
 pub view YourMove(id: Text, stage: Stage) {
@@ -53,6 +53,7 @@ pub view YourMove(id: Text, stage: Stage) {
     (title, advice) = describe(stage, @can_sit)
     <h2>{title}</h2>
     <p class="muted">{advice}</p>
+    if stage.notice is some(notice) { <p class="alert warning" role="status">{explain(notice)}</p> }
     if @can_sit {
       <button class="primary" on.click={await take_chair()}>
         if next_to_go(stage) is some(sitter) {
@@ -74,6 +75,13 @@ pub view YourMove(id: Text, stage: Stage) {
       </div>
     }
   </div>
+}
+
+fn explain(notice: Notice) -> Text {
+  match notice {
+    :skipped(at) => "You were skipped on {locale.date_time(at, :month_and_day)}."
+    :lapsed(at) => "Your call lapsed on {locale.date_time(at, :month_and_day)}."
+  }
 }
 
 const request_label = "Seat me when it’s my turn"
