@@ -20,8 +20,15 @@ pub fn add_job(edit router: backend.Router) {
 }
 
 // The store calls this whenever a discussion or one of its requests changes.
-pub fn update(edit db: State, id: Text) {
-  if next_move(db, id) is some(move) { db.alarms.put(id, move.at) } else { db.alarms.remove(id) }
+pub fn update(before: State, edit after: State, id: Text) {
+  move = next_move(after, id) else {
+    after.alarms.remove(id)
+    return
+  }
+
+  // Two moves can fall due at one instant, and a job saves nothing unless its alarm's time changes.
+  has_just_rung = before.alarms.get(id) == move.at and not after.alarms.has(id)
+  after.alarms.put(id, if has_just_rung { move.at + 1ms } else { move.at })
 }
 
 type Kind = seating | lapse

@@ -1,17 +1,23 @@
 // Seatings by request, and lapses. Unless a scene opens one, nobody has a page open.
 import calls { Seen }
+import random
+import sim
 import test_tabs { css }
-import server/scenarios { TestClient, checkpoint, kill, move_clock, set_disk_fault, start, wait }
+import server/scenarios {
+  Checkpoint, TestClient, checkpoint, kill, move_clock, set_disk_fault, start, wait,
+}
 import ../share/call_length { CallLength }
 import ./account { joined, signed_in }
 import ./chairs { Panel, full_panel, race }
 import ./discussions { time_calls }
 import ./main { play, set_clock }
+import ./model { Cast, Model, Step, gathered, names }
 import ./people { invited }
 import ./posts { say }
 import ./reminders { mail_to }
 import ./requests { ask, lined_up_asking }
 import ./transcript { ShownEvent }
+import ./stage
 
 with scenarios
 
@@ -365,6 +371,23 @@ test "a call that has already run out isn't saved by a first-timer who then join
   })
 }
 
+test "two calls that lapse at the same instant both do" {
+  play(() => {
+    panel = full_panel()
+    time_calls(panel.hana, panel.id, :quarter_hour)
+    panel.stand(panel.ann)
+    for person in [copy panel.ann, joined("ed")] {
+      panel.join(person)
+      kill()
+      wait(1h)
+      start([])
+    }
+
+    wait(10m + 5s)
+    expect events_from(panel, 6) == [("ann", :lapsed), ("ed", :lapsed)]
+  })
+}
+
 test "a lapse and the seating after it each happen once, even if the server crashes or its disk fails" {
   play(() => {
     panel = full_panel()
@@ -376,4 +399,92 @@ test "a lapse and the seating after it each happen once, even if the server cras
     wait(12m)
     expect events_from(panel, 6) == [("ed", :lapsed), ("flo", :sat_by_request(2, none))]
   })
+}
+
+// ## Against the model
+
+// The moves that could be made now, weighted so that a line forms and calls run out.
+fn likely_steps(expected: Model) -> List<Step> {
+  moves: List<model.Move> = [
+    :join, :join, :join, :join_asking, :join_asking, :ask(true), :ask(false), :leave, :stand,
+    :post("Yes"), expected.sit_as_shown(), :skip(expected.absentee() else ""),
+    :time_calls(:quarter_hour), :time_calls(:two_hours),
+  ]
+  names.flat_map(name => moves.map(move => Step { name, move })).filter(step => {
+    var tried = copy expected
+    tried.make(step)
+  })
+}
+
+fn compare(cast: Cast, expected: Model, since: Checkpoint) {
+  origin = Moment.from_ms(since.at)
+  shown = cast.clients["hana"].send(Server.stage.current(cast.id))
+  expect shown.line.map(it => (it.name, it.has_asked))
+    == expected.line().map(it => (it, expected.asked.has(it)))
+  expect shown.seats.map(seat => seat.occupant.map(it => (it.name, (it.since - origin) / 1m)))
+    == [1, 2, 3, 4].map(chair => expected.in_chair(chair).map(it => (it.name, it.minute)))
+  expect (shown.call?.lapses_at).map(at => (at - origin) / 1m) == expected.lapse_minute()
+
+  entries = cast.clients["hana"].send(Server.transcript.page(cast.id, none)).entries
+  expect entries.map(it => (it.name, it.event is :lapsed, it.event is :sat_by_request(_, _)))
+    == expected.remarks.map(it => (it.name, it.words == "lapsed", it.words.ends_with("by request")))
+  for name in names {
+    notice = cast.clients[name].send(Server.stage.current(cast.id)).notice.map(it => match it {
+      :skipped(at) => "skipped {(at - origin) / 1m}"
+      :lapsed(at) => "lapsed {(at - origin) / 1m}"
+    })
+
+    expect (name, notice) == (name, expected.notices.get(name))
+    expect (name, mail_to(name, since).size) == (name, expected.emailed.count(it => it == name))
+  }
+}
+
+test "whatever anyone does, and whenever the server is down, the line moves as the model's does" (
+  seed: sim.Seed,
+) {
+  set_time_limit(2m)
+  var rng = random.new(seed)
+  play(() => {
+    (cast, since) = (gathered(), checkpoint())
+    var expected = Model {}
+    cast.make_in_both(edit expected, "hana", :time_calls(:quarter_hour))
+    for name in names[..4] {
+      cast.make_in_both(edit expected, name, :join)
+      cast.make_in_both(edit expected, name, expected.sit_as_shown())
+    }
+
+    // The model has no seconds, so this ends before the calls and the jobs have taken a minute.
+    while 1ms * (checkpoint().at - since.at) < 1m * expected.minute + 55s {
+      match rng.below(10) {
+        0 => {
+          minutes = 1 + rng.below(30)
+          kill()
+          wait(1m * minutes)
+          start([])
+          expected.go_down_for(minutes)
+        }
+        1..=4 => pass_until_something_happens(edit expected, 1 + rng.below(40))
+        else => {
+          steps = likely_steps(expected)
+          Step { name, move } = steps[rng.below(steps.size)]
+          cast.make_in_both(edit expected, name, move)
+        }
+      }
+
+      wait(1.5s)
+      compare(cast, expected, since)
+    }
+  })
+}
+
+// Nothing is backdated, so the clock mustn't jump past a move or an email.
+fn pass_until_something_happens(edit expected: Model, most_minutes: Int) {
+  earlier = copy expected
+  for _ in 0..most_minutes {
+    expected.pass(1)
+    if expected.remarks != earlier.remarks or expected.emailed != earlier.emailed { break }
+  }
+
+  move_clock(1m * (expected.minute - earlier.minute) - 5s)
+  wait(5s)
 }

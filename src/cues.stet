@@ -65,7 +65,9 @@ fn next_cue(discussion: Discussion, previous: Cue?, now: Now) -> Cue? {
 
   // Nobody is brought nearer to a skip or a lapse, except by time in which they could sit.
   claim if result is some(cue) { keeps_everyones_time(previous, cue, discussion.floor, now) }
-  claim if result is some(cue) { keeps_each_length(previous, cue, discussion.call_length, now) }
+  claim if result is some(cue) {
+    keeps_each_length(previous, cue, discussion.call_length, now)
+  }
 
   if discussion.is_closed { return none }
   floor = discussion.floor

@@ -1,17 +1,19 @@
 // A plain model of a whole discussion, written from SPEC.md and NOTES.md, and a cast who make the
 // same moves on the real server. It shares no code with the server.
-import calls { Seen }
+import calls { Edit, Seen }
 import concurrency_check { Timing }
 import random
 import sim
 import tasks
 import server/scenarios { TestClient, move_clock, wait }
+import ../share/call_length { CallLength }
 import ./account { joined, signed_in }
 import ./chairs
 import ./discussions { opened }
 import ./main { play }
 import ./people
 import ./posts
+import ./requests
 import ./stage { Offer }
 import ./transcript
 
@@ -24,6 +26,9 @@ pub type Move =
   | post(Text)
   | skip(Text)
   | close
+  | join_asking
+  | ask(Bool)
+  | time_calls(CallLength)
 
 pub data Step { name: Text, move: Move }
 
@@ -33,7 +38,14 @@ pub data Sitting { name: Text, chair: Int, minute: Int, posts: Int = 0 }
 pub data Remark { name: Text, words: Text, minute: Int, chair: Int? = none }
 
 // The minute at which someone was called, and how many have counted since.
-pub data Stopwatch { began: Int, counted: Int = 0 }
+pub data Stopwatch { began: Int, limit: Int?, counted: Int = 0, is_emailed: Bool = false }
+
+table minutes_in(length: CallLength) -> Int? {
+  :quarter_hour => 15
+  :two_hours    => 120
+  :day          => 1_440
+  :no_limit     => none
+}
 
 // Hana is the host. `sittings` has the longest first.
 pub data Model {
@@ -43,6 +55,10 @@ pub data Model {
   remarks: List<Remark> = [],
   calls: Map<Text, Stopwatch> = Map(),
   emailed: List<Text> = [],
+  asked: List<Text> = [],
+  call_length: CallLength = :no_limit,
+  notices: Map<Text, Text> = Map(),
+  started: Int = 0,
   minute: Int = 0,
   is_closed: Bool = false,
 }
@@ -81,21 +97,71 @@ pub fn Model.absentee(self) -> Text? {
 fn Model.begin_and_end_calls(edit self) {
   line = @line()
   @calls.retain((name, _) => line.has(name))
+  @asked.retain(name => line.has(name))
   if @called() is some(name) and not @calls.has(name) {
-    @calls[name] = Stopwatch { began: @minute }
+    @calls[name] = Stopwatch { began: @minute, limit: minutes_in(@call_length) }
   }
+}
+
+// The minute at which the running call will lapse.
+pub fn Model.lapse_minute(self) -> Int? {
+  call = @calls[try @called()]
+  max(@minute + (try call.limit) - call.counted, @started + 10)
+}
+
+// Does all that happens by itself while the server is up.
+fn Model.settle(edit self) {
+  @begin_and_end_calls()
+  if @called() is some(name) and @asked.has(name) {
+    @seat(name, " by request")
+    @emailed.push(name)
+    return @settle()
+  }
+
+  spent = @calls.keys().first_where(
+    it => @calls[it].limit is some(limit) and @calls[it].counted >= limit and not @asked.has(it)
+  )
+  if spent is some(name) and @minute >= @started + 10 and not @is_closed {
+    @arrivals.retain(it => it != name)
+    @notices[name] = "lapsed {@minute}"
+    @remark(name, "lapsed")
+    return @settle()
+  }
+
+  if @called() is some(name) and @calls[name].counted >= 2 and not @calls[name].is_emailed {
+    @calls[name].is_emailed = true
+    @emailed.push(name)
+  }
+}
+
+fn Model.tick(edit self) {
+  if @called() is some(name) { @calls[name].counted += 1 }
+  @minute += 1
+  @begin_and_end_calls()
 }
 
 pub fn Model.pass(edit self, minutes: Int) {
   for _ in 0..minutes {
-    if @called() is some(name) {
-      @calls[name].counted += 1
-      if @calls[name].counted == 2 { @emailed.push(name) }
-    }
-
-    @minute += 1
-    @begin_and_end_calls()
+    @tick()
+    @settle()
   }
+}
+
+pub fn Model.go_down_for(edit self, minutes: Int) {
+  for _ in 0..minutes { @tick() }
+  @started = @minute
+  @settle()
+}
+
+fn Model.seat(edit self, name: Text, how: Str) {
+  chair = @next_chair()
+  replaced = @in_chair(chair).map(it => " from {it.name}") else ""
+  @arrivals.retain(it => it != name)
+  @sittings.retain(it => it.chair != chair)
+  @sittings.push(Sitting { name, chair, minute: @minute })
+  @calls.clear()
+  if not @have_sat.has(name) { @have_sat.push(name) }
+  @remark(name, "takes chair {chair}{replaced}{how}")
 }
 
 // Returns whether the step is allowed. If it isn't, nothing changes.
@@ -103,17 +169,17 @@ pub fn Model.make(edit self, step: Step) -> Bool {
   name = step.name
   if @is_closed { return false }
   match step.move {
-    :join if not @arrivals.has(name) and @sitting_of(name) is none => @arrivals.push(name)
-    :leave if @arrivals.has(name) => @arrivals.retain(it => it != name)
-    :sit(chair, replacing)
-        if @line().first() == name and @is_ready() and step.move == @sit_as_shown() => {
-      @arrivals.retain(it => it != name)
-      @sittings.retain(it => it.chair != chair)
-      @sittings.push(Sitting { name, chair, minute: @minute })
-      @calls.clear()
-      if not @have_sat.has(name) { @have_sat.push(name) }
-      @remark(name, "takes chair {chair}" + (replacing.map(it => " from {it}") else ""))
+    :join | :join_asking if not @arrivals.has(name) and @sitting_of(name) is none => {
+      @arrivals.push(name)
+      _ = @notices.swap_remove(name)
+      if step.move is :join_asking { @asked.push(name) }
     }
+    :ask(true) if @arrivals.has(name) => @asked.push(name)
+    :ask(false) if @arrivals.has(name) => @asked.retain(it => it != name)
+    :time_calls(length) if name == "hana" => @call_length = length
+    :leave if @arrivals.has(name) => @arrivals.retain(it => it != name)
+    :sit(_, _) if @line().first() == name and @is_ready() and step.move == @sit_as_shown() =>
+      @seat(name, "")
     :stand => {
       chair = @sitting_of(name)?.chair else return false
       @sittings.retain(it => it.name != name)
@@ -126,6 +192,7 @@ pub fn Model.make(edit self, step: Step) -> Bool {
     }
     :skip(absent) if name == "hana" and @absentee() == absent => {
       @arrivals.retain(it => it != absent)
+      @notices[absent] = "skipped {@minute}"
       @remark(name, "skips {absent} in the line")
     }
     :close if name == "hana" => {
@@ -135,7 +202,7 @@ pub fn Model.make(edit self, step: Step) -> Bool {
     else => return false
   }
 
-  @begin_and_end_calls()
+  @settle()
   true
 }
 
@@ -161,6 +228,7 @@ pub fn gathered() -> Cast {
 
 // Returns whether the server accepted the step. A broken rule's 500 doesn't count as a refusal.
 pub fn Cast.make(self, step: Step) -> Bool {
+  client = @clients[step.name]
   call = match step.move {
     :join => Server.chairs.join_line(@id)
     :leave => Server.chairs.leave_line(@id)
@@ -172,9 +240,18 @@ pub fn Cast.make(self, step: Step) -> Bool {
     :post(words) => Server.posts.add(@id, none, words)
     :skip(name) => Server.chairs.skip(@id, @person_ids[name])
     :close => Server.discussions.close(@id)
+    :join_asking => Server.chairs.join_line(@id, true)
+    :ask(is_asking) => Server.requests.set(@id, is_asking)
+    :time_calls(length) => {
+      change = Edit.of(client.send(Server.stage.current(@id)).call_length, length)
+      return is_accepted(client.post_call(Server.discussions.set_call_length(@id, change)).status())
+    }
   }
 
-  status = @clients[step.name].post_call(call).status()
+  is_accepted(client.post_call(call).status())
+}
+
+fn is_accepted(status: Int) -> Bool {
   expect status is 200 | 400 | 403 | 409
   status == 200
 }

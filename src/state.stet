@@ -214,7 +214,7 @@ pub State is saved_state.Stored {
       true
     })
 
-    for id in changed { alarms.update(edit after, id) }
+    for id in changed { alarms.update(before, edit after, id) }
   }
 
   // This runs after every change, whichever mutation, job or sign-up made it. If a rule is broken,
