@@ -22,20 +22,20 @@ table refusals(
   is_marked: Bool,
   is_closed: Bool,
 ) -> Str? {
-  :read      | _               | _    | _    | _    => none
-  :reword    | :staff          | _    | _    | _    => none
-  _          | _               | _    | _    | true => "This discussion has closed."
-  :take_part | _               | _    | _    | _    => none
-  :skip      | :host or :staff | _    | _    | _    => none
-  :skip      | _               | _    | _    | _    => "Only the host or staff can skip someone."
-  :reword    | :host           | _    | true | _    => "Staff have edited this topic, so only they can change it."
-  :reword    | :host           | true | _    | _    => "Someone has posted, so the topic has to stay as it is."
-  :reword    | :host           | _    | _    | _    => none
-  :reword    | _               | _    | _    | _    => "Only the host or staff can edit the topic."
-  :time_calls | :host or :staff | _ | _ | _ => none
-  :time_calls | _ | _ | _ | _ => "Only the host or staff can change how long calls last."
-  :close     | :host or :staff | _    | _    | _    => none
-  :close     | _               | _    | _    | _    => "Only the host or staff can close a discussion."
+  :read       | _               | _    | _    | _    => none
+  :reword     | :staff          | _    | _    | _    => none
+  _           | _               | _    | _    | true => "This discussion has closed."
+  :take_part  | _               | _    | _    | _    => none
+  :skip       | :host or :staff | _    | _    | _    => none
+  :skip       | _               | _    | _    | _    => "Only the host or staff can skip someone."
+  :reword     | :host           | _    | true | _    => "Staff have edited this topic, so only they can change it."
+  :reword     | :host           | true | _    | _    => "Someone has posted, so the topic has to stay as it is."
+  :reword     | :host           | _    | _    | _    => none
+  :reword     | _               | _    | _    | _    => "Only the host or staff can edit the topic."
+  :time_calls | :host or :staff | _    | _    | _    => none
+  :time_calls | _               | _    | _    | _    => "Only the host or staff can change how long calls last."
+  :close      | :host or :staff | _    | _    | _    => none
+  :close      | _               | _    | _    | _    => "Only the host or staff can close a discussion."
 }
 
 fn part_of(user: User, saved: Discussion) -> Part {

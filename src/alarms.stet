@@ -49,6 +49,7 @@ fn next_move(db: State, id: Text) -> Move? {
 // A job can run late, so a call may be paused after it has run out.
 fn overdue_lapse(db: State, id: Text, cue: Cue) -> Move? {
   pause = try cue.pause
+  if pause.call.person_id == cue.call.person_id { panic("nobody has two calls in one line") }
   if (try pause.call.runs_out_at()) <= pause.since { lapse_of(db, id, pause.call) } else { none }
 }
 

@@ -4,6 +4,8 @@ import server/backend { Tx, User }
 import ./access
 import ./allowances
 import ./cues
+import ./fair_play { person_in }
+import ./floor { Floor, Sitter }
 import ./reminders
 import ./requests
 import ./stage { Offer }
@@ -11,12 +13,18 @@ import ./state { Event, State }
 import ./transcript
 
 // `is_asking` says that they want to be seated when it's their turn.
-export mutation join_line(user: User, edit db: State, edit tx: Tx, id: Text, is_asking: Bool = false) {
+export mutation join_line(
+  user: User,
+  edit db: State,
+  edit tx: Tx,
+  id: Text,
+  is_asking: Bool = false,
+) {
   var discussion = access.discussion(db, user, id, :take_part)
   discussion.floor.join_line(user.id)
   allowances.count_join(edit db, tx)
   db.notices.remove((user.id, id))
-  if is_asking { requests.make(edit db, id, user.id, tx.now) }
+  requests.choose(edit db, id, user.id, tx.now, is_asking)
   db.discussions.put(id, discussion)
 }
 
@@ -30,8 +38,7 @@ export mutation leave_line(user: User, edit db: State, id: Text) {
 // `seen` keeps someone who was offered an empty chair from unseating a person by accident.
 export mutation take_chair(user: User, edit db: State, edit tx: Tx, id: Text, seen: Seen<Offer>) {
   var discussion = access.discussion(db, user, id, :take_part)
-  offer = stage.offer(discussion.floor)
-  discussion.floor.take_chair(user.id, tx.now)
+  offer = sit(edit discussion.floor, user.id, tx.now)
   seen.check_unchanged(offer, "A different chair is next now. Look again before you take it.")
   requests.end(edit db, id, user.id)
   transcript.record(edit db, tx, id, discussion, :sat(offer.chair, offer.sitter_id))
@@ -40,12 +47,47 @@ export mutation take_chair(user: User, edit db: State, edit tx: Tx, id: Text, se
 // This has no caller. src/alarms.stet says when it's due.
 pub fn seat_by_request(edit db: State, edit tx: Tx, id: Text, person_id: Text) {
   var discussion = access.open_discussion(db, id)
-  offer = stage.offer(discussion.floor)
-  discussion.floor.take_chair(person_id, tx.now)
+  offer = sit(edit discussion.floor, person_id, tx.now)
   requests.end(edit db, id, person_id)
   event = Event.sat_by_request(offer.chair, offer.sitter_id)
   transcript.record_for(edit db, tx, id, discussion, person_id, event)
   reminders.tell_of_seating(edit tx, id, person_id)
+}
+
+// Returns the offer that they've taken up. The claims are what `State.rules` needs.
+fn sit(edit floor: Floor, person_id: Text, now: Moment) -> Offer {
+  spec earlier = old floor
+  claim if succeeds {
+    not earlier.is_seated(person_id)
+      and person_in(earlier, result.chair) == result.sitter_id
+      and person_in(floor, result.chair) == person_id
+  }
+
+  claim if succeeds {
+    every it in floor.sitters {
+      earlier.sitters.has(it) or it == Sitter { person_id, chair: result.chair, since: now }
+    }
+  }
+
+  claim if succeeds {
+    every sitter in floor.sitters {
+      sitter.posts
+        == (earlier.sitters.first_where(it => it.person_id == sitter.person_id)?.posts else 0)
+    }
+  }
+
+  claim every other: Text { earlier.is_waiting(other) or not floor.is_waiting(other) }
+
+  claim if succeeds {
+    every it in earlier.sitters {
+      floor.is_seated(it.person_id)
+        or (it.chair == result.chair and it.person_id == result.sitter_id)
+    }
+  }
+
+  offer = stage.offer(floor)
+  floor.take_chair(person_id, now)
+  offer
 }
 
 export mutation stand_up(user: User, edit db: State, edit tx: Tx, id: Text) {
@@ -75,6 +117,10 @@ export mutation skip(user: User, edit db: State, edit tx: Tx, id: Text, person_i
 pub fn lapse(edit db: State, tx: Tx, id: Text, person_id: Text) {
   var discussion = access.open_discussion(db, id)
   discussion.floor.leave_line(person_id)
+  prove every sitter in discussion.floor.sitters {
+    discussion.floor.sitters.first_where(it => it.person_id == sitter.person_id) == sitter
+  }
+
   requests.end(edit db, id, person_id)
   db.notices.put((person_id, id), :lapsed(tx.now))
   transcript.record_for(edit db, tx, id, discussion, person_id, :lapsed)

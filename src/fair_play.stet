@@ -139,7 +139,8 @@ pub fn keeps_each_length(earlier: Cue?, cue: Cue, setting: CallLength, now: Mome
 }
 
 fn has_its_length(earlier: Cue?, call: Call, setting: CallLength, now: Moment) -> Bool {
-  if saved_call(earlier, call.person_id) is some(saved) and saved.ready_at <= now {
+  if saved_call(earlier, call.person_id) is some(saved)
+      and max(saved.ready_at, call.ready_at) <= now {
     return call.length == saved.length
   }
 
@@ -200,6 +201,6 @@ pub fn Change.records_only_what_happened(self) -> Bool {
   }
 }
 
-fn person_in(floor: Floor, chair: Int) -> Text? {
+pub fn person_in(floor: Floor, chair: Int) -> Text? {
   floor.sitters.first_where(it => it.chair == chair)?.person_id
 }

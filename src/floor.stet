@@ -122,6 +122,9 @@ pub fn Floor.join_line(edit self, person_id: Text) {
 pub fn Floor.leave_line(edit self, person_id: Text) {
   claim succeeds == old @is_waiting(person_id)
   claim not @is_waiting(person_id)
+  claim @first_timers == (old @first_timers).filter(id => id != person_id)
+  claim @returners == (old @returners).filter(id => id != person_id)
+  claim if old @front() is some(front) and front != person_id { @is_waiting(front) }
 
   if @first_timers.find(person_id) is some(place) {
     _ = @first_timers.remove(place)

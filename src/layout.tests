@@ -46,7 +46,14 @@ test "no screen is wider than its window, however wide the words in it" {
 
     tab = guest.open_tab("/")
     var too_wide = List<(Text, Int)>()
-    addresses: List<Text> = ["/", "/discussions/{id}", "/discussions/{id}/calls", "/new", "/account", "/people"]
+    addresses: List<Text> = [
+      "/",
+      "/discussions/{id}",
+      "/discussions/{id}/calls",
+      "/new",
+      "/account",
+      "/people",
+    ]
     for address in addresses {
       tab.visit(address)
       for width in [360, 700, 1_200] {

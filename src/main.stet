@@ -27,12 +27,19 @@ claim never uses private_rows.read_as except [access.own_bookmark]
 
 // `State.rules` can't tell whether a caller asked to give up their place or their chair. So no
 // other mutation may do that for them.
-claim never uses Floor.leave_line except [chairs.leave_line, chairs.take_chair, chairs.seat_by_request, chairs.skip, chairs.lapse]
+claim never uses Floor.leave_line except [
+  chairs.leave_line,
+  chairs.take_chair,
+  chairs.seat_by_request,
+  chairs.skip,
+  chairs.lapse,
+]
+
 claim never uses Floor.stand_up except [chairs.stand_up]
 
 // Nor can they tell whether a caller asked to sit, or to be seated later.
 claim never uses Floor.take_chair except [chairs.take_chair, chairs.seat_by_request]
-claim never uses requests.make except [chairs.join_line, requests.set]
+claim never uses requests.choose except [chairs.join_line, requests.set]
 
 fn main() {
   system.private_file_modes()  // so that this machine's other users can't read what it saves

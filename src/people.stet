@@ -108,6 +108,10 @@ export mutation set_disabled(
   id: Text,
   is_disabled: Bool,
 ) {
+  claim if succeeds and is_disabled {
+    every discussion_id: Text { db.requests.row((id, discussion_id)) is none }
+  }
+
   if is_disabled {
     members.disable(edit tx, id, members.as_staff(staff), database)
     requests.end_all(edit db, id)

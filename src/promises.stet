@@ -5,10 +5,12 @@
 // mutation is accepted.
 import calls { Seen }
 import server/backend { Tx, User }
+import ./alarms
 import ./allowances
 import ./chairs
 import ./floor { Sitter }
 import ./posts
+import ./requests
 import ./roles { Role }
 import ./stage { Offer, Stage }
 import ./state { Post, PostText, State }
@@ -38,6 +40,42 @@ pub fn takeover_is_as_shown(
   is_due and sitters(db, id) == staying + [newcomer] and after.line == before.line[1..]
 }
 
+// A seating by request comes to just what the front's own press would have.
+pub fn seating_is_as_shown(
+  edit db: State,
+  edit tx: Tx,
+  reader: User,
+  id: Text,
+  person_id: Text,
+) -> Bool fails nothing {
+  claim result
+
+  before = look(db, tx, reader, id) else return true
+  is_due =
+    not before.is_closed and before.is_chair_ready and before.line.first()?.person_id == person_id
+  staying = without(sitters(db, id), before.offer.sitter_id)
+  chairs.seat_by_request(edit db, edit tx, id, person_id) catch _ { return not is_due }
+
+  after = look(db, tx, reader, id) else return false
+  newcomer = Sitter { person_id, chair: before.offer.chair, since: tx.now, posts: 0 }
+  is_due and sitters(db, id) == staying + [newcomer] and after.line == before.line[1..]
+}
+
+// Whenever the job runs, a front who hasn't asked keeps their place until the time that's shown.
+pub fn lapse_is_never_early(edit db: State, edit tx: Tx, reader: User, id: Text) -> Bool
+    fails nothing {
+  claim result
+
+  before = look(db, tx, reader, id) else return true
+  front = before.line.first() else return true
+  call = before.call else return true
+  if front.has_asked or (call.lapses_at is some(at) and at <= tx.now) { return true }
+  prove db.discussions.row(id)?.floor.front() == front.person_id
+  prove not requests.has_asked(db, id, front.person_id)
+  alarms.ring(edit db, edit tx, id) catch _ { return true }
+  db.discussions.get(id)?.floor.is_waiting(front.person_id) == true
+}
+
 // The host or staff can skip the person shown at the front, once they're shown as absent, and
 // everyone else then moves up. It shows even if they skip themselves, which `State.rules` can't
 // tell from leaving.
@@ -64,27 +102,51 @@ pub fn skip_is_as_shown(
     and after.seats == before.seats
     and after.line == before.line[1..]
     and db.entries.get(next_key)?.event == some(:skipped(person_id))
+    and db.notices.get((person_id, id)) == some(:skipped(tx.now))
 }
 
 // Anyone in the audience can line up, 100 times a day. They go behind everyone, except that a
-// first-timer goes ahead of those who have sat.
-pub fn joining_is_as_shown(edit db: State, edit tx: Tx, user: User, id: Text) -> Bool
-    fails nothing {
+// first-timer goes ahead of those who have sat. They have a request only if they ask for one.
+pub fn joining_is_as_shown(
+  edit db: State,
+  edit tx: Tx,
+  user: User,
+  id: Text,
+  is_asking: Bool,
+) -> Bool fails nothing {
   claim result
 
   before = look(db, tx, user, id) else return true
   is_due =
     not before.is_closed and before.standing is :audience and allowances.today(db, tx).joins < 100
-  chairs.join_line(user, edit db, edit tx, id) catch _ { return not is_due }
+  chairs.join_line(user, edit db, edit tx, id, is_asking) catch _ { return not is_due }
 
   after = look(db, tx, user, id) else return false
   :in_line(place) = after.standing else return false
   (ahead, behind) = (after.line[..place - 1], after.line[place..])
   is_due
     and after.seats == before.seats
+    and after.line[place - 1].has_asked == is_asking
+    and after.notice is none
     and ahead + behind == before.line
     and ahead.all(other => before.has_sat or not other.has_sat)
     and behind.all(other => other.has_sat and not before.has_sat)
+}
+
+// Anyone in line can ask to be seated, or take that back, and it moves nobody.
+pub fn asking_is_as_shown(edit db: State, tx: Tx, user: User, id: Text, is_asking: Bool) -> Bool
+    fails nothing {
+  claim result
+
+  var expected = look(db, tx, user, id) else return true
+  requests.set(user, tx.now, edit db, id, is_asking) catch _ {
+    return expected.standing is not :in_line(_)
+  }
+
+  after = look(db, tx, user, id) else return false
+  :in_line(place) = expected.standing else return false
+  expected.line[place - 1].has_asked = is_asking
+  after.seats == expected.seats and after.line == expected.line
 }
 
 pub fn leaving_is_as_shown(edit db: State, tx: Tx, user: User, id: Text) -> Bool fails nothing {

@@ -4,7 +4,6 @@ import test_tabs
 import server/scenarios { Checkpoint, checkpoint, kill, move_clock, set_peer, start, wait }
 import ./account { joined, signed_in }
 import ./chairs { full_panel }
-import ./discussions
 import ./main { play, set_clock }
 import ./people
 import ./posts { say }

@@ -90,7 +90,8 @@ pub fn posts_come_from_chairs(before: State, after: State, tx: Tx) -> Bool {
 
 pub fn transcript_is_faithful(before: State, after: State, tx: Tx) -> Bool {
   after.entries.all_changes(before.entries, ((id, _), earlier, later) => {
-    entry = earlier else return later?.person_id == tx.user_id or later?.event.is_automatic() == true
+    entry =
+      earlier else return later?.person_id == tx.user_id or later?.event.is_automatic() == true
     may_remove = entry.person_id == tx.user_id
       or before.discussions.get(id)?.host_id == tx.user_id
       or tx.role >= Role.staff.rank()
@@ -224,7 +225,10 @@ pub fn daily_limits_hold(before: State, after: State, tx: Tx) -> Bool {
 // Staff end the requests of someone whom they disable. Nobody else can end one that's still of use.
 pub fn requests_are_ones_own(before: State, after: State, tx: Tx) -> Bool {
   after.requests.all_changes(before.requests, ((person_id, id), _, later) => {
-    if later is not none { return person_id == tx.user_id and is_in_line(after, id, person_id) }
+    if later is not none {
+      return person_id == tx.user_id and is_in_line(after, id, person_id)
+    }
+
     person_id == tx.user_id or tx.role >= Role.staff.rank() or not is_in_line(after, id, person_id)
   })
 }
@@ -233,7 +237,8 @@ pub fn requests_are_ones_own(before: State, after: State, tx: Tx) -> Bool {
 pub fn requests_end_with_places(before: State, after: State, tx: Tx) -> Bool {
   after.discussions.all_changes(before.discussions, (id, earlier, _) => {
     front = earlier?.floor.front() else return true
-    leaves_no_request(before, after, id, actor(before, after, tx, id)) and leaves_no_request(before, after, id, front)
+    leaves_no_request(before, after, id, actor(before, after, tx, id))
+      and leaves_no_request(before, after, id, front)
   })
 }
 

@@ -56,6 +56,11 @@ export query current(user: User, now: Now, db: State, id: Text) -> Stage {
   }
 
   claim if succeeds and result.call is some(call) { call.is_absent == (call.absent_at <= now) }
+  claim if succeeds and result.call is some(call) {
+    db.cues.row(id) is some(cue)
+      and db.discussions.row(id)?.floor.front() == cue.call.person_id
+      and call.lapses_at == alarms.lapses_at(db, id, cue.call)
+  }
 
   discussion = access.discussion(db, user, id, :read)
   floor = discussion.floor

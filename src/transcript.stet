@@ -13,7 +13,14 @@ pub fn record(edit db: State, tx: Tx, id: Text, discussion: Discussion, event: E
 }
 
 // The same, for a move that has no caller.
-pub fn record_for(edit db: State, tx: Tx, id: Text, discussion: Discussion, person_id: Text, event: Event) {
+pub fn record_for(
+  edit db: State,
+  tx: Tx,
+  id: Text,
+  discussion: Discussion,
+  person_id: Text,
+  event: Event,
+) {
   number = db.entries.count_under(id) + 1
   db.entries.insert((id, number), Entry { person_id, at: tx.now, event })
   db.discussions.put(id, Discussion { ..discussion, active_at: tx.now })
@@ -76,7 +83,8 @@ fn Reading.show(self, db: State, number: Int, entry: Entry) -> ShownEntry {
       :removed(name_of(db, by_id))
     }
     :sat(chair, replaced_id) => :sat(chair, replaced_id.map(it => name_of(db, it)))
-    :sat_by_request(chair, replaced_id) => :sat_by_request(chair, replaced_id.map(it => name_of(db, it)))
+    :sat_by_request(chair, replaced_id) =>
+      :sat_by_request(chair, replaced_id.map(it => name_of(db, it)))
     :stood(chair) => :stood(chair)
     :skipped(person_id) => :skipped(name_of(db, person_id))
     :lapsed => :lapsed

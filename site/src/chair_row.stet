@@ -23,7 +23,10 @@ pub fn next_to_go(stage: Stage) -> Occupant? { stage.seats[stage.offer.chair - 1
 pub fn warning_to_sitter(stage: Stage) -> Text? {
   front = try stage.line.first()
   if stage.is_closed or not front.has_asked or next_to_go(stage)?.is_me != true { return none }
-  if stage.is_chair_ready { return "{front.name} has asked to be seated, so your sitting is ending." }
+  if stage.is_chair_ready {
+    return "{front.name} has asked to be seated, so your sitting is ending."
+  }
+
   "{front.name} has asked to be seated, so your second post will end your sitting."
 }
 

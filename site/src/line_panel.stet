@@ -53,7 +53,9 @@ pub view YourMove(id: Text, stage: Stage) {
     (title, advice) = describe(stage, @can_sit)
     <h2>{title}</h2>
     <p class="muted">{advice}</p>
-    if stage.notice is some(notice) { <p class="alert warning" role="status">{explain(notice)}</p> }
+    if stage.notice is some(notice) {
+      <p class="alert warning" role="status">{explain(notice)}</p>
+    }
     if @can_sit {
       <button class="primary" on.click={await take_chair()}>
         if next_to_go(stage) is some(sitter) {
@@ -127,7 +129,8 @@ fn describe(stage: Stage, can_sit: Bool) -> (Text, Text) {
     :in_line(_) if can_sit => ("It’s your turn", advice_to_called(stage.call))
     :in_line(1) => ("You’re at the front", "You can sit as soon as the next chair is ready.")
     :in_line(place) => ("You’re number {place} in line", "Read along while you wait.")
-    :seated(chair) => ("You’re in chair {chair}", warning_to_sitter(stage) else advice_to_sitter(stage))
+    :seated(chair) =>
+      ("You’re in chair {chair}", warning_to_sitter(stage) else advice_to_sitter(stage))
   }
 }
 
