@@ -290,7 +290,7 @@ test "a call that's yet to begin takes a new length, and one that's paused keeps
   })
 }
 
-test "a call that began with no limit never lapses, and has no second email" {
+test "a call that began with no limit never lapses, and has no second email" with test_tabs {
   play(() => {
     (panel, _) = ed_called(:no_limit)
     since = checkpoint()
@@ -299,6 +299,8 @@ test "a call that began with no limit never lapses, and has no second email" {
     wait(1h)
     expect panel.line() == ["ed", "flo"] and lapse_time(panel) is none
     expect mail_to("ed", since) is [text] and text.contains("Your call has no time limit.")
+    expect panel.bo.open_tab(panel.address()).texts(css(".line > small:not(.order)"))
+      == ["Calls last 15 minutes.", "ed’s call began with no limit, so it won’t lapse."]
     panel.skip_front(panel.hana)
     expect lapse_time(panel) == "4 11:15"
   })

@@ -68,4 +68,5 @@ text { font-size: 13px; font-weight: 700; text-anchor: middle; fill: #2b1218 }
 
 @media (width < 40rem) {
   .seat strong { font-size: 0.8125rem }
+  .next-flag { padding-inline: 0.375rem; font-size: 0.6875rem }
 }

@@ -181,6 +181,7 @@ pub view Line(id: Text, stage: Stage) {
         </button>
       }
     </div>
+    <CallTerms id={id} stage={stage}/>
     if stage.line.is_empty() {
       <p class="muted">"Nobody is waiting for a chair."</p>
     } else {
@@ -191,17 +192,10 @@ pub view Line(id: Text, stage: Stage) {
       </ol>
       <small class="order muted">"First-timers go ahead of those who have sat."</small>
     }
-    <CallTerms id={id} stage={stage}/>
   </div>
 }
 
 view CallTerms(id: Text, stage: Stage) {
-  if stage.call?.lapses_at is some(at) and stage.line.first() is some(front) {
-    whose: Text = if front.is_me { "Your" } else { "{front.name}’s" }
-    <small class="lapse-time warning">
-      "{whose} call lapses on {locale.date_time(at, :month_and_day, :medium)}."
-    </small>
-  }
   <small class="call-length muted">
     if stage.call_length is :no_limit {
       "Calls have no time limit."
@@ -212,6 +206,18 @@ view CallTerms(id: Text, stage: Stage) {
       " " <a href="/discussions/{id}/calls" aria-label="Change how long calls last">"Change"</a>
     }
   </small>
+  if when_call_lapses(stage) is some(text) { <small class="lapse-time warning">{text}</small> }
+}
+
+fn when_call_lapses(stage: Stage) -> Text? {
+  (call, front) = (try stage.call, try stage.line.first())
+  whose: Text = if front.is_me { "Your" } else { "{front.name}’s" }
+  if call.lapses_at is some(at) {
+    return "{whose} call lapses on {locale.date_time(at, :month_and_day, :medium)}."
+  }
+
+  if front.has_asked or stage.call_length is :no_limit { return none }
+  "{whose} call began with no limit, so it won’t lapse."
 }
 
 view LineItem(id: Text, person: Waiting, place: Int, stage: Stage) {
