@@ -131,3 +131,17 @@ test "after a seating by request, a third post from an old screen is refused and
     expect tab.value("Your post") == "Three" and panel.seated() == ["ed", "bo", "cy", "di"]
   })
 }
+
+test "a request that's slow to arrive doesn't undo taking it back" with test_tabs {
+  play(() => {
+    (panel, box) = (full_panel(), "Seat me when it’s my turn")
+    tab = panel.lined_up("ed").open_tab(panel.address())
+    tab.set_network(:late_request(5s), only: "/_calls/requests/set")
+    tab.click(box)
+    tab.set_network(:ok)
+    wait(1s)
+    tab.click(box)
+    wait(1m)
+    expect askers(panel) == [] and not tab.is_checked(box)
+  })
+}
