@@ -11,7 +11,7 @@ import ./account { joined, signed_in }
 import ./chairs { Panel, full_panel, race }
 import ./discussions { time_calls }
 import ./main { play, set_clock }
-import ./model { Cast, Model, Step, gathered, names }
+import ./model { Cast, Loss, Model, Step, gathered, names }
 import ./people { invited }
 import ./posts { say }
 import ./reminders { mail_to }
@@ -432,8 +432,8 @@ fn compare(cast: Cast, expected: Model, since: Checkpoint) {
     == expected.remarks.map(it => (it.name, it.words == "lapsed", it.words.ends_with("by request")))
   for name in names {
     notice = cast.clients[name].send(Server.stage.current(cast.id)).notice.map(it => match it {
-      :skipped(at) => "skipped {(at - origin) / 1m}"
-      :lapsed(at) => "lapsed {(at - origin) / 1m}"
+      :skipped(at) => Loss.skipped((at - origin) / 1m)
+      :lapsed(at) => Loss.lapsed((at - origin) / 1m)
     })
 
     expect (name, notice) == (name, expected.notices.get(name))

@@ -40,6 +40,8 @@ pub data Remark { name: Text, words: Text, minute: Int, chair: Int? = none }
 // The minute at which someone was called, and how many have counted since.
 pub data Stopwatch { began: Int, limit: Int?, counted: Int = 0, is_emailed: Bool = false }
 
+pub type Loss = skipped(minute: Int) | lapsed(minute: Int)
+
 table minutes_in(length: CallLength) -> Int? {
   :quarter_hour => 15
   :two_hours    => 120
@@ -57,7 +59,7 @@ pub data Model {
   emailed: List<Text> = [],
   asked: List<Text> = [],
   call_length: CallLength = :no_limit,
-  notices: Map<Text, Text> = Map(),
+  notices: Map<Text, Loss> = Map(),
   started: Int = 0,
   minute: Int = 0,
   is_closed: Bool = false,
@@ -123,7 +125,7 @@ fn Model.settle(edit self) {
   )
   if spent is some(name) and @minute >= @started + 10 and not @is_closed {
     @arrivals.retain(it => it != name)
-    @notices[name] = "lapsed {@minute}"
+    @notices[name] = :lapsed(@minute)
     @remark(name, "lapsed")
     return @settle()
   }
@@ -192,7 +194,7 @@ pub fn Model.make(edit self, step: Step) -> Bool {
     }
     :skip(absent) if name == "hana" and @absentee() == absent => {
       @arrivals.retain(it => it != absent)
-      @notices[absent] = "skipped {@minute}"
+      @notices[absent] = :skipped(@minute)
       @remark(name, "skips {absent} in the line")
     }
     :close if name == "hana" => {

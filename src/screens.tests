@@ -137,8 +137,20 @@ fn Screen.why_not_skip(self) -> List<Text> {
   ["They get ten minutes to sit, so you can skip them"]
 }
 
-// The heading, the advice and the buttons.
+// The heading, the advice, any notice of a skip, and the buttons.
 fn Screen.your_move(self) -> List<Text> {
+  var texts = @your_move_without_notice()
+  if @model.notices.get(@reader) is some(:skipped(minute)) and not @model.is_closed {
+    hour = 9 + minute / 60
+    clock = "{(hour - 1) % 12 + 1}:{(minute % 60).zero_pad(2)}"
+    half = if hour % 24 < 12 { "AM" } else { "PM" }
+    texts.insert(2, "You were skipped on Mar {1 + hour / 24}, {clock} {half}.")
+  }
+
+  texts
+}
+
+fn Screen.your_move_without_notice(self) -> List<Text> {
   if @model.is_closed { return [] }
   next_chair = @model.next_chair()
   if @chair() is some(chair) {
