@@ -58,6 +58,11 @@ pub fn seating_is_as_shown(
 
   after = look(db, tx, reader, id) else return false
   newcomer = Sitter { person_id, chair: before.offer.chair, since: tx.now, posts: 0 }
+  prove is_due and after.line.size == before.line.size - 1
+  prove every i, it in after.line {
+    it.person_id == before.line[i + 1].person_id and it.person_id != person_id
+  }
+
   is_due and sitters(db, id) == staying + [newcomer] and after.line == before.line[1..]
 }
 
