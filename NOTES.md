@@ -2,8 +2,8 @@
 
 ## Open questions
 
-- **Should someone whom an earlier release skipped be told so?** They aren't, since that release didn't save whether they had joined the line again. The alternative is to go by the transcript, and tell some people of a skip that they've already come back from.
-- **Should a call that has run out lapse while a first-timer is ahead?** It does, since its counted time has reached its length. So a first-timer who joins in the ten minutes after a restart takes the rest of those minutes from someone whose call ran out while the server was down. The alternative is to wait until they're at the front again.
+- **Should someone who has sat go ahead of first-timers by taking their place back?** They don't. The ticket says "the front of the line", but the brief says that first-timers always go ahead, and the ticket doesn't lift that. So they go ahead of all the others who have sat, and the page tells them before they press. The alternative is to make this an exception to the brief.
+- **Should a paused call end when someone takes their place back ahead of it?** It does, as it would at the front. That happens when both have sat, and a first-timer is ahead of both. The alternative is for it to go on later with only the time that it had left.
 
 ## Rules that must always hold
 
@@ -29,12 +29,13 @@ The chairs and the line:
 - Nobody is seated except by their own press, or by their own request that still stands, and only when and where they could have sat by hand. A request ends when its person takes it back, sits, is out of the line or is disabled.
 - Nobody loses their chair unless they stand up, or else all four chairs are taken, they have sat longest, and they have posted twice or sat for a day.
 - Each post counts once toward its author's turn, and nothing else does.
-- People who haven't sat in this discussion are always ahead of those who have. Otherwise the line keeps its order.
+- People who haven't sat in this discussion are always ahead of those who have. Otherwise the line keeps its order, except that someone who takes their place back goes to the front of their group.
+- Nobody takes a place back except by their own press, less than 24 hours after their own call lapsed there, and once in a discussion. Everyone who was already in line stays in it, in the same order among themselves.
 - Nobody loses their place in line unless they leave, sit down or are skipped, or their call lapses.
 - Nobody is skipped until they have had ten minutes, in their present call, in which they could have sat.
 - No call lapses before its counted time reaches the length that was set when it began, or in the first ten minutes after the server starts.
 - The chair and the person shown as next are the ones that a takeover uses, and the line is served in the order that's shown.
-- The transcript shows every sit, stand, skip, lapse and closing, and none that didn't happen. It says which sittings were by request.
+- The transcript shows every sit, stand, skip, lapse, place taken back and closing, and none that didn't happen. It says which sittings were by request.
 - Nobody can change the words of a post. Only its author, the host or staff can remove one, and the transcript says who did.
 - Nobody posts, sits, stands or lines up in a closed discussion, and no call lapses there.
 
@@ -51,6 +52,8 @@ The owner has settled these:
 - Leaving the line ends a call, even for someone who rejoins at once.
 - A sitting's first two posts have no ceiling.
 - New accounts aren't limited.
+- Someone whom a release from before the notices skipped isn't told so.
+- A call that has run out lapses even if a first-timer has since joined ahead of it.
 
 The rest:
 
@@ -63,6 +66,9 @@ The rest:
 - A call lapses when its counted time reaches its length. Its person is out of the line, and may rejoin at once. Every reader sees the setting, and when the running call will lapse.
 - A seating or a lapse happens within five seconds of falling due, and whatever anyone does in that time comes first. Time while the server is down counts. A sitting's day, and the next call, run from when the seating or the lapse really happened.
 - Someone who was skipped, or whose call lapsed, is told which and when, until they next join that line or it closes.
+- "Take my place back" is offered beside the notice of a lapse, along with the ordinary way to join, and the page says until when, and that it works once. It isn't offered after a skip. A lapse that an earlier release saved counts.
+- Taking a place back counts as a join, clears the notice, and can come with a request to be seated. Whoever presses later goes in front, and those who are passed keep their requests. A refusal says why, and doesn't use it up.
+- Someone whom that moves off the front has their call ended, even if it has just run out. They get a whole new one, with its own email, when they're next called.
 - On a screen too narrow to have the line beside the posts, it's folded away until the reader opens it. Its count and the times of calls still show.
 - An empty chair is taken before anyone is replaced, lowest number first. Its flag says "Next", where a sitter's says "Next to go".
 - Only the longest sitter's chair can be taken, even if others have posted twice and they haven't.
@@ -71,8 +77,8 @@ The rest:
 - Someone who sat and never posted has still sat. Someone who was skipped hasn't.
 - A post has up to 3,000 characters, and may reply to an earlier one. Someone in line can draft one. A draft, and what it replies to, stays on its device until it's posted or its author signs out, even if they lose their chair.
 - A topic has up to 120 characters, and its introduction 1,000. A search has up to 120.
-- The lobby lists discussions by their latest post or change of chair. "Yours" has those that you host, are in line for or have sat in.
-- A call counts the time for which someone is at the front with a chair ready. It pauses while a first-timer is ahead of them, and ends only when somebody sits down or they're out of the line. "Called" shows when the front's call began.
+- The lobby lists discussions by the latest line in their transcripts. "Yours" has those that you host, are in line for or have sat in.
+- A call counts the time for which someone is at the front with a chair ready. It pauses while a first-timer is ahead of them, and ends only when somebody sits down, they're out of the line, or someone takes a place back from them, as above. "Called" shows when the front's call began.
 - A call brings one email, unless its person has turned emails off on their account screen. It says that they can be skipped after ten minutes, and how long their call lasts. An email that's held up still comes, unless the call has ended.
 - Someone is absent, and can be skipped, from exactly ten counted minutes. Until then, the host and staff are shown why they can't skip and, if a chair is ready, when they can. The person called is shown the same time.
 - A call that an earlier release saved counts from its "Called" time. If that release had already emailed them about this turn, there's no other.
