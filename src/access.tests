@@ -1,9 +1,9 @@
 import calls { Seen }
 import server/access_test { Customer }
-import server/scenarios { TestClient, anonymous, move_clock, served_routes }
+import server/scenarios { TestClient, anonymous, move_clock, served_routes, wait }
 import server/two_worlds
 import ./account { joined, signed_in }
-import ./discussions { opened }
+import ./discussions { opened, time_calls }
 import ./main { play }
 import ./people { invited }
 import ./chairs
@@ -125,6 +125,21 @@ fn take_part(member: TestClient, other: TestClient) {
   member.send(Server.applause.set(id, 2, true))
   member.send(Server.bookmarks.move_to(id, 2))
   skip_and_line_up_again(member)
+  lapse_and_take_a_place_back(member)
+}
+
+// This leaves a second lapse, so that the tests' own presses aren't all refused.
+fn lapse_and_take_a_place_back(host: TestClient) {
+  ids = [opened(host), opened(host)]
+  for id in ids {
+    time_calls(host, id, :quarter_hour)
+    host.send(Server.chairs.join_line(id))
+  }
+
+  move_clock(15m)
+  wait(5s)
+  time_calls(host, ids[0], :no_limit)
+  host.send(Server.chairs.take_place_back(ids[0]))
 }
 
 // This leaves someone absent, so that the tests' own skips aren't all refused as too early.

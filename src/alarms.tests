@@ -159,10 +159,10 @@ test "if a press or a change of mind races a seating, only one of the two happen
 // Gives a time as the scene's day and the minute, as in "1 12:18".
 fn minute_of(at: Moment) -> Text { "{at}"[9..16].replace("T", " ") }
 
-fn lapse_time(panel: Panel) -> Text? { minute_of(try (try panel.stage().call).lapses_at) }
+pub fn lapse_time(panel: Panel) -> Text? { minute_of(try (try panel.stage().call).lapses_at) }
 
 // The front is still there a second before the time that's shown, and gone five seconds after it.
-fn expect_lapse(panel: Panel, name: Text, minute: Text) {
+pub fn expect_lapse(panel: Panel, name: Text, minute: Text) {
   expect lapse_time(panel) == minute
   at = panel.stage().call?.lapses_at else never
   move_clock(at - Moment.from_ms(checkpoint().at) - 4s)

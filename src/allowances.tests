@@ -61,7 +61,7 @@ test "after 200 posts, only the first two of a sitting are accepted" with test_t
   })
 }
 
-fn come_and_go(panel: Panel, person: TestClient, times: Int) {
+pub fn come_and_go(panel: Panel, person: TestClient, times: Int) {
   for _ in 0..times {
     panel.join(person)
     person.send(Server.chairs.leave_line(panel.id))

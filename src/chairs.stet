@@ -8,6 +8,7 @@ import ./fair_play { person_in }
 import ./floor { Floor, Sitter }
 import ./reminders
 import ./requests
+import ./second_chances
 import ./stage { Offer }
 import ./state { Event, State }
 import ./transcript
@@ -22,10 +23,29 @@ export mutation join_line(
 ) {
   var discussion = access.discussion(db, user, id, :take_part)
   discussion.floor.join_line(user.id)
-  allowances.count_join(edit db, tx)
-  db.notices.remove((user.id, id))
-  requests.choose(edit db, id, user.id, tx.now, is_asking)
+  note_join(edit db, tx, id, user.id, is_asking)
   db.discussions.put(id, discussion)
+}
+
+export mutation take_place_back(
+  user: User,
+  edit db: State,
+  edit tx: Tx,
+  id: Text,
+  is_asking: Bool = false,
+) {
+  var discussion = access.discussion(db, user, id, :take_part)
+  second_chances.use_up(edit db, id, user.id, tx.now)
+  discussion.floor.join_at_front(user.id)
+  note_join(edit db, tx, id, user.id, is_asking)
+  transcript.record(edit db, tx, id, discussion, :took_place_back)
+}
+
+// What comes with either way of joining a line.
+fn note_join(edit db: State, tx: Tx, id: Text, person_id: Text, is_asking: Bool) {
+  allowances.count_join(edit db, tx)
+  db.notices.remove((person_id, id))
+  requests.choose(edit db, id, person_id, tx.now, is_asking)
 }
 
 export mutation leave_line(user: User, edit db: State, id: Text) {

@@ -52,8 +52,17 @@ pub fn Change.keeps_the_seating_order(self) -> Bool {
 }
 
 pub fn Change.keeps_the_line_in_order(self) -> Bool {
+  if @event is some(:took_place_back) { return @puts_only_the_actor_in_front() }
   @keeps_order(@before.first_timers, @after.first_timers)
     and @keeps_order(@before.returners, @after.returners)
+}
+
+// By the floor's own claims, the queue that they join is the right one for them.
+fn Change.puts_only_the_actor_in_front(self) -> Bool {
+  (@after.first_timers == [@actor_id] + @before.first_timers
+      and @after.returners == @before.returners)
+    or (@after.first_timers == @before.first_timers
+      and @after.returners == [@actor_id] + @before.returners)
 }
 
 // Someone may join the back of a queue or leave it, and the host or staff may skip the front.
@@ -195,6 +204,7 @@ pub fn Change.records_only_what_happened(self) -> Bool {
     :stood(chair) => person_in(@before, chair) == @actor_id and not @after.is_seated(@actor_id)
     :skipped(id) => @may_skip and @before.front() == id and not @after.is_waiting(id)
     :lapsed => @before.is_waiting(@actor_id) and not @after.is_waiting(@actor_id)
+    :took_place_back => not @before.is_waiting(@actor_id) and @after.is_waiting(@actor_id)
     :removed(_) => false            // This only ever takes the place of a post.
     :sat_by_request(_, _) => false  // These rules are given that as `sat`.
     :closed => true                 // rules.closings_show covers this.

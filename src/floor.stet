@@ -114,9 +114,25 @@ pub fn Floor.is_waiting(self, person_id: Text) -> Bool {
 pub fn Floor.join_line(edit self, person_id: Text) {
   claim succeeds == not (old @is_seated(person_id) or old @is_waiting(person_id))
 
+  @check_is_in_audience(person_id)
+  if @have_sat.has(person_id) { @returners.push(person_id) } else { @first_timers.push(person_id) }
+}
+
+// Someone who has sat still goes behind the first-timers.
+pub fn Floor.join_at_front(edit self, person_id: Text) {
+  claim succeeds == not (old @is_seated(person_id) or old @is_waiting(person_id))
+
+  @check_is_in_audience(person_id)
+  if @have_sat.has(person_id) {
+    @returners.insert(0, person_id)
+  } else {
+    @first_timers.insert(0, person_id)
+  }
+}
+
+fn Floor.check_is_in_audience(self, person_id: Text) {
   if @is_seated(person_id) { fail calls.invalid("You already have a chair.") }
   if @is_waiting(person_id) { fail calls.invalid("You're already in line.") }
-  if @have_sat.has(person_id) { @returners.push(person_id) } else { @first_timers.push(person_id) }
 }
 
 pub fn Floor.leave_line(edit self, person_id: Text) {

@@ -21,7 +21,7 @@ pub fn lined_up_asking(panel: Panel, name: Str) -> TestClient {
   person
 }
 
-fn askers(panel: Panel) -> List<Text> {
+pub fn askers(panel: Panel) -> List<Text> {
   panel.stage().line.filter(it => it.has_asked).map(it => it.name)
 }
 

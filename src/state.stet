@@ -57,6 +57,7 @@ pub type Event =
   | closed
   | sat_by_request(chair: Chair, replaced_id: Text?)
   | lapsed
+  | took_place_back
 
 // Whether the server makes this move, with no caller.
 pub fn Event.is_automatic(self) -> Bool { self is :sat_by_request(_, _) | :lapsed }
@@ -169,6 +170,9 @@ pub type State {
 
   // By user id and discussion. Each stays until they next join that line.
   pub notices: store.Table<(Text, Text), Notice> = store.Table(),
+
+  // When someone took their place back, by user id and discussion.
+  pub second_chances: store.Table<(Text, Text), Moment> = store.Table(),
 
   // When the next automatic move falls due, by discussion.
   pub alarms: store.Table<Text, Moment, store.InMemory, AlarmIndexes> = store.Table(),

@@ -41,6 +41,7 @@ pub type ShownEvent =
   | stood(chair: Chair)
   | skipped(name: Text)
   | lapsed
+  | took_place_back
   | closed
 
 pub data ShownEntry { key number: Int, name: Text, at: Moment, event: ShownEvent }
@@ -88,6 +89,7 @@ fn Reading.show(self, db: State, number: Int, entry: Entry) -> ShownEntry {
     :stood(chair) => :stood(chair)
     :skipped(person_id) => :skipped(name_of(db, person_id))
     :lapsed => :lapsed
+    :took_place_back => :took_place_back
     :closed => :closed
   }
 

@@ -74,6 +74,7 @@ fn direction(entry: ShownEntry) -> Text {
     :stood(chair) => "stands up from chair {chair}"
     :skipped(name) => "skips {name} in the line"
     :lapsed => return "{entry.name}’s call lapsed"
+    :took_place_back => "took their place back"
     :closed => "closes the discussion"
   }
 

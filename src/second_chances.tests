@@ -1,0 +1,234 @@
+// Taking a place back after a lapse. The numbered cases are the ticket's.
+import calls { Seen }
+import server/scenarios {
+  StoredRow, TestClient, checkpoint, kill, move_clock, start, stored_rows, wait,
+}
+import ./account { joined, signed_in }
+import ./alarms { events_from, expect_lapse, lapse_time }
+import ./allowances { come_and_go }
+import ./chairs { Panel, full_panel, race }
+import ./discussions { opened, time_calls }
+import ./main { play, set_clock }
+import ./reminders { mail_to }
+import ./requests { askers, lined_up_asking }
+import ./stage
+
+with scenarios
+
+fn take_back(panel: Panel, person: TestClient, is_asking: Bool = false) {
+  person.send(Server.chairs.take_place_back(panel.id, is_asking))
+}
+
+fn expect_refusal(panel: Panel, person: TestClient, reason: Str) {
+  before = app_rows()
+  expect take_back(panel, person, is_asking: true) fails e and e.message.contains(reason)
+  expect app_rows() == before
+}
+
+fn app_rows() -> List<StoredRow> {
+  tables = ["discussions", "entries", "cues", "tallies", "requests", "notices", "second_chances"]
+  stored_rows().filter(row => tables.any(it => row.table.ends_with(it)))
+}
+
+// Calls last two hours, and chair 2 is empty. Ed's call has lapsed at 12:00, which is entry 6, and
+// Flo has been called with Gus behind her. Gives Ed and Flo too.
+fn ed_lapsed() -> (Panel, TestClient, TestClient) {
+  panel = full_panel()
+  time_calls(panel.hana, panel.id, :two_hours)
+  [ed, flo, _] = ["ed", "flo", "gus"].map(name => panel.lined_up(name)) else never
+  set_clock("10:00:00")
+  panel.stand(panel.bo)
+  expect_lapse(panel, "ed", "1 12:00")
+  (panel, ed, flo)
+}
+
+test "case 1: someone who takes their place back is called, ahead of whoever was" {
+  play(() => {
+    (panel, ed, flo) = ed_lapsed()
+    from_old_screen = Server.chairs.take_chair(panel.id, Seen.of(panel.stage().offer))
+    set_clock("13:00:00")
+    take_back(panel, ed)
+    expect panel.line() == ["ed", "flo", "gus"] and lapse_time(panel) == "1 15:00"
+    expect ed.send(Server.stage.current(panel.id)).notice is none
+    expect flo.send(from_old_screen) fails e and e.message == "You're not at the front of the line."
+    panel.sit(ed)
+    expect events_from(panel, 7) == [("ed", :took_place_back), ("ed", :sat(2, none))]
+  })
+}
+
+test "case 2: whoever was passed gets a whole new call, and there's no third chance here" {
+  play(() => {
+    (panel, ed, _) = ed_lapsed()
+    set_clock("13:00:00")
+    take_back(panel, ed)
+    set_clock("14:00:00")
+    wait(1m)
+    expect panel.line() == ["ed", "flo", "gus"]
+    since = checkpoint()
+    expect_lapse(panel, "ed", "1 15:00")
+    set_clock("15:01:58")
+    expect mail_to("flo", since).is_empty()
+    wait(7s)
+    expect mail_to("flo", since).size == 1
+    set_clock("15:09:59")
+    expect panel.skip_front(panel.hana) fails e and e.message.starts_with("They haven't had ten")
+    wait(6s)
+    expect panel.stage().call?.is_absent == true
+    expect_lapse(panel, "flo", "1 17:00")
+
+    kill()
+    start([])
+    expect_refusal(panel, ed, "only once in a discussion")
+
+    other = Panel { ..panel, id: opened(panel.hana) }
+    time_calls(panel.hana, other.id, :quarter_hour)
+    other.join(ed)
+    expect_lapse(other, "ed", "1 17:15")
+    take_back(other, ed)
+    expect other.line() == ["ed"]
+  })
+}
+
+// Ann, Bo and Cy have all sat, and Ann's call has lapsed at 12:00. Bo has been called with Cy
+// behind him, and his call has no limit.
+fn ann_lapsed() -> Panel {
+  panel = full_panel()
+  time_calls(panel.hana, panel.id, :two_hours)
+  set_clock("10:00:00")
+  for person in [panel.ann, panel.bo, panel.cy] {
+    panel.stand(person)
+    panel.join(person)
+  }
+
+  time_calls(panel.hana, panel.id, :no_limit)
+  expect_lapse(panel, "ann", "1 12:00")
+  panel
+}
+
+test "case 3: a place can be taken back for less than 24 hours" {
+  play(() => {
+    panel = ann_lapsed()
+    move_clock(24h - 1m)
+    if each(false, true) {
+      take_back(panel, panel.ann)
+      expect panel.line() == ["ann", "bo", "cy"]
+      return
+    }
+
+    wait(1m)
+    expect_refusal(panel, panel.ann, "It's been 24 hours")
+    panel.join(panel.ann)
+    expect panel.line() == ["bo", "cy", "ann"]
+  })
+}
+
+test "the 24 hours are exact" {
+  var db = State {}
+  db.notices.put(("ann", "cars"), :lapsed(Moment.epoch()))
+  expect refusal(db, "cars", "ann", Moment.epoch() + 24h - 1us) is none
+  expect refusal(db, "cars", "ann", Moment.epoch() + each(24h, 900_000h)) is not none
+}
+
+test "someone who has sat takes their place back behind the first-timers, whose call goes on" {
+  play(() => {
+    panel = ann_lapsed()
+    for name in ["ed", "flo"] { _ = panel.lined_up(name) }
+    eds_call = panel.stage().call else never
+    wait(5m)
+    take_back(panel, panel.ann, is_asking: true)
+    wait(5s)
+    expect panel.line() == ["ed", "flo", "ann", "bo", "cy"] and panel.stage().call == eds_call
+  })
+}
+
+test "case 4: whoever presses later goes in front, and those who are passed keep their requests" {
+  play(() => {
+    (panel, ed, flo) = ed_lapsed()
+    gus = signed_in("gus")
+    gus.send(Server.chairs.leave_line(panel.id))
+    expect_lapse(panel, "flo", "1 14:00")
+    panel.join(panel.bo)
+    panel.sit(panel.bo)
+    gus.send(Server.chairs.join_line(panel.id, true))
+    for person in [ed, flo] { take_back(panel, person) }
+    expect panel.line() == ["flo", "ed", "gus"] and panel.stage().call is none
+
+    panel.stand(panel.cy)
+    wait(1m)
+    expect panel.line() == ["flo", "ed", "gus"] and panel.stage().call is not none
+    expect askers(panel) == ["gus"]
+  })
+}
+
+test "case 5: a place that's taken back with a request leads to a chair, and one email" {
+  play(() => {
+    (panel, ed, _) = ed_lapsed()
+    set_clock("13:00:00")
+    since = checkpoint()
+    take_back(panel, ed, is_asking: true)
+    wait(5s)
+    expect events_from(panel, 7) == [("ed", :took_place_back), ("ed", :sat_by_request(2, none))]
+    wait(1h)
+    expect mail_to("ed", since) is [text] and text.contains("You have chair 2")
+  })
+}
+
+test "case 6: without a lapse since they last joined, or once it has closed, a press is refused" {
+  play(() => {
+    ((panel, ed, flo), no_lapse) = (ed_lapsed(), "only if your call has lapsed since")
+    wait(10m)
+    panel.skip_front(panel.hana)
+    expect_refusal(panel, flo, "You were skipped")
+    gus = signed_in("gus")
+    for person in [gus, panel.ann, panel.hana] { expect_refusal(panel, person, no_lapse) }
+    gus.send(Server.chairs.leave_line(panel.id))
+    expect_refusal(panel, gus, no_lapse)
+    expect_refusal(Panel { ..panel, id: opened(panel.hana) }, ed, no_lapse)
+
+    if each(false, true) {
+      panel.hana.send(Server.discussions.close(panel.id))
+      return expect_refusal(panel, ed, "This discussion has closed.")
+    }
+
+    come_and_go(panel, ed, 1)
+    expect_refusal(panel, ed, no_lapse)
+
+    // No refusal has used it up.
+    panel.join(ed)
+    expect_lapse(panel, "ed", "1 14:10")
+    take_back(panel, ed)
+  })
+}
+
+test "case 6: two presses at once give one place, one join and one line in the transcript" {
+  play(() => {
+    (panel, ed, _) = ed_lapsed()
+    statuses = race(2, _ => ed.post_call(Server.chairs.take_place_back(panel.id)).status())
+    expect statuses.sorted() == [200, 400] and panel.line() == ["ed", "flo", "gus"]
+    expect events_from(panel, 7) == [("ed", :took_place_back)]
+
+    // Only Ed has joined twice.
+    tallies = app_rows().filter(it => it.table.ends_with("tallies"))
+    expect [2, 3].map(joins => tallies.count(it => it.value.contains("\"joins\":{joins}")))
+      == [1, 0]
+  })
+}
+
+test "case 7: it counts as a join, so the daily limit puts it off until midnight" {
+  play(() => {
+    (panel, ed) = (full_panel(), joined("ed"))
+    time_calls(panel.hana, panel.id, :two_hours)
+    come_and_go(panel, ed, 99)
+    panel.join(ed)
+    set_clock("18:00:00")
+    panel.stand(panel.bo)
+    expect_lapse(panel, "ed", "1 20:00")
+    kill()
+    start([])
+    set_clock("23:00:00")
+    expect_refusal(panel, ed, "You may join a line 100 times a day")
+    move_clock(1h + 1m)
+    take_back(panel, ed)
+    expect panel.line() == ["ed"]
+  })
+}
