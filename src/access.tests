@@ -3,7 +3,7 @@ import server/access_test { Customer }
 import server/scenarios { TestClient, anonymous, move_clock, served_routes, wait }
 import server/two_worlds
 import ./account { joined, signed_in }
-import ./discussions { opened, time_calls }
+import ./discussions { Topic, opened }
 import ./main { play }
 import ./people { invited }
 import ./chairs
@@ -130,15 +130,11 @@ fn take_part(member: TestClient, other: TestClient) {
 
 // This leaves a second lapse, so that the tests' own presses aren't all refused.
 fn lapse_and_take_a_place_back(host: TestClient) {
-  ids = [opened(host), opened(host)]
-  for id in ids {
-    time_calls(host, id, :quarter_hour)
-    host.send(Server.chairs.join_line(id))
-  }
-
+  opening = Server.discussions.open(Topic { title: "Ban vans?", introduction: "" }, :quarter_hour)
+  ids = [host.send(opening), host.send(opening)]
+  for id in ids { host.send(Server.chairs.join_line(id)) }
   move_clock(15m)
   wait(5s)
-  time_calls(host, ids[0], :no_limit)
   host.send(Server.chairs.take_place_back(ids[0]))
 }
 

@@ -6,6 +6,7 @@ import ../share/call_length { CallLength }
 import ./access
 import ./fair_play { keeps_each_length, keeps_everyones_time }
 import ./floor { Floor }
+import ./second_chances
 import ./state { Call, Cue, Discussion, Pause, State }
 
 // Only time at the front of the line, with a chair ready, counts toward this.
@@ -44,7 +45,14 @@ pub fn update(before: State, edit after: State, id: Text, now: Now) {
 
   // Every call ends when somebody sits down.
   has_new_sitter = discussion.floor.sitters.any(it => not earlier.is_seated(it.person_id))
-  previous = if has_new_sitter { none } else { before.cues.get(id) }
+
+  // A call that loses the front to a place that's taken back ends too, where a join would pause it.
+  // With a first-timer in line already, the call that's paused isn't the one that loses the front.
+  is_passed = earlier.first_timers.is_empty()
+    and discussion.floor.front() is some(front)
+    and second_chances.is_used(after, id, front)
+    and not second_chances.is_used(before, id, front)
+  previous = if has_new_sitter or is_passed { none } else { before.cues.get(id) }
   if next_cue(discussion, previous, now) is some(cue) {
     after.cues.put(id, cue)
   } else {

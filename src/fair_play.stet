@@ -99,11 +99,20 @@ fn saved_call(cue: Cue?, person_id: Text) -> Call? {
   if paused.person_id == person_id { paused } else { none }
 }
 
-// The rules above trust the cue, which this makes right. Every call ends when somebody sits down.
+// The rules above trust the cue, which this makes right.
 pub fn Change.cuts_no_call_short(self) -> Bool {
   cue = @cue_after else return true
-  earlier = if @event is some(:sat(_, _)) { none } else { @cue_before }
-  keeps_everyones_time(earlier, cue, @after, @now)
+  keeps_everyones_time(@calls_that_may_go_on(), cue, @after, @now)
+}
+
+// Every call ends when somebody sits down, and the front's when a place is taken back ahead of it.
+// Only in a line with no first-timers could that call otherwise be paused.
+fn Change.calls_that_may_go_on(self) -> Cue? {
+  match @event {
+    some(:sat(_, _)) => none
+    some(:took_place_back) if @before.first_timers.is_empty() => none
+    else => @cue_before
+  }
 }
 
 // Time runs only for the front, and only once a chair is ready. A change takes none of it away, and
@@ -137,8 +146,7 @@ fn time_left(cue: Cue?, person_id: Text, now: Moment) -> Duration {
 
 pub fn Change.resizes_no_call(self) -> Bool {
   cue = @cue_after else return true
-  earlier = if @event is some(:sat(_, _)) { none } else { @cue_before }
-  keeps_each_length(earlier, cue, @call_length, @now)
+  keeps_each_length(@calls_that_may_go_on(), cue, @call_length, @now)
 }
 
 // A call that has begun keeps its length, even while it's paused. Any other has the `setting`.

@@ -59,6 +59,29 @@ test "a call counts only time in which they could sit" {
   expect not allows_cue(Cue { call: eds, pause: Pause { call, since: now } }, now)
 }
 
+test "a call that loses the front to a place that's taken back isn't merely paused" {
+  var before = full_floor()
+  _ = before.stand_up("ann")
+  before.join_line("ann")
+  var after = copy before
+  after.join_at_front("ed")
+  (anns, now, is_paused) = (new_call("ann", next_day), next_day + 5m, each(false, true))
+  pause = if is_paused { some(Pause { call: anns, since: now }) } else { none }
+  change = Change {
+    before,
+    after,
+    event: :took_place_back,
+    cue_before: Cue { call: anns },
+    cue_after: Cue { call: new_call("ed", now), pause },
+    call_length: :no_limit,
+    actor_id: "ed",
+    may_skip: false,
+    now,
+  }
+
+  expect change.cuts_no_call_short() != is_paused
+}
+
 test "a call keeps the length that was set when it began" {
   (long, short) = (new_call("ed", next_day, :day), new_call("ed", next_day, :quarter_hour))
   (call, is_paused) = (each(long, short), each(false, true))

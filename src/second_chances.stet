@@ -5,8 +5,12 @@ import ./state { State }
 
 const time_to_return = 24h
 
+pub fn is_used(db: State, id: Text, person_id: Text) -> Bool {
+  db.second_chances.has((person_id, id))
+}
+
 fn refusal(db: State, id: Text, person_id: Text, now: Moment) -> Str? {
-  if db.second_chances.has((person_id, id)) {
+  if is_used(db, id, person_id) {
     return "You can take your place back only once in a discussion, and you've done that here."
   }
 

@@ -232,3 +232,99 @@ test "case 7: it counts as a join, so the daily limit puts it off until midnight
     expect panel.line() == ["ed"]
   })
 }
+
+// When the front was called, from when they can be skipped, and when their call lapses.
+fn call_times(panel: Panel) -> List<Text> {
+  call = panel.stage().call else return []
+  [call.since, call.absent_at, call.lapses_at else never].map(at => Text("{at}"[11..16]))
+}
+
+// Ed's call has lapsed at 12:00, as above. Ann, who has sat, is alone in line, and is called at
+// 12:30.
+fn ann_called() -> (Panel, TestClient) {
+  (panel, ed, flo) = ed_lapsed()
+  for person in [signed_in("gus"), flo] { person.send(Server.chairs.leave_line(panel.id)) }
+  panel.stand(panel.ann)
+  set_clock("12:30:00")
+  panel.join(panel.ann)
+  (panel, ed)
+}
+
+test "a first-timer who takes their place back ends the front's call, where a join pauses it" {
+  play(() => {
+    (panel, ed) = ann_called()
+    set_clock("13:00:00")
+    wait(5s)
+    (is_taken_back, since) = (each(false, true), checkpoint())
+    if is_taken_back { take_back(panel, ed) } else { panel.join(ed) }
+    set_clock("13:20:10")
+    ed.send(Server.chairs.leave_line(panel.id))
+    expect call_times(panel)
+      == if is_taken_back { ["13:20", "13:30", "15:20"] } else { ["12:30", "13:00", "14:50"] }
+    wait(3m)
+    expect mail_to("ann", since).size == if is_taken_back { 1 } else { 0 }
+  })
+}
+
+test "a call that's paused stays so when one first-timer takes their place back from another" {
+  play(() => {
+    ((panel, ed), flo) = (ann_called(), signed_in("flo"))
+    set_clock("12:35:00")
+    panel.join(flo)
+    take_back(panel, ed)
+    set_clock("12:55:10")
+    for person in [ed, flo] { person.send(Server.chairs.leave_line(panel.id)) }
+    expect call_times(panel) == ["12:30", "13:00", "14:50"]
+  })
+}
+
+test "a call that's paused ends when someone who has sat takes their place back ahead of it" {
+  play(() => {
+    panel = ann_lapsed()
+    time_calls(panel.hana, panel.id, :two_hours)
+    set_clock("12:30:00")
+    ed = panel.lined_up("ed")
+    take_back(panel, panel.ann)
+    set_clock("13:00:00")
+    for person in [copy panel.ann, ed] { person.send(Server.chairs.leave_line(panel.id)) }
+    expect panel.line() == ["bo", "cy"] and call_times(panel) == ["13:00", "13:10", "15:00"]
+  })
+}
+
+test "a call that ran out while the server was down doesn't lapse once its person is passed" {
+  play(() => {
+    (panel, ed) = ann_called()
+    kill()
+    wait(3h)
+    start([])
+    take_back(panel, ed)
+    wait(11m)
+    expect panel.line() == ["ed", "ann"]
+  })
+}
+
+test "if a place is taken back just as the front sits or lapses, one comes wholly first" {
+  play(() => {
+    ((panel, ed, flo), is_sitting) = (ed_lapsed(), each(false, true))
+    taking_back = Server.chairs.take_place_back(panel.id)
+    if is_sitting {
+      sitting = Server.chairs.take_chair(panel.id, Seen.of(panel.stage().offer))
+      moves = [ed.new_call(taking_back), flo.new_call(sitting)]
+      statuses = race(2, i => moves[i].send().status())
+      expect (statuses, panel.line()) is ([200, 400], ["ed", "flo", "gus"])
+        | ([200, 200], ["ed", "gus"])
+      expect panel.seated().has("flo") == (statuses[1] == 200)
+      return
+    }
+
+    at = panel.stage().call?.lapses_at else never
+    set_clock("13:59:55")
+    wait(at - Moment.from_ms(checkpoint().at) + 1ms * each(-20, -2, -1, 0, 1, 2, 20, 1_500))
+    expect simulate(only: [], () => ed.post_call(taking_back).status()) == 200
+    wait(5s)
+    expect (events_from(panel, 7), panel.line()) is (
+      [("ed", :took_place_back)],
+      ["ed", "flo", "gus"],
+    ) | ([("flo", :lapsed), ("ed", :took_place_back)], ["ed", "gus"])
+  })
+}
