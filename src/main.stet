@@ -37,9 +37,10 @@ claim never uses Floor.leave_line except [
 
 claim never uses Floor.stand_up except [chairs.stand_up]
 
-// Nor can they tell whether a caller asked to sit, or to be seated later.
+// Nor can they tell whether a caller asked to sit, to be seated later, or to take their place back.
 claim never uses Floor.take_chair except [chairs.take_chair, chairs.seat_by_request]
 claim never uses requests.choose except [chairs.join_line, chairs.take_place_back, requests.set]
+claim never uses Floor.join_at_front except [chairs.take_place_back]
 
 fn main() {
   system.private_file_modes()  // so that this machine's other users can't read what it saves

@@ -267,3 +267,34 @@ pub fn lapses_wait_after_a_start(before: State, after: State, tx: Tx) -> Bool {
       has_waited or later?.event is not some(:lapsed)
     })
 }
+
+// By `keeps_the_line_in_order`, nobody else goes to the front of a queue that has people in it.
+pub fn places_are_taken_back_once(before: State, after: State, tx: Tx) -> Bool {
+  are_earned = after.entries.all_changes(before.entries, ((id, _), _, later) => {
+    if later?.event is not some(:took_place_back) { return true }
+    key = (tx.user_id, id)
+    some(:lapsed(at)) = before.notices.get(key) else return false
+    tx.now < at + 24h and not before.second_chances.has(key) and after.second_chances.has(key)
+  })
+
+  // Nothing else uses up a second chance, and none is given back.
+  are_earned and after.second_chances.all_changes(before.second_chances, (key, earlier, _) => {
+    (person_id, id) = key
+    earlier is none
+      and person_id == tx.user_id
+      and new_event(before, after, id) is some(:took_place_back)
+  })
+}
+
+// The rule above trusts the notice, which this makes right.
+pub fn notices_follow_lapses(before: State, after: State, tx: Tx) -> Bool {
+  are_true = after.notices.all_changes(before.notices, ((person_id, id), _, later) => {
+    some(:lapsed(at)) = later else return true
+    new_entry(before, after, id) == Entry { person_id, at, event: :lapsed }
+  })
+
+  are_true and after.discussions.all_changes(before.discussions, (id, _, _) => {
+    is_joining = is_in_line(after, id, tx.user_id) and not is_in_line(before, id, tx.user_id)
+    not is_joining or not after.notices.has((tx.user_id, id))
+  })
+}

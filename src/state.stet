@@ -372,5 +372,13 @@ pub State is saved_state.Stored {
     had_grace = rules.lapses_wait_after_a_start(before, after, tx)
     kept_grace = tx.keeps_rule("nothing lapses in the ten minutes after a start", had_grace)
     proved require kept_grace
+
+    are_earned = rules.places_are_taken_back_once(before, after, tx)
+    kept_chances = tx.keeps_rule("a place is taken back once, within a day of a lapse", are_earned)
+    proved require kept_chances
+
+    notices_hold = rules.notices_follow_lapses(before, after, tx)
+    kept_notices = tx.keeps_rule("a notice is of a real lapse, and ends at a join", notices_hold)
+    proved require kept_notices
   }
 }

@@ -8,6 +8,7 @@ import ./floor { full_floor }
 // are in line. Di's count of posts is two and Ann's one, so Ed is called the next day. All that has
 // happened in "trams" is a skip, in "marked" an edit by staff, and in "shut" its closing. `tallies`
 // are the user's for today, before the edit and after it. `askers` have asked for a seat in "cars".
+// `rows` has anything else that was there before.
 fn broken_rule(
   user_id: Str,
   role: Int = 0,
@@ -15,9 +16,10 @@ fn broken_rule(
   tallies: (Tally, Tally) = (Tally {}, Tally {}),
   askers: [Text] = [],
   started_at: Moment = Moment.epoch(),
+  rows: State = State {},
   make_edit: fn(edit State),
 ) -> Text? {
-  var before = State {}
+  var before = copy rows
   before.starts.insert(this_run, started_at)
   for name in askers { before.requests.insert((name, "cars"), Moment.epoch()) }
   today = (Text(user_id), now.round_down(24h))
@@ -551,4 +553,81 @@ test "nothing lapses in the ten minutes after a start" {
   expect lapse("ed", now, "ed", started_at: now - 10m) is none
   expect lapse("ed", now, "ed", started_at: now - 10m + 1ms) == rule
   expect broken_rule("", now: now, db => db.starts.put(this_run, now - 10m)) == rule
+}
+
+const lapse_notice = Notice.lapsed(Moment.epoch())
+
+fn with_notice(notice: Notice?, key: (Text, Text) = ("gus", "cars")) -> State {
+  var rows = State {}
+  if notice is some(it) { rows.notices.insert(key, it) }
+  rows
+}
+
+// Gus takes his place back in "cars", and `also` is done in the same change.
+fn taking_back(rows: State, now: Moment = Moment.epoch(), also: fn(edit State)) -> Text? {
+  broken_rule("gus", now: now, tallies: one_join, rows: rows, db => {
+    _ = db.discussions.update("cars", cars => cars.floor.join_at_front("gus"))
+    db.notices.remove(("gus", "cars"))
+    db.second_chances.put(("gus", "cars"), now)
+    record(edit db, "gus", :took_place_back, now)
+    also(edit db)
+  })
+}
+
+test "a place is taken back once, within a day of a lapse" {
+  rule = "a place is taken back once, within a day of a lapse"
+  key: (Text, Text) = ("gus", "cars")
+  lapsed = with_notice(lapse_notice)
+  expect taking_back(lapsed, next_day - 1ms, _ => {}) is none
+  expect taking_back(lapsed, next_day, _ => {}) == rule
+  for rows in [
+    with_notice(none),
+    with_notice(:skipped(Moment.epoch())),
+    with_notice(lapse_notice, ("gus", "trams")),
+    with_notice(lapse_notice, ("hal", "cars")),
+  ] {
+    expect taking_back(rows, _ => {}) == rule
+  }
+
+  var used = copy lapsed
+  used.second_chances.insert(key, Moment.epoch())
+  expect taking_back(used, _ => {}) == rule
+  expect taking_back(lapsed, db => db.second_chances.remove(key)) == rule
+
+  // It isn't given back, or used up by anything else.
+  name = each("gus", "hana")
+  expect broken_rule(name, rows: used, db => db.second_chances.remove(key)) == rule
+  expect broken_rule(name, db => db.second_chances.put(key, next_day)) == rule
+}
+
+test "taking a place back moves only its own person, and shows in the transcript" {
+  (rule, lapsed) = ("the line keeps its order", with_notice(lapse_notice))
+  expect foul(each("gus", "hana"), it => it.join_at_front("gus")) == rule
+  expect foul("hana", event: :took_place_back, it => it.join_at_front("gus")) == rule
+  expect foul("ed", event: :took_place_back, _ => {}) == rule
+  expect rule == taking_back(lapsed, db => {
+    _ = db.discussions.update("cars", cars => {
+      cars.floor.leave_line("ed")
+      if each(false, true) { cars.floor.join_line("ed") }
+    })
+  })
+}
+
+test "a notice is of a real lapse, and ends at a join" {
+  (rule, due) = ("a notice is of a real lapse, and ends at a join", next_day + 2h)
+  expect broken_rule("gus", db => db.notices.put(("gus", "cars"), lapse_notice)) == rule
+  expect rule == broken_rule(
+    "gus",
+    tallies: one_join,
+    rows: with_notice(lapse_notice),
+    db => gus_joins(edit db),
+  )
+
+  (name, at, expected) =
+    each<(Text, Moment, Text?)>(("ed", due, none), ("ed", due + 1h, rule), ("gus", due, rule))
+  expect expected == broken_rule("", now: due, db => {
+    _ = db.discussions.update("cars", cars => cars.floor.leave_line("ed"))
+    record(edit db, "ed", :lapsed, due)
+    db.notices.put((name, "cars"), :lapsed(at))
+  })
 }
