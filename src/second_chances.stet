@@ -24,6 +24,12 @@ fn refusal(db: State, id: Text, person_id: Text, now: Moment) -> Str? {
   }
 }
 
+// This is none unless they could use it now.
+pub fn ends_at(db: State, id: Text, person_id: Text, now: Moment) -> Moment? {
+  some(:lapsed(at)) = db.notices.get((person_id, id)) else return none
+  if refusal(db, id, person_id, now) is none { at + time_to_return } else { none }
+}
+
 pub fn use_up(edit db: State, id: Text, person_id: Text, now: Moment) {
   if refusal(db, id, person_id, now) is some(reason) { fail calls.invalid(reason) }
   db.second_chances.insert((person_id, id), now)

@@ -1,5 +1,6 @@
 // Taking a place back after a lapse. The numbered cases are the ticket's.
 import calls { Seen }
+import test_tabs { BrowserTab, css }
 import server/scenarios {
   StoredRow, TestClient, checkpoint, kill, move_clock, start, stored_rows, wait,
 }
@@ -14,6 +15,8 @@ import ./requests { askers, lined_up_asking }
 import ./stage
 
 with scenarios
+
+const button = "Take my place back"
 
 fn take_back(panel: Panel, person: TestClient, is_asking: Bool = false) {
   person.send(Server.chairs.take_place_back(panel.id, is_asking))
@@ -125,8 +128,10 @@ test "case 3: a place can be taken back for less than 24 hours" {
 test "the 24 hours are exact" {
   var db = State {}
   db.notices.put(("ann", "cars"), :lapsed(Moment.epoch()))
-  expect refusal(db, "cars", "ann", Moment.epoch() + 24h - 1us) is none
-  expect refusal(db, "cars", "ann", Moment.epoch() + each(24h, 900_000h)) is not none
+  (end, late) = (Moment.epoch() + 24h, Moment.epoch() + each(24h, 900_000h))
+  expect refusal(db, "cars", "ann", end - 1us) is none
+    and ends_at(db, "cars", "ann", end - 1us) == end
+  expect refusal(db, "cars", "ann", late) is not none and ends_at(db, "cars", "ann", late) is none
 }
 
 test "someone who has sat takes their place back behind the first-timers, whose call goes on" {
@@ -214,7 +219,7 @@ test "case 6: two presses at once give one place, one join and one line in the t
   })
 }
 
-test "case 7: it counts as a join, so the daily limit puts it off until midnight" {
+test "case 7: it counts as a join, so the daily limit puts it off until midnight" with test_tabs {
   play(() => {
     (panel, ed) = (full_panel(), joined("ed"))
     time_calls(panel.hana, panel.id, :two_hours)
@@ -227,8 +232,11 @@ test "case 7: it counts as a join, so the daily limit puts it off until midnight
     start([])
     set_clock("23:00:00")
     expect_refusal(panel, ed, "You may join a line 100 times a day")
+    tab = ed.open_tab(panel.address())
+    tab.click(button)
+    expect tab.screen().contains("You may join a line 100 times a day")
     move_clock(1h + 1m)
-    take_back(panel, ed)
+    tab.click(button)
     expect panel.line() == ["ed"]
   })
 }
@@ -326,5 +334,93 @@ test "if a place is taken back just as the front sits or lapses, one comes wholl
       [("ed", :took_place_back)],
       ["ed", "flo", "gus"],
     ) | ([("flo", :lapsed), ("ed", :took_place_back)], ["ed", "gus"])
+  })
+}
+
+// ## The page
+
+// What's under the heading and the advice.
+fn choices(tab: BrowserTab) -> List<Text> {
+  tab.texts(css(".your-move :is(p:not(.muted), button)"))
+}
+
+test "the page offers it beside the notice, and every reader sees what a press does"
+    with test_tabs {
+  play(() => {
+    (panel, ed, flo) = ed_lapsed()
+    set_clock("13:00:00")
+    (eds, flos) = (ed.open_tab(panel.address()), flo.open_tab(panel.address()))
+    expect choices(eds) == [
+      "Your call lapsed on Mar 1, 12:00 PM.",
+      "You can take your place back, at the front of the line, until Mar 2, 12:00:00 PM. You can do that only once in this discussion.",
+      button,
+      "Join the line",
+    ]
+    expect choices(flos) == ["Take chair 2", "Leave the line"]
+
+    eds.click(button)
+    wait(2s)
+    expect choices(eds) == ["Take chair 2", "Leave the line"]
+      and choices(flos) == ["Leave the line"]
+    expect flos.texts(css(".line li strong")) == ["ed", "flo (you)", "gus"]
+    expect flos.texts(css(".lapse-time")) == ["ed’s call lapses on Mar 1, 3:00:00 PM."]
+    expect flos.texts(css(".direction span"))[5..]
+      == ["ed’s call lapsed", "ed took their place back"]
+
+    for tab in [eds, flos] { tab.close() }
+    expect_lapse(panel, "ed", "1 15:00")
+    kill()
+    start([])
+    expect choices(ed.open_tab(panel.address()))
+      == ["Your call lapsed on Mar 1, 3:00 PM.", "Join the line"]
+  })
+}
+
+test "the box for a request goes with either button" with test_tabs {
+  play(() => {
+    (panel, ed, _) = ed_lapsed()
+    (tab, is_taken_back) = (ed.open_tab(panel.address()), each(false, true))
+    tab.click("Seat me when it’s my turn")
+    tab.click(if is_taken_back { button } else { "Join the line" })
+    wait(5s)
+    if is_taken_back {
+      expect tab.texts(css(".direction span"))[6..]
+        == ["ed took their place back", "ed takes chair 2 by request"]
+    } else {
+      expect panel.line() == ["flo", "gus", "ed"] and askers(panel) == ["ed"]
+    }
+  })
+}
+
+test "someone who has sat is told where they'd go, and the button goes after 24 hours"
+    with test_tabs {
+  play(() => {
+    panel = ann_lapsed()
+    move_clock(24h - 10s)
+    tab = panel.ann.open_tab(panel.address())
+    expect tab.texts(css(".second-chance")) == [
+      "You can take your place back, ahead of everyone but the first-timers, until Mar 2, 12:00:00 PM. You can do that only once in this discussion.",
+    ]
+    wait(4s)
+    expect tab.is_visible(button)
+    wait(4s)
+    expect choices(tab) == ["Your call lapsed on Mar 1, 12:00 PM.", "Join the line"]
+  })
+}
+
+test "it's offered beside a chair that's free to take, but not after a skip or a closing"
+    with test_tabs {
+  play(() => {
+    (panel, ed, flo) = ed_lapsed()
+    wait(10m)
+    panel.skip_front(panel.hana)
+    expect choices(flo.open_tab(panel.address()))[1..] == ["Join the line"]
+
+    signed_in("gus").send(Server.chairs.leave_line(panel.id))
+    tab = ed.open_tab(panel.address())
+    expect tab.texts(css(".your-move button")) == ["Take chair 2", button]
+    panel.hana.send(Server.discussions.close(panel.id))
+    wait(2s)
+    expect choices(tab) == [] and ed.send(Server.stage.current(panel.id)).second_chance_ends is none
   })
 }

@@ -8,6 +8,7 @@ import ./alarms
 import ./cues
 import ./floor { Floor }
 import ./requests
+import ./second_chances
 import ./state { Discussion, State }
 
 pub data Occupant { name: Text, is_me: Bool, since: Moment, turn_ends: Moment, posts: Int }
@@ -35,6 +36,7 @@ pub data Stage {
   call_length: CallLength,
   standing: Standing,
   notice: Notice?,
+  second_chance_ends: Moment?,  // while the reader may take their place back
   has_sat: Bool,
   may_skip: Bool,
   may_time_calls: Bool,
@@ -74,6 +76,11 @@ export query current(user: User, now: Now, db: State, id: Text) -> Stage {
     call_length: discussion.call_length,
     standing: standing(discussion, user.id),
     notice: db.notices.get((user.id, id)),
+    second_chance_ends: if discussion.is_closed {
+      none
+    } else {
+      second_chances.ends_at(db, id, user.id, now)
+    },
     has_sat: floor.have_sat.has(user.id),
     may_skip: access.may(user, discussion, :skip),
     may_time_calls: access.may(user, discussion, :time_calls),

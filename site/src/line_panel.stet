@@ -66,7 +66,9 @@ pub view YourMove(id: Text, stage: Stage) {
       </button>
     }
     match stage.standing {
-      :audience => if not @can_sit { <Joining id={id}/> }
+      :audience => if not @can_sit or stage.second_chance_ends is not none {
+        <Joining id={id} stage={stage} can_sit={@can_sit}/>
+      }
       :in_line(place) => {
         <Request id={id} has_asked={stage.line[place - 1].has_asked}/>
         <button on.click={await leave_line()}>"Leave the line"</button>
@@ -88,16 +90,44 @@ fn explain(notice: Notice) -> Text {
 
 const request_label = "Seat me when it’s my turn"
 
-view Joining(id: Text) {
+// Someone who can sit has the button for the chair in place of "Join the line".
+view Joining(id: Text, stage: Stage, can_sit: Bool) {
   var is_asking = false
 
+  if stage.second_chance_ends is some(end) {
+    <p class="second-chance">{explain_second_chance(end, stage.has_sat)}</p>
+  }
   <label>
     <input type="checkbox" data-never-store="" checked={edit @is_asking}/>
     {request_label}
   </label>
-  <button class="primary" on.click={await Server.chairs.join_line(id, @is_asking)}>
-    "Join the line"
-  </button>
+  if stage.second_chance_ends is not none {
+    <button
+      class.primary={not can_sit}
+      on.click={await Server.chairs.take_place_back(id, @is_asking)}
+    >
+      "Take my place back"
+    </button>
+  }
+  if not can_sit {
+    <button
+      class.primary={stage.second_chance_ends is none}
+      on.click={await Server.chairs.join_line(id, @is_asking)}
+    >
+      "Join the line"
+    </button>
+  }
+}
+
+fn explain_second_chance(end: Moment, has_sat: Bool) -> Text {
+  place = if has_sat {
+    "ahead of everyone but the first-timers"
+  } else {
+    "at the front of the line"
+  }
+
+  until = locale.date_time(end, :month_and_day, :medium)
+  "You can take your place back, {place}, until {until}. You can do that only once in this discussion."
 }
 
 view Request(id: Text, has_asked: Bool) {
