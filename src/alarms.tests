@@ -407,11 +407,13 @@ test "a lapse and the seating after it each happen once, even if the server cras
 
 // The moves that could be made now, weighted so that a line forms and calls run out.
 fn likely_steps(expected: Model) -> List<Step> {
-  moves: List<model.Move> = [
+  var moves: List<model.Move> = [
     :join, :join, :join, :join_asking, :join_asking, :ask(true), :ask(false), :leave, :stand,
     :post("Yes"), expected.sit_as_shown(), :skip(expected.absentee() else ""),
     :time_calls(:quarter_hour), :time_calls(:two_hours),
   ]
+  moves.grow_by(12, :take_back(false))
+  moves.grow_by(3, :take_back(true))
   names.flat_map(name => moves.map(move => Step { name, move })).filter(step => {
     var tried = copy expected
     tried.make(step)
@@ -430,13 +432,22 @@ fn compare(cast: Cast, expected: Model, since: Checkpoint) {
   entries = cast.clients["hana"].send(Server.transcript.page(cast.id, none)).entries
   expect entries.map(it => (it.name, it.event is :lapsed, it.event is :sat_by_request(_, _)))
     == expected.remarks.map(it => (it.name, it.words == "lapsed", it.words.ends_with("by request")))
+  expect entries.map(it => it.event is :took_place_back)
+    == expected.remarks.map(it => it.words == "took their place back")
   for name in names {
-    notice = cast.clients[name].send(Server.stage.current(cast.id)).notice.map(it => match it {
+    theirs = cast.clients[name].send(Server.stage.current(cast.id))
+    notice = theirs.notice.map(it => match it {
       :skipped(at) => Loss.skipped((at - origin) / 1m)
       :lapsed(at) => Loss.lapsed((at - origin) / 1m)
     })
 
     expect (name, notice) == (name, expected.notices.get(name))
+    expect (name, theirs.second_chance_ends.map(at => (at - origin) / 1m))
+      == (name, expected.second_chance_ends(name))
+    if notice is not none and theirs.second_chance_ends is none {
+      expect not cast.make(Step { name, move: :take_back(false) })
+    }
+
     expect (name, mail_to(name, since).size) == (name, expected.emailed.count(it => it == name))
   }
 }

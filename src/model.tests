@@ -29,6 +29,7 @@ pub type Move =
   | join_asking
   | ask(Bool)
   | time_calls(CallLength)
+  | take_back(is_asking: Bool)
 
 pub data Step { name: Text, move: Move }
 
@@ -60,6 +61,7 @@ pub data Model {
   asked: List<Text> = [],
   call_length: CallLength = :no_limit,
   notices: Map<Text, Loss> = Map(),
+  have_taken_back: List<Text> = [],
   started: Int = 0,
   minute: Int = 0,
   is_closed: Bool = false,
@@ -166,6 +168,26 @@ fn Model.seat(edit self, name: Text, how: Str) {
   @remark(name, "takes chair {chair}{replaced}{how}")
 }
 
+// The minute until which they're offered their place back.
+pub fn Model.second_chance_ends(self, name: Text) -> Int? {
+  :lapsed(minute) = try @notices.get(name) else return none
+  is_offered = @minute - minute < 24 * 60 and not @have_taken_back.has(name) and not @is_closed
+  if is_offered { minute + 24 * 60 } else { none }
+}
+
+fn Model.take_back(edit self, name: Text) {
+  front = @line().first()
+  @arrivals.insert(0, name)
+  @have_taken_back.push(name)
+  _ = @notices.swap_remove(name)
+  @remark(name, "took their place back")
+
+  // Whoever was at the front, of the line or of this person's group, gets a new call later.
+  group = @arrivals.filter(it => @have_sat.has(it) == @have_sat.has(name))
+  for other in group { _ = @calls.swap_remove(other) }
+  if front is some(other) and @line()[0] != other { _ = @calls.swap_remove(other) }
+}
+
 // Returns whether the step is allowed. If it isn't, nothing changes.
 pub fn Model.make(edit self, step: Step) -> Bool {
   name = step.name
@@ -175,6 +197,10 @@ pub fn Model.make(edit self, step: Step) -> Bool {
       @arrivals.push(name)
       _ = @notices.swap_remove(name)
       if step.move is :join_asking { @asked.push(name) }
+    }
+    :take_back(is_asking) if @second_chance_ends(name) is not none => {
+      @take_back(name)
+      if is_asking { @asked.push(name) }
     }
     :ask(true) if @arrivals.has(name) => @asked.push(name)
     :ask(false) if @arrivals.has(name) => @asked.retain(it => it != name)
@@ -243,6 +269,7 @@ pub fn Cast.make(self, step: Step) -> Bool {
     :skip(name) => Server.chairs.skip(@id, @person_ids[name])
     :close => Server.discussions.close(@id)
     :join_asking => Server.chairs.join_line(@id, true)
+    :take_back(is_asking) => Server.chairs.take_place_back(@id, is_asking)
     :ask(is_asking) => Server.requests.set(@id, is_asking)
     :time_calls(length) => {
       change = Edit.of(client.send(Server.stage.current(@id)).call_length, length)

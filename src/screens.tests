@@ -237,7 +237,8 @@ fn press(tab: BrowserTab, move: Move) {
     :post(_) => ["Post"]
     :skip(name) => ["Skip {name}", "Skip them"]
     :close => ["Close discussion", "Close it"]
-    :join_asking | :ask(_) | :time_calls(_) => panic("other tests make these moves on the page")
+    :join_asking | :ask(_) | :time_calls(_) | :take_back(_) =>
+      panic("other tests make these moves on the page")
   }
 
   if move is :post(words) { tab.type("Your post", words) }

@@ -219,6 +219,17 @@ test "case 6: two presses at once give one place, one join and one line in the t
   })
 }
 
+test "of two people who press at once, the later in the transcript is in front" {
+  play(() => {
+    (panel, ed, flo) = ed_lapsed()
+    expect_lapse(panel, "flo", "1 14:00")
+    presses = [ed, flo].map(it => it.new_call(Server.chairs.take_place_back(panel.id)))
+    expect race(2, i => presses[i].send().status()) == [200, 200]
+    [(first, _), (second, _)] = events_from(panel, 8) else never
+    expect panel.line() == [second, first, "gus"]
+  })
+}
+
 test "case 7: it counts as a join, so the daily limit puts it off until midnight" with test_tabs {
   play(() => {
     (panel, ed) = (full_panel(), joined("ed"))
