@@ -138,6 +138,36 @@ pub fn joining_is_as_shown(
     and behind.all(other => other.has_sat and not before.has_sat)
 }
 
+// Anyone in the audience who is offered their place back can take it, as one of their 100 joins.
+// They go ahead of everyone, except that someone who has sat stays behind the first-timers.
+pub fn taking_a_place_back_is_as_shown(
+  edit db: State,
+  edit tx: Tx,
+  user: User,
+  id: Text,
+  is_asking: Bool,
+) -> Bool fails nothing {
+  claim result
+
+  before = look(db, tx, user, id) else return true
+  is_due = before.second_chance_ends is not none
+    and before.standing is :audience
+    and allowances.today(db, tx).joins < 100
+  chairs.take_place_back(user, edit db, edit tx, id, is_asking) catch _ { return not is_due }
+
+  after = look(db, tx, user, id) else return false
+  :in_line(place) = after.standing else return false
+  (ahead, behind) = (after.line[..place - 1], after.line[place..])
+  is_due
+    and after.seats == before.seats
+    and after.line[place - 1].has_asked == is_asking
+    and after.notice is none
+    and after.second_chance_ends is none
+    and ahead + behind == before.line
+    and ahead.all(other => before.has_sat and not other.has_sat)
+    and behind.all(other => other.has_sat or not before.has_sat)
+}
+
 // Anyone in line can ask to be seated, or take that back, and it moves nobody.
 pub fn asking_is_as_shown(edit db: State, tx: Tx, user: User, id: Text, is_asking: Bool) -> Bool
     fails nothing {

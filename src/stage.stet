@@ -52,6 +52,7 @@ export query current(user: User, now: Now, db: State, id: Text) -> Stage {
       and result.offer == offer(saved.floor)  // which is what a takeover compares it with
       and result.standing.is_true_of(user.id, saved)
       and result.notice == db.notices.row((user.id, id))
+      and result.shows_the_second_chance(db, id, user.id, saved, now)
       and result.has_sat == saved.floor.have_sat.has(user.id)
       and result.call_length == saved.call_length
       and result.is_closed == saved.is_closed
@@ -188,6 +189,24 @@ spec fn Stage.shows_what_is_next(self, floor: Floor, now: Moment) -> Bool {
   @is_chair_ready and @offer.sitter_id is none and every chair in 1..=@offer.chair {
     (any sitter in floor.sitters { sitter.chair == chair }) == (chair < @offer.chair)
   }
+}
+
+spec fn Stage.shows_the_second_chance(
+  self,
+  db: State,
+  id: Text,
+  reader_id: Text,
+  saved: Discussion,
+  now: Moment,
+) -> Bool {
+  if db.notices.row((reader_id, id)) is some(:lapsed(at))
+      and now < at + 24h
+      and db.second_chances.row((reader_id, id)) is none
+      and not saved.is_closed {
+    return @second_chance_ends == at + 24h
+  }
+
+  @second_chance_ends is none
 }
 
 spec fn Standing.is_true_of(self, person_id: Text, saved: Discussion) -> Bool {
