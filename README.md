@@ -1,6 +1,6 @@
 # Four Chairs and an Audience
 
-A written panel discussion. Only the four people in the chairs can post, and the audience lines up to take over from them in turn. Readers can applaud, draft a post while they wait, see what's new since their last visit, and get an email when their chair is ready. The line keeps moving while people are away, since anyone in it can ask to be seated, and a call that isn't answered can lapse. SPEC.md is the brief, and NOTES.md has the rules and the open questions.
+A written panel discussion. Only the four people in the chairs can post, and the audience lines up to take over from them in turn. Readers can applaud, draft a post while they wait, see what's new since their last visit, and get an email when their chair is ready. The line keeps moving while people are away, since anyone in it can ask to be seated, and a call that isn't answered can lapse. Someone whose call has lapsed gets one chance to take their place back. SPEC.md is the brief, and NOTES.md has the rules and the open questions.
 
     stet run --watch    # serves it at http://127.0.0.1:8081, and prints the mail that it would send
     stet test           # runs the tests
@@ -19,20 +19,21 @@ In a calendar day (UTC), each member may open 10 topics, join a line 100 times a
 - Only the person at the front can take a chair, and only by their own press or a request that still stands. All of these rules hold for a seating by request too.
 - Only someone in a line can ask to be seated from it, and only for themselves. A request ends when its person is out of the line, and until then only they or staff can end it. Disabling someone ends all of theirs (`set_disabled` in src/people.stet).
 - Nobody is unseated by another unless all four chairs are taken, they have sat longest, and they have posted twice or have sat for 24 hours. A sitter's count starts at 0, goes up by one with each post of theirs, and never changes otherwise.
-- First-timers are always ahead of those who have sat. Otherwise the line changes only when someone joins the back of their group, leaves or sits, when their call lapses, or when the host or staff skip the front.
+- First-timers are always ahead of those who have sat. Otherwise the line changes only when someone joins the back of their group, takes their place back, leaves or sits, when their call lapses, or when the host or staff skip the front.
+- Only someone whose own call lapsed in that discussion, less than 24 hours ago, can take their place back. It has to be their own press, before they next join that line, and their first there. They go to the front of their group, and everyone else stays in line, in the same order.
 - Nobody is skipped until their saved call has reached ten counted minutes.
 - No saved call lapses until its counted time has reached its length, or within ten minutes of the server's start. Only the host or staff can change how long calls last, and only until closing.
-- Every sit, stand, lapse and closing, and every skip of someone else, is added to the end of the transcript, with the right people, chair and time. None is added that didn't happen, and none can be changed or removed.
+- Every sit, stand, lapse, place taken back and closing, and every skip of someone else, is added to the end of the transcript, with the right people, chair and time. None is added that didn't happen, and none can be changed or removed.
 - A post's words never change. Only its author, the host or staff can remove it, and the transcript records who did.
 - Only the host or staff can reword a topic. After a post, a closing or the mark "Edited by staff", only staff can. Every edit sets that mark, except the host's own before the first post, and nothing else sets or clears it.
-- Each topic, join and post counts once in its member's day, and no count is given back. Nobody opens an eleventh topic or joins a 101st time in a day, and a post past the 200th is one of the first two of its sitting.
+- Each topic, join and post counts once in its member's day, and no count is given back. Taking a place back is a join. Nobody opens an eleventh topic or joins a 101st time in a day, and a post past the 200th is one of the first two of its sitting.
 - Only the host or staff can close a discussion. It's never reopened, and nobody posts, sits, stands, lines up or applauds in it. No call lapses there.
 - Nobody applauds their own post, or changes someone else's applause, bookmarks or email setting. Only staff can set someone else's name.
 - Every new name and topic has passed the check for hidden characters. Which characters that finds is only tested.
 
 **A call's time is worked out fairly** (`next_cue` in src/cues.stet). It runs only for the front, and only once a chair is ready. No change takes any of it away, and someone who has been out of the line has all ten minutes again. A call that has begun keeps its length, and any other gets the discussion's.
 
-**What the server sends about the chairs and the line** is true for every reader (src/stage.stet): who is in each chair and how often they've posted, the order of the line, who has asked to be seated, how long calls last, where the reader stands, whose chair is next, and whether it's ready.
+**What the server sends about the chairs and the line** is true for every reader (src/stage.stet): who is in each chair and how often they've posted, the order of the line, who has asked to be seated, how long calls last, where the reader stands, whether and until when they're offered their place back, whose chair is next, and whether it's ready.
 
 **What's sent is what then happens** (src/promises.stet). In an open discussion:
 - The person shown at the front can take the chair that's shown as next, as soon as it's shown as ready. Only the person shown as next makes way, and the rest of the line moves up in order. A screen that shows any other chair or person as next is refused.
@@ -40,19 +41,20 @@ In a calendar day (UTC), each member may open 10 topics, join a line 100 times a
 - If the person shown as called hasn't asked, their call doesn't lapse before the time that's sent for it, or at all if none is.
 - The host or staff can skip the person shown at the front, from exactly the time that's sent for it, and nobody else. The transcript shows it, even if they skip themselves.
 - Anyone in the audience can line up, anyone in line can leave, ask to be seated or take that back, and anyone in a chair can stand up or post. Only a daily limit that they've reached refuses a join or a post, and never the first two posts of a sitting. A post is saved as it was written. Asking moves nobody, and someone who joins has a request only if they ask for one.
+- Anyone in the audience who is offered their place back can take it, unless they've reached the daily limit on joins, and nobody else can. They go ahead of everyone, except that someone who has sat stays behind the first-timers. Their notice and the offer are then gone, and they have a request only if they ask for one.
 
 **Where the proofs stop:**
-- They don't say that a line moves. That a seating or a lapse does happen, within five seconds, is only tested.
-- The rules can't tell whether a caller meant to leave the line, ask, sit or stand up. The compiler checks that no other mutation calls the code for those moves.
+- They don't say that a line moves. That a seating or a lapse does happen, within five seconds, is only tested, and so is that a lapse leaves the notice that a second chance goes by.
+- The rules can't tell whether a caller meant to leave the line, ask, sit, stand up or take their place back. The compiler checks that no other mutation calls the code for those moves.
 - They end at the server's replies. Drawing those on the page is only tested, and so are the replies for the transcript and the lobby.
-- That the saved call keeps to that fair time and that length, and starts afresh when somebody sits down, is checked on every save, and not proved. That a call survives a pause, keeps its "Called" time and reaches ten minutes no later than it should is only tested.
+- That the saved call keeps to that fair time and that length, and starts afresh when somebody sits down or a place that's taken back moves it off the front, is checked on every save, and not proved. That a call survives a pause, keeps its "Called" time and reaches ten minutes no later than it should is only tested.
 - They're about calls that return. That none panics, and that an accepted move reaches the disk, is only tested.
 - They're about changes, so they don't check rows that an earlier release saved.
 - They take the store, the sign-in and the server's clock on trust, and they're about accounts, so someone with two accounts is two people.
 
 ## What's only tested
-- All that the page shows. src/screens.tests plays a discussion on seven people's pages, and compares each page with a plain model after every move. It also makes random moves on pages that stay open. src/cues.tests compares calls, emails and skips with that model's stopwatches, after random moves and waits, and src/alarms.tests does so for seatings, lapses and notices, with outages too. What the page shows of requests and lapses, the lobby, drafts, replies, dialogs, page links and layout have only examples.
-- Races, lost replies, crashes and restarts. Nine chosen races each get dozens of simulated runs or more, and six callers' random, simultaneous moves have to be explained by the model (src/model.tests).
+- All that the page shows. src/screens.tests plays a discussion on seven people's pages, and compares each page with a plain model after every move. It also makes random moves on pages that stay open. src/cues.tests compares calls, emails and skips with that model's stopwatches, after random moves and waits, and src/alarms.tests does so for seatings, lapses, notices and places taken back, with outages too. What the page shows of requests, lapses and second chances, the lobby, drafts, replies, dialogs, page links and layout have only examples.
+- Races, lost replies, crashes and restarts. Thirteen chosen races each get dozens of simulated runs or more, and six callers' random, simultaneous moves have to be explained by the model (src/model.tests).
 - That a valid request to open, reword or close a discussion, to remove a post or to applaud is accepted.
 - That staff can rename exactly those whom they could disable, and that the new name then shows on old posts.
 - What counts as new, the emails, the limits on length, and what a refusal says.
@@ -60,7 +62,7 @@ In a calendar day (UTC), each member may open 10 topics, join a line 100 times a
 - That visitors can't read, that only staff see email addresses, that nobody can tell how far someone else has read, and that only the count of applause shows. The compiler does check that just one function can open a bookmark, and that one is proved to open only its caller's.
 
 ## Reading the code
-Start with src/floor.stet, which is the chairs and the line. src/state.stet has the saved data and lists its rules, and src/access.stet says who may do what. src/cues.stet times each call, src/alarms.stet makes the moves that nobody presses for, and src/allowances.stet has the daily limits. src/promises.stet has only proofs. Most other files in src/ export what the screens in site/src/ call.
+Start with src/floor.stet, which is the chairs and the line. src/state.stet has the saved data and lists its rules, and src/access.stet says who may do what. src/cues.stet times each call, src/alarms.stet makes the moves that nobody presses for, src/second_chances.stet says who may take their place back, and src/allowances.stet has the daily limits. src/promises.stet has only proofs. Most other files in src/ export what the screens in site/src/ call.
 
 The page uses Stet's look, dialogs, tabs, avatars, icons and relative times. It leaves out extra/data_table, since the line has an order that nobody may sort, the lobby is cards, and the People screen is the starter's list. It has no menus, tooltips or shortcuts, since its few actions all fit as labeled buttons, and no toasts, since each result shows in place.
 
