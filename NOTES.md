@@ -65,6 +65,7 @@ The rest:
 - A discussion's calls last 15 minutes, 2 hours or 24 hours, or have no limit. A new one has 24 hours preset, and one that an earlier release saved has no limit. A change applies only to calls that begin afterwards. It isn't an edit of the topic, and isn't in the transcript.
 - A call lapses when its counted time reaches its length. Its person is out of the line, and may rejoin at once. Every reader sees the setting, and when the running call will lapse.
 - A seating or a lapse happens within five seconds of falling due, and whatever anyone does in that time comes first. Time while the server is down counts. A sitting's day, and the next call, run from when the seating or the lapse really happened.
+- If a crash on a full disk leaves the server unable to save, it still starts and serves readers. The ten minutes in which nothing lapses then begin once it can save again.
 - Someone who was skipped, or whose call lapsed, is told which and when, until they next join that line or it closes.
 - "Take my place back" is offered beside the notice of a lapse, along with the ordinary way to join, and the page says until when, and that it works once. It isn't offered after a skip. A lapse that an earlier release saved counts.
 - Taking a place back counts as a join, clears the notice, and can come with a request to be seated. Whoever presses later goes in front, and those who are passed keep their requests. A refusal says why, and doesn't use it up.

@@ -11,12 +11,24 @@ import ./state { Call, Cue, State, database, this_run }
 // Nobody could sit while the server was down, so nothing lapses for this long after it starts.
 const grace = 10m
 
-pub fn note_start() {
+// After a crash on a full disk, the store refuses even this. The server then still serves readers,
+// and the job tries again.
+pub fn try_to_note_start() {
+  note_start() catch e {
+    if e.status != 507 { fail e }
+  }
+}
+
+fn note_start() {
+  if database.state().starts.has(this_run) { return }
   database.change(rules.no_caller(), (db, tx) => db.starts.put(this_run, tx.now))
 }
 
 pub fn add_job(edit router: backend.Router) {
-  router.background(() => jobs.when_due(database, db => db.alarms.times(it => it.due), ring))
+  router.background(() => {
+    note_start()
+    jobs.when_due(database, db => db.alarms.times(it => it.due), ring)
+  })
 }
 
 // The store calls this whenever a discussion or one of its requests changes.
@@ -60,10 +72,12 @@ fn lapse_of(db: State, id: Text, call: Call) -> Move? {
 // Someone who has asked to be seated is waiting only for the server, so their call doesn't lapse.
 pub fn lapses_at(db: State, id: Text, call: Call) -> Moment? {
   if has_asked(db, id, call.person_id) { return none }
-  max(try call.runs_out_at(), (try db.starts.get(this_run)) + grace)
+  start = db.starts.get(this_run) else return call.runs_out_at()
+  max(try call.runs_out_at(), start + grace)
 }
 
 pub fn ring(edit db: State, edit tx: Tx, id: Text) {
+  if not db.starts.has(this_run) { panic("the job notes the start first") }
   move = next_move(db, id) else panic("an alarm is for a move")
 
   // A restart may have put a lapse off since this alarm was set.

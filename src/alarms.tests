@@ -4,7 +4,7 @@ import random
 import sim
 import test_tabs { css }
 import server/scenarios {
-  Checkpoint, TestClient, checkpoint, kill, move_clock, set_disk_fault, start, wait,
+  Checkpoint, TestClient, becomes_true, checkpoint, kill, move_clock, set_disk_fault, start, wait,
 }
 import ../share/call_length { CallLength }
 import ./account { joined, signed_in }
@@ -339,7 +339,36 @@ test "a restart doesn't put off a lapse that's over ten minutes away, even on a 
     start([])
     expect lapse_time(panel) == "1 10:15"
     set_disk_fault(:ok)
+    wait(1m)  // A jump of the clock would skip the job's next try.
     expect_lapse(panel, "ed", "1 10:15")
+  })
+}
+
+test "if a crash leaves no room to copy the data, people can read, and the ten minutes wait" {
+  play(() => {
+    (panel, _) = ed_called(:quarter_hour)
+    set_disk_fault(:full)
+
+    // The store may have kept room for one copy.
+    for _ in 0..2 {
+      kill()
+      start([])
+    }
+
+    wait(20m)
+    expect panel.line() == ["ed", "flo"]
+
+    // A change may come before the job has tried again, and mustn't lose the alarm.
+    set_disk_fault(:ok)
+    if each(false, true) {
+      posting = Server.posts.add(panel.id, none, "Back")
+      expect becomes_true(1m, () => panel.ann.post_call(posting).status() == 200)
+    }
+
+    wait(9m)
+    expect panel.line() == ["ed", "flo"]
+    wait(3m)
+    expect panel.line() == ["flo"]
   })
 }
 
