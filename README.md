@@ -1,6 +1,6 @@
 # Four Chairs and an Audience
 
-A written panel discussion. Only the four people in the chairs can post, and the audience lines up to take over from them in turn. Readers can applaud, draft a post while they wait, see what's new since their last visit, and get an email when their chair is ready. The line keeps moving while people are away, since anyone in it can ask to be seated, and a call that isn't answered can lapse. Someone whose call has lapsed gets one chance to take their place back. SPEC.md is the brief, and NOTES.md has the rules and the open questions.
+A written panel discussion. Only the four people in the chairs can post, and the audience lines up to take over from them in turn. Readers can applaud, draft a post while they wait, see what's new since their last visit, and get an email when their chair is ready. The line keeps moving while people are away, since anyone in it can ask to be seated, and a call that isn't answered can lapse. Someone whose call has lapsed gets one chance to take their place back. SPEC.md is the brief, NOTES.md has the rules and the open questions, and REVIEWS.md has what a review found.
 
     stet run --watch    # serves it at http://127.0.0.1:8081, and prints the mail that it would send
     stet test           # runs the tests
@@ -13,42 +13,48 @@ Anyone can join, unless share/joining.stet says otherwise. Staff can invite, ren
 In a calendar day (UTC), each member may open 10 topics, join a line 100 times and write 200 posts. The first two posts of a sitting count, but are never refused. The limits go by account, so a new account gets a new allowance.
 
 ## What's proved
-**Every change that the server saves** keeps these rules, whichever mutation or job makes it (src/state.stet). The store's rules are also checked as each change is saved.
+A *first-timer* hasn't yet sat in that discussion. A *request* is a tick in "Seat me when it's my turn". A *call* is someone's chance to sit, and it counts the time for which they're at the front with a chair ready.
+
+**Every change that the server saves** keeps these rules, whatever code makes it (src/state.stet):
 - Only someone who has a chair at that moment can post, and only in their own name and from their own chair.
 - There are at most four sitters. No chair holds two people, and nobody holds two chairs, is in line twice, or is in line while seated.
-- Only the person at the front can take a chair, and only by their own press or a request that still stands. All of these rules hold for a seating by request too.
-- Only someone in a line can ask to be seated from it, and only for themselves. A request ends when its person is out of the line, and until then only they or staff can end it. Disabling someone ends all of theirs (`set_disabled` in src/people.stet).
+- Only the person at the front can take a chair, and only from their own account or by a request that still stands. All of these rules hold for a seating by request too.
+- Only someone in a line can ask to be seated from it, and only for themselves. A request ends when its person is out of the line, and until then only they or staff can end it. Disabling someone ends all their requests (`set_disabled` in src/people.stet).
 - Nobody is unseated by another unless all four chairs are taken, they have sat longest, and they have posted twice or have sat for 24 hours. A sitter's count starts at 0, goes up by one with each post of theirs, and never changes otherwise.
 - First-timers are always ahead of those who have sat. Otherwise the line changes only when someone joins the back of their group, takes their place back, leaves or sits, when their call lapses, or when the host or staff skip the front.
-- Only someone whose own call lapsed in that discussion, less than 24 hours ago, can take their place back. It has to be their own press, before they next join that line, and their first there. They go to the front of their group, and everyone else stays in line, in the same order.
-- Nobody is skipped until their saved call has reached ten counted minutes.
-- No saved call lapses until its counted time has reached its length, or within ten minutes of the server's start. Only the host or staff can change how long calls last, and only until closing.
+- Only someone whose own call lapsed in that discussion, less than 24 hours ago, can take their place back. They have to do it themselves, before they next join that line, and can do it only once there. They go to the front of their group, and everyone else stays in line, in the same order.
+- Nobody is skipped until their call has counted ten minutes.
+- No call lapses before it has counted its full length, or within ten minutes of the server's start. Only the host or staff can change how long calls last, and only until closing.
 - Every sit, stand, lapse, place taken back and closing, and every skip of someone else, is added to the end of the transcript, with the right people, chair and time. None is added that didn't happen, and none can be changed or removed.
 - A post's words never change. Only its author, the host or staff can remove it, and the transcript records who did.
-- Only the host or staff can reword a topic. After a post, a closing or the mark "Edited by staff", only staff can. Every edit sets that mark, except the host's own before the first post, and nothing else sets or clears it.
+- Only the host or staff can reword a topic. Once it has a post, has closed or is marked "Edited by staff", only staff can. Every edit sets that mark, except the host's own before the first post. Nothing else sets it, and nothing clears it.
 - Each topic, join and post counts once in its member's day, and no count is given back. Taking a place back is a join. Nobody opens an eleventh topic or joins a 101st time in a day, and a post past the 200th is one of the first two of its sitting.
 - Only the host or staff can close a discussion. It's never reopened, and nobody posts, sits, stands, lines up or applauds in it. No call lapses there.
 - Nobody applauds their own post, or changes someone else's applause, bookmarks or email setting. Only staff can set someone else's name.
 - Every new name and topic has passed the check for hidden characters. Which characters that finds is only tested.
 
-**A call's time is worked out fairly** (`next_cue` in src/cues.stet). It runs only for the front, and only once a chair is ready. No change takes any of it away, and someone who has been out of the line has all ten minutes again. A call that has begun keeps its length, and any other gets the discussion's.
+**A call's time is worked out fairly** (`next_cue` in src/cues.stet). It counts only at the front, and only once a chair is ready, so nothing that anyone does makes it jump ahead. Someone who has been out of the line starts from zero. A call that has begun keeps its length, and a new one gets the discussion's setting.
 
 **What the server sends about the chairs and the line** is true for every reader (src/stage.stet): who is in each chair and how often they've posted, the order of the line, who has asked to be seated, how long calls last, where the reader stands, whether and until when they're offered their place back, whose chair is next, and whether it's ready.
 
 **What's sent is what then happens** (src/promises.stet). In an open discussion:
-- The person shown at the front can take the chair that's shown as next, as soon as it's shown as ready. Only the person shown as next makes way, and the rest of the line moves up in order. A screen that shows any other chair or person as next is refused.
+- The person shown at the front can take the chair that's shown as next, as soon as it's shown as ready. Only the person shown as next makes way, and the rest of the line moves up in order. A press from a screen that shows any other chair or person as next is refused.
 - A seating by request is accepted on the same terms, and leaves the same chairs and line.
-- If the person shown as called hasn't asked, their call doesn't lapse before the time that's sent for it, or at all if none is.
-- The host or staff can skip the person shown at the front, from exactly the time that's sent for it, and nobody else. The transcript shows it, even if they skip themselves.
-- Anyone in the audience can line up, anyone in line can leave, ask to be seated or take that back, and anyone in a chair can stand up or post. Only a daily limit that they've reached refuses a join or a post, and never the first two posts of a sitting. A post is saved as it was written. Asking moves nobody, and someone who joins has a request only if they ask for one.
-- Anyone in the audience who is offered their place back can take it, unless they've reached the daily limit on joins, and nobody else can. They go ahead of everyone, except that someone who has sat stays behind the first-timers. Their notice and the offer are then gone, and they have a request only if they ask for one.
+- If the person shown as called has no request, their call doesn't lapse before the time that's shown, or at all if it has no time.
+- Only the person shown at the front can be skipped. The host or staff can do that from exactly the time that's shown. The transcript records it, even if they skip themselves.
+- Anyone in the audience can line up, unless they've reached the daily limit on joins. They have a request only if they ask for one.
+- Anyone in line can leave, ask to be seated or take that back. Asking moves nobody.
+- Anyone in a chair can stand up, or post up to 3,000 characters, which are saved as they were written. A post is refused only if it's blank, if it replies to a post that's removed or missing, or for the daily limit. That limit never stops the first two posts of a sitting.
+- Only someone in the audience who is offered their place back can take it, and only the daily limit on joins stops them. They go ahead of everyone, except that someone who has sat stays behind the first-timers. Their notice and the offer are then gone, and they have a request only if they ask for one.
 
 **Where the proofs stop:**
-- They don't say that a line moves. That a seating or a lapse does happen, within five seconds, is only tested, and so is that a lapse leaves the notice that a second chance goes by.
-- The rules can't tell whether a caller meant to leave the line, ask, sit, stand up or take their place back. The compiler checks that no other mutation calls the code for those moves.
+- They don't say that a line moves. It's only tested that a seating or a lapse happens within five seconds, and that a lapse leaves the notice that a second chance needs.
+- A call counts time while the server is down, so they don't show that its person could really have sat. The ten minutes after a start hold off a lapse, but not a skip.
+- They show whose account joined or left a line, asked, sat, stood up or took a place back, but not which button was pressed. That each button makes only its own move is only tested. From the audience, "Take chair" makes two, a join and then a sit, and the join stands even if the sit is refused.
 - They end at the server's replies. Drawing those on the page is only tested, and so are the replies for the transcript and the lobby.
-- That the saved call keeps to that fair time and that length, and starts afresh when somebody sits down or a place that's taken back moves it off the front, is checked on every save, and not proved. That a call survives a pause, keeps its "Called" time and reaches ten minutes no later than it should is only tested.
-- They're about calls that return. That none panics, and that an accepted move reaches the disk, is only tested.
+- The rules on skips and lapses go by the call's saved time. That this is never ahead of the fair time, keeps its length and starts afresh when somebody sits down is checked on every save, and not proved.
+- It's only tested that someone who is passed by a place taken back gets a whole new call, and that a call survives a pause, keeps its "Called" time and reaches ten minutes no later than it should.
+- They assume that the code runs to its end. It's only tested that it doesn't panic, and that an accepted move passes those checks and reaches the disk.
 - They're about changes, so they don't check rows that an earlier release saved.
 - They take the store, the sign-in and the server's clock on trust, and they're about accounts, so someone with two accounts is two people.
 
