@@ -44,3 +44,47 @@ I saw each of these. They follow the rules as written, but could hurt someone.
 - **Is it still right that new accounts aren't limited?** I made 200 from one IP address within minutes, each with its own email address, and 170 joined one line. Each is a first-timer, so one person can keep everyone who has sat from a chair.
 - **Is a second chance enough for someone who has sat?** Ann used hers and was third, behind two first-timers who had joined after her lapse. This is the first open question in NOTES.md.
 - **Should a drafted reply keep quoting a removed post?** Its first words stay above the replier's draft, even after a reload, until they drop the reply.
+
+## 2027-01-08, a second review, of d39ac54
+
+I looked where the first didn't, and found four more bugs. All are in the page, and none touches who sits, who may post or the line's order. The code hasn't changed since the first review, so its five are still open.
+
+### What I tried
+- **Real upgrades.** I built three earlier releases (7358c38, 3ebc694 and 7f564c7), used each, killed it, and started this one on its data. Lines, transcripts, bookmarks and calls carried over, no call had a second email, and a lapse that the last release saved gave a second chance.
+- **Mail over SMTP,** with full and unknown mailboxes among good ones, odd addresses and odd topics. The good mail came on time, with the right links.
+- **An audience of 500** simulated readers on the built server, 200 of them in line. Each of six posts reached them all within 0.4 seconds.
+- **The page, in Chromium and in scenes:** paging through a long transcript, typing while others post, leaving or pressing other buttons while a post is on its way, lost replies, two tabs, a hidden tab, full storage, a changed password, and searches in several scripts.
+- **Accounts:** an expired invitation, a disabled invitee, a disabled member's reset link, and joining twice with one address.
+- **Not tried:** backups and the Dockerfile, since `stet deploy` needs a tool that this machine lacks.
+
+### Bugs, worst first
+
+**1. A post in Hebrew that has an English word in it is shown with its phrases in reverse order.**
+- Input: a sitter posts the line below, which says "I prefer Tesla to BMW in my city!"
+
+      אני מעדיפה Tesla על BMW בעיר שלי!
+
+- Right: it reads from right to left, as she wrote it.
+- Seen, in Chromium: its phrases run from left to right. So a Hebrew reader gets "! in my city BMW to Tesla I prefer", with the two cars swapped. A Hebrew topic has its question mark at the wrong end too. Unlike the first review's bug 5, this is in people's own words, and needs no Hebrew name.
+
+**2. A reply that's begun while the last post is on its way stops being a reply.**
+- Input: each request takes 1.5 seconds. Cy presses "Post", at once presses "Reply" on Bo's post, and types "I disagree with Bo". Once her first post has appeared, she presses "Post" again.
+- Right: the second post quotes Bo's. NOTES.md says that "A draft, and what it replies to, stays on its device until it's posted".
+- Seen, in Chromium: "Replying to" shows, and then goes with no notice when the first post is answered. Her words stay, and are posted as a reply to nothing, which can't be edited. A scene loses the "Replying to" in the same way.
+
+**3. One sitter's post can blot out another's.**
+- Input: Ann posts two lines. Bo then posts `("Z" + "\u0301\u0302\u0303" * 18) * 54`, as Python would write it, which is 2,970 characters of stacked accents. Websites that make "glitch text" give the same kind of thing.
+- Right: his post is refused, or stays in its own space. Nobody should be able to deface what someone else wrote.
+- Seen, in Chromium: it's accepted, and its accents cover Ann's post and both their names, which can hardly be read. One letter with 900 accents draws a stripe through the earlier posts, the chairs and the topic. Ann can't remove his post.
+
+**4. Your own post can count as new to you.**
+- Input: Ann has read everything. She posts "Mine", sees it in the transcript, and goes to the lobby 1.5 seconds later.
+- Right: nothing is new. NOTES.md says that "A post is new if it comes after the last one that you were shown".
+- Seen, in a scene and in Chromium: the lobby says "1 new", and the discussion then has "New since your last visit" above her own post. In a scene, three posts by others that were on a reader's screen also stayed "3 new" after a two-minute loss of connection, though the page was open and online for a minute afterward.
+
+### For the owner to decide
+I saw each of these. They follow the rules as written, but could hurt someone.
+- **Should opening a discussion mark posts as read that were never on the page?** A reader with 160 new posts opened it from its usual address, which shows the last 60. Within three seconds none was new, and after a reload "Jump to what's new" was gone, so they had lost their place.
+- **Should the mark for what's new move when someone returns to an open tab?** Ed read Monday's post and left the tab hidden. When he came back on Tuesday, "New since your last visit" was still above Monday's post, and Tuesday's had no mark of its own.
+- **Should a post stay on the page while it's being read?** Once a transcript has 60 lines, each new one takes the oldest off an open page. Three new posts replaced all three that a reader at the top had in view. "Earlier" brings them back.
+- **Should a post keep its spacing?** It's saved as written, but shown without its indents or runs of spaces, which flattens verse, code and columns of figures.
