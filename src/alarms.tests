@@ -372,6 +372,27 @@ test "if a crash leaves no room to copy the data, people can read, and the ten m
   })
 }
 
+test "a skip waits for those ten minutes too, even if it's the first change that can be saved" {
+  play(() => {
+    (panel, _) = ed_called(:no_limit)
+    set_disk_fault(:full)
+    for _ in 0..2 {
+      kill()
+      start([])
+    }
+
+    wait(20m)
+    expect panel.stage().call is some(call) and not call.is_absent
+    set_disk_fault(:ok)
+    skip = Server.chairs.skip(panel.id, panel.stage().line[0].person_id)
+    expect not becomes_true(1m, () => panel.hana.post_call(skip).status() == 200)
+    wait(8m)
+    expect panel.hana.send(skip) fails e and e.message.starts_with("The server has been back")
+    wait(3m)
+    panel.hana.send(skip)
+  })
+}
+
 test "someone who asks before their overdue call has lapsed is seated" {
   play(() => {
     (panel, ed) = ed_called(:quarter_hour)

@@ -1,8 +1,9 @@
 import random
 import sim
 import test_tabs { css }
-import server/scenarios { becomes_true, checkpoint, kill, start, wait }
-import ./account { joined }
+import server/scenarios { TestClient, becomes_true, checkpoint, kill, move_clock, start, wait }
+import ./account { joined, signed_in }
+import ./alarms { expect_lapse, lapse_time }
 import ./chairs { Panel, full_panel }
 import ./main { play, set_clock }
 import ./model { Model, Move, Step, gathered, names, pass_in_both }
@@ -10,7 +11,7 @@ import ./reminders { mail_to }
 import ./stage
 import ./transcript
 import ./posts { say }
-import ./discussions
+import ./discussions { opened, time_calls }
 
 with scenarios
 
@@ -152,6 +153,75 @@ test "time with no chair ready doesn't count, and nor does a call from before re
     panel.skip_front(panel.hana)
   })
 }
+
+// ## After a start
+
+fn expect_held_off(panel: Panel, skipper: TestClient) {
+  before = (panel.stage(), panel.hana.send(Server.transcript.page(panel.id, none)))
+  expect panel.skip_front(skipper) fails e
+    and e.message == "The server has been back for under ten minutes, so nobody was skipped."
+  expect (panel.stage(), panel.hana.send(Server.transcript.page(panel.id, none))) == before
+}
+
+test "someone who was called during an outage has ten minutes to sit once it's over"
+    with test_tabs {
+  play(() => {
+    (panel, admin) = (full_panel(), signed_in("admin"))
+    time_calls(panel.hana, panel.id, :day)
+    (ed, skipper) = (panel.lined_up("ed"), each(panel.hana, admin))
+    set_clock("09:55:00")
+    move_clock(23h)
+    kill()
+    wait(3h)
+    start([])
+    expect_held_off(panel, skipper)
+
+    (skippers, eds) = (skipper.open_tab(panel.address()), ed.open_tab(panel.address()))
+    expect skippers.texts(css(".why-not-skip"))
+      == ["They get ten minutes to sit after a restart, so you can skip them from 12:05:00 PM."]
+    expect eds.is_visible("Take your chair soon. You can be skipped from 12:05:00 PM.")
+    expect not skippers.is_visible("Skip ed")
+
+    at = panel.stage().call?.absent_at else never
+    move_clock(at - Moment.from_ms(checkpoint().at) - 1s)
+    expect_held_off(panel, skipper)
+    if each(false, true) { return panel.sit(ed) }
+    wait(1s)
+    panel.skip_front(skipper)
+    expect panel.line().is_empty()
+  })
+}
+
+test "a restart puts off only the skips that would come in its first ten minutes" {
+  play(() => {
+    cars = full_panel()
+    trams = Panel { ..cars, id: opened(cars.hana, "More trams?") }
+    for panel in [cars, trams] { time_calls(panel.hana, panel.id, :two_hours) }
+    (flo, gus) = (joined("flo"), joined("gus"))
+    cars.stand(cars.bo)
+    set_clock("11:30:00")
+    cars.join(flo)
+    set_clock("12:00:00")
+    kill()
+    start([])
+    set_clock("12:07:00")
+    trams.join(gus)
+    expect call_times(cars) == ["11:30:00", "12:10:00"] and lapse_time(cars) == "1 13:30"
+    expect call_times(trams) == ["12:07:00", "12:17:00"]
+
+    set_clock("12:09:59")
+    expect_held_off(cars, cars.hana)
+    set_clock("12:10:01")
+    if each(false, true) { cars.skip_front(cars.hana) }
+    set_clock("12:16:59")
+    expect_too_soon(trams)
+    set_clock("12:17:01")
+    trams.skip_front(trams.hana)
+    if cars.line() == ["flo"] { expect_lapse(cars, "flo", "1 13:30") }
+  })
+}
+
+// ## Against the model
 
 // The moves that could be made now. Most are a first-timer's coming or going.
 fn likely_steps(model: Model) -> List<Step> {
