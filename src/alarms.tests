@@ -478,6 +478,10 @@ fn compare(cast: Cast, expected: Model, since: Checkpoint) {
   expect shown.seats.map(seat => seat.occupant.map(it => (it.name, (it.since - origin) / 1m)))
     == [1, 2, 3, 4].map(chair => expected.in_chair(chair).map(it => (it.name, it.minute)))
   expect (shown.call?.lapses_at).map(at => (at - origin) / 1m) == expected.lapse_minute()
+  expect shown.call.map(it => (it.absent_at - origin) / 1m) == expected.skip_minute()
+  if expected.line().first() is some(front) and expected.absentee() is none {
+    expect not cast.make(Step { name: "hana", move: :skip(front) })
+  }
 
   entries = cast.clients["hana"].send(Server.transcript.page(cast.id, none)).entries
   expect entries.map(it => (it.name, it.event is :lapsed, it.event is :sat_by_request(_, _)))

@@ -267,7 +267,7 @@ test "whatever anyone does, calls, emails and skips follow the stopwatches" (see
       expect names.map(it => mail_to(it, since).size)
         == names.map(person => model.emailed.count(it => it == person))
       expect shown.call.map(it => (it.absent_at - Moment.from_ms(since.at)) / 1m)
-        == model.called().map(it => model.minute + 10 - model.calls[it].counted)
+        == model.skip_minute()
       if model.line().first() is some(front) and model.absentee() is none {
         expect not cast.make(Step { name: "hana", move: :skip(front) })
       }

@@ -93,9 +93,13 @@ pub fn Model.called(self) -> Text? {
   if @is_ready() and not @is_closed { @line().first() } else { none }
 }
 
+// The minute from which whoever is called can be skipped.
+pub fn Model.skip_minute(self) -> Int? {
+  max(@minute + 10 - @calls[try @called()].counted, @started + 10)
+}
+
 pub fn Model.absentee(self) -> Text? {
-  name = try @called()
-  if @calls[name].counted >= 10 { name } else { none }
+  if (try @skip_minute()) <= @minute { @called() } else { none }
 }
 
 fn Model.begin_and_end_calls(edit self) {

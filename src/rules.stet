@@ -260,11 +260,12 @@ pub fn seatings_were_asked_for(before: State, after: State) -> Bool {
   })
 }
 
-pub fn lapses_wait_after_a_start(before: State, after: State, tx: Tx) -> Bool {
+// By `records_every_move`, nobody loses their place against their will in any other way.
+pub fn places_are_safe_after_a_start(before: State, after: State, tx: Tx) -> Bool {
   has_waited = before.starts.get(this_run) is some(start) and tx.now >= start + 10m
   after.starts.all_changes(before.starts, (_, _, later) => later == tx.now)
     and after.entries.all_changes(before.entries, (_, _, later) => {
-      has_waited or later?.event is not some(:lapsed)
+      has_waited or later?.event is not some(:lapsed | :skipped(_))
     })
 }
 

@@ -9,7 +9,7 @@ import ./cues
 import ./floor { Floor }
 import ./requests
 import ./second_chances
-import ./state { Discussion, State }
+import ./state { Discussion, State, this_run }
 
 pub data Occupant { name: Text, is_me: Bool, since: Moment, turn_ends: Moment, posts: Int }
 pub data Seat { key chair: Chair, occupant: Occupant? }
@@ -62,6 +62,7 @@ export query current(user: User, now: Now, db: State, id: Text) -> Stage {
   claim if succeeds and result.call is some(call) {
     db.cues.row(id) is some(cue)
       and db.discussions.row(id)?.floor.front() == cue.call.person_id
+      and call.absent_at == max(cue.call.due_at, (db.starts.row(this_run) else now) + 10m)
       and call.lapses_at == alarms.lapses_at(db, id, cue.call)
   }
 

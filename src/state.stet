@@ -369,8 +369,8 @@ pub State is saved_state.Stored {
     lengths_stay = rules.all_floors(before, after, tx, change => change.resizes_no_call())
     tx.guard_rule("a call keeps the length that was set when it began", lengths_stay)
 
-    had_grace = rules.lapses_wait_after_a_start(before, after, tx)
-    kept_grace = tx.keeps_rule("nothing lapses in the ten minutes after a start", had_grace)
+    had_grace = rules.places_are_safe_after_a_start(before, after, tx)
+    kept_grace = tx.keeps_rule("no skip or lapse comes within ten minutes of a start", had_grace)
     proved require kept_grace
 
     are_earned = rules.places_are_taken_back_once(before, after, tx)

@@ -548,11 +548,17 @@ test "no call lapses before it has run its length" {
   expect lapse("ed", due, none) == "the transcript shows only what happened"
 }
 
-test "nothing lapses in the ten minutes after a start" {
-  (rule, now) = ("nothing lapses in the ten minutes after a start", next_day + 5h)
-  expect lapse("ed", now, "ed", started_at: now - 10m) is none
-  expect lapse("ed", now, "ed", started_at: now - 10m + 1ms) == rule
+test "no skip or lapse comes within ten minutes of a start" {
+  (rule, now) = ("no skip or lapse comes within ten minutes of a start", next_day + 5h)
   expect broken_rule("", now: now, db => db.starts.put(this_run, now - 10m)) == rule
+
+  (started_at, expected) = each<(Moment, Text?)>((now - 10m, none), (now - 10m + 1ms, rule))
+  expect lapse("ed", now, "ed", started_at) == expected
+  (name, role) = each(("hana", 0), ("sam", Role.staff.rank()))
+  expect expected == broken_rule(name, role, now, started_at: started_at, db => {
+    _ = db.discussions.update("cars", cars => cars.floor.leave_line("ed"))
+    record(edit db, name, :skipped("ed"), now)
+  })
 }
 
 const lapse_notice = Notice.lapsed(Moment.epoch())
