@@ -32,7 +32,7 @@ The chairs and the line:
 - People who haven't sat in this discussion are always ahead of those who have. Otherwise the line keeps its order, except that someone who takes their place back goes to the front of their group.
 - Nobody takes a place back except by their own press, less than 24 hours after their own call lapsed there, and once in a discussion. Everyone who was already in line stays in it, in the same order among themselves.
 - Nobody loses their place in line unless they leave, sit down or are skipped, or their call lapses.
-- Nobody is skipped until they have had ten minutes, in their present call, in which they could have sat.
+- Nobody is skipped before their present call has counted ten minutes, or in the first ten minutes after the server starts.
 - No call lapses before its counted time reaches the length that was set when it began, or in the first ten minutes after the server starts.
 - The chair and the person shown as next are the ones that a takeover uses, and the line is served in the order that's shown.
 - The transcript shows every sit, stand, skip, lapse, place taken back and closing, and none that didn't happen. It says which sittings were by request.
@@ -65,7 +65,7 @@ The rest:
 - A discussion's calls last 15 minutes, 2 hours or 24 hours, or have no limit. A new one has 24 hours preset, and one that an earlier release saved has no limit. A change applies only to calls that begin afterwards. It isn't an edit of the topic, and isn't in the transcript.
 - A call lapses when its counted time reaches its length. Its person is out of the line, and may rejoin at once. Every reader sees the setting, and when the running call will lapse.
 - A seating or a lapse happens within five seconds of falling due, and whatever anyone does in that time comes first. Time while the server is down counts. A sitting's day, and the next call, run from when the seating or the lapse really happened.
-- If a crash on a full disk leaves the server unable to save, it still starts and serves readers. The ten minutes in which nothing lapses then begin once it can save again.
+- If a crash on a full disk leaves the server unable to save, it still starts and serves readers. The ten minutes in which nothing lapses and nobody is skipped then begin once it can save again.
 - Someone who was skipped, or whose call lapsed, is told which and when, until they next join that line or it closes.
 - "Take my place back" is offered beside the notice of a lapse, along with the ordinary way to join, and the page says until when, and that it works once. It isn't offered after a skip. A lapse that an earlier release saved counts.
 - Taking a place back counts as a join, clears the notice, and can come with a request to be seated. Whoever presses later goes in front, and those who are passed keep their requests. A refusal says why, and doesn't use it up.
@@ -81,7 +81,7 @@ The rest:
 - The lobby lists discussions by the latest line in their transcripts. "Yours" has those that you host, are in line for or have sat in.
 - A call counts the time for which someone is at the front with a chair ready. It pauses while a first-timer is ahead of them, and ends only when somebody sits down, they're out of the line, or someone takes a place back from them, as above. "Called" shows when the front's call began.
 - A call brings one email, unless its person has turned emails off on their account screen. It says that they can be skipped after ten minutes, and how long their call lasts. An email that's held up still comes, unless the call has ended.
-- Someone is absent, and can be skipped, from exactly ten counted minutes. Until then, the host and staff are shown why they can't skip and, if a chair is ready, when they can. The person called is shown the same time.
+- Someone is absent, and can be skipped, from exactly ten counted minutes, or from ten minutes after the server started if that's later. Until then, the host and staff are shown why they can't skip and, if a chair is ready, when they can. The person called is shown the same time.
 - A call that an earlier release saved counts from its "Called" time. If that release had already emailed them about this turn, there's no other.
 - A refusal for a daily limit names the limit, says when it lifts, and keeps what was typed. Refused requests don't count, the first two posts of a sitting do, and removing a post or leaving a line gives nothing back. The counts survive a restart.
 - Staff can edit a topic even after its discussion has closed. Their edit of their own topic before its first post gets no mark, even then, and nor does a save that changes nothing.

@@ -23,7 +23,7 @@ A *first-timer* hasn't yet sat in that discussion. A *request* is a tick in "Sea
 - Nobody is unseated by another unless all four chairs are taken, they have sat longest, and they have posted twice or have sat for 24 hours. A sitter's count starts at 0, goes up by one with each post of theirs, and never changes otherwise.
 - First-timers are always ahead of those who have sat. Otherwise the line changes only when someone joins the back of their group, takes their place back, leaves or sits, when their call lapses, or when the host or staff skip the front.
 - Only someone whose own call lapsed in that discussion, less than 24 hours ago, can take their place back. They have to do it themselves, before they next join that line, and can do it only once there. They go to the front of their group, and everyone else stays in line, in the same order.
-- Nobody is skipped until their call has counted ten minutes.
+- Nobody is skipped until their call has counted ten minutes, or within ten minutes of the server's start.
 - No call lapses before it has counted its full length, or within ten minutes of the server's start. Only the host or staff can change how long calls last, and only until closing.
 - Every sit, stand, lapse, place taken back and closing, and every skip of someone else, is added to the end of the transcript, with the right people, chair and time. None is added that didn't happen, and none can be changed or removed.
 - A post's words never change. Only its author, the host or staff can remove it, and the transcript records who did.
@@ -41,7 +41,7 @@ A *first-timer* hasn't yet sat in that discussion. A *request* is a tick in "Sea
 - The person shown at the front can take the chair that's shown as next, as soon as it's shown as ready. Only the person shown as next makes way, and the rest of the line moves up in order. A press from a screen that shows any other chair or person as next is refused.
 - A seating by request is accepted on the same terms, and leaves the same chairs and line.
 - If the person shown as called has no request, their call doesn't lapse before the time that's shown, or at all if it has no time.
-- Only the person shown at the front can be skipped. The host or staff can do that from exactly the time that's shown. The transcript records it, even if they skip themselves.
+- Only the person shown at the front can be skipped. The host or staff can do that from exactly the time that's shown, which is when the call has counted ten minutes or the server has been up for ten, whichever is later. The transcript records it, even if they skip themselves.
 - Anyone in the audience can line up, unless they've reached the daily limit on joins. They have a request only if they ask for one.
 - Anyone in line can leave, ask to be seated or take that back. Asking moves nobody.
 - Anyone in a chair can stand up, or post up to 3,000 characters, which are saved as they were written. A post is refused only if it's blank, if it replies to a post that's removed or missing, or for the daily limit. That limit never stops the first two posts of a sitting.
@@ -49,7 +49,7 @@ A *first-timer* hasn't yet sat in that discussion. A *request* is a tick in "Sea
 
 **Where the proofs stop:**
 - They don't say that a line moves. It's only tested that a seating or a lapse happens within five seconds, and that a lapse leaves the notice that a second chance needs.
-- A call counts time while the server is down, so they don't show that its person could really have sat. The ten minutes after a start hold off a lapse, but not a skip.
+- A call counts time while the server is down, and they know of an outage only by the start that ends it. So they say nothing of time in which the server ran but couldn't be reached. It's only tested that each start is noted.
 - They show whose account joined or left a line, asked, sat, stood up or took a place back, but not which button was pressed. That each button makes only its own move is only tested. From the audience, "Take chair" makes two, a join and then a sit, and the join stands even if the sit is refused.
 - They end at the server's replies. Drawing those on the page is only tested, and so are the replies for the transcript and the lobby.
 - The rules on skips and lapses go by the call's saved time. That this is never ahead of the fair time, keeps its length and starts afresh when somebody sits down is checked on every save, and not proved.
@@ -59,7 +59,7 @@ A *first-timer* hasn't yet sat in that discussion. A *request* is a tick in "Sea
 - They take the store, the sign-in and the server's clock on trust, and they're about accounts, so someone with two accounts is two people.
 
 ## What's only tested
-- All that the page shows. src/screens.tests plays a discussion on seven people's pages, and compares each page with a plain model after every move. It also makes random moves on pages that stay open. src/cues.tests compares calls, emails and skips with that model's stopwatches, after random moves and waits, and src/alarms.tests does so for seatings, lapses, notices and places taken back, with outages too. What the page shows of requests, lapses and second chances, the lobby, drafts, replies, dialogs, page links and layout have only examples.
+- All that the page shows. src/screens.tests plays a discussion on seven people's pages, and compares each page with a plain model after every move. It also makes random moves on pages that stay open. src/cues.tests compares calls, emails and skips with that model's stopwatches, after random moves and waits, and src/alarms.tests does so for seatings, skips, lapses, notices and places taken back, with outages too. What the page shows of requests, lapses and second chances, the lobby, drafts, replies, dialogs, page links and layout have only examples.
 - Races, lost replies, crashes and restarts. Thirteen chosen races each get dozens of simulated runs or more, and six callers' random, simultaneous moves have to be explained by the model (src/model.tests).
 - That a valid request to open, reword or close a discussion, to remove a post or to applaud is accepted.
 - That staff can rename exactly those whom they could disable, and that the new name then shows on old posts.

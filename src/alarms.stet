@@ -8,8 +8,12 @@ import ./chairs
 import ./requests { has_asked }
 import ./state { Call, Cue, State, database, this_run }
 
-// Nobody could sit while the server was down, so nothing lapses for this long after it starts.
+// Nobody could sit while the server was down, so nothing lapses and nobody is skipped for this long
+// after it starts.
 const grace = 10m
+
+// If the start is yet to be noted, the soonest that can happen is now.
+pub fn grace_ends(db: State, now: Moment) -> Moment { (db.starts.get(this_run) else now) + grace }
 
 // After a crash on a full disk, the store refuses even this. The server then still serves readers,
 // and the job tries again.

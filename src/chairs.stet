@@ -2,6 +2,7 @@
 import calls { Seen }
 import server/backend { Tx, User }
 import ./access
+import ./alarms
 import ./allowances
 import ./cues
 import ./fair_play { person_in }
@@ -125,6 +126,10 @@ export mutation skip(user: User, edit db: State, edit tx: Tx, id: Text, person_i
 
   if not cues.is_absent(db.cues.get(id), person_id, tx.now) {
     fail calls.invalid("They haven't had ten minutes with a chair ready, so nobody was skipped.")
+  }
+
+  if tx.now < alarms.grace_ends(db, tx.now) {
+    fail calls.invalid("The server has been back for under ten minutes, so nobody was skipped.")
   }
 
   discussion.floor.leave_line(person_id)

@@ -94,11 +94,11 @@ test "a call pauses while a first-timer is ahead, even across a restart, and has
     panel.join(ed)
     kill()
     start([])
-    set_clock("12:09:00.1")
+    set_clock("12:13:00.1")
     ed.send(Server.chairs.leave_line(panel.id))
-    expect call_times(panel) == ["12:00:00", "12:13:00"]
+    expect call_times(panel) == ["12:00:00", "12:17:00"]
 
-    set_clock("12:12:55")
+    set_clock("12:16:55")
     wait(4s)
     expect_too_soon(panel)
     wait(2s)

@@ -19,8 +19,14 @@ pub data Waiting { key person_id: Text, name: Text, is_me: Bool, has_sat: Bool, 
 pub data Offer { chair: Chair, sitter_id: Text? }
 
 // When the person who is now at the front was called, from when they can be skipped, and when
-// their call lapses.
-pub data ShownCall { since: Moment, absent_at: Moment, is_absent: Bool, lapses_at: Moment? }
+// their call lapses. `is_put_off` says that a restart has made `absent_at` later.
+pub data ShownCall {
+  since: Moment,
+  absent_at: Moment,
+  is_absent: Bool,
+  is_put_off: Bool,
+  lapses_at: Moment?,
+}
 
 // Places in line count from 1.
 pub type Standing = audience | in_line(place: Int) | seated(chair: Chair)
@@ -100,12 +106,13 @@ pub fn offer(floor: Floor) -> Offer {
 }
 
 fn shown_call(db: State, id: Text, floor: Floor, now: Moment) -> ShownCall? {
-  (cue, front) = (db.cues.get(id), try floor.front())
-  call = try cues.running_call(cue, front, now)
+  call = try cues.running_call(db.cues.get(id), try floor.front(), now)
+  absent_at = max(call.due_at, alarms.grace_ends(db, now))
   ShownCall {
     since: call.ready_at,
-    absent_at: call.due_at,
-    is_absent: cues.is_absent(cue, front, now),
+    absent_at,
+    is_absent: absent_at <= now,
+    is_put_off: absent_at > call.due_at,
     lapses_at: alarms.lapses_at(db, id, call),
   }
 }

@@ -179,7 +179,8 @@ fn absent_time(call: ShownCall) -> Text { locale.moment_time(call.absent_at, :me
 fn why_not_skip(call: ShownCall?) -> Text? {
   running = call else return "You can’t skip them yet, since no chair is ready."
   if running.is_absent { return none }
-  "They get ten minutes to sit, so you can skip them from {absent_time(running)}."
+  when = if running.is_put_off { " after a restart" } else { "" }
+  "They get ten minutes to sit{when}, so you can skip them from {absent_time(running)}."
 }
 
 fn advice_to_sitter(stage: Stage) -> Text {
