@@ -1,3 +1,4 @@
+import test_server { NetworkMode }
 import test_tabs { BrowserTab, css, open_tab }
 import server/scenarios { anonymous, checkpoint, wait }
 import ./account { joined, mailed_code, sign_in_by_form }
@@ -28,13 +29,14 @@ test "a mailed link replaces a forgotten password, and works once" {
 }
 
 // Goes as far as the button "Sign in with it".
-fn reset_password(tab: BrowserTab, name: Str) {
+fn reset_password(tab: BrowserTab, name: Str, network: NetworkMode = :ok) {
   since = checkpoint()
   tab.visit("/forgot-password")
   tab.type("Email", "{name}@example.com")
   tab.click("Send a link")
   tab.visit("/reset#{mailed_code(name, since)}")
   tab.type("Password", "another-password")
+  tab.set_network(network)
   tab.click("Set password")
 }
 
@@ -85,4 +87,55 @@ test "someone else who is signed in there is signed out, and their draft isn't s
     sign_in_by_form(tab, "ed", "another-password")
     expect draft_at(tab, panel.address()) == ("", [])
   })
+}
+
+// What goes on around the setting of the password. "Elsewhere" is another tab of that browser.
+type Hitch = no_hitch | lost_reply | reload | sign_in_here | sign_in_elsewhere
+
+test "however a reset goes, a draft is there for its author, and for nobody else" {
+  set_time_limit(2m)
+  (name, is_away, hitch) = (each("ed", "flo"), each(false, true), each(Hitch.all))
+  play(() => {
+    panel = full_panel()
+    say(panel, panel.bo, "Ban them.")
+    (ed, _) = (panel.lined_up("ed"), panel.lined_up("flo"))
+    var elsewhere = ed.open_tab(panel.address())
+    elsewhere.click("Reply to bo")
+    elsewhere.type("Your post", "At last")
+    if is_away {
+      elsewhere.close()
+      wait(24h * 31)
+      elsewhere = ed.open_tab(panel.address())
+    }
+
+    here = ed.open_tab("/")
+    reset_password(here, name, if hitch is :lost_reply { :lost_reply(1) } else { :ok })
+    wait(10s)
+    match hitch {
+      :no_hitch | :lost_reply => {}
+      :reload => here.reload()
+      :sign_in_here => sign_in_if_asked(here, name)
+      :sign_in_elsewhere => sign_in_if_asked(elsewhere, name)
+    }
+
+    if here.is_visible("Sign in with it") {
+      here.click("Sign in with it")
+    } else {
+      here.visit("/")
+      if name == "flo" and here.is_visible("ed") { here.click("Sign out") }
+    }
+
+    sign_in_if_asked(here, name)
+    expect here.texts(css(".account-link .wide-only")) == [name]
+    if name == "ed" {
+      expect draft_at(here, panel.address()) == ("At last", ["Replying to bo: Ban them."])
+    } else {
+      expect draft_at(here, panel.address()) == ("", [])
+      expect not elsewhere.screen().contains("At last")
+    }
+  })
+}
+
+fn sign_in_if_asked(tab: BrowserTab, name: Str) {
+  if tab.is_visible("Sign in") { sign_in_by_form(tab, name, "another-password") }
 }
