@@ -17,6 +17,7 @@ Who may see and do what:
 - Only the host or staff can edit a topic and its introduction. Once someone has posted, a topic changes only by staff's hand, and never without the mark "Edited by staff". The mark stays, and a host who isn't staff can't edit a topic that has it.
 - Staff can rename only those whom they could disable.
 - Only staff see email addresses. Nobody sees how far someone else has read.
+- A draft is shown to nobody but its author, and isn't lost by their resetting their password.
 - Nobody acts from another person's account, or asks for another person to be seated.
 - No member gets past a daily limit, even by simultaneous requests, and no limit refuses the first two posts of a sitting. The limits are 10 topics, 100 joins of a line and 200 posts in a calendar day (UTC), over all discussions, and they go for staff too.
 
@@ -76,7 +77,8 @@ The rest:
 - Of two people who sat down at the same instant, the one who was seated first has sat longer.
 - A day is 24 hours from sitting down. The day and the two posts start afresh at each sitting.
 - Someone who sat and never posted has still sat. Someone who was skipped hasn't.
-- A post has up to 3,000 characters, and may reply to an earlier one. Someone in line can draft one. A draft, and what it replies to, stays on its device until it's posted or its author signs out, even if they lose their chair.
+- A post has up to 3,000 characters, and may reply to an earlier one. Someone in line can draft one. A draft, and what it replies to, stays on its device until it's posted, its author signs out or someone else signs in there, even if they lose their chair.
+- After a password is set by a link, "Sign in with it" signs out anyone else who is signed in on that browser, which erases their drafts.
 - A topic has up to 120 characters, and its introduction 1,000. A search has up to 120.
 - The lobby lists discussions by the latest line in their transcripts. "Yours" has those that you host, are in line for or have sat in.
 - A call counts the time for which someone is at the front with a chair ready. It pauses while a first-timer is ahead of them, and ends only when somebody sits down, they're out of the line, or someone takes a place back from them, as above. "Called" shows when the front's call began.

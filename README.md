@@ -12,6 +12,8 @@ Anyone can join, unless share/joining.stet says otherwise. Staff can invite, ren
 
 In a calendar day (UTC), each member may open 10 topics, join a line 100 times and write 200 posts. The first two posts of a sitting count, but are never refused. The limits go by account, so a new account gets a new allowance.
 
+A draft is kept only in the browser where it was typed. It outlasts the end of a session and a reset of its author's password. Signing out erases it, and so may another person's signing in on that browser.
+
 ## What's proved
 A *first-timer* hasn't yet sat in that discussion. A *request* is a tick in "Seat me when it's my turn". A *call* is someone's chance to sit, and it counts the time for which they're at the front with a chair ready.
 

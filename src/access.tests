@@ -79,6 +79,7 @@ const open_to_visitors: List<Text> = [
   "/_calls/account/join",
   "/_calls/account/sign_in",
   "/_calls/live",  // Stet's stream of changes, which runs only the queries that its caller may.
+  "/_calls/reset/is_other_signed_in",
   "/_calls/reset/send_link",
   "/_calls/reset/set_password",
   "/_calls/session",

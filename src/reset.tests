@@ -1,6 +1,6 @@
 import test_server { NetworkMode }
-import test_tabs { BrowserTab, css, open_tab }
-import server/scenarios { anonymous, checkpoint, wait }
+import test_tabs { BrowserTab, css, open_tab, role }
+import server/scenarios { anonymous, checkpoint, move_clock, wait }
 import ./account { joined, mailed_code, sign_in_by_form }
 import ./chairs { full_panel }
 import ./discussions { opened }
@@ -40,6 +40,13 @@ fn reset_password(tab: BrowserTab, name: Str, network: NetworkMode = :ok) {
   tab.click("Set password")
 }
 
+// The wait is for the emails of calls that have begun meanwhile, so that a link is the last to
+// come.
+fn let_sessions_end() {
+  move_clock(24h * 31)
+  wait(5s)
+}
+
 // What's in the box at this address, and what it replies to.
 fn draft_at(tab: BrowserTab, address: Str) -> (Text, List<Text>) {
   tab.visit(address)
@@ -60,10 +67,11 @@ test "drafts outlast their author's resetting their password, but not their sign
     first.type("Your post", "Yes, please")
     first.close()
 
-    wait(each(1s, 24h * 31))
+    if each(false, true) { let_sessions_end() }
     tab = ed.open_tab("/")
     reset_password(tab, "ed")
     tab.click("Sign in with it")
+    expect tab.address() == "/" and not tab.is_visible("Your session has ended.")
     sign_in_by_form(tab, "ed", "another-password")
     expect draft_at(tab, addresses[0]) == ("At last", ["Replying to bo: Ban them."])
     expect draft_at(tab, addresses[1]) == ("Yes, please", [])
@@ -89,11 +97,28 @@ test "someone else who is signed in there is signed out, and their draft isn't s
   })
 }
 
+test "so is someone who signs in there after the password has been set" {
+  play(() => {
+    (_, _, tab) = (joined("ed"), joined("bo"), open_tab("/"))
+    reset_password(tab, "ed")
+    sign_in_by_form(open_tab("/"), "bo", "a-password")
+    tab.click("Sign in with it")
+    expect tab.is_visible("Come on in") and not tab.is_visible("Sign out")
+  })
+}
+
+test "a link to the screen that follows the button signs nobody out" {
+  play(() => {
+    tab = joined("bo").open_tab("/reset/done")
+    expect tab.address() == "/" and tab.is_visible("Sign out")
+  })
+}
+
 // What goes on around the setting of the password. "Elsewhere" is another tab of that browser.
 type Hitch = no_hitch | lost_reply | reload | sign_in_here | sign_in_elsewhere
 
 test "however a reset goes, a draft is there for its author, and for nobody else" {
-  set_time_limit(2m)
+  set_time_limit(5m)
   (name, is_away, hitch) = (each("ed", "flo"), each(false, true), each(Hitch.all))
   play(() => {
     panel = full_panel()
@@ -104,7 +129,7 @@ test "however a reset goes, a draft is there for its author, and for nobody else
     elsewhere.type("Your post", "At last")
     if is_away {
       elsewhere.close()
-      wait(24h * 31)
+      let_sessions_end()
       elsewhere = ed.open_tab(panel.address())
     }
 
@@ -137,5 +162,5 @@ test "however a reset goes, a draft is there for its author, and for nobody else
 }
 
 fn sign_in_if_asked(tab: BrowserTab, name: Str) {
-  if tab.is_visible("Sign in") { sign_in_by_form(tab, name, "another-password") }
+  if tab.is_visible(role(:button, "Sign in")) { sign_in_by_form(tab, name, "another-password") }
 }

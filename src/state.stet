@@ -177,6 +177,9 @@ pub type State {
   // When the next automatic move falls due, by discussion.
   pub alarms: store.Table<Text, Moment, store.InMemory, AlarmIndexes> = store.Table(),
 
+  // Whose password each used link set, by the hash of its code.
+  pub used_links: store.Table<[u8; 32], Text> = store.Table(),
+
   // When the server started. This has only the row `this_run`, and isn't saved, so that a start
   // needs no room on the disk.
   pub starts: store.Table<Int, Moment, store.Unsaved> = store.Table(),
