@@ -106,10 +106,18 @@ class Tab {
     await until("the page's script", () => this.run(() => document.readyState === "complete"));
   }
 
-  waitFor(selector, text = "") {
+  has(selector, text = "") {
     const isThere = (selector, text) =>
       [...document.querySelectorAll(selector)].some(it => it.textContent.includes(text));
-    return until(`${selector} ${text}`, () => this.run(isThere, selector, text));
+    return this.run(isThere, selector, text);
+  }
+
+  waitFor(selector, text = "") {
+    return until(`${selector} ${text}`, () => this.has(selector, text));
+  }
+
+  waitUntilGone(selector, text) {
+    return until(`no ${selector} ${text}`, async () => !(await this.has(selector, text)));
   }
 
   // Presses a button until it has led to `result`, since the page's script may still be starting.
