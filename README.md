@@ -14,6 +14,8 @@ In a calendar day (UTC), each member may open 10 topics, join a line 100 times a
 
 A draft is kept only in the browser where it was typed. It outlasts the end of a session and a reset of its author's password. Signing out erases it, and so may another person's signing in on that browser.
 
+Each paragraph of a post, quote, topic or introduction runs in the direction of its own first letter, both where it's shown and where it's typed. So a Hebrew paragraph that begins with an English word runs from left to right.
+
 ## What's proved
 A *first-timer* hasn't yet sat in that discussion. A *request* is a tick in "Seat me when it's my turn". A *call* is someone's chance to sit, and it counts the time for which they're at the front with a chair ready.
 

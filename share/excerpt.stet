@@ -1,11 +1,15 @@
+import ./direction { has_right_to_left }
+
 const max_bytes = 160
 
-// The start of a text, on one line.
+// The start of a text. It's on one line, unless its paragraphs may run in different directions.
 pub fn excerpt(text: Str) -> Text {
-  line = text.words().list().join(" ")
-  if line.size <= max_bytes { line } else { "{line.first_bytes(max_bytes).trim()}…" }
+  paragraphs = text.lines().map(it => it.words().list().join(" ")).filter(it => not it.is_empty())
+  whole = paragraphs.join(if has_right_to_left(text) { "\n" } else { " " })
+  if whole.size <= max_bytes { whole } else { "{whole.first_bytes(max_bytes).trim()}…" }
 }
 
 expect excerpt(" Two\n\nlines ") == "Two lines"
+expect excerpt(" Two \n\n שתי  שורות ") == "Two\nשתי שורות"
 expect excerpt("a".repeat(160)) == "a".repeat(160)
 expect excerpt("語".repeat(60)) == "{"語".repeat(53)}…"

@@ -8,6 +8,7 @@ import server/backend { User }
 import server/jobs
 import server/mail
 import server/saved_state
+import ../share/direction { isolated }
 import ./cues
 import ./mail_settings
 import ./requests
@@ -108,7 +109,7 @@ fn discussion(id: Text) -> Discussion {
   database.state().discussions.get(id) else panic("no discussion is ever removed")
 }
 
-fn title(id: Text) -> Text { discussion(id).topic.title }
+fn title(id: Text) -> Text { isolated(discussion(id).topic.title) }
 
 fn send(key: Str, person_id: Text, id: Str, subject: Str, news: Str) {
   member = database.members().get(person_id) else return

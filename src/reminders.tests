@@ -4,6 +4,7 @@ import test_tabs
 import server/scenarios { Checkpoint, checkpoint, kill, move_clock, set_peer, start, wait }
 import ./account { joined, signed_in }
 import ./chairs { full_panel }
+import ./discussions { opened }
 import ./main { play, set_clock }
 import ./people
 import ./posts { say }
@@ -31,6 +32,15 @@ test "the front gets one email, two minutes after a chair is ready, even across 
     say(panel, panel.bo, "Where's Ed?")
     wait(1h)
     expect mail_to("ed", since).size == 1 and mail_to("flo", since).is_empty()
+  })
+}
+
+test "a Hebrew topic keeps its own direction in an email" {
+  play(() => {
+    (ed, since) = (joined("ed"), checkpoint())
+    ed.send(Server.chairs.join_line(opened(ed, "לסגור?"), each(false, true)))
+    wait(3m)
+    expect mail_to("ed", since) is [text] and text.contains("in \"\u{2068}לסגור?\u{2069}\"")
   })
 }
 

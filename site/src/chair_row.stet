@@ -4,6 +4,7 @@ import locale
 import widgets/relative_time { RelativeTime }
 import ../../share/turns { posts_per_turn }
 import ../../src/stage { Occupant, Seat, Stage }
+import ./writing { Phrase, Sentence, phrase }
 
 pub view ChairRow(stage: Stage) {
   <div class="stage dark" role="region" aria-label="The chairs">
@@ -12,7 +13,7 @@ pub view ChairRow(stage: Stage) {
         <SeatItem seat={seat} is_next={seat.chair == stage.offer.chair and not stage.is_closed}/>
       }
     </ol>
-    <p class="whose-next" role="status">{whose_chair_is_next(stage)}</p>
+    <p class="whose-next" role="status"><Sentence text={whose_chair_is_next(stage)}/></p>
   </div>
 }
 
@@ -24,19 +25,19 @@ pub fn warning_to_sitter(stage: Stage) -> Text? {
   front = try stage.line.first()
   if stage.is_closed or not front.has_asked or next_to_go(stage)?.is_me != true { return none }
   if stage.is_chair_ready {
-    return "{front.name} has asked to be seated, so your sitting is ending."
+    return "{phrase(front.name)} has asked to be seated, so your sitting is ending."
   }
 
-  "{front.name} has asked to be seated, so your second post will end your sitting."
+  "{phrase(front.name)} has asked to be seated, so your second post will end your sitting."
 }
 
 fn whose_chair_is_next(stage: Stage) -> Text {
   if stage.is_closed { return "This discussion has closed." }
-  front = stage.line.first().map(it => if it.is_me { "You" } else { it.name })
+  front = stage.line.first().map(it => if it.is_me { "You" } else { phrase(it.name) })
   sitter = next_to_go(stage)
     else return "Chair {stage.offer.chair} is empty. {front else "The first in line"} can take it now."
 
-  (whose, they) = if sitter.is_me { ("Your", "you") } else { ("{sitter.name}’s", "they") }
+  (whose, they) = if sitter.is_me { ("Your", "you") } else { ("{phrase(sitter.name)}’s", "they") }
   posts_left = (posts_per_turn - sitter.posts).with_noun("more post", "more posts")
   deadline = locale.date_time(sitter.turn_ends, :month_and_day)
   when = if stage.is_chair_ready {
@@ -53,7 +54,7 @@ view SeatItem(seat: Seat, is_next: Bool) {
     <SeatFigure seat={seat}/>
     if seat.occupant is some(sitter) {
       <strong>
-        {sitter.name} if sitter.is_me { " (you)" }
+        <Phrase text={sitter.name}/> if sitter.is_me { " (you)" }
       </strong>
       <small class="post-count">{sitter.posts.with_noun("post", "posts")}</small>
       <small class="wide-only">"sat down " <RelativeTime at={sitter.since} is_past={true}/></small>

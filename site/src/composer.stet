@@ -5,6 +5,7 @@ import storage
 import ../../src/posts
 import ../../src/stage { Standing }
 import ../../src/transcript { Quote }
+import ./writing { Phrase, Sentence }
 
 // A Quote, as it's saved on the device. Its author's name may change, so that's left out.
 pub data ReplyTarget { number: Int, excerpt: Text }
@@ -60,12 +61,15 @@ pub view Composer(
           id="composer"
           name="text"
           rows="4"
+          dir="auto"
           value={@draft.value}
           on.input={@draft.set(value)}
         ></textarea>
       </label>
     </div>
-    if warning is some(text) { <p class="alert warning" role="status">{text}</p> }
+    if warning is some(text) {
+      <p class="alert warning" role="status"><Sentence text={text}/></p>
+    }
     <div class="row">
       <small class="muted">
         if is_closed {
@@ -82,7 +86,10 @@ pub view Composer(
 view Replying(id: Text, target: ReplyTarget) {
   live author = Server.transcript.author(id, target.number)
 
-  <p class="quote"><strong>"Replying to {@author else "…"}: "</strong>{target.excerpt}</p>
+  <p class="quote">
+    <strong>"Replying to " <Phrase text={@author else "…"}/> ": "</strong>
+    <Phrase text={target.excerpt}/>
+  </p>
 }
 
 table advice(standing: Standing) -> Str {

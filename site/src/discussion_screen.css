@@ -1,6 +1,6 @@
 header { margin-bottom: 1rem; overflow-wrap: anywhere }
 h1 { font-size: clamp(1.5rem, 4vw, 2.125rem); line-height: 1.2 }
-.introduction { max-width: 46rem; font-size: 1rem; white-space: pre-line; overflow-wrap: anywhere }
+.introduction { max-width: 46rem; font-size: 1rem; overflow-wrap: anywhere }
 
 .house { display: grid; gap: 1.5rem 2.5rem; grid-template-columns: minmax(0, 1fr); align-items: start; margin-top: 1.5rem }
 aside { --gap: 1rem }

@@ -12,6 +12,7 @@ import ./composer { Composer, ReplyTarget }
 import ./layout { Shell }
 import ./line_panel { Cast, Line, YourMove }
 import ./transcript_list { Transcript }
+import ./writing { Passage, Phrase }
 
 view DiscussionScreen(id: Text, from: Int? = none) at "/discussions/{id}" in Shell {
   live heading = await Server.discussions.heading(id)
@@ -83,9 +84,9 @@ view TopicHeader(id: Text, heading: Heading) {
 
   <header>
     <hgroup>
-      <h1>{heading.topic.title}</h1>
+      <h1><Passage text={heading.topic.title}/></h1>
       <p class="byline">
-        "Hosted by {heading.host} · opened "
+        "Hosted by " <Phrase text={heading.host}/> " · opened "
         <RelativeTime at={heading.opened_at} is_past={true}/>
         if heading.is_edited_by_staff { " · " <strong>"Edited by staff"</strong> }
       </p>
@@ -98,6 +99,6 @@ view TopicHeader(id: Text, heading: Heading) {
     }
   </header>
   if not heading.topic.introduction.is_blank() {
-    <p class="introduction">{heading.topic.introduction}</p>
+    <p class="introduction"><Passage text={heading.topic.introduction}/></p>
   }
 }

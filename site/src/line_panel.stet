@@ -4,10 +4,12 @@ import calls { Seen }
 import locale
 import widgets/dialog
 import widgets/relative_time { RelativeTime }
+import ../../share/direction { isolated }
 import ../../src/chairs
 import ../../src/requests
 import ../../src/stage { Notice, ShownCall, Stage, Waiting }
 import ./chair_row { next_to_go, warning_to_sitter }
+import ./writing { Phrase, Sentence, phrase }
 
 pub view YourMove(id: Text, stage: Stage) {
   // A press that comes just after the offer has changed was meant for the one before. Any later
@@ -52,14 +54,19 @@ pub view YourMove(id: Text, stage: Stage) {
   <div class="card stack your-move" class.can-sit={@can_sit} tabindex="-1">
     (title, advice) = describe(stage, @can_sit)
     <h2>{title}</h2>
-    <p class="muted">{advice}</p>
+    <p class="muted"><Sentence text={advice}/></p>
     if stage.notice is some(notice) {
       <p class="alert warning" role="status">{explain(notice)}</p>
     }
     if @can_sit {
-      <button class="primary" on.click={await take_chair()}>
+      // A screen reader would otherwise pause between the name and its ’s.
+      <button
+        class="primary"
+        aria-label={next_to_go(stage).map(it => "Take {it.name}’s chair")}
+        on.click={await take_chair()}
+      >
         if next_to_go(stage) is some(sitter) {
-          "Take {sitter.name}’s chair"
+          <span>"Take " <Phrase text={sitter.name}/> "’s chair"</span>
         } else {
           "Take chair {stage.offer.chair}"
         }
@@ -237,12 +244,14 @@ view CallTerms(id: Text, stage: Stage) {
       " " <a href="/discussions/{id}/calls" aria-label="Change how long calls last">"Change"</a>
     }
   </small>
-  if when_call_lapses(stage) is some(text) { <small class="lapse-time warning">{text}</small> }
+  if when_call_lapses(stage) is some(text) {
+    <small class="lapse-time warning"><Sentence text={text}/></small>
+  }
 }
 
 fn when_call_lapses(stage: Stage) -> Text? {
   (call, front) = (try stage.call, try stage.line.first())
-  whose: Text = if front.is_me { "Your" } else { "{front.name}’s" }
+  whose: Text = if front.is_me { "Your" } else { "{phrase(front.name)}’s" }
   if call.lapses_at is some(at) {
     return "{whose} call lapses on {locale.date_time(at, :month_and_day, :medium)}."
   }
@@ -255,7 +264,7 @@ view LineItem(id: Text, person: Waiting, place: Int, stage: Stage) {
   fn skip_them() {
     detail = "They'll lose their place, and everyone will see the skip."
     if await dialog.confirm(
-      "Skip {person.name}?",
+      "Skip {isolated(person.name)}?",
       detail,
       accept: "Skip them",
       is_destructive: true,
@@ -269,7 +278,7 @@ view LineItem(id: Text, person: Waiting, place: Int, stage: Stage) {
     <Avatar name={person.name}/>
     <div>
       <strong>
-        {person.name} if person.is_me { " (you)" }
+        <Phrase text={person.name}/> if person.is_me { " (you)" }
       </strong>
       <small class="muted">
         if person.has_sat { "Has sat before" } else { "First time" }
@@ -300,7 +309,9 @@ pub view Cast(id: Text) {
     <div class="card stack cast">
       <h2>"In order of appearance"</h2>
       <ol>
-        for i, name in names key i { <li><Avatar name={name}/><div>{name}</div></li> }
+        for i, name in names key i {
+          <li><Avatar name={name}/><div><Phrase text={name}/></div></li>
+        }
       </ol>
     </div>
   }

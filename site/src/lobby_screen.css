@@ -29,6 +29,7 @@ h1 { font-size: clamp(1.5rem, 4vw, 2.125rem) }
 .listing > .stack { --gap: 0.375rem; display: flex; flex: 1; flex-direction: column; padding: 1rem 1.125rem }
 .listing .row { --gap: 0.375rem; margin-top: auto; padding-top: 0.375rem }
 .listing h2 { font-family: var(--font-serif); font-size: 1.3rem; line-height: 1.25 }
+.excerpt { max-height: 8lh; overflow: clip }  /* One that keeps its paragraphs could have dozens of lines. */
 .listing a { color: inherit; text-decoration: none }
 
 /* The title's link covers its whole card. */

@@ -6,6 +6,7 @@ import ../../src/cues
 import ../../src/lobby { Listing, Search, Shelf }
 import ./chair_row { SeatFigure }
 import ./layout { Shell }
+import ./writing { Passage, Phrase, Quoted }
 
 view LobbyScreen(
   edit shelf: Shelf = :open,
@@ -26,7 +27,7 @@ view LobbyScreen(
     for ready in @ready_chairs {
       <a class="cue" href="/discussions/{ready.discussion_id}">
         <Icon name={icons.armchair}/>
-        <span>"It’s your turn in “{ready.title}”"</span>
+        <span>"It’s your turn in " <Quoted text={ready.title}/></span>
         <Icon name={icons.arrow_right}/>
       </a>
     }
@@ -89,12 +90,12 @@ view ListingCard(listing: Listing) {
       for seat in listing.seats { <SeatFigure seat={seat}/> }
     </div>
     <div class="stack">
-      <h2><a href="/discussions/{listing.id}">{listing.title}</a></h2>
+      <h2><a href="/discussions/{listing.id}"><Passage text={listing.title}/></a></h2>
       <small class="muted">
-        "Hosted by {listing.host} · active "
+        "Hosted by " <Phrase text={listing.host}/> " · active "
         <RelativeTime at={listing.active_at} is_past={true}/>
       </small>
-      <p>{listing.excerpt}</p>
+      <p class="excerpt"><Passage text={listing.excerpt}/></p>
       <div class="row"><Badges listing={listing}/></div>
     </div>
   </li>

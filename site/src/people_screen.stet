@@ -4,6 +4,7 @@ import ../../src/account
 import ../../src/people { Person }
 import ../../src/roles { Role }
 import ./layout { Field, FormLayout }
+import ./writing { Phrase }
 
 view PeopleScreen() at "/people" in FormLayout {
   live everyone = await Server.people.list()
@@ -45,7 +46,7 @@ view PersonRow(person: Person, is_admin: Bool) {
 
   <li tabindex="-1">
     <div>
-      "{person.name} ({person.email})"
+      <Phrase text={person.name}/> " " <Phrase text="({person.email})"/>
       <small>
         {person.role.name}
         if person.is_invited { ", invited" }

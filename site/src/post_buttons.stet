@@ -1,6 +1,7 @@
 // What a reader can do to a post.
 import icons { Icon }
 import widgets/dialog
+import ../../share/direction { isolated }
 import ../../src/applause
 import ../../src/posts
 import ../../src/transcript { Applause, ShownEntry }
@@ -23,7 +24,7 @@ pub view RemoveButton(id: Text, entry: ShownEntry) {
   fn remove() {
     detail = "The transcript will say who removed it. This can't be undone."
     if await dialog.confirm(
-      "Remove {entry.name}’s post?",
+      "Remove {isolated(entry.name)}’s post?",
       detail,
       "Remove it",
       is_destructive: true,

@@ -111,6 +111,7 @@ view CallLengthOptions() {
 view TopicFields(edit topic: Draft<Topic>) {
   <Field
     label="Topic"
+    dir="auto"
     value={edit @topic.title}
     placeholder="A question that people will disagree about"
     required
@@ -121,6 +122,7 @@ view TopicFields(edit topic: Draft<Topic>) {
       "Introduction"
       <textarea
         rows="5"
+        dir="auto"
         value={edit @topic.introduction}
         placeholder="What should the panel know before they begin? This is optional."
       ></textarea>

@@ -12,7 +12,7 @@ li:target { border-radius: var(--radius); background: var(--spotlight) }
 .post > * { grid-column: 2 }
 .post > .face { grid-area: 1 / 1 / span 2; width: 2.5rem; height: 2.5rem; font-size: 0.875rem; color: #2b1218; background: var(--chair) }
 .speaker { display: flex; flex-wrap: wrap; align-items: baseline; gap: 0 0.5rem }
-.words { margin: 0; font-family: var(--font-serif); font-size: 1.125rem; line-height: 1.55; white-space: pre-line }
+.words { margin: 0; font-family: var(--font-serif); font-size: 1.125rem; line-height: 1.55 }
 .actions { --gap: 0.25rem; margin-inline-start: -0.5rem }
 .actions :global(button) { color: var(--muted-foreground) }
 .actions :global(button:disabled) { opacity: 1 }

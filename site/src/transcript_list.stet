@@ -5,6 +5,7 @@ import widgets/relative_time { RelativeTime }
 import ../../share/excerpt { excerpt }
 import ../../src/transcript { Quote, ShownEntry, ShownPost, TranscriptPage }
 import ./post_buttons { ApplauseButton, RemoveButton }
+import ./writing { Passage, Phrase, Sentence, phrase }
 
 pub view Transcript(
   id: Text,
@@ -45,7 +46,7 @@ pub view Transcript(
           />
         } else {
           <p class="direction">
-            <span>{direction(entry)}</span>
+            <span><Sentence text={direction(entry)}/></span>
             " · "
             <RelativeTime at={entry.at} is_past={true}/>
           </p>
@@ -66,19 +67,20 @@ fn direction(entry: ShownEntry) -> Text {
   action = match entry.event {
     :posted(_) => "posts"
     :withdrawn => "withdrew a post"
-    :removed(remover) => "had a post removed by {remover}"
+    :removed(remover) => "had a post removed by {phrase(remover)}"
     :sat(chair, none) => "takes chair {chair}"
-    :sat(chair, some(replaced)) => "takes chair {chair} from {replaced}"
+    :sat(chair, some(replaced)) => "takes chair {chair} from {phrase(replaced)}"
     :sat_by_request(chair, none) => "takes chair {chair} by request"
-    :sat_by_request(chair, some(replaced)) => "takes chair {chair} from {replaced} by request"
+    :sat_by_request(chair, some(replaced)) =>
+      "takes chair {chair} from {phrase(replaced)} by request"
     :stood(chair) => "stands up from chair {chair}"
-    :skipped(name) => "skips {name} in the line"
-    :lapsed => return "{entry.name}’s call lapsed"
+    :skipped(name) => "skips {phrase(name)} in the line"
+    :lapsed => return "{phrase(entry.name)}’s call lapsed"
     :took_place_back => "took their place back"
     :closed => "closes the discussion"
   }
 
-  "{entry.name} {action}"
+  "{phrase(entry.name)} {action}"
 }
 
 view Post(shown: Shown, entry: ShownEntry, post: ShownPost, may_reply: Bool, on.reply: Quote) {
@@ -89,17 +91,18 @@ view Post(shown: Shown, entry: ShownEntry, post: ShownPost, may_reply: Bool, on.
   <article class="post chair-{post.chair}">
     <Avatar name={entry.name} class="face"/>
     <div class="speaker">
-      <strong>{entry.name}</strong>
+      <strong><Phrase text={entry.name}/></strong>
       <small class="muted">
         "Chair {post.chair} · " <RelativeTime at={entry.at} is_past={true}/>
       </small>
     </div>
     if post.quote is some(quote) {
       <a class="quote" href={shown.link_to(quote.number)}>
-        <strong>"{quote.author}: "</strong>{quote.excerpt}
+        <strong><Phrase text={quote.author}/> ": "</strong>
+        <Phrase text={quote.excerpt}/>
       </a>
     }
-    <p class="words">{post.text.trim()}</p>
+    <p class="words"><Passage text={post.text.trim()}/></p>
     <div class="row actions">
       <ApplauseButton id={shown.id} number={entry.number} applause={post.applause}/>
       if may_reply {
