@@ -7,12 +7,14 @@ import { mkdtempSync, rmSync, writeFileSync } from "node:fs";
 import { tmpdir } from "node:os";
 import { join } from "node:path";
 import { setTimeout as sleep } from "node:timers/promises";
+import { readPng } from "./png.mjs";
 
 const origin = `http://127.0.0.1:${process.env.PORT}`;
 const password = "a-password";
 
-export const desktop = { width: 1280, height: 800 };
-export const phone = { width: 390, height: 800 };
+// These are tall enough to hold a whole page.
+export const desktop = { width: 1280, height: 2000 };
+export const phone = { width: 390, height: 3000 };
 
 async function until(what, isMet) {
   for (const end = Date.now() + 60_000; Date.now() < end; await sleep(25)) {
@@ -127,6 +129,18 @@ class Tab {
     return until(result, () => this.run(tryOnce, selector, result));
   }
 
+  // Gives the window's pixels. Nothing in it is left to move or to tell the time.
+  async picture() {
+    await this.run(() => {
+      const still = new CSSStyleSheet();
+      still.replaceSync(`time { display: none }
+        *, ::backdrop { animation: none !important; transition: none !important; caret-color: transparent }`);
+      document.adoptedStyleSheets.push(still);
+    });
+    const { data } = await this.send("Page.captureScreenshot");
+    return readPng(Buffer.from(data, "base64"));
+  }
+
   async type(selector, text) {
     await this.run(selector => document.querySelector(selector).focus(), selector);
     await this.send("Input.insertText", { text });
@@ -147,7 +161,7 @@ export async function withSite(check) {
   for (const output of [server.stdout, server.stderr]) output.on("data", text => (log += text));
 
   // It loads only this server's pages, and its sandbox can't start in a container.
-  const flags = ["--headless", "--no-sandbox", "--disable-dev-shm-usage", "--hide-scrollbars", "--remote-debugging-pipe"];
+  const flags = ["--headless", "--no-sandbox", "--disable-dev-shm-usage", "--disable-lcd-text", "--hide-scrollbars", "--remote-debugging-pipe"];
   const chromium = spawn(path, [...flags, `--user-data-dir=${join(folder, "browser")}`], {
     stdio: ["ignore", "ignore", "ignore", "pipe", "pipe"],
     timeout: 600_000,
