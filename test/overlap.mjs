@@ -2,6 +2,7 @@
 // Whatever someone writes is drawn only in its own space, and ordinary accents show whole.
 import { changes } from "./support/png.mjs";
 import { desktop, expect, phone, withSite } from "./support/site.mjs";
+import { tour } from "./support/tour.mjs";
 
 const up = "\u0301\u0302\u0303";
 const down = "\u0316";
@@ -49,4 +50,52 @@ async function checkExamples({ tab, joined }) {
   }
 }
 
-await withSite(checkExamples);
+// Runs in the page. Gives the box of each text with a stack, and the lines of all other text. A
+// letter may lean a little to either side.
+function spaces() {
+  const [own, others] = [[], []];
+  const widened = ({ left, right, top, bottom }, by) => ({ left: left - by, right: right + by, top, bottom });
+  const boxOf = it => (getComputedStyle(it).display === "inline" ? boxOf(it.parentElement) : it);
+  const dialog = document.querySelector("dialog[open]");
+  for (const walk = document.createTreeWalker(document.body, NodeFilter.SHOW_TEXT); walk.nextNode(); ) {
+    const [node, range] = [walk.currentNode, new Range()];
+    const lean = 0.2 * parseFloat(getComputedStyle(node.parentElement).fontSize);
+    range.selectNode(node);
+    if (/\p{M}{9}/u.test(node.data)) {
+      const { left, right, top, bottom } = boxOf(node.parentElement).getBoundingClientRect();
+      own.push(widened({ left, right, top: Math.floor(top), bottom: Math.ceil(bottom) }, lean));
+    } else if (!dialog || dialog.contains(node)) {
+      others.push(...[...range.getClientRects()].map(line => widened(line, -lean)));
+    }
+  }
+  return { own, others };
+}
+
+// Everyone stacks marks, in each direction that one can go.
+function checkNothingSpills(site) {
+  const stacks = count => [up, down, "\u031b", "\u0489"].map(marks => "Z" + marks.repeat(count / marks.length)).join("");
+  const write = { name: () => stacks(24), topic: () => stacks(27), text: () => `${stacks(120)}\n${stacks(120)}` };
+  return tour(site, write, async screen => {
+    const ink = await inkOfStacks(site.tab);
+    const { own, others } = await site.tab.run(spaces);
+    const stray = ink.filter(point => !own.some(box => isIn(point, box)) || others.some(box => isIn(point, box)));
+    expect(ink.length > 0, `${screen}: nothing is drawn`);
+    expect(stray.length === 0, `${screen}: ${stray.length} pixels are out of place, from ${JSON.stringify(stray[0])}`);
+  });
+}
+
+// Nothing may look different once what's around these words has stopped cutting them off.
+function checkNothingIsCut(site) {
+  const words = () => "Ở đây, Tiếng Việt ỂỖẴ שָׁלוֹם";
+  return tour(site, { name: words, topic: words, text: () => `${words()}\n${words()}` }, async screen => {
+    const before = await site.tab.picture();
+    await site.tab.run(() => {
+      for (const element of document.querySelectorAll("*")) element.style.clipPath = "none";
+      for (const element of document.querySelectorAll(".phrase, .passage, .excerpt")) element.style.overflow = "visible";
+    });
+    const cut = changes(before, await site.tab.picture());
+    expect(cut.length === 0, `${screen}: ${cut.length} pixels are cut off, from ${JSON.stringify(cut[0])}`);
+  });
+}
+
+for (const check of [checkExamples, checkNothingSpills, checkNothingIsCut]) await withSite(check);
