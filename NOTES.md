@@ -38,7 +38,7 @@ The chairs and the line:
 - The chair and the person shown as next are the ones that a takeover uses, and the line is served in the order that's shown.
 - The transcript shows every sit, stand, skip, lapse, place taken back and closing, and none that didn't happen. It says which sittings were by request.
 - Nobody can change the words of a post. Only its author, the host or staff can remove one, and the transcript says who did.
-- Nothing that one person writes reorders what another wrote.
+- Nothing that one person writes covers or reorders what another wrote.
 - Nobody posts, sits, stands or lines up in a closed discussion, and no call lapses there.
 
 ## Other rules
@@ -80,6 +80,7 @@ The rest:
 - Someone who sat and never posted has still sat. Someone who was skipped hasn't.
 - A post has up to 3,000 characters, and may reply to an earlier one. Someone in line can draft one. A draft, and what it replies to, stays on its device until it's posted, its author signs out or someone else signs in there, even if they lose their chair.
 - After a password is set by a link, "Sign in with it" signs out anyone else who is signed in on that browser, which erases their drafts.
+- Accents that are stacked past the edge of a name, topic, introduction, post or quote are cut off there. They're accepted, and saved as they were written.
 - A name runs in the direction of its own first letter, in a sentence too. A quote, or an introduction in the lobby, is run together on one line, unless it has right-to-left text. Then it keeps its paragraphs, and the lobby shows up to eight lines.
 - A topic has up to 120 characters, and its introduction 1,000. A search has up to 120.
 - The lobby lists discussions by the latest line in their transcripts. "Yours" has those that you host, are in line for or have sat in.

@@ -20,7 +20,7 @@
 .chair-4 { --chair: #7c92dc }
 
 .account-link { display: flex; align-items: center; gap: 0.5rem; color: inherit; text-decoration: none }
-.account-link .wide-only { max-width: 14rem; overflow: hidden; text-overflow: ellipsis; white-space: nowrap }
+.account-link .wide-only { max-width: 14rem; line-height: 1.8; overflow: hidden; text-overflow: ellipsis; white-space: nowrap }
 
 .sign-in { width: 100%; max-width: 24rem; margin-inline: auto }
 .sign-in h2 { font-family: var(--font-serif); font-size: 1.5rem }
@@ -42,4 +42,5 @@ time { white-space: nowrap }
   text-decoration: none;
   overflow-wrap: anywhere;
 }
+.quote > * { vertical-align: top }
 a.quote:hover { color: var(--foreground) }

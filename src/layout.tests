@@ -66,6 +66,19 @@ test "no screen is wider than its window, however wide the words in it" {
   })
 }
 
+test "a press on a card's introduction opens its discussion" {
+  play(() => {
+    host = signed_in("admin")
+    id = host.send(Server.discussions.open(Topic { title: "Ban cars?", introduction: "Or vans." }))
+    tab = host.open_tab("/")
+    (card, words) = (tab.bounding_box(css(".listing")), tab.bounding_box(css(".excerpt")))
+    tab.point_at(css(".listing"), words.x - card.x + 5.0, words.y - card.y + 10.0)
+    tab.pointer_down()
+    tab.pointer_up()
+    expect tab.address() == "/discussions/{id}"
+  })
+}
+
 test "on a phone, the line is folded away with its count showing, until the reader opens it" {
   play(() => {
     panel = full_panel()

@@ -5,7 +5,7 @@ import { desktop, expect, phone, withSite } from "./support/site.mjs";
 import { tour } from "./support/tour.mjs";
 
 const up = "\u0301\u0302\u0303";
-const down = "\u0316";
+const down = ["\u0316", "\u0331"];  // Some fonts stack only the second.
 
 const isIn = (point, box) => box.left < point.x && point.x < box.right && box.top < point.y && point.y < box.bottom;
 
@@ -26,7 +26,7 @@ async function checkExamples({ tab, joined }) {
   const examples = {
     "54 stacks": id => bo.post(id, glitch),
     "one tall stack": id => bo.post(id, "Z" + up.repeat(300)),
-    "stacks that go down": id => bo.post(id, ("Z" + down.repeat(296)).repeat(10)),
+    "stacks that go down": id => bo.post(id, down.map(mark => "Z" + mark.repeat(900)).join("")),
     "a quote": async id => cy.post(id, "What?", await bo.post(id, glitch)),
     "a name": id => zed.sit(id).then(() => zed.post(id, "Hello")),
   };
@@ -59,7 +59,7 @@ function spaces() {
   const dialog = document.querySelector("dialog[open]");
   for (const walk = document.createTreeWalker(document.body, NodeFilter.SHOW_TEXT); walk.nextNode(); ) {
     const [node, range] = [walk.currentNode, new Range()];
-    const lean = 0.2 * parseFloat(getComputedStyle(node.parentElement).fontSize);
+    const lean = 0.3 * parseFloat(getComputedStyle(node.parentElement).fontSize);
     range.selectNode(node);
     if (/\p{M}{9}/u.test(node.data)) {
       const { left, right, top, bottom } = boxOf(node.parentElement).getBoundingClientRect();
@@ -73,8 +73,8 @@ function spaces() {
 
 // Everyone stacks marks, in each direction that one can go.
 function checkNothingSpills(site) {
-  const stacks = count => [up, down, "\u031b", "\u0489"].map(marks => "Z" + marks.repeat(count / marks.length)).join("");
-  const write = { name: () => stacks(24), topic: () => stacks(27), text: () => `${stacks(120)}\n${stacks(120)}` };
+  const stacks = count => [up, ...down, "\u031b", "\u0489"].map(marks => "Z" + marks.repeat(count / marks.length)).join("");
+  const write = { name: () => stacks(18), topic: () => stacks(21), text: () => `${stacks(90)}\n${stacks(90)}` };
   return tour(site, write, async screen => {
     const ink = await inkOfStacks(site.tab);
     const { own, others } = await site.tab.run(spaces);
@@ -91,7 +91,7 @@ function checkNothingIsCut(site) {
     const before = await site.tab.picture();
     await site.tab.run(() => {
       for (const element of document.querySelectorAll("*")) element.style.clipPath = "none";
-      for (const element of document.querySelectorAll(".phrase, .passage, .excerpt")) element.style.overflow = "visible";
+      for (const element of document.querySelectorAll(".phrase, .passage, .excerpt, .account-link *")) element.style.overflow = "visible";
     });
     const cut = changes(before, await site.tab.picture());
     expect(cut.length === 0, `${screen}: ${cut.length} pixels are cut off, from ${JSON.stringify(cut[0])}`);

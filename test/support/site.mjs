@@ -129,11 +129,13 @@ class Tab {
     return until(result, () => this.run(tryOnce, selector, result));
   }
 
-  // Gives the window's pixels. Nothing in it is left to move or to tell the time.
+  // Gives the window's pixels. Nothing in it is left to move, to tell the time or to show behind a
+  // dialog.
   async picture() {
     await this.run(() => {
       const still = new CSSStyleSheet();
       still.replaceSync(`time { display: none }
+        ::backdrop { background: gray !important }
         *, ::backdrop { animation: none !important; transition: none !important; caret-color: transparent }`);
       document.adoptedStyleSheets.push(still);
     });
@@ -161,7 +163,7 @@ export async function withSite(check) {
   for (const output of [server.stdout, server.stderr]) output.on("data", text => (log += text));
 
   // It loads only this server's pages, and its sandbox can't start in a container.
-  const flags = ["--headless", "--no-sandbox", "--disable-dev-shm-usage", "--disable-lcd-text", "--hide-scrollbars", "--remote-debugging-pipe"];
+  const flags = ["--headless", "--no-sandbox", "--disable-dev-shm-usage", "--disable-lcd-text", "--disable-partial-raster", "--hide-scrollbars", "--remote-debugging-pipe"];
   const chromium = spawn(path, [...flags, `--user-data-dir=${join(folder, "browser")}`], {
     stdio: ["ignore", "ignore", "ignore", "pipe", "pipe"],
     timeout: 600_000,
