@@ -2,7 +2,7 @@
 import test_tabs { BrowserTab, css }
 import server/scenarios { becomes_true, wait }
 import ./account { sign_in_by_form, signed_in }
-import ./chairs { full_panel }
+import ./chairs { Panel, full_panel }
 import ./discussions { opened }
 import ./main { play }
 import ./posts { posted, say }
@@ -275,5 +275,37 @@ test "whatever is in the composer is still there after leaving the page and comi
     }
 
     expect (tab.texts(css("form")), tab.value("Your post")) == before
+  })
+}
+
+// What each post says, after what it quotes.
+fn quotes_and_posts(panel: Panel) -> List<(Text, Text)> {
+  panel.hana.send(Server.transcript.page(panel.id, none)).entries.filter_map(entry => {
+    :posted(post) = entry.event else return none
+    (post.quote?.author else "", post.text)
+  })
+}
+
+test "a press of Reply belongs to the next post, even while the last is on its way" {
+  play(() => {
+    panel = full_panel()
+    say(panel, panel.ann, "Ban them.")
+    say(panel, panel.bo, "Keep them.")
+    (tab, name) = (panel.cy.open_tab(panel.address()), each("bo", "ann", ""))
+    tab.click("Reply to ann")
+    tab.type("Your post", "First")
+    tab.set_network(:late_request(1.5s))
+    tab.click("Post")
+    if name != "" { tab.click("Reply to {name}") }
+    tab.type("Your post", "I disagree with Bo")
+    wait(3s)
+    expect quotes_and_posts(panel).last() == some(("ann", "First"))
+
+    if each(false, true) { tab.reload() }
+    expect tab.value("Your post") == "I disagree with Bo"
+    expect tab.texts(css(".replying strong"))
+      == if name == "" { [] } else { ["Replying to {name}:"] }
+    tab.click("Post")
+    expect quotes_and_posts(panel).last() == some((name, "I disagree with Bo"))
   })
 }
