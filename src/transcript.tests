@@ -1,4 +1,7 @@
 // Reading and writing, through the page.
+import random
+import sim
+import test_server { NetworkMode }
 import test_tabs { BrowserTab, css }
 import server/scenarios { becomes_true, wait }
 import ./account { sign_in_by_form, signed_in }
@@ -6,6 +9,7 @@ import ./chairs { Panel, full_panel }
 import ./discussions { opened }
 import ./main { play }
 import ./posts { posted, say }
+import ./requests { lined_up_asking }
 
 with scenarios, test_tabs
 
@@ -307,5 +311,63 @@ test "a press of Reply belongs to the next post, even while the last is on its w
       == if name == "" { [] } else { ["Replying to {name}:"] }
     tab.click("Post")
     expect quotes_and_posts(panel).last() == some((name, "I disagree with Bo"))
+  })
+}
+
+const slow_networks: List<NetworkMode> = [:late_request(2s), :late_reply(2s), :lost_reply(1)]
+
+test "whatever is done while a post is on its way is still there when it has arrived" (
+  seed: sim.Seed,
+) {
+  set_time_limit(2m)
+  var rng = random.new(seed)
+  play(() => {
+    panel = full_panel()
+    for person in [panel.bo, panel.cy] { say(panel, person, "Ban them.") }
+    (tab, other_tab) = (panel.ann.open_tab(panel.address()), panel.ann.open_tab(panel.address()))
+    var words: Text = "", quoted: Text = ""
+    for round in 1..=5 {
+      if words.is_empty() {
+        words = "Post {round}"
+        tab.type("Your post", words)
+      }
+
+      tab.set_network(slow_networks[rng.below(3)], only: "/_calls/posts/add")
+      tab.click("Post")
+      sent = (replace(edit quoted, ""), replace(edit words, ""))
+      for _ in 0..rng.below(3) {
+        quoted = ["bo", "cy"][rng.below(2)]
+        [tab, other_tab][rng.below(2)].click("Reply to {quoted}")
+      }
+
+      if rng.below(2) == 0 {
+        words = "Meanwhile {round}"
+        if rng.below(2) == 0 { tab.type("Your post", words) } else { tab.paste("Your post", words) }
+      }
+
+      wait(20s)
+      expect quotes_and_posts(panel).last() == sent
+      expect tab.value("Your post") == words
+      expect (tab.texts(css(".replying bdi")).first() else "") == quoted
+    }
+  })
+}
+
+test "what's typed while a sitting's last post is on its way is kept" {
+  play(() => {
+    panel = full_panel()
+    say(panel, panel.bo, "Ban them.")
+    say(panel, panel.ann, "One")
+    _ = lined_up_asking(panel, "ed")
+    (tab, is_reply) = (panel.ann.open_tab(panel.address()), each(true, false))
+    tab.type("Your post", "Two")
+    tab.set_network(each(slow_networks), only: "/_calls/posts/add")
+    tab.click("Post")
+    if is_reply { tab.click("Reply to bo") }
+    tab.type("Your post", "For next time")
+    wait(20s)
+    tab.reload()
+    expect panel.seated()[0] == "ed" and tab.value("Your post") == "For next time"
+    expect tab.texts(css(".quote")) == if is_reply { ["Replying to bo: Ban them."] } else { [] }
   })
 }
