@@ -17,7 +17,7 @@ Who may see and do what:
 - Only the host or staff can edit a topic and its introduction. Once someone has posted, a topic changes only by staff's hand, and never without the mark "Edited by staff". The mark stays, and a host who isn't staff can't edit a topic that has it.
 - Staff can rename only those whom they could disable.
 - Only staff see email addresses. Nobody sees how far someone else has read.
-- A draft is shown to nobody but its author, and isn't lost by their resetting their password.
+- A draft is shown to nobody but its author, and neither it nor what it replies to is lost by their resetting their password, or by an earlier post's arrival.
 - Nobody acts from another person's account, or asks for another person to be seated.
 - No member gets past a daily limit, even by simultaneous requests, and no limit refuses the first two posts of a sitting. The limits are 10 topics, 100 joins of a line and 200 posts in a calendar day (UTC), over all discussions, and they go for staff too.
 
@@ -79,6 +79,7 @@ The rest:
 - A day is 24 hours from sitting down. The day and the two posts start afresh at each sitting.
 - Someone who sat and never posted has still sat. Someone who was skipped hasn't.
 - A post has up to 3,000 characters, and may reply to an earlier one. Someone in line can draft one. A draft, and what it replies to, stays on its device until it's posted, its author signs out or someone else signs in there, even if they lose their chair.
+- A press of "Reply" belongs to the next press of "Post", even while an earlier post is on its way.
 - After a password is set by a link, "Sign in with it" signs out anyone else who is signed in on that browser, which erases their drafts.
 - Accents that are stacked past the edge of a name, topic, introduction, post or quote are cut off there. They're accepted, and saved as they were written.
 - A name runs in the direction of its own first letter, in a sentence too. A quote, or an introduction in the lobby, is run together on one line, unless it has right-to-left text. Then it keeps its paragraphs, and the lobby shows up to eight lines.

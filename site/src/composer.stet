@@ -1,6 +1,7 @@
 // Where the seated write, and where those in line can get their words ready.
 import icons { Icon }
 import json { Json }
+import page
 import storage
 import ../../src/posts
 import ../../src/stage { Standing }
@@ -8,11 +9,12 @@ import ../../src/transcript { Quote }
 import ./writing { Phrase, Sentence }
 
 // A Quote, as it's saved on the device. Its author's name may change, so that's left out.
-pub data ReplyTarget { number: Int, excerpt: Text }
+// `press_id` tells one press of Reply from another, even on the same post.
+pub data ReplyTarget { number: Int, excerpt: Text, press_id: Text = "" }
 pub ReplyTarget is Json { removed = ["author"] }
 
 pub fn ReplyTarget.of(quote: Quote) -> ReplyTarget {
-  ReplyTarget { number: quote.number, excerpt: quote.excerpt }
+  ReplyTarget { number: quote.number, excerpt: quote.excerpt, press_id: page.uuid() }
 }
 
 pub view Composer(
@@ -22,22 +24,31 @@ pub view Composer(
   warning: Text?,
   replying_to: ReplyTarget?,
   on.end_reply,
-  on.post,
+  on.post: ReplyTarget?,
 ) {
   // A turn can be days away, which is longer than a page keeps typing by itself.
   live draft = storage.slot("draft-{id}", Text(""))
 
+  // Keys that are typed while a post is on its way go in just after it arrives. So the box has to
+  // be there then, even if that post has ended their sitting.
+  action stay_open() {
+    restart if running
+
+    await sleep(100ms)
+  }
+
   fn post(text: posts.PostText) {
-    await Server.posts.add(id, replying_to?.number, text)
+    answered = copy replying_to
+    await Server.posts.add(id, answered?.number, text)
 
     // They may have begun their next post while this one was on its way.
+    stay_open()
     @draft.set(Text(@draft.value.strip_prefix(text) else @draft.value))
-    await on.end_reply()
-    await on.post()
+    await on.post(answered)
   }
 
   // Someone who is replaced in the middle of a sentence keeps it.
-  if standing is :audience and @draft.value.is_empty() { return }
+  if standing is :audience and @draft.value.is_empty() and not stay_open.running { return }
 
   // allow(unchecked-edit): The field starts from an unsent draft, and a post replaces nothing.
   <form class="card" data-never-store="" on.submit={await post(form)}>

@@ -36,6 +36,12 @@ view DiscussionScreen(id: Text, from: Int? = none) at "/discussions/{id}" in She
     await Server.bookmarks.move_to(id, @last_shown) catch _ {}
   }
 
+  // A press of Reply since the post was sent is for the next one.
+  fn finish_post(answered: ReplyTarget?) {
+    if @replying_to.value == answered { @replying_to.set(none) }
+    if @shown.later is not none { router.push("/discussions/{id}") }
+  }
+
   <title>{@heading.topic.title}</title>
   <main class="flow">
     <TopicHeader id={id} heading={@heading}/>
@@ -67,7 +73,7 @@ view DiscussionScreen(id: Text, from: Int? = none) at "/discussions/{id}" in She
           warning={warning_to_sitter(@stage)}
           replying_to={@replying_to.value}
           on.end_reply={@replying_to.set(none)}
-          on.post={if @shown.later is not none { router.push("/discussions/{id}") }}
+          on.post={finish_post(value)}
         />
       </div>
     </div>
