@@ -2,8 +2,7 @@
 
 ## Open questions
 
-- **Should someone who has sat go ahead of first-timers by taking their place back?** They don't. The ticket says "the front of the line", but the brief says that first-timers always go ahead, and the ticket doesn't lift that. So they go ahead of all the others who have sat, and the page tells them before they press. The alternative is to make this an exception to the brief.
-- **Should a paused call end when someone takes their place back ahead of it?** It does, as it would at the front. That happens when both have sat, and a first-timer is ahead of both. The alternative is for it to go on later with only the time that it had left.
+None.
 
 ## Rules that must always hold
 
@@ -53,9 +52,19 @@ The owner has settled these:
 - A call's one email comes at two counted minutes.
 - Leaving the line ends a call, even for someone who rejoins at once.
 - A sitting's first two posts have no ceiling.
-- New accounts aren't limited.
+- New accounts aren't limited, though each one is a first-timer.
 - Someone whom a release from before the notices skipped isn't told so.
 - A call that has run out lapses even if a first-timer has since joined ahead of it.
+- Someone who has sat stays behind the first-timers when they take their place back, and the page tells them before they press.
+- A paused call ends when a place is taken back ahead of it.
+- Someone who is passed by a place taken back doesn't keep their call's length. Their new call has whatever is set when it begins.
+- A lapse brings no email and nothing in the lobby, and a first-timer's discussion then drops out of "Yours".
+- A call's email gives its length and not its deadline, even if it has been held up.
+- A drafted reply goes on quoting a post that has been removed, until the reply is dropped.
+- Opening a discussion marks every post up to the last one shown as read, even those on earlier pages.
+- The mark for what's new stays where it was on arrival, even when someone comes back to an open tab.
+- A page that shows the latest 60 lines of a transcript drops the oldest as each new one comes, even while it's being read.
+- A post is shown without its indents or runs of spaces.
 
 The rest:
 

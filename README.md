@@ -1,9 +1,9 @@
 # Four Chairs and an Audience
 
-A written panel discussion. Only the four people in the chairs can post, and the audience lines up to take over from them in turn. Readers can applaud, draft a post while they wait, see what's new since their last visit, and get an email when their chair is ready. The line keeps moving while people are away, since anyone in it can ask to be seated, and a call that isn't answered can lapse. Someone whose call has lapsed gets one chance to take their place back. SPEC.md is the brief, NOTES.md has the rules and the open questions, and REVIEWS.md has what a review found.
+A written panel discussion. Only the four people in the chairs can post, and the audience lines up to take over from them in turn. Readers can applaud, draft a post while they wait, see what's new since their last visit, and get an email when their chair is ready. The line keeps moving while people are away, since anyone in it can ask to be seated, and a call that isn't answered can lapse. Someone whose call has lapsed gets one chance to take their place back. SPEC.md is the brief, NOTES.md has the rules, and REVIEWS.md has what the reviews found.
 
     stet run --watch    # serves it at http://127.0.0.1:8081, and prints the mail that it would send
-    stet test           # runs the tests
+    stet test           # runs the tests, and with --scripts those in test/ too
     stet prove          # proves the rules
 
 The first two need Node 22.15 or later, and the tests of layout need Chromium. Create an account with the code that's printed, and open a topic. To try a built server without a mail relay, set SMTP=log.
@@ -63,7 +63,9 @@ A *first-timer* hasn't yet sat in that discussion. A *request* is a tick in "Sea
 - They take the store, the sign-in and the server's clock on trust, and they're about accounts, so someone with two accounts is two people.
 
 ## What's only tested
-- All that the page shows. src/screens.tests plays a discussion on seven people's pages, and compares each page with a plain model after every move. It also makes random moves on pages that stay open. src/cues.tests compares calls, emails and skips with that model's stopwatches, after random moves and waits, and src/alarms.tests does so for seatings, skips, lapses, notices and places taken back, with outages too. What the page shows of requests, lapses and second chances, the lobby, drafts, replies, dialogs, page links and layout have only examples.
+- All that the page shows. src/screens.tests plays a discussion on seven people's pages, and compares each page with a plain model after every move. It also makes random moves on pages that stay open. src/cues.tests compares calls, emails and skips with that model's stopwatches, after random moves and waits, and src/alarms.tests does so for seatings, skips, lapses, notices and places taken back, with outages too. What the page shows of requests, lapses and second chances, the lobby, dialogs, page links and most of the layout have only examples.
+- That a draft and its reply are kept, and shown to nobody else. src/reset.tests tries twenty ways that a reset can go, and src/transcript.tests presses and types at random while posts are on their way.
+- That nobody's writing covers or reorders another's, in Chromium alone and with the fonts that it has. On each screen that shows any, test/direction.mjs measures the letters of random mixed writing, and test/overlap.mjs compares the pixels of stacked and of ordinary accents.
 - Races, lost replies, crashes and restarts. Thirteen chosen races each get dozens of simulated runs or more, and six callers' random, simultaneous moves have to be explained by the model (src/model.tests).
 - That a valid request to open, reword or close a discussion, to remove a post or to applaud is accepted.
 - That staff can rename exactly those whom they could disable, and that the new name then shows on old posts.
@@ -72,7 +74,7 @@ A *first-timer* hasn't yet sat in that discussion. A *request* is a tick in "Sea
 - That visitors can't read, that only staff see email addresses, that nobody can tell how far someone else has read, and that only the count of applause shows. The compiler does check that just one function can open a bookmark, and that one is proved to open only its caller's.
 
 ## Reading the code
-Start with src/floor.stet, which is the chairs and the line. src/state.stet has the saved data and lists its rules, and src/access.stet says who may do what. src/cues.stet times each call, src/alarms.stet makes the moves that nobody presses for, src/second_chances.stet says who may take their place back, and src/allowances.stet has the daily limits. src/promises.stet has only proofs. Most other files in src/ export what the screens in site/src/ call.
+Start with src/floor.stet, which is the chairs and the line. src/state.stet has the saved data and lists its rules, and src/access.stet says who may do what. src/cues.stet times each call, src/alarms.stet makes the moves that nobody presses for, src/second_chances.stet says who may take their place back, and src/allowances.stet has the daily limits. src/promises.stet has only proofs. Most other files in src/ export what the screens in site/src/ call, and site/src/writing.stet draws all that members write.
 
 The page uses Stet's look, dialogs, tabs, avatars, icons and relative times. It leaves out extra/data_table, since the line has an order that nobody may sort, the lobby is cards, and the People screen is the starter's list. It has no menus, tooltips or shortcuts, since its few actions all fit as labeled buttons, and no toasts, since each result shows in place.
 

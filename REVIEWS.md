@@ -1,5 +1,7 @@
 # Reviews
 
+Three of the bugs below are still open: 3 and 4 of the first review, and 4 of the second. The others are fixed. The owner has settled every question as the program had it, and NOTES.md lists them.
+
 ## 2027-01-08, of b81dc05
 
 I found five bugs. None breaks the brief's own rules: nobody posted without a chair, no chair held two people, and the line kept its order.
