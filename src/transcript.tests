@@ -282,6 +282,19 @@ test "whatever is in the composer is still there after leaving the page and comi
   })
 }
 
+test "a reply that an earlier release stored is posted as one, and then ends" {
+  play(() => {
+    panel = full_panel()
+    say(panel, panel.bo, "Ban them.")
+    tab = panel.ann.open_tab(panel.address())
+    tab.store(:local, "reply-{panel.id}", `{"number":5,"excerpt":"Ban them."}`)
+    tab.reload()
+    tab.type("Your post", "Even vans?")
+    tab.click("Post")
+    expect tab.texts(css(".quote")) == ["bo: Ban them."]
+  })
+}
+
 // What each post says, after what it quotes.
 fn quotes_and_posts(panel: Panel) -> List<(Text, Text)> {
   panel.hana.send(Server.transcript.page(panel.id, none)).entries.filter_map(entry => {
