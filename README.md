@@ -1,6 +1,6 @@
 # Four Chairs and an Audience
 
-A written panel discussion. Only the four people in the chairs can post, and the audience lines up to take over from them in turn. Readers can applaud, draft a post while they wait, see what's new since their last visit, and get an email when their chair is ready. The line keeps moving while people are away, since anyone in it can ask to be seated, and a call that isn't answered can lapse. Someone whose call has lapsed gets one chance to take their place back. SPEC.md is the brief, NOTES.md has the rules, and REVIEWS.md has what the reviews found.
+A written panel discussion. Only the four people in the chairs can post, and the audience lines up to take over from them in turn. Readers can applaud, draft a post while they wait, see what's new since their last visit, and get an email when their chair is ready. The line keeps moving while people are away, since anyone in it can ask to be seated, and a call that isn't answered can lapse. Someone whose call has lapsed gets one chance to take their place back. SPEC.md is the brief, and NOTES.md has the rules.
 
     stet run --watch    # serves it at http://127.0.0.1:8081, and prints the mail that it would send
     stet test           # runs the tests, and with --scripts those in test/ too
@@ -15,6 +15,11 @@ In a calendar day (UTC), each member may open 10 topics, join a line 100 times a
 A draft is kept only in the browser where it was typed. It outlasts the end of a session and a reset of its author's password. Signing out erases it, and so may another person's signing in on that browser.
 
 Each paragraph of a post, quote, topic or introduction runs in the direction of its own first letter, both where it's shown and where it's typed. So a Hebrew paragraph that begins with an English word runs from left to right.
+
+Three known limits stay as they are:
+- From the audience, a press of "Take chair" that loses a race leaves its person in line, and their offer of a place back is gone.
+- A post that was on screen for under two seconds, or just before the connection dropped, can still count as new, even to its author.
+- A call's email is dropped if the mail relay is down for over three days.
 
 ## What's proved
 A *first-timer* hasn't yet sat in that discussion. A *request* is a tick in "Seat me when it's my turn". A *call* is someone's chance to sit, and it counts the time for which they're at the front with a chair ready.
