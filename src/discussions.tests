@@ -137,6 +137,19 @@ test "staff's edit of their own topic is marked only after its first post, even 
   })
 }
 
+test "once both have closed with no post, staff's edit marks another's topic but not their own"
+    with test_tabs {
+  play(() => {
+    ((sam, _), hana) = (invited("sam", :staff), joined("hana"))
+    for (id, has_mark) in [(opened(sam), false), (opened(hana), true)] {
+      sam.send(Server.discussions.close(id))
+      retitle(sam, id, "Ban vans?")
+      tab = hana.open_tab("/discussions/{id}")
+      expect tab.texts(css("h1")) == ["Ban vans?"] and tab.is_visible("Edited by staff") == has_mark
+    }
+  })
+}
+
 test "staff leave no mark if they change nothing, or if the usual checks refuse them" {
   play(() => {
     (id, admin) = (opened(joined("hana")), signed_in("admin"))

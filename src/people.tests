@@ -1,6 +1,6 @@
 import test_tabs { css, open_tab }
 import server/scenarios { TestClient, anonymous, checkpoint, wait }
-import ./account { mailed_code, signed_in }
+import ./account { joined, mailed_code, signed_in }
 import ./chairs { full_panel }
 import ./main { play }
 import ./people
@@ -38,6 +38,27 @@ test "an admin invites someone as staff, demotes them, and disables them"
     expect ann.send(Server.people.list()) fails e and e.kind is :forbidden
     office.click("Disable ann@example.com")
     expect ann.send(Server.people.list()) fails e and e.kind is :signed_out
+  })
+}
+
+test "staff delete an invitation, which ends its link and frees its address"
+    with scenarios, test_tabs {
+  play(() => {
+    (sam, _) = invited("sam", :staff)
+    (office, since) = (sam.open_tab("/people"), checkpoint())
+    office.type("Their name", "ivy")
+    office.type("Their email", "ivy@example.com")
+    office.click("Invite")
+    code = mailed_code("ivy", since)
+    office.click("Delete ivy@example.com")
+    expect not office.screen().contains("ivy")
+    expect anonymous().send(Server.reset.set_password(code, "a-password")) fails e
+      and e.message == "This link has been used or has expired."
+
+    _ = joined("ivy")
+    office.reload()
+    expect office.is_visible("Disable ivy@example.com")
+    expect not office.is_visible("Delete ivy@example.com")
   })
 }
 

@@ -10,6 +10,7 @@ import ./allowances { come_and_go }
 import ./chairs { Panel, full_panel, race }
 import ./discussions { opened, time_calls }
 import ./main { play, set_clock }
+import ./people { invited }
 import ./reminders { mail_to }
 import ./requests { askers, lined_up_asking }
 import ./stage
@@ -384,6 +385,29 @@ test "the page offers it beside the notice, and every reader sees what a press d
     start([])
     expect choices(ed.open_tab(panel.address()))
       == ["Your call lapsed on Mar 1, 3:00 PM.", "Join the line"]
+  })
+}
+
+test "someone who was disabled lapses with no email, and can take their place back once enabled"
+    with test_tabs {
+  play(() => {
+    (panel, admin, (ed, ed_id)) = (full_panel(), signed_in("admin"), invited("ed"))
+    time_calls(panel.hana, panel.id, :quarter_hour)
+    panel.join(ed)
+    (_, since) = (panel.lined_up("flo"), checkpoint())
+    admin.send(Server.people.set_disabled(ed_id, true))
+    panel.stand(panel.bo)
+    wait(14m)
+    expect panel.line() == ["ed", "flo"]
+    wait(1m + 5s)
+    expect panel.line() == ["flo"] and mail_to("ed", since).is_empty()
+
+    set_clock("09:20:00")
+    admin.send(Server.people.set_disabled(ed_id, false))
+    tab = signed_in("ed").open_tab(panel.address())
+    expect choices(tab)[0] == "Your call lapsed on Mar 1, 9:15 AM."
+    tab.click(button)
+    expect panel.line() == ["ed", "flo"]
   })
 }
 

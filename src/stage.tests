@@ -3,7 +3,7 @@ import test_tabs { BrowserTab, css }
 import server/scenarios { anonymous, becomes_true, checkpoint, kill, start, wait }
 import ./account { joined, mailed_code, signed_in }
 import ./chairs { full_panel }
-import ./discussions { opened }
+import ./discussions { opened, time_calls }
 import ./main { play, set_clock }
 import ./people
 import ./people { invited }
@@ -144,6 +144,26 @@ test "the host is told why they can't skip yet, and sees the same time as the pe
     wait(3s)
     expect eds.is_visible("Take your chair now. You can be skipped at any moment.")
     expect hanas.is_visible("Skip ed") and hanas.count(css(".why-not-skip")) == 0
+  })
+}
+
+test "a host can skip themselves, on the same terms as anyone else" {
+  play(() => {
+    panel = full_panel()
+    time_calls(panel.hana, panel.id, :quarter_hour)
+    panel.join(panel.hana)
+    _ = panel.lined_up("ed")
+    panel.stand(panel.bo)
+    wait(9m)
+    tab = panel.hana.open_tab(panel.address())
+    expect not tab.is_visible("Skip hana")
+
+    wait(1m + 3s)
+    tab.click("Skip hana")
+    tab.click("Skip them")
+    expect tab.is_visible("hana skips hana in the line") and line_on(tab) == ["ed"]
+    expect tab.texts(css(".your-move :is(.alert, button)"))
+      == ["You were skipped on Mar 1, 9:10 AM.", "Join the line"]
   })
 }
 

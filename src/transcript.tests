@@ -129,6 +129,29 @@ test "a long transcript opens at its end, and its pages leave nothing out" {
   })
 }
 
+test "an address that starts before the first line, or after the last, shows the nearest page" {
+  play(() => {
+    panel = full_panel()
+    for _ in 0..66 { say(panel, panel.ann, "Yes") }
+    (from, first, last) = each((0, 1, 60), (-3, 1, 60), (999, 70, 70))
+    tab = panel.bo.open_tab("{panel.address()}?from={from}")
+    expect tab.count(css(".transcript li")) == last - first + 1
+    expect tab.attribute(css(".transcript li:first-child"), "id") == "entry-{first}"
+    expect tab.attribute(css(".transcript li:last-child"), "id") == "entry-{last}"
+    expect tab.is_visible("Keep reading") == (last == 60)
+    expect tab.is_visible("Earlier") == (last == 70)
+  })
+}
+
+test "markup in a post is shown as it was typed" {
+  play(() => {
+    (panel, markup) = (full_panel(), "<b>Yes</b> & <script>no</script>")
+    say(panel, panel.ann, markup)
+    tab = panel.bo.open_tab(panel.address())
+    expect posts_on(tab) == [markup] and tab.count(css(".words :is(b, strong, script)")) == 0
+  })
+}
+
 test "a removed post leaves a mark, and goes from the replies that quoted it" {
   play(() => {
     panel = full_panel()
@@ -209,6 +232,25 @@ test "the composer shows what it's replying to, until that's dropped" {
     tab.type("Your post", "On another note")
     tab.click("Post")
     expect posts_on(tab) == ["Ban them.", "On another note"] and tab.count(css(".quote")) == 0
+  })
+}
+
+test "a reply to a post that has since been removed is refused, and can be posted as no reply" {
+  play(() => {
+    panel = full_panel()
+    say(panel, panel.bo, "Ban them.")
+    tab = panel.cy.open_tab(panel.address())
+    tab.click("Reply to bo")
+    tab.type("Your post", "Even vans?")
+    panel.hana.send(Server.posts.remove(panel.id, 5))
+    tab.click("Post")
+    expect tab.is_visible("That post has been removed.") and tab.value("Your post") == "Even vans?"
+    expect tab.texts(css(".post-count"))[2] == "0 posts"
+
+    tab.click("Don’t reply")
+    tab.click("Post")
+    expect posts_on(tab) == ["Even vans?"] and tab.count(css(".quote")) == 0
+    expect tab.texts(css(".post-count"))[2] == "1 post"
   })
 }
 
