@@ -4,16 +4,10 @@ import error
 import server/backend { Tx }
 import server/jobs
 import server/rules
+import ./call_times { Call, lapses_at }
 import ./chairs
 import ./requests { has_asked }
-import ./state { Call, Cue, State, database, this_run }
-
-// Nobody could sit while the server was down, so nothing lapses and nobody is skipped for this long
-// after it starts.
-const grace = 10m
-
-// If the start is yet to be noted, the soonest that can happen is now.
-pub fn grace_ends(db: State, now: Moment) -> Moment { (db.starts.get(this_run) else now) + grace }
+import ./state { Cue, State, database, this_run }
 
 // After a crash on a full disk, the store refuses even this. The server then still serves readers,
 // and the job tries again.
@@ -62,22 +56,15 @@ fn next_move(db: State, id: Text) -> Move? {
   if fronts is some(move) and move.at < overdue.at { move } else { overdue }
 }
 
-// A job can run late, so a call may be paused after it has run out.
+// A call that had run out before it was paused still lapses.
 fn overdue_lapse(db: State, id: Text, cue: Cue) -> Move? {
   pause = try cue.pause
   if pause.call.person_id == cue.call.person_id { panic("nobody has two calls in one line") }
-  if (try pause.call.runs_out_at()) <= pause.since { lapse_of(db, id, pause.call) } else { none }
+  if pause.has_run_out() { lapse_of(db, id, pause.call) } else { none }
 }
 
 fn lapse_of(db: State, id: Text, call: Call) -> Move? {
   Move { kind: :lapse, person_id: call.person_id, at: try lapses_at(db, id, call) }
-}
-
-// Someone who has asked to be seated is waiting only for the server, so their call doesn't lapse.
-pub fn lapses_at(db: State, id: Text, call: Call) -> Moment? {
-  if has_asked(db, id, call.person_id) { return none }
-  start = db.starts.get(this_run) else return call.runs_out_at()
-  max(try call.runs_out_at(), start + grace)
 }
 
 pub fn ring(edit db: State, edit tx: Tx, id: Text) {

@@ -2,8 +2,8 @@
 import calls { Seen }
 import server/backend { Tx, User }
 import ./access
-import ./alarms
 import ./allowances
+import ./call_times
 import ./cues
 import ./fair_play { person_in }
 import ./floor { Floor, Sitter }
@@ -124,14 +124,7 @@ export mutation skip(user: User, edit db: State, edit tx: Tx, id: Text, person_i
     fail calls.invalid("They're not at the front of the line now, so nobody was skipped.")
   }
 
-  if not cues.is_absent(db.cues.get(id), person_id, tx.now) {
-    fail calls.invalid("They haven't had ten minutes with a chair ready, so nobody was skipped.")
-  }
-
-  if tx.now < alarms.grace_ends(db, tx.now) {
-    fail calls.invalid("The server has been back for under ten minutes, so nobody was skipped.")
-  }
-
+  call_times.check_is_absent(db, cues.running_call(db.cues.get(id), person_id, tx.now), tx.now)
   discussion.floor.leave_line(person_id)
   requests.end(edit db, id, person_id)
   db.notices.put((person_id, id), :skipped(tx.now))

@@ -1,30 +1,18 @@
 // A cue says who is at the front of a discussion's line, and from when a chair is ready for them.
-// It times their email and their lapse, and says when they're absent.
-// Whether they may sit is up to the floor.
+// This begins, pauses and ends their call, and src/call_times.stet does the sums on it. Whether
+// they may sit is up to the floor.
 import server/backend { Now, User }
-import ../share/call_length { CallLength }
 import ./access
+import ./call_times { Call, Pause, new_call }
 import ./fair_play { keeps_each_length, keeps_everyones_time }
 import ./floor { Floor }
 import ./second_chances
-import ./state { Call, Cue, Discussion, Pause, State }
-
-// Only time at the front of the line, with a chair ready, counts toward this.
-pub const time_to_sit = 10m
-
-pub fn new_call(person_id: Text, ready_at: Moment, length: CallLength = :no_limit) -> Call {
-  Call { person_id, ready_at, due_at: ready_at + time_to_sit, length }
-}
+import ./state { Cue, Discussion, State }
 
 // This person's call, if it has begun. One that's paused is given as if it went on from `now`.
 pub fn call_of(cue: Cue?, person_id: Text, now: Moment) -> Call? {
   saved = try cue
-  call = if saved.call.person_id == person_id {
-    saved.call
-  } else {
-    pause = try saved.pause
-    Call { ..pause.call, due_at: pause.call.due_at + (now - pause.since) }
-  }
+  call = if saved.call.person_id == person_id { saved.call } else { (try saved.pause).resumed(now) }
 
   if call.person_id == person_id and call.ready_at <= now { call } else { none }
 }
@@ -32,10 +20,6 @@ pub fn call_of(cue: Cue?, person_id: Text, now: Moment) -> Call? {
 // The same, but none while it's paused.
 pub fn running_call(cue: Cue?, person_id: Text, now: Moment) -> Call? {
   if cue?.call.person_id == person_id { call_of(cue, person_id, now) } else { none }
-}
-
-pub fn is_absent(cue: Cue?, person_id: Text, now: Moment) -> Bool {
-  running_call(cue, person_id, now) is some(call) and call.due_at <= now
 }
 
 // Brings a discussion's cue up to date. The store calls this whenever a discussion changes.

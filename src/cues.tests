@@ -60,14 +60,8 @@ test "a cue comes only when the sitter's day is up, and leads to the chair" with
   })
 }
 
-test "someone is absent from exactly ten minutes, and only in their own call" {
-  (cue, due) = (Cue { call: new_call("ann", Moment.epoch()) }, Moment.epoch() + 10m)
-  expect is_absent(cue, "ann", due)
-  expect not is_absent(cue, "ann", due - 1us) and not is_absent(cue, "bo", due)
-}
-
 // When the front was called, and from when they can be skipped.
-fn call_times(panel: Panel) -> List<Text> {
+fn call_clock(panel: Panel) -> List<Text> {
   call = panel.stage().call else return []
   [call.since, call.absent_at].map(at => Text("{at}"[11..19]))
 }
@@ -96,7 +90,7 @@ test "a call pauses while a first-timer is ahead, even across a restart, and has
     start([])
     set_clock("12:13:00.1")
     ed.send(Server.chairs.leave_line(panel.id))
-    expect call_times(panel) == ["12:00:00", "12:17:00"]
+    expect call_clock(panel) == ["12:00:00", "12:17:00"]
 
     set_clock("12:16:55")
     wait(4s)
@@ -123,7 +117,7 @@ test "a call starts afresh when somebody sits down, even if another chair is emp
     panel.join(ed)
     set_clock("12:09:00")
     panel.sit(ed)
-    expect call_times(panel) == ["12:09:00", "12:19:00"]
+    expect call_clock(panel) == ["12:09:00", "12:19:00"]
     set_clock("12:18:59")
     expect_too_soon(panel)
     set_clock("12:19:01")
@@ -141,7 +135,7 @@ test "time with no chair ready doesn't count, and nor does a call from before re
     say(panel, panel.ann, "One")
     set_clock("15:30:00")
     say(panel, panel.ann, "Two")
-    expect call_times(panel) == ["15:30:00", "15:40:00"]
+    expect call_clock(panel) == ["15:30:00", "15:40:00"]
     set_clock("15:40:01")
     panel.skip_front(panel.hana)
 
@@ -206,8 +200,8 @@ test "a restart puts off only the skips that would come in its first ten minutes
     start([])
     set_clock("12:07:00")
     trams.join(gus)
-    expect call_times(cars) == ["11:30:00", "12:10:00"] and lapse_time(cars) == "1 13:30"
-    expect call_times(trams) == ["12:07:00", "12:17:00"]
+    expect call_clock(cars) == ["11:30:00", "12:10:00"] and lapse_time(cars) == "1 13:30"
+    expect call_clock(trams) == ["12:07:00", "12:17:00"]
 
     set_clock("12:09:59")
     expect_held_off(cars, cars.hana)

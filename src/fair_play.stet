@@ -1,8 +1,9 @@
 // What any change to a floor has to respect. `State.rules` holds every mutation to these. They
 // compare the floor before and after, so they don't depend on how the change was made.
 import ../share/call_length { CallLength }
+import ./call_times { Call }
 import ./floor { Floor }
-import ./state { Call, Cue, Event }
+import ./state { Cue, Event }
 
 // `event` is what the same change added to the transcript. `actor_id` is the caller, or else whom
 // an automatic move is for.
@@ -76,7 +77,7 @@ fn Change.keeps_order(self, earlier: List<Text>, later: List<Text>) -> Bool {
 // By `records_every_move`, whoever is put out of the line by another is named in a skip.
 pub fn Change.skips_only_the_absent(self) -> Bool {
   some(:skipped(id)) = @event else return true
-  @cue_before is some(cue) and cue.call.person_id == id and cue.call.due_at <= @now
+  @cue_before is some(cue) and cue.call.person_id == id and cue.call.ten_minutes_at <= @now
 }
 
 // This has numbers of its own, so that a slip in CallLength's table can't get past it.
@@ -119,29 +120,33 @@ fn Change.calls_that_may_go_on(self) -> Cue? {
 // anyone who is out of the line has all ten minutes again.
 pub fn keeps_everyones_time(earlier: Cue?, cue: Cue, floor: Floor, now: Moment) -> Bool {
   waits_for_a_chair = if floor.next_to_go() is some(sitter) and not sitter.has_had_turn(now) {
-    cue.call.due_at >= sitter.since + 24h + 10m
+    cue.call.ten_minutes_at >= sitter.since + 24h + 10m
   } else {
     true
   }
 
   keeps_paused_time = if cue.pause is some(pause) {
     floor.is_waiting(pause.call.person_id)
-      and pause.call.due_at - pause.since >= time_left(earlier, pause.call.person_id, now)
+      and pause.call.ten_minutes_at - pause.since >= time_left(earlier, pause.call.person_id, now)
   } else {
     true
   }
 
   floor.front() == cue.call.person_id
-    and cue.call.due_at - now >= time_left(earlier, cue.call.person_id, now)
+    and cue.call.ten_minutes_at - now >= time_left(earlier, cue.call.person_id, now)
     and waits_for_a_chair
     and keeps_paused_time
 }
 
 fn time_left(cue: Cue?, person_id: Text, now: Moment) -> Duration {
   saved = cue else return 10m
-  if saved.call.person_id == person_id { return min(10m, saved.call.due_at - now) }
+  if saved.call.person_id == person_id { return min(10m, saved.call.ten_minutes_at - now) }
   pause = saved.pause else return 10m
-  if pause.call.person_id == person_id { min(10m, pause.call.due_at - pause.since) } else { 10m }
+  if pause.call.person_id == person_id {
+    min(10m, pause.call.ten_minutes_at - pause.since)
+  } else {
+    10m
+  }
 }
 
 pub fn Change.resizes_no_call(self) -> Bool {

@@ -1,7 +1,6 @@
 // state.tests breaks the rest of these rules through the store.
-import ./cues { new_call }
+import ./call_times { Pause, new_call }
 import ./floor { full_floor }
-import ./state { Call, Pause }
 
 test "the longest sitter can't become the newest in one change" {
   before = full_floor()
@@ -50,7 +49,7 @@ test "a call counts only time in which they could sit" {
   (eds, now) = (new_call("ed", next_day), next_day + 5m)
   expect allows_cue(Cue { call: eds }, now)
   expect not allows_cue(Cue { call: eds }, now, :sat(1, none))
-  expect not allows_cue(Cue { call: Call { ..eds, due_at: eds.due_at - 1ms } }, now)
+  expect not allows_cue(Cue { call: Call { ..eds, ten_minutes_at: eds.ten_minutes_at - 1ms } }, now)
   expect not allows_cue(Cue { call: new_call("ed", next_day - 1h) }, next_day - 1h)
   expect not allows_cue(Cue { call: new_call("flo", now) }, now)
 

@@ -9,10 +9,11 @@ import server/jobs
 import server/mail
 import server/saved_state
 import ../share/direction { isolated }
+import ./call_times { Call }
 import ./cues
 import ./mail_settings
 import ./requests
-import ./state { Call, Discussion, State, database }
+import ./state { Discussion, State, database }
 
 fn is_willing(db: State, person_id: Text) -> Bool { db.wants_reminders.get(person_id) else true }
 

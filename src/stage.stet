@@ -4,7 +4,7 @@ import ../share/call_length { CallLength }
 import ../share/turns { Chair, chair_count }
 import ./access
 import ./account { name_of }
-import ./alarms
+import ./call_times
 import ./cues
 import ./floor { Floor }
 import ./requests
@@ -68,8 +68,8 @@ export query current(user: User, now: Now, db: State, id: Text) -> Stage {
   claim if succeeds and result.call is some(call) {
     db.cues.row(id) is some(cue)
       and db.discussions.row(id)?.floor.front() == cue.call.person_id
-      and call.absent_at == max(cue.call.due_at, (db.starts.row(this_run) else now) + 10m)
-      and call.lapses_at == alarms.lapses_at(db, id, cue.call)
+      and call.absent_at == max(cue.call.ten_minutes_at, (db.starts.row(this_run) else now) + 10m)
+      and call.lapses_at == call_times.lapses_at(db, id, cue.call)
   }
 
   discussion = access.discussion(db, user, id, :read)
@@ -107,13 +107,13 @@ pub fn offer(floor: Floor) -> Offer {
 
 fn shown_call(db: State, id: Text, floor: Floor, now: Moment) -> ShownCall? {
   call = try cues.running_call(db.cues.get(id), try floor.front(), now)
-  absent_at = max(call.due_at, alarms.grace_ends(db, now))
+  absent_at = call_times.absent_at(db, call, now)
   ShownCall {
     since: call.ready_at,
     absent_at,
     is_absent: absent_at <= now,
-    is_put_off: absent_at > call.due_at,
-    lapses_at: alarms.lapses_at(db, id, call),
+    is_put_off: absent_at > call.ten_minutes_at,
+    lapses_at: call_times.lapses_at(db, id, call),
   }
 }
 

@@ -7,6 +7,7 @@ import server/store
 import ../share/call_length { CallLength }
 import ../share/turns { Chair }
 import ./alarms
+import ./call_times { Call, Pause, new_call }
 import ./cues
 import ./floor { Floor }
 import ./roles { Role }
@@ -74,30 +75,9 @@ pub EntryIndexes is store.Indexes<(Text, Int), Entry> {
   }
 }
 
-// Someone's chance to sit. It begins at `ready_at`, which may be yet to come. It has ten counted
-// minutes at `due_at`, which each pause puts off. `length` is what was set when it began.
-pub data Call {
-  person_id: Text,
-  ready_at: Moment,
-  due_at: Moment,
-  is_reminded: Bool = false,
-  length: CallLength = :no_limit,
-}
-
-// When it has this much counted time, unless it's paused before then.
-pub fn Call.reaches(self, counted: Duration) -> Moment { @due_at + (counted - cues.time_to_sit) }
-
-pub fn Call.email_at(self) -> Moment { @reaches(2m) }
-pub fn Call.runs_out_at(self) -> Moment? { @reaches(try @length.limit) }
-
-// A call that a first-timer is holding up. The time from `since` isn't in its `due_at` yet.
-pub data Pause { call: Call, since: Moment }
-
-// A job can run late, so a call may be paused after its email has fallen due.
-pub fn Pause.owes_email(self) -> Bool { @call.email_at() <= @since and not @call.is_reminded }
-
-// `call` is for the front of a line. Only the first of those who have sat can lose the front to
-// someone else, so at most one call is paused.
+// `call` is for the front of a line. A join takes the front only from someone who has sat, and
+// pauses their call. A place that's taken back may take it from anyone, but ends their call. So at
+// most one call is paused.
 pub data Cue { call: Call, pause: Pause? = none }
 
 pub Cue is store.Row {
@@ -105,7 +85,7 @@ pub Cue is store.Row {
 
   fn upgrade(take old: CueV1) -> Cue {
     is_reminded = old.is_reminded or old.emails.any(it => it.person_id == old.person_id)
-    Cue { call: Call { ..cues.new_call(old.person_id, old.ready_at), is_reminded } }
+    Cue { call: Call { ..new_call(old.person_id, old.ready_at), is_reminded } }
   }
 }
 

@@ -27,7 +27,7 @@ fn broken_rule(
   var cars = Discussion { ..hosted_by("hana"), floor: floor_with_line(), post_count: 1 }
   _ = cars.floor.count_post("ann")
   before.discussions.insert("cars", cars)
-  before.cues.insert("cars", Cue { call: cues.new_call("ed", next_day, :two_hours) })
+  before.cues.insert("cars", Cue { call: new_call("ed", next_day, :two_hours) })
   before.discussions.insert("closed", Discussion { ..cars, is_closed: true })
   before.discussions.insert("trams", hosted_by("hana"))
   before.discussions.insert("marked", Discussion { ..hosted_by("hana"), is_edited_by_staff: true })
@@ -407,7 +407,7 @@ test "staff can skip on the same terms as the host" {
 }
 
 test "a call's times change only with its discussion" {
-  overdue = Cue { call: cues.new_call("ed", Moment.epoch()) }
+  overdue = Cue { call: new_call("ed", Moment.epoch()) }
   expect broken_rule("hana", db => db.cues.put("cars", overdue))
     == "a call's times change only with its discussion"
 }
@@ -453,7 +453,7 @@ test "a call that an earlier release saved counts from when it was called, and h
     and cue.call == Call {
       person_id: "ann",
       ready_at: next_day,
-      due_at: next_day + 10m,
+      ten_minutes_at: next_day + 10m,
       is_reminded: has_had_email,
     }
 }
