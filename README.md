@@ -24,7 +24,7 @@ Three known limits stay as they are:
 ## What's proved
 A *first-timer* hasn't yet sat in that discussion. A *request* is a tick in "Seat me when it's my turn". A *call* is someone's chance to sit, and it counts the time for which they're at the front with a chair ready.
 
-**Every change that the server saves** keeps these rules, whatever code makes it (src/state.stet):
+**Every change that the server saves** keeps these rules, whatever code makes it (src/rule_list.stet):
 - Only someone who has a chair at that moment can post, and only in their own name and from their own chair.
 - There are at most four sitters. No chair holds two people, and nobody holds two chairs, is in line twice, or is in line while seated.
 - Only the person at the front can take a chair, and only from their own account or by a request that still stands. All of these rules hold for a seating by request too.
@@ -79,7 +79,7 @@ A *first-timer* hasn't yet sat in that discussion. A *request* is a tick in "Sea
 - That visitors can't read, that only staff see email addresses, that nobody can tell how far someone else has read, and that only the count of applause shows. The compiler does check that just one function can open a bookmark, and that one is proved to open only its caller's.
 
 ## Reading the code
-Start with src/floor.stet, which is the chairs and the line. src/state.stet has the saved data and lists its rules, and src/access.stet says who may do what. src/cues.stet times each call, src/alarms.stet makes the moves that nobody presses for, src/second_chances.stet says who may take their place back, and src/allowances.stet has the daily limits. src/promises.stet has only proofs. Most other files in src/ export what the screens in site/src/ call, and site/src/writing.stet draws all that members write.
+Start with src/floor.stet, which is the chairs and the line. src/state.stet has the saved data, src/rule_list.stet lists its rules, and src/access.stet says who may do what. src/cues.stet times each call, src/alarms.stet makes the moves that nobody presses for, src/second_chances.stet says who may take their place back, and src/allowances.stet has the daily limits. src/promises.stet has only proofs. Most other files in src/ export what the screens in site/src/ call, and site/src/writing.stet draws all that members write.
 
 The page uses Stet's look, dialogs, tabs, avatars, icons and relative times. It leaves out extra/data_table, since the line has an order that nobody may sort, the lobby is cards, and the People screen is the starter's list. It has no menus, tooltips or shortcuts, since its few actions all fit as labeled buttons, and no toasts, since each result shows in place.
 

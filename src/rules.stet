@@ -1,5 +1,4 @@
-// The longer conditions that `State.rules` holds every change to. Those about the chairs and the
-// line are in fair_play.stet.
+// The conditions of the rules in rule_list.stet, under the same subjects.
 import server/saved_state { Tx }
 import ./fair_play { Change }
 import ./floor { Floor }
@@ -7,99 +6,21 @@ import ./plain_text { is_plain }
 import ./roles { Role }
 import ./state { Cue, Discussion, Entry, Event, State, Tally, this_run }
 
-// Tests the floor of each discussion that has changed. A new one starts from an empty floor.
-pub fn all_floors(before: State, after: State, tx: Tx, rule: fn(Change) -> Bool) -> Bool {
-  empty = Floor()
-  after.discussions.all_changes(before.discussions, (id, earlier, later) => {
-    discussion = later else return true
-    rule(Change {
-      before: if earlier is some(saved) { saved.floor } else { empty },
-      after: discussion.floor,
-      event: new_event(before, after, id),
-      cue_before: before.cues.get(id),
-      cue_after: after.cues.get(id),
-      call_length: discussion.call_length,
-      actor_id: actor(before, after, tx, id),
-      may_skip: discussion.host_id == tx.user_id or tx.role >= Role.staff.rank(),
-      now: tx.now,
+// ## Members
+
+pub fn only_staff_rename_others(before: State, after: State, tx: Tx) -> Bool {
+  after.names.all_changes(before.names, (member_id, _, _) => member_id == tx.user_id)
+    or tx.role >= Role.staff.rank()
+}
+
+pub fn only_own_settings_change(before: State, after: State, tx: Tx) -> Bool {
+  after.wants_reminders.all_changes(before.wants_reminders, (id, _, _) => id == tx.user_id)
+    and after.bookmarks.all_changes(before.bookmarks, ((id, _), _, later) => {
+      id == tx.user_id and (later?.owner else id) == id
     })
-  })
 }
 
-// The rules that use `new_event` look only at discussions that have changed. This keeps an entry
-// from getting past them by coming alone.
-pub fn entries_come_with_changes(before: State, after: State) -> Bool {
-  after.entries.all_changes(before.entries, ((id, _), earlier, _) => {
-    earlier is not none or after.discussions.get(id) != before.discussions.get(id)
-  })
-}
-
-// The same goes for a cue, though its emails may be noted at any time.
-pub fn cues_come_with_changes(before: State, after: State) -> Bool {
-  after.cues.all_changes(before.cues, (id, earlier, later) => {
-    later.map(cue => without_emails(cue)) == earlier.map(cue => without_emails(cue))
-      or after.discussions.get(id) != before.discussions.get(id)
-  })
-}
-
-fn without_emails(take cue: Cue) -> Cue {
-  cue.call.is_reminded = false
-  if edit cue.pause is some(pause) { pause.call.is_reminded = false }
-  cue
-}
-
-// What this change added to a discussion's transcript. By `transcripts_grow_at_the_end`, there's
-// nothing more.
-fn new_entry(before: State, after: State, id: Text) -> Entry? {
-  key = (id, before.entries.count_under(id) + 1)
-  if before.entries.has(key) { none } else { after.entries.get(key) }
-}
-
-// A sitting by request is an ordinary one, so the rules are given it as that.
-fn new_event(before: State, after: State, id: Text) -> Event? {
-  event = try new_entry(before, after, id)?.event
-  if event is :sat_by_request(chair, replaced_id) { :sat(chair, replaced_id) } else { event }
-}
-
-// An automatic move is held to all the rules that its person's own move would be.
-fn actor(before: State, after: State, tx: Tx, id: Text) -> Text {
-  entry = new_entry(before, after, id) else return tx.user_id
-  if entry.event.is_automatic() { entry.person_id } else { tx.user_id }
-}
-
-pub fn transcripts_grow_at_the_end(before: State, after: State, tx: Tx) -> Bool {
-  after.entries.all_changes(before.entries, ((id, number), earlier, later) => {
-    earlier is not none or (number == before.entries.count_under(id) + 1 and later?.at == tx.now)
-  })
-}
-
-// A discussion's total is what says whether its host can still reword its topic.
-pub fn totals_count_each_post_once(before: State, after: State) -> Bool {
-  after.discussions.all_changes(before.discussions, (id, earlier, later) => {
-    added = if new_event(before, after, id) is some(:posted(_)) { 1 } else { 0 }
-    later?.post_count == (earlier?.post_count else 0) + added
-  })
-}
-
-pub fn posts_come_from_chairs(before: State, after: State, tx: Tx) -> Bool {
-  after.entries.all_changes(before.entries, ((id, _), earlier, later) => {
-    is_new_post = earlier is none and later?.event is some(:posted(_))
-    not is_new_post or before.discussions.get(id)?.floor.is_seated(tx.user_id) == true
-  })
-}
-
-pub fn transcript_is_faithful(before: State, after: State, tx: Tx) -> Bool {
-  after.entries.all_changes(before.entries, ((id, _), earlier, later) => {
-    entry =
-      earlier else return later?.person_id == tx.user_id or later?.event.is_automatic() == true
-    may_remove = entry.person_id == tx.user_id
-      or before.discussions.get(id)?.host_id == tx.user_id
-      or tx.role >= Role.staff.rank()
-    is_removal = entry.event is :posted(_)
-      and later == Entry { ..entry, event: :removed(tx.user_id) }
-    may_remove and is_removal
-  })
-}
+// ## Discussions
 
 pub fn hosts_stay(before: State, after: State, tx: Tx) -> Bool {
   after.discussions.all_changes(before.discussions, (_, earlier, later) => {
@@ -107,26 +28,22 @@ pub fn hosts_stay(before: State, after: State, tx: Tx) -> Bool {
   })
 }
 
+pub fn closed_discussions_stay_still(before: State, after: State) -> Bool {
+  only_topics_change = after.discussions.all_changes(before.discussions, (_, earlier, later) => {
+    if earlier?.is_closed != true { return true }
+    Discussion { topic, is_edited_by_staff, .. } = later else return false
+    later == earlier.map(it => Discussion { ..it, topic, is_edited_by_staff })
+  })
+
+  only_topics_change and after.entries.all_changes(before.entries, ((id, _), earlier, _) => {
+    earlier is not none or before.discussions.get(id)?.is_closed == false
+  })
+}
+
 pub fn only_host_or_staff_close(before: State, after: State, tx: Tx) -> Bool {
   after.discussions.all_changes(before.discussions, (_, earlier, later) => {
     is_closing = later?.is_closed == true and earlier?.is_closed != true
     not is_closing or earlier?.host_id == tx.user_id or tx.role >= Role.staff.rank()
-  })
-}
-
-pub fn only_host_or_staff_time_calls(before: State, after: State, tx: Tx) -> Bool {
-  after.discussions.all_changes(before.discussions, (_, earlier, later) => {
-    discussion = earlier else return true
-    later?.call_length == discussion.call_length
-      or discussion.host_id == tx.user_id
-      or tx.role >= Role.staff.rank()
-  })
-}
-
-pub fn closings_show(before: State, after: State) -> Bool {
-  after.discussions.all_changes(before.discussions, (id, earlier, later) => {
-    is_closing = later?.is_closed == true and earlier?.is_closed != true
-    is_closing == (new_event(before, after, id) is some(:closed))
   })
 }
 
@@ -152,16 +69,116 @@ pub fn staff_edits_are_marked(before: State, after: State, tx: Tx) -> Bool {
   })
 }
 
-pub fn closed_discussions_stay_still(before: State, after: State) -> Bool {
-  only_topics_change = after.discussions.all_changes(before.discussions, (_, earlier, later) => {
-    if earlier?.is_closed != true { return true }
-    Discussion { topic, is_edited_by_staff, .. } = later else return false
-    later == earlier.map(it => Discussion { ..it, topic, is_edited_by_staff })
-  })
+// A `where` on their types would refuse rows that an earlier release saved.
+pub fn names_and_topics_are_plain(before: State, after: State) -> Bool {
+  after.names.all_new_values(before.names, name => name, name => is_plain(name))
+    and after.discussions.all_new_values(
+      before.discussions,
+      it => it.topic.title,
+      title => is_plain(title),
+    )
+}
 
-  only_topics_change and after.entries.all_changes(before.entries, ((id, _), earlier, _) => {
-    earlier is not none or before.discussions.get(id)?.is_closed == false
+// ## The chairs and the line
+// Their conditions are in fair_play.stet, as are all that compare one floor with the next.
+
+// Tests the floor of each discussion that has changed. A new one starts from an empty floor.
+pub fn all_floors(before: State, after: State, tx: Tx, rule: fn(Change) -> Bool) -> Bool {
+  empty = Floor()
+  after.discussions.all_changes(before.discussions, (id, earlier, later) => {
+    discussion = later else return true
+    rule(Change {
+      before: if earlier is some(saved) { saved.floor } else { empty },
+      after: discussion.floor,
+      event: new_event(before, after, id),
+      cue_before: before.cues.get(id),
+      cue_after: after.cues.get(id),
+      call_length: discussion.call_length,
+      actor_id: actor(before, after, tx, id),
+      may_skip: discussion.host_id == tx.user_id or tx.role >= Role.staff.rank(),
+      now: tx.now,
+    })
   })
+}
+
+// An automatic move is held to all the rules that its person's own move would be.
+fn actor(before: State, after: State, tx: Tx, id: Text) -> Text {
+  entry = new_entry(before, after, id) else return tx.user_id
+  if entry.event.is_automatic() { entry.person_id } else { tx.user_id }
+}
+
+fn is_in_line(db: State, id: Text, person_id: Text) -> Bool {
+  db.discussions.get(id)?.floor.is_waiting(person_id) == true
+}
+
+// ## Posts and the transcript
+
+pub fn posts_come_from_chairs(before: State, after: State, tx: Tx) -> Bool {
+  after.entries.all_changes(before.entries, ((id, _), earlier, later) => {
+    is_new_post = earlier is none and later?.event is some(:posted(_))
+    not is_new_post or before.discussions.get(id)?.floor.is_seated(tx.user_id) == true
+  })
+}
+
+pub fn transcript_is_faithful(before: State, after: State, tx: Tx) -> Bool {
+  after.entries.all_changes(before.entries, ((id, _), earlier, later) => {
+    entry =
+      earlier else return later?.person_id == tx.user_id or later?.event.is_automatic() == true
+    may_remove = entry.person_id == tx.user_id
+      or before.discussions.get(id)?.host_id == tx.user_id
+      or tx.role >= Role.staff.rank()
+    is_removal = entry.event is :posted(_)
+      and later == Entry { ..entry, event: :removed(tx.user_id) }
+    may_remove and is_removal
+  })
+}
+
+pub fn transcripts_grow_at_the_end(before: State, after: State, tx: Tx) -> Bool {
+  after.entries.all_changes(before.entries, ((id, number), earlier, later) => {
+    earlier is not none or (number == before.entries.count_under(id) + 1 and later?.at == tx.now)
+  })
+}
+
+// The rules that use `new_event` look only at discussions that have changed. This keeps an entry
+// from getting past them by coming alone.
+pub fn entries_come_with_changes(before: State, after: State) -> Bool {
+  after.entries.all_changes(before.entries, ((id, _), earlier, _) => {
+    earlier is not none or after.discussions.get(id) != before.discussions.get(id)
+  })
+}
+
+// A discussion's total is what says whether its host can still reword its topic.
+pub fn totals_count_each_post_once(before: State, after: State) -> Bool {
+  after.discussions.all_changes(before.discussions, (id, earlier, later) => {
+    added = if new_event(before, after, id) is some(:posted(_)) { 1 } else { 0 }
+    later?.post_count == (earlier?.post_count else 0) + added
+  })
+}
+
+pub fn closings_show(before: State, after: State) -> Bool {
+  after.discussions.all_changes(before.discussions, (id, earlier, later) => {
+    is_closing = later?.is_closed == true and earlier?.is_closed != true
+    is_closing == (new_event(before, after, id) is some(:closed))
+  })
+}
+
+// What this change added to a discussion's transcript. By `transcripts_grow_at_the_end`, there's
+// nothing more.
+fn new_entry(before: State, after: State, id: Text) -> Entry? {
+  key = (id, before.entries.count_under(id) + 1)
+  if before.entries.has(key) { none } else { after.entries.get(key) }
+}
+
+// A sitting by request is an ordinary one, so the rules are given it as that.
+fn new_event(before: State, after: State, id: Text) -> Event? {
+  event = try new_entry(before, after, id)?.event
+  if event is :sat_by_request(chair, replaced_id) { :sat(chair, replaced_id) } else { event }
+}
+
+// ## Applause
+
+pub fn applause_is_ones_own(before: State, after: State, tx: Tx) -> Bool {
+  after.applause.all_changes(before.applause, ((_, _, id), _, _) => id == tx.user_id)
 }
 
 pub fn applause_is_for_others_posts(before: State, after: State) -> Bool {
@@ -173,54 +190,7 @@ pub fn applause_is_for_others_posts(before: State, after: State) -> Bool {
   })
 }
 
-pub fn only_own_settings_change(before: State, after: State, tx: Tx) -> Bool {
-  after.wants_reminders.all_changes(before.wants_reminders, (id, _, _) => id == tx.user_id)
-    and after.bookmarks.all_changes(before.bookmarks, ((id, _), _, later) => {
-      id == tx.user_id and (later?.owner else id) == id
-    })
-}
-
-// A `where` on their types would refuse rows that an earlier release saved.
-pub fn names_and_topics_are_plain(before: State, after: State) -> Bool {
-  after.names.all_new_values(before.names, name => name, name => is_plain(name))
-    and after.discussions.all_new_values(
-      before.discussions,
-      it => it.topic.title,
-      title => is_plain(title),
-    )
-}
-
-fn tally_key(tx: Tx) -> (Text, Moment) { (tx.user_id, tx.now.round_down(24h)) }
-fn tally(db: State, tx: Tx) -> Tally { db.tallies.get(tally_key(tx)) else Tally {} }
-
-// Only the caller's tally for today changes, and by just what they did. Nothing is given back.
-pub fn tallies_count_each_act_once(before: State, after: State, tx: Tx) -> Bool {
-  topics = after.discussions.total_change(before.discussions, _ => 1)
-  posts = after.discussions.total_change(before.discussions, it => it.post_count)
-  places = after.discussions.total_change(before.discussions, it => {
-    if it.floor.is_waiting(tx.user_id) { 1 } else { 0 }
-  })
-
-  (earlier, later) = (tally(before, tx), tally(after, tx))
-  after.tallies.all_changes(before.tallies, (key, _, _) => key == tally_key(tx))
-    and later.topics == earlier.topics + topics
-    and later.posts == earlier.posts + posts
-    and later.joins == earlier.joins + max(places, 0)
-}
-
-pub fn daily_limits_hold(before: State, after: State, tx: Tx) -> Bool {
-  today = tally(after, tx)
-  after.discussions.all_changes(
-    before.discussions,
-    (_, earlier, _) => earlier is not none or today.topics <= 10,
-  )
-    and all_floors(before, after, tx, change => {
-      is_joining = change.after.is_waiting(tx.user_id) and not change.before.is_waiting(tx.user_id)
-      is_owed_a_post = change.before.sitters.any(it => it.person_id == tx.user_id and it.posts < 2)
-      (not is_joining or tally(before, tx).joins < today.joins <= 100)
-        and (change.event is not some(:posted(_)) or is_owed_a_post or today.posts <= 200)
-    })
-}
+// ## Requests
 
 // Staff end the requests of someone whom they disable. Nobody else can end one that's still of use.
 pub fn requests_are_ones_own(before: State, after: State, tx: Tx) -> Bool {
@@ -248,15 +218,22 @@ fn leaves_no_request(before: State, after: State, id: Text, person_id: Text) -> 
     or not is_in_line(before, id, person_id)
 }
 
-fn is_in_line(db: State, id: Text, person_id: Text) -> Bool {
-  db.discussions.get(id)?.floor.is_waiting(person_id) == true
-}
-
 // Any other sitting is the caller's own, by `seats_only_the_front`.
 pub fn seatings_were_asked_for(before: State, after: State) -> Bool {
   after.entries.all_changes(before.entries, ((id, _), _, later) => {
     entry = later else return true
     entry.event is not :sat_by_request(_, _) or before.requests.has((entry.person_id, id))
+  })
+}
+
+// ## Calls, skips and lapses
+
+pub fn only_host_or_staff_time_calls(before: State, after: State, tx: Tx) -> Bool {
+  after.discussions.all_changes(before.discussions, (_, earlier, later) => {
+    discussion = earlier else return true
+    later?.call_length == discussion.call_length
+      or discussion.host_id == tx.user_id
+      or tx.role >= Role.staff.rank()
   })
 }
 
@@ -268,6 +245,23 @@ pub fn places_are_safe_after_a_start(before: State, after: State, tx: Tx) -> Boo
       has_waited or later?.event is not some(:lapsed | :skipped(_))
     })
 }
+
+// The rules on calls look only at discussions that have changed. This keeps a cue from getting past
+// them by changing alone, though its emails may be noted at any time.
+pub fn cues_come_with_changes(before: State, after: State) -> Bool {
+  after.cues.all_changes(before.cues, (id, earlier, later) => {
+    later.map(cue => without_emails(cue)) == earlier.map(cue => without_emails(cue))
+      or after.discussions.get(id) != before.discussions.get(id)
+  })
+}
+
+fn without_emails(take cue: Cue) -> Cue {
+  cue.call.is_reminded = false
+  if edit cue.pause is some(pause) { pause.call.is_reminded = false }
+  cue
+}
+
+// ## Second chances
 
 // By `keeps_the_line_in_order`, nobody else goes to the front of a queue that has people in it.
 pub fn places_are_taken_back_once(before: State, after: State, tx: Tx) -> Bool {
@@ -299,3 +293,38 @@ pub fn notices_follow_lapses(before: State, after: State, tx: Tx) -> Bool {
     not is_joining or not after.notices.has((tx.user_id, id))
   })
 }
+
+// ## Daily limits
+
+// Only the caller's tally for today changes, and by just what they did. Nothing is given back.
+pub fn tallies_count_each_act_once(before: State, after: State, tx: Tx) -> Bool {
+  topics = after.discussions.total_change(before.discussions, _ => 1)
+  posts = after.discussions.total_change(before.discussions, it => it.post_count)
+  places = after.discussions.total_change(before.discussions, it => {
+    if it.floor.is_waiting(tx.user_id) { 1 } else { 0 }
+  })
+
+  (earlier, later) = (tally(before, tx), tally(after, tx))
+  after.tallies.all_changes(before.tallies, (key, _, _) => key == tally_key(tx))
+    and later.topics == earlier.topics + topics
+    and later.posts == earlier.posts + posts
+    and later.joins == earlier.joins + max(places, 0)
+}
+
+pub fn daily_limits_hold(before: State, after: State, tx: Tx) -> Bool {
+  today = tally(after, tx)
+  after.discussions.all_changes(
+    before.discussions,
+    (_, earlier, _) => earlier is not none or today.topics <= 10,
+  )
+    and all_floors(before, after, tx, change => {
+      is_joining = change.after.is_waiting(tx.user_id) and not change.before.is_waiting(tx.user_id)
+      is_owed_a_post = change.before.sitters.any(it => it.person_id == tx.user_id and it.posts < 2)
+      (not is_joining or tally(before, tx).joins < today.joins <= 100)
+        and (change.event is not some(:posted(_)) or is_owed_a_post or today.posts <= 200)
+    })
+}
+
+fn tally_key(tx: Tx) -> (Text, Moment) { (tx.user_id, tx.now.round_down(24h)) }
+
+fn tally(db: State, tx: Tx) -> Tally { db.tallies.get(tally_key(tx)) else Tally {} }

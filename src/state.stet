@@ -11,7 +11,7 @@ import ./call_times { Call, Pause, new_call }
 import ./cues
 import ./floor { Floor }
 import ./roles { Role }
-import ./rules
+import ./rule_list
 
 // A form shows the message that follows each `where`.
 pub type UserName = Text
@@ -205,163 +205,16 @@ pub State is saved_state.Stored {
   }
 
   // This runs after every change, whichever mutation, job or sign-up made it. If a rule is broken,
-  // nothing is saved. Each `proved require` shows that none of them can break that rule.
+  // nothing is saved.
   fn rules(before: State, after: State, edit tx: saved_state.Tx) {
-    State { names, applause, .. } = after
-
-    only_own_name = names.all_changes(before.names, (member_id, _, _) => member_id == tx.user_id)
-    kept_names = tx.keeps_rule(
-      "only staff can set someone else's name",
-      only_own_name or tx.role >= Role.staff.rank(),
-    )
-    proved require kept_names
-
-    own_settings = rules.only_own_settings_change(before, after, tx)
-    kept_settings = tx.keeps_rule("a member's settings and bookmarks are their own", own_settings)
-    proved require kept_settings
-
-    hosts_stay = rules.hosts_stay(before, after, tx)
-    kept_hosts = tx.keeps_rule("whoever opens a discussion is its host for good", hosts_stay)
-    proved require kept_hosts
-
-    stays_closed = rules.closed_discussions_stay_still(before, after)
-    kept_closed = tx.keeps_rule("nobody posts or moves in a closed discussion", stays_closed)
-    proved require kept_closed
-
-    may_close = rules.only_host_or_staff_close(before, after, tx)
-    kept_open = tx.keeps_rule("only the host or staff can close a discussion", may_close)
-    proved require kept_open
-
-    topics_stay = rules.topics_stay_once_answered(before, after, tx)
-    kept_topics = tx.keeps_rule("only staff, or at first the host, can reword a topic", topics_stay)
-    proved require kept_topics
-
-    in_turn = rules.all_floors(before, after, tx, change => change.seats_only_the_front())
-    kept_turns = tx.keeps_rule("only the person at the front can take a chair", in_turn)
-    proved require kept_turns
-
-    not_early = rules.all_floors(before, after, tx, change => change.unseats_nobody_early())
-    kept_chairs = tx.keeps_rule("nobody loses their chair before their time", not_early)
-    proved require kept_chairs
-
-    by_seniority = rules.all_floors(before, after, tx, change => change.keeps_the_seating_order())
-    kept_seniority = tx.keeps_rule("sitters stay in the order that they sat down", by_seniority)
-    proved require kept_seniority
-
-    in_order = rules.all_floors(before, after, tx, change => change.keeps_the_line_in_order())
-    kept_order = tx.keeps_rule("the line keeps its order", in_order)
-    proved require kept_order
-
-    remembered = rules.all_floors(before, after, tx, change => change.remembers_who_sat())
-    kept_memory = tx.keeps_rule("only those who have never sat are first-timers", remembered)
-    proved require kept_memory
-
-    from_chairs = rules.posts_come_from_chairs(before, after, tx)
-    kept_posting = tx.keeps_rule("only someone who has a chair can post", from_chairs)
-    proved require kept_posting
-
-    is_faithful = rules.transcript_is_faithful(before, after, tx)
-    kept_words = tx.keeps_rule("nobody puts words in another's mouth", is_faithful)
-    proved require kept_words
-
-    at_the_end = rules.transcripts_grow_at_the_end(before, after, tx)
-    kept_sequence = tx.keeps_rule("a new entry comes last, and is dated now", at_the_end)
-    proved require kept_sequence
-
-    accompanied = rules.entries_come_with_changes(before, after)
-    kept_company = tx.keeps_rule("an entry comes with a change to its discussion", accompanied)
-    proved require kept_company
-
-    counted = rules.all_floors(before, after, tx, change => change.counts_each_post_once())
-    kept_counts = tx.keeps_rule("each post counts once toward its author's turn", counted)
-    proved require kept_counts
-
-    totaled = rules.totals_count_each_post_once(before, after)
-    kept_totals = tx.keeps_rule("each post counts once in its discussion's total", totaled)
-    proved require kept_totals
-
-    is_complete = rules.all_floors(before, after, tx, change => change.records_every_move())
-    kept_record = tx.keeps_rule("every sit, stand and skip shows in the transcript", is_complete)
-    proved require kept_record
-
-    is_true = rules.all_floors(before, after, tx, change => change.records_only_what_happened())
-    kept_truth = tx.keeps_rule("the transcript shows only what happened", is_true)
-    proved require kept_truth
-
-    closings_show = rules.closings_show(before, after)
-    kept_ending = tx.keeps_rule("the transcript shows a closing when there is one", closings_show)
-    proved require kept_ending
-
-    own_applause = applause.all_changes(before.applause, ((_, _, id), _, _) => id == tx.user_id)
-    kept_applause = tx.keeps_rule("nobody applauds for someone else", own_applause)
-    proved require kept_applause
-
-    for_others = rules.applause_is_for_others_posts(before, after)
-    kept_modesty = tx.keeps_rule("applause is for another's post in an open discussion", for_others)
-    proved require kept_modesty
-
-    are_plain = rules.names_and_topics_are_plain(before, after)
-    kept_plain = tx.keeps_rule("a new name or topic is one line of visible text", are_plain)
-    proved require kept_plain
-
-    only_absent = rules.all_floors(before, after, tx, change => change.skips_only_the_absent())
-    kept_places = tx.keeps_rule("nobody is skipped before their call has ten minutes", only_absent)
-    proved require kept_places
-
-    are_marked = rules.staff_edits_are_marked(before, after, tx)
-    kept_marks = tx.keeps_rule("a topic is marked exactly when staff have edited it", are_marked)
-    proved require kept_marks
-
-    // A proof can't tell which discussions `add_to_change` finds, so these two are only checked.
-    // The times that it works out are proved in cues.stet.
-    are_timed = rules.all_floors(before, after, tx, change => change.cuts_no_call_short())
-    tx.guard_rule("a call counts only time in which they could sit", are_timed)
-
-    cues_follow = rules.cues_come_with_changes(before, after)
-    tx.guard_rule("a call's times change only with its discussion", cues_follow)
-
-    are_tallied = rules.tallies_count_each_act_once(before, after, tx)
-    kept_tallies = tx.keeps_rule("each topic, join and post counts once in its day", are_tallied)
-    proved require kept_tallies
-
-    within_limits = rules.daily_limits_hold(before, after, tx)
-    kept_limits = tx.keeps_rule("no member gets past a daily limit", within_limits)
-    proved require kept_limits
-
-    own_requests = rules.requests_are_ones_own(before, after, tx)
-    kept_requests = tx.keeps_rule("only someone in line can ask for their own seat", own_requests)
-    proved require kept_requests
-
-    requests_end = rules.requests_end_with_places(before, after, tx)
-    kept_ends = tx.keeps_rule("a request ends when its person is out of the line", requests_end)
-    proved require kept_ends
-
-    were_asked = rules.seatings_were_asked_for(before, after)
-    kept_consent = tx.keeps_rule("nobody is seated unless they press or have asked", were_asked)
-    proved require kept_consent
-
-    may_time = rules.only_host_or_staff_time_calls(before, after, tx)
-    kept_lengths = tx.keeps_rule("only the host or staff can say how long calls last", may_time)
-    proved require kept_lengths
-
-    ran_out = rules.all_floors(before, after, tx, change => change.lapses_only_a_spent_call())
-    kept_calls = tx.keeps_rule("no call lapses before it has run its length", ran_out)
-    proved require kept_calls
-
-    // Like the two other rules about cues, this is only checked.
-    lengths_stay = rules.all_floors(before, after, tx, change => change.resizes_no_call())
-    tx.guard_rule("a call keeps the length that was set when it began", lengths_stay)
-
-    had_grace = rules.places_are_safe_after_a_start(before, after, tx)
-    kept_grace = tx.keeps_rule("no skip or lapse comes within ten minutes of a start", had_grace)
-    proved require kept_grace
-
-    are_earned = rules.places_are_taken_back_once(before, after, tx)
-    kept_chances = tx.keeps_rule("a place is taken back once, within a day of a lapse", are_earned)
-    proved require kept_chances
-
-    notices_hold = rules.notices_follow_lapses(before, after, tx)
-    kept_notices = tx.keeps_rule("a notice is of a real lapse, and ends at a join", notices_hold)
-    proved require kept_notices
+    rule_list.on_members(before, after, edit tx)
+    rule_list.on_discussions(before, after, edit tx)
+    rule_list.on_chairs_and_line(before, after, edit tx)
+    rule_list.on_posts_and_transcript(before, after, edit tx)
+    rule_list.on_applause(before, after, edit tx)
+    rule_list.on_requests(before, after, edit tx)
+    rule_list.on_calls_skips_and_lapses(before, after, edit tx)
+    rule_list.on_second_chances(before, after, edit tx)
+    rule_list.on_daily_limits(before, after, edit tx)
   }
 }
