@@ -7,21 +7,18 @@ import ./floor { full_floor }
 // hosts every discussion. In "cars" and in "closed", Ann, Bo, Cy and Di are seated, and Ed and Flo
 // are in line. Di's count of posts is two and Ann's one, so Ed is called the next day. All that has
 // happened in "trams" is a skip, in "marked" an edit by staff, and in "shut" its closing. `tallies`
-// are the user's for today, before the edit and after it. `askers` have asked for a seat in "cars".
-// `rows` has anything else that was there before.
+// are the user's for today, before the edit and after it. `rows` has anything else that was there
+// before. Unless it says otherwise, the server started at the epoch.
 fn broken_rule(
   user_id: Str,
   role: Int = 0,
   now: Moment = Moment.epoch(),
   tallies: (Tally, Tally) = (Tally {}, Tally {}),
-  askers: [Text] = [],
-  started_at: Moment = Moment.epoch(),
   rows: State = State {},
   make_edit: fn(edit State),
 ) -> Text? {
   var before = copy rows
-  before.starts.insert(this_run, started_at)
-  for name in askers { before.requests.insert((name, "cars"), Moment.epoch()) }
+  if not before.starts.has(this_run) { before.starts.insert(this_run, Moment.epoch()) }
   today = (Text(user_id), now.round_down(24h))
   before.tallies.insert(today, tallies.0)
   var cars = Discussion { ..hosted_by("hana"), floor: floor_with_line(), post_count: 1 }
@@ -39,6 +36,25 @@ fn broken_rule(
   make_edit(edit after)
   saved_state.run_rules(before, after, edit tx)
   tx.broken_rule.map(it => "{it.text()}")
+}
+
+// Each of these has asked for a seat in "cars".
+fn with_requests(askers: [Text]) -> State {
+  var rows = State {}
+  for name in askers { rows.requests.insert((name, "cars"), Moment.epoch()) }
+  rows
+}
+
+fn with_start(at: Moment) -> State {
+  var rows = State {}
+  rows.starts.insert(this_run, at)
+  rows
+}
+
+fn with_notice(notice: Notice?, key: (Text, Text) = ("gus", "cars")) -> State {
+  var rows = State {}
+  if notice is some(it) { rows.notices.insert(key, it) }
+  rows
 }
 
 const one_topic = (Tally {}, Tally { topics: 1 })
@@ -465,14 +481,15 @@ test "only someone in line can ask for their own seat" {
   expect broken_rule("hana", admin, db => db.requests.put(("ed", "cars"), next_day)) == rule
 
   (name, role) = each(("ed", 0), ("sam", Role.staff.rank()), ("hana", 0))
-  broken = broken_rule(name, role, askers: ["ed"], db => db.requests.remove(("ed", "cars")))
+  broken =
+    broken_rule(name, role, rows: with_requests(["ed"]), db => db.requests.remove(("ed", "cars")))
   if name == "hana" { expect broken == rule } else { expect broken is none }
 }
 
 test "a request ends when its person is out of the line" {
   (name, now) = (each("ed", "flo", "hana"), next_day + 10m)
   (leaver, is_ended) = (if name == "hana" { "ed" } else { name }, each(false, true))
-  broken = broken_rule(name, now: now, askers: ["ed", "flo"], db => {
+  broken = broken_rule(name, now: now, rows: with_requests(["ed", "flo"]), db => {
     _ = db.discussions.update("cars", cars => cars.floor.leave_line(leaver))
     if name == "hana" { record(edit db, name, :skipped(leaver), now) }
     if is_ended { db.requests.remove((leaver, "cars")) }
@@ -489,7 +506,7 @@ fn seating(
   askers: [Text],
   event: Event = :sat_by_request(1, "ann"),
 ) -> Text? {
-  broken_rule("", now: now, askers: askers, db => {
+  broken_rule("", now: now, rows: with_requests(askers), db => {
     _ = db.discussions.update("cars", cars => {
       if name != "ed" { cars.floor.leave_line("ed") }
       _ = cars.floor.stand_up("ann")
@@ -513,8 +530,11 @@ test "a seating by request is held to the rules of any sitting" {
   expect seating("ed", next_day - 1ms, ["ed"]) == "nobody loses their chair before their time"
   expect seating("ed", next_day, ["ed"], each(:sat_by_request(2, "ann"), :sat_by_request(1, none)))
     == "every sit, stand and skip shows in the transcript"
-  expect broken_rule("", askers: ["ed"], db => record(edit db, "ed", :sat_by_request(1, "ann")))
-    == "the transcript shows only what happened"
+  expect broken_rule(
+    "",
+    rows: with_requests(["ed"]),
+    db => record(edit db, "ed", :sat_by_request(1, "ann")),
+  ) == "the transcript shows only what happened"
 }
 
 test "only the host or staff can say how long calls last" {
@@ -530,7 +550,7 @@ test "only the host or staff can say how long calls last" {
 
 // The server says that someone's call has lapsed, and puts `leaver` out of the line.
 fn lapse(name: Text, now: Moment, leaver: Text?, started_at: Moment = next_day) -> Text? {
-  broken_rule("", now: now, started_at: started_at, db => {
+  broken_rule("", now: now, rows: with_start(started_at), db => {
     if leaver is some(id) {
       _ = db.discussions.update("cars", cars => cars.floor.leave_line(id))
     }
@@ -555,19 +575,13 @@ test "no skip or lapse comes within ten minutes of a start" {
   (started_at, expected) = each<(Moment, Text?)>((now - 10m, none), (now - 10m + 1ms, rule))
   expect lapse("ed", now, "ed", started_at) == expected
   (name, role) = each(("hana", 0), ("sam", Role.staff.rank()))
-  expect expected == broken_rule(name, role, now, started_at: started_at, db => {
+  expect expected == broken_rule(name, role, now, rows: with_start(started_at), db => {
     _ = db.discussions.update("cars", cars => cars.floor.leave_line("ed"))
     record(edit db, name, :skipped("ed"), now)
   })
 }
 
 const lapse_notice = Notice.lapsed(Moment.epoch())
-
-fn with_notice(notice: Notice?, key: (Text, Text) = ("gus", "cars")) -> State {
-  var rows = State {}
-  if notice is some(it) { rows.notices.insert(key, it) }
-  rows
-}
 
 // Gus takes his place back in "cars", and `also` is done in the same change.
 fn taking_back(rows: State, now: Moment = Moment.epoch(), also: fn(edit State)) -> Text? {
