@@ -1,6 +1,6 @@
 // These tests break each rule in `State.rules` on purpose. The mutations never do, so nothing else
 // would notice if a rule were weakened or removed. Each names the rule that has to refuse, since
-// another might refuse the same edit.
+// another might refuse the same edit. They're in the order of rule_list.stet.
 import ./floor { full_floor }
 
 // Returns the first rule that `user_id` breaks by this edit, starting from a State in which Hana
@@ -61,7 +61,14 @@ const one_topic = (Tally {}, Tally { topics: 1 })
 const one_join = (Tally {}, Tally { joins: 1 })
 const one_post = (Tally {}, Tally { posts: 1 })
 
+const next_day = Moment.epoch() + 24h
+
 const flo_skipped = Entry { person_id: "hana", at: Moment.epoch(), event: :skipped("flo") }
+
+fn hosted_by(host_id: Str) -> Discussion {
+  topic = Topic { title: "Ban cars?", introduction: "" }
+  Discussion { host_id, topic, opened_at: Moment.epoch(), active_at: Moment.epoch() }
+}
 
 fn floor_with_line() -> Floor {
   var floor = full_floor()
@@ -70,6 +77,30 @@ fn floor_with_line() -> Floor {
   floor
 }
 
+fn post_by(person_id: Text, text: PostText, chair: Chair = 1) -> Entry {
+  Entry { person_id, at: Moment.epoch(), event: :posted(Post { text, chair, reply_to: none }) }
+}
+
+// Like `broken_rule`, for an edit of the floor in "cars" that adds `event` to its transcript.
+fn foul(
+  user_id: Str,
+  now: Moment = next_day,
+  event: Event? = none,
+  make_edit: fn(edit Floor),
+) -> Text? {
+  broken_rule(user_id, now: now, db => {
+    _ = db.discussions.update("cars", cars => make_edit(edit cars.floor))
+    if event is some(added) { record(edit db, user_id, added, now) }
+  })
+}
+
+fn record(edit db: State, person_id: Text, event: Event, at: Moment = Moment.epoch()) {
+  db.entries.insert(("cars", 2), Entry { person_id, at, event })
+  _ = db.discussions.update("cars", it => it.active_at = next_day)
+}
+
+// ## Members
+
 test "only staff can set someone else's name" {
   rule = "only staff can set someone else's name"
   expect broken_rule("ann", current => current.names.put("ann", "Ann")) is none
@@ -77,10 +108,17 @@ test "only staff can set someone else's name" {
   expect broken_rule("bo", Role.staff.rank(), current => current.names.put("ann", "Ann")) is none
 }
 
-fn hosted_by(host_id: Str) -> Discussion {
-  topic = Topic { title: "Ban cars?", introduction: "" }
-  Discussion { host_id, topic, opened_at: Moment.epoch(), active_at: Moment.epoch() }
+test "a member's settings and bookmarks are their own" {
+  rule = "a member's settings and bookmarks are their own"
+  bookmark = Private("ann", Bookmark { last_entry: 1, post_count: 1 })
+  expect broken_rule("ann", db => db.bookmarks.put(("ann", "cars"), bookmark)) is none
+  expect broken_rule("bo", db => db.bookmarks.put(("ann", "cars"), bookmark)) == rule
+  expect broken_rule("bo", db => db.bookmarks.put(("bo", "cars"), bookmark)) == rule
+  expect broken_rule("ann", db => db.wants_reminders.put("ann", false)) is none
+  expect broken_rule("bo", db => db.wants_reminders.put("ann", false)) == rule
 }
+
+// ## Discussions
 
 fn bo_opens(edit db: State) { db.discussions.put("new", hosted_by("bo")) }
 
@@ -92,9 +130,22 @@ test "whoever opens a discussion is its host for good" {
   expect broken_rule(each("bo", "hana"), db => db.discussions.remove("cars")) == rule
 }
 
-fn record(edit db: State, person_id: Text, event: Event, at: Moment = Moment.epoch()) {
-  db.entries.insert(("cars", 2), Entry { person_id, at, event })
-  _ = db.discussions.update("cars", it => it.active_at = next_day)
+test "nobody posts or moves in a closed discussion" {
+  rule = "nobody posts or moves in a closed discussion"
+  id = each("closed", "missing")
+  expect broken_rule("bo", db => db.entries.put((id, 2), post_by("bo", "No"))) == rule
+  expect rule == broken_rule(
+    "gus",
+    db => _ = db.discussions.update("closed", it => it.floor.join_line("gus")),
+  )
+}
+
+test "closing is for good, even for a host who is an admin" {
+  expect "nobody posts or moves in a closed discussion" == broken_rule(
+    "hana",
+    Role.admin.rank(),
+    db => _ = db.discussions.update("closed", it => it.is_closed = false),
+  )
 }
 
 fn close_quietly(edit db: State) { _ = db.discussions.update("cars", it => it.is_closed = true) }
@@ -110,20 +161,6 @@ test "only the host or staff can close a discussion" {
   expect closing_by("hana") is none
   expect closing_by("sam", Role.staff.rank()) is none
   expect closing_by(each("ann", "ed", "gus", "")) == "only the host or staff can close a discussion"
-}
-
-test "the transcript shows a closing when there is one" {
-  rule = "the transcript shows a closing when there is one"
-  expect broken_rule("hana", db => close_quietly(edit db)) == rule
-  expect broken_rule("hana", db => record(edit db, "hana", :closed)) == rule
-}
-
-test "closing is for good, even for a host who is an admin" {
-  expect "nobody posts or moves in a closed discussion" == broken_rule(
-    "hana",
-    Role.admin.rank(),
-    db => _ = db.discussions.update("closed", it => it.is_closed = false),
-  )
 }
 
 fn reword(edit db: State, id: Text) {
@@ -159,20 +196,15 @@ test "a topic is marked exactly when staff have edited it" {
   expect broken is none
 }
 
-const next_day = Moment.epoch() + 24h
-
-// The same, for an edit of the floor in "cars" that adds `event` to its transcript.
-fn foul(
-  user_id: Str,
-  now: Moment = next_day,
-  event: Event? = none,
-  make_edit: fn(edit Floor),
-) -> Text? {
-  broken_rule(user_id, now: now, db => {
-    _ = db.discussions.update("cars", cars => make_edit(edit cars.floor))
-    if event is some(added) { record(edit db, user_id, added, now) }
-  })
+test "a new name or topic is one line of visible text" {
+  rule = "a new name or topic is one line of visible text"
+  text = each("eve\u{202e}", "\u{200e}", "Two\nlines")
+  expect broken_rule("eve", db => db.names.put("eve", text)) == rule
+  odd = Discussion { ..hosted_by("hana"), topic: Topic { title: text, introduction: "" } }
+  expect broken_rule("hana", db => db.discussions.put(each("new", "trams"), odd)) == rule
 }
+
+// ## The chairs and the line
 
 test "only the person at the front can take a chair" {
   rule = "only the person at the front can take a chair"
@@ -224,38 +256,6 @@ test "the line keeps its order" {
   })
 }
 
-test "every sit, stand and skip shows in the transcript" {
-  rule = "every sit, stand and skip shows in the transcript"
-
-  // Each of these is missing, or is wrong for all three moves.
-  events: List<Event?> = [
-    none, :sat(1, none), :sat(1, "bo"), :sat(2, "ann"), :stood(1), :skipped("flo"),
-  ]
-  for event in events {
-    expect foul("ed", event: event, it => it.take_chair("ed", next_day)) == rule
-    expect foul("bo", event: event, it => _ = it.stand_up("bo")) == rule
-    expect foul("hana", event: event, it => it.leave_line("ed")) == rule
-  }
-}
-
-test "the transcript shows only what happened" {
-  rule = "the transcript shows only what happened"
-  events: List<Event> = [
-    :sat(1, "ann"), :sat(2, "bo"), :stood(2), :skipped("ed"), :skipped("gus"), :removed("hana"),
-  ]
-  name = each("bo", "ed", "hana")
-  for event in events {
-    expect foul(name, event: event, _ => {}) == rule
-  }
-
-  // Ed leaves by himself, and Bo passes his post off as coming from Ann's chair.
-  expect foul("ed", event: :skipped("ed"), it => it.leave_line("ed")) == rule
-  expect rule == broken_rule("bo", db => {
-    db.entries.put(("cars", 2), post_by("bo", "No", chair: 1))
-    count(edit db, "bo")
-  })
-}
-
 test "nobody counts as having sat unless they were seen in a chair" {
   var fresh = hosted_by("ed")
   fresh.floor.join_line("ed")
@@ -265,9 +265,7 @@ test "nobody counts as having sat unless they were seen in a chair" {
     == "only those who have never sat are first-timers"
 }
 
-fn post_by(person_id: Text, text: PostText, chair: Chair = 1) -> Entry {
-  Entry { person_id, at: Moment.epoch(), event: :posted(Post { text, chair, reply_to: none }) }
-}
+// ## Posts and the transcript
 
 // Adds to a sitter's count of posts, and to the discussion's.
 fn count(edit db: State, person_id: Text, toward_turn: Int = 1, in_total: Int = 1) {
@@ -280,49 +278,6 @@ fn count(edit db: State, person_id: Text, toward_turn: Int = 1, in_total: Int = 
 fn bo_posts(edit db: State, number: Int = 2, toward_turn: Int = 1, in_total: Int = 1) {
   db.entries.put(("cars", number), post_by("bo", "No", chair: 2))
   count(edit db, "bo", toward_turn, in_total)
-}
-
-test "each post counts once toward its author's turn" {
-  rule = "each post counts once toward its author's turn"
-  expect broken_rule("bo", db => bo_posts(edit db, toward_turn: each(0, 2))) == rule
-  expect broken_rule("bo", db => count(edit db, "bo", in_total: 0)) == rule
-}
-
-test "an entry comes with a change to its discussion" {
-  rule = "an entry comes with a change to its discussion"
-  expect broken_rule("bo", db => bo_posts(edit db, toward_turn: 0, in_total: 0)) == rule
-  event: Event = each(:sat(1, "ann"), :stood(1), :skipped("ed"), :removed("ann"), :closed)
-  entry = Entry { person_id: "hana", at: Moment.epoch(), event }
-  expect broken_rule("hana", db => db.entries.put(("cars", 2), entry)) == rule
-}
-
-test "a sitter can't set their count back, even by withdrawing the post" {
-  expect "each post counts once toward its author's turn" == broken_rule("ann", db => {
-    _ = db.discussions.update("cars", cars => cars.floor = floor_with_line())
-    if each(false, true) {
-      _ = db.entries.update(("cars", 1), it => it.event = :removed("ann"))
-    }
-  })
-}
-
-test "each post counts once in its discussion's total" {
-  rule = "each post counts once in its discussion's total"
-  expect broken_rule("bo", db => bo_posts(edit db, in_total: each(0, 2))) == rule
-  expect broken_rule("hana", db => count(edit db, "hana", toward_turn: 0, in_total: -1)) == rule
-  busy = Discussion { ..hosted_by("bo"), post_count: 9 }
-  expect broken_rule("bo", db => db.discussions.put("new", busy)) == rule
-}
-
-test "a new entry comes last, and is dated now" {
-  rule = "a new entry comes last, and is dated now"
-  expect broken_rule("bo", db => bo_posts(edit db, number: each(0, 3))) == rule
-  expect broken_rule("bo", now: next_day, db => bo_posts(edit db)) == rule
-
-  // A second post can't go uncounted by coming along with the first.
-  expect rule == broken_rule("bo", db => {
-    bo_posts(edit db)
-    bo_posts(edit db, number: 3, toward_turn: 0, in_total: 0)
-  })
 }
 
 test "only someone who has a chair can post" {
@@ -364,25 +319,88 @@ test "a host can't hide a skip afterward, even if they're an admin" {
   })
 }
 
-test "nobody posts or moves in a closed discussion" {
-  rule = "nobody posts or moves in a closed discussion"
-  id = each("closed", "missing")
-  expect broken_rule("bo", db => db.entries.put((id, 2), post_by("bo", "No"))) == rule
-  expect rule == broken_rule(
-    "gus",
-    db => _ = db.discussions.update("closed", it => it.floor.join_line("gus")),
-  )
+test "a new entry comes last, and is dated now" {
+  rule = "a new entry comes last, and is dated now"
+  expect broken_rule("bo", db => bo_posts(edit db, number: each(0, 3))) == rule
+  expect broken_rule("bo", now: next_day, db => bo_posts(edit db)) == rule
+
+  // A second post can't go uncounted by coming along with the first.
+  expect rule == broken_rule("bo", db => {
+    bo_posts(edit db)
+    bo_posts(edit db, number: 3, toward_turn: 0, in_total: 0)
+  })
 }
 
-test "a member's settings and bookmarks are their own" {
-  rule = "a member's settings and bookmarks are their own"
-  bookmark = Private("ann", Bookmark { last_entry: 1, post_count: 1 })
-  expect broken_rule("ann", db => db.bookmarks.put(("ann", "cars"), bookmark)) is none
-  expect broken_rule("bo", db => db.bookmarks.put(("ann", "cars"), bookmark)) == rule
-  expect broken_rule("bo", db => db.bookmarks.put(("bo", "cars"), bookmark)) == rule
-  expect broken_rule("ann", db => db.wants_reminders.put("ann", false)) is none
-  expect broken_rule("bo", db => db.wants_reminders.put("ann", false)) == rule
+test "an entry comes with a change to its discussion" {
+  rule = "an entry comes with a change to its discussion"
+  expect broken_rule("bo", db => bo_posts(edit db, toward_turn: 0, in_total: 0)) == rule
+  event: Event = each(:sat(1, "ann"), :stood(1), :skipped("ed"), :removed("ann"), :closed)
+  entry = Entry { person_id: "hana", at: Moment.epoch(), event }
+  expect broken_rule("hana", db => db.entries.put(("cars", 2), entry)) == rule
 }
+
+test "each post counts once toward its author's turn" {
+  rule = "each post counts once toward its author's turn"
+  expect broken_rule("bo", db => bo_posts(edit db, toward_turn: each(0, 2))) == rule
+  expect broken_rule("bo", db => count(edit db, "bo", in_total: 0)) == rule
+}
+
+test "a sitter can't set their count back, even by withdrawing the post" {
+  expect "each post counts once toward its author's turn" == broken_rule("ann", db => {
+    _ = db.discussions.update("cars", cars => cars.floor = floor_with_line())
+    if each(false, true) {
+      _ = db.entries.update(("cars", 1), it => it.event = :removed("ann"))
+    }
+  })
+}
+
+test "each post counts once in its discussion's total" {
+  rule = "each post counts once in its discussion's total"
+  expect broken_rule("bo", db => bo_posts(edit db, in_total: each(0, 2))) == rule
+  expect broken_rule("hana", db => count(edit db, "hana", toward_turn: 0, in_total: -1)) == rule
+  busy = Discussion { ..hosted_by("bo"), post_count: 9 }
+  expect broken_rule("bo", db => db.discussions.put("new", busy)) == rule
+}
+
+test "every sit, stand and skip shows in the transcript" {
+  rule = "every sit, stand and skip shows in the transcript"
+
+  // Each of these is missing, or is wrong for all three moves.
+  events: List<Event?> = [
+    none, :sat(1, none), :sat(1, "bo"), :sat(2, "ann"), :stood(1), :skipped("flo"),
+  ]
+  for event in events {
+    expect foul("ed", event: event, it => it.take_chair("ed", next_day)) == rule
+    expect foul("bo", event: event, it => _ = it.stand_up("bo")) == rule
+    expect foul("hana", event: event, it => it.leave_line("ed")) == rule
+  }
+}
+
+test "the transcript shows only what happened" {
+  rule = "the transcript shows only what happened"
+  events: List<Event> = [
+    :sat(1, "ann"), :sat(2, "bo"), :stood(2), :skipped("ed"), :skipped("gus"), :removed("hana"),
+  ]
+  name = each("bo", "ed", "hana")
+  for event in events {
+    expect foul(name, event: event, _ => {}) == rule
+  }
+
+  // Ed leaves by himself, and Bo passes his post off as coming from Ann's chair.
+  expect foul("ed", event: :skipped("ed"), it => it.leave_line("ed")) == rule
+  expect rule == broken_rule("bo", db => {
+    db.entries.put(("cars", 2), post_by("bo", "No", chair: 1))
+    count(edit db, "bo")
+  })
+}
+
+test "the transcript shows a closing when there is one" {
+  rule = "the transcript shows a closing when there is one"
+  expect broken_rule("hana", db => close_quietly(edit db)) == rule
+  expect broken_rule("hana", db => record(edit db, "hana", :closed)) == rule
+}
+
+// ## Applause
 
 test "nobody applauds for someone else" {
   expect broken_rule("bo", db => db.applause.put(("cars", 1, "bo"), next_day)) is none
@@ -397,82 +415,7 @@ test "applause is for another's post in an open discussion" {
     == "applause is for another's post in an open discussion"
 }
 
-test "a new name or topic is one line of visible text" {
-  rule = "a new name or topic is one line of visible text"
-  text = each("eve\u{202e}", "\u{200e}", "Two\nlines")
-  expect broken_rule("eve", db => db.names.put("eve", text)) == rule
-  odd = Discussion { ..hosted_by("hana"), topic: Topic { title: text, introduction: "" } }
-  expect broken_rule("hana", db => db.discussions.put(each("new", "trams"), odd)) == rule
-}
-
-test "nobody is skipped before their call has ten minutes" {
-  now = each(Moment.epoch() + 1h, next_day, next_day + 10m - 1ms)
-  expect foul("hana", now, :skipped("ed"), it => it.leave_line("ed"))
-    == "nobody is skipped before their call has ten minutes"
-}
-
-test "staff can skip on the same terms as the host" {
-  (now, rule) = each<(Moment, Text?)>(
-    (next_day + 10m, none),
-    (next_day + 10m - 1ms, some("nobody is skipped before their call has ten minutes")),
-  )
-  expect rule == broken_rule("sam", Role.staff.rank(), now, db => {
-    _ = db.discussions.update("cars", cars => cars.floor.leave_line("ed"))
-    record(edit db, "sam", :skipped("ed"), now)
-  })
-}
-
-test "a call's times change only with its discussion" {
-  overdue = Cue { call: new_call("ed", Moment.epoch()) }
-  expect broken_rule("hana", db => db.cues.put("cars", overdue))
-    == "a call's times change only with its discussion"
-}
-
-test "each topic, join and post counts once in its day" {
-  rule = "each topic, join and post counts once in its day"
-  expect broken_rule("bo", db => bo_opens(edit db)) == rule
-  expect broken_rule("gus", db => gus_joins(edit db)) == rule
-  expect broken_rule("bo", db => bo_posts(edit db)) == rule
-  expect rule == broken_rule("gus", tallies: one_join, db => {
-    for id in ["cars", "trams"] { gus_joins(edit db, id) }
-  })
-
-  // Nothing is counted that wasn't done, given back, or charged to someone else.
-  (fewer, more) = each(one_topic, one_join, one_post)
-  expect broken_rule("bo", tallies: each((fewer, more), (more, fewer)), _ => {}) == rule
-  expect broken_rule("bo", db => db.tallies.put(("ann", Moment.epoch()), more)) == rule
-}
-
-test "no member gets past a daily limit" {
-  (over, rule) = each<(Int, Text?)>((0, none), (1, "no member gets past a daily limit"))
-  role = each(0, Role.admin.rank())
-  topics = (Tally { topics: 9 + over }, Tally { topics: 10 + over })
-  expect broken_rule("bo", role, tallies: topics, db => bo_opens(edit db)) == rule
-  joins = (Tally { joins: 99 + over }, Tally { joins: 100 + over })
-  expect broken_rule("gus", role, tallies: joins, db => gus_joins(edit db)) == rule
-
-  // This is Bo's first post of the sitting, and Di's third.
-  posts = (Tally { posts: 199 + over }, Tally { posts: 200 + over })
-  expect broken_rule("bo", role, tallies: posts, db => bo_posts(edit db)) is none
-  expect rule == broken_rule("di", role, tallies: posts, db => {
-    db.entries.put(("cars", 2), post_by("di", "No", chair: 4))
-    count(edit db, "di")
-  })
-}
-
-test "a call that an earlier release saved counts from when it was called, and has one email" {
-  (is_reminded, emailed, has_had_email) =
-    each((false, "bo", false), (true, "bo", true), (false, "ann", true))
-  email = Email { person_id: emailed, at: Moment.epoch(), cast_size: 4 }
-  cue = Cue.upgrade(CueV1 { person_id: "ann", ready_at: next_day, is_reminded, emails: [email] })
-  expect cue.pause is none
-    and cue.call == Call {
-      person_id: "ann",
-      ready_at: next_day,
-      ten_minutes_at: next_day + 10m,
-      is_reminded: has_had_email,
-    }
-}
+// ## Requests
 
 test "only someone in line can ask for their own seat" {
   (rule, admin) = ("only someone in line can ask for their own seat", Role.admin.rank())
@@ -537,6 +480,8 @@ test "a seating by request is held to the rules of any sitting" {
   ) == "the transcript shows only what happened"
 }
 
+// ## Calls, skips and lapses
+
 test "only the host or staff can say how long calls last" {
   (name, role, id, rule) = each<(Text, Int, Text, Text?)>(
     ("hana", 0, "cars", none),
@@ -546,6 +491,23 @@ test "only the host or staff can say how long calls last" {
   )
   expect rule
     == broken_rule(name, role, db => _ = db.discussions.update(id, it => it.call_length = :day))
+}
+
+test "nobody is skipped before their call has ten minutes" {
+  now = each(Moment.epoch() + 1h, next_day, next_day + 10m - 1ms)
+  expect foul("hana", now, :skipped("ed"), it => it.leave_line("ed"))
+    == "nobody is skipped before their call has ten minutes"
+}
+
+test "staff can skip on the same terms as the host" {
+  (now, rule) = each<(Moment, Text?)>(
+    (next_day + 10m, none),
+    (next_day + 10m - 1ms, some("nobody is skipped before their call has ten minutes")),
+  )
+  expect rule == broken_rule("sam", Role.staff.rank(), now, db => {
+    _ = db.discussions.update("cars", cars => cars.floor.leave_line("ed"))
+    record(edit db, "sam", :skipped("ed"), now)
+  })
 }
 
 // The server says that someone's call has lapsed, and puts `leaver` out of the line.
@@ -580,6 +542,28 @@ test "no skip or lapse comes within ten minutes of a start" {
     record(edit db, name, :skipped("ed"), now)
   })
 }
+
+test "a call's times change only with its discussion" {
+  overdue = Cue { call: new_call("ed", Moment.epoch()) }
+  expect broken_rule("hana", db => db.cues.put("cars", overdue))
+    == "a call's times change only with its discussion"
+}
+
+test "a call that an earlier release saved counts from when it was called, and has one email" {
+  (is_reminded, emailed, has_had_email) =
+    each((false, "bo", false), (true, "bo", true), (false, "ann", true))
+  email = Email { person_id: emailed, at: Moment.epoch(), cast_size: 4 }
+  cue = Cue.upgrade(CueV1 { person_id: "ann", ready_at: next_day, is_reminded, emails: [email] })
+  expect cue.pause is none
+    and cue.call == Call {
+      person_id: "ann",
+      ready_at: next_day,
+      ten_minutes_at: next_day + 10m,
+      is_reminded: has_had_email,
+    }
+}
+
+// ## Second chances
 
 const lapse_notice = Notice.lapsed(Moment.epoch())
 
@@ -649,5 +633,39 @@ test "a notice is of a real lapse, and ends at a join" {
     _ = db.discussions.update("cars", cars => cars.floor.leave_line("ed"))
     record(edit db, "ed", :lapsed, due)
     db.notices.put((name, "cars"), :lapsed(at))
+  })
+}
+
+// ## Daily limits
+
+test "each topic, join and post counts once in its day" {
+  rule = "each topic, join and post counts once in its day"
+  expect broken_rule("bo", db => bo_opens(edit db)) == rule
+  expect broken_rule("gus", db => gus_joins(edit db)) == rule
+  expect broken_rule("bo", db => bo_posts(edit db)) == rule
+  expect rule == broken_rule("gus", tallies: one_join, db => {
+    for id in ["cars", "trams"] { gus_joins(edit db, id) }
+  })
+
+  // Nothing is counted that wasn't done, given back, or charged to someone else.
+  (fewer, more) = each(one_topic, one_join, one_post)
+  expect broken_rule("bo", tallies: each((fewer, more), (more, fewer)), _ => {}) == rule
+  expect broken_rule("bo", db => db.tallies.put(("ann", Moment.epoch()), more)) == rule
+}
+
+test "no member gets past a daily limit" {
+  (over, rule) = each<(Int, Text?)>((0, none), (1, "no member gets past a daily limit"))
+  role = each(0, Role.admin.rank())
+  topics = (Tally { topics: 9 + over }, Tally { topics: 10 + over })
+  expect broken_rule("bo", role, tallies: topics, db => bo_opens(edit db)) == rule
+  joins = (Tally { joins: 99 + over }, Tally { joins: 100 + over })
+  expect broken_rule("gus", role, tallies: joins, db => gus_joins(edit db)) == rule
+
+  // This is Bo's first post of the sitting, and Di's third.
+  posts = (Tally { posts: 199 + over }, Tally { posts: 200 + over })
+  expect broken_rule("bo", role, tallies: posts, db => bo_posts(edit db)) is none
+  expect rule == broken_rule("di", role, tallies: posts, db => {
+    db.entries.put(("cars", 2), post_by("di", "No", chair: 4))
+    count(edit db, "di")
   })
 }
