@@ -8,33 +8,27 @@ import server/scenarios {
 }
 import ../share/call_length { CallLength }
 import ./account { joined, signed_in }
-import ./chairs { Panel, full_panel, race }
-import ./discussions { time_calls }
+import ./chairs { race }
+import ./discussions
 import ./main { play, set_clock }
 import ./model { Cast, Loss, Model, Step, gathered, names }
+import ./panel { Panel, full_panel }
 import ./people { invited }
-import ./posts { say }
+import ./posts
 import ./reminders { mail_to }
-import ./requests { ask, lined_up_asking }
-import ./transcript { ShownEvent }
 import ./stage
+import ./transcript
 
 with scenarios
-
-// Who did what, from entry `number` on.
-pub fn events_from(panel: Panel, number: Int) -> List<(Text, ShownEvent)> {
-  entries = panel.hana.send(Server.transcript.page(panel.id, none)).entries
-  entries.filter(it => it.number >= number).map(it => (it.name, it.event))
-}
 
 test "several who have asked are seated in the line's order, as far as chairs are ready"
     with test_tabs {
   play(() => {
     panel = full_panel()
-    for person in [panel.ann, panel.bo, panel.bo] { say(panel, person, "Yes") }
-    for name in ["ed", "flo", "gus"] { _ = lined_up_asking(panel, name) }
+    for person in [panel.ann, panel.bo, panel.bo] { panel.say(person, "Yes") }
+    for name in ["ed", "flo", "gus"] { _ = panel.lined_up(name, is_asking: true) }
     set_clock("12:00:00")
-    say(panel, panel.ann, "And so")
+    panel.say(panel.ann, "And so")
     wait(5s)
     expect panel.seated() == ["ed", "flo", "cy", "di"] and panel.line() == ["gus"]
 
@@ -53,10 +47,10 @@ test "four empty chairs are all filled within five seconds" {
     hal = panel.lined_up("hal")
     for person in [panel.di, panel.cy, panel.bo, panel.ann] {
       panel.stand(person)
-      person.send(Server.chairs.join_line(panel.id, true))
+      panel.join(person, is_asking: true)
     }
 
-    hal.send(Server.chairs.leave_line(panel.id))
+    panel.leave(hal)
     wait(5s)
     expect panel.seated() == ["di", "cy", "bo", "ann"]
   })
@@ -65,7 +59,7 @@ test "four empty chairs are all filled within five seconds" {
 test "a seating comes when the sitter's day is up, or else when the server is back" {
   play(() => {
     panel = full_panel()
-    _ = lined_up_asking(panel, "gus")
+    _ = panel.lined_up("gus", is_asking: true)
     day_ends = panel.stage().seats[0].occupant?.turn_ends else never
     wait(day_ends - Moment.from_ms(checkpoint().at) - 1s)
     expect panel.line() == ["gus"]
@@ -88,11 +82,11 @@ test "someone whose request has ended is called and isn't seated, until they ask
   play(() => {
     (panel, admin, (_, ed_id)) = (full_panel(), signed_in("admin"), invited("ed"))
     var ed = signed_in("ed")
-    ed.send(Server.chairs.join_line(panel.id, true))
+    panel.join(ed, is_asking: true)
     match each("takes it back", "rejoins", "is disabled") {
-      "takes it back" => ask(panel, ed, false)
+      "takes it back" => panel.ask(ed, false)
       "rejoins" => {
-        ed.send(Server.chairs.leave_line(panel.id))
+        panel.leave(ed)
         panel.join(ed)
       }
       else => {
@@ -107,9 +101,9 @@ test "someone whose request has ended is called and isn't seated, until they ask
     panel.stand(panel.bo)
     wait(1m)
     expect panel.line() == ["ed"] and panel.stage().call is not none
-    ask(panel, ed)
+    panel.ask(ed)
     wait(5s)
-    expect events_from(panel, 6) == [("ed", :sat_by_request(2, none))]
+    expect panel.events_from(6) == [("ed", :sat_by_request(2, none))]
 
     // Sitting has ended that request too.
     panel.stand(ed)
@@ -122,18 +116,18 @@ test "someone whose request has ended is called and isn't seated, until they ask
 test "nobody is seated in a closed discussion" {
   play(() => {
     panel = full_panel()
-    _ = lined_up_asking(panel, "ed")
+    _ = panel.lined_up("ed", is_asking: true)
     panel.hana.send(Server.discussions.close(panel.id))
     wait(25h)
-    expect events_from(panel, 5) == [("hana", :closed)]
+    expect panel.events_from(5) == [("hana", :closed)]
   })
 }
 
 test "if a press or a change of mind races a seating, only one of the two happens" {
   play(() => {
     panel = full_panel()
-    (ed, is_pressing) = (lined_up_asking(panel, "ed"), each(false, true))
-    say(panel, panel.ann, "One")
+    (ed, is_pressing) = (panel.lined_up("ed", is_asking: true), each(false, true))
+    panel.say(panel.ann, "One")
     moves = [
       panel.ann.new_call(Server.posts.add(panel.id, none, "Two")),
       if is_pressing {
@@ -144,7 +138,7 @@ test "if a press or a change of mind races a seating, only one of the two happen
     ]
     statuses = race(2, i => moves[i].send().status())
     wait(5s)
-    expect (is_pressing, statuses, events_from(panel, 7)) is (
+    expect (is_pressing, statuses, panel.events_from(7)) is (
       _,
       [200, 400],
       [("ed", :sat_by_request(1, some("ann")))],
@@ -156,30 +150,14 @@ test "if a press or a change of mind races a seating, only one of the two happen
 
 // ## Lapses
 
-// Gives a time as the scene's day and the minute, as in "1 12:18".
-fn minute_of(at: Moment) -> Text { "{at}"[9..16].replace("T", " ") }
-
-pub fn lapse_time(panel: Panel) -> Text? { minute_of(try (try panel.stage().call).lapses_at) }
-
-// The front is still there a second before the time that's shown, and gone five seconds after it.
-pub fn expect_lapse(panel: Panel, name: Text, minute: Text) {
-  expect lapse_time(panel) == minute
-  at = panel.stage().call?.lapses_at else never
-  move_clock(at - Moment.from_ms(checkpoint().at) - 4s)
-  wait(3s)
-  expect panel.line()[0] == name
-  wait(6s)
-  expect not panel.line().has(name) and events_from(panel, 1).last() == some((name, :lapsed))
-}
-
 test "when a first-timer's call lapses, the person behind them is seated by request"
     with test_tabs {
   play(() => {
     panel = full_panel()
-    time_calls(panel.hana, panel.id, :two_hours)
+    panel.time_calls(panel.hana, :two_hours)
     panel.stand(panel.ann)
     panel.sit(panel.lined_up("ed"))
-    panel.ann.send(Server.chairs.join_line(panel.id, true))
+    panel.join(panel.ann, is_asking: true)
     hal = panel.lined_up("hal")
     set_clock("10:00:00")
     panel.stand(panel.bo)
@@ -187,7 +165,7 @@ test "when a first-timer's call lapses, the person behind them is seated by requ
     wait(4s)
     expect panel.line() == ["hal", "ann"]
     wait(6s)
-    expect events_from(panel, 8) == [("hal", :lapsed), ("ann", :sat_by_request(2, none))]
+    expect panel.events_from(8) == [("hal", :lapsed), ("ann", :sat_by_request(2, none))]
 
     tab = hal.open_tab(panel.address())
     expect tab.is_visible("hal’s call lapsed")
@@ -200,7 +178,7 @@ test "when a first-timer's call lapses, the person behind them is seated by requ
 test "a pause puts off a lapse, and everyone sees the new time" with test_tabs {
   play(() => {
     (panel, ed, since) = (full_panel(), joined("ed"), checkpoint())
-    time_calls(panel.hana, panel.id, :quarter_hour)
+    panel.time_calls(panel.hana, :quarter_hour)
     panel.stand(panel.ann)
     set_clock("12:00:00")
     panel.join(panel.ann)
@@ -209,7 +187,7 @@ test "a pause puts off a lapse, and everyone sees the new time" with test_tabs {
     set_clock("12:06:00")
     panel.join(ed)
     set_clock("12:09:00.1")
-    ed.send(Server.chairs.leave_line(panel.id))
+    panel.leave(ed)
     for (reader, whose) in [(panel.ann, "Your"), (ed, "ann’s")] {
       tab = reader.open_tab(panel.address())
       expect tab.is_visible("{whose} call lapses on Mar 1, 12:18:00 PM.")
@@ -225,18 +203,18 @@ test "a pause puts off a lapse, and everyone sees the new time" with test_tabs {
         wait(4m + 58s)
         panel.sit(panel.ann)
       }
-      else => expect_lapse(panel, "ann", "1 12:18")
+      else => panel.expect_lapse("ann", "1 12:18")
     }
 
     wait(1h)
-    expect events_from(panel, 6).size == 1
+    expect panel.events_from(6).size == 1
   })
 }
 
 // Calls have this length, and Ed has been called at 10:00 with Flo behind him.
 fn ed_called(length: CallLength) -> (Panel, TestClient) {
   panel = full_panel()
-  time_calls(panel.hana, panel.id, length)
+  panel.time_calls(panel.hana, length)
   (ed, _) = (panel.lined_up("ed"), panel.lined_up("flo"))
   set_clock("10:00:00")
   panel.stand(panel.bo)
@@ -252,7 +230,7 @@ test "if a press races a lapse, only one of the two happens" {
     wait(at - Moment.from_ms(checkpoint().at) + 1ms * each(-20, -3, -2, -1, 0, 1, 2, 3, 20, 1_500))
     status = simulate(only: [], () => ed.post_call(sitting).status())
     wait(5s)
-    expect (status, events_from(panel, 6)) is (200, [("ed", :sat(2, none))])
+    expect (status, panel.events_from(6)) is (200, [("ed", :sat(2, none))])
       | (400, [("ed", :lapsed)])
     expect panel.seated().has("ed") == (status == 200) and panel.line() == ["flo"]
   })
@@ -266,10 +244,10 @@ test "a new length is only for calls that begin afterwards" {
     )
     (panel, _) = ed_called(first)
     wait(5m)
-    time_calls(signed_in("admin"), panel.id, second)
-    expect_lapse(panel, "ed", eds)
-    expect lapse_time(panel) == flos
-    if flos is some(minute) { expect_lapse(panel, "flo", minute) }
+    panel.time_calls(signed_in("admin"), second)
+    panel.expect_lapse("ed", eds)
+    expect panel.lapse_time() == flos
+    if flos is some(minute) { panel.expect_lapse("flo", minute) }
   })
 }
 
@@ -279,14 +257,14 @@ test "a call that's yet to begin takes a new length, and one that's paused keeps
     panel.stand(panel.bo)
     panel.sit(panel.lined_up("ed"))
     panel.join(panel.bo)
-    time_calls(panel.hana, panel.id, :quarter_hour)
+    panel.time_calls(panel.hana, :quarter_hour)
     wait(24h + 5m)
-    expect lapse_time(panel) == "2 09:15"
+    expect panel.lapse_time() == "2 09:15"
 
-    time_calls(panel.hana, panel.id, :two_hours)
+    panel.time_calls(panel.hana, :two_hours)
     _ = panel.lined_up("flo")
-    expect_lapse(panel, "flo", "2 11:05")
-    expect_lapse(panel, "bo", "2 11:15")
+    panel.expect_lapse("flo", "2 11:05")
+    panel.expect_lapse("bo", "2 11:15")
   })
 }
 
@@ -295,14 +273,14 @@ test "a call that began with no limit never lapses, and has no second email" wit
     (panel, _) = ed_called(:no_limit)
     since = checkpoint()
     wait(72h)
-    time_calls(panel.hana, panel.id, :quarter_hour)
+    panel.time_calls(panel.hana, :quarter_hour)
     wait(1h)
-    expect panel.line() == ["ed", "flo"] and lapse_time(panel) is none
+    expect panel.line() == ["ed", "flo"] and panel.lapse_time() is none
     expect mail_to("ed", since) is [text] and text.contains("Your call has no time limit.")
     expect panel.bo.open_tab(panel.address()).texts(css(".line > small:not(.order)"))
       == ["Calls last 15 minutes.", "ed’s call began with no limit, so it won’t lapse."]
     panel.skip_front(panel.hana)
-    expect lapse_time(panel) == "4 11:15"
+    expect panel.lapse_time() == "4 11:15"
   })
 }
 
@@ -311,7 +289,7 @@ test "nothing lapses in a closed discussion" {
     (panel, _) = ed_called(:quarter_hour)
     panel.hana.send(Server.discussions.close(panel.id))
     wait(1h)
-    expect events_from(panel, 6) == [("hana", :closed)]
+    expect panel.events_from(6) == [("hana", :closed)]
   })
 }
 
@@ -323,11 +301,11 @@ test "time while the server is down counts, but nothing lapses for ten minutes a
     kill()
     wait(outage)
     start([])
-    expect lapse_time(panel) == eds
+    expect panel.lapse_time() == eds
     wait(9m)
     if each(false, true) { return panel.sit(ed) }
-    expect_lapse(panel, "ed", eds)
-    expect_lapse(panel, "flo", flos)
+    panel.expect_lapse("ed", eds)
+    panel.expect_lapse("flo", flos)
   })
 }
 
@@ -337,10 +315,10 @@ test "a restart doesn't put off a lapse that's over ten minutes away, even on a 
     kill()
     set_disk_fault(:full, optional: true)
     start([])
-    expect lapse_time(panel) == "1 10:15"
+    expect panel.lapse_time() == "1 10:15"
     set_disk_fault(:ok)
     wait(1m)  // A jump of the clock would skip the job's next try.
-    expect_lapse(panel, "ed", "1 10:15")
+    panel.expect_lapse("ed", "1 10:15")
   })
 }
 
@@ -399,16 +377,16 @@ test "someone who asks before their overdue call has lapsed is seated" {
     kill()
     wait(1h)
     start([])
-    ask(panel, ed)
+    panel.ask(ed)
     wait(11m)
-    expect events_from(panel, 6) == [("ed", :sat_by_request(2, none))]
+    expect panel.events_from(6) == [("ed", :sat_by_request(2, none))]
   })
 }
 
 test "a call that has already run out isn't saved by a first-timer who then joins" {
   play(() => {
     (panel, ed) = (full_panel(), joined("ed"))
-    time_calls(panel.hana, panel.id, :quarter_hour)
+    panel.time_calls(panel.hana, :quarter_hour)
     panel.stand(panel.ann)
     panel.join(panel.ann)
     kill()
@@ -418,15 +396,15 @@ test "a call that has already run out isn't saved by a first-timer who then join
     wait(10m - 2s)
     expect panel.line() == ["ed", "ann"]
     wait(6s)
-    expect events_from(panel, 6) == [("ann", :lapsed)]
-    expect_lapse(panel, "ed", "1 10:15")
+    expect panel.events_from(6) == [("ann", :lapsed)]
+    panel.expect_lapse("ed", "1 10:15")
   })
 }
 
 test "two calls that lapse at the same instant both do" {
   play(() => {
     panel = full_panel()
-    time_calls(panel.hana, panel.id, :quarter_hour)
+    panel.time_calls(panel.hana, :quarter_hour)
     panel.stand(panel.ann)
     for person in [copy panel.ann, joined("ed")] {
       panel.join(person)
@@ -436,20 +414,20 @@ test "two calls that lapse at the same instant both do" {
     }
 
     wait(10m + 5s)
-    expect events_from(panel, 6) == [("ann", :lapsed), ("ed", :lapsed)]
+    expect panel.events_from(6) == [("ann", :lapsed), ("ed", :lapsed)]
   })
 }
 
 test "a lapse and the seating after it each happen once, even if the server crashes or its disk fails" {
   play(() => {
     panel = full_panel()
-    time_calls(panel.hana, panel.id, :quarter_hour)
-    _ = (panel.lined_up("ed"), lined_up_asking(panel, "flo"))
+    panel.time_calls(panel.hana, :quarter_hour)
+    _ = (panel.lined_up("ed"), panel.lined_up("flo", is_asking: true))
     panel.stand(panel.bo)
     wait(15m - 1s)
     simulate(() => wait(3s))
     wait(12m)
-    expect events_from(panel, 6) == [("ed", :lapsed), ("flo", :sat_by_request(2, none))]
+    expect panel.events_from(6) == [("ed", :lapsed), ("flo", :sat_by_request(2, none))]
   })
 }
 

@@ -1,10 +1,11 @@
 import test_tabs
-import server/scenarios { TestClient, kill, move_clock, start, wait }
+import server/scenarios { kill, move_clock, start, wait }
 import ./account { joined, signed_in }
-import ./chairs { Panel, full_panel, race }
+import ./chairs { race }
 import ./discussions { Topic, opened }
 import ./main { play, set_clock }
-import ./posts { posted, say }
+import ./panel { Panel, full_panel }
+import ./posts
 
 with scenarios
 
@@ -38,8 +39,8 @@ test "an eleventh topic waits in its form until midnight, even after a restart" 
 test "after 200 posts, only the first two of a sitting are accepted" with test_tabs {
   play(() => {
     panel = full_panel()
-    expect say(panel, panel.di, "No", reply_to: 99) fails e and e.kind is :invalid
-    for _ in 0..200 { say(panel, panel.di, "Yes") }
+    expect panel.say(panel.di, "No", reply_to: 99) fails e and e.kind is :invalid
+    for _ in 0..200 { panel.say(panel.di, "Yes") }
     panel.di.send(Server.posts.remove(panel.id, 5))
     (before, tab) = (panel.stage(), panel.di.open_tab(panel.address()))
     tab.type("Your post", "One more")
@@ -51,28 +52,21 @@ test "after 200 posts, only the first two of a sitting are accepted" with test_t
     other = Panel { ..panel, id: opened(panel.hana) }
     other.join(panel.di)
     other.sit(panel.di)
-    for text in ["One", "Two"] { say(other, panel.di, text) }
-    expect say(other, panel.di, "Three") fails e and e.message.ends_with(lifts)
-    expect posted(other) == ["One", "Two"]
+    for text in ["One", "Two"] { other.say(panel.di, text) }
+    expect other.say(panel.di, "Three") fails e and e.message.ends_with(lifts)
+    expect other.posted() == ["One", "Two"]
     other.stand(panel.di)
 
     move_clock(15h)
-    say(panel, panel.di, "One more")
+    panel.say(panel.di, "One more")
   })
-}
-
-pub fn come_and_go(panel: Panel, person: TestClient, times: Int) {
-  for _ in 0..times {
-    panel.join(person)
-    person.send(Server.chairs.leave_line(panel.id))
-  }
 }
 
 test "of two joins at once after 99, one is accepted, and it leads to a chair" {
   set_time_limit(2m)
   play(() => {
     (panel, flo) = (full_panel(), joined("flo"))
-    come_and_go(panel, flo, 99)
+    panel.come_and_go(flo, 99)
     others = List.filled_by(2, _ => Panel { ..panel, id: opened(panel.hana) })
     statuses = race(2, i => flo.post_call(Server.chairs.join_line(others[i].id)).status())
     expect statuses.sorted() == [200, 403]
@@ -86,7 +80,7 @@ test "a refused join doesn't count, and the page explains the limit" with test_t
     panel = full_panel()
     expect panel.join(panel.ann) fails e and e.kind is :invalid
     panel.stand(panel.ann)
-    come_and_go(panel, panel.ann, 99)
+    panel.come_and_go(panel.ann, 99)
     tab = panel.ann.open_tab(panel.address())
     tab.click("Take chair 1")
     expect tab.screen().contains("You may join a line 100 times {lifts}")

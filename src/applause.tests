@@ -1,17 +1,16 @@
 import test_tabs { css }
 import server/scenarios
-import ./chairs { full_panel }
-import ./main { play }
-import ./posts { say }
 import ./discussions
+import ./main { play }
+import ./panel { full_panel }
 
 with scenarios
 
 test "each person's applause counts once, and they can take it back" with test_tabs {
   play(() => {
     panel = full_panel()
-    say(panel, panel.ann, "Yes")
-    say(panel, panel.bo, "No")
+    panel.say(panel.ann, "Yes")
+    panel.say(panel.bo, "No")
     for person in [panel.cy, panel.cy, panel.di] {
       person.send(Server.applause.set(panel.id, 5, true))
     }
@@ -33,7 +32,7 @@ test "each person's applause counts once, and they can take it back" with test_t
 test "nobody applauds their own post, what isn't a post, or a closed discussion" {
   play(() => {
     panel = full_panel()
-    say(panel, panel.ann, "Yes")
+    panel.say(panel.ann, "Yes")
     applauding = Server.applause.set(panel.id, 5, true)
     expect panel.ann.send(applauding) fails e and e.message == "You can't applaud your own post."
     expect panel.bo.send(Server.applause.set(panel.id, 1, true)) fails e and e.kind is :invalid
@@ -45,7 +44,7 @@ test "nobody applauds their own post, what isn't a post, or a closed discussion"
 test "an author sees their first applause, which stays once the discussion closes" with test_tabs {
   play(() => {
     panel = full_panel()
-    say(panel, panel.ann, "Yes")
+    panel.say(panel.ann, "Yes")
     panel.bo.send(Server.applause.set(panel.id, 5, true))
     if each(false, true) { panel.hana.send(Server.discussions.close(panel.id)) }
     expect panel.ann.open_tab(panel.address()).texts(css(".applause")) == ["Applause · 1"]

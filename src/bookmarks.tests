@@ -1,9 +1,9 @@
 import test_tabs { css }
 import server/scenarios { TestClient, wait }
-import ./chairs { full_panel }
 import ./lobby
 import ./main { play }
-import ./posts { say }
+import ./panel { full_panel }
+import ./posts
 
 with scenarios
 
@@ -14,11 +14,11 @@ fn new_posts(reader: TestClient) -> Int {
 test "a reader who comes back is shown what's new, once" with test_tabs {
   play(() => {
     panel = full_panel()
-    say(panel, panel.ann, "One")
+    panel.say(panel.ann, "One")
     tab = panel.hana.open_tab(panel.address())
     wait(5s)
     tab.click("Four Chairs")
-    for text in ["Two", "Three"] { say(panel, panel.bo, text) }
+    for text in ["Two", "Three"] { panel.say(panel.bo, text) }
     panel.stand(panel.bo)
     wait(3s)
     expect tab.is_visible("2 new")
@@ -35,13 +35,13 @@ test "a reader who comes back is shown what's new, once" with test_tabs {
 test "a bookmark doesn't go backward, or past the end" {
   play(() => {
     panel = full_panel()
-    for text in ["One", "Two", "Three"] { say(panel, panel.ann, text) }
+    for text in ["One", "Two", "Three"] { panel.say(panel.ann, text) }
     expect new_posts(panel.hana) == 0
     for number in [5, 2] { panel.hana.send(Server.bookmarks.move_to(panel.id, number)) }
     expect new_posts(panel.hana) == 2
 
     panel.hana.send(Server.bookmarks.move_to(panel.id, 999))
-    say(panel, panel.ann, "Four")
+    panel.say(panel.ann, "Four")
     expect new_posts(panel.hana) == 1 and panel.hana.send(Server.bookmarks.first_new(panel.id)) == 8
   })
 }
@@ -49,7 +49,7 @@ test "a bookmark doesn't go backward, or past the end" {
 test "a removed post still counts as new, until it has been shown" with test_tabs {
   play(() => {
     panel = full_panel()
-    for text in ["One", "Two"] { say(panel, panel.ann, text) }
+    for text in ["One", "Two"] { panel.say(panel.ann, text) }
     panel.ann.send(Server.posts.remove(panel.id, 6))
     panel.hana.send(Server.bookmarks.move_to(panel.id, 5))
     expect panel.hana.open_tab("/").texts(css(".badge")) == ["2 posts", "1 new"]
@@ -61,11 +61,11 @@ test "a removed post still counts as new, until it has been shown" with test_tab
 test "reading the last page of a long transcript leaves nothing new" with test_tabs {
   play(() => {
     panel = full_panel()
-    for number in 1..=60 { say(panel, panel.ann, "{number}") }
+    for number in 1..=60 { panel.say(panel.ann, "{number}") }
     tab = panel.hana.open_tab(panel.address())
     wait(5s)
     tab.close()
-    say(panel, panel.ann, "One more")
+    panel.say(panel.ann, "One more")
     expect new_posts(panel.hana) == 1
   })
 }

@@ -1,57 +1,12 @@
 // These scenes call the server directly, as anyone could.
 import tasks
-import server/scenarios { TestClient, kill, move_clock, start, wait }
+import server/scenarios { kill, move_clock, start, wait }
 import ./account { joined }
-import ./discussions { opened }
 import ./main { play }
-import ./stage { Stage }
+import ./panel { full_panel }
 import ./transcript
 
 with scenarios
-
-// Hana is the host, and Ann, Bo, Cy and Di have sat down in that order.
-pub data Panel {
-  id: Text,
-  hana: TestClient,
-  ann: TestClient,
-  bo: TestClient,
-  cy: TestClient,
-  di: TestClient,
-}
-
-pub fn full_panel() -> Panel {
-  hana = joined("hana")
-  (ann, bo, cy, di) = (joined("ann"), joined("bo"), joined("cy"), joined("di"))
-  panel = Panel { id: opened(hana), hana, ann, bo, cy, di }
-  for person in [ann, bo, cy, di] {
-    panel.join(person)
-    panel.sit(person)
-  }
-
-  panel
-}
-
-pub fn Panel.address(self) -> Text { "/discussions/{@id}" }
-pub fn Panel.stage(self) -> Stage { @hana.send(Server.stage.current(@id)) }
-pub fn Panel.seated(self) -> List<Text> { @stage().seats.map(it => it.occupant?.name else "-") }
-pub fn Panel.line(self) -> List<Text> { @stage().line.map(it => it.name) }
-pub fn Panel.join(self, person: TestClient) { person.send(Server.chairs.join_line(@id)) }
-pub fn Panel.stand(self, person: TestClient) { person.send(Server.chairs.stand_up(@id)) }
-
-pub fn Panel.sit(self, person: TestClient) {
-  person.send(Server.chairs.take_chair(@id, Seen.of(@stage().offer)))
-}
-
-pub fn Panel.skip_front(self, person: TestClient) {
-  person.send(Server.chairs.skip(@id, @stage().line[0].person_id))
-}
-
-// Returns a new member, who has joined the line.
-pub fn Panel.lined_up(self, name: Str) -> TestClient {
-  person = joined(name)
-  @join(person)
-  person
-}
 
 // Has several callers act at once, and returns their statuses. A scene is long, so one simulation
 // of it gets only a few orders. This has one for each head start, which goes to the first caller or
@@ -94,8 +49,7 @@ test "a move that makes no sense is explained" {
     expect panel.join(panel.ann) fails e and e.message == "You already have a chair."
     expect panel.sit(panel.ann) fails e and e.message == "You already have a chair."
     expect panel.stand(ed) fails e and e.message == "You don't have a chair to give up."
-    leaving = Server.chairs.leave_line(panel.id)
-    expect panel.ann.send(leaving) fails e and e.message == "You're not in line."
+    expect panel.leave(panel.ann) fails e and e.message == "You're not in line."
   })
 }
 

@@ -5,11 +5,10 @@ import server/scenarios { TestClient }
 import ./account { joined }
 import ./applause
 import ./bookmarks
-import ./chairs { Panel, full_panel }
 import ./discussions { Topic }
 import ./lobby
 import ./main { play }
-import ./posts { say }
+import ./panel { Panel, full_panel }
 import ./stage
 import ./transcript
 
@@ -45,7 +44,7 @@ test "a search of many words costs about as much as a search of one" {
 test "moving a bookmark doesn't copy the posts that come after it" {
   play(() => {
     panel = full_panel()
-    for _ in 0..100 { say(panel, panel.ann, "🪑".repeat(3_000)) }
+    for _ in 0..100 { panel.say(panel.ann, "🪑".repeat(3_000)) }
     cost = cost_of(number => panel.hana.send(Server.bookmarks.move_to(panel.id, number)))
     expect cost < 100 * 12_000
   })
@@ -65,7 +64,7 @@ fn costs_of_a_visit(panel: Panel, member: TestClient) -> List<Int> {
     cost_of(_ => {
       panel.join(member)
       panel.sit(member)
-      say(panel, member, "Yes", reply_to: 10)
+      panel.say(member, "Yes", reply_to: 10)
       panel.stand(member)
     }),
   ]
@@ -76,9 +75,9 @@ test "nothing that a member does copies the whole transcript" {
   play(() => {
     panel = full_panel()
     panel.stand(panel.di)
-    for _ in 0..60 { say(panel, panel.ann, "Yes") }
+    for _ in 0..60 { panel.say(panel.ann, "Yes") }
     early = costs_of_a_visit(panel, joined("ed"))
-    for _ in 0..200 { say(panel, panel.bo, "🪑".repeat(3_000)) }
+    for _ in 0..200 { panel.say(panel.bo, "🪑".repeat(3_000)) }
     late = costs_of_a_visit(panel, joined("flo"))
 
     // Those posts are 2.4 MB. Any write in a scene varies by over 100 KB, whatever is saved.

@@ -3,15 +3,12 @@ import sim
 import test_tabs { css }
 import server/scenarios { TestClient, becomes_true, checkpoint, kill, move_clock, start, wait }
 import ./account { joined, signed_in }
-import ./alarms { expect_lapse, lapse_time }
-import ./chairs { Panel, full_panel }
+import ./discussions { opened }
 import ./main { play, set_clock }
 import ./model { Model, Move, Step, gathered, names, pass_in_both }
+import ./panel { Panel, full_panel }
 import ./reminders { mail_to }
 import ./stage
-import ./transcript
-import ./posts { say }
-import ./discussions { opened, time_calls }
 
 with scenarios
 
@@ -20,7 +17,7 @@ test "the lobby tells the front, and nobody else, when a chair is ready" with te
     panel = full_panel()
     (ed, flo) = (panel.lined_up("ed").open_tab("/"), panel.lined_up("flo").open_tab("/"))
     expect ed.count(css(".cue")) == 0
-    for text in ["One", "Two"] { say(panel, panel.ann, text) }
+    for text in ["One", "Two"] { panel.say(panel.ann, text) }
     expect becomes_true(3s, () => ed.is_visible("It’s your turn in “Ban cars?”"))
     expect flo.count(css(".cue")) == 0
 
@@ -35,7 +32,7 @@ test "the host sees how long a chair has been ready for this person" with test_t
     for name in ["ed", "flo"] { _ = panel.lined_up(name) }
     expect panel.stage().call is none
     wait(27h)
-    say(panel, panel.bo, "Where's Ed?")
+    panel.say(panel.bo, "Where's Ed?")
     tab = panel.hana.open_tab(panel.address())
     expect tab.texts(css(".ready-since")) == ["Called 3 hours ago"]
 
@@ -67,9 +64,9 @@ fn call_clock(panel: Panel) -> List<Text> {
 }
 
 fn expect_too_soon(panel: Panel) {
-  before = (panel.stage(), panel.hana.send(Server.transcript.page(panel.id, none)))
+  before = (panel.stage(), panel.transcript())
   expect panel.skip_front(panel.hana) fails e and e.message.starts_with("They haven't had ten")
-  expect (panel.stage(), panel.hana.send(Server.transcript.page(panel.id, none))) == before
+  expect (panel.stage(), panel.transcript()) == before
 }
 
 test "a call pauses while a first-timer is ahead, even across a restart, and has one email" {
@@ -89,7 +86,7 @@ test "a call pauses while a first-timer is ahead, even across a restart, and has
     kill()
     start([])
     set_clock("12:13:00.1")
-    ed.send(Server.chairs.leave_line(panel.id))
+    panel.leave(ed)
     expect call_clock(panel) == ["12:00:00", "12:17:00"]
 
     set_clock("12:16:55")
@@ -101,7 +98,7 @@ test "a call pauses while a first-timer is ahead, even across a restart, and has
 
     set_clock("12:20:00")
     panel.join(ed)
-    ed.send(Server.chairs.leave_line(panel.id))
+    panel.leave(ed)
     wait(48h)
     expect mail_to("ann", since).size == 1
   })
@@ -132,9 +129,9 @@ test "time with no chair ready doesn't count, and nor does a call from before re
     ed = panel.lined_up("ed")
     set_clock("15:00:00")
     expect_too_soon(panel)
-    say(panel, panel.ann, "One")
+    panel.say(panel.ann, "One")
     set_clock("15:30:00")
-    say(panel, panel.ann, "Two")
+    panel.say(panel.ann, "Two")
     expect call_clock(panel) == ["15:30:00", "15:40:00"]
     set_clock("15:40:01")
     panel.skip_front(panel.hana)
@@ -151,17 +148,17 @@ test "time with no chair ready doesn't count, and nor does a call from before re
 // ## After a start
 
 fn expect_held_off(panel: Panel, skipper: TestClient) {
-  before = (panel.stage(), panel.hana.send(Server.transcript.page(panel.id, none)))
+  before = (panel.stage(), panel.transcript())
   expect panel.skip_front(skipper) fails e
     and e.message == "The server has been back for under ten minutes, so nobody was skipped."
-  expect (panel.stage(), panel.hana.send(Server.transcript.page(panel.id, none))) == before
+  expect (panel.stage(), panel.transcript()) == before
 }
 
 test "someone who was called during an outage has ten minutes to sit once it's over"
     with test_tabs {
   play(() => {
     (panel, admin) = (full_panel(), signed_in("admin"))
-    time_calls(panel.hana, panel.id, :day)
+    panel.time_calls(panel.hana, :day)
     (ed, skipper) = (panel.lined_up("ed"), each(panel.hana, admin))
     set_clock("09:55:00")
     move_clock(23h)
@@ -190,7 +187,7 @@ test "a restart puts off only the skips that would come in its first ten minutes
   play(() => {
     cars = full_panel()
     trams = Panel { ..cars, id: opened(cars.hana, "More trams?") }
-    for panel in [cars, trams] { time_calls(panel.hana, panel.id, :two_hours) }
+    for panel in [cars, trams] { panel.time_calls(panel.hana, :two_hours) }
     (flo, gus) = (joined("flo"), joined("gus"))
     cars.stand(cars.bo)
     set_clock("11:30:00")
@@ -200,7 +197,7 @@ test "a restart puts off only the skips that would come in its first ten minutes
     start([])
     set_clock("12:07:00")
     trams.join(gus)
-    expect call_clock(cars) == ["11:30:00", "12:10:00"] and lapse_time(cars) == "1 13:30"
+    expect call_clock(cars) == ["11:30:00", "12:10:00"] and cars.lapse_time() == "1 13:30"
     expect call_clock(trams) == ["12:07:00", "12:17:00"]
 
     set_clock("12:09:59")
@@ -211,7 +208,7 @@ test "a restart puts off only the skips that would come in its first ten minutes
     expect_too_soon(trams)
     set_clock("12:17:01")
     trams.skip_front(trams.hana)
-    if cars.line() == ["flo"] { expect_lapse(cars, "flo", "1 13:30") }
+    if cars.line() == ["flo"] { cars.expect_lapse("flo", "1 13:30") }
   })
 }
 

@@ -3,23 +3,18 @@ import test_tabs { css, open_tab }
 import server/scenarios { TestClient, anonymous, kill, start }
 import ../share/call_length { CallLength }
 import ./account { join_by_form, joined, signed_in }
-import ./chairs { Panel, full_panel, race }
+import ./chairs { race }
 import ./lobby
 import ./main { play }
+import ./panel { Panel, full_panel }
 import ./people { invited }
-import ./posts { say }
-import ./stage
+import ./posts
 
 with scenarios
 
 // Opens a discussion, and returns its id. Its calls don't lapse.
 pub fn opened(host: TestClient, title: Str = "Ban cars?") -> Text {
   host.send(Server.discussions.open(Topic { title, introduction: "" }, :no_limit))
-}
-
-pub fn time_calls(editor: TestClient, id: Text, length: CallLength) {
-  change = Edit.of(editor.send(Server.stage.current(id)).call_length, length)
-  _ = editor.send(Server.discussions.set_call_length(id, change))
 }
 
 test "a member opens a topic, and is its host" with test_tabs {
@@ -69,7 +64,7 @@ test "no other member can edit the host's topic, nor they once someone posts" wi
     expect not shown.may_reword and not shown.may_close
     expect panel.ann.send(rewording) fails e
       and e.message == "Only the host or staff can edit the topic."
-    say(panel, panel.ann, "Yes")
+    panel.say(panel.ann, "Yes")
     expect panel.hana.send(rewording) fails e and e.message.starts_with("Someone has posted")
   })
 }
@@ -86,7 +81,7 @@ fn is_marked(reader: TestClient, id: Text) -> Bool {
 test "staff edit a closed discussion's topic, and readers and searches see that" with test_tabs {
   play(() => {
     (panel, (sam, _)) = (full_panel(), invited("sam", :staff))
-    say(panel, panel.ann, "Yes")
+    panel.say(panel.ann, "Yes")
     panel.hana.send(Server.discussions.close(panel.id))
     office = sam.open_tab(panel.address())
     office.click("Edit topic")
@@ -130,7 +125,7 @@ test "staff's edit of their own topic is marked only after its first post, even 
 
     panel.join(panel.ann)
     panel.sit(panel.ann)
-    say(panel, panel.ann, "Yes")
+    panel.say(panel.ann, "Yes")
     sam.send(Server.posts.remove(panel.id, 2))
     retitle(sam, panel.id, "Ban bikes?")
     expect is_marked(sam, panel.id)
@@ -253,15 +248,15 @@ test "the host chooses how long calls last, with 24 hours preset, and can change
 test "only the host or staff can change how long calls last, and it isn't an edit of the topic" {
   play(() => {
     (panel, (sam, _)) = (full_panel(), invited("sam", :staff))
-    say(panel, panel.ann, "Yes")
-    expect time_calls(panel.ann, panel.id, :quarter_hour) fails e and e.kind is :forbidden
-    time_calls(panel.hana, panel.id, :day)
-    time_calls(sam, panel.id, :quarter_hour)
+    panel.say(panel.ann, "Yes")
+    expect panel.time_calls(panel.ann, :quarter_hour) fails e and e.kind is :forbidden
+    panel.time_calls(panel.hana, :day)
+    panel.time_calls(sam, :quarter_hour)
     kill()
     start([])
     expect panel.stage().call_length is :quarter_hour and not is_marked(panel.ann, panel.id)
 
     sam.send(Server.discussions.close(panel.id))
-    expect time_calls(sam, panel.id, :day) fails e and e.message == "This discussion has closed."
+    expect panel.time_calls(sam, :day) fails e and e.message == "This discussion has closed."
   })
 }

@@ -3,9 +3,10 @@ import calls { Seen }
 import test_tabs { css }
 import server/scenarios { TestClient, anonymous, checkpoint }
 import ./account { mailed_code, signed_in }
-import ./chairs { full_panel }
+import ./chairs
 import ./discussions { Topic }
 import ./main { play }
+import ./panel { full_panel }
 import ./people
 import ./posts
 import ./reset

@@ -2,10 +2,10 @@ import json
 import test_tabs { BrowserTab, css }
 import server/scenarios { move_clock, wait }
 import ./account { joined }
-import ./chairs { Panel, full_panel }
+import ./chairs
 import ./discussions { Topic, opened }
 import ./main { play }
-import ./posts { say }
+import ./panel { Panel, full_panel }
 
 with scenarios, test_tabs
 
@@ -17,7 +17,7 @@ test "the lobby lists the liveliest first, with its chairs, posts and line" {
     trams = Panel { ..panel, id: opened(panel.bo, "More trams?") }
     trams.sit(trams.lined_up("gus"))
     wait(1m)
-    for text in ["One", "Two", "Three"] { say(panel, panel.cy, text) }
+    for text in ["One", "Two", "Three"] { panel.say(panel.cy, text) }
     panel.stand(panel.bo)
     (_, flo) = (panel.lined_up("ed"), panel.lined_up("flo"))
 
@@ -86,7 +86,7 @@ test "a card has its own host, introduction and latest move, and a search reads 
 test "a discussion stays yours after you stand, and its badges follow the line until it closes" {
   play(() => {
     panel = full_panel()
-    say(panel, panel.ann, "One")
+    panel.say(panel.ann, "One")
     panel.stand(panel.ann)
     tab = panel.ann.open_tab("/?shelf=mine")
     expect tab.texts(css(".badge")) == ["1 post", "1 empty chair"]

@@ -1,10 +1,9 @@
-import test_tabs { css, open_tab }
+import test_tabs { css }
 import server/scenarios { TestClient, anonymous, checkpoint, wait }
 import ./account { joined, mailed_code, signed_in }
-import ./chairs { full_panel }
 import ./main { play }
+import ./panel { full_panel }
 import ./people
-import ./posts { say }
 import ./reset
 import ./roles { Role }
 
@@ -96,8 +95,8 @@ test "staff rename a host, and the old name is gone from old posts and from a dr
     panel.stand(panel.di)
     panel.join(panel.hana)
     panel.sit(panel.hana)
-    say(panel, panel.hana, "Welcome.")
-    say(panel, panel.bo, "Thanks.", reply_to: 7)
+    panel.say(panel.hana, "Welcome.")
+    panel.say(panel.bo, "Thanks.", reply_to: 7)
     tab = panel.ann.open_tab(panel.address())
     tab.click("Reply to hana")
 

@@ -1,43 +1,30 @@
 import calls { Seen }
 import json
-import server/scenarios { TestClient, anonymous }
+import server/scenarios { anonymous }
 import ./account { signed_in }
-import ./chairs { Panel, full_panel, race }
+import ./chairs { race }
 import ./discussions { opened }
 import ./main { play }
-import ./transcript { ShownEntry }
+import ./panel { full_panel }
 
 with scenarios
-
-pub fn say(panel: Panel, person: TestClient, text: Text, reply_to: Int? = none) {
-  person.send(Server.posts.add(panel.id, reply_to, text))
-}
-
-fn entries(panel: Panel) -> List<ShownEntry> {
-  panel.hana.send(Server.transcript.page(panel.id, none)).entries
-}
-
-pub fn posted(panel: Panel) -> List<Text> {
-  entries(panel)
-    .filter_map(it => if it.event is :posted(post) { some(copy post.text) } else { none })
-}
 
 test "only the seated can post, whoever else asks" {
   play(() => {
     panel = full_panel()
     (ed, flo) = (panel.lined_up("ed"), panel.lined_up("flo"))
-    for text in ["One", "Two", "Three"] { say(panel, panel.ann, text) }
+    for text in ["One", "Two", "Three"] { panel.say(panel.ann, text) }
     panel.sit(ed)
     panel.stand(panel.bo)
     for person in [panel.ann, panel.bo, panel.hana, flo, signed_in("admin")] {
-      expect say(panel, person, "Me too") fails e
+      expect panel.say(person, "Me too") fails e
         and e.message == "That wasn't posted, because you don't have a chair now."
     }
 
-    expect say(panel, anonymous(), "Me too") fails e and e.kind is :signed_out
+    expect panel.say(anonymous(), "Me too") fails e and e.kind is :signed_out
     elsewhere = Server.posts.add(opened(panel.hana), none, "Me too")
     expect panel.cy.send(elsewhere) fails e and e.kind is :forbidden
-    expect posted(panel) == ["One", "Two", "Three"]
+    expect panel.posted() == ["One", "Two", "Three"]
   })
 }
 
@@ -45,14 +32,14 @@ test "a post that races a takeover is either refused or comes before it" {
   play(() => {
     panel = full_panel()
     ed = panel.lined_up("ed")
-    for text in ["One", "Two"] { say(panel, panel.ann, text) }
+    for text in ["One", "Two"] { panel.say(panel.ann, text) }
     moves = [
       panel.ann.new_call(Server.posts.add(panel.id, none, "Three")),
       ed.new_call(Server.chairs.take_chair(panel.id, Seen.of(panel.stage().offer))),
     ]
     statuses = race(2, i => moves[i].send().status())
-    expect statuses == [if posted(panel).has("Three") { 200 } else { 403 }, 200]
-    expect entries(panel).last()?.event == some(:sat(1, "ann"))
+    expect statuses == [if panel.posted().has("Three") { 200 } else { 403 }, 200]
+    expect panel.transcript().entries.last()?.event == some(:sat(1, "ann"))
   })
 }
 
@@ -61,8 +48,8 @@ test "a post is saved and counted once, even if the server crashes or its disk f
     panel = full_panel()
     same_call = panel.ann.with_header("idempotency-key", "first-post")
     _ = simulate(() => same_call.post_call(Server.posts.add(panel.id, none, "One")))
-    say(panel, same_call, "One")
-    expect posted(panel) == ["One"] and panel.stage().seats[0].occupant?.posts == 1
+    panel.say(same_call, "One")
+    expect panel.posted() == ["One"] and panel.stage().seats[0].occupant?.posts == 1
   })
 }
 
@@ -70,7 +57,7 @@ test "a reply has to be to a post, and one that's refused doesn't count" {
   play(() => {
     panel = full_panel()
     for number in [-1, 1, 5] {
-      expect say(panel, panel.ann, "No", reply_to: number) fails e and e.kind is :invalid
+      expect panel.say(panel.ann, "No", reply_to: number) fails e and e.kind is :invalid
     }
 
     expect panel.stage().seats[0].occupant?.posts == 0
@@ -80,15 +67,15 @@ test "a reply has to be to a post, and one that's refused doesn't count" {
 test "its author, the host or staff can remove a post, which still counts toward the turn" {
   play(() => {
     panel = full_panel()
-    for text in ["One", "Two", "Three"] { say(panel, panel.ann, text) }
+    for text in ["One", "Two", "Three"] { panel.say(panel.ann, text) }
     expect panel.bo.send(Server.posts.remove(panel.id, 5)) fails e and e.kind is :forbidden
     expect panel.hana.send(Server.posts.remove(panel.id, 1)) fails e and e.kind is :invalid
     for i, person in [panel.ann, panel.hana, signed_in("admin")] {
       person.send(Server.posts.remove(panel.id, 5 + i))
     }
 
-    expect posted(panel).is_empty() and panel.stage().is_chair_ready
-    expect say(panel, panel.bo, "No", reply_to: 5) fails e
+    expect panel.posted().is_empty() and panel.stage().is_chair_ready
+    expect panel.say(panel.bo, "No", reply_to: 5) fails e
       and e.message == "That post has been removed."
   })
 }
@@ -96,11 +83,11 @@ test "its author, the host or staff can remove a post, which still counts toward
 test "a post can still be removed once its discussion has closed" {
   play(() => {
     panel = full_panel()
-    for text in ["One", "Two"] { say(panel, panel.ann, text) }
+    for text in ["One", "Two"] { panel.say(panel.ann, text) }
     panel.hana.send(Server.discussions.close(panel.id))
     expect panel.bo.send(Server.posts.remove(panel.id, 5)) fails e and e.kind is :forbidden
     panel.ann.send(Server.posts.remove(panel.id, 5))
-    expect posted(panel) == ["Two"]
+    expect panel.posted() == ["Two"]
   })
 }
 

@@ -3,12 +3,11 @@ import sim
 import test_tabs
 import server/scenarios { Checkpoint, checkpoint, kill, move_clock, set_peer, start, wait }
 import ./account { joined, signed_in }
-import ./chairs { full_panel }
+import ./chairs
 import ./discussions { opened }
 import ./main { play, set_clock }
+import ./panel { full_panel }
 import ./people
-import ./posts { say }
-import ./requests { ask, lined_up_asking }
 
 with scenarios
 
@@ -29,7 +28,7 @@ test "the front gets one email, two minutes after a chair is ready, even across 
     wait(2m)
     expect mail_to("ed", since) is [text] and text.contains("https://app.example{panel.address()}")
     expect mail_to("ed", since)[0].contains("can skip you after your call has run for ten minutes.")
-    say(panel, panel.bo, "Where's Ed?")
+    panel.say(panel.bo, "Where's Ed?")
     wait(1h)
     expect mail_to("ed", since).size == 1 and mail_to("flo", since).is_empty()
   })
@@ -110,7 +109,7 @@ test "disabled members keep their chair and their place, and get no email" {
       if person.name is "bo" | "ed" { admin.send(Server.people.set_disabled(person.id, true)) }
     }
 
-    expect say(panel, panel.bo, "Still here") fails e and e.kind is :signed_out
+    expect panel.say(panel.bo, "Still here") fails e and e.kind is :signed_out
     panel.stand(panel.ann)
     wait(1h)
     expect panel.seated() == ["-", "bo", "cy", "di"] and panel.line() == ["ed"]
@@ -126,7 +125,7 @@ test "a first-timer can't flood someone's inbox by joining and leaving the line"
     for _ in 0..8 {
       wait(11m)
       panel.join(ed)
-      ed.send(Server.chairs.leave_line(panel.id))
+      panel.leave(ed)
     }
 
     expect mail_to("ann", since).size == 1
@@ -148,7 +147,7 @@ test "whatever others do short of sitting, no second email comes, even a day lat
     for _ in 0..12 {
       (other, front) = (others[rng.below(2)], copy panel.stage().line[0])
       match rng.below(5) {
-        0 => say(panel, panel.bo, "Where's Ann?")
+        0 => panel.say(panel.bo, "Where's Ann?")
         1 if front.name != "ann" and panel.stage().call?.is_absent == true =>
           panel.skip_front(panel.hana)
         1 | 2 => _ = other.post_call(Server.chairs.join_line(panel.id))
@@ -198,7 +197,7 @@ test "a call and its email survive a first-timer who comes and goes every nine m
     for _ in 0..4 {
       wait(9m)
       panel.join(ed)
-      ed.send(Server.chairs.leave_line(panel.id))
+      panel.leave(ed)
     }
 
     expect (panel.stage().call?.since, mail_to("ann", since).size) == (called_at, 1)
@@ -215,7 +214,7 @@ test "an email that was held up isn't lost because a first-timer is ahead when i
     panel.join(ed)
     set_peer("smtp", :ok)
     wait(1h)
-    ed.send(Server.chairs.leave_line(panel.id))
+    panel.leave(ed)
     wait(1h)
     expect mail_to("ann", since).size == 1
   })
@@ -231,7 +230,7 @@ test "an email that has just fallen due isn't put off by a first-timer" {
     wait(1m)
     expect mail_to("ann", since).size == 1 and mail_to("ed", since).is_empty()
     wait(10m)
-    ed.send(Server.chairs.leave_line(panel.id))
+    panel.leave(ed)
     wait(1h)
     expect mail_to("ann", since).size == 1 and mail_to("ed", since).size == 1
   })
@@ -245,7 +244,7 @@ test "the email's two minutes leave out the time that a first-timer was ahead" {
     wait(1m)
     panel.join(ed)
     wait(5m)
-    ed.send(Server.chairs.leave_line(panel.id))
+    panel.leave(ed)
     wait(59s)
     expect mail_to("ann", since).is_empty()
     wait(2s)
@@ -256,7 +255,7 @@ test "the email's two minutes leave out the time that a first-timer was ahead" {
 test "someone who is seated by request gets one email, unless they've turned emails off" {
   play(() => {
     panel = full_panel()
-    [_, flo, _] = ["ed", "flo", "gus"].map(name => lined_up_asking(panel, name)) else never
+    [_, flo, _] = ["ed", "flo", "gus"].map(name => panel.lined_up(name, is_asking: true)) else never
     flo.send(Server.reminders.set_wanted(false))
     since = checkpoint()
     set_clock("12:05:00")
@@ -274,7 +273,7 @@ test "someone who is seated by request gets one email, unless they've turned ema
 test "a seating that waited for the server brings no email of a call" {
   play(() => {
     panel = full_panel()
-    (_, since) = (lined_up_asking(panel, "gus"), checkpoint())
+    (_, since) = (panel.lined_up("gus", is_asking: true), checkpoint())
     kill()
     wait(27h)
     start([])
@@ -290,7 +289,7 @@ test "the email of a seating outlasts an outage and a crash, but not the sitting
     set_peer("smtp", :down)
     panel.stand(panel.bo)
     wait(5m)
-    ask(panel, ed)
+    panel.ask(ed)
     wait(5m)
     kill()
     start([])

@@ -1,29 +1,14 @@
 import test_tabs { css }
-import server/scenarios { TestClient, kill, start, stored_rows, wait }
+import server/scenarios { kill, start, stored_rows, wait }
 import ./account { joined, signed_in }
-import ./chairs { Panel, full_panel, race }
+import ./chairs { race }
 import ./discussions { opened }
 import ./main { play }
+import ./panel { Panel, full_panel }
 import ./people { invited }
-import ./posts { say }
 import ./requests
 
 with scenarios
-
-pub fn ask(panel: Panel, person: TestClient, is_asking: Bool = true) {
-  person.send(Server.requests.set(panel.id, is_asking))
-}
-
-// Returns a new member, who asked to be seated as they joined the line.
-pub fn lined_up_asking(panel: Panel, name: Str) -> TestClient {
-  person = joined(name)
-  person.send(Server.chairs.join_line(panel.id, true))
-  person
-}
-
-pub fn askers(panel: Panel) -> List<Text> {
-  panel.stage().line.filter(it => it.has_asked).map(it => it.name)
-}
 
 test "a request is off until it's made, and every reader sees it" with test_tabs {
   play(() => {
@@ -46,7 +31,7 @@ test "a request is off until it's made, and every reader sees it" with test_tabs
     for label in ["Leave the line", "Leave"] { eds.click(label) }
     wait(2s)
     eds.click("Join the line")
-    expect not eds.is_checked(box) and askers(panel) == [] and panel.line() == ["flo", "ed"]
+    expect not eds.is_checked(box) and panel.askers() == [] and panel.line() == ["flo", "ed"]
   })
 }
 
@@ -57,12 +42,14 @@ test "asking moves nobody, isn't another join, is for one line only, and survive
     [_, flo, _] = ["ed", "flo", "gus"].map(name => panel.lined_up(name)) else never
     other.join(flo)
     tallies = stored_rows().filter(it => it.table.ends_with("tallies"))
-    ask(panel, flo)
+    panel.ask(flo)
     expect tallies != [] and stored_rows().filter(it => it.table.ends_with("tallies")) == tallies
 
     kill()
     start([])
-    expect panel.line() == ["ed", "flo", "gus"] and askers(panel) == ["flo"] and askers(other) == []
+    expect panel.line() == ["ed", "flo", "gus"]
+      and panel.askers() == ["flo"]
+      and other.askers() == []
   })
 }
 
@@ -71,12 +58,12 @@ test "only someone in an open discussion's line can ask, and an admin can't ask 
     panel = full_panel()
     ed = panel.lined_up("ed")
     for other in [signed_in("admin"), copy panel.ann] {
-      expect ask(panel, other) fails e and e.message == "You're not in line."
+      expect panel.ask(other) fails e and e.message == "You're not in line."
     }
 
     panel.hana.send(Server.discussions.close(panel.id))
-    expect ask(panel, ed) fails e and e.message == "This discussion has closed."
-    expect askers(panel) == []
+    expect panel.ask(ed) fails e and e.message == "This discussion has closed."
+    expect panel.askers() == []
   })
 }
 
@@ -84,17 +71,17 @@ test "disabling someone ends all their requests, even one that's on its way, and
   play(() => {
     (panel, admin, (ed, ed_id)) = (full_panel(), signed_in("admin"), invited("ed"))
     other = Panel { ..panel, id: opened(panel.hana) }
-    _ = lined_up_asking(panel, "flo")
+    _ = panel.lined_up("flo", is_asking: true)
     other.join(panel.ann)
     for it in [panel, other] { it.join(ed) }
-    ask(other, ed)
+    other.ask(ed)
     moves = [
       ed.new_call(Server.requests.set(panel.id, true)),
       admin.new_call(Server.people.set_disabled(ed_id, true)),
     ]
     expect race(2, i => moves[i].send().status()) is [200 | 401, 200]
     admin.send(Server.people.set_disabled(ed_id, false))
-    expect askers(panel) == ["flo"] and askers(other) == [] and panel.line() == ["flo", "ed"]
+    expect panel.askers() == ["flo"] and other.askers() == [] and panel.line() == ["flo", "ed"]
   })
 }
 
@@ -102,12 +89,12 @@ test "only the sitter whose chair is next is warned, and only while the front ha
     with test_tabs {
   play(() => {
     panel = full_panel()
-    for person in [panel.ann, panel.bo] { say(panel, person, "One") }
-    (ed, _) = (panel.lined_up("ed"), lined_up_asking(panel, "flo"))
+    for person in [panel.ann, panel.bo] { panel.say(person, "One") }
+    (ed, _) = (panel.lined_up("ed"), panel.lined_up("flo", is_asking: true))
     [anns, bos] = [panel.ann, panel.bo].map(it => it.open_tab(panel.address())) else never
     warning = "ed has asked to be seated, so your second post will end your sitting."
     for is_asking in [true, false] {
-      ask(panel, ed, is_asking)
+      panel.ask(ed, is_asking)
       wait(2s)
       expect anns.texts(css("form .alert")) == if is_asking { [warning] } else { [] }
       expect anns.has_text(css(".your-move"), "end your sitting") == is_asking
@@ -120,12 +107,12 @@ test "after a seating by request, a third post from an old screen is refused and
     with test_tabs {
   play(() => {
     panel = full_panel()
-    say(panel, panel.ann, "One")
-    (_, tab) = (lined_up_asking(panel, "ed"), panel.ann.open_tab(panel.address()))
+    panel.say(panel.ann, "One")
+    (_, tab) = (panel.lined_up("ed", is_asking: true), panel.ann.open_tab(panel.address()))
     tab.type("Your post", "Three")
     tab.set_network(:late_request(6s), only: "/_calls/posts/add")
     tab.click("Post")
-    say(panel, panel.ann, "Two")
+    panel.say(panel.ann, "Two")
     wait(20s)
     expect tab.is_visible("That wasn't posted, because you don't have a chair now.")
     expect tab.value("Your post") == "Three" and panel.seated() == ["ed", "bo", "cy", "di"]
@@ -142,6 +129,6 @@ test "a request that's slow to arrive doesn't undo taking it back" with test_tab
     wait(1s)
     tab.click(box)
     wait(1m)
-    expect askers(panel) == [] and not tab.is_checked(box)
+    expect panel.askers() == [] and not tab.is_checked(box)
   })
 }

@@ -2,10 +2,10 @@ import test_server { NetworkMode }
 import test_tabs { BrowserTab, css, open_tab, role }
 import server/scenarios { anonymous, checkpoint, move_clock, wait }
 import ./account { joined, mailed_code, sign_in_by_form }
-import ./chairs { full_panel }
+import ./chairs
 import ./discussions { opened }
 import ./main { play }
-import ./posts { say }
+import ./panel { full_panel }
 
 with scenarios, test_tabs
 
@@ -56,7 +56,7 @@ fn draft_at(tab: BrowserTab, address: Str) -> (Text, List<Text>) {
 test "drafts outlast their author's resetting their password, but not their signing out" {
   play(() => {
     panel = full_panel()
-    say(panel, panel.bo, "Ban them.")
+    panel.say(panel.bo, "Ban them.")
     (ed, trams) = (panel.lined_up("ed"), opened(panel.hana, "More trams?"))
     ed.send(Server.chairs.join_line(trams))
     addresses: List<Text> = [panel.address(), "/discussions/{trams}"]
@@ -122,7 +122,7 @@ test "however a reset goes, a draft is there for its author, and for nobody else
   (name, is_away, hitch) = (each("ed", "flo"), each(false, true), each(Hitch.all))
   play(() => {
     panel = full_panel()
-    say(panel, panel.bo, "Ban them.")
+    panel.say(panel.bo, "Ban them.")
     (ed, _) = (panel.lined_up("ed"), panel.lined_up("flo"))
     var elsewhere = ed.open_tab(panel.address())
     elsewhere.click("Reply to bo")

@@ -5,27 +5,21 @@ import server/scenarios {
   StoredRow, TestClient, checkpoint, kill, move_clock, start, stored_rows, wait,
 }
 import ./account { joined, signed_in }
-import ./alarms { events_from, expect_lapse, lapse_time }
-import ./allowances { come_and_go }
-import ./chairs { Panel, full_panel, race }
-import ./discussions { opened, time_calls }
+import ./chairs { race }
+import ./discussions { opened }
 import ./main { play, set_clock }
+import ./panel { Panel, full_panel }
 import ./people { invited }
 import ./reminders { mail_to }
-import ./requests { askers, lined_up_asking }
 import ./stage
 
 with scenarios
 
 const button = "Take my place back"
 
-fn take_back(panel: Panel, person: TestClient, is_asking: Bool = false) {
-  person.send(Server.chairs.take_place_back(panel.id, is_asking))
-}
-
 fn expect_refusal(panel: Panel, person: TestClient, reason: Str) {
   before = app_rows()
-  expect take_back(panel, person, is_asking: true) fails e and e.message.contains(reason)
+  expect panel.take_back(person, is_asking: true) fails e and e.message.contains(reason)
   expect app_rows() == before
 }
 
@@ -38,11 +32,11 @@ fn app_rows() -> List<StoredRow> {
 // Flo has been called with Gus behind her. Gives Ed and Flo too.
 fn ed_lapsed() -> (Panel, TestClient, TestClient) {
   panel = full_panel()
-  time_calls(panel.hana, panel.id, :two_hours)
+  panel.time_calls(panel.hana, :two_hours)
   [ed, flo, _] = ["ed", "flo", "gus"].map(name => panel.lined_up(name)) else never
   set_clock("10:00:00")
   panel.stand(panel.bo)
-  expect_lapse(panel, "ed", "1 12:00")
+  panel.expect_lapse("ed", "1 12:00")
   (panel, ed, flo)
 }
 
@@ -51,12 +45,12 @@ test "case 1: someone who takes their place back is called, ahead of whoever was
     (panel, ed, flo) = ed_lapsed()
     from_old_screen = Server.chairs.take_chair(panel.id, Seen.of(panel.stage().offer))
     set_clock("13:00:00")
-    take_back(panel, ed)
-    expect panel.line() == ["ed", "flo", "gus"] and lapse_time(panel) == "1 15:00"
+    panel.take_back(ed)
+    expect panel.line() == ["ed", "flo", "gus"] and panel.lapse_time() == "1 15:00"
     expect ed.send(Server.stage.current(panel.id)).notice is none
     expect flo.send(from_old_screen) fails e and e.message == "You're not at the front of the line."
     panel.sit(ed)
-    expect events_from(panel, 7) == [("ed", :took_place_back), ("ed", :sat(2, none))]
+    expect panel.events_from(7) == [("ed", :took_place_back), ("ed", :sat(2, none))]
   })
 }
 
@@ -64,12 +58,12 @@ test "case 2: whoever was passed gets a whole new call, and there's no third cha
   play(() => {
     (panel, ed, _) = ed_lapsed()
     set_clock("13:00:00")
-    take_back(panel, ed)
+    panel.take_back(ed)
     set_clock("14:00:00")
     wait(1m)
     expect panel.line() == ["ed", "flo", "gus"]
     since = checkpoint()
-    expect_lapse(panel, "ed", "1 15:00")
+    panel.expect_lapse("ed", "1 15:00")
     set_clock("15:01:58")
     expect mail_to("flo", since).is_empty()
     wait(7s)
@@ -78,17 +72,17 @@ test "case 2: whoever was passed gets a whole new call, and there's no third cha
     expect panel.skip_front(panel.hana) fails e and e.message.starts_with("They haven't had ten")
     wait(6s)
     expect panel.stage().call?.is_absent == true
-    expect_lapse(panel, "flo", "1 17:00")
+    panel.expect_lapse("flo", "1 17:00")
 
     kill()
     start([])
     expect_refusal(panel, ed, "only once in a discussion")
 
     other = Panel { ..panel, id: opened(panel.hana) }
-    time_calls(panel.hana, other.id, :quarter_hour)
+    other.time_calls(panel.hana, :quarter_hour)
     other.join(ed)
-    expect_lapse(other, "ed", "1 17:15")
-    take_back(other, ed)
+    other.expect_lapse("ed", "1 17:15")
+    other.take_back(ed)
     expect other.line() == ["ed"]
   })
 }
@@ -97,15 +91,15 @@ test "case 2: whoever was passed gets a whole new call, and there's no third cha
 // behind him, and his call has no limit.
 fn ann_lapsed() -> Panel {
   panel = full_panel()
-  time_calls(panel.hana, panel.id, :two_hours)
+  panel.time_calls(panel.hana, :two_hours)
   set_clock("10:00:00")
   for person in [panel.ann, panel.bo, panel.cy] {
     panel.stand(person)
     panel.join(person)
   }
 
-  time_calls(panel.hana, panel.id, :no_limit)
-  expect_lapse(panel, "ann", "1 12:00")
+  panel.time_calls(panel.hana, :no_limit)
+  panel.expect_lapse("ann", "1 12:00")
   panel
 }
 
@@ -114,7 +108,7 @@ test "case 3: a place can be taken back for less than 24 hours" {
     panel = ann_lapsed()
     move_clock(24h - 1m)
     if each(false, true) {
-      take_back(panel, panel.ann)
+      panel.take_back(panel.ann)
       expect panel.line() == ["ann", "bo", "cy"]
       return
     }
@@ -141,7 +135,7 @@ test "someone who has sat takes their place back behind the first-timers, whose 
     for name in ["ed", "flo"] { _ = panel.lined_up(name) }
     eds_call = panel.stage().call else never
     wait(5m)
-    take_back(panel, panel.ann, is_asking: true)
+    panel.take_back(panel.ann, is_asking: true)
     wait(5s)
     expect panel.line() == ["ed", "flo", "ann", "bo", "cy"] and panel.stage().call == eds_call
   })
@@ -151,18 +145,18 @@ test "case 4: whoever presses later goes in front, and those who are passed keep
   play(() => {
     (panel, ed, flo) = ed_lapsed()
     gus = signed_in("gus")
-    gus.send(Server.chairs.leave_line(panel.id))
-    expect_lapse(panel, "flo", "1 14:00")
+    panel.leave(gus)
+    panel.expect_lapse("flo", "1 14:00")
     panel.join(panel.bo)
     panel.sit(panel.bo)
-    gus.send(Server.chairs.join_line(panel.id, true))
-    for person in [ed, flo] { take_back(panel, person) }
+    panel.join(gus, is_asking: true)
+    for person in [ed, flo] { panel.take_back(person) }
     expect panel.line() == ["flo", "ed", "gus"] and panel.stage().call is none
 
     panel.stand(panel.cy)
     wait(1m)
     expect panel.line() == ["flo", "ed", "gus"] and panel.stage().call is not none
-    expect askers(panel) == ["gus"]
+    expect panel.askers() == ["gus"]
   })
 }
 
@@ -171,9 +165,9 @@ test "case 5: a place that's taken back with a request leads to a chair, and one
     (panel, ed, _) = ed_lapsed()
     set_clock("13:00:00")
     since = checkpoint()
-    take_back(panel, ed, is_asking: true)
+    panel.take_back(ed, is_asking: true)
     wait(5s)
-    expect events_from(panel, 7) == [("ed", :took_place_back), ("ed", :sat_by_request(2, none))]
+    expect panel.events_from(7) == [("ed", :took_place_back), ("ed", :sat_by_request(2, none))]
     wait(1h)
     expect mail_to("ed", since) is [text] and text.contains("You have chair 2")
   })
@@ -187,7 +181,7 @@ test "case 6: without a lapse since they last joined, or once it has closed, a p
     expect_refusal(panel, flo, "You were skipped")
     gus = signed_in("gus")
     for person in [gus, panel.ann, panel.hana] { expect_refusal(panel, person, no_lapse) }
-    gus.send(Server.chairs.leave_line(panel.id))
+    panel.leave(gus)
     expect_refusal(panel, gus, no_lapse)
     expect_refusal(Panel { ..panel, id: opened(panel.hana) }, ed, no_lapse)
 
@@ -196,13 +190,13 @@ test "case 6: without a lapse since they last joined, or once it has closed, a p
       return expect_refusal(panel, ed, "This discussion has closed.")
     }
 
-    come_and_go(panel, ed, 1)
+    panel.come_and_go(ed, 1)
     expect_refusal(panel, ed, no_lapse)
 
     // No refusal has used it up.
     panel.join(ed)
-    expect_lapse(panel, "ed", "1 14:10")
-    take_back(panel, ed)
+    panel.expect_lapse("ed", "1 14:10")
+    panel.take_back(ed)
   })
 }
 
@@ -211,7 +205,7 @@ test "case 6: two presses at once give one place, one join and one line in the t
     (panel, ed, _) = ed_lapsed()
     statuses = race(2, _ => ed.post_call(Server.chairs.take_place_back(panel.id)).status())
     expect statuses.sorted() == [200, 400] and panel.line() == ["ed", "flo", "gus"]
-    expect events_from(panel, 7) == [("ed", :took_place_back)]
+    expect panel.events_from(7) == [("ed", :took_place_back)]
 
     // Only Ed has joined twice.
     tallies = app_rows().filter(it => it.table.ends_with("tallies"))
@@ -223,10 +217,10 @@ test "case 6: two presses at once give one place, one join and one line in the t
 test "of two people who press at once, the later in the transcript is in front" {
   play(() => {
     (panel, ed, flo) = ed_lapsed()
-    expect_lapse(panel, "flo", "1 14:00")
+    panel.expect_lapse("flo", "1 14:00")
     presses = [ed, flo].map(it => it.new_call(Server.chairs.take_place_back(panel.id)))
     expect race(2, i => presses[i].send().status()) == [200, 200]
-    [(first, _), (second, _)] = events_from(panel, 8) else never
+    [(first, _), (second, _)] = panel.events_from(8) else never
     expect panel.line() == [second, first, "gus"]
   })
 }
@@ -234,12 +228,12 @@ test "of two people who press at once, the later in the transcript is in front" 
 test "case 7: it counts as a join, so the daily limit puts it off until midnight" with test_tabs {
   play(() => {
     (panel, ed) = (full_panel(), joined("ed"))
-    time_calls(panel.hana, panel.id, :two_hours)
-    come_and_go(panel, ed, 99)
+    panel.time_calls(panel.hana, :two_hours)
+    panel.come_and_go(ed, 99)
     panel.join(ed)
     set_clock("18:00:00")
     panel.stand(panel.bo)
-    expect_lapse(panel, "ed", "1 20:00")
+    panel.expect_lapse("ed", "1 20:00")
     kill()
     start([])
     set_clock("23:00:00")
@@ -263,7 +257,7 @@ fn call_times(panel: Panel) -> List<Text> {
 // 12:30.
 fn ann_called() -> (Panel, TestClient) {
   (panel, ed, flo) = ed_lapsed()
-  for person in [signed_in("gus"), flo] { person.send(Server.chairs.leave_line(panel.id)) }
+  for person in [signed_in("gus"), flo] { panel.leave(person) }
   panel.stand(panel.ann)
   set_clock("12:30:00")
   panel.join(panel.ann)
@@ -276,9 +270,9 @@ test "a first-timer who takes their place back ends the front's call, where a jo
     set_clock("13:00:00")
     wait(5s)
     (is_taken_back, since) = (each(false, true), checkpoint())
-    if is_taken_back { take_back(panel, ed) } else { panel.join(ed) }
+    if is_taken_back { panel.take_back(ed) } else { panel.join(ed) }
     set_clock("13:20:10")
-    ed.send(Server.chairs.leave_line(panel.id))
+    panel.leave(ed)
     expect call_times(panel)
       == if is_taken_back { ["13:20", "13:30", "15:20"] } else { ["12:30", "13:00", "14:50"] }
     wait(3m)
@@ -291,9 +285,9 @@ test "a call that's paused stays so when one first-timer takes their place back 
     ((panel, ed), flo) = (ann_called(), signed_in("flo"))
     set_clock("12:35:00")
     panel.join(flo)
-    take_back(panel, ed)
+    panel.take_back(ed)
     set_clock("12:55:10")
-    for person in [ed, flo] { person.send(Server.chairs.leave_line(panel.id)) }
+    for person in [ed, flo] { panel.leave(person) }
     expect call_times(panel) == ["12:30", "13:00", "14:50"]
   })
 }
@@ -301,12 +295,12 @@ test "a call that's paused stays so when one first-timer takes their place back 
 test "a call that's paused ends when someone who has sat takes their place back ahead of it" {
   play(() => {
     panel = ann_lapsed()
-    time_calls(panel.hana, panel.id, :two_hours)
+    panel.time_calls(panel.hana, :two_hours)
     set_clock("12:30:00")
     ed = panel.lined_up("ed")
-    take_back(panel, panel.ann)
+    panel.take_back(panel.ann)
     set_clock("13:00:00")
-    for person in [copy panel.ann, ed] { person.send(Server.chairs.leave_line(panel.id)) }
+    for person in [copy panel.ann, ed] { panel.leave(person) }
     expect panel.line() == ["bo", "cy"] and call_times(panel) == ["13:00", "13:10", "15:00"]
   })
 }
@@ -317,7 +311,7 @@ test "a call that ran out while the server was down doesn't lapse once its perso
     kill()
     wait(3h)
     start([])
-    take_back(panel, ed)
+    panel.take_back(ed)
     wait(11m)
     expect panel.line() == ["ed", "ann"]
   })
@@ -342,7 +336,7 @@ test "if a place is taken back just as the front sits or lapses, one comes wholl
     wait(at - Moment.from_ms(checkpoint().at) + 1ms * each(-20, -2, -1, 0, 1, 2, 20, 1_500))
     expect simulate(only: [], () => ed.post_call(taking_back).status()) == 200
     wait(5s)
-    expect (events_from(panel, 7), panel.line()) is (
+    expect (panel.events_from(7), panel.line()) is (
       [("ed", :took_place_back)],
       ["ed", "flo", "gus"],
     ) | ([("flo", :lapsed), ("ed", :took_place_back)], ["ed", "gus"])
@@ -380,7 +374,7 @@ test "the page offers it beside the notice, and every reader sees what a press d
       == ["ed’s call lapsed", "ed took their place back"]
 
     for tab in [eds, flos] { tab.close() }
-    expect_lapse(panel, "ed", "1 15:00")
+    panel.expect_lapse("ed", "1 15:00")
     kill()
     start([])
     expect choices(ed.open_tab(panel.address()))
@@ -392,7 +386,7 @@ test "someone who was disabled lapses with no email, and can take their place ba
     with test_tabs {
   play(() => {
     (panel, admin, (ed, ed_id)) = (full_panel(), signed_in("admin"), invited("ed"))
-    time_calls(panel.hana, panel.id, :quarter_hour)
+    panel.time_calls(panel.hana, :quarter_hour)
     panel.join(ed)
     (_, since) = (panel.lined_up("flo"), checkpoint())
     admin.send(Server.people.set_disabled(ed_id, true))
@@ -422,7 +416,7 @@ test "the box for a request goes with either button" with test_tabs {
       expect tab.texts(css(".direction span"))[6..]
         == ["ed took their place back", "ed takes chair 2 by request"]
     } else {
-      expect panel.line() == ["flo", "gus", "ed"] and askers(panel) == ["ed"]
+      expect panel.line() == ["flo", "gus", "ed"] and panel.askers() == ["ed"]
     }
   })
 }
@@ -451,7 +445,7 @@ test "it's offered beside a chair that's free to take, but not after a skip or a
     panel.skip_front(panel.hana)
     expect choices(flo.open_tab(panel.address()))[1..] == ["Join the line"]
 
-    signed_in("gus").send(Server.chairs.leave_line(panel.id))
+    panel.leave(signed_in("gus"))
     tab = ed.open_tab(panel.address())
     expect tab.texts(css(".your-move button")) == ["Take chair 2", button]
     panel.hana.send(Server.discussions.close(panel.id))

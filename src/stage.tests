@@ -2,12 +2,12 @@
 import test_tabs { BrowserTab, css }
 import server/scenarios { anonymous, becomes_true, checkpoint, kill, start, wait }
 import ./account { joined, mailed_code, signed_in }
-import ./chairs { full_panel }
-import ./discussions { opened, time_calls }
+import ./chairs
+import ./discussions { opened }
 import ./main { play, set_clock }
+import ./panel { full_panel }
 import ./people
 import ./people { invited }
-import ./posts { say }
 import ./reset
 
 with scenarios, test_tabs
@@ -110,7 +110,7 @@ test "staff are offered Close, and Skip once the front is absent, which shows un
   play(() => {
     (panel, (sam, _)) = (full_panel(), invited("sam", :staff))
     _ = panel.lined_up("ed")
-    for text in ["One", "Two"] { say(panel, panel.ann, text) }
+    for text in ["One", "Two"] { panel.say(panel.ann, text) }
     tab = sam.open_tab(panel.address())
     expect tab.is_visible("Close discussion") and not tab.is_visible("Skip ed")
     expect tab.has_text(css(".why-not-skip"), "you can skip them from 9:10:0")
@@ -150,7 +150,7 @@ test "the host is told why they can't skip yet, and sees the same time as the pe
 test "a host can skip themselves, on the same terms as anyone else" {
   play(() => {
     panel = full_panel()
-    time_calls(panel.hana, panel.id, :quarter_hour)
+    panel.time_calls(panel.hana, :quarter_hour)
     panel.join(panel.hana)
     _ = panel.lined_up("ed")
     panel.stand(panel.bo)
@@ -215,10 +215,10 @@ test "someone who has watched the line move takes their chair with one press" {
     panel = full_panel()
     ed = panel.lined_up("ed")
     tab = panel.lined_up("flo").open_tab(panel.address())
-    for text in ["One", "Two"] { say(panel, panel.ann, text) }
+    for text in ["One", "Two"] { panel.say(panel.ann, text) }
     panel.sit(ed)
     wait(30s)
-    for text in ["One", "Two"] { say(panel, panel.bo, text) }
+    for text in ["One", "Two"] { panel.say(panel.bo, text) }
     wait(30s)
     tab.click("Take bo’s chair")
     expect panel.seated() == ["ed", "flo", "cy", "di"]
@@ -229,7 +229,7 @@ test "a press that was meant for an empty chair doesn't unseat whoever has just 
   play(() => {
     panel = full_panel()
     ed = joined("ed")
-    for text in ["One", "Two"] { say(panel, panel.ann, text) }
+    for text in ["One", "Two"] { panel.say(panel.ann, text) }
     panel.stand(panel.bo)
     panel.join(panel.bo)
     tab = panel.bo.open_tab(panel.address())
@@ -263,7 +263,7 @@ test "someone who was skipped is told when, until they next join that line" {
       == ["You were skipped on Mar 1, 9:30 AM.", "Take chair 2"]
 
     panel.join(ed)
-    ed.send(Server.chairs.leave_line(panel.id))
+    panel.leave(ed)
     wait(2s)
     expect tab.texts(css(".your-move :is(.alert, button)")) == ["Take chair 2"]
   })

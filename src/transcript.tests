@@ -5,11 +5,10 @@ import test_server { NetworkMode }
 import test_tabs { BrowserTab, css }
 import server/scenarios { becomes_true, wait }
 import ./account { sign_in_by_form, signed_in }
-import ./chairs { Panel, full_panel }
 import ./discussions { opened }
 import ./main { play }
-import ./posts { posted, say }
-import ./requests { lined_up_asking }
+import ./panel { Panel, full_panel }
+import ./posts
 
 with scenarios, test_tabs
 
@@ -18,7 +17,7 @@ pub fn posts_on(tab: BrowserTab) -> List<Text> { tab.texts(css(".words")) }
 test "a sitter posts and replies, and the audience reads along" {
   play(() => {
     panel = full_panel()
-    say(panel, panel.bo, "Ban them.")
+    panel.say(panel.bo, "Ban them.")
     (ann, hana) = (panel.ann.open_tab(panel.address()), panel.hana.open_tab(panel.address()))
     ann.click("Post")
     expect ann.is_visible("Write a post of up to 3,000 characters.")
@@ -41,7 +40,7 @@ test "someone who was replaced can't post from their old screen, and keeps their
   play(() => {
     panel = full_panel()
     ed = panel.lined_up("ed")
-    for text in ["One", "Two"] { say(panel, panel.ann, text) }
+    for text in ["One", "Two"] { panel.say(panel.ann, text) }
     tab = panel.ann.open_tab(panel.address())
     tab.type("Your post", "Three")
     tab.set_network(:late_request(2s))
@@ -50,7 +49,7 @@ test "someone who was replaced can't post from their old screen, and keeps their
     wait(10s)
     expect tab.is_visible("That wasn't posted, because you don't have a chair now.")
     expect tab.value("Your post") == "Three" and tab.is_disabled("Post")
-    expect posted(panel) == ["One", "Two"]
+    expect panel.posted() == ["One", "Two"]
   })
 }
 
@@ -113,7 +112,7 @@ test "a long transcript opens at its end, and its pages leave nothing out" {
   play(() => {
     // Four entries for sitting down come before the posts.
     panel = full_panel()
-    for number in 1..=57 { say(panel, panel.ann, "{number}") }
+    for number in 1..=57 { panel.say(panel.ann, "{number}") }
     tab = panel.bo.open_tab(panel.address())
     expect posts_on(tab).size == 57 and tab.count(css(".direction")) == 3
     expect not tab.is_visible("Keep reading")
@@ -132,7 +131,7 @@ test "a long transcript opens at its end, and its pages leave nothing out" {
 test "an address that starts before the first line, or after the last, shows the nearest page" {
   play(() => {
     panel = full_panel()
-    for _ in 0..66 { say(panel, panel.ann, "Yes") }
+    for _ in 0..66 { panel.say(panel.ann, "Yes") }
     (from, first, last) = each((0, 1, 60), (-3, 1, 60), (999, 70, 70))
     tab = panel.bo.open_tab("{panel.address()}?from={from}")
     expect tab.count(css(".transcript li")) == last - first + 1
@@ -146,7 +145,7 @@ test "an address that starts before the first line, or after the last, shows the
 test "markup in a post is shown as it was typed" {
   play(() => {
     (panel, markup) = (full_panel(), "<b>Yes</b> & <script>no</script>")
-    say(panel, panel.ann, markup)
+    panel.say(panel.ann, markup)
     tab = panel.bo.open_tab(panel.address())
     expect posts_on(tab) == [markup] and tab.count(css(".words :is(b, strong, script)")) == 0
   })
@@ -155,8 +154,8 @@ test "markup in a post is shown as it was typed" {
 test "a removed post leaves a mark, and goes from the replies that quoted it" {
   play(() => {
     panel = full_panel()
-    say(panel, panel.ann, "Something rude")
-    say(panel, panel.bo, "Steady on", reply_to: 5)
+    panel.say(panel.ann, "Something rude")
+    panel.say(panel.bo, "Steady on", reply_to: 5)
     (hana, bo) = (panel.hana.open_tab(panel.address()), panel.bo.open_tab(panel.address()))
     expect not bo.is_visible("Remove ann’s post")
     hana.click("Remove ann’s post")
@@ -172,7 +171,7 @@ test "a removed post leaves a mark, and goes from the replies that quoted it" {
 test "a post that staff removed isn't put down to the host" {
   play(() => {
     panel = full_panel()
-    say(panel, panel.ann, "Something rude")
+    panel.say(panel.ann, "Something rude")
     signed_in("admin").send(Server.posts.remove(panel.id, 5))
     expect panel.bo.open_tab(panel.address()).is_visible("ann had a post removed by Admin")
   })
@@ -182,7 +181,7 @@ test "posts and chairs each show their own times" {
   play(() => {
     panel = full_panel()
     wait(2h)
-    say(panel, panel.ann, "One")
+    panel.say(panel.ann, "One")
     wait(3h)
     panel.stand(panel.di)
     tab = panel.hana.open_tab(panel.address())
@@ -194,8 +193,8 @@ test "posts and chairs each show their own times" {
 test "a quote leads to its post, even on an earlier page" {
   play(() => {
     panel = full_panel()
-    for number in 1..=60 { say(panel, panel.ann, "{number}") }
-    say(panel, panel.bo, "Going back a bit", reply_to: 5)
+    for number in 1..=60 { panel.say(panel.ann, "{number}") }
+    panel.say(panel.bo, "Going back a bit", reply_to: 5)
     tab = panel.hana.open_tab(panel.address())
     expect posts_on(tab)[0] == "2"
     expect tab.attribute(css(".quote"), "href") == "{panel.address()}?from=5#entry-5"
@@ -207,7 +206,7 @@ test "a quote leads to its post, even on an earlier page" {
 test "with three pages, each link leads to its own" {
   play(() => {
     panel = full_panel()
-    for number in 5..=130 { say(panel, panel.ann, "{number}") }  // Each is its entry's number.
+    for number in 5..=130 { panel.say(panel.ann, "{number}") }  // Each is its entry's number.
     tab = panel.hana.open_tab(panel.address())
     for (link, first, last) in [
       ("Earlier", "11", "70"),
@@ -224,7 +223,7 @@ test "with three pages, each link leads to its own" {
 test "the composer shows what it's replying to, until that's dropped" {
   play(() => {
     panel = full_panel()
-    say(panel, panel.bo, "Ban them.")
+    panel.say(panel.bo, "Ban them.")
     tab = panel.ann.open_tab(panel.address())
     tab.click("Reply to bo")
     expect tab.texts(css(".quote")) == ["Replying to bo: Ban them."]
@@ -238,7 +237,7 @@ test "the composer shows what it's replying to, until that's dropped" {
 test "a reply to a post that has since been removed is refused, and can be posted as no reply" {
   play(() => {
     panel = full_panel()
-    say(panel, panel.bo, "Ban them.")
+    panel.say(panel.bo, "Ban them.")
     tab = panel.cy.open_tab(panel.address())
     tab.click("Reply to bo")
     tab.type("Your post", "Even vans?")
@@ -265,7 +264,7 @@ test "what's written while a post is on its way is kept" {
     // The page holds keys back until the form has been sent, but a paste goes in at once.
     if each(false, true) { tab.paste("Your post", "Two") } else { tab.type("Your post", "Two") }
     wait(10s)
-    expect posted(panel) == ["One."] and tab.value("Your post") == "Two"
+    expect panel.posted() == ["One."] and tab.value("Your post") == "Two"
   })
 }
 
@@ -288,7 +287,7 @@ test "a draft stays with its own discussion, even once that has closed" {
 test "a reply that's drafted in line is still a reply when the turn comes" {
   play(() => {
     panel = full_panel()
-    say(panel, panel.bo, "Ban them.")
+    panel.say(panel.bo, "Ban them.")
     ed = panel.lined_up("ed")
     first = ed.open_tab(panel.address())
     first.click("Reply to bo")
@@ -305,7 +304,7 @@ test "a reply that's drafted in line is still a reply when the turn comes" {
 test "whatever is in the composer is still there after leaving the page and coming back" {
   play(() => {
     panel = full_panel()
-    say(panel, panel.bo, "Ban them.")
+    panel.say(panel.bo, "Ban them.")
     tab = panel.ann.open_tab(panel.address())
     tab.type("Your post", "Even\nvans?")
     presses: List<Text> =
@@ -327,7 +326,7 @@ test "whatever is in the composer is still there after leaving the page and comi
 test "a reply that an earlier release stored is posted as one, and then ends" {
   play(() => {
     panel = full_panel()
-    say(panel, panel.bo, "Ban them.")
+    panel.say(panel.bo, "Ban them.")
     tab = panel.ann.open_tab(panel.address())
     tab.store(:local, "reply-{panel.id}", `{"number":5,"excerpt":"Ban them."}`)
     tab.reload()
@@ -339,7 +338,7 @@ test "a reply that an earlier release stored is posted as one, and then ends" {
 
 // What each post says, after what it quotes.
 fn quotes_and_posts(panel: Panel) -> List<(Text, Text)> {
-  panel.hana.send(Server.transcript.page(panel.id, none)).entries.filter_map(entry => {
+  panel.transcript().entries.filter_map(entry => {
     :posted(post) = entry.event else return none
     (post.quote?.author else "", post.text)
   })
@@ -348,8 +347,8 @@ fn quotes_and_posts(panel: Panel) -> List<(Text, Text)> {
 test "a press of Reply belongs to the next post, even while the last is on its way" {
   play(() => {
     panel = full_panel()
-    say(panel, panel.ann, "Ban them.")
-    say(panel, panel.bo, "Keep them.")
+    panel.say(panel.ann, "Ban them.")
+    panel.say(panel.bo, "Keep them.")
     (tab, name) = (panel.cy.open_tab(panel.address()), each("bo", "ann", ""))
     tab.click("Reply to ann")
     tab.type("Your post", "First")
@@ -378,7 +377,7 @@ test "whatever is done while a post is on its way is still there when it has arr
   var rng = random.new(seed)
   play(() => {
     panel = full_panel()
-    for person in [panel.bo, panel.cy] { say(panel, person, "Ban them.") }
+    for person in [panel.bo, panel.cy] { panel.say(person, "Ban them.") }
     (tab, other_tab) = (panel.ann.open_tab(panel.address()), panel.ann.open_tab(panel.address()))
     var words: Text = "", quoted: Text = ""
     for round in 1..=5 {
@@ -411,9 +410,9 @@ test "whatever is done while a post is on its way is still there when it has arr
 test "what's typed while a sitting's last post is on its way is kept" {
   play(() => {
     panel = full_panel()
-    say(panel, panel.bo, "Ban them.")
-    say(panel, panel.ann, "One")
-    _ = lined_up_asking(panel, "ed")
+    panel.say(panel.bo, "Ban them.")
+    panel.say(panel.ann, "One")
+    _ = panel.lined_up("ed", is_asking: true)
     (tab, is_reply) = (panel.ann.open_tab(panel.address()), each(true, false))
     tab.type("Your post", "Two")
     tab.set_network(each(slow_networks), only: "/_calls/posts/add")
