@@ -12,7 +12,7 @@ import ./chairs { race }
 import ./discussions
 import ./main { play, set_clock }
 import ./model { Cast, Loss, Model, Step, gathered, names }
-import ./panel { Panel, full_panel }
+import ./panel { Panel, full_panel, too_soon }
 import ./people { invited }
 import ./posts
 import ./reminders { mail_to }
@@ -195,7 +195,7 @@ test "a pause puts off a lapse, and everyone sees the new time" with test_tabs {
     }
 
     set_clock("12:12:59")
-    expect panel.skip_front(panel.hana) fails e and e.message.starts_with("They haven't had ten")
+    panel.expect_no_skip(panel.hana, too_soon)
     wait(2s)
     match each("is skipped", "sits", "lapses") {
       "is skipped" => panel.skip_front(panel.hana)

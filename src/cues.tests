@@ -6,7 +6,7 @@ import ./account { joined, signed_in }
 import ./discussions { opened }
 import ./main { play, set_clock }
 import ./model { Model, Move, Step, gathered, names, pass_in_both }
-import ./panel { Panel, full_panel }
+import ./panel { Panel, full_panel, just_restarted, too_soon }
 import ./reminders { mail_to }
 import ./stage
 
@@ -57,18 +57,6 @@ test "a cue comes only when the sitter's day is up, and leads to the chair" with
   })
 }
 
-// When the front was called, and from when they can be skipped.
-fn call_clock(panel: Panel) -> List<Text> {
-  call = panel.stage().call else return []
-  [call.since, call.absent_at].map(at => Text("{at}"[11..19]))
-}
-
-fn expect_too_soon(panel: Panel) {
-  before = (panel.stage(), panel.transcript())
-  expect panel.skip_front(panel.hana) fails e and e.message.starts_with("They haven't had ten")
-  expect (panel.stage(), panel.transcript()) == before
-}
-
 test "a call pauses while a first-timer is ahead, even across a restart, and has one email" {
   play(() => {
     (panel, ed, since) = (full_panel(), joined("ed"), checkpoint())
@@ -87,11 +75,11 @@ test "a call pauses while a first-timer is ahead, even across a restart, and has
     start([])
     set_clock("12:13:00.1")
     panel.leave(ed)
-    expect call_clock(panel) == ["12:00:00", "12:17:00"]
+    expect panel.call_times() == ["12:00:00", "12:17:00"]
 
     set_clock("12:16:55")
     wait(4s)
-    expect_too_soon(panel)
+    panel.expect_no_skip(panel.hana, too_soon)
     wait(2s)
     expect mail_to("ann", since).size == 1
     if each(false, true) { return panel.skip_front(panel.hana) }
@@ -114,9 +102,9 @@ test "a call starts afresh when somebody sits down, even if another chair is emp
     panel.join(ed)
     set_clock("12:09:00")
     panel.sit(ed)
-    expect call_clock(panel) == ["12:09:00", "12:19:00"]
+    expect panel.call_times() == ["12:09:00", "12:19:00"]
     set_clock("12:18:59")
-    expect_too_soon(panel)
+    panel.expect_no_skip(panel.hana, too_soon)
     set_clock("12:19:01")
     panel.skip_front(panel.hana)
   })
@@ -128,31 +116,24 @@ test "time with no chair ready doesn't count, and nor does a call from before re
     set_clock("10:00:00")
     ed = panel.lined_up("ed")
     set_clock("15:00:00")
-    expect_too_soon(panel)
+    panel.expect_no_skip(panel.hana, too_soon)
     panel.say(panel.ann, "One")
     set_clock("15:30:00")
     panel.say(panel.ann, "Two")
-    expect call_clock(panel) == ["15:30:00", "15:40:00"]
+    expect panel.call_times() == ["15:30:00", "15:40:00"]
     set_clock("15:40:01")
     panel.skip_front(panel.hana)
 
     set_clock("15:41:00")
     panel.join(ed)
     set_clock("15:50:59")
-    expect_too_soon(panel)
+    panel.expect_no_skip(panel.hana, too_soon)
     set_clock("15:51:01")
     panel.skip_front(panel.hana)
   })
 }
 
 // ## After a start
-
-fn expect_held_off(panel: Panel, skipper: TestClient) {
-  before = (panel.stage(), panel.transcript())
-  expect panel.skip_front(skipper) fails e
-    and e.message == "The server has been back for under ten minutes, so nobody was skipped."
-  expect (panel.stage(), panel.transcript()) == before
-}
 
 test "someone who was called during an outage has ten minutes to sit once it's over"
     with test_tabs {
@@ -165,7 +146,7 @@ test "someone who was called during an outage has ten minutes to sit once it's o
     kill()
     wait(3h)
     start([])
-    expect_held_off(panel, skipper)
+    panel.expect_no_skip(skipper, just_restarted)
 
     (skippers, eds) = (skipper.open_tab(panel.address()), ed.open_tab(panel.address()))
     expect skippers.texts(css(".why-not-skip"))
@@ -175,7 +156,7 @@ test "someone who was called during an outage has ten minutes to sit once it's o
 
     at = panel.stage().call?.absent_at else never
     move_clock(at - Moment.from_ms(checkpoint().at) - 1s)
-    expect_held_off(panel, skipper)
+    panel.expect_no_skip(skipper, just_restarted)
     if each(false, true) { return panel.sit(ed) }
     wait(1s)
     panel.skip_front(skipper)
@@ -197,15 +178,16 @@ test "a restart puts off only the skips that would come in its first ten minutes
     start([])
     set_clock("12:07:00")
     trams.join(gus)
-    expect call_clock(cars) == ["11:30:00", "12:10:00"] and cars.lapse_time() == "1 13:30"
-    expect call_clock(trams) == ["12:07:00", "12:17:00"]
+    expect cars.call_times() == ["11:30:00", "12:10:00", "13:30:00"]
+    expect cars.lapse_time() == "1 13:30"
+    expect trams.call_times() == ["12:07:00", "12:17:00", "14:07:00"]
 
     set_clock("12:09:59")
-    expect_held_off(cars, cars.hana)
+    cars.expect_no_skip(cars.hana, just_restarted)
     set_clock("12:10:01")
     if each(false, true) { cars.skip_front(cars.hana) }
     set_clock("12:16:59")
-    expect_too_soon(trams)
+    trams.expect_no_skip(trams.hana, too_soon)
     set_clock("12:17:01")
     trams.skip_front(trams.hana)
     if cars.line() == ["flo"] { cars.expect_lapse("flo", "1 13:30") }

@@ -113,6 +113,23 @@ pub fn Panel.lapse_time(self) -> Text? {
   "{at}"[9..16].replace("T", " ")
 }
 
+// When the front was called, from when they can be skipped, and when their call lapses, if it does.
+pub fn Panel.call_times(self) -> List<Text> {
+  call = @stage().call else return []
+  [some(call.since), some(call.absent_at), call.lapses_at]
+    .filter_map(moment => moment.map(at => Text("{at}"[11..19])))
+}
+
+pub const too_soon = "They haven't had ten minutes with a chair ready, so nobody was skipped."
+pub const just_restarted = "The server has been back for under ten minutes, so nobody was skipped."
+
+// Skipping the front is refused for this reason, and changes nothing.
+pub fn Panel.expect_no_skip(self, skipper: TestClient, reason: Str) {
+  before = (@stage(), @transcript())
+  expect @skip_front(skipper) fails e and e.message == reason
+  expect (@stage(), @transcript()) == before
+}
+
 // The front is still there a second before the time that's shown, and gone five seconds after it.
 pub fn Panel.expect_lapse(self, name: Text, minute: Text) {
   expect @lapse_time() == minute

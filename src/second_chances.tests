@@ -8,7 +8,7 @@ import ./account { joined, signed_in }
 import ./chairs { race }
 import ./discussions { opened }
 import ./main { play, set_clock }
-import ./panel { Panel, full_panel }
+import ./panel { Panel, full_panel, too_soon }
 import ./people { invited }
 import ./reminders { mail_to }
 import ./stage
@@ -69,7 +69,7 @@ test "case 2: whoever was passed gets a whole new call, and there's no third cha
     wait(7s)
     expect mail_to("flo", since).size == 1
     set_clock("15:09:59")
-    expect panel.skip_front(panel.hana) fails e and e.message.starts_with("They haven't had ten")
+    panel.expect_no_skip(panel.hana, too_soon)
     wait(6s)
     expect panel.stage().call?.is_absent == true
     panel.expect_lapse("flo", "1 17:00")
@@ -247,12 +247,6 @@ test "case 7: it counts as a join, so the daily limit puts it off until midnight
   })
 }
 
-// When the front was called, from when they can be skipped, and when their call lapses.
-fn call_times(panel: Panel) -> List<Text> {
-  call = panel.stage().call else return []
-  [call.since, call.absent_at, call.lapses_at else never].map(at => Text("{at}"[11..16]))
-}
-
 // Ed's call has lapsed at 12:00, as above. Ann, who has sat, is alone in line, and is called at
 // 12:30.
 fn ann_called() -> (Panel, TestClient) {
@@ -273,8 +267,13 @@ test "a first-timer who takes their place back ends the front's call, where a jo
     if is_taken_back { panel.take_back(ed) } else { panel.join(ed) }
     set_clock("13:20:10")
     panel.leave(ed)
-    expect call_times(panel)
-      == if is_taken_back { ["13:20", "13:30", "15:20"] } else { ["12:30", "13:00", "14:50"] }
+    expect panel.call_times()
+      == if is_taken_back {
+        ["13:20:10", "13:30:10", "15:20:10"]
+      } else {
+        ["12:30:00", "13:00:05", "14:50:05"]
+      }
+
     wait(3m)
     expect mail_to("ann", since).size == if is_taken_back { 1 } else { 0 }
   })
@@ -288,7 +287,7 @@ test "a call that's paused stays so when one first-timer takes their place back 
     panel.take_back(ed)
     set_clock("12:55:10")
     for person in [ed, flo] { panel.leave(person) }
-    expect call_times(panel) == ["12:30", "13:00", "14:50"]
+    expect panel.call_times() == ["12:30:00", "13:00:10", "14:50:10"]
   })
 }
 
@@ -301,7 +300,8 @@ test "a call that's paused ends when someone who has sat takes their place back 
     panel.take_back(panel.ann)
     set_clock("13:00:00")
     for person in [copy panel.ann, ed] { panel.leave(person) }
-    expect panel.line() == ["bo", "cy"] and call_times(panel) == ["13:00", "13:10", "15:00"]
+    expect panel.line() == ["bo", "cy"]
+      and panel.call_times() == ["13:00:00", "13:10:00", "15:00:00"]
   })
 }
 

@@ -5,7 +5,7 @@ import ./account { joined, mailed_code, signed_in }
 import ./chairs
 import ./discussions { opened }
 import ./main { play, set_clock }
-import ./panel { full_panel }
+import ./panel { full_panel, too_soon }
 import ./people
 import ./people { invited }
 import ./reset
@@ -114,7 +114,7 @@ test "staff are offered Close, and Skip once the front is absent, which shows un
     tab = sam.open_tab(panel.address())
     expect tab.is_visible("Close discussion") and not tab.is_visible("Skip ed")
     expect tab.has_text(css(".why-not-skip"), "you can skip them from 9:10:0")
-    expect panel.skip_front(sam) fails e and e.message.starts_with("They haven't had ten")
+    panel.expect_no_skip(sam, too_soon)
 
     set_clock("09:10:10")
     wait(3s)
