@@ -433,8 +433,8 @@ test "a lapse and the seating after it each happen once, even if the server cras
 
 // ## Against the model
 
-// The moves that could be made now, weighted so that a line forms and calls run out.
-fn likely_steps(expected: Model) -> List<Step> {
+// These are weighted so that a line forms.
+fn moves_that_run_calls_out(expected: Model) -> List<model.Move> {
   var moves: List<model.Move> = [
     :join, :join, :join, :join_asking, :join_asking, :ask(true), :ask(false), :leave, :stand,
     :post("Yes"), expected.sit_as_shown(), :skip(expected.absentee() else ""),
@@ -442,10 +442,7 @@ fn likely_steps(expected: Model) -> List<Step> {
   ]
   moves.grow_by(12, :take_back(false))
   moves.grow_by(3, :take_back(true))
-  names.flat_map(name => moves.map(move => Step { name, move })).filter(step => {
-    var tried = copy expected
-    tried.make(step)
-  })
+  moves
 }
 
 fn compare(cast: Cast, expected: Model, since: Checkpoint) {
@@ -456,10 +453,7 @@ fn compare(cast: Cast, expected: Model, since: Checkpoint) {
   expect shown.seats.map(seat => seat.occupant.map(it => (it.name, (it.since - origin) / 1m)))
     == [1, 2, 3, 4].map(chair => expected.in_chair(chair).map(it => (it.name, it.minute)))
   expect (shown.call?.lapses_at).map(at => (at - origin) / 1m) == expected.lapse_minute()
-  expect shown.call.map(it => (it.absent_at - origin) / 1m) == expected.skip_minute()
-  if expected.line().first() is some(front) and expected.absentee() is none {
-    expect not cast.make(Step { name: "hana", move: :skip(front) })
-  }
+  cast.compare_skips_and_emails(expected, shown, since)
 
   entries = cast.clients["hana"].send(Server.transcript.page(cast.id, none)).entries
   expect entries.map(it => (it.name, it.event is :lapsed, it.event is :sat_by_request(_, _)))
@@ -479,8 +473,6 @@ fn compare(cast: Cast, expected: Model, since: Checkpoint) {
     if notice is not none and theirs.second_chance_ends is none {
       expect not cast.make(Step { name, move: :take_back(false) })
     }
-
-    expect (name, mail_to(name, since).size) == (name, expected.emailed.count(it => it == name))
   }
 }
 
@@ -493,10 +485,7 @@ test "whatever anyone does, and whenever the server is down, the line moves as t
     (cast, since) = (gathered(), checkpoint())
     var expected = Model {}
     cast.make_in_both(edit expected, "hana", :time_calls(:quarter_hour))
-    for name in names[..4] {
-      cast.make_in_both(edit expected, name, :join)
-      cast.make_in_both(edit expected, name, expected.sit_as_shown())
-    }
+    cast.fill_chairs_in_both(edit expected)
 
     // The model has no seconds, so this ends before the calls and the jobs have taken a minute.
     while 1ms * (checkpoint().at - since.at) < 1m * expected.minute + 55s {
@@ -510,7 +499,7 @@ test "whatever anyone does, and whenever the server is down, the line moves as t
         }
         1..=4 => pass_until_something_happens(edit expected, 1 + rng.below(40))
         else => {
-          steps = likely_steps(expected)
+          steps = expected.likely_steps(_ => moves_that_run_calls_out(expected))
           Step { name, move } = steps[rng.below(steps.size)]
           cast.make_in_both(edit expected, name, move)
         }

@@ -1,11 +1,11 @@
 import random
 import sim
 import test_tabs { css }
-import server/scenarios { TestClient, becomes_true, checkpoint, kill, move_clock, start, wait }
+import server/scenarios { becomes_true, checkpoint, kill, move_clock, start, wait }
 import ./account { joined, signed_in }
 import ./discussions { opened }
 import ./main { play, set_clock }
-import ./model { Model, Move, Step, gathered, names, pass_in_both }
+import ./model { Model, Move, Step, gathered, pass_in_both }
 import ./panel { Panel, full_panel, just_restarted, too_soon }
 import ./reminders { mail_to }
 import ./stage
@@ -196,23 +196,16 @@ test "a restart puts off only the skips that would come in its first ten minutes
 
 // ## Against the model
 
-// The moves that could be made now. Most are a first-timer's coming or going.
-fn likely_steps(model: Model) -> List<Step> {
-  steps = names.flat_map(name => {
-    var moves: List<Move> = [:join, :leave, :stand, :post("Yes"), model.sit_as_shown()]
-    if model.absentee() is some(absent) { moves.grow_by(4, :skip(absent)) }
-    if not model.have_sat.has(name) {
-      moves.grow_by(2, :join)
-      moves.grow_by(15, :leave)
-    }
+// Most are a first-timer's coming or going.
+fn moves_that_pause_calls(model: Model, name: Text) -> List<Move> {
+  var moves: List<Move> = [:join, :leave, :stand, :post("Yes"), model.sit_as_shown()]
+  if model.absentee() is some(absent) { moves.grow_by(4, :skip(absent)) }
+  if not model.have_sat.has(name) {
+    moves.grow_by(2, :join)
+    moves.grow_by(15, :leave)
+  }
 
-    moves.map(move => Step { name, move })
-  })
-
-  steps.filter(step => {
-    var tried = copy model
-    tried.make(step)
-  })
+  moves
 }
 
 test "whatever anyone does, calls, emails and skips follow the stopwatches" (seed: sim.Seed) {
@@ -221,14 +214,10 @@ test "whatever anyone does, calls, emails and skips follow the stopwatches" (see
   play(() => {
     (cast, since) = (gathered(), checkpoint())
     var model = Model {}
-    for name in names[..4] {
-      cast.make_in_both(edit model, name, :join)
-      cast.make_in_both(edit model, name, model.sit_as_shown())
-    }
-
+    cast.fill_chairs_in_both(edit model)
     for move in [Move.stand, Move.join] { cast.make_in_both(edit model, "ann", move) }
     for _ in 0..30 {
-      steps = likely_steps(model)
+      steps = model.likely_steps(person => moves_that_pause_calls(model, person))
       Step { name, move } = steps[rng.below(steps.size)]
       cast.make_in_both(edit model, name, move)
       pass_in_both(edit model, 1 + rng.below(10))
@@ -237,13 +226,7 @@ test "whatever anyone does, calls, emails and skips follow the stopwatches" (see
       shown = cast.clients["hana"].send(Server.stage.current(cast.id))
       expect shown.call.map(it => (it.since - Moment.from_ms(since.at)) / 1m)
         == model.called().map(it => model.calls[it].began)
-      expect names.map(it => mail_to(it, since).size)
-        == names.map(person => model.emailed.count(it => it == person))
-      expect shown.call.map(it => (it.absent_at - Moment.from_ms(since.at)) / 1m)
-        == model.skip_minute()
-      if model.line().first() is some(front) and model.absentee() is none {
-        expect not cast.make(Step { name: "hana", move: :skip(front) })
-      }
+      cast.compare_skips_and_emails(model, shown, since)
     }
   })
 }

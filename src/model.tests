@@ -5,7 +5,7 @@ import concurrency_check { Timing }
 import random
 import sim
 import tasks
-import server/scenarios { TestClient, move_clock, wait }
+import server/scenarios { Checkpoint, TestClient, move_clock, wait }
 import ../share/call_length { CallLength }
 import ./account { joined, signed_in }
 import ./chairs
@@ -13,8 +13,9 @@ import ./discussions { opened }
 import ./main { play }
 import ./people
 import ./posts
+import ./reminders { mail_to }
 import ./requests
-import ./stage { Offer }
+import ./stage { Offer, Stage }
 import ./transcript
 
 // `sit` and `skip` name what was on the screen, which may be out of date.
@@ -242,6 +243,15 @@ fn Model.remark(edit self, name: Text, words: Text) {
   @remarks.push(Remark { name, words, minute: @minute })
 }
 
+// The steps that would be allowed now, out of those that each person might try. A move that's
+// listed several times is that much likelier to be drawn.
+pub fn Model.likely_steps(self, moves_of: fn(Text) -> List<Move>) -> List<Step> {
+  names.flat_map(name => moves_of(name).map(move => Step { name, move })).filter(step => {
+    var tried = copy self
+    tried.make(step)
+  })
+}
+
 // ## The real thing
 
 pub const names: List<Text> = ["ann", "bo", "cy", "di", "ed", "flo", "hana"]
@@ -291,6 +301,25 @@ fn is_accepted(status: Int) -> Bool {
 
 pub fn Cast.make_in_both(self, edit model: Model, name: Text, move: Move) {
   expect @make(Step { name, move }) == model.make(Step { name, move })
+}
+
+pub fn Cast.fill_chairs_in_both(self, edit model: Model) {
+  for name in names[..4] {
+    @make_in_both(edit model, name, :join)
+    @make_in_both(edit model, name, model.sit_as_shown())
+  }
+}
+
+// `shown` is the stage as it is now, and `since` is the model's minute 0.
+pub fn Cast.compare_skips_and_emails(self, model: Model, shown: Stage, since: Checkpoint) {
+  expect shown.call.map(it => (it.absent_at - Moment.from_ms(since.at)) / 1m) == model.skip_minute()
+  if model.line().first() is some(front) and model.absentee() is none {
+    expect not @make(Step { name: "hana", move: :skip(front) })
+  }
+
+  for name in names {
+    expect (name, mail_to(name, since).size) == (name, model.emailed.count(it => it == name))
+  }
 }
 
 // This is quicker than waiting it all out, and still leaves the jobs and the open pages time to
