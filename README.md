@@ -69,7 +69,7 @@ A *first-timer* hasn't yet sat in that discussion. A *request* is a tick in "Sea
 
 ## What's only tested
 - All that the page shows. src/screens.tests plays a discussion on seven people's pages, and compares each page with a plain model after every move. It also makes random moves on pages that stay open. src/cues.tests compares calls, emails and skips with that model's stopwatches, after random moves and waits, and src/alarms.tests does so for seatings, skips, lapses, notices and places taken back, with outages too. What the page shows of requests, lapses and second chances, the lobby, dialogs, page links and most of the layout have only examples.
-- That a draft and its reply are kept, and shown to nobody else. src/reset.tests tries twenty ways that a reset can go, and src/transcript.tests presses and types at random while posts are on their way.
+- That a draft and its reply are kept, and shown to nobody else. src/reset.tests tries twenty ways that a reset can go, and src/composer.tests presses and types at random while posts are on their way.
 - That nobody's writing covers or reorders another's, in Chromium alone and with the fonts that it has. On each screen that shows any, test/direction.mjs measures the letters of random mixed writing, and test/overlap.mjs compares the pixels of stacked and of ordinary accents.
 - Races, lost replies, crashes and restarts. Thirteen chosen races each get dozens of simulated runs or more, and six callers' random, simultaneous moves have to be explained by the model (src/model.tests).
 - That a valid request to open, reword or close a discussion, to remove a post or to applaud is accepted.
