@@ -1,4 +1,4 @@
-// Taking a place back after a lapse. The numbered cases are the ticket's.
+// Taking a place back after a lapse.
 import calls { Seen }
 import test_tabs { BrowserTab, css }
 import server/scenarios {
@@ -40,7 +40,7 @@ fn ed_lapsed() -> (Panel, TestClient, TestClient) {
   (panel, ed, flo)
 }
 
-test "case 1: someone who takes their place back is called, ahead of whoever was" {
+test "someone who takes their place back is called, ahead of whoever was" {
   play(() => {
     (panel, ed, flo) = ed_lapsed()
     from_old_screen = Server.chairs.take_chair(panel.id, Seen.of(panel.stage().offer))
@@ -54,7 +54,7 @@ test "case 1: someone who takes their place back is called, ahead of whoever was
   })
 }
 
-test "case 2: whoever was passed gets a whole new call, and there's no third chance here" {
+test "whoever was passed gets a whole new call, and there's no third chance here" {
   play(() => {
     (panel, ed, _) = ed_lapsed()
     set_clock("13:00:00")
@@ -103,7 +103,7 @@ fn ann_lapsed() -> Panel {
   panel
 }
 
-test "case 3: a place can be taken back for less than 24 hours" {
+test "a place can be taken back for less than 24 hours" {
   play(() => {
     panel = ann_lapsed()
     move_clock(24h - 1m)
@@ -141,7 +141,7 @@ test "someone who has sat takes their place back behind the first-timers, whose 
   })
 }
 
-test "case 4: whoever presses later goes in front, and those who are passed keep their requests" {
+test "whoever presses later goes in front, and those who are passed keep their requests" {
   play(() => {
     (panel, ed, flo) = ed_lapsed()
     gus = signed_in("gus")
@@ -160,7 +160,7 @@ test "case 4: whoever presses later goes in front, and those who are passed keep
   })
 }
 
-test "case 5: a place that's taken back with a request leads to a chair, and one email" {
+test "a place that's taken back with a request leads to a chair, and one email" {
   play(() => {
     (panel, ed, _) = ed_lapsed()
     set_clock("13:00:00")
@@ -173,7 +173,7 @@ test "case 5: a place that's taken back with a request leads to a chair, and one
   })
 }
 
-test "case 6: without a lapse since they last joined, or once it has closed, a press is refused" {
+test "without a lapse since they last joined, or once it has closed, a press is refused" {
   play(() => {
     ((panel, ed, flo), no_lapse) = (ed_lapsed(), "only if your call has lapsed since")
     wait(10m)
@@ -200,7 +200,7 @@ test "case 6: without a lapse since they last joined, or once it has closed, a p
   })
 }
 
-test "case 6: two presses at once give one place, one join and one line in the transcript" {
+test "two presses at once give one place, one join and one line in the transcript" {
   play(() => {
     (panel, ed, _) = ed_lapsed()
     statuses = race(2, _ => ed.post_call(Server.chairs.take_place_back(panel.id)).status())
@@ -225,7 +225,8 @@ test "of two people who press at once, the later in the transcript is in front" 
   })
 }
 
-test "case 7: it counts as a join, so the daily limit puts it off until midnight" with test_tabs {
+test "taking a place back counts as a join, so the daily limit puts it off until midnight"
+    with test_tabs {
   play(() => {
     (panel, ed) = (full_panel(), joined("ed"))
     panel.time_calls(panel.hana, :two_hours)
