@@ -146,10 +146,8 @@ pub fn on_posts_and_transcript(before: State, after: State, edit tx: Tx) {
 }
 
 pub fn on_applause(before: State, after: State, edit tx: Tx) {
-  applause_is_own = tx.keeps_rule(
-    "nobody applauds for someone else",
-    rules.applause_is_ones_own(before, after, tx),
-  )
+  applause_is_own =
+    tx.keeps_rule("nobody applauds for someone else", rules.applause_is_ones_own(before, after, tx))
   proved require applause_is_own
 
   applause_is_for_others = tx.keeps_rule(
@@ -243,9 +241,7 @@ pub fn on_daily_limits(before: State, after: State, edit tx: Tx) {
   )
   proved require tallies_count_each_act
 
-  daily_limits_hold = tx.keeps_rule(
-    "no member gets past a daily limit",
-    rules.daily_limits_hold(before, after, tx),
-  )
+  daily_limits_hold =
+    tx.keeps_rule("no member gets past a daily limit", rules.daily_limits_hold(before, after, tx))
   proved require daily_limits_hold
 }

@@ -216,5 +216,9 @@ pub State is saved_state.Stored {
     rule_list.on_calls_skips_and_lapses(before, after, edit tx)
     rule_list.on_second_chances(before, after, edit tx)
     rule_list.on_daily_limits(before, after, edit tx)
+
+    // Only a function that has such a line passes on those of the functions that it calls. That's
+    // what has each rule above proved of every mutation, job and sign-up.
+    proved require true
   }
 }
