@@ -34,6 +34,13 @@ fieldset[name=code] { display: contents }
 form.card { max-width: none }
 time { white-space: nowrap }
 
+/* The cards beside a transcript, and the lists of people in them. */
+.side-card { --gap: 0.625rem }
+.side-card h2 { font-size: 1.15rem }
+.roster { display: grid; gap: 0.625rem; max-height: 22rem; margin: 0; padding: 0; overflow-y: auto; list-style: none }
+.roster li { display: flex; align-items: center; gap: 0.625rem; margin: 0 }
+.roster li > div { display: grid; flex: 1; line-height: 1.3; overflow-wrap: anywhere }
+
 .quote {
   padding-inline-start: 0.75rem;
   border-inline-start: 3px solid var(--border);

@@ -116,8 +116,9 @@ pub fn Panel.lapse_time(self) -> Text? {
 // When the front was called, from when they can be skipped, and when their call lapses, if it does.
 pub fn Panel.call_times(self) -> List<Text> {
   call = @stage().call else return []
-  [some(call.since), some(call.absent_at), call.lapses_at]
-    .filter_map(moment => moment.map(at => Text("{at}"[11..19])))
+  [some(call.since), some(call.absent_at), call.lapses_at].filter_map(
+    moment => moment.map(at => Text("{at}"[11..19]))
+  )
 }
 
 pub const too_soon = "They haven't had ten minutes with a chair ready, so nobody was skipped."

@@ -7,10 +7,11 @@ import ../../src/bookmarks
 import ../../src/discussions { Heading }
 import ../../src/stage
 import ../../src/transcript
+import ./cast_list { Cast }
 import ./chair_row { ChairRow, warning_to_sitter }
 import ./composer { Composer, ReplyTarget }
 import ./layout { Shell }
-import ./line_panel { Cast, Line, YourMove }
+import ./line_panel { Line, YourMove }
 import ./transcript_list { Transcript }
 import ./writing { Passage, Phrase }
 

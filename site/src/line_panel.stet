@@ -4,12 +4,13 @@ import calls { Seen }
 import locale
 import widgets/dialog
 import widgets/relative_time { RelativeTime }
-import ../../share/direction { isolated }
 import ../../src/chairs
 import ../../src/requests
 import ../../src/stage { Notice, ShownCall, Stage, Waiting }
+import ./call_terms { CallTerms }
 import ./chair_row { next_to_go, warning_to_sitter }
-import ./writing { Phrase, Sentence, phrase }
+import ./skipping { SkipButton, absent_time, why_not_skip }
+import ./writing { Phrase, Sentence }
 
 pub view YourMove(id: Text, stage: Stage) {
   // A press that comes just after the offer has changed was meant for the one before. Any later
@@ -51,7 +52,7 @@ pub view YourMove(id: Text, stage: Stage) {
     }
   }
 
-  <div class="card stack your-move" class.can-sit={@can_sit} tabindex="-1">
+  <div class="card stack side-card your-move" class.can-sit={@can_sit} tabindex="-1">
     (title, advice) = describe(stage, @can_sit)
     <h2>{title}</h2>
     <p class="muted"><Sentence text={advice}/></p>
@@ -179,17 +180,6 @@ fn advice_to_called(call: ShownCall?) -> Text {
   "Take your chair now. You can be skipped at any moment."
 }
 
-// Without its seconds, this could be most of a minute early.
-fn absent_time(call: ShownCall) -> Text { locale.moment_time(call.absent_at, :medium) }
-
-// This is none once the front can be skipped.
-fn why_not_skip(call: ShownCall?) -> Text? {
-  running = call else return "You can’t skip them yet, since no chair is ready."
-  if running.is_absent { return none }
-  when = if running.is_put_off { " after a restart" } else { "" }
-  "They get ten minutes to sit{when}, so you can skip them from {absent_time(running)}."
-}
-
 fn advice_to_sitter(stage: Stage) -> Text {
   if next_to_go(stage)?.is_me != true {
     return "Post as often as you like. Yours isn’t the next chair."
@@ -206,7 +196,7 @@ pub view Line(id: Text, stage: Stage) {
   // Only a narrow screen folds the line, since there it comes before the posts.
   var is_folded = true
 
-  <div class="card stack line" class.folded={@is_folded} tabindex="-1">
+  <div class="card stack side-card line" class.folded={@is_folded} tabindex="-1">
     <div class="row">
       <h2>"The line " <span class="badge">"{stage.line.size}"</span></h2>
       if not stage.line.is_empty() {
@@ -223,7 +213,7 @@ pub view Line(id: Text, stage: Stage) {
     if stage.line.is_empty() {
       <p class="muted">"Nobody is waiting for a chair."</p>
     } else {
-      <ol>
+      <ol class="roster">
         for i, person in stage.line {
           <LineItem id={id} person={person} place={i + 1} stage={stage}/>
         }
@@ -233,46 +223,7 @@ pub view Line(id: Text, stage: Stage) {
   </div>
 }
 
-view CallTerms(id: Text, stage: Stage) {
-  <small class="call-length muted">
-    if stage.call_length is :no_limit {
-      "Calls have no time limit."
-    } else {
-      "Calls last {stage.call_length.label}."
-    }
-    if stage.may_time_calls {
-      " " <a href="/discussions/{id}/calls" aria-label="Change how long calls last">"Change"</a>
-    }
-  </small>
-  if when_call_lapses(stage) is some(text) {
-    <small class="lapse-time warning"><Sentence text={text}/></small>
-  }
-}
-
-fn when_call_lapses(stage: Stage) -> Text? {
-  (call, front) = (try stage.call, try stage.line.first())
-  whose: Text = if front.is_me { "Your" } else { "{phrase(front.name)}’s" }
-  if call.lapses_at is some(at) {
-    return "{whose} call lapses on {locale.date_time(at, :month_and_day, :medium)}."
-  }
-
-  if front.has_asked or stage.call_length is :no_limit { return none }
-  "{whose} call began with no limit, so it won’t lapse."
-}
-
 view LineItem(id: Text, person: Waiting, place: Int, stage: Stage) {
-  fn skip_them() {
-    detail = "They'll lose their place, and everyone will see the skip."
-    if await dialog.confirm(
-      "Skip {isolated(person.name)}?",
-      detail,
-      accept: "Skip them",
-      is_destructive: true,
-    ) {
-      await Server.chairs.skip(id, person.person_id)
-    }
-  }
-
   <li>
     <span class="place">"{place}"</span>
     <Avatar name={person.name}/>
@@ -294,25 +245,7 @@ view LineItem(id: Text, person: Waiting, place: Int, stage: Stage) {
       }
     </div>
     if place == 1 and stage.may_skip and stage.call?.is_absent == true {
-      <button class="small" aria-label="Skip {person.name}" on.click={await skip_them()}>
-        "Skip"
-      </button>
+      <SkipButton id={id} person={person}/>
     }
   </li>
-}
-
-// This takes the line's place once a discussion has closed.
-pub view Cast(id: Text) {
-  live cast = Server.stage.cast(id)
-
-  if @cast is some(names) and not names.is_empty() {
-    <div class="card stack cast">
-      <h2>"In order of appearance"</h2>
-      <ol>
-        for i, name in names key i {
-          <li><Avatar name={name}/><div><Phrase text={name}/></div></li>
-        }
-      </ol>
-    </div>
-  }
 }

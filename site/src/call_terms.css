@@ -1,0 +1,1 @@
+.lapse-time { overflow-wrap: anywhere }
