@@ -20,17 +20,6 @@ pub view ChairRow(stage: Stage) {
 // The person whose chair is next, unless it's an empty one.
 pub fn next_to_go(stage: Stage) -> Occupant? { stage.seats[stage.offer.chair - 1].occupant }
 
-// This is none unless the reader's chair is next, and the front has asked to be seated.
-pub fn warning_to_sitter(stage: Stage) -> Text? {
-  front = try stage.line.first()
-  if stage.is_closed or not front.has_asked or next_to_go(stage)?.is_me != true { return none }
-  if stage.is_chair_ready {
-    return "{phrase(front.name)} has asked to be seated, so your sitting is ending."
-  }
-
-  "{phrase(front.name)} has asked to be seated, so your second post will end your sitting."
-}
-
 fn whose_chair_is_next(stage: Stage) -> Text {
   if stage.is_closed { return "This discussion has closed." }
   front = stage.line.first().map(it => if it.is_me { "You" } else { phrase(it.name) })

@@ -7,13 +7,15 @@ import ../../src/bookmarks
 import ../../src/discussions { Heading }
 import ../../src/stage
 import ../../src/transcript
+import ./advice { warning_to_sitter }
 import ./cast_list { Cast }
-import ./chair_row { ChairRow, warning_to_sitter }
+import ./chair_row { ChairRow }
 import ./composer { Composer, ReplyTarget }
 import ./layout { Shell }
-import ./line_panel { Line, YourMove }
+import ./line_panel { Line }
 import ./transcript_list { Transcript }
 import ./writing { Passage, Phrase }
+import ./your_move { YourMove }
 
 view DiscussionScreen(id: Text, from: Int? = none) at "/discussions/{id}" in Shell {
   live heading = await Server.discussions.heading(id)
