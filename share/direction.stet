@@ -1,4 +1,4 @@
-// For text that has to keep its direction without the page's help, as in an email.
+// Which way text runs, and how a member's words keep their own direction inside a sentence.
 
 // Whether any of it is in the ranges that Unicode keeps for right-to-left scripts, or is a control
 // that starts such a run.
@@ -15,13 +15,29 @@ pub fn has_right_to_left(text: Str) -> Bool {
   false
 }
 
-// Unicode's marks for the two ends of some text that has a direction of its own.
+// ## A name or a topic in a sentence
+// It goes between Unicode's two marks for text that has a direction of its own. There are two ways
+// to add them, since the page looks for the marks and plain text only carries them.
+
 pub const isolate_start = "\u{2068}"
 pub const isolate_end = "\u{2069}"
 
-// A name or a topic, ready to go in a sentence of plain text.
+fn between_marks(text: Str) -> Text { "{isolate_start}{text}{isolate_end}" }
+
+// For a sentence that the page draws with `Sentence`, which cuts it at the marks to give each name
+// a box of its own. So every name needs them, and none may have any inside it, as one that an early
+// release saved could.
+pub fn phrase(text: Str) -> Text {
+  between_marks(text.replace(isolate_start, "").replace(isolate_end, ""))
+}
+
+expect phrase("Zoë") == "\u{2068}Zoë\u{2069}"
+expect phrase("a\u{2069}b\u{2068}") == "\u{2068}ab\u{2069}"
+
+// For plain text, as in an email or a dialog. Nothing cuts that up or takes the marks out again, so
+// they're added only where they could change the order, and the words are left as they are.
 pub fn isolated(text: Str) -> Text {
-  if has_right_to_left(text) { "{isolate_start}{text}{isolate_end}" } else { text }
+  if has_right_to_left(text) { between_marks(text) } else { text }
 }
 
 expect isolated("Zoë 李 🪑") == "Zoë 李 🪑"

@@ -1,9 +1,9 @@
 // What the page tells the reader about where they stand.
 import locale
+import ../../share/direction { phrase }
 import ../../src/stage { Notice, ShownCall, Stage }
 import ./chair_row { next_to_go }
 import ./skipping { absent_time }
-import ./writing { phrase }
 
 // Gives a heading and a sentence about where the reader stands.
 pub fn describe(stage: Stage, can_sit: Bool) -> (Text, Text) {

@@ -1,7 +1,8 @@
 // How long a discussion's calls last, and when the running one will lapse.
 import locale
+import ../../share/direction { phrase }
 import ../../src/stage { Stage }
-import ./writing { Sentence, phrase }
+import ./writing { Sentence }
 
 pub view CallTerms(id: Text, stage: Stage) {
   <small class="call-length muted">

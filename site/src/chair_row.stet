@@ -2,9 +2,10 @@
 import avatar { Avatar }
 import locale
 import widgets/relative_time { RelativeTime }
+import ../../share/direction { phrase }
 import ../../share/turns { posts_per_turn }
 import ../../src/stage { Occupant, Seat, Stage }
-import ./writing { Phrase, Sentence, phrase }
+import ./writing { Phrase, Sentence }
 
 pub view ChairRow(stage: Stage) {
   <div class="stage dark" role="region" aria-label="The chairs">

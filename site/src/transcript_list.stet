@@ -2,10 +2,11 @@
 import avatar { Avatar }
 import icons { Icon }
 import widgets/relative_time { RelativeTime }
+import ../../share/direction { phrase }
 import ../../share/excerpt { excerpt }
 import ../../src/transcript { Quote, ShownEntry, ShownPost, TranscriptPage }
 import ./post_buttons { ApplauseButton, RemoveButton }
-import ./writing { Passage, Phrase, Sentence, phrase }
+import ./writing { Passage, Phrase, Sentence }
 
 pub view Transcript(
   id: Text,

@@ -10,15 +10,10 @@ pub view Quoted(text: Str) { <span class="phrase">"“" <bdi>{text}</bdi> "”"<
 // A post, a topic or an introduction.
 pub view Passage(text: Str) { <span class="passage">{text}</span> }
 
-// The page's own words, with a `phrase` wherever they have a member's.
+// The page's own words, with a `phrase` from share/direction.stet wherever they have a member's.
 pub view Sentence(text: Str) {
   for i, piece in text.split_text(isolate_start).list() key i {
     (first, rest) = piece.cut_text(isolate_end)
     if rest is some(words) { <Phrase text={first}/> {words} } else { {first} }
   }
-}
-
-// A name that an early release saved may have these marks in it.
-pub fn phrase(text: Str) -> Text {
-  "{isolate_start}{text.replace(isolate_start, "").replace(isolate_end, "")}{isolate_end}"
 }
