@@ -33,7 +33,7 @@ test "several who have asked are seated in the line's order, as far as chairs ar
     expect panel.seated() == ["ed", "flo", "cy", "di"] and panel.line() == ["gus"]
 
     wait(1h)
-    expect panel.hana.open_tab(panel.address()).texts(css(".direction span"))[3..] == [
+    expect panel.hana.open_tab(panel.address()).texts(css(".narration span"))[3..] == [
       "di takes chair 4",
       "ed takes chair 1 from ann by request",
       "flo takes chair 2 from bo by request",

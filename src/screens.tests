@@ -206,7 +206,7 @@ fn Screen.check_transcript(self) {
     if remark.name == @reader or @reader == "hana" { expected.push("Remove") }
   }
 
-  expect @texts(".transcript :is(.direction, .speaker > *, .words, button)") == expected
+  expect @texts(".transcript :is(.narration, .speaker > *, .words, button)") == expected
   expect @texts(".cast li div") == if @model.is_closed { @model.have_sat } else { [] }
   is_hosting = @reader == "hana" and not @model.is_closed
   expect @tab.is_visible("Close discussion") == is_hosting

@@ -371,7 +371,7 @@ test "the page offers it beside the notice, and every reader sees what a press d
       and choices(flos) == ["Leave the line"]
     expect flos.texts(css(".line li strong")) == ["ed", "flo (you)", "gus"]
     expect flos.texts(css(".lapse-time")) == ["ed’s call lapses on Mar 1, 3:00:00 PM."]
-    expect flos.texts(css(".direction span"))[5..]
+    expect flos.texts(css(".narration span"))[5..]
       == ["ed’s call lapsed", "ed took their place back"]
 
     for tab in [eds, flos] { tab.close() }
@@ -414,7 +414,7 @@ test "the box for a request goes with either button" with test_tabs {
     tab.click(if is_taken_back { button } else { "Join the line" })
     wait(5s)
     if is_taken_back {
-      expect tab.texts(css(".direction span"))[6..]
+      expect tab.texts(css(".narration span"))[6..]
         == ["ed took their place back", "ed takes chair 2 by request"]
     } else {
       expect panel.line() == ["flo", "gus", "ed"] and panel.askers() == ["ed"]

@@ -42,7 +42,7 @@ test "the transcript says who sat, stood, was skipped and was replaced" {
     panel.sit(flo)
     panel.stand(panel.cy)
     tab = panel.hana.open_tab(panel.address())
-    expect tab.texts(css(".direction span"))[3..] == [
+    expect tab.texts(css(".narration span"))[3..] == [
       "di takes chair 4",
       "hana skips ed in the line",
       "flo takes chair 1 from ann",
@@ -60,7 +60,7 @@ test "a long transcript opens at its end, and its pages leave nothing out" {
     panel = full_panel()
     for number in 1..=57 { panel.say(panel.ann, "{number}") }
     tab = panel.bo.open_tab(panel.address())
-    expect posts_on(tab).size == 57 and tab.count(css(".direction")) == 3
+    expect posts_on(tab).size == 57 and tab.count(css(".narration")) == 3
     expect not tab.is_visible("Keep reading")
     tab.click("Read from the start")
     expect posts_on(tab) == List.filled_by(56, i => "{i + 1}") and not tab.is_visible("Earlier")

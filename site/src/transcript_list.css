@@ -5,8 +5,8 @@ li:target { border-radius: var(--radius); background: var(--spotlight) }
 .new-mark { display: flex; align-items: center; gap: 0.75rem; margin-block: 0.5rem; font-size: 0.8125rem; font-weight: 600; color: var(--primary-text) }
 .new-mark::after { content: ""; flex: 1; border-top: 1px solid }
 
-.direction { margin: 0; padding-inline-start: 3.25rem; font-size: 0.8125rem; color: var(--muted-foreground) }
-.direction span { font-family: var(--font-serif); font-size: 0.9375rem; font-style: italic }
+.narration { margin: 0; padding-inline-start: 3.25rem; font-size: 0.8125rem; color: var(--muted-foreground) }
+.narration span { font-family: var(--font-serif); font-size: 0.9375rem; font-style: italic }
 
 .post { display: grid; grid-template-columns: 2.5rem minmax(0, 1fr); gap: 0.25rem 0.75rem; padding-block: 0.75rem 0.25rem }
 .post > * { grid-column: 2 }

@@ -46,8 +46,8 @@ pub view Transcript(
             on.reply={on.reply(value)}
           />
         } else {
-          <p class="direction">
-            <span><Sentence text={direction(entry)}/></span>
+          <p class="narration">
+            <span><Sentence text={narration(entry)}/></span>
             " · "
             <RelativeTime at={entry.at} is_past={true}/>
           </p>
@@ -63,8 +63,8 @@ pub view Transcript(
   }
 }
 
-// Words an event as a play's stage directions would.
-fn direction(entry: ShownEntry) -> Text {
+// The line for an entry that isn't a post, such as "Ed takes chair 1".
+fn narration(entry: ShownEntry) -> Text {
   action = match entry.event {
     :posted(_) => "posts"
     :withdrawn => "withdrew a post"
