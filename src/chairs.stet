@@ -105,8 +105,8 @@ fn lose_place(
 ) {
   leave(edit db, id, edit discussion.floor, person_id)
 
-  // "Each post counts once toward its author's turn" looks each sitter up by their id. Without this
-  // step, the proof of a lapse doesn't see that it finds that same sitter.
+  // "Each post counts once toward its author's turn" looks each sitter up by their id. This step
+  // spares that rule's proof from working out that it finds the same sitter.
   prove every sitter in discussion.floor.sitters {
     discussion.floor.sitters.first_where(it => it.person_id == sitter.person_id) == sitter
   }
@@ -126,8 +126,8 @@ fn leave(edit db: State, id: Text, edit floor: Floor, person_id: Text) {
   requests.end(edit db, id, person_id)
 }
 
-// Returns the offer that they've taken up. Each claim is a fact that the proof of a rule in
-// rule_list.stet needs, and the comment above it quotes that rule.
+// Returns the offer that they've taken up. Each claim serves the proof of a rule in rule_list.stet,
+// which the comment above it quotes.
 fn sit(edit db: State, id: Text, edit floor: Floor, person_id: Text, now: Moment) -> Offer {
   spec earlier = old floor
 
