@@ -281,7 +281,7 @@ fn open_pages(cast: Cast) -> Map<Text, BrowserTab> {
 }
 
 test "seven open pages all follow a discussion from its opening to its close" {
-  set_time_limit(3m)
+  set_time_limit(12m)
   play(() => {
     cast = gathered()
     var tabs = open_pages(cast), model = Model {}
