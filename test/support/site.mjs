@@ -24,6 +24,12 @@ async function until(what, isMet) {
   throw new Error(`gave up waiting for ${what}`);
 }
 
+// Finds the code that was mailed to `email` in the server's log. A mail is printed a line at a time,
+// so what other cores log can come between its address and its code.
+export function mailedCode(log, email) {
+  return log.match(`mail: not sent, to "${email}".*\n(?:(?!.*mail: ).*\n)*.*mail: +(\\S+)\n`)?.[1];
+}
+
 // Someone who calls the server's exports, as the page does.
 class Member {
   cookie = "";
@@ -160,7 +166,7 @@ export async function withSite(check) {
   const settings = { DATA: join(folder, "data"), SMTP: "log", ADMIN_EMAIL: "admin@example.com", ADMIN_PASSWORD: password };
   const server = spawn(process.env.PROGRAM, { env: { ...process.env, ...settings }, timeout: 600_000 });
   let log = "";
-  for (const output of [server.stdout, server.stderr]) output.on("data", text => (log += text));
+  server.stderr.setEncoding("utf8").on("data", text => (log += text));
 
   // It loads only this server's pages, and its sandbox can't start in a container.
   const flags = ["--headless", "--no-sandbox", "--disable-dev-shm-usage", "--disable-lcd-text", "--disable-partial-raster", "--hide-scrollbars", "--remote-debugging-pipe"];
@@ -174,7 +180,7 @@ export async function withSite(check) {
   async function joined(name) {
     const [member, email] = [new Member(), `member${++count}@example.com`];
     await member.call("account/join", { name, email, password });
-    const [, code] = await until("a code", () => log.match(`to "${email}".*\n.*mail: +(\\S+)\n`));
+    const code = await until(`a code for ${email}`, () => mailedCode(log, email));
     await member.call("account/join", { name, email, password, code });
     return member;
   }
@@ -184,6 +190,9 @@ export async function withSite(check) {
     const admin = new Member();
     await admin.call("account/sign_in", { email: settings.ADMIN_EMAIL, password });
     await check({ tab: new Tab(chromium), admin, joined });
+  } catch (error) {
+    console.error(`The server's log ends:\n${log.split("\n").slice(-40).join("\n")}`);
+    throw error;
   } finally {
     server.kill();
     chromium.kill();
