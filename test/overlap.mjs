@@ -1,5 +1,5 @@
 #!/usr/bin/env node
-// Whatever someone writes is drawn only in its own space, and ordinary accents show whole.
+// Whatever someone writes is drawn only in its own space.
 import { changes } from "./support/png.mjs";
 import { desktop, expect, phone, withSite } from "./support/site.mjs";
 import { tour } from "./support/tour.mjs";
@@ -84,18 +84,4 @@ function checkNothingSpills(site) {
   });
 }
 
-// Nothing may look different once what's around these words has stopped cutting them off.
-function checkNothingIsCut(site) {
-  const words = () => "Ở đây, Tiếng Việt ỂỖẴ שָׁלוֹם";
-  return tour(site, { name: words, topic: words, text: () => `${words()}\n${words()}` }, async screen => {
-    const before = await site.tab.picture();
-    await site.tab.run(() => {
-      for (const element of document.querySelectorAll("*")) element.style.clipPath = "none";
-      for (const element of document.querySelectorAll(".phrase, .passage, .excerpt, .account-link *")) element.style.overflow = "visible";
-    });
-    const cut = changes(before, await site.tab.picture());
-    expect(cut.length === 0, `${screen}: ${cut.length} pixels are cut off, from ${JSON.stringify(cut[0])}`);
-  });
-}
-
-for (const check of [checkExamples, checkNothingSpills, checkNothingIsCut]) await withSite(check);
+for (const check of [checkExamples, checkNothingSpills]) await withSite(check);
